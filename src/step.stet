@@ -1,0 +1,69 @@
+// One step of a plan, as its line in PostgreSQL's report describes it.
+
+// Reports give times to the microsecond, so whole numbers hold them exactly. The type is wide
+// enough that no sum over steps or plans can overflow.
+pub type Micros = i128
+
+// A float, because the planner's estimates go up to 1e100 and newer reports have fractions.
+pub type Rows = F64 where 0.0 <= it <= 1e100
+
+// What happened when the query ran. The rows and the time are averages for one loop, and the time
+// includes the steps that ran inside this one. A step that never ran has no loops.
+pub data Actual { rows: Rows, time: Size?, loops: Size }
+
+pub data Step {
+  title: Text,           // "Index Scan using users_pkey on users u"
+  operation: Text,       // "Index Scan"
+  target: Text?,         // "users"
+  index: Text?,          // "users_pkey"
+  expected_rows: Rows?,  // For one loop. It's none with COSTS OFF.
+  actual: Actual?,       // It's none without ANALYZE.
+}
+
+pub fn Step.loops(self) -> Size { @actual?.loops else 0 }
+
+pub fn Step.has_run(self) -> Bool { @loops() > 0 }
+
+// The time of all of its loops, or 0 if it wasn't timed.
+pub fn Step.total_time(self) -> Micros {
+  claim result == if @actual is some(run) and run.time is some(time) { time * run.loops } else { 0 }
+
+  run = @actual else return 0
+  i128(run.time else 0) * run.loops
+}
+
+pub fn Step.total_rows(self) -> F64? {
+  claim (result is none) == (@actual is none)
+  claim if @actual is some(run) { identical(result, run.rows * F64(run.loops)) }
+
+  run = try @actual
+  run.rows * F64(run.loops)
+}
+
+// The estimate is multiplied too, or every step in a loop would look underestimated. One that never
+// ran keeps its estimate for one loop.
+pub fn Step.total_expected_rows(self) -> F64? {
+  claim (result is none) == (@expected_rows is none)
+  claim if @expected_rows is some(rows) and @has_run() { identical(result, rows * F64(@loops())) }
+
+  rows = try @expected_rows
+  if @has_run() { rows * F64(@loops()) } else { rows }
+}
+
+// The operations whose target is something other than a table.
+const not_on_tables = [
+  "Bitmap Index Scan",
+  "CTE Scan",
+  "Function Scan",
+  "Named Tuplestore Scan",
+  "Subquery Scan",
+  "Table Function Scan",
+  "Values Scan",
+  "WorkTable Scan",
+]
+
+// The table that this step reads or changes.
+pub fn Step.table_name(self) -> Str? {
+  if not_on_tables.has(@operation) { return none }
+  try @target
+}
