@@ -5,7 +5,7 @@ import ./step { Actual, Rows, Step }
 
 // Returns whether the line seems to be a step's, even if it's damaged.
 pub fn has_measurements(line: Str) -> Bool {
-  [" (cost=", " (actual time=", " (actual rows=", " (never executed)"].any(
+  ["(cost=", "(actual time=", "(actual rows=", "(never executed)"].any(
     opening => line.contains(opening)
   )
 }

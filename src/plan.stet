@@ -1,0 +1,57 @@
+// A plan: its steps in the order that they're printed, and how they nest.
+import ./step { Micros, Step }
+
+// How a step serves the one that it's printed under. The last three hold what follows the word in
+// their heading, such as "1 (returns $0)".
+pub type Role =
+  | input            // It feeds rows to that step.
+  | sub_plan(Text)   // That step runs it to work out an expression.
+  | init_plan(Text)  // It runs once, when some step first needs its value.
+  | cte(Text)        // It runs once, as the CTE Scans with its name ask for rows.
+
+pub data Node {
+  step: Step,
+  role: Role,
+  parent: Size?,
+  depth: Size,
+  children: List<Size> = [],
+  details: List<Text> = [],  // The lines under it, such as "Filter: (id > 5)".
+}
+
+pub type Plan {
+  pub readonly nodes: List<Node>,
+  // The time for the whole query, which also covers triggers and starting up.
+  pub execution_time: Size? = none,
+}
+  claim @nodes.size > 0
+  // Only the first step has no parent, and every other comes after its parent.
+  claim every at, node in @nodes {
+    if node.parent is some(parent) { parent < at } else { at == 0 }
+  }
+
+pub fn Plan.new(take root: Step) -> Plan {
+  Plan { nodes: [Node { step: root, role: :input, parent: none, depth: 0 }] }
+}
+
+// Returns the new step's position.
+pub fn Plan.add_step(edit self, parent: Size, take role: Role, take step: Step) -> Size {
+  require parent < @nodes.size
+
+  at = @nodes.size
+  @nodes[parent].children.push(at)
+  @nodes.push(Node { step, role, parent, depth: @nodes[parent].depth + 1 })
+  at
+}
+
+// Adds a line to the last step.
+pub fn Plan.add_detail(edit self, line: Str) { @nodes[@nodes.size - 1].details.push(line) }
+
+pub fn Plan.root(self) -> read Step { @nodes[0].step }
+
+pub fn Plan.is_timed(self) -> Bool { @root().actual?.time is not none }
+
+// It's none for a plan that wasn't run.
+pub fn Plan.total_time(self) -> Micros? {
+  if @execution_time is some(time) { return i128(time) }
+  if @is_timed() { @root().total_time() } else { none }
+}

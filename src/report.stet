@@ -1,0 +1,171 @@
+// Finds the plans in a saved report, which may also hold SQL, psql's framing or a server's log.
+import ./plan { Plan, Role }
+import ./step { Step }
+import ./step_line
+
+pub data Found { line_number: Size, plan: Plan }
+
+pub data Report {
+  plans: List<Found> = [],
+  // The first bad line of each plan that couldn't be read. Such a plan is left out whole, since a
+  // missing step's time would be put down to its parent.
+  damaged_lines: List<Size> = [],
+}
+
+// A plan whose lines are still being read.
+type Draft {
+  found: Found,
+  margin: Size,                        // The first line's indentation.
+  ancestors: List<(Size, Size)> = [],  // The column and position of each step that's still open.
+  next_role: Role = :input,
+  is_in_footer: Bool = false,
+}
+
+type State = between_plans | reading(Draft) | skipping_damage
+
+type Reader {
+  report: Report = Report {},
+  state: State = :between_plans,
+  logged_time: Size? = none,  // auto_explain gives the query's time before its plan.
+}
+
+pub fn parse(text: Str) -> Report {
+  var reader = Reader {}
+  for index, framed in text.trim_prefix("\u{feff}").lines() {
+    line = without_frame(framed)
+    if not line.is_blank() { reader.add_line(index + 1, indentation(line), line.trim()) }
+  }
+
+  reader.end_plan()
+  reader.report
+}
+
+fn Reader.add_line(edit self, line_number: Size, column: Size, line: Str) {
+  if line.strip_prefix("-> ") is some(rest) { return @add_step(line_number, column, rest.trim()) }
+
+  if edit @state is :reading(draft) and column > draft.margin and heading(line) is some(role) {
+    draft.close_steps(column)
+    draft.next_role = role
+    return
+  }
+
+  if edit @state is :reading(draft) and not draft.is_in_footer and column >= draft.margin + 2 {
+    // A detail starts with a label, so this is a step that has lost its arrow.
+    if step_line.has_measurements(line.cut_text(": ").0) { return @reject_plan(line_number) }
+    return draft.found.plan.add_detail(line)
+  }
+
+  if step_line.parse(line) is some(root) {
+    @start_plan(line_number, column, root)
+  } else if execution_time(line) is some(time) {
+    if edit @state is :reading(draft) { draft.found.plan.execution_time = time }
+    @end_plan()
+  } else if logged_time(line) is some(time) {
+    @end_plan()
+    @logged_time = time
+  } else if step_line.has_measurements(line) {
+    if not @is_in_steps() { @end_plan() }
+    @reject_plan(line_number)
+  } else if edit @state is :reading(draft) {
+    draft.is_in_footer = true
+  }
+}
+
+fn Reader.is_in_steps(self) -> Bool { @state is :reading(draft) and not draft.is_in_footer }
+
+fn Reader.start_plan(edit self, line_number: Size, column: Size, take root: Step) {
+  @end_plan()
+  var plan = Plan.new(root)
+  plan.execution_time = @logged_time.take()
+  @state = :reading(Draft { found: Found { line_number, plan }, margin: column })
+}
+
+fn Reader.add_step(edit self, line_number: Size, column: Size, line: Str) {
+  if edit @state is :reading(draft) and step_line.parse(line) is some(step) {
+    if draft.accepts(column, step) { return draft.add_step(column, step) }
+  }
+
+  // Outside a plan, an arrow may be SQL's.
+  if @is_in_steps() or step_line.has_measurements(line) { @reject_plan(line_number) }
+}
+
+fn Reader.end_plan(edit self) {
+  if replace(edit @state, :between_plans) is :reading(draft) { @report.plans.push(draft.found) }
+}
+
+fn Reader.reject_plan(edit self, line_number: Size) {
+  if @state is not :skipping_damage { @report.damaged_lines.push(line_number) }
+  @state = :skipping_damage
+  @logged_time = none
+}
+
+// A step that lacks a measurement that the first one has was cut short.
+fn Draft.accepts(self, column: Size, step: Step) -> Bool {
+  root = @found.plan.root()
+  column > @margin
+    and (step.expected_rows is none) == (root.expected_rows is none)
+    and (step.actual is none) == (root.actual is none)
+    and (not step.has_run() or (step.actual?.time is not none) == @found.plan.is_timed())
+}
+
+fn Draft.add_step(edit self, column: Size, take step: Step) {
+  @close_steps(column)
+  parent = if @ancestors.last() is some((_, at)) { at } else { 0 }
+  at = @found.plan.add_step(parent, replace(edit @next_role, :input), step)
+  @ancestors.push((column, at))
+
+  // What seemed to be the footer was the rest of a string with a line break in it.
+  @is_in_footer = false
+}
+
+fn Draft.close_steps(edit self, column: Size) {
+  while @ancestors.last() is some((open_column, _)) and open_column >= column {
+    _ = @ancestors.pop()
+  }
+}
+
+fn heading(line: Str) -> Role? {
+  match line.cut(' ') {
+    ("SubPlan", some(name)) => :sub_plan(name)
+    ("InitPlan", some(name)) => :init_plan(name)
+    ("CTE", some(name)) if not step_line.has_measurements(name) => :cte(name)
+    else => none
+  }
+}
+
+fn execution_time(line: Str) -> Size? {
+  (label, value) = line.cut_text(": ")
+  if not ["Execution Time", "Execution time", "Total runtime"].has(label) { return none }
+
+  step_line.parse_time(try (try value).strip_suffix(" ms"))
+}
+
+// Reads auto_explain's "… LOG:  duration: 3.651 ms  plan:".
+fn logged_time(line: Str) -> Size? {
+  (_, time) = (try line.strip_suffix(" ms  plan:")).cut_last_text("duration: ")
+  step_line.parse_time(try time)
+}
+
+// Removes what a client puts around each line: pgAdmin's quotes, or psql's borders and labels.
+fn without_frame(framed: Str) -> Text {
+  line = framed.trim_end()
+  if between(line, "\"") is some(quoted) { return quoted.replace("\"\"", "\"") }
+  if line.starts_with("-[ RECORD ") { return "" }
+
+  between(line, "|") else between(line, "│") else line.trim_prefix("QUERY PLAN |")
+}
+
+fn between(line: Str, mark: Str) -> Str? { (try line.strip_prefix(mark)).strip_suffix(mark) }
+
+fn indentation(line: Str) -> Size {
+  var column = 0
+  for byte in line.bytes {
+    match byte {
+      ' ' => column += 1
+      '\t' => column = (column + 1).round_up(8)
+      else => break
+    }
+  }
+
+  column
+}

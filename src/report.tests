@@ -1,0 +1,88 @@
+const measured = "  (cost=0.00..1.00 rows=1 width=4) (actual time=0.001..2.000 rows=1 loops=1)"
+
+// Each @ stands for a step's measurements.
+const sample = """
+  Hash Join@
+    Hash Cond: (a.id = "B".id)
+    CTE recent
+      ->  Seq Scan on c@
+    ->  Seq Scan on a@
+          Filter: (x > 1)
+    ->  Hash@
+          ->  CTE Scan on recent@
+    SubPlan 2
+      ->  Result@
+  Planning Time: 0.100 ms
+  JIT:
+    Functions: 4
+  Execution Time: 2.500 ms
+  """
+
+fn report_of(text: Str) -> Report { parse(text.replace("@", measured)) }
+
+fn plans_of(text: Str) -> List<Plan> { report_of(text).plans.map(found => found.plan) }
+
+fn each_line(text: Str, change: fn(Str) -> Text) -> Text { text.lines().map(change).join("\n") }
+
+test "steps nest by their indentation, and keep their own details" {
+  [found] = plans_of(sample) else panic("there's one plan")
+  expect found.nodes.map(node => node.parent) == [none, 0, 0, 0, 3, 0]
+  expect found.nodes.map(node => node.depth) == [0, 1, 1, 1, 2, 1]
+  expect found.nodes.map(node => node.role)
+    == [:input, :cte("recent"), :input, :input, :input, :sub_plan("2")]
+  expect found.nodes[0].children == [1, 2, 3, 5]
+  expect found.nodes[2].details == ["Filter: (x > 1)"] and found.nodes[5].details.is_empty()
+  expect found.total_time() == 2500
+}
+
+test "a plan reads the same however it was saved" {
+  indented = each_line(sample, line => " {line}")
+  saved = each(
+    "db=> explain analyze select a\n  -> 'b';\n   QUERY PLAN\n------\n{indented}\n(14 rows)\n",
+    indented.trim(),
+    "\u{feff}{sample.replace("\n", "\r\n")}",
+    each_line(sample, line => "\"{line.replace("\"", "\"\"")}\""),
+    each_line(sample, line => "| {line}   |"),
+    each_line(sample, line => "│ {line}   │"),
+    each_line(sample, line => "-[ RECORD 1 ]---\nQUERY PLAN | {line}"),
+    sample.replace("        ", "\t"),
+  )
+  expect report_of(saved).damaged_lines.is_empty() and plans_of(saved) == plans_of(sample)
+}
+
+test "a log holds many plans, each with its own time" {
+  entry = "ms  plan:\n\tQuery Text: select a\n\t  -> 'b'\n\tSort@\n\t  ->  Result@\n"
+  log = "10:00 LOG:  duration: 7.000 {entry}10:01 LOG:  duration: 9.000 {entry}Result@"
+  expect plans_of(log).map(found => found.total_time()) == [7000, 9000, 2000]
+  expect report_of(log).plans.map(found => found.line_number) == [4, 9, 11]
+}
+
+test "a string with a line break doesn't end the plan" {
+  expect plans_of("Sort@\n  Sort Key: ('a\nb'::text)\n  ->  Result@")[0].nodes.size == 2
+}
+
+test "a plan that wasn't run has no time" {
+  expect plans_of("Result  (cost=0.00..0.01 rows=1 width=4)")[0].total_time() is none
+}
+
+test "a damaged plan is reported once, and the plans around it are kept" {
+  bad_line = each(
+    "  ->  Seq Scan on a  (cost=0.00..1.00 ro",
+    "  ->  Seq Scan on a  (cost=0.00..1.00 rows=1 width=4)",
+    "  ->  Seq Sc",
+    "->  Seq Scan on a@",
+    "  Seq Scan on a  (cost=0.00..1.00 ro",
+    "  Seq Scan on a@",
+    "(actual time=0.001..2.000 rows=1 loops=1)",
+  )
+  found = report_of("Result@\nAppend@\n{bad_line}\n  ->  Result@\nLimit@")
+  expect found.damaged_lines == [3]
+  expect found.plans.map(kept => kept.line_number) == [1, 5]
+}
+
+test "steps whose first line is missing or damaged are reported" {
+  expect report_of("  ->  Result@\n  ->  Result@") == Report { damaged_lines: [1] }
+  expect report_of("Sort  (cost=0.00..\n  ->  Result@") == Report { damaged_lines: [1] }
+}
+
+test "other text holds no plans" { expect parse(each("", "select 1;", "a\n-> b")) == Report {} }
