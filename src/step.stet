@@ -67,3 +67,6 @@ pub fn Step.table_name(self) -> Str? {
   if not_on_tables.has(@operation) { return none }
   try @target
 }
+
+// Whether its input runs in several processes at once.
+pub fn Step.is_gather(self) -> Bool { @operation == "Gather" or @operation == "Gather Merge" }

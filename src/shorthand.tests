@@ -1,0 +1,21 @@
+// Lets a test write a step as `Seq Scan on a | 10 7 2.5 3`, which gives its expected rows, actual
+// rows, milliseconds and loops. The last two may be left out, and are then 1.
+import ./plan { Plan }
+import ./report
+
+pub fn expand(text: Str) -> Text { text.lines().map(expand_line).join("\n") }
+
+pub fn plan_of(text: Str) -> Plan {
+  [found] = report.parse(expand(text)).plans else panic("the test has one valid plan")
+  found.plan
+}
+
+fn expand_line(line: Str) -> Text {
+  (title, some(rest)) = line.cut_text(" | ") else return line
+  numbers = rest.words().list()
+  estimated = "{title}  (cost=0.00..1.00 rows={numbers[0]} width=4)"
+  if numbers[1] == "never" { return "{estimated} (never executed)" }
+
+  time = numbers.get(2) else "1"
+  "{estimated} (actual time=0.000..{time} rows={numbers[1]} loops={numbers.get(3) else "1"})"
+}
