@@ -104,7 +104,7 @@ fn is_operation(text: Str) -> Bool {
 }
 
 // Returns the SQL name that the text starts with, without its quotes, and what follows it.
-pub fn split_name(text: Str) -> (Text, Str) {
+fn split_name(text: Str) -> (Text, Str) {
   var name = "", rest = text, is_quoted = false
   while (is_quoted or not rest.starts_with(" ")) and rest.next_char() is some(char) {
     if char != '"' {

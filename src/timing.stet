@@ -1,34 +1,85 @@
 // Separates each step's own time from that of the steps that ran inside it.
 import ./plan { Node, Plan }
-import ./step { Micros }
+import ./step { Micros, Step }
 
 pub data Timing {
   total: Micros,   // As reported, for all of its loops.
-  nested: Micros,  // What the steps directly under it report.
+  nested: Micros,  // What its inputs and its SubPlans report.
+  shared: Micros,  // Its part of the CTEs and InitPlans that it uses.
 }
 
 // It's negative if the timings don't add up.
-pub fn Timing.own(self) -> Micros { @total - @nested }
+pub fn Timing.own(self) -> Micros { @total - @nested - @shared }
 
 pub fn Timing.adds_up(self) -> Bool { @own() >= 0 }
 
-// Returns a Timing for each step.
-pub fn of(plan: Plan) -> List<Timing> {
-  var timings = plan.nodes.map(node => Timing { total: node.step.total_time(), nested: 0 })
-  for node in plan.nodes {
-    if node.parent is some(parent) { timings[parent].nested += time_in_parent(plan, node) }
+// Returns a Timing for each step. `users` comes from `sharing.users`.
+pub fn of(plan: Plan, users: [List<Size>]) -> List<Timing> {
+  var timings = plan.nodes.map(node => Timing {
+    total: node.step.total_time(),
+    nested: node.children.sum(child => time_in_parent(node.step, plan.nodes[child])),
+    shared: 0,
+  })
+
+  for at, node in plan.nodes {
+    if node.role is :cte(_) | :init_plan(_) {
+      charge(edit timings, payers(plan, node, users[at]), node.step.total_time())
+    }
   }
 
   timings
 }
 
-// How much of its parent's time a step accounts for.
-fn time_in_parent(plan: Plan, node: Node) -> Micros {
-  parent = plan.nodes[node.parent else return 0].step
-  if not (parent.is_gather() and node.role is :input) { return node.step.total_time() }
+// How much of its parent's time a step accounts for, just by being under it.
+fn time_in_parent(parent: Step, child: Node) -> Micros {
+  match child.role {
+    // Each process counts as a loop, but they ran side by side, so the Gather waited for just one.
+    :input if parent.is_gather() =>
+      i128(child.step.actual?.time else 0) * min(child.step.loops(), parent.loops())
+    :input | :sub_plan(_) => child.step.total_time()
+    :cte(_) | :init_plan(_) => 0
+  }
+}
 
-  // Each process counts as a loop, but they ran side by side, so the Gather waited for just one.
-  i128(node.step.actual?.time else 0) * min(node.step.loops(), parent.loops())
+// The steps that a CTE or an InitPlan may have run inside, the likeliest first. There are none for
+// a CTE that changes a table and is never read, which runs after the rest of the plan.
+fn payers(plan: Plan, node: Node, users: [Size]) -> List<Size> {
+  ran = users.filter(at => plan.nodes[at].step.has_run())
+  if node.role is :cte(_) { return ran }
+
+  // The owner comes last, for a value that's only used in columns that the report doesn't list.
+  owner = node.parent else panic("the first step isn't an InitPlan")
+  ran.map(user => evaluator(plan, user, owner)) + [owner]
+}
+
+// A Gather works out an InitPlan's value for the steps under it, before it starts them.
+fn evaluator(plan: Plan, user: Size, owner: Size) -> Size {
+  var at = user
+  while at != owner {
+    at = plan.nodes[at].parent else panic("a user is under the owner")
+    if plan.nodes[at].step.is_gather() { return at }
+  }
+
+  user
+}
+
+// The report doesn't say which payer did the work. The first that took long enough is charged for
+// all of it. If none did, they take turns, and the last is charged for whatever is left.
+fn charge(edit timings: List<Timing>, payers: [Size], time: Micros) {
+  last = payers.last() else return
+  if payers.first_where(at => timings[at].own() >= time) is some(payer) {
+    timings[payer].shared += time
+    return
+  }
+
+  var left = time
+  for payer in payers {
+    part = min(left, max(timings[payer].own(), 0))
+    timings[payer].shared += part
+    left -= part
+  }
+
+  timings[last].shared += left
 }
 
 // Whether a step's shortfall could come from rounding. A report rounds the time for one loop to a

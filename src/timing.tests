@@ -1,6 +1,9 @@
+import ./sharing
 import ./shorthand { plan_of }
 
-fn own_times(text: Str) -> List<Micros> { of(plan_of(text)).map(timing => timing.own()) }
+fn timings_of(found: Plan) -> List<Timing> { of(found, sharing.users(found)) }
+
+fn own_times(text: Str) -> List<Micros> { timings_of(plan_of(text)).map(timing => timing.own()) }
 
 test "a step's own time leaves out every loop of its inputs and subplans" {
   text = """
@@ -24,9 +27,85 @@ test "a Gather waits for its processes side by side" {
   expect own_times("Gather Merge | 1 1 110 2\n  ->  Sort | 1 1 100 6") == [20_000, 600_000]
 }
 
+test "a CTE's time comes off the scan that ran it, and only once" {
+  text = """
+    Hash Join | 1 1 130
+      CTE totals
+        ->  Seq Scan on a | 1 1 100
+      ->  CTE Scan on totals t1 | 1 1 5
+      ->  Hash | 1 1 115
+            ->  CTE Scan on totals t2 | 1 1 110
+    """
+  expect own_times(text) == [10_000, 100_000, 5000, 5000, 10_000]
+}
+
+test "scans that each ran part of a CTE share its time" {
+  text = """
+    Nested Loop | 1 1 120
+      CTE My Totals
+        ->  Seq Scan on a | 1 1 100
+      ->  CTE Scan on "My Totals" t1 | 1 1 60
+      ->  CTE Scan on "My Totals" t2 | 1 1 50
+    """
+  expect own_times(text) == [10_000, 100_000, 0, 10_000]
+  expect own_times(text.replace("1 1 50", "1 1 30")) == [30_000, 100_000, 0, -10_000]
+}
+
+test "a CTE is hidden by an inner one of the same name" {
+  text = """
+    CTE Scan on c | 1 1 100
+      CTE c
+        ->  CTE Scan on c c_1 | 1 1 70
+              CTE c
+                ->  Result | 1 1 30
+    """
+  expect own_times(text) == [30_000, 40_000, 30_000]
+}
+
+test "a CTE that changes a table and isn't read runs outside the other steps" {
+  expect own_times("Result | 1 1 1\n  CTE gone\n    ->  Delete on a | 0 0 50") == [1000, 50_000]
+}
+
+test "an InitPlan's time comes off the first step that needs its value" {
+  (heading, value) = each(("1 (returns $0)", "$0"), ("1", "(InitPlan 1).col1"))
+  text = """
+    Limit | 1 1 301
+      InitPlan {heading}
+        ->  Result | 1 1 50
+      ->  Bitmap Heap Scan on a | 1 1 300
+            Recheck Cond: (x > {value})
+            ->  Bitmap Index Scan on i | 1 1 60
+                  Index Cond: (x > {value})
+    """
+  expect own_times(text) == [1000, 50_000, 240_000, 10_000]
+}
+
+test "an InitPlan that no step mentions comes off the step that it's under" {
+  text = """
+    Result | 1 1 120
+      InitPlan 1 (returns $1)
+        ->  Result | 1 1 50
+      ->  Seq Scan on a | 1 1 60
+            Filter: (x > $10)
+    """
+  expect own_times(text) == [10_000, 50_000, 60_000]
+}
+
+test "a Gather runs an InitPlan for its workers" {
+  text = """
+    Limit | 1 1 156
+      InitPlan 1
+        ->  Result | 1 1 50
+      ->  Gather | 1 1 155
+            ->  Parallel Seq Scan on a | 1 1 100 3
+                  Filter: (x > (InitPlan 1).col1)
+    """
+  expect own_times(text) == [1000, 50_000, 5000, 300_000]
+}
+
 test "timings that don't add up are flagged, and nothing is adjusted" {
   found = plan_of("Limit | 1 1 9\n  ->  Sort | 1 1 5\n    ->  Seq Scan on a | 1 1 7")
-  timings = of(found)
+  timings = timings_of(found)
   expect timings.map(timing => timing.total) == [9000, 5000, 7000]
   expect timings.map(timing => timing.own()) == [4000, -2000, 7000]
   expect timings.map(timing => timing.adds_up()) == [true, false, true]
@@ -35,7 +114,7 @@ test "timings that don't add up are flagged, and nothing is adjusted" {
 
 test "a shortfall that rounding explains is flagged too" {
   found = plan_of("Nested Loop | 1 1 800\n  ->  Memoize | 1 1 0.001 1000000")
-  expect not of(found)[0].adds_up() and is_within_rounding(found, 0, of(found)[0])
+  expect not timings_of(found)[0].adds_up() and is_within_rounding(found, 0, timings_of(found)[0])
 }
 
 test "the query's time may be more or less than its steps report" {
