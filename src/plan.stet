@@ -55,3 +55,8 @@ pub fn Plan.total_time(self) -> Micros? {
   if @execution_time is some(time) { return i128(time) }
   if @is_timed() { @root().total_time() } else { none }
 }
+
+// The steps directly under this one that feed it rows. A join's outer side is first.
+pub fn Plan.inputs(self, at: Size) -> List<Size> {
+  @nodes[at].children.filter(child => @nodes[child].role is :input)
+}

@@ -1,0 +1,57 @@
+// Decides whether a step is to blame for a bad row estimate.
+import ./step { Rows }
+
+// How far an estimate was out, as the logarithm of actual over expected rows, in millionths. So
+// it's positive if there were more rows than expected, and errors that multiply have misses that
+// add up.
+pub type Miss = Int where -100_000_000 <= it <= 100_000_000
+
+pub const tenfold = 1_000_000
+pub const twofold = 301_029
+
+// Takes the rows for one loop, so that a step isn't blamed for how often it was run. The planner
+// never expects less than one row, so fewer count as one.
+pub fn miss_of(expected: Rows, actual: Rows) -> Miss {
+  ratio = max(actual, 1.0) / max(expected, 1.0)
+  miss = (ratio.log10() * F64(tenfold)).round().to_int() else panic("the ratio is positive")
+  Miss(miss)
+}
+
+pub fn factor(miss: Miss) -> F64 { (10.0).pow(F64(miss.abs()) / F64(tenfold)) }
+
+pub fn is_bad(miss: Miss) -> Bool { miss.abs() >= tenfold }
+
+// How much of an input's error is in the same direction as `miss`.
+pub fn contribution(input: Miss, miss: Miss) -> Int {
+  max(if miss > 0 { input } else { -input }, 0)
+}
+
+// Whether a bad estimate began at a step, given the misses of the steps that feed it.
+//
+// A join multiplies its inputs' errors, so they're taken together. If one was already bad, the step
+// has to add a bad error of its own. Otherwise it's where the estimate first went badly wrong, and
+// it's enough that it doubled the error.
+pub fn is_source(miss: Miss, inputs: [Miss]) -> Bool {
+  inherited = inputs.sum(input => i128(contribution(input, miss)))
+  was_bad = inputs.any(input => contribution(input, miss) >= tenfold)
+  is_bad(miss) and miss.abs() - inherited >= if was_bad { tenfold } else { twofold }
+}
+
+test "ten times too many or too few rows is bad" {
+  expect is_bad(miss_of(7.0, 70.0)) and is_bad(miss_of(70.0, 7.0)) and is_bad(miss_of(1e100, 0.0))
+  expect not is_bad(miss_of(100.0, 999.0)) and not is_bad(miss_of(999.0, 100.0))
+  expect miss_of(1.0, 0.0) == 0 and miss_of(0.0, 0.25) == 0
+  expect factor(miss_of(500.0, 2.0)).round() == 250.0
+}
+
+test "a step is a source only if it adds to what it was given" {
+  (exact, five, hundred) = (miss_of(1.0, 1.0), miss_of(1.0, 5.0), miss_of(1.0, 100.0))
+  expect is_source(hundred, []) and is_source(hundred, [exact, five])
+  expect is_source(hundred, [-hundred]) and is_source(-hundred, [hundred])
+  expect is_source(miss_of(1.0, 1000.0), [hundred])
+
+  expect not is_source(five, []) and not is_source(hundred, [hundred, -hundred])
+  expect not is_source(miss_of(1.0, 900.0), [hundred])
+  expect not is_source(miss_of(1.0, 25.0), [five, five])
+  expect not is_source(miss_of(1.0, 11.0), [miss_of(1.0, 9.0)])
+}

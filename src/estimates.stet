@@ -1,0 +1,125 @@
+// Traces bad row estimates to the steps where they began.
+import ./blame { Miss }
+import ./plan { Plan }
+import ./step { Step }
+
+pub type Verdict =
+  | unknown    // There are no two counts to compare.
+  | close      // It's less than ten times out.
+  | inherited  // It's bad, because of the steps that feed it.
+  | source     // It went bad here.
+
+pub data Estimate {
+  verdict: Verdict,
+  miss: Miss,          // It's 0 if the verdict is `unknown`.
+  inputs: List<Size>,  // The steps whose estimates this one was worked out from.
+}
+
+type Handling =
+  | estimates    // It filters, joins, groups or makes rows, and the planner guesses how many.
+  | passes_on    // It hands on its inputs' rows, so it has no guess of its own to get wrong.
+  | buffers      // The same, but its count is of rows that were read from it, maybe many times.
+  | hides_count  // The same, but it reports no rows, whatever it handled.
+
+table handling(operation: Str) -> Handling {
+  "Append" or "Merge Append" or "Parallel Append" => :passes_on
+  "Gather" or "Gather Merge"                  => :passes_on
+  "Hash" or "Parallel Hash" or "Memoize"      => :passes_on
+  "Limit" or "LockRows"                       => :passes_on
+  "Sort" or "Incremental Sort" or "Materialize" => :buffers
+  "BitmapAnd" or "BitmapOr"                   => :hides_count
+  "Insert" or "Update" or "Delete" or "Merge" => :hides_count
+  else                                        => :estimates
+}
+
+// Returns an Estimate for each step. `users` comes from `sharing.users`.
+pub fn of(plan: Plan, users: [List<Size>]) -> List<Estimate> {
+  misses = plan.nodes.map(node => miss_of(node.step))
+  feeders = feeders_of(plan, users)
+  List.filled_by(plan.nodes.size, at => {
+    inputs = inputs_of(plan, feeders, at)
+    input_misses: List<Miss> = inputs.map(input => misses[input] else 0)
+    verdict = judge(plan.nodes[at].step, misses[at], input_misses)
+    Estimate { verdict, miss: misses[at] else 0, inputs }
+  })
+}
+
+fn judge(step: Step, measured: Miss?, inputs: [Miss]) -> Verdict {
+  miss = measured else return :unknown
+  if not blame.is_bad(miss) { return :close }
+
+  is_source = handling(step.operation) is :estimates and blame.is_source(miss, inputs)
+  if is_source { :source } else { :inherited }
+}
+
+fn miss_of(step: Step) -> Miss? {
+  if not step.has_run() or handling(step.operation) is :hides_count { return none }
+  blame.miss_of(try step.expected_rows, (try step.actual).rows)
+}
+
+// The steps that each step gets its rows from. A subplan only supplies a value, so it isn't one.
+fn feeders_of(plan: Plan, users: [List<Size>]) -> List<List<Size>> {
+  var feeders = List.filled_by(plan.nodes.size, at => plan.inputs(at))
+  for at, node in plan.nodes {
+    if node.role is :cte(_) {
+      for scan in users[at] { feeders[scan].push(at) }
+    }
+
+    if node.step.operation == "WorkTable Scan" and recursion_start(plan, at) is some(start) {
+      feeders[at].push(start)
+    }
+  }
+
+  feeders
+}
+
+// A WorkTable Scan's estimate is a multiple of that for the first half of its Recursive Union.
+fn recursion_start(plan: Plan, scan: Size) -> Size? {
+  var at = scan
+  loop {
+    parent = try plan.nodes[at].parent
+    if plan.nodes[parent].step.operation == "Recursive Union" {
+      if plan.inputs(parent) is [start, recursive] and recursive == at { return start }
+    }
+
+    at = parent
+  }
+}
+
+// Looks through the feeders whose own counts can't be trusted.
+fn inputs_of(plan: Plan, feeders: [List<Size>], at: Size) -> List<Size> {
+  var inputs = List<Size>(), pending = feeders[at].reversed()
+  while pending.pop() is some(feeder) {
+    if handling(plan.nodes[feeder].step.operation) is :buffers | :hides_count {
+      pending.append(feeders[feeder].reversed())
+    } else {
+      inputs.push(feeder)
+    }
+  }
+
+  inputs
+}
+
+// Follows a step's largest inherited error down to the first step that didn't inherit it. That's
+// a source, unless the error built up from smaller ones.
+pub fn origin(estimates: [Estimate], start: Size) -> Size {
+  var at = start
+  while estimates[at].verdict is :inherited {
+    miss = estimates[at].miss
+    culprits =
+      estimates[at].inputs.filter(input => blame.contribution(estimates[input].miss, miss) > 0)
+    at = culprits.min_by(input => -estimates[input].miss.abs()) else break
+  }
+
+  at
+}
+
+// The steps where bad estimates began, the deepest first, and the worst first at each depth.
+pub fn sources(plan: Plan, estimates: [Estimate]) -> List<Size> {
+  var found = List<Size>()
+  for at, estimate in estimates {
+    if estimate.verdict is :source { found.push(at) }
+  }
+
+  found.sorted_by(at => (-plan.nodes[at].depth, -estimates[at].miss.abs()))
+}

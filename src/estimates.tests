@@ -1,0 +1,113 @@
+import ./sharing
+import ./shorthand { plan_of }
+
+fn estimates_of(text: Str) -> List<Estimate> {
+  found = plan_of(text)
+  of(found, sharing.users(found))
+}
+
+fn verdicts(text: Str) -> List<Verdict> { estimates_of(text).map(estimate => estimate.verdict) }
+
+fn sources_of(text: Str) -> List<Size> { sources(plan_of(text), estimates_of(text)) }
+
+test "an error is traced past the steps that inherit it, and a loop's inner side isn't blamed" {
+  text = """
+    Sort | 20 40000
+      ->  Nested Loop | 20 40000
+            ->  Seq Scan on a | 10 20000
+            ->  Index Scan using i on b | 2 2 0.01 20000
+    """
+  expect verdicts(text) == [:inherited, :inherited, :source, :close]
+  expect origin(estimates_of(text), 0) == 2
+}
+
+test "sources are listed deepest first, and then worst first" {
+  text = """
+    Hash Join | 1 9000000000
+      ->  Seq Scan on a | 1 20
+      ->  Seq Scan on b | 5000 1
+      ->  Hash | 1 10
+            ->  Seq Scan on c | 1 10
+    """
+  expect sources_of(text) == [4, 2, 1, 0]
+}
+
+test "an error that built up from smaller ones has no source" {
+  text = "Hash Join | 10 250\n  ->  Seq Scan on a | 10 40\n  ->  Seq Scan on b | 10 60"
+  expect verdicts(text) == [:inherited, :close, :close] and origin(estimates_of(text), 0) == 2
+}
+
+test "an error that an aggregate absorbs doesn't excuse the join above it" {
+  text = """
+    Nested Loop | 1 500
+      ->  Aggregate | 1 1
+            ->  Seq Scan on a | 1 1000
+      ->  Seq Scan on b | 500 500
+    """
+  expect sources_of(text) == [2, 0]
+}
+
+test "a subplan's error doesn't excuse the step that runs it" {
+  expect sources_of("Seq Scan on a | 1 100\n  SubPlan 1\n    ->  Seq Scan on b | 1 100") == [1, 0]
+}
+
+test "a CTE Scan inherits from its CTE" {
+  text = """
+    Hash Join | 10 9000
+      CTE c
+        ->  Seq Scan on a | 10 9000
+      ->  Hash | 10 9000
+            ->  CTE Scan on c | 10 9000
+    """
+  expect sources_of(text) == [1] and origin(estimates_of(text), 0) == 1
+}
+
+test "a WorkTable Scan inherits from the start of its recursion" {
+  text = """
+    Recursive Union | 101 90000
+      ->  Seq Scan on a | 1 900
+      ->  Hash Join | 10 9000 1 10
+            ->  WorkTable Scan on tree | 10 9000 1 10
+    """
+  expect sources_of(text) == [1]
+}
+
+test "steps that always report no rows aren't judged, and errors pass through them" {
+  text = """
+    Update on a | 50 0
+      ->  Bitmap Heap Scan on a | 50 5000
+            ->  BitmapAnd | 50 0
+                  ->  Bitmap Index Scan on i | 100 10000
+                  ->  Bitmap Index Scan on j | 90000 90000
+    """
+  expect verdicts(text) == [:unknown, :inherited, :unknown, :source, :close]
+}
+
+test "a merge join that rereads a sort is blamed, and the sort isn't" {
+  text = """
+    Merge Join | 1000 80000
+      ->  Index Scan using i on a | 1000 1000
+      ->  Sort | 1000 80000
+            ->  Seq Scan on b | 1000 1000
+    """
+  expect sources_of(text) == [0]
+}
+
+test "a step that never ran isn't blamed, and nor is the Append that skipped it" {
+  text = "Append | 9010 10\n  ->  Seq Scan on a | 9000 never\n  ->  Seq Scan on b | 10 10"
+  expect verdicts(text) == [:inherited, :unknown, :close] and origin(estimates_of(text), 0) == 0
+}
+
+test "one wrong scan is the only source, however many joins pass its error up" (sizes: List<u8>) {
+  (expected, actual) = each((5, 5000), (5000, 5))
+
+  // Each join keeps a different multiple of its outer side, as the planner expected.
+  var text = ""
+  for depth, size in sizes {
+    multiple = Int(size) + 1
+    text.add("Hash Join | {expected * multiple} {actual * multiple}\n{" ".repeat(depth + 1)}->  ")
+  }
+
+  text.add("Seq Scan on a | {expected} {actual}")
+  expect sources_of(text) == [sizes.size] and origin(estimates_of(text), 0) == sizes.size
+}
