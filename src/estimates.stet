@@ -1,13 +1,15 @@
 // Traces bad row estimates to the steps where they began.
 import ./blame { Miss }
+import ./early_stop
 import ./plan { Plan }
 import ./step { Step }
 
 pub type Verdict =
-  | unknown    // There are no two counts to compare.
-  | close      // It's less than ten times out.
-  | inherited  // It's bad, because of the steps that feed it.
-  | source     // It went bad here.
+  | unknown        // There are no two counts to compare.
+  | close          // It's less than ten times out.
+  | stopped_early  // It returned far fewer rows, but may not have been asked for them all.
+  | inherited      // It's bad, because of the steps that feed it.
+  | source         // It went bad here.
 
 pub data Estimate {
   verdict: Verdict,
@@ -36,17 +38,19 @@ table handling(operation: Str) -> Handling {
 pub fn of(plan: Plan, users: [List<Size>]) -> List<Estimate> {
   misses = plan.nodes.map(node => miss_of(node.step))
   feeders = feeders_of(plan, users)
+  may_have_stopped = early_stop.of(plan, users)
   List.filled_by(plan.nodes.size, at => {
     inputs = inputs_of(plan, feeders, at)
     input_misses: List<Miss> = inputs.map(input => misses[input] else 0)
-    verdict = judge(plan.nodes[at].step, misses[at], input_misses)
+    verdict = judge(plan.nodes[at].step, misses[at], input_misses, may_have_stopped[at])
     Estimate { verdict, miss: misses[at] else 0, inputs }
   })
 }
 
-fn judge(step: Step, measured: Miss?, inputs: [Miss]) -> Verdict {
+fn judge(step: Step, measured: Miss?, inputs: [Miss], may_have_stopped: Bool) -> Verdict {
   miss = measured else return :unknown
   if not blame.is_bad(miss) { return :close }
+  if miss < 0 and may_have_stopped { return :stopped_early }
 
   is_source = handling(step.operation) is :estimates and blame.is_source(miss, inputs)
   if is_source { :source } else { :inherited }
