@@ -70,3 +70,8 @@ pub fn Step.table_name(self) -> Str? {
 
 // Whether its input runs in several processes at once.
 pub fn Step.is_gather(self) -> Bool { @operation == "Gather" or @operation == "Gather Merge" }
+
+// The title without its index and alias.
+pub fn Step.short_title(self) -> Text {
+  if @target is some(target) { "{@operation} on {target}" } else { @operation }
+}

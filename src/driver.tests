@@ -1,0 +1,42 @@
+// Runs the view with no terminal.
+import extra/term_ui as ui
+import extra/tui { Frame }
+import ./app { App }
+import ./folder { Contents }
+import ./library { Library }
+import ./view
+
+pub const up = "\x1b[A"
+pub const down = "\x1b[B"
+pub const right = "\x1b[C"
+pub const left = "\x1b[D"
+pub const escape = "\x1b"
+
+const examples = embed "../examples/"
+
+pub fn example_library() -> Library {
+  var contents = Contents {}
+  for (name, bytes) in examples { contents.add_file(name, bytes) }
+  Library.new(contents)
+}
+
+pub fn render(edit session: ui.Session, edit app: App, library: Library) -> Frame {
+  session.render((edit provider) => with ui.View = edit provider { view.show(edit app, library) })
+}
+
+pub fn frame_after(library: Library, keys: Str, size: (Int, Int) = (80, 24)) -> Frame {
+  var app = App.new(library), session = ui.Session.new(size)
+  session.send_keys(keys, uses_alt: false)
+  render(edit session, edit app, library)
+}
+
+// These two have one space wherever the screen has several.
+pub fn screen_after(keys: Str) -> Text { squeezed(frame_after(example_library(), keys).text()) }
+
+pub fn selection_after(keys: Str) -> Text {
+  squeezed(ui.highlighted_text(frame_after(example_library(), keys)))
+}
+
+pub fn squeezed(text: Str) -> Text {
+  text.lines().map(line => line.words().list().join(" ")).join("\n")
+}

@@ -1,0 +1,65 @@
+// Reads the saved plans. This is the only module that touches files.
+import io
+import ./analysis { Analysis }
+import ./report
+
+// A file, or a part of one, that gave no plan.
+pub data Skipped { name: Text, reason: Text }
+
+pub data Contents { plans: List<Analysis> = [], skipped: List<Skipped> = [] }
+
+// Reads a folder and those below it, or else one file. It fails only if `path` itself can't be
+// read.
+pub fn load(path: Path) -> Contents {
+  var contents = Contents {}
+  if io.stat(path)?.kind != :folder {
+    contents.add_file(path.display(), io.read(path))
+    return contents
+  }
+
+  entries = io.walk(
+    path,
+    enter: below => not is_hidden(below),
+    on_failure: (below, e) => contents.skip(below, "{e.reason}"),
+  )
+  for entry in entries {
+    if is_hidden(entry.name) or entry.stat.kind is :folder { continue }
+    contents.add_entry(entry) catch e { contents.skip(entry.name, "{e.reason}") }
+  }
+
+  contents
+}
+
+fn is_hidden(name: Str) -> Bool { name.starts_with(".") or name.contains("/.") }
+
+fn Contents.add_entry(edit self, entry: io.WalkEntry) {
+  // Reading a pipe or a device could wait for ever.
+  if io.stat(entry.path)?.kind != :file { return @skip(entry.name, "not a regular file") }
+  @add_file(entry.name, io.read(entry.path))
+}
+
+pub fn Contents.add_file(edit self, name: Str, bytes: [u8]) {
+  // A stray byte in a condition's string shouldn't cost the whole plan.
+  text = bytes.utf8_lossy()
+  found = report.parse(text)
+  if found.plans.is_empty() and found.damaged_lines.is_empty() {
+    return @skip(name, why_no_plan(text))
+  }
+
+  for line in found.damaged_lines {
+    @skip("{name}:{line}", "a step is cut off or damaged, so its plan is left out")
+  }
+
+  has_several = found.plans.size + found.damaged_lines.size > 1
+  for each in take found.plans {
+    label = if has_several { "{name}:{each.line_number}" } else { name }
+    @plans.push(Analysis.new(label, each.plan))
+  }
+}
+
+fn Contents.skip(edit self, name: Str, reason: Str) { @skipped.push(Skipped { name, reason }) }
+
+fn why_no_plan(text: Str) -> Str {
+  is_structured = ["Node Type", "Node-Type"].any(key => text.contains(key))
+  if is_structured { "save it with FORMAT TEXT, not as JSON, YAML or XML" } else { "no plan found" }
+}

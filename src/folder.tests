@@ -1,0 +1,45 @@
+import system { FakeDisk }
+import ./shorthand { expand }
+
+with Fs, Disk, FileInfo, FileControl = FakeDisk.new()
+
+fn write(name: Str, text: Str) { Fs.files[name] = copy expand(text).bytes }
+
+fn names(contents: Contents) -> List<Text> { contents.plans.map(found => found.name) }
+
+test "plans are read from a folder and those below it, apart from hidden ones" {
+  for name in ["b.txt", "a/c.plan", ".git/d", "a/.e.swp"] { write("plans/{name}", "Result | 1 1") }
+  write("plans/log", "Result | 1 1\n\nLimit | 1 1")
+  contents = load("plans")
+  expect names(contents) == ["a/c.plan", "b.txt", "log:1", "log:3"] and contents.skipped.is_empty()
+}
+
+test "one file can be opened, even with bytes that aren't UTF-8" {
+  Fs.files["one"] = concat([expand("Result | 1 1\n  Filter: (a = '"), [0xe9], "')"])
+  expect names(load("one")) == ["one"]
+}
+
+test "every file that gives no plan is listed, with the reason" {
+  write("plans/cut", "Result | 1 1\nSort | 1 1\n  ->  Seq Sc")
+  write("plans/json", `[{"Plan": {"Node Type": "Result"}}]`)
+  write("plans/notes", "Ask Sam about this.")
+  contents = load("plans")
+  expect names(contents) == ["cut:1"]
+  expect contents.skipped.map(each => "{each.name}: {each.reason}") == [
+    "cut:3: a step is cut off or damaged, so its plan is left out",
+    "json: save it with FORMAT TEXT, not as JSON, YAML or XML",
+    "notes: no plan found",
+  ]
+}
+
+test "a file that can't be read doesn't stop the others" {
+  for name in ["a", "b"] { write("plans/{name}", "Result | 1 1") }
+  Fs.read.answer_next(:failed(:denied))
+  contents = load("plans")
+  expect names(contents) == ["b"]
+  expect contents.skipped == [Skipped { name: "a", reason: "access is denied" }]
+}
+
+test "a missing folder is a failure" {
+  expect load("nowhere") fails io.Error { reason: :missing, .. }
+}

@@ -1,0 +1,53 @@
+// How numbers are written on the screen.
+import ./blame { Miss }
+import ./step { Micros }
+
+// Milliseconds, with every digit that a report has.
+pub fn ms(time: Micros) -> Text {
+  sign = if time < 0 { "-" } else { "" }
+  "{sign}{"{time.abs() / 1000}".with_commas()}.{Int(time.abs() % 1000).zero_pad(3)}"
+}
+
+// A count of rows, which may be a fraction or astronomical.
+pub fn count(value: F64) -> Text {
+  if value < 1e12 {
+    return value.to_fixed(2).without_trailing_zeros().with_commas()
+  }
+
+  digits = value.to_fixed(0)
+  "{digits[..1]}.{digits[1..2]}e{digits.size - 1}"
+}
+
+// How many times too many or too few rows there were. It's never rounded up to look bad.
+pub fn factor(miss: Miss) -> Text {
+  times = blame.factor(miss)
+  if blame.is_bad(miss) { return "{count(three_digits(times))}×" }
+  "{min(times, 9.9).to_fixed(1)}×"
+}
+
+// A Miss doesn't hold enough digits to show them all.
+fn three_digits(value: F64) -> F64 {
+  unit = (10.0).pow(max(value.log10().floor() - 2.0, 0.0))
+  (value / unit).round() * unit
+}
+
+pub fn percent(part: Micros, whole: Micros) -> Text {
+  if whole <= 0 or part < 0 { "" } else { "{(200 * part + whole) / (2 * whole)}%" }
+}
+
+const partial_blocks = ["", "▏", "▎", "▍", "▌", "▋", "▊", "▉"]
+
+pub fn bar(part: Micros, whole: Micros, width: Size) -> Text {
+  if whole <= 0 or part < 0 { return "" }
+
+  eighths = Int(part * 8 * width / whole)
+  "{"█".repeat(eighths / 8)}{partial_blocks[eighths % 8]}"
+}
+
+expect ms(0) == "0.000" and ms(1_234_005) == "1,234.005" and ms(-20) == "-0.020"
+expect count(0.0) == "0" and count(0.25) == "0.25" and count(48_210.0) == "48,210"
+expect count(2.5e15) == "2.5e15"
+expect factor(blame.miss_of(11.0, 48_210.0)) == "4,380×" and factor(-blame.tenfold) == "10×"
+expect factor(blame.miss_of(1000.0, 9999.0)) == "9.9×" and factor(0) == "1.0×"
+expect percent(2, 3) == "67%" and percent(-1, 3) == "" and percent(0, 0) == ""
+expect bar(3, 8, 4) == "█▌" and bar(8, 8, 2) == "██" and bar(0, 0, 2) == ""

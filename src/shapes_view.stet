@@ -1,0 +1,109 @@
+// The first screen: the shapes by total time, and below them the plans of the selected one.
+import extra/term_ui as ui
+import extra/tui { Run }
+import ./analysis { Analysis }
+import ./app { App }
+import ./library { Library }
+import ./look
+import ./numbers
+
+const bar_width = 6
+
+const shape_columns = [
+  ui.TableColumn { title: "#", width: :fit, align: :right },
+  ui.TableColumn { title: "Total ms", width: :fit, align: :right },
+  ui.TableColumn { title: "Share", width: :fixed(bar_width + 5) },
+  ui.TableColumn { title: "Plans", width: :fit, align: :right },
+  ui.TableColumn { title: "", width: :fixed(2) },
+  ui.TableColumn { title: "Tables and first step" },
+]
+
+const plan_columns = [
+  ui.TableColumn { title: "Total ms", width: :fit, align: :right },
+  ui.TableColumn { title: "", width: :fixed(2) },
+  ui.TableColumn { title: "File" },
+  ui.TableColumn { title: "Slowest step" },
+]
+
+pub fn show(edit app: App, library: Library) {
+  plans = library.plan_count().with_noun("plan", "plans")
+  shapes = library.shapes.size.with_noun("shape", "shapes")
+  ui.styled_text(
+    runs: [
+      Run { text: " Inside a Slow Query", style: look.strong },
+      Run { text: "  {plans} in {shapes}, {numbers.ms(library.total_time)} ms" },
+    ],
+    wraps: false,
+  )
+
+  ui.panel("Shapes, by total time", height: :weighted(3), padding: (1, 0), () => {
+    row = ui.table_list("shapes", shape_columns, app.listed.size, app.row, (at, column) => {
+      shape_cell(library, app.listed[at], column)
+    })
+
+    app.select_row(row)
+  })
+
+  if app.shape() is some(shape) { plan_list(edit app, library, shape) }
+}
+
+fn shape_cell(library: Library, at: Size, column: Size) {
+  shape = library.shapes[at]
+  slowest = library.plan(at, 0).plan
+  time = shape.group.total_time
+  match column {
+    0 => ui.label("{at + 1}", style: look.faint, align: :right)
+    1 => ui.label(
+      if slowest.total_time() is none { look.blank } else { numbers.ms(time) },
+      align: :right,
+    )
+    2 => {
+      percent = numbers.percent(time, library.total_time).pad_start(4)
+      ui.label("{percent} {numbers.bar(time, library.total_time, bar_width)}", style: look.time)
+    }
+    3 => ui.label(shape.group.members.size.with_commas(), align: :right)
+    4 => marks(shape.has_bad_estimate, shape.adds_up)
+    else => {
+      tables = if shape.tables.is_empty() { "no table" } else { shape.tables.join(", ") }
+      ui.styled_text(
+        runs: [
+          Run { text: tables },
+          Run { text: " · {slowest.root().operation}", style: look.faint },
+        ],
+        wraps: false,
+      )
+    }
+  }
+}
+
+fn marks(has_bad_estimate: Bool, adds_up: Bool) {
+  ui.styled_text(
+    runs: [
+      Run { text: if has_bad_estimate { look.source_mark } else { " " }, style: look.source },
+      Run { text: if adds_up { " " } else { look.mismatch_mark }, style: look.mismatch },
+    ],
+    wraps: false,
+  )
+}
+
+fn plan_list(edit app: App, library: Library, shape: Size) {
+  count = library.shapes[shape].group.members.size
+  ui.panel("Plans of shape {shape + 1}", height: :weighted(2), padding: (1, 0), () => {
+    member = ui.table_list("plans", plan_columns, count, app.member, (at, column) => {
+      plan_cell(library.plan(shape, at), column)
+    })
+
+    app.select_member(library, member)
+  })
+}
+
+fn plan_cell(found: Analysis, column: Size) {
+  match column {
+    0 => ui.label(found.plan.total_time().map(numbers.ms) else look.blank, align: :right)
+    1 => marks(found.has_bad_estimate(), found.adds_up())
+    2 => ui.label(found.name)
+    else => ui.label(
+      found.slowest_step().map(at => found.plan.nodes[at].step.short_title()) else look.blank
+    )
+  }
+}

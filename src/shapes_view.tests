@@ -1,0 +1,15 @@
+import ./driver { down, screen_after, selection_after }
+
+test "shapes are ranked by total time, with their tables and flags" {
+  screen = screen_after("")
+  expect screen.contains("8 plans in 5 shapes")
+  expect selection_after("").starts_with("1 8,475.217 62%")
+  expect screen.contains("2 ◆ orders, customers, order_items · Sort")
+  expect screen.contains("1 ! order_items, products · Nested Loop")
+}
+
+test "the selected shape's plans are listed, the slowest first" {
+  expect screen_after("").contains("◆ revenue-lisbon.txt Index Scan on order_items")
+  expect selection_after("{down.repeat(3)}\t")
+    == "342.691 auto_explain.log:15 Index Scan Backward on orders"
+}
