@@ -2,14 +2,16 @@
 import ./estimates { Estimate }
 import ./plan { Plan }
 import ./sharing
+import ./step { Micros }
 import ./timing { Timing }
 
 pub type Analysis {
   pub readonly name: Text,  // Its file, and its line if the file has several plans.
   pub readonly plan: Plan,
-  pub readonly timings: List<Timing>,      // One for each step.
+  pub readonly timings: List<Timing>,  // One for each step.
   pub readonly estimates: List<Estimate>,  // One for each step.
-  pub readonly sources: List<Size>,        // Where bad estimates began, the deepest first.
+  pub readonly sources: List<Size>,  // Where bad estimates began, the deepest first.
+  pub readonly work: Micros,  // What a step's share is of: all the own times that aren't negative.
 }
 
 pub fn Analysis.new(name: Str, take plan: Plan) -> Analysis {
@@ -17,7 +19,8 @@ pub fn Analysis.new(name: Str, take plan: Plan) -> Analysis {
   timings = timing.of(plan, users)
   judged = estimates.of(plan, users)
   sources = estimates.sources(plan, judged)
-  Analysis { name, plan, timings, estimates: judged, sources }
+  work = timings.sum(each => max(each.own(), 0))
+  Analysis { name, plan, timings, estimates: judged, sources, work }
 }
 
 // Whether each step's timings add up, and the steps fit in the query's time.

@@ -1,10 +1,12 @@
 // Where the user is in the library, and how they move. This module knows nothing about the screen.
+import ./analysis { Analysis }
 import ./library { Library }
 
 pub type App {
   pub readonly listed: List<Size>,  // The shapes that are on the list.
   pub readonly row: Size = 0,       // The selected one, as a position in `listed`.
   pub readonly member: Size = 0,    // The selected plan of that shape.
+  pub readonly step: Size? = none,  // The selected step of that plan, while the plan is open.
 }
 
 pub fn App.new(library: Library) -> App {
@@ -19,9 +21,33 @@ pub fn App.select_row(edit self, row: Int) {
   if row == @row or not 0 <= row < @listed.size { return }
   @row = row
   @member = 0
+  @step = none
 }
 
+// An open plan stays at the same step, which every plan of its shape has.
 pub fn App.select_member(edit self, library: Library, member: Int) {
   shape = @shape() else return
   if 0 <= member < library.shapes[shape].group.members.size { @member = member }
+}
+
+pub fn App.plan(self, library: Library) -> read Analysis? { library.plan(try @shape(), @member) }
+
+// Opens the selected plan at this step.
+pub fn App.select_step(edit self, library: Library, step: Int) {
+  found = @plan(library) else return
+  if 0 <= step < found.plan.nodes.size { @step = step }
+}
+
+pub fn App.close_plan(edit self) { @step = none }
+
+// Goes to the step under the selected one that took the longest.
+pub fn App.descend(edit self, library: Library) {
+  found = @plan(library) else return
+  children = found.plan.nodes[@step else return].children
+  if children.min_by(child => -found.timings[child].total) is some(child) { @step = child }
+}
+
+pub fn App.ascend(edit self, library: Library) {
+  found = @plan(library) else return
+  if found.plan.nodes[@step else return].parent is some(parent) { @step = parent }
 }

@@ -4,6 +4,7 @@ import extra/tui { Frame }
 import ./app { App }
 import ./folder { Contents }
 import ./library { Library }
+import ./shorthand
 import ./view
 
 pub const up = "\x1b[A"
@@ -17,6 +18,13 @@ const examples = embed "../examples/"
 pub fn example_library() -> Library {
   var contents = Contents {}
   for (name, bytes) in examples { contents.add_file(name, bytes) }
+  Library.new(contents)
+}
+
+// Takes one file's text, in shorthand.
+pub fn library_of(text: Str) -> Library {
+  var contents = Contents {}
+  contents.add_file("plan", shorthand.expand(text))
   Library.new(contents)
 }
 

@@ -31,17 +31,15 @@ fn three_digits(value: F64) -> F64 {
   (value / unit).round() * unit
 }
 
-pub fn percent(part: Micros, whole: Micros) -> Text {
-  if whole <= 0 or part < 0 { "" } else { "{(200 * part + whole) / (2 * whole)}%" }
-}
-
 const partial_blocks = ["", "▏", "▎", "▍", "▌", "▋", "▊", "▉"]
 
-pub fn bar(part: Micros, whole: Micros, width: Size) -> Text {
+// A percentage, and then a bar that's at most `width` long.
+pub fn share(part: Micros, whole: Micros, width: Size) -> Text {
   if whole <= 0 or part < 0 { return "" }
 
+  percent = "{(200 * part + whole) / (2 * whole)}%".pad_start(4)
   eighths = Int(part * 8 * width / whole)
-  "{"█".repeat(eighths / 8)}{partial_blocks[eighths % 8]}"
+  "{percent} {"█".repeat(eighths / 8)}{partial_blocks[eighths % 8]}"
 }
 
 expect ms(0) == "0.000" and ms(1_234_005) == "1,234.005" and ms(-20) == "-0.020"
@@ -49,5 +47,5 @@ expect count(0.0) == "0" and count(0.25) == "0.25" and count(48_210.0) == "48,21
 expect count(2.5e15) == "2.5e15"
 expect factor(blame.miss_of(11.0, 48_210.0)) == "4,380×" and factor(-blame.tenfold) == "10×"
 expect factor(blame.miss_of(1000.0, 9999.0)) == "9.9×" and factor(0) == "1.0×"
-expect percent(2, 3) == "67%" and percent(-1, 3) == "" and percent(0, 0) == ""
-expect bar(3, 8, 4) == "█▌" and bar(8, 8, 2) == "██" and bar(0, 0, 2) == ""
+expect share(3, 8, 4) == " 38% █▌" and share(8, 8, 2) == "100% ██"
+expect share(-1, 3, 2) == "" and share(0, 0, 2) == ""

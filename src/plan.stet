@@ -9,6 +9,16 @@ pub type Role =
   | init_plan(Text)  // It runs once, when some step first needs its value.
   | cte(Text)        // It runs once, as the CTE Scans with its name ask for rows.
 
+// The line that a report prints above a step that isn't an input.
+pub fn Role.heading(self) -> Text? {
+  match self {
+    :input => none
+    :sub_plan(name) => "SubPlan {name}"
+    :init_plan(name) => "InitPlan {name}"
+    :cte(name) => "CTE {name}"
+  }
+}
+
 pub data Node {
   step: Step,
   role: Role,

@@ -45,6 +45,18 @@ pub fn show(edit app: App, library: Library) {
   })
 
   if app.shape() is some(shape) { plan_list(edit app, library, shape) }
+  legend()
+  if ui.is_pressed(:enter, help: "open") or ui.is_pressed(:right) { app.select_step(library, 0) }
+}
+
+fn legend() {
+  runs = [
+    Run { text: " {look.source_mark}", style: look.source },
+    Run { text: " has a bad row estimate   ", style: look.faint },
+    Run { text: look.mismatch_mark, style: look.mismatch },
+    Run { text: " has timings that don't add up", style: look.faint },
+  ]
+  ui.styled_text(runs, wraps: false)
 }
 
 fn shape_cell(library: Library, at: Size, column: Size) {
@@ -57,10 +69,7 @@ fn shape_cell(library: Library, at: Size, column: Size) {
       if slowest.total_time() is none { look.blank } else { numbers.ms(time) },
       align: :right,
     )
-    2 => {
-      percent = numbers.percent(time, library.total_time).pad_start(4)
-      ui.label("{percent} {numbers.bar(time, library.total_time, bar_width)}", style: look.time)
-    }
+    2 => ui.label(numbers.share(time, library.total_time, bar_width), style: look.time)
     3 => ui.label(shape.group.members.size.with_commas(), align: :right)
     4 => marks(shape.has_bad_estimate, shape.adds_up)
     else => {

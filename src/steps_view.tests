@@ -1,0 +1,48 @@
+import ./driver { down, escape, frame_after, left, library_of, right }
+import ./driver { screen_after, selection_after, squeezed }
+
+test "each step shows its own time and its rows, for all of its loops" {
+  screen = screen_after("\r")
+  expect screen.contains("revenue-lisbon.txt 5,784.142 ms plan 1 of 2 in shape 1")
+  expect screen.contains("├ Seq Scan on orders 412.907 11 48,210 ◆ ↑4,380×")
+  expect screen.contains("└ Nested Loop 101.241 44 192,840 ↑4,380×")
+  expect screen.contains(" 4,531.740 192,840 192,840 │")
+}
+
+test "a wide screen adds the share, the total time and the loops" {
+  wide = frame_after(library_of("Sort | 2 3 4\n  ->  Result | 2 3 0.5 6"), "\r", (130, 24))
+  expect squeezed(wide.text()).contains("2 └ Result 3.000 75% ██████ 3.000 6 12 18")
+}
+
+test "right goes into the slowest input, and left comes back out" {
+  expect selection_after("\r{right.repeat(9)}").starts_with("7 ")
+  expect selection_after("\r{down.repeat(4)}{left}").starts_with("4 ")
+  expect selection_after("\r{left}").starts_with("1 Sort")
+}
+
+test "the brackets show the same step in the shape's other plans" {
+  expect selection_after("\r{down.repeat(4)}]]").contains("Seq Scan on orders 398.152")
+  expect selection_after("\r{down.repeat(4)}][[").contains("Seq Scan on orders 412.907")
+}
+
+test "Escape goes back to the shape that was open" {
+  expect selection_after("{down}\r{escape}").starts_with("2 2,211.722")
+}
+
+test "timings that don't add up are flagged on their step" {
+  expect selection_after("{down.repeat(4)}\r").starts_with("1 Nested Loop -125.088 ! ")
+}
+
+test "a number that the report doesn't have isn't made up" {
+  not_run = library_of("Result  (cost=0.00..0.01 rows=5 width=4)")
+  expect squeezed(frame_after(not_run, "\r").text()).contains("1 Result – 5 –")
+  skipped = library_of("Append | 1 1\n  ->  Result | 5 never")
+  expect squeezed(frame_after(skipped, "\r").text()).contains("2 └ Result – 5 not run")
+}
+
+test "the selected step's name stays on the screen in a deep plan" {
+  var text = ""
+  for depth in 1..=60 { text.add("Sort | 1 1\n{" ".repeat(depth)}->  ") }
+  frame = frame_after(library_of("{text}Seq Scan on far | 1 1"), "\r{right.repeat(60)}")
+  expect ui.highlighted_text(frame).contains("└ Seq Scan on far")
+}
