@@ -1,9 +1,10 @@
 // The second screen: one plan's steps, as a tree with a row for each.
 import extra/term_ui as ui
-import extra/tui { Run }
+import extra/tui { Run, Style }
 import ./analysis { Analysis }
 import ./app { App }
 import ./estimates { Estimate }
+import ./explain { Tone }
 import ./library { Library }
 import ./look
 import ./numbers
@@ -46,7 +47,8 @@ pub fn show(edit app: App, library: Library) {
   ]
   ui.styled_text(header, wraps: false)
 
-  ui.with_size((width, _) => tree(edit app, library, found, width))
+  ui.with_size(height: :weighted(5), (width, _) => tree(edit app, library, found, width))
+  if app.step is some(step) { details(found, step) }
 
   if ui.is_pressed(:right, help: "in") { app.descend(library) }
   if ui.is_pressed(:left, help: "out") { app.ascend(library) }
@@ -74,6 +76,31 @@ fn tree(edit app: App, library: Library, found: Analysis, width: Size) {
 
     app.select_step(library, step)
   })
+}
+
+fn details(found: Analysis, at: Size) {
+  ui.panel("Step {at + 1}", height: :weighted(4), padding: (1, 0), () => {
+    // Each step has its own name for this, so that it starts at the top.
+    ui.scroll(
+      "details of {at}",
+      () => for line in explain.lines(found, at) {
+        ui.row(() => {
+          ui.label(line.label, style: look.faint, width: :fixed(6))
+          ui.text(line.text, style: style_of(line.tone), width: :fill)
+        })
+      },
+    )
+  })
+}
+
+fn style_of(tone: Tone) -> Style {
+  match tone {
+    :plain => look.plain
+    :source => look.source
+    :inherited => look.inherited
+    :mismatch => look.mismatch
+    :aside => look.faint
+  }
 }
 
 fn cell(found: Analysis, at: Size, column: Column, top_depth: Size) {

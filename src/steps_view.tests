@@ -46,3 +46,14 @@ test "the selected step's name stays on the screen in a deep plan" {
   frame = frame_after(library_of("{text}Seq Scan on far | 1 1"), "\r{right.repeat(60)}")
   expect ui.highlighted_text(frame).contains("└ Seq Scan on far")
 }
+
+test "the selected step is explained below the tree" {
+  expect screen_after("\r").contains("Inherited from step 5, Seq Scan on orders.")
+  expect screen_after("\r{down.repeat(4)}").contains("Rows Removed by Filter: 1951790")
+}
+
+test "Tab reaches details that don't fit" {
+  wordy = library_of("Result | 1 1\n{"  Output: a\n".repeat(30)}  Filter: last")
+  expect not frame_after(wordy, "\r").text().contains("Filter: last")
+  expect frame_after(wordy, "\r\t{down.repeat(40)}").text().contains("Filter: last")
+}

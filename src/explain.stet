@@ -1,0 +1,156 @@
+// Puts the findings about one step into words, with the arithmetic behind each figure.
+import ./analysis { Analysis }
+import ./blame
+import ./estimates
+import ./numbers { count, ms }
+import ./plan { Plan }
+import ./step { Step }
+import ./timing
+
+pub type Tone = plain | source | inherited | mismatch | aside
+
+// A line with no label adds to the one before it.
+pub data Line { label: Text = "", text: Text, tone: Tone = :plain }
+
+pub fn lines(found: Analysis, at: Size) -> List<Line> {
+  node = found.plan.nodes[at]
+  var all = [Line { label: "Step", text: node.step.title }] + findings(found, at)
+  for index, detail in node.details {
+    all.push(Line { label: if index == 0 { "Plan" } else { "" }, text: detail })
+  }
+
+  all
+}
+
+fn findings(found: Analysis, at: Size) -> List<Line> {
+  step = found.plan.nodes[at].step
+  if step.actual is none {
+    return [aside("This plan wasn't run. Save it with EXPLAIN ANALYZE.")]
+  }
+
+  if not step.has_run() { return [aside("This step was never run.")] }
+
+  var all = time_lines(found, at)
+  if at == 0 and query_line(found.plan) is some(line) { all.push(line) }
+  all.push(Line { label: "Rows", text: rows_text(step) })
+  if verdict_line(found, at) is some(line) { all.push(line) }
+  all
+}
+
+fn aside(text: Str) -> Line { Line { text, tone: :aside } }
+
+fn time_lines(found: Analysis, at: Size) -> List<Line> {
+  step = found.plan.nodes[at].step
+  loop_time = step.actual?.time else return [aside("This plan was run with TIMING OFF.")]
+  times = found.timings[at]
+
+  var text = "{ms(times.total)} ms"
+  if step.loops() > 1 {
+    text = "{ms(loop_time)} ms × {step.loops().with_commas()} loops = {text}"
+  }
+
+  if times.nested > 0 { text.add(" − {ms(times.nested)} in steps under it") }
+  if times.shared > 0 { text.add(" − {ms(times.shared)} in CTEs and InitPlans") }
+  text.add(
+    if times.own() == times.total { ", all its own" } else { " = {ms(times.own())} its own" }
+  )
+
+  var all: List<Line> = [Line { label: "Time", text }]
+  if not times.adds_up() { all.push(mismatch_line(found, at)) }
+  if step.is_gather() {
+    all.push(aside("The steps under it ran side by side, so one process's time is taken off."))
+  } else if is_parallel(found.plan, at) {
+    all.push(aside("It ran in parallel, so its time is the sum over all its processes."))
+  }
+
+  all
+}
+
+fn is_parallel(plan: Plan, start: Size) -> Bool {
+  var at = start
+  while plan.nodes[at].parent is some(parent) {
+    if plan.nodes[at].role is :cte(_) | :init_plan(_) { return false }
+    if plan.nodes[parent].step.is_gather() { return true }
+    at = parent
+  }
+
+  false
+}
+
+fn mismatch_line(found: Analysis, at: Size) -> Line {
+  var text = "These timings don't add up, and are shown as reported."
+  if timing.is_within_rounding(found.plan, at, found.timings[at]) {
+    text.add(" Rounding each loop's time could explain it.")
+  }
+
+  Line { text, tone: :mismatch }
+}
+
+fn query_line(plan: Plan) -> Line? {
+  outside = try timing.outside_steps(plan)
+  whole = "{ms(try plan.total_time())} ms"
+  if outside >= 0 {
+    return Line { label: "Query", text: "{whole}, of which {ms(outside)} was outside the steps" }
+  }
+
+  text = "{whole}, less than this step took. These timings don't add up, and are shown as reported."
+  Line { label: "Query", text, tone: :mismatch }
+}
+
+fn rows_text(step: Step) -> Text {
+  actual = step.actual else panic("the step has run")
+  got = "got {for_all_loops(step, actual.rows, step.total_rows())}"
+  expected = step.expected_rows else return "{got}, and there's no estimate with COSTS OFF"
+  "expected {for_all_loops(step, expected, step.total_expected_rows())}, {got}"
+}
+
+fn for_all_loops(step: Step, rows: F64, total: F64?) -> Text {
+  if step.loops() > 1 and total is some(all) {
+    return "{count(rows)} × {step.loops().with_commas()} loops = {count(all)}"
+  }
+
+  count(rows)
+}
+
+fn verdict_line(found: Analysis, at: Size) -> Line? {
+  step = found.plan.nodes[at].step
+  estimate = found.estimates[at]
+  error = "{numbers.factor(estimate.miss)} {if estimate.miss > 0 { "more" } else { "fewer" }} rows"
+  match estimate.verdict {
+    :unknown if step.expected_rows is none => none
+    :unknown => aside("This kind of step doesn't report all the rows that it handles.")
+    :close if step.loops() > 1 and (step.actual?.rows else 1.0) < 1.0 =>
+      aside("The planner never expects less than one row for each loop.")
+    :close => none
+    :stopped_early => aside("It may have been stopped early, so its estimate isn't judged.")
+    :inherited => Line { text: "{error}. {inheritance(found, at)}", tone: :inherited }
+    :source => Line { text: "{error}. {beginning(found, at)}", tone: :source }
+  }
+}
+
+fn beginning(found: Analysis, at: Size) -> Str {
+  estimate = found.estimates[at]
+  had_error = estimate.inputs.any(
+    input => blame.contribution(found.estimates[input].miss, estimate.miss) >= blame.twofold
+  )
+  if had_error {
+    "Its inputs were off too, but a bad estimate of its own began here."
+  } else {
+    "The bad estimate began here."
+  }
+}
+
+fn inheritance(found: Analysis, at: Size) -> Text {
+  origin = estimates.origin(found.estimates, at)
+  if origin == at {
+    return "It only passes rows on, so it has no estimate of its own."
+  }
+
+  name = "step {origin + 1}, {found.plan.nodes[origin].step.short_title()}"
+  match found.estimates[origin].verdict {
+    :source => "Inherited from {name}."
+    :stopped_early => "Inherited from {name}, which may have been stopped early."
+    :inherited => "Inherited from {name}, which only passes rows on."
+    :close | :unknown => "Built up from smaller errors, the largest at {name}."
+  }
+}

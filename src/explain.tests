@@ -1,0 +1,61 @@
+import ./shorthand { plan_of }
+
+fn texts(text: Str, at: Size) -> List<Text> {
+  lines(Analysis.new("plan", plan_of(text)), at).map(line => line.text)
+}
+
+const looped = """
+  Nested Loop | 20 4000 900
+    ->  Seq Scan on a x | 10 2000 100
+          Filter: (n = 1)
+    ->  Index Scan using i on b | 2 2 0.25 2000
+  Execution Time: 950.000 ms
+  """
+
+test "a step's arithmetic is spelled out" {
+  expect texts(looped, 2) == [
+    "Index Scan using i on b",
+    "0.250 ms × 2,000 loops = 500.000 ms, all its own",
+    "expected 2 × 2,000 loops = 4,000, got 2 × 2,000 loops = 4,000",
+  ]
+}
+
+test "a source says so, and a step that inherits names it" {
+  expect texts(looped, 1)[3..]
+    == ["200× more rows. The bad estimate began here.", "Filter: (n = 1)"]
+  expect texts(looped, 0)[1..] == [
+    "900.000 ms − 600.000 in steps under it = 300.000 its own",
+    "950.000 ms, of which 50.000 was outside the steps",
+    "expected 20, got 4,000",
+    "200× more rows. Inherited from step 2, Seq Scan on a.",
+  ]
+}
+
+test "an error with no source isn't pinned on a step" {
+  text = "Hash Join | 250 10\n  ->  Seq Scan on a | 40 10 0\n  ->  Seq Scan on b | 60 10 0"
+  expect texts(text, 0).last()
+    == "25× fewer rows. Built up from smaller errors, the largest at step 3, Seq Scan on b."
+}
+
+test "timings that don't add up are given as they were reported" {
+  expect texts("Sort | 1 1 5\n  ->  Result | 1 1 7\nExecution Time: 4.000 ms", 0)[1..4] == [
+    "5.000 ms − 7.000 in steps under it = -2.000 its own",
+    "These timings don't add up, and are shown as reported.",
+    "4.000 ms, less than this step took. These timings don't add up, and are shown as reported.",
+  ]
+  expect texts("Sort | 1 1 5\n  ->  Result | 1 1 0.001 7000", 0)[2].contains("Rounding")
+}
+
+test "parallel and shared time are explained" {
+  parallel = "Gather | 1 1 110\n  ->  Parallel Seq Scan on a | 1 1 100 3"
+  expect texts(parallel, 0)[2].contains("side by side") and texts(parallel, 1)[2].contains("sum")
+  expect texts("CTE Scan on c | 1 1 9\n  CTE c\n    ->  Result | 1 1 7", 0)[1]
+    == "9.000 ms − 7.000 in CTEs and InitPlans = 2.000 its own"
+}
+
+test "what a report leaves out is explained" {
+  expect texts("Result  (cost=0.00..0.01 rows=5 width=4)", 0)[1].contains("EXPLAIN ANALYZE")
+  expect texts("Append | 1 1\n  ->  Result | 5 never", 1)[1..] == ["This step was never run."]
+  expect texts("Result (actual rows=3 loops=1)", 0)[1..]
+    == ["This plan was run with TIMING OFF.", "got 3, and there's no estimate with COSTS OFF"]
+}
