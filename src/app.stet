@@ -51,3 +51,22 @@ pub fn App.ascend(edit self, library: Library) {
   found = @plan(library) else return
   if found.plan.nodes[@step else return].parent is some(parent) { @step = parent }
 }
+
+// The jumps open the selected plan if need be. They do nothing if it has no such step.
+pub fn App.jump_to_deepest_source(edit self, library: Library) {
+  found = @plan(library) else return
+  @step = found.sources.first() else return
+}
+
+// Goes round the sources, from the deepest up.
+pub fn App.jump_to_next_source(edit self, library: Library) {
+  found = @plan(library) else return
+  current =
+    found.sources.find_where(source => source == @step) else return @jump_to_deepest_source(library)
+  @step = found.sources[(current + 1) % found.sources.size]
+}
+
+pub fn App.jump_to_slowest_step(edit self, library: Library) {
+  found = @plan(library) else return
+  @step = found.slowest_step() else return
+}

@@ -1,11 +1,10 @@
 // Runs the view with no terminal.
 import extra/term_ui as ui
 import extra/tui { Frame }
-import ./app { App }
 import ./folder { Contents }
 import ./library { Library }
 import ./shorthand
-import ./view
+import ./view { State }
 
 pub const up = "\x1b[A"
 pub const down = "\x1b[B"
@@ -28,14 +27,14 @@ pub fn library_of(text: Str) -> Library {
   Library.new(contents)
 }
 
-pub fn render(edit session: ui.Session, edit app: App, library: Library) -> Frame {
-  session.render((edit provider) => with ui.View = edit provider { view.show(edit app, library) })
+pub fn render(edit session: ui.Session, edit state: State, library: Library) -> Frame {
+  session.render((edit provider) => with ui.View = edit provider { view.show(edit state, library) })
 }
 
 pub fn frame_after(library: Library, keys: Str, size: (Int, Int) = (80, 24)) -> Frame {
-  var app = App.new(library), session = ui.Session.new(size)
+  var state = State.new(library), session = ui.Session.new(size)
   session.send_keys(keys, uses_alt: false)
-  render(edit session, edit app, library)
+  render(edit session, edit state, library)
 }
 
 // These two have one space wherever the screen has several.

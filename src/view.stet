@@ -1,18 +1,70 @@
-// Chooses the screen, and handles the keys that work on all of them.
+// Chooses the screen, and handles the keys that work on both of them.
 import extra/term_ui as ui
+import ./analysis { Analysis }
 import ./app { App }
 import ./library { Library }
+import ./look
 import ./shapes_view
 import ./steps_view
 
+pub type State {
+  app: App,
+  notice: Text = "",  // It takes the place of the key help until the next key.
+}
+
+pub fn State.new(library: Library) -> State { State { app: App.new(library) } }
+
 // This runs again after every key, so the state only changes inside a handler.
-pub fn show(edit app: App, library: Library) {
-  if app.step is none {
-    shapes_view.show(edit app, library)
+pub fn show(edit state: State, library: Library) {
+  ui.intercept_keys(_ => {
+    state.notice.clear()
+    false
+  })
+
+  if state.app.step is none {
+    shapes_view.show(edit state.app, library)
   } else {
-    steps_view.show(edit app, library)
+    steps_view.show(edit state.app, library)
   }
 
+  if state.app.plan(library) is some(found) { jump_keys(edit state, library, found) }
   if ui.is_pressed(:char('q'), help: "quit") { ui.quit() }
-  ui.key_help()
+  if state.notice.is_empty() { ui.key_help() } else { ui.label(state.notice, style: look.strong) }
+}
+
+fn jump_keys(edit state: State, library: Library, found: Analysis) {
+  if ui.is_pressed(:char('e'), help: "bad estimate") {
+    state.app.jump_to_deepest_source(library)
+    state.notice = source_notice(found, state.app.step)
+  }
+
+  if ui.is_pressed(:char('n')) {
+    state.app.jump_to_next_source(library)
+    state.notice = source_notice(found, state.app.step)
+  }
+
+  if ui.is_pressed(:char('s'), help: "slowest") {
+    state.app.jump_to_slowest_step(library)
+    if not found.plan.is_timed() { state.notice = "This plan's steps weren't timed." }
+  }
+}
+
+fn source_notice(found: Analysis, step: Size?) -> Text {
+  if found.sources.is_empty() { return why_no_source(found) }
+  if found.sources.size == 1 { return "" }
+
+  rank = found.sources.find_where(source => source == step) else panic("it jumped to one")
+  "Bad estimate {rank + 1} of {found.sources.size}, from the deepest up. Press n for the next."
+}
+
+fn why_no_source(found: Analysis) -> Text {
+  if found.estimates.all(estimate => estimate.verdict is :unknown) {
+    return "This plan doesn't have both expected and actual rows."
+  }
+
+  if found.estimates.find_last_where(estimate => estimate.verdict is :inherited) is some(at) {
+    return "Step {at + 1} is badly off, but no one step is the source."
+  }
+
+  "No estimate in this plan went badly wrong."
 }

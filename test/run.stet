@@ -34,6 +34,8 @@ fn main() {
   terminal = Exec.stream(child, :input) else panic("it has no terminal")
   var screen = tui.Pane.new(80, 24, 0)
   wait_for(terminal, edit screen, "1 plan in 1 shape")
+  terminal.add("e".bytes)
+  wait_for(terminal, edit screen, "The bad estimate began here.")
   terminal.add("q".bytes)
 
   // Read to the end, since it can't end while the terminal's buffer is full.
