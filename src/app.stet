@@ -3,14 +3,23 @@ import ./analysis { Analysis }
 import ./library { Library }
 
 pub type App {
-  pub readonly listed: List<Size>,  // The shapes that are on the list.
+  pub readonly filter: Text = "",
+  pub readonly listed: List<Size>,  // The shapes that match the filter.
   pub readonly row: Size = 0,       // The selected one, as a position in `listed`.
   pub readonly member: Size = 0,    // The selected plan of that shape.
   pub readonly step: Size? = none,  // The selected step of that plan, while the plan is open.
 }
 
-pub fn App.new(library: Library) -> App {
-  App { listed: List.filled_by(library.shapes.size, at => at) }
+pub fn App.new(library: Library) -> App { App { listed: library.shapes_matching("") } }
+
+// The selected shape stays selected if it still matches.
+pub fn App.set_filter(edit self, library: Library, filter: Str) {
+  listed = library.shapes_matching(filter)
+  if @shape() is some(shape) and listed.find(shape) is some(row) {
+    self = App { ..self, filter, listed, row }
+  } else {
+    self = App { filter, listed }
+  }
 }
 
 // The selected shape. It's none if the list is empty.

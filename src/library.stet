@@ -1,4 +1,5 @@
 // All that was read from the folder, grouped and ranked. It doesn't change while the program runs.
+import unicode
 import ./analysis { Analysis }
 import ./folder { Contents, Skipped }
 import ./shapes { Group, Member }
@@ -45,4 +46,19 @@ pub fn Library.plan_count(self) -> Size { @plans.size }
 // A shape's plans are numbered from its slowest.
 pub fn Library.plan(self, shape: Size, member: Size) -> read Analysis {
   @plans[@shapes[shape].group.members[member].position]
+}
+
+// The shapes that use a table that matches the filter, in order. An empty filter keeps them all.
+pub fn Library.shapes_matching(self, filter: Str) -> List<Size> {
+  var found = List<Size>()
+  for at, shape in @shapes {
+    if filter.is_blank() or shape.tables.any(name => matches(name, filter)) { found.push(at) }
+  }
+
+  found
+}
+
+// Part of a name is enough, so that "orders" finds public.orders and the partition orders_2026.
+pub fn matches(table_name: Str, filter: Str) -> Bool {
+  not filter.is_blank() and unicode.lower(table_name).contains(unicode.lower(filter.trim()))
 }

@@ -6,6 +6,7 @@ pub const plain = Style {}
 pub const strong = Style { bold: true }
 pub const faint = Style { dim: true }
 pub const time = Style { color: :cyan }
+pub const matched = Style { color: :green, underline: true }
 pub const source = Style { color: :red, bold: true }
 pub const inherited = Style { color: :yellow }
 pub const mismatch = Style { color: :magenta, bold: true }

@@ -3,7 +3,7 @@ import extra/term_ui as ui
 import extra/tui { Run }
 import ./analysis { Analysis }
 import ./app { App }
-import ./library { Library }
+import ./library { Library, matches }
 import ./look
 import ./numbers
 
@@ -25,7 +25,7 @@ const plan_columns = [
   ui.TableColumn { title: "Slowest step" },
 ]
 
-pub fn show(edit app: App, library: Library) {
+pub fn show(edit app: App, library: Library, is_typing_filter: Bool) {
   plans = library.plan_count().with_noun("plan", "plans")
   shapes = library.shapes.size.with_noun("shape", "shapes")
   ui.styled_text(
@@ -36,17 +36,45 @@ pub fn show(edit app: App, library: Library) {
     wraps: false,
   )
 
-  ui.panel("Shapes, by total time", height: :weighted(3), padding: (1, 0), () => {
-    row = ui.table_list("shapes", shape_columns, app.listed.size, app.row, (at, column) => {
-      shape_cell(library, app.listed[at], column)
-    })
+  // While the filter has the focus, the arrows still move through the shapes.
+  takes_focus = not is_typing_filter
+  shape_list(edit app, library, takes_focus)
+  if app.shape() is some(shape) { plan_list(edit app, library, shape, takes_focus) }
+  legend()
+  if is_typing_filter { return }
+
+  if app.shape() is not none and (ui.is_pressed(:enter, help: "open") or ui.is_pressed(:right)) {
+    app.select_step(library, 0)
+  }
+
+  if not app.filter.is_empty() and ui.is_pressed(:escape, help: "all tables") {
+    app.set_filter(library, "")
+  }
+}
+
+fn shape_list(edit app: App, library: Library, takes_focus: Bool) {
+  title = if app.filter.is_blank() {
+    "Shapes, by total time"
+  } else {
+    "{app.listed.size} of {library.shapes.size} shapes use a table like \"{app.filter}\""
+  }
+
+  ui.panel(title, height: :weighted(3), padding: (1, 0), () => {
+    if app.listed.is_empty() {
+      return ui.text("No plan uses such a table.", style: look.faint)
+    }
+
+    row = ui.table_list(
+      "shapes",
+      shape_columns,
+      app.listed.size,
+      app.row,
+      takes_focus,
+      (at, column) => { shape_cell(library, app.listed[at], column, app.filter) },
+    )
 
     app.select_row(row)
   })
-
-  if app.shape() is some(shape) { plan_list(edit app, library, shape) }
-  legend()
-  if ui.is_pressed(:enter, help: "open") or ui.is_pressed(:right) { app.select_step(library, 0) }
 }
 
 fn legend() {
@@ -59,7 +87,7 @@ fn legend() {
   ui.styled_text(runs, wraps: false)
 }
 
-fn shape_cell(library: Library, at: Size, column: Size) {
+fn shape_cell(library: Library, at: Size, column: Size, filter: Str) {
   shape = library.shapes[at]
   slowest = library.plan(at, 0).plan
   time = shape.group.total_time
@@ -72,17 +100,24 @@ fn shape_cell(library: Library, at: Size, column: Size) {
     2 => ui.label(numbers.share(time, library.total_time, bar_width), style: look.time)
     3 => ui.label(shape.group.members.size.with_commas(), align: :right)
     4 => marks(shape.has_bad_estimate, shape.adds_up)
-    else => {
-      tables = if shape.tables.is_empty() { "no table" } else { shape.tables.join(", ") }
-      ui.styled_text(
-        runs: [
-          Run { text: tables },
-          Run { text: " · {slowest.root().operation}", style: look.faint },
-        ],
-        wraps: false,
-      )
-    }
+    else => tables_cell(shape.tables, slowest.root().operation, filter)
   }
+}
+
+// Tables that match the filter come first, so that they aren't the ones to be cut off.
+fn tables_cell(tables: [Text], first_operation: Str, filter: Str) {
+  var runs = List<Run>()
+  for name in tables.sorted_by(name => not matches(name, filter)) {
+    if not runs.is_empty() { runs.push(Run { text: ", " }) }
+    runs.push(Run {
+      text: name,
+      style: if matches(name, filter) { look.matched } else { look.plain },
+    })
+  }
+
+  if runs.is_empty() { runs.push(Run { text: "no table" }) }
+  runs.push(Run { text: " · {first_operation}", style: look.faint })
+  ui.styled_text(runs, wraps: false)
 }
 
 fn marks(has_bad_estimate: Bool, adds_up: Bool) {
@@ -95,10 +130,10 @@ fn marks(has_bad_estimate: Bool, adds_up: Bool) {
   )
 }
 
-fn plan_list(edit app: App, library: Library, shape: Size) {
+fn plan_list(edit app: App, library: Library, shape: Size, takes_focus: Bool) {
   count = library.shapes[shape].group.members.size
   ui.panel("Plans of shape {shape + 1}", height: :weighted(2), padding: (1, 0), () => {
-    member = ui.table_list("plans", plan_columns, count, app.member, (at, column) => {
+    member = ui.table_list("plans", plan_columns, count, app.member, takes_focus, (at, column) => {
       plan_cell(library.plan(shape, at), column)
     })
 

@@ -5,7 +5,7 @@ import ./analysis { Analysis }
 import ./app { App }
 import ./estimates { Estimate }
 import ./explain { Tone }
-import ./library { Library }
+import ./library { Library, matches }
 import ./look
 import ./numbers
 import ./plan { Plan }
@@ -71,7 +71,7 @@ fn tree(edit app: App, library: Library, found: Analysis, width: Size) {
   ui.panel("Steps", padding: (1, 0), () => {
     layout = columns.map(column => column.layout())
     step = ui.table_list("steps", layout, found.plan.nodes.size, selected, (at, column) => {
-      cell(found, at, columns[column], top_depth)
+      cell(found, at, columns[column], top_depth, app.filter)
     })
 
     app.select_step(library, step)
@@ -103,13 +103,13 @@ fn style_of(tone: Tone) -> Style {
   }
 }
 
-fn cell(found: Analysis, at: Size, column: Column, top_depth: Size) {
+fn cell(found: Analysis, at: Size, column: Column, top_depth: Size, filter: Str) {
   step = found.plan.nodes[at].step
   timing = found.timings[at]
   is_timed = found.plan.is_timed() and step.has_run()
   match column {
     :number => ui.label("{at + 1}", style: look.faint, align: :right)
-    :step => ui.styled_text(name_runs(found.plan, at, top_depth), wraps: false)
+    :step => ui.styled_text(name_runs(found.plan, at, top_depth, filter), wraps: false)
     :own_time => ui.label(
       if is_timed { numbers.ms(timing.own()) } else { look.blank },
       style: if timing.adds_up() { look.time } else { look.mismatch },
@@ -140,14 +140,19 @@ fn miss_cell(estimate: Estimate) {
   ui.label(text, style: style, align: :right)
 }
 
-fn name_runs(plan: Plan, at: Size, top_depth: Size) -> List<Run> {
+fn name_runs(plan: Plan, at: Size, top_depth: Size, filter: Str) -> List<Run> {
   node = plan.nodes[at]
   var runs: List<Run> = [Run { text: branches(plan, at, top_depth), style: look.faint }]
   if node.role.heading() is some(heading) {
     runs.push(Run { text: "{heading.cut_text(" (returns").0}: ", style: look.faint })
   }
 
-  runs.push(Run { text: node.step.short_title() })
+  is_match = node.step.table_name() is some(name) and matches(name, filter)
+  runs.push(Run {
+    text: node.step.short_title(),
+    style: if is_match { look.matched } else { look.plain },
+  })
+
   if node.step.index is some(index) { runs.push(Run { text: " using {index}", style: look.faint }) }
   runs
 }

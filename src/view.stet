@@ -9,6 +9,7 @@ import ./steps_view
 
 pub type State {
   app: App,
+  is_typing_filter: Bool = false,
   notice: Text = "",  // It takes the place of the key help until the next key.
 }
 
@@ -22,14 +23,39 @@ pub fn show(edit state: State, library: Library) {
   })
 
   if state.app.step is none {
-    shapes_view.show(edit state.app, library)
+    shapes_view.show(edit state.app, library, state.is_typing_filter)
   } else {
     steps_view.show(edit state.app, library)
   }
 
+  if state.is_typing_filter { return filter_input(edit state, library) }
+
   if state.app.plan(library) is some(found) { jump_keys(edit state, library, found) }
+  if ui.is_pressed(:char('/'), help: "table") {
+    state.app.close_plan()
+    state.is_typing_filter = true
+  }
+
   if ui.is_pressed(:char('q'), help: "quit") { ui.quit() }
   if state.notice.is_empty() { ui.key_help() } else { ui.label(state.notice, style: look.strong) }
+}
+
+// The list follows each letter as it's typed.
+fn filter_input(edit state: State, library: Library) {
+  var typed = copy state.app.filter
+  ui.row(() => {
+    ui.label("Table: ", style: look.strong)
+    ui.autofocus("filter")
+    hint = "part of its name (Enter keeps the filter, and Esc clears it)"
+    if ui.text_input("filter", edit typed, placeholder: hint) { state.is_typing_filter = false }
+  })
+
+  if ui.is_pressed(:escape) {
+    typed.clear()
+    state.is_typing_filter = false
+  }
+
+  if typed != state.app.filter { state.app.set_filter(library, typed) }
 }
 
 fn jump_keys(edit state: State, library: Library, found: Analysis) {

@@ -1,4 +1,4 @@
-import ./driver { down, frame_after, library_of, screen_after, selection_after, squeezed }
+import ./driver { down, escape, frame_after, library_of, screen_after, selection_after, squeezed }
 
 const two_sources = """
   Hash Join | 1 100
@@ -35,4 +35,39 @@ test "e says why it has nowhere to go, until the next key" {
 test "s jumps to the step with the most time of its own" {
   expect selection_after("s").contains("4,531.740")
   expect last_line("Result (actual rows=1 loops=1)", "s").contains("weren't timed")
+}
+
+test "the list follows the filter as it's typed, in any case, and keeps its ranks" {
+  screen = screen_after("/CUSTOM")
+  expect screen.contains("2 of 5 shapes") and not screen.contains("events")
+  expect screen.contains("3 1,033.497 8% ▍ 1 ◆ customers, shipments")
+}
+
+test "keys that are shortcuts elsewhere are just letters in the filter" {
+  expect screen_after("/esq").contains("Table: esq")
+}
+
+test "aliases, indexes and CTEs don't match the filter" {
+  expect screen_after("/{each("late", "pkey", "orders o")}\r")
+    .contains("No plan uses such a table.")
+}
+
+test "an empty list has nothing to open" {
+  expect screen_after("/nothing\r\res{down}").contains("No plan uses such a table.")
+}
+
+test "Enter keeps the filter, and the list takes the keys again" {
+  expect screen_after("/customers\r{down}\r").contains("CTE late: Seq Scan on shipments")
+  expect screen_after("\r/events\r\r").contains("Parallel Seq Scan")
+  expect selection_after("/nothing\r{escape}{down}").starts_with("2 ")
+}
+
+test "Escape clears the filter, and the selected shape stays selected" {
+  keys = each("/shipments{escape}", "/shipments\r{escape}")
+  expect screen_after(keys).contains("Shapes, by total time")
+  expect selection_after(keys).starts_with("3 1,033.497")
+}
+
+test "the arrows move through the shapes while the filter is being typed" {
+  expect screen_after("/cust\t{down}omers\r\r").contains("CTE late: Seq Scan on shipments")
 }
