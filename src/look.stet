@@ -9,6 +9,7 @@ pub const time = Style { color: :cyan }
 pub const matched = Style { color: :green, underline: true }
 pub const source = Style { color: :red, bold: true }
 pub const inherited = Style { color: :yellow }
+pub const warning = Style { color: :yellow, bold: true }
 pub const mismatch = Style { color: :magenta, bold: true }
 
 pub const source_mark = "◆"

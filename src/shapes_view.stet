@@ -26,15 +26,7 @@ const plan_columns = [
 ]
 
 pub fn show(edit app: App, library: Library, is_typing_filter: Bool) {
-  plans = library.plan_count().with_noun("plan", "plans")
-  shapes = library.shapes.size.with_noun("shape", "shapes")
-  ui.styled_text(
-    runs: [
-      Run { text: " Inside a Slow Query", style: look.strong },
-      Run { text: "  {plans} in {shapes}, {numbers.ms(library.total_time)} ms" },
-    ],
-    wraps: false,
-  )
+  header(library)
 
   // While the filter has the focus, the arrows still move through the shapes.
   takes_focus = not is_typing_filter
@@ -47,9 +39,21 @@ pub fn show(edit app: App, library: Library, is_typing_filter: Bool) {
     app.select_step(library, 0)
   }
 
-  if not app.filter.is_empty() and ui.is_pressed(:escape, help: "all tables") {
+  if not app.filter.is_empty() and ui.is_pressed(:escape, help: "clear") {
     app.set_filter(library, "")
   }
+}
+
+fn header(library: Library) {
+  plans = library.plan_count().with_noun("plan", "plans")
+  shapes = library.shapes.size.with_noun("shape", "shapes")
+  ui.row(gap: 2, padding: (1, 0), () => {
+    ui.label("Inside a Slow Query", style: look.strong)
+    ui.label("{plans} in {shapes}, {numbers.ms(library.total_time)} ms", width: :fill)
+    if not library.skipped.is_empty() {
+      ui.label("{library.skipped.size} skipped (x)", style: look.warning)
+    }
+  })
 }
 
 fn shape_list(edit app: App, library: Library, takes_focus: Bool) {

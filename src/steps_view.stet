@@ -50,8 +50,8 @@ pub fn show(edit app: App, library: Library) {
   ui.with_size(height: :weighted(5), (width, _) => tree(edit app, library, found, width))
   if app.step is some(step) { details(found, step) }
 
-  if ui.is_pressed(:right, help: "in") { app.descend(library) }
-  if ui.is_pressed(:left, help: "out") { app.ascend(library) }
+  if ui.is_pressed(:right) { app.descend(library) }
+  if ui.is_pressed(:left) { app.ascend(library) }
   if ui.is_pressed(:char('[')) { app.select_member(library, app.member - 1) }
   if count > 1 and ui.is_pressed(:char(']'), help: "next plan") {
     app.select_member(library, app.member + 1)

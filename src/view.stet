@@ -2,6 +2,7 @@
 import extra/term_ui as ui
 import ./analysis { Analysis }
 import ./app { App }
+import ./dialogs { Dialog }
 import ./library { Library }
 import ./look
 import ./shapes_view
@@ -10,6 +11,7 @@ import ./steps_view
 pub type State {
   app: App,
   is_typing_filter: Bool = false,
+  dialog: Dialog? = none,
   notice: Text = "",  // It takes the place of the key help until the next key.
 }
 
@@ -31,13 +33,19 @@ pub fn show(edit state: State, library: Library) {
   if state.is_typing_filter { return filter_input(edit state, library) }
 
   if state.app.plan(library) is some(found) { jump_keys(edit state, library, found) }
-  if ui.is_pressed(:char('/'), help: "table") {
+  if ui.is_pressed(:char('/'), help: "filter") {
     state.app.close_plan()
     state.is_typing_filter = true
   }
 
+  if ui.is_pressed(:char('x')) { state.dialog = :skipped }
+  if ui.is_pressed(:char('?'), help: "help") { state.dialog = :help }
   if ui.is_pressed(:char('q'), help: "quit") { ui.quit() }
   if state.notice.is_empty() { ui.key_help() } else { ui.label(state.notice, style: look.strong) }
+
+  if state.dialog is some(dialog) and not dialogs.show(dialog, library.skipped) {
+    state.dialog = none
+  }
 }
 
 // The list follows each letter as it's typed.
@@ -59,7 +67,7 @@ fn filter_input(edit state: State, library: Library) {
 }
 
 fn jump_keys(edit state: State, library: Library, found: Analysis) {
-  if ui.is_pressed(:char('e'), help: "bad estimate") {
+  if ui.is_pressed(:char('e'), help: "estimate") {
     state.app.jump_to_deepest_source(library)
     state.notice = source_notice(found, state.app.step)
   }

@@ -1,3 +1,4 @@
+import ./driver { example_library, render }
 import ./driver { down, escape, frame_after, library_of, screen_after, selection_after, squeezed }
 
 const two_sources = """
@@ -70,4 +71,30 @@ test "Escape clears the filter, and the selected shape stays selected" {
 
 test "the arrows move through the shapes while the filter is being typed" {
   expect screen_after("/cust\t{down}omers\r\r").contains("CTE late: Seq Scan on shipments")
+}
+
+test "? lists the keys, and closing it leaves the plan open" {
+  expect screen_after("?").contains("Filter by table.")
+  expect selection_after("e?{escape}{down}").starts_with("6 ")
+}
+
+test "skipped plans are counted, and x lists them" {
+  damaged = library_of("Result | 1 1\nSort | 1 1\n  ->  Seq")
+  expect frame_after(damaged, "").text().contains("1 skipped (x)")
+  expect frame_after(damaged, "x").text().contains("plan:3: a step is cut off")
+  expect screen_after("x").contains("Nothing was skipped.")
+}
+
+test "no keys or clicks break the screen, at any size" (choices: List<u8>, columns: u8, rows: u8) {
+  examples = example_library()
+  var state = State.new(examples), session = ui.Session.new((Int(columns), Int(rows) / 4))
+  _ = render(edit session, edit state, examples)
+  for choice in choices.first_items(40) {
+    events = session.active_events()
+    session.send_event(events[choice % events.size])
+    _ = render(edit session, edit state, examples)
+    if state.app.step is some(step) {
+      expect state.app.plan(examples) is some(found) and step < found.plan.nodes.size
+    }
+  }
 }

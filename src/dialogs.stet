@@ -1,0 +1,70 @@
+// The dialogs that list the keys and the skipped files.
+import extra/term_ui as ui
+import ./folder { Skipped }
+import ./look
+
+pub type Dialog = help | skipped
+
+const keys = [
+  ("↑ ↓", "Move. Page Up, Page Down, Home and End work too."),
+  ("Enter", "Open the selected plan."),
+  ("→ ←", "Go into a step's slowest input, or back out."),
+  ("e", "Jump to the deepest step where a bad estimate began."),
+  ("n", "Jump to the next such step."),
+  ("s", "Jump to the step with the most time of its own."),
+  ("[ ]", "Show this step in a slower or faster plan of its shape."),
+  ("/", "Filter by table."),
+  ("Tab", "Move to the lower panel, and back."),
+  ("x", "List the files that were skipped."),
+  ("Esc", "Go back, or clear the filter."),
+  ("q", "Quit."),
+]
+
+const marks = [
+  ("↑10× ↓10×", "That many times more, or fewer, rows than expected."),
+  (look.source_mark, "The bad estimate began here. Others only inherit one."),
+  ("stopped", "It may have been stopped early, so it isn't judged."),
+  (look.mismatch_mark, "The timings don't add up, and are shown as reported."),
+]
+
+// Returns false once the user has closed it.
+pub fn show(dialog: Dialog, skipped: [Skipped]) -> Bool {
+  var is_open = true
+  title = match dialog {
+    :help => "Keys and marks"
+    :skipped => "Skipped"
+  }
+
+  ui.dialog(dialog.name, title, width: :fixed(76), () => {
+    match dialog {
+      :help => help()
+      :skipped => skipped_list(skipped)
+    }
+
+    is_closed = ui.is_pressed(:escape, help: "close") or ui.is_pressed(:enter)
+    if is_closed or ui.is_pressed(:char('q')) { is_open = false }
+  })
+
+  is_open
+}
+
+fn help() {
+  for (key, meaning) in keys { help_row(key, meaning) }
+  ui.separator()
+  for (mark, meaning) in marks { help_row(mark, meaning) }
+}
+
+fn help_row(name: Str, meaning: Str) {
+  ui.row(() => {
+    ui.label(name, style: look.strong, width: :fixed(11))
+    ui.text(meaning, width: :fill)
+  })
+}
+
+fn skipped_list(skipped: [Skipped]) {
+  if skipped.is_empty() { return ui.text("Nothing was skipped.") }
+
+  ui.scroll_list("files", skipped.size, height: :fixed(12), at => {
+    ui.text("{skipped[at].name}: {skipped[at].reason}")
+  })
+}
