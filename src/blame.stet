@@ -26,12 +26,33 @@ pub fn contribution(input: Miss, miss: Miss) -> Int {
   max(if miss > 0 { input } else { -input }, 0)
 }
 
+// Whether the inputs' errors in one direction, multiplied together, cover all of a step's error.
+pub spec fn only_inherits(miss: Int, inputs: [Miss]) -> Bool {
+  if miss > 0 {
+    miss <= inputs.sum(input => max(input, 0))
+  } else {
+    -miss <= inputs.sum(input => max(-input, 0))
+  }
+}
+
 // Whether a bad estimate began at a step, given the misses of the steps that feed it.
 //
 // A join multiplies its inputs' errors, so they're taken together. If one was already bad, the step
 // has to add a bad error of its own. Otherwise it's where the estimate first went badly wrong, and
 // it's enough that it doubled the error.
 pub fn is_source(miss: Miss, inputs: [Miss]) -> Bool {
+  // A source is badly off, and by more than all of its inputs can account for.
+  claim if result { miss.abs() >= tenfold and not only_inherits(miss, inputs) }
+  claim if result {
+    every input in inputs {
+      if miss > 0 { input < miss } else { input > miss }
+    }
+  }
+
+  // A bad estimate that no input leans towards is always named.
+  claim if miss >= tenfold and inputs.all(input => input <= 0) { result }
+  claim if miss <= -tenfold and inputs.all(input => input >= 0) { result }
+
   inherited = inputs.sum(input => i128(contribution(input, miss)))
   was_bad = inputs.any(input => contribution(input, miss) >= tenfold)
   is_bad(miss) and miss.abs() - inherited >= if was_bad { tenfold } else { twofold }

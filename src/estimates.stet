@@ -34,8 +34,24 @@ table handling(operation: Str) -> Handling {
   else                                        => :estimates
 }
 
+spec fn is_more_than_inherited(all: [Estimate], estimate: Estimate) -> Bool {
+  estimate.miss.abs() >= blame.tenfold and every input in estimate.inputs {
+    input < all.size
+      and if estimate.miss > 0 {
+        all[input].miss < estimate.miss
+      } else {
+        all[input].miss > estimate.miss
+      }
+  }
+}
+
 // Returns an Estimate for each step. `users` comes from `sharing.users`.
 pub fn of(plan: Plan, users: [List<Size>]) -> List<Estimate> {
+  claim result.size == plan.nodes.size
+  claim every estimate in result {
+    if estimate.verdict is :source { is_more_than_inherited(result, estimate) }
+  }
+
   misses = plan.nodes.map(node => miss_of(node.step))
   feeders = feeders_of(plan, users)
   may_have_stopped = early_stop.of(plan, users)
@@ -120,6 +136,15 @@ pub fn origin(estimates: [Estimate], start: Size) -> Size {
 
 // The steps where bad estimates began, the deepest first, and the worst first at each depth.
 pub fn sources(plan: Plan, estimates: [Estimate]) -> List<Size> {
+  require estimates.size == plan.nodes.size
+
+  claim every at in result { at < estimates.size and estimates[at].verdict is :source }
+  claim every at, estimate in estimates {
+    if estimate.verdict is :source { result.has(at) }
+  }
+
+  claim every at in result { plan.nodes[at].depth <= plan.nodes[result[0]].depth }
+
   var found = List<Size>()
   for at, estimate in estimates {
     if estimate.verdict is :source { found.push(at) }

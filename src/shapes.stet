@@ -12,9 +12,10 @@ type RoleKind = input | sub_plan | init_plan | cte
 // What grouping needs to know about a plan. One that wasn't timed counts as taking no time.
 pub type Member { pub readonly position: Size, pub readonly time: Micros, shape: Shape }
 
-pub data Group {
-  members: List<Member>,  // The slowest is first.
-  total_time: Micros,
+pub type Group {
+  shape: Shape,
+  pub readonly members: List<Member>,  // The slowest is first.
+  pub readonly total_time: Micros,
 }
 
 // `position` is the caller's number for the plan.
@@ -38,14 +39,32 @@ fn outline(node: Node) -> Outline {
 
 // Groups and members that tie stay in the order that they came in.
 pub fn ranked(members: [Member]) -> List<Group> {
-  var groups = List<Group>()
-  for _, alike in members.group_by(member => member.shape) {
-    groups.push(Group {
-      members: alike.sorted_by(member => -member.time),
-      total_time: alike.sum(member => member.time),
-    })
+  // Each shape has one group, which holds the plans of that shape and no others.
+  claim every member in members {
+    any group in result { group.shape == member.shape }
   }
 
+  claim every i in 0..result.size {
+    every j in 0..i { result[i].shape != result[j].shape }
+  }
+
+  claim every group in result {
+    is_permutation(group.members, members.filter(member => member.shape == group.shape))
+  }
+
+  claim every group in result { group.total_time == group.members.sum(member => member.time) }
+  claim every i in 1..result.size { result[i - 1].total_time >= result[i].total_time }
+
+  by_shape = members.group_by(member => member.shape).entry_list()
+  var groups = by_shape.map(entry => group_of(entry.key, entry.value))
   groups.sort_by(group => -group.total_time)
   groups
+}
+
+fn group_of(shape: Shape, alike: [Member]) -> Group {
+  claim result.shape == shape and is_permutation(result.members, alike)
+  claim result.total_time == result.members.sum(member => member.time)
+
+  members = alike.sorted_by(member => -member.time)
+  Group { shape, members, total_time: members.sum(member => member.time) }
 }

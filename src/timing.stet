@@ -11,10 +11,20 @@ pub data Timing {
 // It's negative if the timings don't add up.
 pub fn Timing.own(self) -> Micros { @total - @nested - @shared }
 
-pub fn Timing.adds_up(self) -> Bool { @own() >= 0 }
+pub fn Timing.adds_up(self) -> Bool {
+  claim result == (@nested + @shared <= @total)
+
+  @own() >= 0
+}
 
 // Returns a Timing for each step. `users` comes from `sharing.users`.
 pub fn of(plan: Plan, users: [List<Size>]) -> List<Timing> {
+  // No reported time is adjusted, and no step owns more time than it reported.
+  claim result.size == plan.nodes.size
+  claim every at, timing in result {
+    timing.total == plan.nodes[at].step.total_time() and timing.nested >= 0 and timing.shared >= 0
+  }
+
   var timings = plan.nodes.map(node => Timing {
     total: node.step.total_time(),
     nested: node.children.sum(child => time_in_parent(node.step, plan.nodes[child])),
@@ -66,6 +76,17 @@ fn evaluator(plan: Plan, user: Size, owner: Size) -> Size {
 // The report doesn't say which payer did the work. The first that took long enough is charged for
 // all of it. If none did, they take turns, and the last is charged for whatever is left.
 fn charge(edit timings: List<Timing>, payers: [Size], time: Micros) {
+  require time >= 0
+
+  // All of the time is charged, once, and nothing else changes.
+  claim timings.size == (old timings).size
+  claim timings.sum(each => each.shared)
+    == (old timings).sum(each => each.shared) + if payers.is_empty() { 0 } else { time }
+  claim every at, after in timings {
+    before = (old timings)[at]
+    after.total == before.total and after.nested == before.nested and after.shared >= before.shared
+  }
+
   last = payers.last() else return
   if payers.first_where(at => timings[at].own() >= time) is some(payer) {
     timings[payer].shared += time
