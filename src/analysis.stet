@@ -13,6 +13,12 @@ pub type Analysis {
   pub readonly sources: List<Size>,  // Where bad estimates began, the deepest first.
   pub readonly work: Micros,  // What a step's share is of: all the own times that aren't negative.
 }
+  claim @timings.size == @plan.nodes.size and @estimates.size == @plan.nodes.size
+  claim every at in @sources { at < @estimates.size and @estimates[at].verdict is :source }
+  claim every at, estimate in @estimates {
+    if estimate.verdict is :source { @sources.has(at) }
+  }
+  claim every at in @sources { @plan.nodes[at].depth <= @plan.nodes[@sources[0]].depth }
 
 pub fn Analysis.new(name: Str, take plan: Plan) -> Analysis {
   users = sharing.users(plan)

@@ -63,6 +63,18 @@ pub fn App.ascend(edit self, library: Library) {
 
 // The jumps open the selected plan if need be. They do nothing if it has no such step.
 pub fn App.jump_to_deepest_source(edit self, library: Library) {
+  claim @shape() == (old self).shape() and @member == old @member
+  claim if @plan(library) is some(opened) {
+    every at, estimate in opened.estimates {
+      if estimate.verdict is :source {
+        @step is some(step)
+          and step < opened.estimates.size
+          and opened.estimates[step].verdict is :source
+          and opened.plan.nodes[step].depth >= opened.plan.nodes[at].depth
+      }
+    }
+  }
+
   found = @plan(library) else return
   @step = found.sources.first() else return
 }

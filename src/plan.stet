@@ -33,7 +33,7 @@ pub type Plan {
   // The time for the whole query, which also covers triggers and starting up.
   pub execution_time: Size? = none,
 }
-  claim @nodes.size > 0
+  claim @nodes.size > 0 and @nodes[0].role is :input
   // Only the first step has no parent, and every other comes after its parent.
   claim every at, node in @nodes {
     if node.parent is some(parent) { parent < at } else { at == 0 }

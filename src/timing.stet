@@ -25,18 +25,34 @@ pub fn of(plan: Plan, users: [List<Size>]) -> List<Timing> {
     timing.total == plan.nodes[at].step.total_time() and timing.nested >= 0 and timing.shared >= 0
   }
 
-  var timings = plan.nodes.map(node => Timing {
-    total: node.step.total_time(),
-    nested: node.children.sum(child => time_in_parent(node.step, plan.nodes[child])),
-    shared: 0,
-  })
+  // The own times add up to the first step's, so none is lost or counted twice.
+  claim if is_sequential(plan, users) { sum_of_own(result) == plan.root().total_time() }
+
+  var timings =
+    plan.nodes.map(node => Timing { total: node.step.total_time(), nested: 0, shared: 0 })
+  spec all = plan.nodes.sum(reported)
+  prove sum_of_own(timings) == all
+  for at, node in plan.nodes {
+    invariant if is_sequential(plan, users) {
+      sum_of_own(timings) == all - plan.nodes[..at].sum(nested_part)
+    }
+
+    if node.parent is some(parent) {
+      timings[parent].nested += time_in_parent(plan.nodes[parent].step, node)
+    }
+  }
 
   for at, node in plan.nodes {
+    invariant if is_sequential(plan, users) {
+      sum_of_own(timings) == all - plan.nodes.sum(nested_part) - plan.nodes[..at].sum(shared_part)
+    }
+
     if node.role is :cte(_) | :init_plan(_) {
       charge(edit timings, payers(plan, node, users[at]), node.step.total_time())
     }
   }
 
+  proof if is_sequential(plan, users) { parts_cover_all_but_root(plan.nodes) }
   timings
 }
 
@@ -80,8 +96,7 @@ fn charge(edit timings: List<Timing>, payers: [Size], time: Micros) {
 
   // All of the time is charged, once, and nothing else changes.
   claim timings.size == (old timings).size
-  claim timings.sum(each => each.shared)
-    == (old timings).sum(each => each.shared) + if payers.is_empty() { 0 } else { time }
+  claim sum_of_own(timings) == sum_of_own(old timings) - if payers.is_empty() { 0 } else { time }
   claim every at, after in timings {
     before = (old timings)[at]
     after.total == before.total and after.nested == before.nested and after.shared >= before.shared
@@ -116,4 +131,41 @@ pub fn is_within_rounding(plan: Plan, at: Size, timing: Timing) -> Bool {
 pub fn outside_steps(plan: Plan) -> Micros? {
   if not plan.is_timed() { return none }
   i128(try plan.execution_time) - plan.root().total_time()
+}
+
+// The rest is only for the claims above.
+
+spec fn sum_of_own(timings: [Timing]) -> Int {
+  timings.sum(timing => timing.total - timing.nested - timing.shared)
+}
+
+spec fn reported(node: Node) -> Int {
+  if node.step.actual is some(run) and run.time is some(time) { time * run.loops } else { 0 }
+}
+
+spec fn shared_part(node: Node) -> Int {
+  if node.role is :cte(_) | :init_plan(_) { reported(node) } else { 0 }
+}
+
+spec fn nested_part(node: Node) -> Int {
+  if node.parent is none { 0 } else { reported(node) - shared_part(node) }
+}
+
+proof fn parts_cover_all_but_root(nodes: [Node]) {
+  require nodes.size > 0, nodes[0].role is :input
+  require every at, node in nodes { (node.parent is none) == (at == 0) }
+  claim nodes.sum(reported) - nodes.sum(nested_part) - nodes.sum(shared_part) == reported(nodes[0])
+
+  if nodes.size > 1 { parts_cover_all_but_root(nodes[..nodes.size - 1]) }
+}
+
+// Whether every step ran inside the first, one at a time: none ran in parallel, and each CTE was
+// read.
+spec fn is_sequential(plan: Plan, users: [List<Size>]) -> Bool {
+  users.size == plan.nodes.size and every at, node in plan.nodes {
+    not node.step.is_gather()
+      and if node.role is :cte(_) {
+        any user in users[at] { user < plan.nodes.size and plan.nodes[user].step.has_run() }
+      }
+  }
 }
