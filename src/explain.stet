@@ -87,6 +87,12 @@ fn mismatch_line(found: Analysis, at: Size) -> Line {
 }
 
 fn query_line(plan: Plan) -> Line? {
+  // A report that ends between two lines looks whole in every other way.
+  if plan.execution_time is none {
+    text = "There's no Execution Time line, so the report may have lost its last steps."
+    return Line { label: "Query", text, tone: :aside }
+  }
+
   outside = try timing.outside_steps(plan)
   whole = "{ms(try plan.total_time())} ms"
   if outside >= 0 {

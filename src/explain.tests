@@ -54,8 +54,9 @@ test "parallel and shared time are explained" {
 }
 
 test "what a report leaves out is explained" {
+  expect texts("Result | 1 1", 0)[2].contains("may have lost its last steps")
   expect texts("Result  (cost=0.00..0.01 rows=5 width=4)", 0)[1].contains("EXPLAIN ANALYZE")
   expect texts("Append | 1 1\n  ->  Result | 5 never", 1)[1..] == ["This step was never run."]
-  expect texts("Result (actual rows=3 loops=1)", 0)[1..]
+  expect texts("Result (actual rows=3 loops=1)\nExecution Time: 1.000 ms", 0)[1..]
     == ["This plan was run with TIMING OFF.", "got 3, and there's no estimate with COSTS OFF"]
 }

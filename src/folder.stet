@@ -47,7 +47,7 @@ pub fn Contents.add_file(edit self, name: Str, bytes: [u8]) {
   }
 
   for line in found.damaged_lines {
-    @skip("{name}:{line}", "a step is cut off or damaged, so its plan is left out")
+    @skip("{name}:{line}", "not a whole PostgreSQL step, so its plan is left out")
   }
 
   has_several = found.plans.size + found.damaged_lines.size > 1

@@ -26,7 +26,7 @@ test "every file that gives no plan is listed, with the reason" {
   contents = load("plans")
   expect names(contents) == ["cut:1"]
   expect contents.skipped.map(each => "{each.name}: {each.reason}") == [
-    "cut:3: a step is cut off or damaged, so its plan is left out",
+    "cut:3: not a whole PostgreSQL step, so its plan is left out",
     "json: save it with FORMAT TEXT, not as JSON, YAML or XML",
     "notes: no plan found",
   ]

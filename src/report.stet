@@ -43,6 +43,11 @@ pub fn parse(text: Str) -> Report {
 fn Reader.add_line(edit self, line_number: Size, column: Size, line: Str) {
   if line.strip_prefix("-> ") is some(rest) { return @add_step(line_number, column, rest.trim()) }
 
+  if execution_time(line) is some(time) {
+    if edit @state is :reading(draft) { draft.found.plan.execution_time = time }
+    return @end_plan()
+  }
+
   if edit @state is :reading(draft) and column > draft.margin and heading(line) is some(role) {
     draft.close_steps(column)
     draft.next_role = role
@@ -57,9 +62,6 @@ fn Reader.add_line(edit self, line_number: Size, column: Size, line: Str) {
 
   if step_line.parse(line) is some(root) {
     @start_plan(line_number, column, root)
-  } else if execution_time(line) is some(time) {
-    if edit @state is :reading(draft) { draft.found.plan.execution_time = time }
-    @end_plan()
   } else if logged_time(line) is some(time) {
     @end_plan()
     @logged_time = time

@@ -50,6 +50,10 @@ test "a plan reads the same however it was saved" {
   expect report_of(saved).damaged_lines.is_empty() and plans_of(saved) == plans_of(sample)
 }
 
+test "a paste that lost its first line's indentation keeps its time" {
+  expect plans_of(each_line(sample, line => "    {line}").trim())[0].total_time() == 2500
+}
+
 test "a log holds many plans, each with its own time" {
   entry = "ms  plan:\n\tQuery Text: select a\n\t  -> 'b'\n\tSort@\n\t  ->  Result@\n"
   log = "10:00 LOG:  duration: 7.000 {entry}10:01 LOG:  duration: 9.000 {entry}Result@"

@@ -81,7 +81,7 @@ test "? lists the keys, and closing it leaves the plan open" {
 test "skipped plans are counted, and x lists them" {
   damaged = library_of("Result | 1 1\nSort | 1 1\n  ->  Seq")
   expect frame_after(damaged, "").text().contains("1 skipped (x)")
-  expect frame_after(damaged, "x").text().contains("plan:3: a step is cut off")
+  expect frame_after(damaged, "x").text().contains("plan:3: not a whole PostgreSQL step")
   expect screen_after("x").contains("Nothing was skipped.")
 }
 
