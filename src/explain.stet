@@ -13,6 +13,8 @@ pub type Tone = plain | source | inherited | mismatch | aside
 pub data Line { label: Text = "", text: Text, tone: Tone = :plain }
 
 pub fn lines(found: Analysis, at: Size) -> List<Line> {
+  require at < found.plan.nodes.size
+
   node = found.plan.nodes[at]
   var all = [Line { label: "Step", text: node.step.title }] + findings(found, at)
   for index, detail in node.details {

@@ -60,3 +60,41 @@ test "what a report leaves out is explained" {
   expect texts("Result (actual rows=3 loops=1)\nExecution Time: 1.000 ms", 0)[1..]
     == ["This plan was run with TIMING OFF.", "got 3, and there's no estimate with COSTS OFF"]
 }
+
+const odd_titles = [
+  "Seq Scan on a",
+  "CTE Scan on c",
+  "WorkTable Scan on c",
+  "Recursive Union",
+  "Gather",
+  "Sort",
+  "Limit",
+  "Hash Join",
+  "Merge Join",
+  "Nested Loop",
+  "BitmapOr",
+]
+
+const odd_headings = ["", "", "", "CTE c", "InitPlan 1 (returns $0)", "SubPlan 1"]
+
+data OddStep { title: u8, heading: u8, column: u8, expected: u16, actual: u16, time: u8, loops: u8 }
+
+// No database would make these, but a file could hold them.
+test "every step of any tree can be explained, and only sources are blamed" (steps: List<OddStep>) {
+  var text = "CTE Scan on c | 1 1000\n"
+  for odd in steps {
+    margin = " ".repeat(2 + 4 * Int(odd.column % 4))
+    text.add("{margin}{odd_headings[odd.heading % odd_headings.size]}\n")
+    text.add("{margin}  ->  {odd_titles[odd.title % odd_titles.size]}")
+    text.add(" | {odd.expected} {odd.actual} {odd.time} {odd.loops % 4}\n")
+    text.add("{margin}        Filter: (x = $0)\n")
+  }
+
+  found = Analysis.new("odd", plan_of(text))
+  expect found.plan.nodes.size == steps.size + 1
+  for at, estimate in found.estimates {
+    said = lines(found, at)
+    expect said.any(line => line.text.contains("began here")) == found.sources.has(at)
+    if estimate.verdict is :source { expect found.plan.nodes[at].step.has_run() }
+  }
+}
