@@ -101,6 +101,7 @@ fn shape_cell(library: Library, at: Size, column: Size, filter: Str) {
       if slowest.total_time() is none { look.blank } else { numbers.ms(time) },
       align: :right,
     )
+    2 if slowest.total_time() is none => ui.label("")
     2 => ui.label(numbers.share(time, library.total_time, bar_width), style: look.time)
     3 => ui.label(shape.group.members.size.with_commas(), align: :right)
     4 => marks(shape.has_bad_estimate, shape.adds_up)

@@ -1,4 +1,4 @@
-import ./driver { down, screen_after, selection_after }
+import ./driver { down, frame_after, library_of, screen_after, selection_after, squeezed }
 
 test "shapes are ranked by total time, with their tables and flags" {
   screen = screen_after("")
@@ -12,4 +12,9 @@ test "the selected shape's plans are listed, the slowest first" {
   expect screen_after("").contains("◆ revenue-lisbon.txt Index Scan on order_items")
   expect selection_after("{down.repeat(3)}\t")
     == "342.691 auto_explain.log:15 Index Scan Backward on orders"
+}
+
+test "a shape that was never timed has no time or share" {
+  mixed = library_of("Result | 1 1\nSort  (cost=0.00..0.01 rows=5 width=4)")
+  expect squeezed(frame_after(mixed, "").text()).contains("2 – 1 no table · Sort")
 }
