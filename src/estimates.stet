@@ -52,6 +52,12 @@ pub fn of(plan: Plan, users: [List<Size>]) -> List<Estimate> {
     if estimate.verdict is :source { is_more_than_inherited(result, estimate) }
   }
 
+  claim every estimate in result {
+    if estimate.verdict is :source {
+      not blame.only_inherits(estimate.miss, estimate.inputs.map(input => result[input].miss))
+    }
+  }
+
   misses = plan.nodes.map(node => miss_of(node.step))
   feeders = feeders_of(plan, users)
   may_have_stopped = early_stop.of(plan, users)

@@ -9,7 +9,11 @@ pub data Timing {
 }
 
 // It's negative if the timings don't add up.
-pub fn Timing.own(self) -> Micros { @total - @nested - @shared }
+pub fn Timing.own(self) -> Micros {
+  claim result + @nested + @shared == @total
+
+  @total - @nested - @shared
+}
 
 pub fn Timing.adds_up(self) -> Bool {
   claim result == (@nested + @shared <= @total)
