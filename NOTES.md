@@ -15,3 +15,39 @@
 5. The jump key lands on the deepest step where an estimate went badly wrong.
 6. Every plan is in exactly one group, with the plans of its shape, and the costliest group is first.
 7. No plan is left out silently, or shown with a step missing. My files are never changed.
+
+## Other rules
+Files
+- Subfolders are read. Hidden names are ignored, and a link that leaves the folder is listed as skipped.
+- A plan with a damaged step is skipped whole. One that was cut off between two lines can't be told
+  from a whole one, so its first step says so whenever there's no Execution Time line.
+- With no plans at all, the program says why and exits with 1.
+- Plans saved without ANALYZE, TIMING or COSTS open, with a dash for each missing figure.
+
+Shapes
+- A shape is the operations, their nesting, and their tables and indexes, as printed. So `orders`
+  and `public.orders` differ. Aliases, conditions and numbers don't count.
+- A plan's time is its Execution Time, or else auto_explain's duration, or else its first step's time.
+- The filter matches any part of a table's name, in any case. Aliases, indexes and CTEs don't match.
+
+Time
+- Under a Gather each process is a loop, so those steps' times are sums over processes, and can pass
+  the query's time. The Gather's own time takes off one process's average.
+- A CTE's or an InitPlan's time comes off the first step that uses it and took long enough, or is
+  shared among its users if none did. The report doesn't say which one ran it.
+- Timings don't add up if a step's own time is negative, or the first step took longer than the
+  query. That's flagged even when rounding could explain it, and the panel then says so.
+- A step's share is of all the own times that aren't negative.
+
+Estimates
+- Expected rows are multiplied by loops too. They're judged for one loop, where less than one row
+  counts as one, since the planner never expects less.
+- A step inherits the product of its inputs' errors in the same direction. It's a source if it's ten
+  times out and at least doubles that. If an input was already ten times out, it has to add ten times more.
+- An error that builds up from smaller ones has no source, and `e` says so.
+- A CTE Scan inherits from its CTE. Nothing inherits from a SubPlan or an InitPlan.
+- Steps that only pass rows on, such as Sort, Hash, Append and Gather, are never sources.
+- Too few rows aren't blamed on a step that may have been stopped early, as by a Limit, a merge
+  join or EXISTS. A step that never ran isn't judged.
+- Estimates under a Gather aren't corrected for workers that were planned but not launched.
+- Depth is as printed. Of two sources at one depth, the worse comes first.
