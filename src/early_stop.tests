@@ -79,3 +79,61 @@ test "a window function's run condition stops its input" {
   text = "WindowAgg | 5 5\n  Run Condition: (rank() <= 5)\n  ->  Index Scan using i on a | 900 6"
   expect verdicts(text) == [:close, :stopped_early]
 }
+
+// Where a step is only asked for its first few rows.
+type Place = limit | semi_join | anti_join | unique_join | merge_join | sub_plan | init_plan
+
+// The lines above a step in that place. `limit` is a Limit's expected and actual rows.
+fn lines_above(place: Place, loops: Int, limit: Str) -> Text {
+  outer = "  ->  Seq Scan on a | {loops} {loops}"
+  match place {
+    :limit => "Limit | {limit} 1 {loops}"
+    :semi_join => "Nested Loop Semi Join | 1 1\n{outer}"
+    :anti_join => "Nested Loop Anti Join | 1 1\n{outer}"
+    :unique_join => "Nested Loop | 1 1\n  Inner Unique: true\n{outer}"
+    :merge_join => "Merge Join | 1 1 1 {loops}\n  ->  Seq Scan on a | 1 1 1 {loops}"
+    :sub_plan => "Seq Scan on a | 1 1\n  Filter: (SubPlan 1)\n  SubPlan 1"
+    :init_plan => "Result | 1 1 1 {loops}\n  InitPlan 1"
+  }
+}
+
+// Some loops have `size` rows to give, and the others have none.
+data Loops { full: Count, bare: u8, size: Count }
+type Count = Int where 1 <= it <= 2000
+
+fn Loops.count(self) -> Int { @full + Int(@bare) * 100 }
+
+// What a report prints if `rows` come from each full loop. PostgreSQL 18 added the decimals.
+fn Loops.average(self, rows: Int, decimals: Size) -> Text {
+  (F64(@full * rows) / F64(@count())).to_fixed(decimals)
+}
+
+test "a right estimate is never blamed, however many loops were stopped" (loops: Loops, depth: u8) {
+  (place, decimals) = (each(Place.all), each(0, 2))
+  wanted = if place is :limit { 5 } else { 1 }
+
+  // The planner expects the true average, and the report shows only the rows that were asked for.
+  expected = loops.average(loops.size, 0)
+  shown = loops.average(min(loops.size, wanted), decimals)
+  margin = if place is :sub_plan | :init_plan { 4 } else { 2 }
+  var text = lines_above(place, loops.count(), "{wanted} {shown}")
+  for level in 0..=Int(depth % 3) {
+    text.add("\n{" ".repeat(margin + 6 * level)}->  Unique | {expected} {shown} 1 {loops.count()}")
+  }
+
+  expect not verdicts(text).has(:source)
+}
+
+test "a right estimate is never blamed if a hash table was sometimes empty" (loops: Loops) {
+  // The join reads all of its outer side if the table has its one row, and otherwise one row of it.
+  (count, decimals) = (loops.count(), each(0, 2))
+  read = F64(loops.full * loops.size + count - loops.full) / F64(count)
+  table_rows = "1 {loops.average(1, decimals)} 1 {count}"
+  text = """
+    Hash Join | {table_rows}
+      ->  Seq Scan on a | {loops.size} {read.to_fixed(decimals)} 1 {count}
+      ->  Hash | {table_rows}
+            ->  Seq Scan on b | {table_rows}
+    """
+  expect not verdicts(text).has(:source)
+}
