@@ -12,9 +12,10 @@
 2. A step's own time leaves out the steps that ran inside it, and no time is counted twice or lost.
 3. Timings that don't add up are flagged and shown as reported. They're never adjusted to fit.
 4. A step that only inherits a bad estimate is never named as its source.
-5. The jump key lands on the deepest step where an estimate went badly wrong.
-6. Every plan is in exactly one group, with the plans of its shape, and the costliest group is first.
-7. No plan is left out silently, or shown with a step missing. My files are never changed.
+5. A step that may have been stopped early is never blamed for too few rows.
+6. The jump key lands on the deepest step where a bad estimate began.
+7. Every plan is in exactly one group, with the plans of its shape, and the costliest group is first.
+8. No plan is left out silently, or shown with a step missing. My files are never changed.
 
 ## Other rules
 Files
@@ -49,5 +50,10 @@ Estimates
 - Steps that only pass rows on, such as Sort, Hash, Append and Gather, are never sources.
 - Too few rows aren't blamed on a step that may have been stopped early, as by a Limit, a merge
   join or EXISTS. A step that never ran isn't judged.
+- An average can't show that no loop was stopped. So a Limit that ran more than once may have stopped
+  its input, and a step that ran more than once and shows no rows may have been stopped wherever one
+  that shows some may. Neither excuses a step further down that ran once, such as a CTE.
+- A looped hash join may have stopped its outer side if its table averaged less than one row, but
+  not if the table was never built.
 - Estimates under a Gather aren't corrected for workers that were planned but not launched.
 - Depth is as printed. Of two sources at one depth, the worse comes first.

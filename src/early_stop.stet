@@ -1,10 +1,14 @@
 // An estimate is for a step that runs to its end. This module finds the steps that may not have,
 // since their few rows say nothing against the planner.
 import ./plan { Node, Plan }
+import ./step { Step }
+
+// Which of a step's loops may have been stopped, from fewest to most.
+type Stop = no_loop | some_loops | every_loop
 
 // Returns a flag for each step. `users` comes from `sharing.users`.
 pub fn of(plan: Plan, users: [List<Size>]) -> List<Bool> {
-  var may_have_stopped = List.filled(plan.nodes.size, false)
+  var stops = List.filled(plan.nodes.size, Stop.no_loop)
 
   // Later children are visited first, so that a CTE comes after all of its scans.
   var pending = copy plan.nodes[0].children
@@ -12,23 +16,38 @@ pub fn of(plan: Plan, users: [List<Size>]) -> List<Bool> {
     node = plan.nodes[at]
     pending.extend(node.children)
 
-    // Nothing stops a step before its first row.
     rows = node.step.actual?.rows else continue
-    if rows == 0.0 { continue }
-
     parent = node.parent else panic("it's a child")
-    may_have_stopped[at] = match node.role {
-      :input => may_stop_input(plan, parent, at, may_have_stopped[parent])
-      :cte(_) => not users[at].is_empty()
-        and users[at].all(scan => may_have_stopped[scan] or not plan.nodes[scan].step.has_run())
+    from_above: Stop = match node.role {
+      :input => input_stop(plan, parent, at, stops[parent])
+      :cte(_) => cte_stop(plan, users[at], stops)
 
       // EXISTS and IN stop at the first match, unless the rows are hashed beforehand.
-      :init_plan(_) => rows == 1.0
-      :sub_plan(name) => not is_hashed(plan.nodes[parent], name)
+      :init_plan(_) if rows == 1.0 => :every_loop
+      :init_plan(_) => if rows < 1.0 { :some_loops } else { :no_loop }
+      :sub_plan(name) => if is_hashed(plan.nodes[parent], name) { :no_loop } else { :every_loop }
     }
+
+    stops[at] = own_stop(from_above, node.step.is_repeated(), shows_rows: rows > 0.0)
   }
 
-  may_have_stopped
+  stops.map(stop => stop is not :no_loop)
+}
+
+// Nothing stops a step before its first row, but an average of none can hide loops that had one.
+// A step that ran once for many loops above it was read to its end by any that wasn't stopped.
+table own_stop(from_above: Stop, is_repeated: Bool, shows_rows: Bool) -> Stop {
+  :no_loop    | _     | _    => :no_loop
+  :every_loop | _     | true => :every_loop
+  _           | true  | _    => :some_loops
+  _           | false | _    => :no_loop
+}
+
+// A CTE runs for as long as any of its scans asks for rows.
+fn cte_stop(plan: Plan, scans: [Size], stops: [Stop]) -> Stop {
+  of_scans: List<Stop> =
+    scans.map(scan => if plan.nodes[scan].step.has_run() { stops[scan] } else { :every_loop })
+  of_scans.min_by(stop => Int(stop)) else :no_loop
 }
 
 // The operations that read all of their input before they return a row.
@@ -46,32 +65,46 @@ const blocking = [
   "Sort",
 ]
 
-fn may_stop_input(plan: Plan, at: Size, input: Size, was_stopped: Bool) -> Bool {
+fn input_stop(plan: Plan, at: Size, input: Size, was_stopped: Stop) -> Stop {
   node = plan.nodes[at]
   operation = node.step.operation
-  if blocking.has(operation) or operation.starts_with("HashSetOp") { return false }
-  if was_stopped { return true }
+  if blocking.has(operation) or operation.starts_with("HashSetOp") { return :no_loop }
+  if was_stopped is :every_loop { return :every_loop }
 
-  match operation {
-    // One that returned fewer rows than it expected to has run out of them.
-    "Limit" => (node.step.actual?.rows else 0.0) >= (node.step.expected_rows else 0.0)
-    "WindowAgg" => has_detail(node, "Run Condition:")
-    _ if operation.contains("Join") or operation.starts_with("Nested Loop") =>
-      plan.inputs(at) is [outer, inner] and join_may_stop(plan, node, outer, inner, input)
-    else => false
+  caused: Stop = match operation {
+    "Limit" => limit_stop(node.step)
+    "WindowAgg" if has_detail(node, "Run Condition:") => :every_loop
+    _ if node.step.is_join() and plan.inputs(at) is [outer, inner] =>
+      join_stop(plan, node, outer, inner, input)
+    else => :no_loop
   }
+
+  if caused is :no_loop { was_stopped } else { caused }
 }
 
-fn join_may_stop(plan: Plan, join: Node, outer: Size, inner: Size, input: Size) -> Bool {
+// One that returned fewer rows than it expected to has run out of them, in at least one loop.
+fn limit_stop(limit: Step) -> Stop {
+  if (limit.actual?.rows else 0.0) >= (limit.expected_rows else 0.0) { return :every_loop }
+  if limit.is_repeated() { :some_loops } else { :no_loop }
+}
+
+fn join_stop(plan: Plan, join: Node, outer: Size, inner: Size, input: Size) -> Stop {
   operation = join.step.operation
   if operation.starts_with("Nested Loop") {
-    return input == inner and stops_at_first_match(join, plan.nodes[outer])
+    is_stopped = input == inner and stops_at_first_match(join, plan.nodes[outer])
+    return if is_stopped { :every_loop } else { :no_loop }
   }
 
-  if keeps_unmatched_rows(operation, is_outer: input == outer) { return false }
+  if keeps_unmatched_rows(operation, is_outer: input == outer) { return :no_loop }
 
-  // A merge ends when either side does, and a hash join gives up if its table is empty.
-  operation.starts_with("Merge") or (input == outer and plan.nodes[inner].step.total_rows() == 0.0)
+  // A merge ends when either side does.
+  if operation.starts_with("Merge") { return :every_loop }
+
+  // A hash join gives up if its table is empty. If it never built one, its outer side ran out.
+  hash = plan.nodes[inner].step
+  if input == inner or (not hash.has_run() and join.step.is_repeated()) { return :no_loop }
+  if hash.total_rows() == 0.0 { return :every_loop }
+  if hash.is_empty() { :some_loops } else { :no_loop }
 }
 
 fn keeps_unmatched_rows(operation: Str, is_outer: Bool) -> Bool {

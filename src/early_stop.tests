@@ -67,6 +67,37 @@ test "a hash join gives up on its outer side if its table is empty" {
   expect verdicts(text) == [:inherited, :stopped_early, :inherited, :source]
 }
 
+test "a hash join that never built its table didn't stop its outer side, in any of its loops" {
+  text = """
+    Hash Join | 50 0 1 3
+      ->  Parallel Seq Scan on a | 50 0 1 3
+      ->  Hash | 50 never
+            ->  Seq Scan on b | 50 never
+    """
+  expect verdicts(text) == [:inherited, :source, :unknown, :unknown]
+}
+
+test "a looped step with no rows is still blamed where nothing could have stopped it" {
+  expect verdicts("Limit | 5 0 1 9\n  ->  Sort | 900 0 1 9\n    ->  Seq Scan on a | 900 0 1 9")
+    == [:close, :stopped_early, :source]
+  expect verdicts("Result | 1 1 1 9\n  InitPlan 1\n    ->  Seq Scan on b | 900 2 1 9")[1] == :source
+}
+
+test "a step that ran once was read to its end if any loop above it ran out" {
+  stored = "\n  ->  Materialize | 9000 4 1 50\n    ->  Seq Scan on a | 9000 4"
+  expect verdicts("Limit | 5 4 1 50{stored}") == [:close, :stopped_early, :source]
+  expect verdicts("Limit | 4 4 1 50{stored}") == [:close, :stopped_early, :stopped_early]
+
+  searched = """
+    Nested Loop Semi Join | 5 5
+      CTE c
+        ->  Seq Scan on a | 9000 5
+      ->  Seq Scan on b | 50 50
+      ->  CTE Scan on c | 45 0 1 50
+    """
+  expect verdicts(searched) == [:close, :source, :close, :stopped_early]
+}
+
 test "a subplan may stop at a match, unless it's hashed or found nothing" {
   text = "Seq Scan on a | 5 5\n  Filter: (SubPlan 1)\n  SubPlan 1\n    ->  Seq Scan on b | 900 1"
   expect verdicts(text)[1] == :stopped_early

@@ -24,6 +24,12 @@ pub fn Step.loops(self) -> Size { @actual?.loops else 0 }
 
 pub fn Step.has_run(self) -> Bool { @loops() > 0 }
 
+// Whether its figures are averages, which can't show what happened in any one loop.
+pub fn Step.is_repeated(self) -> Bool { @loops() > 1 }
+
+// Whether it ran, and shows less than one row for each loop.
+pub fn Step.is_empty(self) -> Bool { @actual is some(run) and run.loops > 0 and run.rows < 1.0 }
+
 // The time of all of its loops, or 0 if it wasn't timed.
 pub fn Step.total_time(self) -> Micros {
   claim result == if @actual is some(run) and run.time is some(time) { time * run.loops } else { 0 }
@@ -66,6 +72,10 @@ const not_on_tables = [
 pub fn Step.table_name(self) -> Str? {
   if not_on_tables.has(@operation) { return none }
   try @target
+}
+
+pub fn Step.is_join(self) -> Bool {
+  @operation.contains("Join") or @operation.starts_with("Nested Loop")
 }
 
 // Whether its input runs in several processes at once.
