@@ -19,6 +19,11 @@ fn marks(text: Str) -> List<Text> {
 // The number of the step that `e` selects.
 fn landing(text: Str) -> Int? { selected_words(text, "e")[0].to_int() }
 
+// The screen with this step selected. It's wide, so that no line of the panel wraps.
+fn panel(text: Str, step: Int) -> Text {
+  squeezed(frame_after(library_of(text), "\r{down.repeat(step - 1)}", (160, 40)).text())
+}
+
 test "an EXISTS that seldom matched was only stopped" {
   text = """
     Nested Loop Semi Join | 20 4000
@@ -46,4 +51,45 @@ test "an anti join is blamed if the side that it searches was only stopped" {
       ->  Index Only Scan using i on orders | 20 0 1 10000
     """
   expect marks(text) == ["◆ ↑6,000×", "", "stopped"] and landing(text) == 1
+}
+
+test "a join with nothing to join inherits from the scan that found nothing" {
+  text = """
+    Nested Loop | 2400 0
+      ->  Seq Scan on campaigns | 60 0
+      ->  Index Scan using i on sends | 40 never
+    """
+  expect marks(text) == ["↓2,400×", "◆ ↓60×", ""] and landing(text) == 2
+  expect panel(text, 1).contains("Inherited from step 2, Seq Scan on campaigns.")
+}
+
+test "a shortfall that began at a step that's less than ten times out has no source" {
+  text = """
+    Nested Loop | 400 0
+      ->  Index Scan using i on campaigns | 1 0
+      ->  Index Scan using j on sends | 400 never
+    """
+  expect marks(text) == ["↓400×", "", ""] and not selected_words(text, "").has("◆")
+  expect panel(text, 1).contains("step 2, Index Scan on campaigns, which came up empty.")
+  expect frame_after(library_of(text), "e")
+    .text()
+    .contains("Step 1 is badly off, but no one step is the source.")
+}
+
+test "a nested loop's inner side is only empty if it expected ten rows or more" {
+  loop_over = "\n  ->  Seq Scan on a | 1000 1000\n  ->  Index Scan using i on b |"
+  expect marks("Nested Loop | 50000 0{loop_over} 50 0 1 1000") == ["↓50,000×", "", "◆ ↓50×"]
+  expect marks("Nested Loop | 10000 0{loop_over} 10 0 1 1000") == ["↓10,000×", "", "◆ ↓10×"]
+  expect marks("Nested Loop | 9000 0{loop_over} 9 0 1 1000") == ["◆ ↓9,000×", "", ""]
+  expect marks("Nested Loop | 1000 0{loop_over} 1 0 1 1000") == ["◆ ↓1,000×", "", ""]
+}
+
+test "a step that never reports its rows isn't empty" {
+  text = """
+    Bitmap Heap Scan on a | 5000 20
+      ->  BitmapAnd | 5000 0
+            ->  Bitmap Index Scan on i | 50000 50000
+            ->  Bitmap Index Scan on j | 50000 50000
+    """
+  expect marks(text) == ["◆ ↓250×", "", "", ""]
 }
