@@ -111,3 +111,48 @@ test "one wrong scan is the only source, however many joins pass its error up" (
   text.add("Seq Scan on a | {expected} {actual}")
   expect sources_of(text) == [sizes.size] and origin(estimates_of(text), 0) == sizes.size
 }
+
+// A step's line, with these plans as its inputs.
+fn over(line: Str, inputs: [Text]) -> Text {
+  line + inputs.map(input => "\n  ->  {input.replace("\n", "\n      ")}").join("")
+}
+
+type Count = Int where 1 <= it <= 1_000_000
+
+// A step that returns nothing if it's given nothing. A join also has a side that returned rows.
+data Starved { kind: u8, expected: Count, other_expected: Count, other_actual: Count }
+
+fn Starved.above(self, empty: Text) -> Text {
+  other = "Seq Scan on other | {@other_expected} {@other_actual}"
+  (operation, inputs): (Str, List<Text>) = match @kind % 10 {
+    0 => ("Nested Loop", [empty, "Index Scan using i on other | {@other_expected} never"])
+    1 => ("Hash Join", [empty, over("Hash | {@other_expected} {@other_actual}", [other])])
+    2 => ("Hash Join", [other, over("Hash | {@expected} 0", [empty])])
+    3 => ("Merge Join", [over("Sort | {@other_expected} 1", [other]), empty])
+    4 => ("Merge Anti Join", [empty, other])
+    5 => ("Sort", [empty])
+    6 => ("HashAggregate", [empty])
+    7 => ("ProjectSet", [empty])
+    8 => ("Limit", [empty])
+    else => ("Subquery Scan on s", [empty])
+  }
+
+  over("{operation} | {@expected} 0", inputs)
+}
+
+test "only the scan that found nothing can be blamed for it" (expected: Count, above: [Starved]) {
+  var text = "Seq Scan on empty | {expected} 0"
+  for starved in above.first_items(8) { text = starved.above(text) }
+
+  (nodes, judged) = (plan_of(text).nodes, estimates_of(text))
+  scan = nodes.find_where(node => node.step.target == "empty") else panic("it's in the plan")
+  expect (judged[scan].verdict is :source) == (expected >= 10)
+
+  var at = scan
+  while nodes[at].parent is some(parent) {
+    at = parent
+    if blame.is_bad(judged[at].miss) {
+      expect judged[at].verdict is :inherited and origin(judged, at) == scan
+    }
+  }
+}
