@@ -45,6 +45,12 @@ Estimates
   counts as one, since the planner never expects less.
 - A step inherits the product of its inputs' errors in the same direction. It's a source if it's ten
   times out and at least doubles that. If an input was already ten times out, it has to add ten times more.
+- An input is empty if it ran and shows less than one row for each loop. A join with an empty side,
+  or another step whose inputs are all empty, only inherits too few rows. Two things don't count as
+  empty: a step that never reports its rows, and a nested loop's inner side that expected fewer than ten.
+- The panel follows empty inputs down to where the shortfall began, even if that step isn't ten times
+  out. Of several it takes the worst, and a stopped one last. If the join still returned rows and its
+  worst input is badly short, it follows that one.
 - An error that builds up from smaller ones has no source, and `e` says so.
 - A CTE Scan inherits from its CTE. Nothing inherits from a SubPlan or an InitPlan.
 - Steps that only pass rows on, such as Sort, Hash, Append and Gather, are never sources.

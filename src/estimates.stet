@@ -15,6 +15,8 @@ pub data Estimate {
   verdict: Verdict,
   miss: Miss,          // It's 0 if the verdict is `unknown`.
   inputs: List<Size>,  // The steps whose estimates this one was worked out from.
+  is_empty: Bool,
+  empty_input: Size?,  // The input that left it short, by giving it nothing to work on.
 }
 
 type Handling =
@@ -64,15 +66,30 @@ pub fn of(plan: Plan, users: [List<Size>]) -> List<Estimate> {
   List.filled_by(plan.nodes.size, at => {
     inputs = inputs_of(plan, feeders, at)
     input_misses: List<Miss> = inputs.map(input => misses[input] else 0)
-    verdict = judge(plan.nodes[at].step, misses[at], input_misses, may_have_stopped[at])
-    Estimate { verdict, miss: misses[at] else 0, inputs }
+    step = plan.nodes[at].step
+    miss = misses[at] else 0
+
+    // If several are empty, the worst is taken, and one that was only stopped comes last.
+    empties = if miss > 0 { [] } else { empty_inputs(plan, at, feeders[at]) }
+    empty_input = empties.min_by(input => (may_have_stopped[input], misses[input] else 0))
+
+    is_excused = empty_input is not none
+    verdict = judge(step, misses[at], input_misses, may_have_stopped[at], is_excused)
+    Estimate { verdict, miss, inputs, is_empty: step.is_empty(), empty_input }
   })
 }
 
-fn judge(step: Step, measured: Miss?, inputs: [Miss], may_have_stopped: Bool) -> Verdict {
+fn judge(
+  step: Step,
+  measured: Miss?,
+  inputs: [Miss],
+  may_have_stopped: Bool,
+  is_excused: Bool,
+) -> Verdict {
   miss = measured else return :unknown
   if not blame.is_bad(miss) { return :close }
   if miss < 0 and may_have_stopped { return :stopped_early }
+  if is_excused { return :inherited }
 
   is_source = handling(step.operation) is :estimates and blame.is_source(miss, inputs)
   if is_source { :source } else { :inherited }
@@ -81,6 +98,25 @@ fn judge(step: Step, measured: Miss?, inputs: [Miss], may_have_stopped: Bool) ->
 fn miss_of(step: Step) -> Miss? {
   if not step.has_run() or handling(step.operation) is :hides_count { return none }
   blame.miss_of(try step.expected_rows, (try step.actual).rows)
+}
+
+// The empty inputs that excuse too few rows: any side of a join, or all of another step's inputs.
+// Their misses can't do that, since they stop growing at one row.
+fn empty_inputs(plan: Plan, at: Size, feeders: [Size]) -> List<Size> {
+  step = plan.nodes[at].step
+  empties = feeders.filter(feeder => {
+    is_inner = step.operation.starts_with("Nested Loop") and feeder != feeders[0]
+    counts_as_empty(plan.nodes[feeder].step, is_inner)
+  })
+
+  if step.is_join() or empties.size == feeders.size { empties } else { [] }
+}
+
+// A nested loop's inner side that expected fewer than ten rows can't look badly wrong, so only the
+// join can show its error.
+fn counts_as_empty(input: Step, is_inner: Bool) -> Bool {
+  if is_inner and input.expected_rows is some(rows) and rows < 10.0 { return false }
+  input.is_empty() and handling(input.operation) is not :hides_count
 }
 
 // The steps that each step gets its rows from. A subplan only supplies a value, so it isn't one.
@@ -126,18 +162,27 @@ fn inputs_of(plan: Plan, feeders: [List<Size>], at: Size) -> List<Size> {
   inputs
 }
 
-// Follows a step's largest inherited error down to the first step that didn't inherit it. That's
-// a source, unless the error built up from smaller ones.
+// Follows an inherited error down to the first step that didn't inherit it. That's a source, unless
+// the error built up from smaller ones, or began at an empty step that expected few rows.
 pub fn origin(estimates: [Estimate], start: Size) -> Size {
   var at = start
-  while estimates[at].verdict is :inherited {
-    miss = estimates[at].miss
-    culprits =
-      estimates[at].inputs.filter(input => blame.contribution(estimates[input].miss, miss) > 0)
-    at = culprits.min_by(input => -estimates[input].miss.abs()) else break
-  }
-
+  while estimates[at].verdict is :inherited { at = culprit(estimates, estimates[at]) else break }
   at
+}
+
+// The step below this one that did most to put it out.
+fn culprit(estimates: [Estimate], estimate: Estimate) -> Size? {
+  leaning =
+    estimate.inputs.filter(input => blame.contribution(estimates[input].miss, estimate.miss) > 0)
+  largest = leaning.min_by(input => -estimates[input].miss.abs())
+  var empty = estimate.empty_input else return largest
+
+  // An outer join returns rows despite an empty side, so its other side may be why it's short.
+  is_bad = largest is some(input) and estimates[input].verdict is :source | :inherited
+  if is_bad and not estimate.is_empty { return largest }
+
+  while estimates[empty].empty_input is some(deeper) { empty = deeper }
+  empty
 }
 
 // The steps where bad estimates began, the deepest first, and the worst first at each depth.

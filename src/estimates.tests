@@ -98,6 +98,55 @@ test "a step that never ran isn't blamed, and nor is the Append that skipped it"
   expect verdicts(text) == [:inherited, :unknown, :close] and origin(estimates_of(text), 0) == 0
 }
 
+test "a step that isn't a join is only excused if all of its inputs are empty" {
+  union = "Recursive Union | 900 0\n  ->  Seq Scan on a | 1 0\n  ->  WorkTable Scan on t | 10 0"
+  expect verdicts(union) == [:inherited, :close, :inherited] and origin(estimates_of(union), 0) == 1
+  expect sources_of("SetOp Except | 900 5\n  ->  Result | 5 5\n  ->  Result | 1 0") == [0]
+  expect sources_of("Result | 900 0\n  ->  Seq Scan on a | 900 never") == [0]
+}
+
+test "an average of less than one row is empty, and one row isn't" {
+  grouped = "Unique | 500 0.99 1 100\n  ->  Seq Scan on a | 5 0.99 1 100"
+  expect sources_of(grouped) == [] and sources_of(grouped.replace("0.99", "1")) == [0]
+}
+
+test "a CTE Scan of an empty CTE inherits, and an empty subplan excuses nothing" {
+  expect sources_of("CTE Scan on c | 900 0\n  CTE c\n    ->  Seq Scan on a | 1 0") == []
+  expect sources_of("Seq Scan on a | 900 0\n  InitPlan 1\n    ->  Seq Scan on b | 1 0") == [0]
+}
+
+test "an outer join's empty side doesn't excuse too many rows, or hide its other side's error" {
+  empty = "\n  ->  Hash | 1 0\n        ->  Seq Scan on b | 1 0"
+  expect sources_of("Hash Left Join | 5 500\n  ->  Seq Scan on a | 500 500{empty}") == [0]
+
+  short = estimates_of("Hash Left Join | 5000 10\n  ->  Seq Scan on a | 5000 10{empty}")
+  expect origin(short, 0) == 1
+  expect origin(estimates_of("Hash Left Join | 5000 10\n  ->  Seq Scan on a | 11 10{empty}"), 0)
+    == 3
+}
+
+test "of two empty sides, the one that wasn't only stopped is named" {
+  text = """
+    Hash Join | 5000 0 1 9
+      ->  Seq Scan on a | 90000 0 1 9
+      ->  Hash | 50 0 1 9
+            ->  Seq Scan on b | 50 0 1 9
+    """
+  expect origin(estimates_of(text), 0) == 3
+}
+
+test "a shortfall is followed past an empty step that only inherits it" {
+  text = """
+    Nested Loop | 900000 0
+      ->  Merge Join | 500 0
+            ->  Index Scan using i on a | 5 5
+            ->  Sort | 5000 2
+                  ->  Seq Scan on b | 5000 2
+      ->  Index Scan using j on c | 1800 never
+    """
+  expect sources_of(text) == [4] and origin(estimates_of(text), 0) == 4
+}
+
 test "one wrong scan is the only source, however many joins pass its error up" (sizes: List<u8>) {
   (expected, actual) = each((5, 5000), (5000, 5))
 

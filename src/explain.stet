@@ -159,6 +159,8 @@ fn inheritance(found: Analysis, at: Size) -> Text {
     :source => "Inherited from {name}."
     :stopped_early => "Inherited from {name}, which may have been stopped early."
     :inherited => "Inherited from {name}, which only passes rows on."
+    :close if found.estimates.any(estimate => estimate.empty_input == origin) =>
+      "Inherited from {name}, which came up empty."
     :close | :unknown => "Built up from smaller errors, the largest at {name}."
   }
 }
