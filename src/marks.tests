@@ -93,3 +93,19 @@ test "a step that never reports its rows isn't empty" {
     """
   expect marks(text) == ["◆ ↓250×", "", "", ""]
 }
+
+fn not_exists(sends: Str) -> Text {
+  """
+    Hash Anti Join | 99990 1000
+      ->  Seq Scan on customers | 100000 100000
+      ->  Hash | {sends}
+            ->  Seq Scan on sends | {sends}
+    """
+}
+
+test "an anti join inherits too few rows from too many on the side that it searches" {
+  text = not_exists("10 99000")
+  expect marks(text) == ["↓100×", "", "↑9,900×", "◆ ↑9,900×"] and landing(text) == 4
+  expect panel(text, 1).contains("100× fewer rows. Inherited from step 4, Seq Scan on sends.")
+  expect marks(not_exists("99000 99000")) == ["◆ ↓100×", "", "", ""]
+}
