@@ -205,3 +205,42 @@ test "only the scan that found nothing can be blamed for it" (expected: Count, a
     }
   }
 }
+
+// A number of rows, of any order of magnitude.
+data Scale { digit: u8, zeros: u8 }
+
+fn Scale.rows(self) -> Int { (Int(@digit % 9) + 1) * 10.pow(Int(@zeros % 5)) }
+
+// The join keeps the customers who aren't in sends, and the planner knows that each send is to a
+// different customer. So its estimate for the join is only wrong because of the one for sends.
+test "a wrong count of what an anti join takes away isn't blamed on the join" (
+  few: Scale,
+  times: Scale,
+  spare: Scale,
+) {
+  many = few.rows() * times.rows() * 10
+  (expected, actual) = each((few.rows(), many), (many, few.rows()))
+  total = many + spare.rows()
+
+  customers = "Seq Scan on customers | {total} {total}"
+  sends = "Seq Scan on sends | {expected} {actual}"
+  (operation, sides): (Str, List<Text>) = each(
+    ("Hash Anti Join", [customers, over("Hash | {expected} {actual}", [sends])]),
+    ("Hash Right Anti Join", [sends, over("Hash | {total} {total}", [customers])]),
+    ("Merge Right Anti Join", [sends, customers]),
+    ("Merge Anti Join", [customers, sends]),
+  )
+  text = over("{operation} | {total - expected} {total - actual}", sides)
+
+  // A merge ends when the customers do, so too few sends may only have been stopped.
+  judged = estimates_of(text)
+  scan =
+    plan_of(text).nodes.find_where(node => node.step.target == "sends") else panic("it's there")
+  if operation.starts_with("Merge") and actual < expected {
+    expect judged[scan].verdict is :stopped_early
+    expect (judged[0].verdict is :source) == blame.is_bad(judged[0].miss)
+  } else {
+    expect sources_of(text) == [scan]
+    if blame.is_bad(judged[0].miss) { expect origin(judged, 0) == scan }
+  }
+}
