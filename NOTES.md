@@ -51,6 +51,9 @@ Estimates
 - The panel follows empty inputs down to where the shortfall began, even if that step isn't ten times
   out. Of several it takes the worst, and a stopped one last. If the join still returned rows and its
   worst input is badly short, it follows that one.
+- An anti join also inherits if the side that it searches is ten times out in the opposite direction,
+  unless that side says "stopped". That's its second input, or its first in a right anti join. The
+  panel names the step where that side's error began, unless the join had no rows to keep.
 - An error that builds up from smaller ones has no source, and `e` says so.
 - A CTE Scan inherits from its CTE. Nothing inherits from a SubPlan or an InitPlan.
 - Steps that only pass rows on, such as Sort, Hash, Append and Gather, are never sources.

@@ -16,7 +16,8 @@ pub data Estimate {
   miss: Miss,          // It's 0 if the verdict is `unknown`.
   inputs: List<Size>,  // The steps whose estimates this one was worked out from.
   is_empty: Bool,
-  empty_input: Size?,  // The input that left it short, by giving it nothing to work on.
+  empty_input: Size?,     // The input that left it short, by giving it nothing to work on.
+  opposite_input: Size?,  // An anti join's searched side, if that's badly out the other way.
 }
 
 type Handling =
@@ -72,10 +73,11 @@ pub fn of(plan: Plan, users: [List<Size>]) -> List<Estimate> {
     // If several are empty, the worst is taken, and one that was only stopped comes last.
     empties = if miss > 0 { [] } else { empty_inputs(plan, at, feeders[at]) }
     empty_input = empties.min_by(input => (may_have_stopped[input], misses[input] else 0))
+    opposite_input = opposite_input_of(plan, at, misses, may_have_stopped)
 
-    is_excused = empty_input is not none
+    is_excused = empty_input is not none or opposite_input is not none
     verdict = judge(step, misses[at], input_misses, may_have_stopped[at], is_excused)
-    Estimate { verdict, miss, inputs, is_empty: step.is_empty(), empty_input }
+    Estimate { verdict, miss, inputs, is_empty: step.is_empty(), empty_input, opposite_input }
   })
 }
 
@@ -117,6 +119,17 @@ fn empty_inputs(plan: Plan, at: Size, feeders: [Size]) -> List<Size> {
 fn counts_as_empty(input: Step, is_inner: Bool) -> Bool {
   if is_inner and input.expected_rows is some(rows) and rows < 10.0 { return false }
   input.is_empty() and handling(input.operation) is not :hides_count
+}
+
+// The more rows an anti join has to search for matches, the fewer it returns.
+fn opposite_input_of(plan: Plan, at: Size, misses: [Miss?], may_have_stopped: [Bool]) -> Size? {
+  operation = plan.nodes[at].step.operation
+  if not operation.contains("Anti") { return none }
+
+  searched = try plan.inputs(at).get(if operation.contains("Right") { 0 } else { 1 })
+  miss = try misses[searched]
+  if miss < 0 and may_have_stopped[searched] { return none }
+  if blame.contribution(miss, -(try misses[at])) >= blame.tenfold { searched } else { none }
 }
 
 // The steps that each step gets its rows from. A subplan only supplies a value, so it isn't one.
@@ -174,12 +187,12 @@ pub fn origin(estimates: [Estimate], start: Size) -> Size {
 fn culprit(estimates: [Estimate], estimate: Estimate) -> Size? {
   leaning =
     estimate.inputs.filter(input => blame.contribution(estimates[input].miss, estimate.miss) > 0)
-  largest = leaning.min_by(input => -estimates[input].miss.abs())
-  var empty = estimate.empty_input else return largest
+  worst = estimate.opposite_input else leaning.min_by(input => -estimates[input].miss.abs())
+  var empty = estimate.empty_input else return worst
 
   // An outer join returns rows despite an empty side, so its other side may be why it's short.
-  is_bad = largest is some(input) and estimates[input].verdict is :source | :inherited
-  if is_bad and not estimate.is_empty { return largest }
+  is_bad = worst is some(input) and estimates[input].verdict is :source | :inherited
+  if is_bad and not estimate.is_empty { return worst }
 
   while estimates[empty].empty_input is some(deeper) { empty = deeper }
   empty

@@ -147,6 +147,35 @@ test "a shortfall is followed past an empty step that only inherits it" {
   expect sources_of(text) == [4] and origin(estimates_of(text), 0) == 4
 }
 
+test "an anti join is only excused by a searched side that's ten times out the other way" {
+  right = "\n  ->  Seq Scan on a | 5000 5000"
+  expect sources_of("Hash Anti Join | 5000 5{right}\n  ->  Seq Scan on b | 500 4999") == [0]
+  expect sources_of("Hash Anti Join | 5000 5\n  ->  Seq Scan on b | 500 5000{right}") == [1, 0]
+  expect sources_of("Hash Right Anti Join | 5000 5{right}\n  ->  Seq Scan on b | 5 500") == [2, 0]
+  expect sources_of("Hash Join | 5000 5{right}\n  ->  Seq Scan on b | 500 5000") == [2, 0]
+}
+
+test "an anti join still inherits from the side whose rows it keeps" {
+  text = "Merge Anti Join | 5 5000\n  ->  Seq Scan on a | 9 9000\n  ->  Seq Scan on b | 40 40"
+  expect sources_of(text) == [1] and origin(estimates_of(text), 0) == 1
+
+  // With nothing to keep, it doesn't matter how much it had to search.
+  empty = "Hash Right Anti Join | 50 0\n  ->  Seq Scan on b | 5 900\n  ->  Seq Scan on a | 60 0"
+  expect origin(estimates_of(empty), 0) == 2
+}
+
+test "an anti join's searched side is followed to where its own error began" {
+  text = """
+    Hash Anti Join | 10 5000
+      ->  Seq Scan on a | 5000 5000
+      ->  Hash | 4990 0
+            ->  Nested Loop | 4990 0
+                  ->  Index Scan using i on b | 1 0
+                  ->  Index Scan using j on c | 4990 never
+    """
+  expect sources_of(text) == [] and origin(estimates_of(text), 0) == 4
+}
+
 test "one wrong scan is the only source, however many joins pass its error up" (sizes: List<u8>) {
   (expected, actual) = each((5, 5000), (5000, 5))
 

@@ -72,6 +72,8 @@ const odd_titles = [
   "Hash Join",
   "Merge Join",
   "Nested Loop",
+  "Nested Loop Anti Join",
+  "Hash Right Anti Join",
   "BitmapOr",
 ]
 
