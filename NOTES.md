@@ -49,8 +49,8 @@ Estimates
   or another step whose inputs are all empty, only inherits too few rows. Two things don't count as
   empty: a step that never reports its rows, and a nested loop's inner side that expected fewer than ten.
 - The panel follows empty inputs down to where the shortfall began, even if that step isn't ten times
-  out. Of several it takes the worst, and a stopped one last. If the join still returned rows and its
-  worst input is badly short, it follows that one.
+  out. Of several it takes the worst, and a stopped one last. But if the join still returned rows,
+  an input that's badly out and wasn't stopped comes first.
 - An anti join also inherits if the side that it searches is ten times out in the opposite direction,
   unless that side says "stopped". That's its second input, or its first in a right anti join. The
   panel names the step where that side's error began, unless the join had no rows to keep.

@@ -187,12 +187,15 @@ pub fn origin(estimates: [Estimate], start: Size) -> Size {
 fn culprit(estimates: [Estimate], estimate: Estimate) -> Size? {
   leaning =
     estimate.inputs.filter(input => blame.contribution(estimates[input].miss, estimate.miss) > 0)
-  worst = estimate.opposite_input else leaning.min_by(input => -estimates[input].miss.abs())
-  var empty = estimate.empty_input else return worst
+  worst_first = leaning.sorted_by(input => -estimates[input].miss.abs())
+  var empty = estimate.empty_input else return estimate.opposite_input else worst_first.first()
 
-  // An outer join returns rows despite an empty side, so its other side may be why it's short.
-  is_bad = worst is some(input) and estimates[input].verdict is :source | :inherited
-  if is_bad and not estimate.is_empty { return worst }
+  // A join that returned rows despite an empty side may be short because of its other side.
+  if not estimate.is_empty {
+    bad = estimate.opposite_input
+      else worst_first.first_where(input => estimates[input].verdict is :source | :inherited)
+    if bad is not none { return bad }
+  }
 
   while estimates[empty].empty_input is some(deeper) { empty = deeper }
   empty

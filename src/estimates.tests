@@ -135,6 +135,16 @@ test "of two empty sides, the one that wasn't only stopped is named" {
   expect origin(estimates_of(text), 0) == 3
 }
 
+test "a stopped side that shows no rows doesn't hide the source on the other side" {
+  text = """
+    Nested Loop Semi Join | 5000 150
+      ->  Seq Scan on a | 5000 400
+      ->  Index Scan using i on b | 200 0 1 400
+    """
+  expect verdicts(text) == [:inherited, :source, :stopped_early]
+  expect origin(estimates_of(text), 0) == 1
+}
+
 test "a shortfall is followed past an empty step that only inherits it" {
   text = """
     Nested Loop | 900000 0
