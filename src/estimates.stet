@@ -61,6 +61,11 @@ pub fn of(plan: Plan, users: [List<Size>]) -> List<Estimate> {
     }
   }
 
+  // A step that may have been stopped early is never blamed for too few rows.
+  claim every at, estimate in result {
+    if estimate.verdict is :source and estimate.miss < 0 { not early_stop.of(plan, users)[at] }
+  }
+
   misses = plan.nodes.map(node => miss_of(node.step))
   feeders = feeders_of(plan, users)
   may_have_stopped = early_stop.of(plan, users)
