@@ -192,18 +192,21 @@ pub fn origin(estimates: [Estimate], start: Size) -> Size {
 fn culprit(estimates: [Estimate], estimate: Estimate) -> Size? {
   leaning =
     estimate.inputs.filter(input => blame.contribution(estimates[input].miss, estimate.miss) > 0)
-  worst_first = leaning.sorted_by(input => -estimates[input].miss.abs())
-  var empty = estimate.empty_input else return estimate.opposite_input else worst_first.first()
+  var empty =
+    estimate.empty_input else return estimate.opposite_input else worst(estimates, leaning)
 
   // A join that returned rows despite an empty side may be short because of its other side.
   if not estimate.is_empty {
-    bad = estimate.opposite_input
-      else worst_first.first_where(input => estimates[input].verdict is :source | :inherited)
-    if bad is not none { return bad }
+    bad = leaning.filter(input => estimates[input].verdict is :source | :inherited)
+    if (estimate.opposite_input else worst(estimates, bad)) is some(input) { return input }
   }
 
   while estimates[empty].empty_input is some(deeper) { empty = deeper }
   empty
+}
+
+fn worst(estimates: [Estimate], steps: [Size]) -> Size? {
+  steps.min_by(at => -estimates[at].miss.abs())
 }
 
 // The steps where bad estimates began, the deepest first, and the worst first at each depth.
