@@ -1,11 +1,13 @@
 # Notes
 
 ## Open questions about the spec
-- **Which database?** The spec names none. The program reads PostgreSQL's text plans, whose loop
-  counts match the spec's words. Any other file is listed as skipped.
-- **How wrong is "badly wrong"?** Taken to be ten times too many or too few rows.
-- **What is a shape's "total time"?** Taken to be the sum of its plans' execution times, so a quick
-  query that was saved often can outrank a slow one that was saved once.
+- **Should an anti join inherit a searched side's error in the same direction?** It does, like any
+  join, though more rows to search can't give it more rows. So its own bad estimate can go unnamed.
+- **Should an anti join look through a Sort or a Materialize on its searched side?** It goes by that
+  step's own line. So if that says "stopped" or is less than ten times out, the join can be marked
+  along with a scan under it that's badly out.
+- **May any looped hash join have stopped its outer side?** It's taken to only if its table averaged
+  less than one row, though a larger average can also hide loops where the table was empty.
 
 ## Rules that must always hold
 1. A step that ran many times shows its rows and its time multiplied by its loop count.
@@ -19,6 +21,7 @@
 
 ## Other rules
 Files
+- The database is PostgreSQL. Any file that isn't one of its text plans is listed as skipped.
 - Subfolders are read. Hidden names are ignored, and a link that leaves the folder is listed as skipped.
 - A plan with a damaged step is skipped whole. One that was cut off between two lines can't be told
   from a whole one, so its first step says so whenever there's no Execution Time line.
@@ -29,6 +32,7 @@ Shapes
 - A shape is the operations, their nesting, and their tables and indexes, as printed. So `orders`
   and `public.orders` differ. Aliases, conditions and numbers don't count.
 - A plan's time is its Execution Time, or else auto_explain's duration, or else its first step's time.
+  A shape's total time is the sum of its plans' times.
 - The filter matches any part of a table's name, in any case. Aliases, indexes and CTEs don't match.
 
 Time
@@ -41,6 +45,7 @@ Time
 - A step's share is of all the own times that aren't negative.
 
 Estimates
+- An estimate is badly wrong if there were ten times too many or too few rows.
 - Expected rows are multiplied by loops too. They're judged for one loop, where less than one row
   counts as one, since the planner never expects less.
 - A step inherits the product of its inputs' errors in the same direction. It's a source if it's ten
