@@ -28,6 +28,10 @@ pub data Node {
   details: List<Text> = [],  // The lines under it, such as "Filter: (id > 5)".
 }
 
+pub spec fn Node.is_input_of(self, at: Int) -> Bool {
+  @role is :input and @parent is some(parent) and parent == at
+}
+
 pub type Plan {
   pub readonly nodes: List<Node>,
   // The time for the whole query, which also covers triggers and starting up.
@@ -38,6 +42,24 @@ pub type Plan {
   claim every at, node in @nodes {
     if node.parent is some(parent) { parent < at } else { at == 0 }
   }
+  // A step's depth is the number of steps above it.
+  claim every node in @nodes {
+    node.depth == if node.parent is some(parent) { @nodes[parent].depth + 1 } else { 0 }
+  }
+  // A step's children are the steps that have it as their parent, in order.
+  claim every at, node in @nodes {
+    every child in node.children { child < @nodes.size and @nodes[child].parent == at }
+  }
+  claim every at, node in @nodes {
+    if node.parent is some(parent) { @nodes[parent].children.has(at) }
+  }
+  claim every node in @nodes { is_ascending(node.children) }
+
+pub spec fn is_ascending(steps: [Size]) -> Bool {
+  every i in 0..steps.size {
+    every j in 0..i { steps[j] < steps[i] }
+  }
+}
 
 pub fn Plan.new(take root: Step) -> Plan {
   Plan { nodes: [Node { step: root, role: :input, parent: none, depth: 0 }] }
@@ -68,5 +90,12 @@ pub fn Plan.total_time(self) -> Micros? {
 
 // The steps directly under this one that feed it rows. A join's outer side is first.
 pub fn Plan.inputs(self, at: Size) -> List<Size> {
+  claim every input in result { input < @nodes.size and @nodes[input].is_input_of(at) }
+  claim every input, node in @nodes {
+    if node.is_input_of(at) { result.has(input) }
+  }
+
+  claim is_ascending(result)
+
   @nodes[at].children.filter(child => @nodes[child].role is :input)
 }
