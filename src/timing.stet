@@ -82,12 +82,14 @@ fn payers(plan: Plan, node: Node, users: [Size]) -> List<Size> {
   ran.map(user => evaluator(plan, user, owner)) + [owner]
 }
 
-// A Gather works out an InitPlan's value for the steps under it, before it starts them.
+// A Gather works out an InitPlan's value for the steps in its workers, before it starts them. Its
+// own subplans don't run there.
 fn evaluator(plan: Plan, user: Size, owner: Size) -> Size {
   var at = user
   while at != owner {
-    at = plan.nodes[at].parent else panic("a user is under the owner")
-    if plan.nodes[at].step.is_gather() { return at }
+    node = plan.nodes[at]
+    at = node.parent else panic("a user is under the owner")
+    if node.role is :input and plan.nodes[at].step.is_gather() { return at }
   }
 
   user

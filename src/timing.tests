@@ -103,6 +103,20 @@ test "a Gather runs an InitPlan for its workers" {
   expect own_times(text) == [1000, 50_000, 5000, 300_000]
 }
 
+test "a Gather doesn't run an InitPlan that only another of its InitPlans needs" {
+  text = """
+    Gather | 1 1 175
+      InitPlan 1 (returns $0)
+        ->  Result | 1 1 50
+      InitPlan 2 (returns $1)
+        ->  Seq Scan on b | 1 1 70
+              Filter: (y > $0)
+      ->  Parallel Seq Scan on a | 1 1 100 3
+            Filter: (x > $1)
+    """
+  expect own_times(text) == [5000, 50_000, 20_000, 300_000]
+}
+
 test "timings that don't add up are flagged, and nothing is adjusted" {
   found = plan_of("Limit | 1 1 9\n  ->  Sort | 1 1 5\n    ->  Seq Scan on a | 1 1 7")
   timings = timings_of(found)

@@ -1,0 +1,137 @@
+// Plays out drawn queries whose steps' own times are known, and expects to get those times back
+// from the report.
+import random { Rng }
+import ./analysis { Analysis }
+import ./drawn { Tree, ms, pick }
+import ./shorthand { plan_of }
+
+// Every own time is a multiple of this, so that no average over loops or processes is rounded.
+const unit = 144
+
+// A CTE or an InitPlan that's in scope.
+data Shared {
+  is_cte: Bool,
+  name: Text,    // What a step that uses it says.
+  waiting: Int,  // The time that it takes. This becomes 0 once some step has run it.
+}
+
+data Query {
+  rng: Rng,
+  own_times: List<Int> = [],  // In the order that the steps are printed.
+  scope: List<Shared> = [],
+  // What the current Gather spent on InitPlans before it started its workers.
+  gather_time: Int = 0,
+}
+
+data Place {
+  levels: Int,  // How many more there may be below it.
+  loops: Int,
+  // Under a Gather, this is how many of the names in scope come from outside its workers.
+  outside: Int? = none,
+}
+
+// Returns a step, and the time that it took in all of its loops.
+fn Query.step(edit self, place: Place) -> (Tree, Int) {
+  own = pick(edit @rng, [0, 1, 7, 50, 3000]) * unit
+  @own_times.push(own)
+
+  var tree = Tree { line: "" }, time = own, title = "Result"
+  inherited = @scope.size
+  if place.levels > 0 {
+    for _ in 0..pick(edit @rng, [0, 0, 1, 2]) { tree.children.push(@define(place)) }
+
+    if place.outside is none and @rng.chance(0.4) {
+      title = pick(edit @rng, ["Gather", "Gather Merge"])
+      time += @run_workers(edit tree, place)
+    } else {
+      title = "Append"
+      for _ in 0..@rng.below(3) { time += @run_child(edit tree, place, "") }
+    }
+
+    if @rng.chance(0.25) {
+      time += @run_child(edit tree, place, "SubPlan {@own_times.size}")
+    }
+  }
+
+  if not @scope.is_empty() and @rng.chance(0.6) {
+    used = @rng.below(@scope.size)
+    is_outside = used < (place.outside else 0)
+    if not @scope[used].is_cte {
+      tree.details.push("Filter: (x > {@scope[used].name})")
+      spent = replace(edit @scope[used].waiting, 0)
+      if is_outside { @gather_time += spent } else { time += spent }
+    } else if title == "Result" and not is_outside {
+      title = "CTE Scan on {@scope[used].name}"
+      time += replace(edit @scope[used].waiting, 0)
+    }
+  }
+
+  // An InitPlan that no step mentions is for one of this step's columns. A CTE that's never read
+  // runs after the rest of the query.
+  time += @scope.split_off(inherited).sum(shared => if shared.is_cte { 0 } else { shared.waiting })
+  tree.line = "{title} | 1 1 {ms(time / place.loops)} {place.loops}"
+  (tree, time)
+}
+
+fn Query.below(edit self, place: Place) -> Place {
+  Place { ..place, levels: @rng.below(place.levels), loops: 1 + @rng.below(4) }
+}
+
+// Puts a CTE or an InitPlan in scope. Its time is spent by the first step that needs it.
+fn Query.define(edit self, place: Place) -> Tree {
+  number = @own_times.size
+  (heading, name): (Text, Text) = match @rng.below(3) {
+    0 => ("CTE c{number}", "c{number}")
+    1 => ("InitPlan {number} (returns ${number})", "${number}")
+    else => ("InitPlan {number}", "(InitPlan {number}).col1")
+  }
+
+  inner = @below(place)
+  (tree, time) = @step(inner)
+  @scope.push(Shared { is_cte: heading.starts_with("CTE"), name, waiting: time })
+  Tree { ..tree, heading }
+}
+
+fn Query.run_child(edit self, edit parent: Tree, place: Place, heading: Str) -> Int {
+  inner = @below(place)
+  (tree, time) = @step(inner)
+  parent.children.push(Tree { ..tree, heading })
+  time
+}
+
+// Returns how long the Gather waited. Its processes share the work evenly.
+fn Query.run_workers(edit self, edit gather: Tree, place: Place) -> Int {
+  processes = 1 + @rng.below(4)
+  inner = Place { levels: place.levels - 1, loops: place.loops * processes, outside: @scope.size }
+  (tree, time) = @step(inner)
+  gather.children.push(tree)
+  time / processes + replace(edit @gather_time, 0)
+}
+
+test "own times are recovered through Gathers, SubPlans, InitPlans and CTEs" (seed: Int) {
+  for levels in 1..=5 {
+    var query = Query { rng: random.stream(seed, levels) }
+    (tree, _) = query.step(Place { levels, loops: 1 })
+    found = Analysis.new("drawn", plan_of(tree.text()))
+    expect found.timings.map(timing => Int(timing.own())) == query.own_times
+    expect found.adds_up()
+  }
+}
+
+// A scan's own time, and the time that the CTE spent on rows that this scan was the first to ask
+// for.
+data Scan { own: u8, pulled: u8 }
+
+test "a CTE that several scans ran comes off those scans, and flags none" (scans: List<Scan>) {
+  pulled = scans.sum(scan => Int(scan.pulled))
+  own = scans.sum(scan => Int(scan.own))
+  cte = Tree { heading: "CTE c", line: "Seq Scan on a | 1 1 {ms(pulled)}" }
+  readers =
+    scans.map(scan => Tree { line: "CTE Scan on c | 1 1 {ms(Int(scan.own) + scan.pulled)}" })
+  tree = Tree { line: "Append | 1 1 {ms(5 + own + pulled)}", children: [cte] + readers }
+
+  // The report doesn't say how they split it, so only their sum can be recovered.
+  found = Analysis.new("drawn", plan_of(tree.text()))
+  times = found.timings.map(timing => Int(timing.own()))
+  expect times[..2] == [5, pulled] and times[2..].sum() == own and found.adds_up()
+}
