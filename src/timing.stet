@@ -32,13 +32,33 @@ pub fn of(plan: Plan, users: [List<Size>]) -> List<Timing> {
   // The own times add up to the first step's, so none is lost or counted twice.
   claim if is_sequential(plan, users) { sum_of_own(result) == plan.root().total_time() }
 
+  // In any other plan, they're more by just the work that the first step didn't wait for.
+  claim sum_of_own(result)
+    == plan.root().total_time()
+      + plan.nodes.sum(node => side_by_side(plan, node))
+      + range_list(0, plan.nodes.size).sum(at => never_read(plan, users, at))
+
+  // An input's or a SubPlan's time comes off its parent, and off no other step.
+  claim every at, timing in result { timing.nested == waited_for(plan, at, plan.nodes) }
+
+  // A CTE's or an InitPlan's only comes off a step that could have run it.
+  claim every at, timing in result {
+    if timing.shared > 0 {
+      any shared in 0..plan.nodes.size { could_run(plan, users, at, shared) }
+    }
+  }
+
   var timings =
     plan.nodes.map(node => Timing { total: node.step.total_time(), nested: 0, shared: 0 })
   spec all = plan.nodes.sum(reported)
   prove sum_of_own(timings) == all
   for at, node in plan.nodes {
-    invariant if is_sequential(plan, users) {
-      sum_of_own(timings) == all - plan.nodes[..at].sum(nested_part)
+    invariant sum_of_own(timings)
+      == all
+        - plan.nodes[..at].sum(nested_part)
+        + plan.nodes[..at].sum(each => side_by_side(plan, each))
+    invariant every step, timing in timings {
+      timing.nested == waited_for(plan, step, plan.nodes[..at]) and timing.shared == 0
     }
 
     if node.parent is some(parent) {
@@ -46,22 +66,33 @@ pub fn of(plan: Plan, users: [List<Size>]) -> List<Timing> {
     }
   }
 
+  spec unshared = timings
   for at, node in plan.nodes {
-    invariant if is_sequential(plan, users) {
-      sum_of_own(timings) == all - plan.nodes.sum(nested_part) - plan.nodes[..at].sum(shared_part)
+    invariant sum_of_own(timings)
+      == sum_of_own(unshared)
+        - plan.nodes[..at].sum(shared_part)
+        + range_list(0, at).sum(each => never_read(plan, users, each))
+    invariant every step, timing in timings { timing.nested == unshared[step].nested }
+    invariant every step, timing in timings {
+      if timing.shared > 0 {
+        any shared in 0..plan.nodes.size { could_run(plan, users, step, shared) }
+      }
     }
 
     if node.role is :cte(_) | :init_plan(_) {
-      charge(edit timings, payers(plan, node, users[at]), node.step.total_time())
+      charge(edit timings, payers(plan, users, at), node.step.total_time())
     }
   }
 
-  proof if is_sequential(plan, users) { parts_cover_all_but_root(plan.nodes) }
+  proof parts_cover_all_but_root(plan.nodes)
+  proof if is_sequential(plan, users) { waits_for_everything(plan, users) }
   timings
 }
 
 // How much of its parent's time a step accounts for, just by being under it.
 fn time_in_parent(parent: Step, child: Node) -> Micros {
+  claim result >= 0
+
   match child.role {
     // Each process counts as a loop, but they ran side by side, so the Gather waited for just one.
     :input if parent.is_gather() =>
@@ -73,8 +104,15 @@ fn time_in_parent(parent: Step, child: Node) -> Micros {
 
 // The steps that a CTE or an InitPlan may have run inside, the likeliest first. There are none for
 // a CTE that changes a table and is never read, which runs after the rest of the plan.
-fn payers(plan: Plan, node: Node, users: [Size]) -> List<Size> {
-  ran = users.filter(at => plan.nodes[at].step.has_run())
+fn payers(plan: Plan, users: [List<Size>], shared: Size) -> List<Size> {
+  require shared < plan.nodes.size and shared < users.size
+  require plan.nodes[shared].role is :cte(_) | :init_plan(_)
+
+  claim every payer in result { could_run(plan, users, payer, shared) }
+  claim result.is_empty() == is_never_read(plan, users, shared)
+
+  node = plan.nodes[shared]
+  ran = users[shared].filter(at => plan.nodes[at].step.has_run())
   if node.role is :cte(_) { return ran }
 
   // The owner comes last, for a value that's only used in columns that the report doesn't list.
@@ -85,6 +123,8 @@ fn payers(plan: Plan, node: Node, users: [Size]) -> List<Size> {
 // A Gather works out an InitPlan's value for the steps in its workers, before it starts them. Its
 // own subplans don't run there.
 fn evaluator(plan: Plan, user: Size, owner: Size) -> Size {
+  claim result == user or (result < plan.nodes.size and plan.nodes[result].step.is_gather())
+
   var at = user
   while at != owner {
     node = plan.nodes[at]
@@ -107,6 +147,8 @@ fn charge(edit timings: List<Timing>, payers: [Size], time: Micros) {
     before = (old timings)[at]
     after.total == before.total and after.nested == before.nested and after.shared >= before.shared
   }
+
+  claim every at, after in timings { payers.has(at) or after.shared == (old timings)[at].shared }
 
   last = payers.last() else return
   if payers.first_where(at => timings[at].own() >= time) is some(payer) {
@@ -157,12 +199,66 @@ spec fn nested_part(node: Node) -> Int {
   if node.parent is none { 0 } else { reported(node) - shared_part(node) }
 }
 
+// Each of a Gather's loops waits for one process. This is the time of the others.
+spec fn side_by_side(plan: Plan, node: Node) -> Int {
+  parent = node.parent else return 0
+  if parent >= plan.nodes.size or node.role is not :input { return 0 }
+
+  gather = plan.nodes[parent].step
+  run = node.step.actual else return 0
+  if gather.is_gather() { (run.time else 0) * max(run.loops - gather.loops(), 0) } else { 0 }
+}
+
+// The time that a step waited for those of `nodes` that are directly under it.
+spec fn waited_for(plan: Plan, at: Int, nodes: [Node]) -> Int {
+  nodes.sum(node => {
+    is_child = node.parent is some(parent) and parent == at
+    if is_child { nested_part(node) - side_by_side(plan, node) } else { 0 }
+  })
+}
+
+spec fn has_run(plan: Plan, at: Int) -> Bool {
+  0 <= at < plan.nodes.size and plan.nodes[at].step.actual is some(run) and run.loops > 0
+}
+
+spec fn is_never_read(plan: Plan, users: [List<Size>], at: Int) -> Bool {
+  0 <= at < min(plan.nodes.size, users.size)
+    and plan.nodes[at].role is :cte(_)
+    and every user in users[at] { not has_run(plan, user) }
+}
+
+spec fn never_read(plan: Plan, users: [List<Size>], at: Int) -> Int {
+  if is_never_read(plan, users, at) { reported(plan.nodes[at]) } else { 0 }
+}
+
+// A CTE runs in a scan of it that ran. An InitPlan runs in a step that used it, in the step that
+// it's printed under, or in a Gather.
+spec fn could_run(plan: Plan, users: [List<Size>], at: Size, shared: Int) -> Bool {
+  if not 0 <= shared < min(plan.nodes.size, users.size) or at >= plan.nodes.size { return false }
+
+  is_user = users[shared].has(at) and has_run(plan, at)
+  match plan.nodes[shared].role {
+    :input | :sub_plan(_) => false
+    :cte(_) => is_user
+    :init_plan(_) => is_user or plan.nodes[shared].parent == at or plan.nodes[at].step.is_gather()
+  }
+}
+
 proof fn parts_cover_all_but_root(nodes: [Node]) {
   require nodes.size > 0, nodes[0].role is :input
   require every at, node in nodes { (node.parent is none) == (at == 0) }
   claim nodes.sum(reported) - nodes.sum(nested_part) - nodes.sum(shared_part) == reported(nodes[0])
 
   if nodes.size > 1 { parts_cover_all_but_root(nodes[..nodes.size - 1]) }
+}
+
+proof fn waits_for_everything(plan: Plan, users: [List<Size>]) {
+  require is_sequential(plan, users)
+  claim plan.nodes.sum(node => side_by_side(plan, node)) == 0
+  claim range_list(0, plan.nodes.size).sum(at => never_read(plan, users, at)) == 0
+
+  prove every node in plan.nodes { side_by_side(plan, node) == 0 }
+  prove every at in 0..plan.nodes.size { never_read(plan, users, at) == 0 }
 }
 
 // Whether every step ran inside the first, one at a time: none ran in parallel, and each CTE was
