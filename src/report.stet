@@ -19,6 +19,7 @@ type Draft {
   ancestors: List<(Size, Size)> = [],  // The column and position of each step that's still open.
   next_role: Role = :input,
   is_in_footer: Bool = false,
+  open_quote: u8? = none,  // Set if the last detail ended inside a string or a quoted name.
 }
 
 type State = between_plans | reading(Draft) | skipping_damage
@@ -57,7 +58,7 @@ fn Reader.add_line(edit self, line_number: Size, column: Size, line: Str) {
   if edit @state is :reading(draft) and not draft.is_in_footer and column >= draft.margin + 2 {
     // A detail starts with a label, so this is a step that has lost its arrow.
     if step_line.has_measurements(line.cut_text(": ").0) { return @reject_plan(line_number) }
-    return draft.found.plan.add_detail(line)
+    return draft.add_detail(line)
   }
 
   if step_line.parse(line) is some(root) {
@@ -69,7 +70,8 @@ fn Reader.add_line(edit self, line_number: Size, column: Size, line: Str) {
     if not @is_in_steps() { @end_plan() }
     @reject_plan(line_number)
   } else if edit @state is :reading(draft) {
-    draft.is_in_footer = true
+    // The rest of a string with a line break in it needn't be indented.
+    if draft.open_quote is none { draft.is_in_footer = true } else { draft.add_detail(line) }
   }
 }
 
@@ -116,8 +118,17 @@ fn Draft.add_step(edit self, column: Size, take step: Step) {
   at = @found.plan.add_step(parent, replace(edit @next_role, :input), step)
   @ancestors.push((column, at))
 
-  // What seemed to be the footer was the rest of a string with a line break in it.
+  // What seemed to be the footer was the rest of a detail that had been wrapped.
   @is_in_footer = false
+  @open_quote = none
+}
+
+fn Draft.add_detail(edit self, line: Str) {
+  @found.plan.add_detail(line)
+  for byte in line.bytes {
+    if byte is not '\'' | '"' { continue }
+    if @open_quote is none { @open_quote = byte } else if @open_quote == byte { @open_quote = none }
+  }
 }
 
 fn Draft.close_steps(edit self, column: Size) {

@@ -65,6 +65,13 @@ test "a string with a line break doesn't end the plan" {
   expect plans_of("Sort@\n  Sort Key: ('a\nb'::text)\n  ->  Result@")[0].nodes.size == 2
 }
 
+test "the details after a string with a line break are kept" {
+  text = "Sort@\n  Output: 'a\nb', \"it's\"\n  Filter: (x = '(cost=1)')\nPlanning Time: 1.000 ms"
+  expect report_of(text).damaged_lines.is_empty()
+  expect plans_of(text)[0].nodes[0].details
+    == ["Output: 'a", `b', "it's"`, "Filter: (x = '(cost=1)')"]
+}
+
 test "a plan that wasn't run has no time" {
   expect plans_of("Result  (cost=0.00..0.01 rows=1 width=4)")[0].total_time() is none
 }

@@ -1,0 +1,161 @@
+// Draws plans, saves them as each client would, and reads back files that hold several.
+import random { Rng }
+import ./drawn { Tree, ms, pick }
+import ./plan { Plan }
+import ./report
+
+pub type Client = bare | psql | bordered | boxed | expanded | pg_admin | auto_explain
+
+// EXPLAIN's options.
+type Options = everything | timing_off | costs_off | not_run
+
+// One plan in a file, with what its client put around it.
+pub data Entry {
+  client: Client,
+  tree: Tree,
+  time: Int?,  // The query's, if it's given.
+  before: List<Text>,
+  lines: List<Text>,  // The steps, with their details and headings.
+  after: List<Text>,
+}
+
+const titles = [
+  "Append",
+  "Hash Left Join",
+  "Nested Loop Anti Join",
+  "CTE Scan on c",
+  "Seq Scan on orders o",
+  `Index Scan using "Say ""hi""" on "Städte"`,
+]
+
+const details = [
+  "Filter: ((doc -> 'a'::text) = $0)",
+  "Filter: (note = '(cost=1)'::text)",
+  "Filter: (note = 'two\nlines'::text)",
+  "Buffers: shared hit=4",
+]
+
+const headings = ["", "", "", "", "CTE c", "InitPlan 1 (returns $0)", "SubPlan 2"]
+
+fn draw_tree(edit rng: Rng, options: Options, levels: Int, is_root: Bool) -> Tree {
+  var line = "{pick(edit rng, titles)} "
+  if options is not :costs_off {
+    line.add(" (cost=0.00..1.00 rows={rng.below(999)} width=4) ")
+  }
+
+  if options is not :not_run {
+    time = if options is :timing_off { "" } else { "time=0.001..{ms(rng.below(9999))} " }
+    counts = "(actual {time}rows={rng.below(999)} loops={1 + rng.below(20)})"
+    line.add(if not is_root and rng.chance(0.1) { "(never executed)" } else { counts })
+  }
+
+  var tree = Tree {
+    line: line.trim(),
+    heading: if is_root { "" } else { pick(edit rng, headings) },
+  }
+
+  for _ in 0..rng.below(3) { tree.details.push(pick(edit rng, details)) }
+  for _ in 0..min(rng.below(3), levels * 2) {
+    tree.children.push(draw_tree(edit rng, options, levels - 1, is_root: false))
+  }
+
+  tree
+}
+
+// What the client prints for one line of a report.
+fn framed(client: Client, line: Str) -> Text {
+  match client {
+    :bare => line
+    :psql => " {line}"
+    :bordered => "| {line}   |"
+    :boxed => "│ {line}   │"
+    :expanded => "-[ RECORD 1 ]---\nQUERY PLAN | {line}"
+    :pg_admin => "\"{line.replace("\"", "\"\"")}\""
+    :auto_explain => "\t{line}"
+  }
+}
+
+fn all_framed(client: Client, text: Str) -> List<Text> {
+  text.lines().flat_map(line => framed(client, line).lines().map(each => "{each}"))
+}
+
+fn draw_entry(edit rng: Rng) -> Entry {
+  client = pick(edit rng, Client.all)
+  options = pick(edit rng, Options.all)
+  levels = rng.below(4)
+  tree = draw_tree(edit rng, options, levels, is_root: true)
+  time: Int? = if options is :not_run and client is not :auto_explain {
+    none
+  } else {
+    rng.below(99_999)
+  }
+
+  header = framed(client, "   QUERY PLAN")
+  before: List<Text> = match client {
+    :bare | :expanded => []
+    :psql => ["db=> explain select doc", "  -> 'a';", header, "--------"]
+    :bordered => ["+--------+", header, "+--------+"]
+    :boxed => ["┌────────┐", header, "├────────┤"]
+    :pg_admin => [framed(client, "QUERY PLAN")]
+    :auto_explain => [
+      "10:00 UTC [7] LOG:  duration: {ms(time else 0)} ms  plan:",
+      "\tQuery Text: select doc",
+      "\t  -> 'a'",
+    ]
+  }
+
+  var after = List<Text>()
+  if time is some(micros) and client is not :auto_explain {
+    after = all_framed(
+      client,
+      "Planning Time: 0.100 ms\nJIT:\n  Functions: 4\nExecution Time: {ms(micros)} ms",
+    )
+  }
+
+  if client is :psql | :bordered | :boxed { after.push("(9 rows)") }
+  if rng.chance(0.5) { after.push("") }
+
+  // A string's second line isn't indented.
+  text = tree.text().lines().map(line => if line.contains("lines'") { line.trim() } else { line })
+  Entry { client, tree, time, before, lines: all_framed(client, text.join("\n")), after }
+}
+
+pub fn draw_file(edit rng: Rng) -> List<Entry> {
+  count = 1 + rng.below(4)
+  List.filled_by(count, _ => draw_entry(edit rng))
+}
+
+pub fn Entry.all_lines(self) -> List<Text> { @before + @lines + @after }
+
+// Each step's depth, heading and title, in order.
+pub fn Entry.outline(self) -> List<Text> { outline_of(@tree, 0) }
+
+fn outline_of(tree: Tree, depth: Int) -> List<Text> {
+  own: List<Text> = ["{depth} {tree.heading}: {tree.line.cut_text(" (").0.trim()}"]
+  own + tree.children.flat_map(child => outline_of(child, depth + 1))
+}
+
+fn details_of(tree: Tree) -> List<Text> {
+  own: List<Text> = [tree.details.join("\n")]
+  own + tree.children.flat_map(child => details_of(child))
+}
+
+pub fn outline(plan: Plan) -> List<Text> {
+  plan.nodes.map(node => "{node.depth} {node.role.heading() else ""}: {node.step.title}")
+}
+
+test "every plan in a file is read whole, with its own time and line number" (seed: Int) {
+  var rng = random.new(seed)
+  entries = draw_file(edit rng)
+  lines = entries.flat_map(entry => entry.all_lines())
+  found = report.parse(lines.join(pick(edit rng, ["\n", "\r\n"])))
+
+  expect found.damaged_lines.is_empty()
+  expect found.plans.map(each => outline(each.plan)) == entries.map(entry => entry.outline())
+  expect found.plans.map(each => each.plan.execution_time.map(time => Int(time)))
+    == entries.map(entry => entry.time)
+  for at, each in found.plans {
+    expect each.plan.nodes.map(node => node.details.join("\n")) == details_of(entries[at].tree)
+    expect lines[each.line_number - 1].contains(entries[at].tree.line.cut('"').0)
+  }
+}
