@@ -50,7 +50,11 @@ pub fn Contents.add_file(edit self, name: Str, bytes: [u8]) {
     @skip("{name}:{line}", "not a whole PostgreSQL step, so its plan is left out")
   }
 
-  has_several = found.plans.size + found.damaged_lines.size > 1
+  for line in found.unread_lines {
+    @skip("{name}:{line}", "this plan has no step that can be read")
+  }
+
+  has_several = found.plans.size + found.damaged_lines.size + found.unread_lines.size > 1
   for each in take found.plans {
     label = if has_several { "{name}:{each.line_number}" } else { name }
     @plans.push(Analysis.new(label, each.plan))

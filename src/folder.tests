@@ -32,6 +32,18 @@ test "every file that gives no plan is listed, with the reason" {
   ]
 }
 
+test "a plan in another format is listed, even in a file with others that can be read" {
+  json = "QUERY PLAN\n" + `[{"Plan": {"Node Type": "Result"}}]`
+  write("plans/json", json)
+  write("plans/mixed", "Result | 1 1\n{json}")
+  contents = load("plans")
+  expect names(contents) == ["mixed:1"]
+  expect contents.skipped.map(each => "{each.name}: {each.reason}") == [
+    "json: save it with FORMAT TEXT, not as JSON, YAML or XML",
+    "mixed:2: this plan has no step that can be read",
+  ]
+}
+
 test "a file that can't be read doesn't stop the others" {
   for name in ["a", "b"] { write("plans/{name}", "Result | 1 1") }
   Fs.read.answer_next(:failed(:denied))

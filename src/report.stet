@@ -10,6 +10,8 @@ pub data Report {
   // The first bad line of each plan that couldn't be read. Such a plan is left out whole, since a
   // missing step's time would be put down to its parent.
   damaged_lines: List<Size> = [],
+  // The header or footer of each plan that had no step to read, such as one in JSON.
+  unread_lines: List<Size> = [],
 }
 
 // A plan whose lines are still being read.
@@ -27,6 +29,7 @@ type State = between_plans | reading(Draft) | skipping_damage
 type Reader {
   report: Report = Report {},
   state: State = :between_plans,
+  header_line: Size? = none,  // Where a plan was announced, until its first step comes.
   logged_time: Size? = none,  // auto_explain gives the query's time before its plan.
 }
 
@@ -37,16 +40,20 @@ pub fn parse(text: Str) -> Report {
     if not line.is_blank() { reader.add_line(index + 1, indentation(line), line.trim()) }
   }
 
-  reader.end_plan()
+  reader.end_report()
   reader.report
 }
 
 fn Reader.add_line(edit self, line_number: Size, column: Size, line: Str) {
-  if line.strip_prefix("-> ") is some(rest) { return @add_step(line_number, column, rest.trim()) }
+  if line.strip_prefix("-> ") is some(rest) and @add_step(column, rest.trim()) { return }
+  if @is_damaged_step(line) { return @reject_plan(line_number) }
 
+  if line == "QUERY PLAN" { return @announce_plan(line_number) }
+  if is_row_count(line) { return @end_report() }
   if execution_time(line) is some(time) {
     if edit @state is :reading(draft) { draft.found.plan.execution_time = time }
-    return @end_plan()
+    if @state is :between_plans { @header_line = @header_line else line_number }
+    return @end_report()
   }
 
   if edit @state is :reading(draft) and column > draft.margin and heading(line) is some(role) {
@@ -56,18 +63,19 @@ fn Reader.add_line(edit self, line_number: Size, column: Size, line: Str) {
   }
 
   if edit @state is :reading(draft) and not draft.is_in_footer and column >= draft.margin + 2 {
-    // A detail starts with a label, so this is a step that has lost its arrow.
-    if step_line.has_measurements(line.cut_text(": ").0) { return @reject_plan(line_number) }
+    // This is a step that has lost its arrow.
+    if has_step_figures(line) { return @reject_plan(line_number) }
     return draft.add_detail(line)
   }
 
   if step_line.parse(line) is some(root) {
     @start_plan(line_number, column, root)
   } else if logged_time(line) is some(time) {
-    @end_plan()
+    @announce_plan(line_number)
     @logged_time = time
   } else if step_line.has_measurements(line) {
-    if not @is_in_steps() { @end_plan() }
+    // It's either the damaged first step of the next plan, or a piece of this one.
+    if step_line.starts_like_step(line) and has_step_figures(line) { @end_plan() }
     @reject_plan(line_number)
   } else if edit @state is :reading(draft) {
     // The rest of a string with a line break in it needn't be indented.
@@ -75,31 +83,56 @@ fn Reader.add_line(edit self, line_number: Size, column: Size, line: Str) {
   }
 }
 
-fn Reader.is_in_steps(self) -> Bool { @state is :reading(draft) and not draft.is_in_footer }
+// Takes a line that couldn't be added as a step.
+fn Reader.is_damaged_step(self, line: Str) -> Bool {
+  has_arrow = line.starts_with("-> ")
+  if has_arrow and step_line.has_measurements(line) { return true }
+
+  // Outside a plan's steps, or inside a string, an arrow may be SQL's.
+  :reading(draft) = @state else return false
+  is_cut_step(line) or (has_arrow and not draft.is_in_footer and draft.open_quote is none)
+}
+
+fn Reader.announce_plan(edit self, line_number: Size) {
+  @end_report()
+  @header_line = line_number
+}
 
 fn Reader.start_plan(edit self, line_number: Size, column: Size, take root: Step) {
   @end_plan()
+  @header_line = none
   var plan = Plan.new(root)
   plan.execution_time = @logged_time.take()
   @state = :reading(Draft { found: Found { line_number, plan }, margin: column })
 }
 
-fn Reader.add_step(edit self, line_number: Size, column: Size, line: Str) {
+// Returns false if the line isn't a step of the plan that's being read.
+fn Reader.add_step(edit self, column: Size, line: Str) -> Bool {
   if edit @state is :reading(draft) and step_line.parse(line) is some(step) {
-    if draft.accepts(column, step) { return draft.add_step(column, step) }
+    if draft.accepts(column, step) {
+      draft.add_step(column, step)
+      return true
+    }
   }
 
-  // Outside a plan, an arrow may be SQL's.
-  if @is_in_steps() or step_line.has_measurements(line) { @reject_plan(line_number) }
+  false
 }
 
 fn Reader.end_plan(edit self) {
   if replace(edit @state, :between_plans) is :reading(draft) { @report.plans.push(draft.found) }
 }
 
+// Ends one query's output, whether or not it had a plan.
+fn Reader.end_report(edit self) {
+  @end_plan()
+  if @header_line.take() is some(line_number) { @report.unread_lines.push(line_number) }
+  @logged_time = none
+}
+
 fn Reader.reject_plan(edit self, line_number: Size) {
   if @state is not :skipping_damage { @report.damaged_lines.push(line_number) }
   @state = :skipping_damage
+  @header_line = none
   @logged_time = none
 }
 
@@ -146,6 +179,21 @@ fn heading(line: Str) -> Role? {
   }
 }
 
+// Whether it's how a step's line starts, however little of that is left.
+fn is_cut_step(line: Str) -> Bool {
+  if line.strip_prefix("->  ") is some(title) { return step_line.starts_like_step(title) }
+  line == "-" or line == "->"
+}
+
+// A detail starts with a label, and may quote anything after that.
+fn has_step_figures(line: Str) -> Bool { step_line.has_measurements(line.cut_text(": ").0) }
+
+// psql ends its output with a line such as "(14 rows)".
+fn is_row_count(line: Str) -> Bool {
+  (count, word) = (line.strip_prefix("(") else return false).cut(' ')
+  count.parse_digits(10) is not none and (word == "rows)" or word == "row)")
+}
+
 fn execution_time(line: Str) -> Size? {
   (label, value) = line.cut_text(": ")
   if not ["Execution Time", "Execution time", "Total runtime"].has(label) { return none }
@@ -159,16 +207,17 @@ fn logged_time(line: Str) -> Size? {
   step_line.parse_time(try time)
 }
 
-// Removes what a client puts around each line: pgAdmin's quotes, or psql's borders and labels.
+// Removes what a client puts around each line: pgAdmin's quotes, or psql's borders and labels. A
+// line that was cut short has only the opening one.
 fn without_frame(framed: Str) -> Text {
   line = framed.trim_end()
-  if between(line, "\"") is some(quoted) { return quoted.replace("\"\"", "\"") }
+  if inside(line, "\"") is some(quoted) { return quoted.replace("\"\"", "\"") }
   if line.starts_with("-[ RECORD ") { return "" }
 
-  between(line, "|") else between(line, "│") else line.trim_prefix("QUERY PLAN |")
+  inside(line, "|") else inside(line, "│") else line.trim_prefix("QUERY PLAN |")
 }
 
-fn between(line: Str, mark: Str) -> Str? { (try line.strip_prefix(mark)).strip_suffix(mark) }
+fn inside(line: Str, mark: Str) -> Str? { (try line.strip_prefix(mark)).trim_suffix(mark) }
 
 fn indentation(line: Str) -> Size {
   var column = 0

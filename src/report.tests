@@ -65,6 +65,10 @@ test "a string with a line break doesn't end the plan" {
   expect plans_of("Sort@\n  Sort Key: ('a\nb'::text)\n  ->  Result@")[0].nodes.size == 2
 }
 
+test "an arrow inside a string isn't a step" {
+  expect plans_of("Sort@\n  Sort Key: ('a\n-> b'::text)\n  ->  Result@")[0].nodes.size == 2
+}
+
 test "the details after a string with a line break are kept" {
   text = "Sort@\n  Output: 'a\nb', \"it's\"\n  Filter: (x = '(cost=1)')\nPlanning Time: 1.000 ms"
   expect report_of(text).damaged_lines.is_empty()
@@ -81,6 +85,10 @@ test "a damaged plan is reported once, and the plans around it are kept" {
     "  ->  Seq Scan on a  (cost=0.00..1.00 ro",
     "  ->  Seq Scan on a  (cost=0.00..1.00 rows=1 width=4)",
     "  ->  Seq Sc",
+    "  ->",
+    "  -",
+    "\"  ->  Seq Sc",
+    "|   ->  Seq Sc",
     "->  Seq Scan on a@",
     "  Seq Scan on a  (cost=0.00..1.00 ro",
     "  Seq Scan on a@",
@@ -94,6 +102,33 @@ test "a damaged plan is reported once, and the plans around it are kept" {
 test "steps whose first line is missing or damaged are reported" {
   expect report_of("  ->  Result@\n  ->  Result@") == Report { damaged_lines: [1] }
   expect report_of("Sort  (cost=0.00..\n  ->  Result@") == Report { damaged_lines: [1] }
+}
+
+test "a damaged first step doesn't take the plan before it along" {
+  found = report_of("Result@\nSort  (cost=0.00..\n  ->  Result@")
+  expect found.plans.size == 1 and found.damaged_lines == [2]
+}
+
+test "steps that have lost their first line aren't added to the plan before their header" {
+  found = report_of("Result@\n(1 row)\nQUERY PLAN\nSo\n  ->  Result@")
+  expect found.plans.map(kept => kept.plan.nodes.size) == [1] and found.damaged_lines == [5]
+}
+
+test "a plan isn't ended early by a detail that looks like a step" {
+  expect report_of("Sort@\n  Fil\nb'\n  Filter: (x = '(cost=1)')\n  ->  Result@")
+    == Report { damaged_lines: [4] }
+}
+
+test "what follows psql's row count can't harm the plan above it" {
+  expect plans_of("Result@\n{each("(1 row)", "(2 rows)")}\nselect 1 where (cost=5);").size == 1
+}
+
+test "a header or a footer with no steps is reported" {
+  lost =
+    each("QUERY PLAN\nResult", "Execution Time: 1.000 ms", "LOG:  duration: 7.000 ms  plan:\n\t\{")
+  found = report_of("{lost}\nQUERY PLAN\nResult@")
+  expect found.unread_lines == [1] and found.plans.map(kept => kept.plan.total_time()) == [2000]
+  expect report_of(lost) == Report { unread_lines: [1] }
 }
 
 test "other text holds no plans" { expect parse(each("", "select 1;", "a\n-> b")) == Report {} }

@@ -127,6 +127,15 @@ pub fn draw_file(edit rng: Rng) -> List<Entry> {
 
 pub fn Entry.all_lines(self) -> List<Text> { @before + @lines + @after }
 
+// Its position in `lines`.
+pub fn Entry.first_step(self) -> Size {
+  if @client is :expanded { 1 } else { 0 }
+}
+
+pub fn Entry.has_header(self) -> Bool { not @before.is_empty() }
+
+pub fn Entry.has_footer(self) -> Bool { @after.any(line => line.contains("Execution Time")) }
+
 // Each step's depth, heading and title, in order.
 pub fn Entry.outline(self) -> List<Text> { outline_of(@tree, 0) }
 
@@ -150,7 +159,7 @@ test "every plan in a file is read whole, with its own time and line number" (se
   lines = entries.flat_map(entry => entry.all_lines())
   found = report.parse(lines.join(pick(edit rng, ["\n", "\r\n"])))
 
-  expect found.damaged_lines.is_empty()
+  expect found.damaged_lines.is_empty() and found.unread_lines.is_empty()
   expect found.plans.map(each => outline(each.plan)) == entries.map(entry => entry.outline())
   expect found.plans.map(each => each.plan.execution_time.map(time => Int(time)))
     == entries.map(entry => entry.time)

@@ -10,6 +10,9 @@ pub fn has_measurements(line: Str) -> Bool {
   )
 }
 
+// Every operation's name starts with a capital.
+pub fn starts_like_step(line: Str) -> Bool { line.get(0) is some('A'..='Z') }
+
 // Takes a line without its indentation and arrow. It's read from the right, since a quoted name
 // can hold anything.
 pub fn parse(line: Str) -> Step? {
@@ -100,7 +103,7 @@ fn parse_title(title: Str) -> (Str, Text?, Text?)? {
 // This keeps a line that starts with a log's prefix from being taken for the first step of a plan.
 fn is_operation(text: Str) -> Bool {
   (name, _provider) = text.cut('(')  // As in "Custom Scan (ChunkAppend)".
-  name.get(0) is some('A'..='Z') and name.bytes.all(byte => byte.is_letter() or byte == ' ')
+  starts_like_step(name) and name.bytes.all(byte => byte.is_letter() or byte == ' ')
 }
 
 // Returns the SQL name that the text starts with, without its quotes, and what follows it.
