@@ -15,7 +15,12 @@ fn expect_no_loss(entries: [Entry], damaged: Size) {
     last += entry.all_lines().size
     shown = found.plans.filter(each => first <= each.line_number <= last)
     is_listed = (found.damaged_lines + found.unread_lines).any(line => first <= line <= last)
-    is_right = if at != damaged {
+
+    // With nothing between two plans, a piece of a broken line could belong to either.
+    is_adjacent = (at - damaged).abs() == 1
+      and not entries[max(at, damaged)].has_header()
+      and not entries[min(at, damaged)].has_footer()
+    is_right = if at != damaged and not (is_adjacent and is_listed) {
       shown.map(each => outline(each.plan)) == [entry.outline()] and not is_listed
     } else if shown.is_empty() {
       is_listed
@@ -26,13 +31,6 @@ fn expect_no_loss(entries: [Entry], damaged: Size) {
     misread: Text? = if is_right { none } else { "lines {first} to {last} of\n{text}" }
     expect misread is none
   }
-}
-
-fn with_lines(entries: [Entry], damaged: Size, at: Size, lines: [Text]) -> List<Entry> {
-  var changed = copy entries
-  before = entries[damaged].lines
-  changed[damaged].lines = (copy before[..at]) + lines + before[at + 1..]
-  changed
 }
 
 // The places where a line can be split and leave some of its own text before the split. To lose all
@@ -50,13 +48,19 @@ fn splits(line: Str) -> List<Size> {
 
 const frame = ascii_set(" \t|\"")
 
-// A first step that has lost all of its figures is just a line of text. Nothing shows that it began
-// a plan if the steps under it could belong to the plan before, or if there are none and its header
-// could belong to the plan after.
-fn leaves_no_trace(entries: [Entry], damaged: Size, first_line: Str) -> Bool {
-  if ["(cost=", "(actual time=", "(actual rows="].any(mark => first_line.contains(mark)) {
-    return false
-  }
+fn has_figures(line: Str) -> Bool {
+  ["(cost=", "(actual time=", "(actual rows="].any(mark => line.contains(mark))
+}
+
+fn has_arrow_and_title(line: Str) -> Bool {
+  line.cut_text("->  ").1 is some(title) and title.get(0) is some('A'..='Z')
+}
+
+// A first step that has lost all of its figures is just text. Nothing shows that it began a plan if
+// the steps under it could belong to the plan before, or if none can be made out and its header
+// could belong to the plan after. `first_step` has the pieces that are left of it.
+fn leaves_no_trace(entries: [Entry], damaged: Size, first_step: [Text]) -> Bool {
+  if first_step.any(piece => has_figures(piece)) { return false }
 
   entry = entries[damaged]
   if not entry.has_header() and damaged > 0 and not entries[damaged - 1].has_footer() {
@@ -65,20 +69,61 @@ fn leaves_no_trace(entries: [Entry], damaged: Size, first_line: Str) -> Bool {
 
   keeps_header =
     entry.has_header() and (entries.get(damaged + 1).map(next => next.has_header()) else true)
-  entry.tree.children.is_empty() and not entry.has_footer() and not keeps_header
+  not keeps_header
+    and not entry.has_footer()
+    and not entry.lines.any(line => has_arrow_and_title(line))
 }
 
-test "a line that's cut short never loses a plan or a step unnoticed" (seed: Int) {
+// A drawn file, and one line of one of its plans.
+data Target { entries: List<Entry>, damaged: Size, at: Size }
+
+fn Target.new(seed: Int) -> Target {
   var rng = random.new(seed)
   entries = draw_file(edit rng)
   damaged = rng.below(entries.size)
-  at = rng.below(entries[damaged].lines.size)
-  line = entries[damaged].lines[at]
-  for split in splits(line) {
-    if at == entries[damaged].first_step() and leaves_no_trace(entries, damaged, line[..split]) {
-      continue
-    }
+  Target { entries, damaged, at: rng.below(entries[damaged].lines.size) }
+}
 
-    expect_no_loss(with_lines(entries, damaged, at, [line[..split]]), damaged)
+fn Target.line(self) -> Str { @entries[@damaged].lines[@at] }
+
+// Puts these lines in its place.
+fn Target.expect_no_loss_with(self, lines: [Text]) {
+  var changed = copy @entries
+  before = @entries[@damaged].lines
+  changed[@damaged].lines = (copy before[..@at]) + lines + before[@at + 1..]
+  if @at == changed[@damaged].first_step() and leaves_no_trace(changed, @damaged, lines) { return }
+
+  expect_no_loss(changed, @damaged)
+}
+
+test "a line that's cut short never loses a plan or a step unnoticed" (seed: Int) {
+  target = Target.new(seed)
+  line = target.line()
+  for split in splits(line) { target.expect_no_loss_with([line[..split]]) }
+}
+
+test "nor does a line that's broken in two" (seed: Int) {
+  target = Target.new(seed)
+  line = target.line()
+  for split in splits(line) { target.expect_no_loss_with([line[..split], line[split..]]) }
+}
+
+test "nor does a step that has lost its arrow" (seed: Int) {
+  target = Target.new(seed)
+  target.expect_no_loss_with([target.line().replace("->  ", each("    ", "", ">  ", "-  "))])
+}
+
+fn wrapped(line: Str, width: Size) -> List<Text> {
+  line.char_list().chunks(width).map(piece => piece.map(char => "{char}").join(""))
+}
+
+test "nor does a terminal that wraps every line" (seed: Int) {
+  Target { entries, damaged, .. } = Target.new(seed)
+  entry = entries[damaged]
+  for width in 20..=160 by 7 {
+    var changed = copy entries
+    changed[damaged].lines = entry.lines.flat_map(line => wrapped(line, width))
+    first_step = wrapped(entry.lines[entry.first_step()], width)
+    if not leaves_no_trace(changed, damaged, first_step) { expect_no_loss(changed, damaged) }
   }
 }

@@ -51,7 +51,7 @@ pub fn Contents.add_file(edit self, name: Str, bytes: [u8]) {
   }
 
   for line in found.unread_lines {
-    @skip("{name}:{line}", "this plan has no step that can be read")
+    @skip("{name}:{line}", "this plan can't be read, so it's left out")
   }
 
   has_several = found.plans.size + found.damaged_lines.size + found.unread_lines.size > 1

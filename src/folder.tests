@@ -40,7 +40,7 @@ test "a plan in another format is listed, even in a file with others that can be
   expect names(contents) == ["mixed:1"]
   expect contents.skipped.map(each => "{each.name}: {each.reason}") == [
     "json: save it with FORMAT TEXT, not as JSON, YAML or XML",
-    "mixed:2: this plan has no step that can be read",
+    "mixed:2: this plan can't be read, so it's left out",
   ]
 }
 

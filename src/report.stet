@@ -10,7 +10,7 @@ pub data Report {
   // The first bad line of each plan that couldn't be read. Such a plan is left out whole, since a
   // missing step's time would be put down to its parent.
   damaged_lines: List<Size> = [],
-  // The header or footer of each plan that had no step to read, such as one in JSON.
+  // A line of each other plan that was left out, such as the header of one in JSON.
   unread_lines: List<Size> = [],
 }
 
@@ -24,7 +24,13 @@ type Draft {
   open_quote: u8? = none,  // Set if the last detail ended inside a string or a quoted name.
 }
 
-type State = between_plans | reading(Draft) | skipping_damage
+type State =
+  | between_plans
+  | reading(Draft)
+  | skipping_damage
+  // The same, but a step was cut before its figures. If its line was wrapped, they come next, and
+  // could pass for the first step of a new plan, as "Left Join  (cost=…)" would.
+  | skipping_cut_step
 
 type Reader {
   report: Report = Report {},
@@ -46,7 +52,11 @@ pub fn parse(text: Str) -> Report {
 
 fn Reader.add_line(edit self, line_number: Size, column: Size, line: Str) {
   if line.strip_prefix("-> ") is some(rest) and @add_step(column, rest.trim()) { return }
-  if @is_damaged_step(line) { return @reject_plan(line_number) }
+  if @is_damaged_step(line) {
+    @reject_plan(line_number)
+    if not step_line.has_measurements(line) { @state = :skipping_cut_step }
+    return
+  }
 
   if line == "QUERY PLAN" { return @announce_plan(line_number) }
   if is_row_count(line) { return @end_report() }
@@ -56,26 +66,34 @@ fn Reader.add_line(edit self, line_number: Size, column: Size, line: Str) {
     return @end_report()
   }
 
-  if edit @state is :reading(draft) and column > draft.margin and heading(line) is some(role) {
+  if edit @state is :reading(draft) and draft.is_indented(column) and heading(line) is some(role) {
     draft.close_steps(column)
     draft.next_role = role
     return
   }
 
-  if edit @state is :reading(draft) and not draft.is_in_footer and column >= draft.margin + 2 {
+  if edit @state is :reading(draft) and not draft.is_in_footer and draft.is_indented(column) {
     // This is a step that has lost its arrow.
     if has_step_figures(line) { return @reject_plan(line_number) }
     return draft.add_detail(line)
   }
 
   if step_line.parse(line) is some(root) {
-    @start_plan(line_number, column, root)
+    is_whole = @state is not :skipping_cut_step
+    @end_plan()
+    if is_whole { @start_plan(line_number, column, root) } else { @reject_plan(line_number) }
   } else if logged_time(line) is some(time) {
     @announce_plan(line_number)
     @logged_time = time
   } else if step_line.has_measurements(line) {
     // It's either the damaged first step of the next plan, or a piece of this one.
     if step_line.starts_like_step(line) and has_step_figures(line) { @end_plan() }
+
+    // After a line that isn't this plan's it could be either, so both are reported.
+    if @state is :reading(draft) and draft.is_in_footer {
+      @report.unread_lines.push(draft.found.line_number)
+    }
+
     @reject_plan(line_number)
   } else if edit @state is :reading(draft) {
     // The rest of a string with a line break in it needn't be indented.
@@ -85,12 +103,13 @@ fn Reader.add_line(edit self, line_number: Size, column: Size, line: Str) {
 
 // Takes a line that couldn't be added as a step.
 fn Reader.is_damaged_step(self, line: Str) -> Bool {
-  has_arrow = line.starts_with("-> ")
-  if has_arrow and step_line.has_measurements(line) { return true }
+  if line == "-" or line == "->" { return @state is not :between_plans }
+  if not line.starts_with("-> ") { return false }
+  if step_line.has_measurements(line) { return true }
+  if line.strip_prefix("->  ") is some(title) and step_line.starts_like_step(title) { return true }
 
-  // Outside a plan's steps, or inside a string, an arrow may be SQL's.
-  :reading(draft) = @state else return false
-  is_cut_step(line) or (has_arrow and not draft.is_in_footer and draft.open_quote is none)
+  // Outside a plan's steps, or inside a string, any other arrow may be SQL's.
+  @state is :reading(draft) and not draft.is_in_footer and draft.open_quote is none
 }
 
 fn Reader.announce_plan(edit self, line_number: Size) {
@@ -99,7 +118,6 @@ fn Reader.announce_plan(edit self, line_number: Size) {
 }
 
 fn Reader.start_plan(edit self, line_number: Size, column: Size, take root: Step) {
-  @end_plan()
   @header_line = none
   var plan = Plan.new(root)
   plan.execution_time = @logged_time.take()
@@ -130,11 +148,14 @@ fn Reader.end_report(edit self) {
 }
 
 fn Reader.reject_plan(edit self, line_number: Size) {
-  if @state is not :skipping_damage { @report.damaged_lines.push(line_number) }
+  if @state is :between_plans | :reading(_) { @report.damaged_lines.push(line_number) }
   @state = :skipping_damage
   @header_line = none
   @logged_time = none
 }
+
+// A client's frame can add one space, which isn't enough to put a line under the first step.
+fn Draft.is_indented(self, column: Size) -> Bool { column >= @margin + 2 }
 
 // A step that lacks a measurement that the first one has was cut short.
 fn Draft.accepts(self, column: Size, step: Step) -> Bool {
@@ -177,12 +198,6 @@ fn heading(line: Str) -> Role? {
     ("CTE", some(name)) if not step_line.has_measurements(name) => :cte(name)
     else => none
   }
-}
-
-// Whether it's how a step's line starts, however little of that is left.
-fn is_cut_step(line: Str) -> Bool {
-  if line.strip_prefix("->  ") is some(title) { return step_line.starts_like_step(title) }
-  line == "-" or line == "->"
 }
 
 // A detail starts with a label, and may quote anything after that.

@@ -104,6 +104,20 @@ test "steps whose first line is missing or damaged are reported" {
   expect report_of("Sort  (cost=0.00..\n  ->  Result@") == Report { damaged_lines: [1] }
 }
 
+test "the rest of a wrapped step isn't the start of a plan" {
+  expect report_of("Sort@\n  ->  Hash\n Left Join@\n        ->  Result@")
+    == Report { damaged_lines: [2, 3] }
+}
+
+test "a piece of a step that could belong to the plan before gets both reported" {
+  broken = each("So\nrt@", " CTE Sca\nn on c@")
+  expect report_of("Result@\n{broken}") == Report { damaged_lines: [3], unread_lines: [1] }
+}
+
+test "steps with no figures at all are reported" {
+  expect report_of("Sort\n  ->  Unique\n        ->  Result") == Report { damaged_lines: [2] }
+}
+
 test "a damaged first step doesn't take the plan before it along" {
   found = report_of("Result@\nSort  (cost=0.00..\n  ->  Result@")
   expect found.plans.size == 1 and found.damaged_lines == [2]
@@ -116,7 +130,7 @@ test "steps that have lost their first line aren't added to the plan before thei
 
 test "a plan isn't ended early by a detail that looks like a step" {
   expect report_of("Sort@\n  Fil\nb'\n  Filter: (x = '(cost=1)')\n  ->  Result@")
-    == Report { damaged_lines: [4] }
+    == Report { damaged_lines: [4], unread_lines: [1] }
 }
 
 test "what follows psql's row count can't harm the plan above it" {
