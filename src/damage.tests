@@ -1,6 +1,8 @@
 // Damages drawn files. However that turns out, no plan may be left out silently, or shown with a
 // step missing.
 import random
+import ./analysis { Analysis }
+import ./explain
 import ./report
 import ./saved { Entry, draw_file, outline }
 
@@ -125,5 +127,19 @@ test "nor does a terminal that wraps every line" (seed: Int) {
     changed[damaged].lines = entry.lines.flat_map(line => wrapped(line, width))
     first_step = wrapped(entry.lines[entry.first_step()], width)
     if not leaves_no_trace(changed, damaged, first_step) { expect_no_loss(changed, damaged) }
+  }
+}
+
+test "a file that ends early never shows part of a plan without saying so" (seed: Int) {
+  target = Target.new(seed)
+  entry = target.entries[target.damaged]
+  above = target.entries[..target.damaged].flat_map(each => each.all_lines()) + entry.before
+  kept = (above + entry.lines[..target.at]).map(line => "{line}\n").join("")
+  for size in 0..=target.line().size {
+    found = report.parse(kept + target.line().first_bytes(size))
+    for shown in found.plans.filter(each => each.line_number > above.size) {
+      said = explain.lines(Analysis.new("cut", shown.plan), 0)
+      expect said.any(line => line.text.ends_with("may have lost its last steps."))
+    }
   }
 }

@@ -26,14 +26,14 @@ pub fn lines(found: Analysis, at: Size) -> List<Line> {
 
 fn findings(found: Analysis, at: Size) -> List<Line> {
   step = found.plan.nodes[at].step
+  about_query = if at == 0 { query_lines(found.plan) } else { [] }
   if step.actual is none {
-    return [aside("This plan wasn't run. Save it with EXPLAIN ANALYZE.")]
+    return [aside("This plan wasn't run. Save it with EXPLAIN ANALYZE.")] + about_query
   }
 
-  if not step.has_run() { return [aside("This step was never run.")] }
+  if not step.has_run() { return [aside("This step was never run.")] + about_query }
 
-  var all = time_lines(found, at)
-  if at == 0 and query_line(found.plan) is some(line) { all.push(line) }
+  var all = time_lines(found, at) + about_query
   all.push(Line { label: "Rows", text: rows_text(step) })
   if verdict_line(found, at) is some(line) { all.push(line) }
   all
@@ -88,13 +88,21 @@ fn mismatch_line(found: Analysis, at: Size) -> Line {
   Line { text, tone: :mismatch }
 }
 
-fn query_line(plan: Plan) -> Line? {
+fn query_lines(plan: Plan) -> List<Line> {
+  var all = List<Line>()
+  if query_time_line(plan) is some(line) { all.push(line) }
+
   // A report that ends between two lines looks whole in every other way.
-  if plan.execution_time is none {
-    text = "There's no Execution Time line, so the report may have lost its last steps."
-    return Line { label: "Query", text, tone: :aside }
+  if plan.execution_time is none or plan.ends_log {
+    reason = if plan.ends_log { "The log ends here" } else { "There's no Execution Time line" }
+    text = "{reason}, so the report may have lost its last steps."
+    all.push(Line { label: if all.is_empty() { "Query" } else { "" }, text, tone: :aside })
   }
 
+  all
+}
+
+fn query_time_line(plan: Plan) -> Line? {
   outside = try timing.outside_steps(plan)
   whole = "{ms(try plan.total_time())} ms"
   if outside >= 0 {

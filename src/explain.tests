@@ -61,6 +61,15 @@ test "what a report leaves out is explained" {
     == ["This plan was run with TIMING OFF.", "got 3, and there's no estimate with COSTS OFF"]
 }
 
+test "a log's plan may have lost its last steps, unless the log goes on" {
+  logged = "LOG:  duration: 7.000 ms  plan:\n\tResult | 1 1 5"
+  expect texts(logged, 0)[2..4] == [
+    "7.000 ms, of which 2.000 was outside the steps",
+    "The log ends here, so the report may have lost its last steps.",
+  ]
+  expect not texts("{logged}\nLOG:  checkpoint starting", 0).any(text => text.contains("lost"))
+}
+
 const odd_titles = [
   "Seq Scan on a",
   "CTE Scan on c",

@@ -36,6 +36,8 @@ pub type Plan {
   pub readonly nodes: List<Node>,
   // The time for the whole query, which also covers triggers and starting up.
   pub execution_time: Size? = none,
+  // A log gives that time first, so there only a later line shows that no step is missing.
+  pub ends_log: Bool = false,
 }
   claim @nodes.size > 0 and @nodes[0].role is :input
   // Only the first step has no parent, and every other comes after its parent.

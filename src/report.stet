@@ -46,6 +46,10 @@ pub fn parse(text: Str) -> Report {
     if not line.is_blank() { reader.add_line(index + 1, indentation(line), line.trim()) }
   }
 
+  if edit reader.state is :reading(draft) and not draft.is_in_footer {
+    draft.found.plan.ends_log = draft.found.plan.execution_time is not none
+  }
+
   reader.end_report()
   reader.report
 }
