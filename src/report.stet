@@ -54,7 +54,26 @@ pub fn parse(text: Str) -> Report {
   reader.report
 }
 
+// The number of steps in the plan that's being read, if there is one.
+spec fn Reader.open_steps(self) -> Int {
+  if @state is :reading(draft) { draft.found.plan.nodes.size } else { 0 }
+}
+
 fn Reader.add_line(edit self, line_number: Size, column: Size, line: Str) {
+  // A plan that's being read goes on, or is kept with all the steps that it had, or is reported.
+  claim if (old self).open_steps() > 0 {
+    (@report.plans.size == old @report.plans.size and @open_steps() >= (old self).open_steps())
+      or (@report.plans.size == old @report.plans.size + 1
+        and @report.plans[@report.plans.size - 1].plan.nodes.size == (old self).open_steps())
+      or @report.damaged_lines == old @report.damaged_lines + [line_number]
+  }
+
+  // A line with an arrow and figures becomes a step of that plan, or else the plan isn't kept.
+  claim if line.starts_with("-> ") and step_line.has_measurements(line) {
+    @report.plans.size == old @report.plans.size
+      and (@open_steps() == (old self).open_steps() + 1 or @state is :skipping_damage)
+  }
+
   if line.strip_prefix("-> ") is some(rest) and @add_step(column, rest.trim()) { return }
   if @is_damaged_step(line) {
     @reject_plan(line_number)
