@@ -60,5 +60,9 @@ pub fn Library.shapes_matching(self, filter: Str) -> List<Size> {
 
 // Part of a name is enough, so that "orders" finds public.orders and the partition orders_2026.
 pub fn matches(table_name: Str, filter: Str) -> Bool {
-  not filter.is_blank() and unicode.lower(table_name).contains(unicode.lower(filter.trim()))
+  not filter.is_blank()
+    and unicode.fold_simple(table_name).contains(unicode.fold_simple(filter.trim()))
 }
+
+// In lower case, a sigma at the end of the filter would differ from one in the middle of a name.
+expect matches("ΚΟΣΤΟΣ", "ΚΟΣ")

@@ -31,9 +31,9 @@ fn outline(node: Node) -> Outline {
     :cte(_) => :cte
   }
 
-  // A subquery has no name but its alias.
+  // A subquery or a VALUES list has no name but its alias.
   step = node.step
-  target = if step.operation == "Subquery Scan" { none } else { step.target }
+  target = if step.operation is "Subquery Scan" | "Values Scan" { none } else { step.target }
   Outline { depth: node.depth, role, operation: step.operation, target, index: step.index }
 }
 

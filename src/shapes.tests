@@ -20,6 +20,11 @@ test "numbers, conditions and aliases don't change a shape" {
   expect positions([join, join.replace(before, after)]) == [[0, 1]]
 }
 
+test "the alias of a subquery or of a VALUES list doesn't change a shape" {
+  scan = each("Subquery Scan", "Values Scan")
+  expect positions(["{scan} on a | 1 1", "{scan} on b | 1 1"]) == [[0, 1]]
+}
+
 test "operations, tables, indexes and nesting do" {
   (before, after) = each(
     ("Nested Loop", "Merge Join"),
