@@ -18,16 +18,65 @@ pub type Library {
   pub readonly skipped: List<Skipped>,
   pub readonly total_time: Micros,
 }
+  // Each shape's members are plans that were read, and every plan is a member of one.
+  claim every shape in @shapes { are_members(shape.group, @plans) }
+  claim every at in 0..@plans.size {
+    any shape in @shapes { shape.group.members.any(member => member.position == at) }
+  }
+  // Two plans are listed under the same shape exactly when they're alike.
+  claim every i, shape in @shapes {
+    every j, other in @shapes { are_all_alike(shape.group, other.group, @plans, i == j) }
+  }
+  // The costliest is first.
+  claim every shape in @shapes {
+    shape.group.total_time == shape.group.members.sum(member => member.time)
+  }
+  claim every i in 1..@shapes.size {
+    @shapes[i - 1].group.total_time >= @shapes[i].group.total_time
+  }
+
+spec fn are_members(group: Group, plans: [Analysis]) -> Bool {
+  group.members.size > 0 and every member in group.members {
+    member.position < plans.size and member.stands_for(plans[member.position].plan)
+  }
+}
+
+spec fn are_all_alike(group: Group, other: Group, plans: [Analysis], answer: Bool) -> Bool {
+  every a in group.members {
+    every b in other.members {
+      a.position < plans.size
+        and b.position < plans.size
+        and shapes.are_alike(plans[a.position].plan, plans[b.position].plan) == answer
+    }
+  }
+}
 
 pub fn Library.new(take contents: Contents) -> Library {
+  claim identical(result.plans, (old contents).plans) and result.skipped == (old contents).skipped
+
   Contents { plans, skipped } = take contents
   groups = shapes.ranked(List.filled_by(plans.size, at => Member.new(at, plans[at].plan)))
+  prove every group in groups { are_members(group, plans) }
+  prove every i, group in groups {
+    every j, other in groups { are_all_alike(group, other, plans, i == j) }
+  } by {
+    prove every a in group.members {
+      every b in other.members {
+        shapes.are_alike(plans[a.position].plan, plans[b.position].plan) == (i == j)
+      }
+    } by {
+      shapes.same_shape_means_alike(a, plans[a.position].plan, b, plans[b.position].plan)
+    }
+  }
+
   total_time = groups.sum(group => group.total_time)
   described = groups.map(group => describe(group, plans))
   Library { plans, shapes: described, skipped, total_time }
 }
 
 fn describe(group: Group, plans: [Analysis]) -> Shape {
+  claim result.group == group
+
   var tables = Set<Text>()
   for node in plans[group.members[0].position].plan.nodes {
     if node.step.table_name() is some(name) { tables.add(name) }

@@ -9,6 +9,22 @@ type Shape = List<Outline>
 type Outline { depth: Size, role: RoleKind, operation: Text, target: Text?, index: Text? }
 type RoleKind = input | sub_plan | init_plan | cte
 
+// The same rule, as it's seen in two plans.
+pub spec fn are_alike(a: Plan, b: Plan) -> Bool {
+  a.nodes.size == b.nodes.size and every at, node in a.nodes { steps_are_alike(node, b.nodes[at]) }
+}
+
+spec fn steps_are_alike(a: Node, b: Node) -> Bool {
+  is_alias = a.step.operation == "Subquery Scan" or a.step.operation == "Values Scan"
+  a.depth == b.depth
+    and (a.role is :input) == (b.role is :input)
+    and (a.role is :cte(_)) == (b.role is :cte(_))
+    and (a.role is :init_plan(_)) == (b.role is :init_plan(_))
+    and a.step.operation == b.step.operation
+    and a.step.index == b.step.index
+    and (is_alias or a.step.target == b.step.target)
+}
+
 // What grouping needs to know about a plan. One that wasn't timed counts as taking no time.
 pub type Member { pub readonly position: Size, pub readonly time: Micros, shape: Shape }
 
@@ -20,7 +36,23 @@ pub type Group {
 
 // `position` is the caller's number for the plan.
 pub fn Member.new(position: Size, plan: Plan) -> Member {
+  claim result.position == position and result.stands_for(plan)
+
   Member { position, time: plan.total_time() else 0, shape: plan.nodes.map(outline) }
+}
+
+pub spec fn Member.stands_for(self, plan: Plan) -> Bool {
+  opaque
+  @time == (plan.total_time() else 0)
+    and @shape.size == plan.nodes.size
+    and every at, node in plan.nodes { @shape[at] == outline(node) }
+}
+
+pub spec fn Member.is_like(self, other: Member) -> Bool { @shape == other.shape }
+
+pub proof fn same_shape_means_alike(a: Member, of_a: Plan, b: Member, of_b: Plan) {
+  require a.stands_for(of_a), b.stands_for(of_b)
+  claim a.is_like(b) == are_alike(of_a, of_b)
 }
 
 fn outline(node: Node) -> Outline {
@@ -54,6 +86,23 @@ pub fn ranked(members: [Member]) -> List<Group> {
 
   claim every group in result { group.total_time == group.members.sum(member => member.time) }
   claim every i in 1..result.size { result[i - 1].total_time >= result[i].total_time }
+
+  // So each plan is in a group, and two are in the same one exactly when they have the same shape.
+  claim every member in members {
+    any group in result { group.members.has(member) }
+  }
+
+  claim every group in result {
+    group.members.size > 0 and every member in group.members { members.has(member) }
+  }
+
+  claim every i, group in result {
+    every j, other in result {
+      every a in group.members {
+        every b in other.members { a.is_like(b) == (i == j) }
+      }
+    }
+  }
 
   by_shape = members.group_by(member => member.shape).entry_list()
   var groups = by_shape.map(entry => group_of(entry.key, entry.value))
