@@ -14,6 +14,8 @@ pub fn App.new(library: Library) -> App { App { listed: library.shapes_matching(
 
 // The selected shape stays selected if it still matches.
 pub fn App.set_filter(edit self, library: Library, filter: Str) {
+  claim @filter == filter and @listed == library.shapes_matching(filter)
+
   listed = library.shapes_matching(filter)
   if @shape() is some(shape) and listed.find(shape) is some(row) {
     self = App { ..self, filter, listed, row }

@@ -2,6 +2,7 @@
 import unicode
 import ./analysis { Analysis }
 import ./folder { Contents, Skipped }
+import ./plan { Plan, is_ascending }
 import ./shapes { Group, Member }
 import ./step { Micros }
 
@@ -27,6 +28,12 @@ pub type Library {
   claim every i, shape in @shapes {
     every j, other in @shapes { are_all_alike(shape.group, other.group, @plans, i == j) }
   }
+  // A shape's tables are those of each of its plans.
+  claim every shape in @shapes {
+    every member in shape.group.members {
+      member.position < @plans.size and are_tables_of(shape.tables, @plans[member.position].plan)
+    }
+  }
   // The costliest is first.
   claim every shape in @shapes {
     shape.group.total_time == shape.group.members.sum(member => member.time)
@@ -49,6 +56,22 @@ spec fn are_all_alike(group: Group, other: Group, plans: [Analysis], answer: Boo
         and shapes.are_alike(plans[a.position].plan, plans[b.position].plan) == answer
     }
   }
+}
+
+spec fn are_tables_of(tables: [Text], plan: Plan) -> Bool {
+  (every node in plan.nodes {
+    if node.step.table_name() is some(name) { tables.has(name) }
+  })
+    and every name in tables {
+      any node in plan.nodes { node.step.table_name() == name }
+    }
+}
+
+proof fn alike_plans_share_tables(tables: [Text], a: Plan, b: Plan) {
+  require are_tables_of(tables, a), shapes.are_alike(a, b)
+  claim are_tables_of(tables, b)
+
+  prove every at, node in a.nodes { node.step.table_name() == b.nodes[at].step.table_name() }
 }
 
 pub fn Library.new(take contents: Contents) -> Library {
@@ -75,19 +98,44 @@ pub fn Library.new(take contents: Contents) -> Library {
 }
 
 fn describe(group: Group, plans: [Analysis]) -> Shape {
-  claim result.group == group
+  proved require are_members(group, plans) and are_all_alike(group, group, plans, true)
 
-  var tables = Set<Text>()
-  for node in plans[group.members[0].position].plan.nodes {
-    if node.step.table_name() is some(name) { tables.add(name) }
+  claim result.group == group
+  claim every member in group.members {
+    are_tables_of(result.tables, plans[member.position].plan)
+  } by {
+    alike_plans_share_tables(
+      result.tables,
+      plans[group.members[0].position].plan,
+      plans[member.position].plan,
+    )
   }
 
   Shape {
     group,
-    tables: tables.keys(),
+    tables: tables_of(plans[group.members[0].position].plan),
     has_bad_estimate: group.members.any(member => plans[member.position].has_bad_estimate()),
     adds_up: group.members.all(member => plans[member.position].adds_up()),
   }
+}
+
+fn tables_of(plan: Plan) -> List<Text> {
+  claim are_tables_of(result, plan)
+
+  var tables = Set<Text>()
+  for at, node in plan.nodes {
+    invariant every done in plan.nodes[..at] {
+      if done.step.table_name() is some(name) { tables.has(name) }
+    }
+
+    invariant every name in tables {
+      any done in plan.nodes { done.step.table_name() == name }
+    }
+
+    if node.step.table_name() is some(name) { tables.add(name) }
+  }
+
+  tables.keys()
 }
 
 pub fn Library.plan_count(self) -> Size { @plans.size }
@@ -99,12 +147,25 @@ pub fn Library.plan(self, shape: Size, member: Size) -> read Analysis {
 
 // The shapes that use a table that matches the filter, in order. An empty filter keeps them all.
 pub fn Library.shapes_matching(self, filter: Str) -> List<Size> {
+  claim is_ascending(result) and every at in result { at < @shapes.size }
+  claim every at, shape in @shapes {
+    every member in shape.group.members {
+      result.has(at) == (filter.is_blank() or has_match(@plans[member.position].plan, filter))
+    }
+  }
+
   var found = List<Size>()
   for at, shape in @shapes {
     if filter.is_blank() or shape.tables.any(name => matches(name, filter)) { found.push(at) }
   }
 
   found
+}
+
+spec fn has_match(plan: Plan, filter: Str) -> Bool {
+  any node in plan.nodes {
+    node.step.table_name() is some(name) and matches(name, filter)
+  }
 }
 
 // Part of a name is enough, so that "orders" finds public.orders and the partition orders_2026.
