@@ -1,5 +1,6 @@
 // An estimate is for a step that runs to its end. This module finds the steps that may not have,
 // since their few rows say nothing against the planner.
+import ./join { Join, Kind }
 import ./plan { Node, Plan }
 import ./step { Step }
 
@@ -73,10 +74,8 @@ fn input_stop(plan: Plan, at: Size, input: Size, was_stopped: Stop) -> Stop {
 
   caused: Stop = match operation {
     "Limit" => limit_stop(node.step)
-    "WindowAgg" if has_detail(node, "Run Condition:") => :every_loop
-    _ if node.step.is_join() and plan.inputs(at) is [outer, inner] =>
-      join_stop(plan, node, outer, inner, input)
-    else => :no_loop
+    "WindowAgg" => if has_detail(node, "Run Condition:") { :every_loop } else { :no_loop }
+    else => join_stop(plan, at, input)
   }
 
   if caused is :no_loop { was_stopped } else { caused }
@@ -88,39 +87,34 @@ fn limit_stop(limit: Step) -> Stop {
   if limit.is_repeated() { :some_loops } else { :no_loop }
 }
 
-fn join_stop(plan: Plan, join: Node, outer: Size, inner: Size, input: Size) -> Stop {
-  operation = join.step.operation
-  if operation.starts_with("Nested Loop") {
-    is_stopped = input == inner and stops_at_first_match(join, plan.nodes[outer])
+fn join_stop(plan: Plan, at: Size, input: Size) -> Stop {
+  node = plan.nodes[at]
+  Join { method, kind } = node.step.join() else return :no_loop
+  [outer, inner] = plan.inputs(at) else return :no_loop
+  if method is :nested_loop {
+    is_stopped = input == inner and stops_at_first_match(node, kind, plan.nodes[outer])
     return if is_stopped { :every_loop } else { :no_loop }
   }
 
-  if keeps_unmatched_rows(operation, is_outer: input == outer) { return :no_loop }
+  keeps_unmatched_rows = if input == outer { kind.keeps_outer } else { kind.keeps_inner }
+  if keeps_unmatched_rows { return :no_loop }
 
   // A merge ends when either side does.
-  if operation.starts_with("Merge") { return :every_loop }
+  if method is :merge { return :every_loop }
 
   // A hash join gives up if its table is empty. If it never built one, its outer side ran out.
   hash = plan.nodes[inner].step
-  if input == inner or (not hash.has_run() and join.step.is_repeated()) { return :no_loop }
+  if input == inner or (not hash.has_run() and node.step.is_repeated()) { return :no_loop }
   if hash.total_rows() == 0.0 { return :every_loop }
   if hash.is_empty() { :some_loops } else { :no_loop }
 }
 
-fn keeps_unmatched_rows(operation: Str, is_outer: Bool) -> Bool {
-  if operation.contains("Full") { return true }
-  if operation.contains("Right") { return not is_outer and not operation.contains("Semi") }
-  is_outer and (operation.contains("Left") or operation.contains("Anti"))
-}
-
 // Only a verbose report says that the inner side is unique. In others, the sign of it is that the
 // join's filter kept one row for each outer row.
-fn stops_at_first_match(join: Node, outer: Node) -> Bool {
-  operation = join.step.operation
-  operation.contains("Semi")
-    or operation.contains("Anti")
-    or has_detail(join, "Inner Unique: true")
-    or (has_detail(join, "Join Filter:") and join.step.total_rows() == outer.step.total_rows())
+fn stops_at_first_match(node: Node, kind: Kind, outer: Node) -> Bool {
+  kind is :semi | :anti
+    or has_detail(node, "Inner Unique: true")
+    or (has_detail(node, "Join Filter:") and node.step.total_rows() == outer.step.total_rows())
 }
 
 fn has_detail(node: Node, start: Str) -> Bool { node.details.any(line => line.starts_with(start)) }

@@ -110,13 +110,13 @@ fn miss_of(step: Step) -> Miss? {
 // The empty inputs that excuse too few rows: any side of a join, or all of another step's inputs.
 // Their misses can't do that, since they stop growing at one row.
 fn empty_inputs(plan: Plan, at: Size, feeders: [Size]) -> List<Size> {
-  step = plan.nodes[at].step
+  method = plan.nodes[at].step.join()?.method
   empties = feeders.filter(feeder => {
-    is_inner = step.operation.starts_with("Nested Loop") and feeder != feeders[0]
+    is_inner = method == :nested_loop and feeder != feeders[0]
     counts_as_empty(plan.nodes[feeder].step, is_inner)
   })
 
-  if step.is_join() or empties.size == feeders.size { empties } else { [] }
+  if method is not none or empties.size == feeders.size { empties } else { [] }
 }
 
 // A nested loop's inner side that expected fewer than ten rows can't look badly wrong, so only the
@@ -128,10 +128,10 @@ fn counts_as_empty(input: Step, is_inner: Bool) -> Bool {
 
 // The more rows an anti join has to search for matches, the fewer it returns.
 fn opposite_input_of(plan: Plan, at: Size, misses: [Miss?], may_have_stopped: [Bool]) -> Size? {
-  operation = plan.nodes[at].step.operation
-  if not operation.contains("Anti") { return none }
+  kind = (try plan.nodes[at].step.join()).kind
+  if kind is not :anti | :right_anti { return none }
 
-  searched = try plan.inputs(at).get(if operation.contains("Right") { 0 } else { 1 })
+  searched = try plan.inputs(at).get(if kind is :right_anti { 0 } else { 1 })
   miss = try misses[searched]
   if miss < 0 and may_have_stopped[searched] { return none }
   if blame.contribution(miss, -(try misses[at])) >= blame.tenfold { searched } else { none }

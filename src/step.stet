@@ -1,4 +1,5 @@
 // One step of a plan, as its line in PostgreSQL's report describes it.
+import ./join { Join }
 
 // Reports give times to the microsecond, so whole numbers hold them exactly. The type is wide
 // enough that no sum over steps or plans can overflow.
@@ -74,9 +75,7 @@ pub fn Step.table_name(self) -> Str? {
   try @target
 }
 
-pub fn Step.is_join(self) -> Bool {
-  @operation.contains("Join") or @operation.starts_with("Nested Loop")
-}
+pub fn Step.join(self) -> Join? { join.parse(@operation) }
 
 // Whether its input runs in several processes at once.
 pub fn Step.is_gather(self) -> Bool { @operation == "Gather" or @operation == "Gather Merge" }
