@@ -3,36 +3,80 @@
 import ./join { Join, Kind }
 import ./plan { Node, Plan }
 import ./step { Step }
+import ./stop_rules
 
 // Which of a step's loops may have been stopped, from fewest to most.
 type Stop = no_loop | some_loops | every_loop
 
 // Returns a flag for each step. `users` comes from `sharing.users`.
 pub fn of(plan: Plan, users: [List<Size>]) -> List<Bool> {
+  claim result.size == plan.nodes.size
+
+  // It finds the steps that were cut short, and excuses none that had to run to its end.
+  claim every at, may_have_stopped in result {
+    if stop_rules.is_cut_short(plan, at) or stop_rules.may_hide_a_stop(plan, at) {
+      may_have_stopped
+    }
+  }
+
+  claim every at, may_have_stopped in result {
+    if may_have_stopped { stop_rules.could_be_stopped(plan, at) }
+  }
+
   var stops = List.filled(plan.nodes.size, Stop.no_loop)
 
   // Later children are visited first, so that a CTE comes after all of its scans.
   var pending = copy plan.nodes[0].children
+  spec var is_done = List.filled(plan.nodes.size, false).with_item_at(0, true)
   while pending.pop() is some(at) {
-    node = plan.nodes[at]
-    pending.extend(node.children)
-
-    rows = node.step.actual?.rows else continue
-    parent = node.parent else panic("it's a child")
-    from_above: Stop = match node.role {
-      :input => input_stop(plan, parent, at, stops[parent])
-      :cte(_) => cte_stop(plan, users[at], stops)
-
-      // EXISTS and IN stop at the first match, unless the rows are hashed beforehand.
-      :init_plan(_) if rows == 1.0 => :every_loop
-      :init_plan(_) => if rows < 1.0 { :some_loops } else { :no_loop }
-      :sub_plan(name) => if is_hashed(plan.nodes[parent], name) { :no_loop } else { :every_loop }
+    invariant stops.size == plan.nodes.size and is_done.size == plan.nodes.size and is_done[0]
+    invariant every step, stop in stops {
+      if is_done[step] { fits_rules(plan, step, stop) }
     }
 
-    stops[at] = own_stop(from_above, node.step.is_repeated(), shows_rows: rows > 0.0)
+    invariant every step in pending {
+      step < plan.nodes.size and plan.nodes[step].parent is some(parent) and is_done[parent]
+    }
+
+    invariant every step, node in plan.nodes {
+      if node.parent is some(parent) and is_done[parent] { is_done[step] or pending.has(step) }
+    }
+
+    pending.extend(plan.nodes[at].children)
+    stops[at] = stop_of(plan, users, stops, at)
+    spec is_done = is_done.with_item_at(at, true)
   }
 
+  prove every at in 0..plan.nodes.size { is_done[at] } by { reaches_every_step(plan, is_done, at) }
   stops.map(stop => stop is not :no_loop)
+}
+
+spec fn fits_rules(plan: Plan, at: Size, stop: Stop) -> Bool {
+  (if stop_rules.is_cut_short(plan, at) { stop is :every_loop })
+    and (if stop_rules.may_hide_a_stop(plan, at) { stop is not :no_loop })
+    and (if stop is not :no_loop { stop_rules.could_be_stopped(plan, at) })
+}
+
+fn stop_of(plan: Plan, users: [List<Size>], stops: [Stop], at: Size) -> Stop {
+  proved require at < plan.nodes.size and stops.size == plan.nodes.size
+  proved require plan.nodes[at].parent is some(above) and fits_rules(plan, above, stops[above])
+
+  claim fits_rules(plan, at, result)
+
+  node = plan.nodes[at]
+  rows = node.step.actual?.rows else return :no_loop
+  parent = node.parent else panic("it's a child")
+  from_above: Stop = match node.role {
+    :input => input_stop(plan, parent, at, stops[parent])
+    :cte(_) => cte_stop(plan, users[at], stops)
+
+    // EXISTS and IN stop at the first match, unless the rows are hashed beforehand.
+    :init_plan(_) if rows == 1.0 => :every_loop
+    :init_plan(_) => if rows < 1.0 { :some_loops } else { :no_loop }
+    :sub_plan(name) => if is_hashed(plan.nodes[parent], name) { :no_loop } else { :every_loop }
+  }
+
+  own_stop(from_above, node.step.is_repeated(), shows_rows: rows > 0.0)
 }
 
 // Nothing stops a step before its first row, but an average of none can hide loops that had one.
@@ -67,6 +111,19 @@ const blocking = [
 ]
 
 fn input_stop(plan: Plan, at: Size, input: Size, was_stopped: Stop) -> Stop {
+  proved require input < plan.nodes.size and plan.nodes[input].is_input_of(at)
+
+  claim if stop_rules.reads_all_first(plan.nodes[at].step) {
+    result is :no_loop
+  } else {
+    Int(result) >= Int(was_stopped)
+      and (if stop_rules.stops_input(plan, at, input) { result is :every_loop })
+      and (if stop_rules.may_stop_in_some_loop(plan, at, input) { result is not :no_loop })
+      and (if result is not :no_loop {
+        was_stopped is not :no_loop or stop_rules.could_stop_input(plan, at, input)
+      })
+  }
+
   node = plan.nodes[at]
   operation = node.step.operation
   if blocking.has(operation) or operation.starts_with("HashSetOp") { return :no_loop }
@@ -88,6 +145,12 @@ fn limit_stop(limit: Step) -> Stop {
 }
 
 fn join_stop(plan: Plan, at: Size, input: Size) -> Stop {
+  proved require input < plan.nodes.size and plan.nodes[input].is_input_of(at)
+
+  claim if stop_rules.join_stops(plan, at, input) { result is :every_loop }
+  claim if stop_rules.has_small_table(plan, at, input) { result is not :no_loop }
+  claim if result is not :no_loop { stop_rules.join_could_stop(plan, at, input) }
+
   node = plan.nodes[at]
   Join { method, kind } = node.step.join() else return :no_loop
   [outer, inner] = plan.inputs(at) else return :no_loop
@@ -121,4 +184,16 @@ fn has_detail(node: Node, start: Str) -> Bool { node.details.any(line => line.st
 
 fn is_hashed(owner: Node, name: Str) -> Bool {
   owner.details.any(line => line.contains("hashed SubPlan {name})"))
+}
+
+proof fn reaches_every_step(plan: Plan, is_done: [Bool], at: Size) {
+  require is_done.size == plan.nodes.size and at < is_done.size and is_done[0]
+  require every step, node in plan.nodes {
+    if node.parent is some(parent) and is_done[parent] { is_done[step] }
+  }
+
+  claim is_done[at]
+  decreases at
+
+  if plan.nodes[at].parent is some(parent) { reaches_every_step(plan, is_done, parent) }
 }

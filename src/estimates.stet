@@ -3,6 +3,7 @@ import ./blame { Miss }
 import ./early_stop
 import ./plan { Plan }
 import ./step { Step }
+import ./stop_rules
 
 pub type Verdict =
   | unknown        // There are no two counts to compare.
@@ -64,6 +65,17 @@ pub fn of(plan: Plan, users: [List<Size>]) -> List<Estimate> {
   // A step that may have been stopped early is never blamed for too few rows.
   claim every at, estimate in result {
     if estimate.verdict is :source and estimate.miss < 0 { not early_stop.of(plan, users)[at] }
+  }
+
+  claim every at, estimate in result {
+    if estimate.verdict is :source and estimate.miss < 0 {
+      not stop_rules.is_cut_short(plan, at) and not stop_rules.may_hide_a_stop(plan, at)
+    }
+  }
+
+  // And one that had to run to its end is never let off as stopped.
+  claim every at, estimate in result {
+    if estimate.verdict is :stopped_early { stop_rules.could_be_stopped(plan, at) }
   }
 
   misses = plan.nodes.map(node => miss_of(node.step))
