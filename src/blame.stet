@@ -12,9 +12,25 @@ pub const twofold = 301_029
 // Takes the rows for one loop, so that a step isn't blamed for how often it was run. The planner
 // never expects less than one row, so fewer count as one.
 pub fn miss_of(expected: Rows, actual: Rows) -> Miss {
-  ratio = max(actual, 1.0) / max(expected, 1.0)
-  miss = (ratio.log10() * F64(tenfold)).round().to_int() else panic("the ratio is positive")
-  Miss(miss)
+  claim (result >= tenfold) == is_ten_times(actual, expected)
+  claim (result <= -tenfold) == is_ten_times(expected, actual)
+  claim if result > 0 { actual > max(expected, 1.0) }
+  claim if result < 0 { expected > max(actual, 1.0) }
+
+  (planned, got) = (max(expected, 1.0), max(actual, 1.0))
+  prove 10.0 * planned > planned and 10.0 * got > got
+  if got == planned { return 0 }
+  if got > planned { distance(planned, got) } else { -distance(got, planned) }
+}
+
+pub spec fn is_ten_times(more: F64, fewer: F64) -> Bool { more >= 10.0 * max(fewer, 1.0) }
+
+// It's never rounded across the line between close and bad.
+fn distance(fewer: F64, more: F64) -> Miss {
+  claim result >= 0 and (result >= tenfold) == (more >= 10.0 * fewer)
+
+  miss = ((more / fewer).log10() * F64(tenfold)).round().to_int() else panic("the ratio is finite")
+  Miss(if more >= 10.0 * fewer { max(miss, tenfold) } else { miss.clamp(0, tenfold - 1) })
 }
 
 pub fn factor(miss: Miss) -> F64 { (10.0).pow(F64(miss.abs()) / F64(tenfold)) }
@@ -35,6 +51,10 @@ pub spec fn only_inherits(miss: Int, inputs: [Miss]) -> Bool {
   }
 }
 
+spec fn inherited_part(miss: Int, inputs: [Miss]) -> Int {
+  if miss > 0 { inputs.sum(input => max(input, 0)) } else { inputs.sum(input => max(-input, 0)) }
+}
+
 // Whether a bad estimate began at a step, given the misses of the steps that feed it.
 //
 // A join multiplies its inputs' errors, so they're taken together. If one was already bad, the step
@@ -53,6 +73,13 @@ pub fn is_source(miss: Miss, inputs: [Miss]) -> Bool {
   claim if miss >= tenfold and inputs.all(input => input <= 0) { result }
   claim if miss <= -tenfold and inputs.all(input => input >= 0) { result }
 
+  // So is one that's ten times further out than they account for, or twice if none of them is bad.
+  claim if miss.abs() >= tenfold + inherited_part(miss, inputs) { result }
+  claim if miss.abs() >= max(tenfold, twofold + inherited_part(miss, inputs))
+      and inputs.all(input => input.abs() < tenfold) {
+    result
+  }
+
   inherited = inputs.sum(input => i128(contribution(input, miss)))
   was_bad = inputs.any(input => contribution(input, miss) >= tenfold)
   is_bad(miss) and miss.abs() - inherited >= if was_bad { tenfold } else { twofold }
@@ -61,8 +88,18 @@ pub fn is_source(miss: Miss, inputs: [Miss]) -> Bool {
 test "ten times too many or too few rows is bad" {
   expect is_bad(miss_of(7.0, 70.0)) and is_bad(miss_of(70.0, 7.0)) and is_bad(miss_of(1e100, 0.0))
   expect not is_bad(miss_of(100.0, 999.0)) and not is_bad(miss_of(999.0, 100.0))
+  expect not is_bad(miss_of(1e6, 9_999_999.0)) and not is_bad(miss_of(9_999_999.0, 1e6))
   expect miss_of(1.0, 0.0) == 0 and miss_of(0.0, 0.25) == 0
   expect factor(miss_of(500.0, 2.0)).round() == 250.0
+}
+
+test "errors that multiply have misses that add up" (rows: u32, first: u16, second: u16) {
+  low = F64(rows) + 1.0
+  middle = low * (F64(first) + 1.0)
+  high = middle * (F64(second) + 1.0)
+  expect (miss_of(low, middle) + miss_of(middle, high) - miss_of(low, high)).abs() <= 1
+  expect miss_of(high, low) == -miss_of(low, high)
+  expect factor(miss_of(low, middle)).round() == F64(first) + 1.0
 }
 
 test "a step is a source only if it adds to what it was given" {
