@@ -2,6 +2,8 @@
 import ./blame { Miss }
 import ./early_stop
 import ./plan { Plan }
+import ./sharing
+import ./source_rules
 import ./step { Step }
 import ./stop_rules
 
@@ -51,7 +53,24 @@ spec fn is_more_than_inherited(all: [Estimate], estimate: Estimate) -> Bool {
 
 // Returns an Estimate for each step. `users` comes from `sharing.users`.
 pub fn of(plan: Plan, users: [List<Size>]) -> List<Estimate> {
+  proved require sharing.only_scans_use_ctes(plan, users)
+
   claim result.size == plan.nodes.size
+
+  // The errors and the inputs that the next claims speak of are those in the report.
+  claim every at, estimate in result {
+    step = plan.nodes[at].step
+    estimate.miss == source_rules.miss(step)
+      and (source_rules.reads_elsewhere(step)
+        or estimate.inputs == source_rules.counted_inputs(plan, at))
+  }
+
+  claim every cte, node in plan.nodes {
+    if node.role is :cte(_) and not source_rules.is_looked_through(node.step) {
+      every scan in users[cte] { result[scan].inputs.has(cte) }
+    }
+  }
+
   claim every estimate in result {
     if estimate.verdict is :source { is_more_than_inherited(result, estimate) }
   }
@@ -115,6 +134,8 @@ fn judge(
 }
 
 fn miss_of(step: Step) -> Miss? {
+  claim (result else 0) == source_rules.miss(step)
+
   if not step.has_run() or handling(step.operation) is :hides_count { return none }
   blame.miss_of(try step.expected_rows, (try step.actual).rows)
 }
@@ -151,10 +172,21 @@ fn opposite_input_of(plan: Plan, at: Size, misses: [Miss?], may_have_stopped: [B
 
 // The steps that each step gets its rows from. A subplan only supplies a value, so it isn't one.
 fn feeders_of(plan: Plan, users: [List<Size>]) -> List<List<Size>> {
+  proved require sharing.only_scans_use_ctes(plan, users)
+
+  claim are_inputs(plan, result) and has_ctes(plan, users, result, plan.nodes.size)
+
   var feeders = List.filled_by(plan.nodes.size, at => plan.inputs(at))
   for at, node in plan.nodes {
+    invariant are_inputs(plan, feeders) and has_ctes(plan, users, feeders, at)
+
     if node.role is :cte(_) {
-      for scan in users[at] { feeders[scan].push(at) }
+      for index, scan in users[at] {
+        invariant are_inputs(plan, feeders) and has_ctes(plan, users, feeders, at)
+        invariant every done in users[at][..index] { feeders[done].has(at) }
+
+        feeders[scan].push(at)
+      }
     }
 
     if node.step.operation == "WorkTable Scan" and recursion_start(plan, at) is some(start) {
@@ -163,6 +195,21 @@ fn feeders_of(plan: Plan, users: [List<Size>]) -> List<List<Size>> {
   }
 
   feeders
+}
+
+spec fn are_inputs(plan: Plan, feeders: [List<Size>]) -> Bool {
+  feeders.size == plan.nodes.size and every at, node in plan.nodes {
+    source_rules.reads_elsewhere(node.step) or feeders[at] == stop_rules.sides(plan, at)
+  }
+}
+
+// Whether each CTE before `end` feeds its scans.
+spec fn has_ctes(plan: Plan, users: [List<Size>], feeders: [List<Size>], end: Int) -> Bool {
+  every cte, node in plan.nodes {
+    if cte < min(end, users.size) and node.role is :cte(_) {
+      every scan in users[cte] { scan < feeders.size and feeders[scan].has(cte) }
+    }
+  }
 }
 
 // A WorkTable Scan's estimate is a multiple of that for the first half of its Recursive Union.
@@ -180,10 +227,21 @@ fn recursion_start(plan: Plan, scan: Size) -> Size? {
 
 // Looks through the feeders whose own counts can't be trusted.
 fn inputs_of(plan: Plan, feeders: [List<Size>], at: Size) -> List<Size> {
+  proved require at < plan.nodes.size and are_inputs(plan, feeders)
+
+  claim result == source_rules.counted(plan, feeders[at])
+
   var inputs = List<Size>(), pending = feeders[at].reversed()
   while pending.pop() is some(feeder) {
+    invariant inputs + source_rules.counted(plan, pending.reversed())
+      == source_rules.counted(plan, feeders[at])
+
+    spec rest = pending.reversed()
+    prove (pending + [feeder]).reversed() == [feeder] + rest
+    proof source_rules.counts_first(plan, feeder, rest)
     if handling(plan.nodes[feeder].step.operation) is :buffers | :hides_count {
       pending.append(feeders[feeder].reversed())
+      prove pending.reversed() == stop_rules.sides(plan, feeder) + rest
     } else {
       inputs.push(feeder)
     }

@@ -8,21 +8,35 @@ type Name = cte(Text) | init_plan(Text) | parameter(Text)
 // Returns the users of each step, which only the first step of a CTE or an InitPlan has. They're in
 // the order that they'd finish in, with each step after those under it.
 pub fn users(plan: Plan) -> List<List<Size>> {
+  claim only_scans_use_ctes(plan, result)
+
   ends = subtree_ends(plan)
   var definitions = Map<(Size, Name), Size>()
   for at, node in plan.nodes {
+    invariant are_definitions(plan, definitions)
+
     owner = node.parent else continue
-    for name in names_defined(node) { definitions[(owner, name)] = at }
+    for name in names_defined(node) {
+      invariant are_definitions(plan, definitions)
+
+      definitions[(owner, name)] = at
+    }
   }
 
   var found = List.filled(plan.nodes.size, List<Size>())
   if definitions.is_empty() { return found }
 
   for at, node in plan.nodes {
+    invariant only_scans_use_ctes(plan, found)
+
     for name in names_used(node) {
+      invariant only_scans_use_ctes(plan, found)
+
       // The innermost definition wins, and one that's not yet complete is out of scope.
       var scope: Size? = at
       while scope is some(owner) {
+        invariant only_scans_use_ctes(plan, found)
+
         if definitions.get((owner, name)) is some(defined)
             and (owner == at or ends[defined] <= at) {
           if found[defined].last() != at { found[defined].push(at) }
@@ -34,8 +48,27 @@ pub fn users(plan: Plan) -> List<List<Size>> {
     }
   }
 
-  for edit list in found { list.sort_by(at => (ends[at], -at)) }
-  found
+  found.map(list => list.sorted_by(at => (ends[at], -at)))
+}
+
+pub spec fn only_scans_use_ctes(plan: Plan, users: [List<Size>]) -> Bool {
+  users.size == plan.nodes.size and every at, node in plan.nodes {
+    if node.role is :cte(name) {
+      every user in users[at] {
+        user < plan.nodes.size and is_scan_of(plan.nodes[user], name)
+      }
+    }
+  }
+}
+
+spec fn are_definitions(plan: Plan, definitions: Map<(Size, Name), Size>) -> Bool {
+  every key, at in definitions {
+    at < plan.nodes.size and if plan.nodes[at].role is :cte(name) { key.1 == :cte(name) }
+  }
+}
+
+spec fn is_scan_of(node: Node, name: Text) -> Bool {
+  node.step.operation == "CTE Scan" and node.step.target == name
 }
 
 // The position after the last step under each step.
@@ -49,6 +82,8 @@ fn subtree_ends(plan: Plan) -> List<Size> {
 }
 
 fn names_defined(node: Node) -> List<Name> {
+  claim if node.role is :cte(name) { result == [:cte(name)] }
+
   match node.role {
     :input | :sub_plan(_) => []
     :cte(name) => [:cte(name)]  // A heading never quotes its name.
@@ -57,6 +92,10 @@ fn names_defined(node: Node) -> List<Name> {
 }
 
 fn names_used(node: Node) -> List<Name> {
+  claim every used in result {
+    if used is :cte(name) { is_scan_of(node, name) }
+  }
+
   var names = node.details.flat_map(line => value_names(line))
   if node.step.operation == "CTE Scan" and node.step.target is some(name) { names.push(:cte(name)) }
   names
@@ -64,6 +103,8 @@ fn names_used(node: Node) -> List<Name> {
 
 // An InitPlan's value is written as $0 up to PostgreSQL 16, and as (InitPlan 1).col1 after that.
 fn value_names(line: Str) -> List<Name> {
+  claim every name in result { name is not :cte(_) }
+
   numbers_after(line, "$").map(number => Name.parameter(number))
     + numbers_after(line, "InitPlan ").map(number => Name.init_plan(number))
 }

@@ -144,8 +144,8 @@ spec fn needs_match(kind: Kind, is_inner: Bool) -> Bool {
 }
 
 // A step's inputs, in order.
-spec fn sides(plan: Plan, at: Size) -> [Size] {
-  claim every side in result { side < plan.nodes.size }
+pub spec fn sides(plan: Plan, at: Size) -> [Size] {
+  claim every side in result { at < side < plan.nodes.size }
   claim if result.size > 0 { at < plan.nodes.size }
 
   node = plan.nodes.get(at) else return []

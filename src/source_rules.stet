@@ -1,0 +1,78 @@
+// Where a bad estimate does and doesn't begin, in terms of the report alone. Only claims use these.
+// They repeat the lists in estimates on purpose, so that one slip can't change both.
+import ./blame { Miss }
+import ./plan { Plan }
+import ./step { Step }
+import ./stop_rules { sides }
+
+// The steps that a step's estimate is compared with.
+pub spec fn counted_inputs(plan: Plan, at: Size) -> [Size] { counted(plan, sides(plan, at)) }
+
+// If a step's own count can't be trusted, its inputs stand in for it.
+pub spec fn counted(plan: Plan, steps: [Size]) -> [Size] {
+  claim every at in steps { is_replaced(plan, at) or result.has(at) }
+
+  steps.flat_map(at => if is_replaced(plan, at) { stand_ins(plan, at, 0) } else { [at] })
+}
+
+spec fn is_replaced(plan: Plan, at: Size) -> Bool {
+  at < plan.nodes.size and is_looked_through(plan.nodes[at].step)
+}
+
+// What's counted of a step's inputs, apart from the first `skipped` of them.
+spec fn stand_ins(plan: Plan, at: Size, skipped: Int) -> [Size] {
+  decreases (max(plan.nodes.size - at, 0), max(sides(plan, at).size - skipped, 0))
+
+  side = sides(plan, at).get(skipped) else return []
+  first = if is_replaced(plan, side) { stand_ins(plan, side, 0) } else { [side] }
+  first + stand_ins(plan, at, skipped + 1)
+}
+
+pub proof fn counts_first(plan: Plan, at: Size, rest: [Size]) {
+  claim counted(plan, [at] + rest)
+    == if is_replaced(plan, at) {
+      counted(plan, sides(plan, at) + rest)
+    } else {
+      [at] + counted(plan, rest)
+    }
+
+  stand_ins_are_counted(plan, at, 0)
+}
+
+proof fn stand_ins_are_counted(plan: Plan, at: Size, skipped: Int) {
+  require 0 <= skipped <= sides(plan, at).size
+  claim stand_ins(plan, at, skipped) == counted(plan, sides(plan, at)[skipped..])
+  decreases sides(plan, at).size - skipped
+
+  all = sides(plan, at)
+  if skipped < all.size {
+    stand_ins_are_counted(plan, at, skipped + 1)
+    prove all[skipped..] == [all[skipped]] + all[skipped + 1..]
+  }
+}
+
+// These get their rows from a step that isn't under them.
+pub spec fn reads_elsewhere(step: Step) -> Bool { step.operation is "CTE Scan" | "WorkTable Scan" }
+
+pub spec fn is_looked_through(step: Step) -> Bool {
+  hides_count(step) or step.operation is "Sort" | "Incremental Sort" | "Materialize"
+}
+
+spec fn hides_count(step: Step) -> Bool {
+  step.operation is "BitmapAnd" | "BitmapOr" | "Insert" | "Update" | "Delete" | "Merge"
+}
+
+pub spec fn only_passes_rows_on(step: Step) -> Bool {
+  match step.operation {
+    "Append" | "Merge Append" | "Parallel Append" | "Gather" | "Gather Merge" => true
+    "Hash" | "Parallel Hash" | "Memoize" | "Limit" | "LockRows" => true
+    else => is_looked_through(step)
+  }
+}
+
+// How far out its estimate is, or 0 if there are no two counts to compare.
+pub spec fn miss(step: Step) -> Miss {
+  run = step.actual else return 0
+  expected = step.expected_rows else return 0
+  if run.loops == 0 or hides_count(step) { 0 } else { blame.miss_of(expected, run.rows) }
+}
