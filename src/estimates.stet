@@ -81,6 +81,24 @@ pub fn of(plan: Plan, users: [List<Size>]) -> List<Estimate> {
     }
   }
 
+  // Nor is a step that only passes rows on a source, or one that's short because it was given none.
+  claim every at, estimate in result {
+    step = plan.nodes[at].step
+    if estimate.verdict is :source {
+      not source_rules.only_passes_rows_on(step)
+        and (estimate.miss > 0
+          or source_rules.reads_elsewhere(step)
+          or not source_rules.is_starved(plan, at))
+    }
+  }
+
+  // Nor is an anti join whose searched side is badly out the other way, unless that was stopped.
+  claim every at, estimate in result {
+    if estimate.verdict is :source and source_rules.opposite_side(plan, at) is some(side) {
+      side < result.size and result[side].verdict is :stopped_early
+    }
+  }
+
   // A step that may have been stopped early is never blamed for too few rows.
   claim every at, estimate in result {
     if estimate.verdict is :source and estimate.miss < 0 { not early_stop.of(plan, users)[at] }
@@ -143,6 +161,10 @@ fn miss_of(step: Step) -> Miss? {
 // The empty inputs that excuse too few rows: any side of a join, or all of another step's inputs.
 // Their misses can't do that, since they stop growing at one row.
 fn empty_inputs(plan: Plan, at: Size, feeders: [Size]) -> List<Size> {
+  claim if feeders == stop_rules.sides(plan, at) {
+    (result.size > 0) == source_rules.is_starved(plan, at)
+  }
+
   method = plan.nodes[at].step.join()?.method
   empties = feeders.filter(feeder => {
     is_inner = method == :nested_loop and feeder != feeders[0]
@@ -161,6 +183,19 @@ fn counts_as_empty(input: Step, is_inner: Bool) -> Bool {
 
 // The more rows an anti join has to search for matches, the fewer it returns.
 fn opposite_input_of(plan: Plan, at: Size, misses: [Miss?], may_have_stopped: [Bool]) -> Size? {
+  proved require at < plan.nodes.size and may_have_stopped.size == plan.nodes.size
+  proved require misses.size == plan.nodes.size
+    and every step, node in plan.nodes { (misses[step] else 0) == source_rules.miss(node.step) }
+
+  claim if (misses[at] else 0) != 0 {
+    if source_rules.opposite_side(plan, at) is some(side) {
+      side < misses.size
+        and (result is none) == ((misses[side] else 0) < 0 and may_have_stopped[side])
+    } else {
+      result is none
+    }
+  }
+
   kind = (try plan.nodes[at].step.join()).kind
   if kind is not :anti | :right_anti { return none }
 

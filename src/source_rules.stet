@@ -51,6 +51,38 @@ proof fn stand_ins_are_counted(plan: Plan, at: Size, skipped: Int) {
   }
 }
 
+// It had nothing to work on: one side of a join was empty, or all of another step's inputs.
+pub spec fn is_starved(plan: Plan, at: Size) -> Bool {
+  inputs = sides(plan, at)
+  if inputs.size == 0 { return false }
+
+  join = plan.nodes[at].step.join()
+    else return every input in inputs { is_empty(plan.nodes[input].step) }
+  any input in inputs {
+    side = plan.nodes[input].step
+    is_probe = join.method is :nested_loop and input != inputs[0]
+    is_empty(side) and not (is_probe and side.expected_rows is some(rows) and rows < 10.0)
+  }
+}
+
+spec fn is_empty(step: Step) -> Bool {
+  step.actual is some(run) and run.loops > 0 and run.rows < 1.0 and not hides_count(step)
+}
+
+// The side that an anti join searches, if that's ten times out in the opposite direction to it.
+pub spec fn opposite_side(plan: Plan, at: Size) -> Size? {
+  node = try plan.nodes.get(at)
+  searched = match (try node.step.join()).kind {
+    :anti => try sides(plan, at).get(1)
+    :right_anti => try sides(plan, at).get(0)
+    else => return none
+  }
+
+  theirs = miss(plan.nodes[searched].step)
+  is_opposite = if miss(node.step) < 0 { theirs >= blame.tenfold } else { theirs <= -blame.tenfold }
+  if is_opposite { searched } else { none }
+}
+
 // These get their rows from a step that isn't under them.
 pub spec fn reads_elsewhere(step: Step) -> Bool { step.operation is "CTE Scan" | "WorkTable Scan" }
 
