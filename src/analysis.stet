@@ -1,7 +1,9 @@
 // A saved plan, with all that has been worked out about it.
+import ./blame
 import ./estimates { Estimate }
-import ./plan { Plan }
+import ./plan { Node, Plan }
 import ./sharing
+import ./source_rules
 import ./step { Micros }
 import ./timing { Timing }
 
@@ -19,14 +21,43 @@ pub type Analysis {
     if estimate.verdict is :source { @sources.has(at) }
   }
   claim every at in @sources { @plan.nodes[at].depth <= @plan.nodes[@sources[0]].depth }
+  // Each step where a bad estimate began is a source.
+  claim every at, estimate in @estimates {
+    if source_rules.begins_at(@plan, at) { estimate.verdict is :source }
+  }
 
 pub fn Analysis.new(name: Str, take plan: Plan) -> Analysis {
+  claim identical(result.plan, old plan)
+
+  // By the report's own figures, a source is ten times out, and a scan that finds ten times too
+  // many rows is a source wherever it is.
+  claim every at in result.sources {
+    step = result.plan.nodes[at].step
+    step.actual is some(run)
+      and step.expected_rows is some(expected)
+      and run.loops > 0
+      and (blame.is_ten_times(run.rows, expected) or blame.is_ten_times(expected, run.rows))
+  }
+
+  claim every at, node in result.plan.nodes {
+    if is_underestimated_scan(node) { result.sources.has(at) }
+  }
+
   users = sharing.users(plan)
   timings = timing.of(plan, users)
   judged = estimates.of(plan, users)
   sources = estimates.sources(plan, judged)
   work = timings.sum(each => max(each.own(), 0))
   Analysis { name, plan, timings, estimates: judged, sources, work }
+}
+
+spec fn is_underestimated_scan(node: Node) -> Bool {
+  node.step.operation is "Seq Scan" | "Parallel Seq Scan" | "Index Scan" | "Index Only Scan"
+    and node.children.size == 0
+    and node.step.actual is some(run)
+    and node.step.expected_rows is some(expected)
+    and run.loops > 0
+    and blame.is_ten_times(run.rows, expected)
 }
 
 // Whether each step's timings add up, and the steps fit in the query's time.

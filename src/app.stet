@@ -1,6 +1,7 @@
 // Where the user is in the library, and how they move. This module knows nothing about the screen.
 import ./analysis { Analysis }
 import ./library { Library }
+import ./source_rules
 
 pub type App {
   pub readonly filter: Text = "",
@@ -68,7 +69,7 @@ pub fn App.jump_to_deepest_source(edit self, library: Library) {
   claim @shape() == (old self).shape() and @member == old @member
   claim if @plan(library) is some(opened) {
     every at, estimate in opened.estimates {
-      if estimate.verdict is :source {
+      if estimate.verdict is :source or source_rules.begins_at(opened.plan, at) {
         @step is some(step)
           and step < opened.estimates.size
           and opened.estimates[step].verdict is :source

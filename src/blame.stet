@@ -51,8 +51,17 @@ pub spec fn only_inherits(miss: Int, inputs: [Miss]) -> Bool {
   }
 }
 
-spec fn inherited_part(miss: Int, inputs: [Miss]) -> Int {
-  if miss > 0 { inputs.sum(input => max(input, 0)) } else { inputs.sum(input => max(-input, 0)) }
+// Whether a step is ten times further out than its inputs account for. If it's the first to be ten
+// times out in that direction, twice is enough.
+pub spec fn adds_own_error(miss: Int, inputs: [Miss]) -> Bool {
+  if miss > 0 {
+    own = miss - inputs.sum(input => max(input, 0))
+    own >= tenfold or (miss >= tenfold and own >= twofold and inputs.all(input => input < tenfold))
+  } else {
+    own = -miss - inputs.sum(input => max(-input, 0))
+    own >= tenfold
+      or (-miss >= tenfold and own >= twofold and inputs.all(input => -input < tenfold))
+  }
 }
 
 // Whether a bad estimate began at a step, given the misses of the steps that feed it.
@@ -73,12 +82,8 @@ pub fn is_source(miss: Miss, inputs: [Miss]) -> Bool {
   claim if miss >= tenfold and inputs.all(input => input <= 0) { result }
   claim if miss <= -tenfold and inputs.all(input => input >= 0) { result }
 
-  // So is one that's ten times further out than they account for, or twice if none of them is bad.
-  claim if miss.abs() >= tenfold + inherited_part(miss, inputs) { result }
-  claim if miss.abs() >= max(tenfold, twofold + inherited_part(miss, inputs))
-      and inputs.all(input => input.abs() < tenfold) {
-    result
-  }
+  // So is one that's mostly the step's own.
+  claim if adds_own_error(miss, inputs) { result }
 
   inherited = inputs.sum(input => i128(contribution(input, miss)))
   was_bad = inputs.any(input => contribution(input, miss) >= tenfold)

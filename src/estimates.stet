@@ -57,6 +57,11 @@ pub fn of(plan: Plan, users: [List<Size>]) -> List<Estimate> {
 
   claim result.size == plan.nodes.size
 
+  // A step where a bad estimate began is named as a source.
+  claim every at, estimate in result {
+    if source_rules.begins_at(plan, at) { estimate.verdict is :source }
+  }
+
   // The errors and the inputs that the next claims speak of are those in the report.
   claim every at, estimate in result {
     step = plan.nodes[at].step
@@ -118,21 +123,65 @@ pub fn of(plan: Plan, users: [List<Size>]) -> List<Estimate> {
   misses = plan.nodes.map(node => miss_of(node.step))
   feeders = feeders_of(plan, users)
   may_have_stopped = early_stop.of(plan, users)
-  List.filled_by(plan.nodes.size, at => {
-    inputs = inputs_of(plan, feeders, at)
-    input_misses: List<Miss> = inputs.map(input => misses[input] else 0)
-    step = plan.nodes[at].step
-    miss = misses[at] else 0
+  all = List.filled_by(
+    plan.nodes.size,
+    at => estimate_of(plan, at, misses, feeders, may_have_stopped),
+  )
+  prove every estimate in all {
+    estimate.inputs.map(input => all[input].miss) == source_rules.misses(plan, estimate.inputs)
+  }
 
-    // If several are empty, the worst is taken, and one that was only stopped comes last.
-    empties = if miss > 0 { [] } else { empty_inputs(plan, at, feeders[at]) }
-    empty_input = empties.min_by(input => (may_have_stopped[input], misses[input] else 0))
-    opposite_input = opposite_input_of(plan, at, misses, may_have_stopped)
+  all
+}
 
-    is_excused = empty_input is not none or opposite_input is not none
-    verdict = judge(step, misses[at], input_misses, may_have_stopped[at], is_excused)
-    Estimate { verdict, miss, inputs, is_empty: step.is_empty(), empty_input, opposite_input }
-  })
+fn estimate_of(
+  plan: Plan,
+  at: Size,
+  misses: [Miss?],
+  feeders: [List<Size>],
+  may_have_stopped: [Bool],
+) -> Estimate {
+  proved require at < plan.nodes.size and may_have_stopped.size == plan.nodes.size
+  proved require are_misses(plan, misses) and are_inputs(plan, feeders)
+
+  claim if source_rules.begins_at(plan, at) and stop_rules.are_stops(plan, may_have_stopped) {
+    result.verdict is :source
+  }
+
+  claim result.miss == source_rules.miss(plan.nodes[at].step)
+  claim every input in result.inputs { input < plan.nodes.size }
+  claim if result.verdict is :source {
+    not blame.only_inherits(result.miss, source_rules.misses(plan, result.inputs))
+  }
+
+  inputs = inputs_of(plan, feeders, at)
+  input_misses: List<Miss> = inputs.map(input => misses[input] else 0)
+  prove input_misses == source_rules.misses(plan, inputs)
+  step = plan.nodes[at].step
+  miss = misses[at] else 0
+
+  // If several are empty, the worst is taken, and one that was only stopped comes last.
+  empties = if miss > 0 { [] } else { empty_inputs(plan, at, feeders[at]) }
+  empty_input = empties.min_by(input => (may_have_stopped[input], misses[input] else 0))
+  opposite_input = opposite_input_of(plan, at, misses, may_have_stopped)
+
+  is_excused = empty_input is not none or opposite_input is not none
+  verdict = judge(step, misses[at], input_misses, may_have_stopped[at], is_excused)
+  prove if source_rules.begins_at(plan, at) and stop_rules.are_stops(plan, may_have_stopped) {
+    verdict is :source
+  } by {
+    prove inputs == source_rules.counted_inputs(plan, at)
+    prove blame.adds_own_error(miss, input_misses)
+    prove empty_input is none
+    prove opposite_input is none
+  }
+
+  Estimate { verdict, miss, inputs, is_empty: step.is_empty(), empty_input, opposite_input }
+}
+
+spec fn are_misses(plan: Plan, misses: [Miss?]) -> Bool {
+  misses.size == plan.nodes.size
+    and every at, node in plan.nodes { (misses[at] else 0) == source_rules.miss(node.step) }
 }
 
 fn judge(
@@ -184,8 +233,7 @@ fn counts_as_empty(input: Step, is_inner: Bool) -> Bool {
 // The more rows an anti join has to search for matches, the fewer it returns.
 fn opposite_input_of(plan: Plan, at: Size, misses: [Miss?], may_have_stopped: [Bool]) -> Size? {
   proved require at < plan.nodes.size and may_have_stopped.size == plan.nodes.size
-  proved require misses.size == plan.nodes.size
-    and every step, node in plan.nodes { (misses[step] else 0) == source_rules.miss(node.step) }
+  proved require are_misses(plan, misses)
 
   claim if (misses[at] else 0) != 0 {
     if source_rules.opposite_side(plan, at) is some(side) {

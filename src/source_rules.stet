@@ -5,6 +5,25 @@ import ./plan { Plan }
 import ./step { Step }
 import ./stop_rules { sides }
 
+// The step made a bad estimate of its own, and nothing in the report could excuse it.
+pub spec fn begins_at(plan: Plan, at: Size) -> Bool {
+  node = plan.nodes.get(at) else return false
+  step = node.step
+  is_short = miss(step) < 0
+  not only_passes_rows_on(step)
+    and not reads_elsewhere(step)
+    and blame.adds_own_error(miss(step), misses(plan, counted_inputs(plan, at)))
+    and not (is_short and (stop_rules.could_be_stopped(plan, at) or is_starved(plan, at)))
+    and if opposite_side(plan, at) is some(side) {
+      not is_short
+        and (stop_rules.is_cut_short(plan, side) or stop_rules.may_hide_a_stop(plan, side))
+    }
+}
+
+pub spec fn misses(plan: Plan, steps: [Size]) -> [Miss] {
+  steps.map(at => if at < plan.nodes.size { miss(plan.nodes[at].step) } else { 0 })
+}
+
 // The steps that a step's estimate is compared with.
 pub spec fn counted_inputs(plan: Plan, at: Size) -> [Size] { counted(plan, sides(plan, at)) }
 

@@ -4,6 +4,17 @@ import ./join { Kind }
 import ./plan { Node, Plan }
 import ./step { Step }
 
+// The flags take in each step that was cut short, and none that had to run to its end.
+pub spec fn are_stops(plan: Plan, flags: [Bool]) -> Bool {
+  flags.size == plan.nodes.size and every at, flag in flags {
+    if flag {
+      could_be_stopped(plan, at)
+    } else {
+      not is_cut_short(plan, at) and not may_hide_a_stop(plan, at)
+    }
+  }
+}
+
 // It returned rows, in a place where it's only asked for some of them.
 pub spec fn is_cut_short(plan: Plan, at: Size) -> Bool {
   decreases at
