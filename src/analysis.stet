@@ -28,6 +28,7 @@ pub type Analysis {
 
 pub fn Analysis.new(name: Str, take plan: Plan) -> Analysis {
   claim identical(result.plan, old plan)
+  claim result.timings == timing.of(result.plan, sharing.users(result.plan))
 
   // By the report's own figures, a source is ten times out, and a scan that finds ten times too
   // many rows is a source wherever it is.
@@ -62,11 +63,25 @@ spec fn is_underestimated_scan(node: Node) -> Bool {
 
 // Whether each step's timings add up, and the steps fit in the query's time.
 pub fn Analysis.adds_up(self) -> Bool {
+  claim result
+    == (fits_in_query(@plan) and every each in @timings { each.nested + each.shared <= each.total })
+
   @timings.all(each => each.adds_up()) and (timing.outside_steps(@plan) else 0) >= 0
+}
+
+spec fn fits_in_query(plan: Plan) -> Bool {
+  whole = plan.execution_time else return true
+  run = plan.nodes[0].step.actual else return true
+  (run.time else 0) * run.loops <= whole
 }
 
 // The step with the most time of its own. It's none if the steps weren't timed.
 pub fn Analysis.slowest_step(self) -> Size? {
+  claim (result is not none) == @plan.is_timed()
+  claim if result is some(at) {
+    at < @timings.size and every each in @timings { each.own() <= @timings[at].own() }
+  }
+
   if not @plan.is_timed() { return none }
   Size(try @timings.find_min_by(each => -each.own()))
 }

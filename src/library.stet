@@ -34,6 +34,8 @@ pub type Library {
       member.position < @plans.size and are_tables_of(shape.tables, @plans[member.position].plan)
     }
   }
+  // It's flagged if any of them is.
+  claim every shape in @shapes { has_flags_of_plans(shape, @plans) }
   // The costliest is first.
   claim every shape in @shapes {
     shape.group.total_time == shape.group.members.sum(member => member.time)
@@ -56,6 +58,14 @@ spec fn are_all_alike(group: Group, other: Group, plans: [Analysis], answer: Boo
         and shapes.are_alike(plans[a.position].plan, plans[b.position].plan) == answer
     }
   }
+}
+
+spec fn has_flags_of_plans(shape: Shape, plans: [Analysis]) -> Bool {
+  members = shape.group.members
+  (every member in members { member.position < plans.size })
+    and shape.has_bad_estimate
+      == (any member in members { plans[member.position].sources.size > 0 })
+    and shape.adds_up == (every member in members { plans[member.position].adds_up() })
 }
 
 spec fn are_tables_of(tables: [Text], plan: Plan) -> Bool {
@@ -100,7 +110,7 @@ pub fn Library.new(take contents: Contents) -> Library {
 fn describe(group: Group, plans: [Analysis]) -> Shape {
   proved require are_members(group, plans) and are_all_alike(group, group, plans, true)
 
-  claim result.group == group
+  claim result.group == group and has_flags_of_plans(result, plans)
   claim every member in group.members {
     are_tables_of(result.tables, plans[member.position].plan)
   } by {
