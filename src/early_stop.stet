@@ -67,6 +67,7 @@ fn stop_of(plan: Plan, users: [List<Size>], stops: [Stop], at: Size) -> Stop {
   rows = node.step.actual?.rows else return :no_loop
   parent = node.parent else panic("it's a child")
   from_above: Stop = match node.role {
+    :input if is_read_before_any_row(plan, parent, at) => input_stop(plan, parent, at, :no_loop)
     :input => input_stop(plan, parent, at, stops[parent])
     :cte(_) => cte_stop(plan, users[at], stops)
 
@@ -136,6 +137,13 @@ fn input_stop(plan: Plan, at: Size, input: Size, was_stopped: Stop) -> Stop {
   }
 
   if caused is :no_loop { was_stopped } else { caused }
+}
+
+// A hash join builds all of its table first, so stopping the join doesn't stop that. A right anti
+// one also has to get through its other side before it knows of a row with no match.
+fn is_read_before_any_row(plan: Plan, at: Size, input: Size) -> Bool {
+  plan.nodes[input].step.operation is "Hash" | "Parallel Hash"
+    or plan.nodes[at].step.join() == Join { method: :hash, kind: :right_anti }
 }
 
 // One that returned fewer rows than it expected to has run out of them, in at least one loop.

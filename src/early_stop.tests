@@ -77,6 +77,28 @@ test "a hash join that never built its table didn't stop its outer side, in any 
   expect verdicts(text) == [:inherited, :source, :unknown, :unknown]
 }
 
+test "a hash table is built whole, whatever stops its join" {
+  text = """
+    Limit | 10 500
+      ->  Hash Anti Join | 10 500
+            ->  Seq Scan on a | 5000 500
+            ->  Hash | 4990 5
+                  ->  Seq Scan on b | 4990 5
+    """
+  expect verdicts(text) == [:inherited, :inherited, :stopped_early, :inherited, :source]
+}
+
+test "a right anti hash join searches all of its outer side before it returns a row" {
+  text = """
+    Limit | 10 500
+      ->  Hash Right Anti Join | 10 500
+            ->  Seq Scan on b | 4990 5
+            ->  Hash | 5000 5000
+                  ->  Seq Scan on a | 5000 5000
+    """
+  expect verdicts(text) == [:inherited, :inherited, :source, :close, :close]
+}
+
 test "a looped step with no rows is still blamed where nothing could have stopped it" {
   expect verdicts("Limit | 5 0 1 9\n  ->  Sort | 900 0 1 9\n    ->  Seq Scan on a | 900 0 1 9")
     == [:close, :stopped_early, :source]

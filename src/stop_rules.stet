@@ -33,7 +33,7 @@ pub spec fn may_hide_a_stop(plan: Plan, at: Size) -> Bool {
   parent = node.parent else return false
   is_asked_for_some(plan, parent, at)
     or (node.role is :init_plan(_) and rows(node.step) < 1.0)
-    or (streams(plan, parent, at) and may_stop_in_some_loop(plan, parent, at))
+    or (can_be_cut(plan, parent, at) and may_stop_in_some_loop(plan, parent, at))
     or (streams(plan, parent, at) and (is_cut_short(plan, parent) or may_hide_a_stop(plan, parent)))
 }
 
@@ -50,8 +50,8 @@ pub spec fn could_be_stopped(plan: Plan, at: Size) -> Bool {
     :cte(_) => true
     :init_plan(_) => rows(node.step) <= 1.0
     :sub_plan(name) => not is_hashed(plan.nodes[parent], name)
-    :input => streams(plan, parent, at)
-      and (could_stop_input(plan, parent, at) or could_be_stopped(plan, parent))
+    :input => (can_be_cut(plan, parent, at) and could_stop_input(plan, parent, at))
+      or (streams(plan, parent, at) and could_be_stopped(plan, parent))
   }
 }
 
@@ -61,12 +61,21 @@ spec fn is_asked_for_some(plan: Plan, parent: Size, at: Size) -> Bool {
     :cte(_) => false
     :init_plan(_) => rows(plan.nodes[at].step) == 1.0
     :sub_plan(name) => not is_hashed(plan.nodes[parent], name)
-    :input => streams(plan, parent, at) and stops_input(plan, parent, at)
+    :input => can_be_cut(plan, parent, at) and stops_input(plan, parent, at)
   }
 }
 
-// Whether its parent only asks it for rows as they're needed.
+// Whether its parent only asks it for rows as they're needed, so that it stops when its parent
+// does.
 spec fn streams(plan: Plan, parent: Size, at: Size) -> Bool {
+  can_be_cut(plan, parent, at)
+    and plan.nodes[at].step.operation is not "Hash" | "Parallel Hash"
+    and not (plan.nodes[parent].step.join() is some(join)
+      and join.method is :hash
+      and join.kind is :right_anti)
+}
+
+spec fn can_be_cut(plan: Plan, parent: Size, at: Size) -> Bool {
   max(parent, at) < plan.nodes.size
     and plan.nodes[at].role is :input
     and not reads_all_first(plan.nodes[parent].step)
