@@ -1,3 +1,4 @@
+import file_details
 import system { FakeDisk }
 import ./shorthand { expand }
 
@@ -50,6 +51,37 @@ test "a file that can't be read doesn't stop the others" {
   contents = load("plans")
   expect names(contents) == ["b"]
   expect contents.skipped == [Skipped { name: "a", reason: "access is denied" }]
+}
+
+test "a folder that can't be read is listed, and so is each name that isn't a plan's file" {
+  for name in ["plans/a", "plans/locked/b", "plans/open/c", "outside"] {
+    write(name, "Result | 1 1")
+  }
+
+  file_details.make_symlink("../outside", "plans/leaves")
+  file_details.make_symlink("nowhere", "plans/broken")
+  file_details.make_symlink("open", "plans/shortcut")
+  file_details.make_pipe("plans/pipe", 0o600)
+  file_details.chmod("plans/locked", 0)
+  contents = load("plans")
+  expect names(contents) == ["a", "open/c"]
+  expect contents.skipped.map(each => each.name).sorted()
+    == ["broken", "leaves", "locked", "pipe", "shortcut"]
+}
+
+test "however the disk fails, each file is read or listed, and none is changed" {
+  files = ["a", "b", "sub/c"]
+  for name in files { write("plans/{name}", "Result | 1 1") }
+  before = copy Fs.files
+  simulate(() => {
+    contents = load("plans") catch _ { return }
+    for name in files {
+      is_listed = contents.skipped.any(each => name.starts_with(each.name))
+      expect names(contents).has(name) != is_listed
+    }
+  })
+
+  expect Fs.files == before
 }
 
 test "a missing folder is a failure" {
