@@ -29,7 +29,6 @@ pub fn of(plan: Plan, users: [List<Size>]) -> List<Bool> {
   var pending = copy plan.nodes[0].children
   spec var is_done = List.filled(plan.nodes.size, false).with_item_at(0, true)
   while pending.pop() is some(at) {
-    invariant stops.size == plan.nodes.size and is_done.size == plan.nodes.size and is_done[0]
     invariant every step, stop in stops {
       if is_done[step] { fits_rules(plan, step, stop) }
     }

@@ -265,7 +265,6 @@ fn feeders_of(plan: Plan, users: [List<Size>]) -> List<List<Size>> {
 
     if node.role is :cte(_) {
       for index, scan in users[at] {
-        invariant are_inputs(plan, feeders) and has_ctes(plan, users, feeders, at)
         invariant every done in users[at][..index] { feeders[done].has(at) }
 
         feeders[scan].push(at)

@@ -80,8 +80,6 @@ spec fn are_tables_of(tables: [Text], plan: Plan) -> Bool {
 proof fn alike_plans_share_tables(tables: [Text], a: Plan, b: Plan) {
   require are_tables_of(tables, a), shapes.are_alike(a, b)
   claim are_tables_of(tables, b)
-
-  prove every at, node in a.nodes { node.step.table_name() == b.nodes[at].step.table_name() }
 }
 
 pub fn Library.new(take contents: Contents) -> Library {

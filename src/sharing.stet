@@ -16,11 +16,7 @@ pub fn users(plan: Plan) -> List<List<Size>> {
     invariant are_definitions(plan, definitions)
 
     owner = node.parent else continue
-    for name in names_defined(node) {
-      invariant are_definitions(plan, definitions)
-
-      definitions[(owner, name)] = at
-    }
+    for name in names_defined(node) { definitions[(owner, name)] = at }
   }
 
   var found = List.filled(plan.nodes.size, List<Size>())
@@ -30,13 +26,9 @@ pub fn users(plan: Plan) -> List<List<Size>> {
     invariant only_scans_use_ctes(plan, found)
 
     for name in names_used(node) {
-      invariant only_scans_use_ctes(plan, found)
-
       // The innermost definition wins, and one that's not yet complete is out of scope.
       var scope: Size? = at
       while scope is some(owner) {
-        invariant only_scans_use_ctes(plan, found)
-
         if definitions.get((owner, name)) is some(defined)
             and (owner == at or ends[defined] <= at) {
           if found[defined].last() != at { found[defined].push(at) }

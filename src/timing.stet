@@ -256,9 +256,6 @@ proof fn waits_for_everything(plan: Plan, users: [List<Size>]) {
   require is_sequential(plan, users)
   claim plan.nodes.sum(node => side_by_side(plan, node)) == 0
   claim range_list(0, plan.nodes.size).sum(at => never_read(plan, users, at)) == 0
-
-  prove every node in plan.nodes { side_by_side(plan, node) == 0 }
-  prove every at in 0..plan.nodes.size { never_read(plan, users, at) == 0 }
 }
 
 // Whether every step ran inside the first, one at a time: none ran in parallel, and each CTE was
