@@ -35,6 +35,7 @@ test "a CTE is cut short only if all of its scans are" {
     """
   expect verdicts(text)[1] == :stopped_early
   expect verdicts("{text}\n  ->  CTE Scan on c | 9000 5")[1] == :source
+  expect verdicts("{text}\n  ->  CTE Scan on c | 9000 never")[1] == :stopped_early
 }
 
 test "a nested loop may stop at its first match" {
@@ -47,6 +48,7 @@ test "a nested loop may stop at its first match" {
   inputs = "\n  ->  Seq Scan on a | 50 50\n  ->  Seq Scan on b | 400 1 1 50"
   expect verdicts("{join}{inputs}") == [:close, :close, :stopped_early]
   expect verdicts("Nested Loop | 50 50{inputs}") == [:close, :close, :source]
+  expect verdicts("Nested Loop | 50 20\n  Join Filter: (a.x < b.x){inputs}")[2] == :source
 }
 
 test "a merge join may stop either side, unless it has to keep that side's rows" {

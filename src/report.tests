@@ -54,6 +54,11 @@ test "a paste that lost its first line's indentation keeps its time" {
   expect plans_of(each_line(sample, line => "    {line}").trim())[0].total_time() == 2500
 }
 
+test "older versions give the query's time under other names" {
+  label = each("Execution time", "Total runtime")
+  expect plans_of("Result@\n{label}: 3.000 ms")[0].total_time() == 3000
+}
+
 test "a log holds many plans, each with its own time" {
   entry = "ms  plan:\n\tQuery Text: select a\n\t  -> 'b'\n\tSort@\n\t  ->  Result@\n"
   log = "10:00 LOG:  duration: 7.000 {entry}10:01 LOG:  duration: 9.000 {entry}Result@"
@@ -63,6 +68,11 @@ test "a log holds many plans, each with its own time" {
 
 test "a string with a line break doesn't end the plan" {
   expect plans_of("Sort@\n  Sort Key: ('a\nb'::text)\n  ->  Result@")[0].nodes.size == 2
+}
+
+test "a string that's never closed ends at the next step" {
+  found = plans_of("Sort@\n  Filter: (a = 'b\n  ->  Result@\nPlanning Time: 1.000 ms")
+  expect found[0].nodes[1].details.is_empty()
 }
 
 test "an arrow inside a string isn't a step" {
@@ -84,6 +94,8 @@ test "a damaged plan is reported once, and the plans around it are kept" {
   bad_line = each(
     "  ->  Seq Scan on a  (cost=0.00..1.00 ro",
     "  ->  Seq Scan on a  (cost=0.00..1.00 rows=1 width=4)",
+    "  ->  Seq Scan on a (actual time=0.001..2.000 rows=1 loops=1)",
+    "  ->  Seq Scan on a  (cost=0.00..1.00 rows=1 width=4) (actual rows=1 loops=1)",
     "  ->  Seq Sc",
     "  ->",
     "  -",

@@ -50,6 +50,11 @@ test "indexes, CTEs and functions aren't tables" {
   expect titled(title).table_name() is none
 }
 
+test "nor are the other things that can be scanned" {
+  kind = each("Named Tuplestore", "Subquery", "Table Function", "Values", "WorkTable")
+  expect titled("{kind} Scan on a").table_name() is none
+}
+
 test "a damaged line isn't a step" {
   line = each(
     "Sort",
