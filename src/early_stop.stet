@@ -130,7 +130,7 @@ fn input_stop(plan: Plan, at: Size, input: Size, was_stopped: Stop) -> Stop {
   if was_stopped is :every_loop { return :every_loop }
 
   caused: Stop = match operation {
-    "Limit" => limit_stop(node.step)
+    "Limit" => limit_stop(node.step, plan.nodes[input].step)
     "WindowAgg" => if has_detail(node, "Run Condition:") { :every_loop } else { :no_loop }
     else => join_stop(plan, at, input)
   }
@@ -146,8 +146,15 @@ fn is_read_before_any_row(plan: Plan, at: Size, input: Size) -> Bool {
 }
 
 // One that returned fewer rows than it expected to has run out of them, in at least one loop.
-fn limit_stop(limit: Step) -> Stop {
-  if (limit.actual?.rows else 0.0) >= (limit.expected_rows else 0.0) { return :every_loop }
+fn limit_stop(limit: Step, input: Step) -> Stop {
+  expected = limit.expected_rows else 0.0
+  if (limit.actual?.rows else 0.0) >= expected { return :every_loop }
+
+  // For a count that it doesn't know, as in LIMIT $1, the planner expects a tenth of the input.
+  if input.expected_rows is some(all) and (10.0 * expected - all).abs() <= 5.0 {
+    return :every_loop
+  }
+
   if limit.is_repeated() { :some_loops } else { :no_loop }
 }
 

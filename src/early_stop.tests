@@ -16,6 +16,13 @@ test "a step that ran out before the Limit was reached is blamed" {
   expect verdicts("Limit | 10 3\n  ->  Seq Scan on a | 9000 3") == [:close, :source]
 }
 
+test "a Limit whose count was a parameter may have been reached, whatever it expected" {
+  scan = "\n  ->  Index Scan using i on a | {each(9000, 8996, 9004)} 20"
+  expect verdicts("Limit | 900 20{scan}") == [:inherited, :stopped_early]
+  expect verdicts("Limit | 901 20{scan}") == [:inherited, :source]
+  expect verdicts("Limit | 900 0\n  ->  Index Scan using i on a | 9000 0") == [:inherited, :source]
+}
+
 test "too many rows are wrong even under a Limit" {
   expect verdicts("Limit | 2 100\n  ->  Seq Scan on a | 2 100") == [:inherited, :source]
 }

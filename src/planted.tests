@@ -15,6 +15,7 @@ data Op {
   inputs: List<Input> = [],
   details: List<Text> = [],
   is_planted: Bool = false,
+  is_parameter: Bool = false,  // A Limit that had to guess its count. It's never a source.
 }
 
 data Input { op: Op, feed: Feed, heading: Text = "" }
@@ -118,7 +119,14 @@ fn add_layer(edit rng: Rng, main: Op, other: Op) -> Op {
     :limit => {
       count = n * n
       limit = main.under("Limit", :limit)
-      Op { ..limit, expected: min(main.expected, count), rows: min(main.rows, count) }
+      is_parameter = rng.chance(0.3)
+      expected = if is_parameter {
+        max((main.expected + 5) / 10, 1)
+      } else {
+        min(main.expected, count)
+      }
+
+      Op { ..limit, is_parameter, expected, rows: min(main.rows, count) }
     }
     :append => Op {
       title: "Append",
@@ -228,7 +236,13 @@ fn Op.run_of(self, input: Input, run: Run, outer_rows: Int) -> Run {
     :stream => Run { ..run, rows: needed }
     :workers => Run { ..run, loops: 3 * run.loops, rows: needed }
     :first(count) => Run { ..run, rows: min(all, count), may_stop: true }
-    :limit => Run { ..run, may_stop: run.may_stop or run.loops > 1 or run.rows >= @expected }
+    :limit => {
+      may_be_parameter = (10 * @expected - input.op.expected).abs() <= 5
+      Run {
+        ..run,
+        may_stop: run.may_stop or run.loops > 1 or run.rows >= @expected or may_be_parameter,
+      }
+    }
     :per_row => Run {
       ..run,
       loops: repeats,
@@ -296,7 +310,10 @@ test "an inherited error is traced to the wrong guess, or to a step that was off
 
       // An empty lookup, or a stop, can add to what a Limit or a grouping left of the error.
       is_built_up = judged[origin].verdict is :close and judged[origin].miss != 0
-      plan.expect_of(at, op.is_planted or op.rows == 0 or is_stopped or is_built_up)
+      plan.expect_of(
+        at,
+        op.is_planted or op.is_parameter or op.rows == 0 or is_stopped or is_built_up,
+      )
     }
   }
 }

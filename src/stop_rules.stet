@@ -95,9 +95,17 @@ pub spec fn stops_input(plan: Plan, at: Size, input: Size) -> Bool {
   node = plan.nodes.get(at) else return false
   match node.step.operation {
     "Limit" => rows(node.step) >= (node.step.expected_rows else 0.0)
+      or expects_a_tenth(node.step, plan, input)
     "WindowAgg" => says(node, "Run Condition:")
     else => join_stops(plan, at, input)
   }
+}
+
+// That's the planner's guess for a Limit whose count it doesn't know.
+spec fn expects_a_tenth(limit: Step, plan: Plan, input: Size) -> Bool {
+  node = plan.nodes.get(input) else return false
+  node.step.expected_rows is some(all)
+    and (10.0 * (limit.expected_rows else 0.0) - all).abs() <= 5.0
 }
 
 pub spec fn may_stop_in_some_loop(plan: Plan, at: Size, input: Size) -> Bool {
