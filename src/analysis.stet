@@ -29,6 +29,7 @@ pub type Analysis {
 pub fn Analysis.new(name: Str, take plan: Plan) -> Analysis {
   claim identical(result.plan, old plan)
   claim result.timings == timing.of(result.plan, sharing.users(result.plan))
+  claim result.estimates == estimates.of(result.plan, sharing.users(result.plan))
 
   // By the report's own figures, a source is ten times out, and a scan that finds ten times too
   // many rows is a source wherever it is.
