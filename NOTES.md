@@ -8,6 +8,13 @@
   along with a scan under it that's badly out.
 - **May any looped hash join have stopped its outer side?** It's taken to only if its table averaged
   less than one row, though a larger average can also hide loops where the table was empty.
+- **Should a plan be shown if a whole line of it may be lost?** It is, so rule 8 has limits. Nothing
+  shows that a line is gone, or that a step lost both its arrow and its indentation, which makes it
+  the start of a new plan. A first step that lost all of its figures is only noticed by a header, an
+  Execution Time or later steps that can't be another plan's.
+- **Is a Limit that expected a tenth of its input always a parameter?** It's taken to be, since
+  that's the planner's guess for `LIMIT $1`. So a bad estimate under a constant Limit that happens to
+  be a tenth can go unnamed.
 
 ## Rules that must always hold
 1. A step that ran many times shows its rows and its time multiplied by its loop count.
@@ -24,13 +31,19 @@ Files
 - The database is PostgreSQL. Any file that isn't one of its text plans is listed as skipped.
 - Subfolders are read. Hidden names are ignored, and a link that leaves the folder is listed as skipped.
 - A plan with a damaged step is skipped whole. One that was cut off between two lines can't be told
-  from a whole one, so its first step says so whenever there's no Execution Time line.
+  from a whole one, so its first step says so if it has no time for the query, or is the last thing
+  in a log.
+- A QUERY PLAN header, a logged duration or an Execution Time with no plan that can be read is listed,
+  even if the rest of its file is read. So are steps that have no figures at all.
+- If a piece of a broken line could belong to either of two plans, both may be skipped, and each is
+  listed. One plan can be listed at several lines.
 - With no plans at all, the program says why and exits with 1.
 - Plans saved without ANALYZE, TIMING or COSTS open, with a dash for each missing figure.
 
 Shapes
 - A shape is the operations, their nesting, and their tables and indexes, as printed. So `orders`
-  and `public.orders` differ. Aliases, conditions and numbers don't count.
+  and `public.orders` differ. The name of a CTE or a function that's scanned counts too. Aliases,
+  conditions and numbers don't.
 - A plan's time is its Execution Time, or else auto_explain's duration, or else its first step's time.
   A shape's total time is the sum of its plans' times.
 - The filter matches any part of a table's name, in any case. Aliases, indexes and CTEs don't match.
@@ -67,6 +80,7 @@ Estimates
 - An average can't show that no loop was stopped. So a Limit that ran more than once may have stopped
   its input, and a step that ran more than once and shows no rows may have been stopped wherever one
   that shows some may. Neither excuses a step further down that ran once, such as a CTE.
+- Stopping a hash join doesn't stop its Hash, or either side of a right anti one.
 - A looped hash join may have stopped its outer side if its table averaged less than one row, but
   not if the table was never built.
 - Estimates under a Gather aren't corrected for workers that were planned but not launched.
