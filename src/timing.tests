@@ -80,6 +80,30 @@ test "an InitPlan's time comes off the first step that needs its value" {
   expect own_times(text) == [1000, 50_000, 240_000, 10_000]
 }
 
+test "a step doesn't use an InitPlan just because it quotes something like its value" {
+  text = """
+    Nested Loop | 1 1 421
+      InitPlan 1 (returns $0)
+        ->  Aggregate | 1 1 100
+      ->  Seq Scan on a | 1 1 300
+            Filter: (price > '$0.00'::money)
+      ->  Seq Scan on b | 1 1 120
+            Filter: (x > $0)
+    """
+  expect own_times(text) == [1000, 100_000, 300_000, 20_000]
+}
+
+test "an InitPlan may have a name in place of a number" {
+  text = """
+    Limit | 1 1 121
+      InitPlan expr_1
+        ->  Aggregate | 1 1 100
+      ->  Seq Scan on a | 1 1 120
+            Filter: (x > (InitPlan expr_1).col1)
+    """
+  expect own_times(text) == [1000, 100_000, 20_000]
+}
+
 test "an InitPlan that no step mentions comes off the step that it's under" {
   text = """
     Result | 1 1 120
