@@ -8,6 +8,8 @@ import ./shorthand { plan_of }
 // Every own time is a multiple of this, so that no average over loops or processes is rounded.
 const unit = 144
 
+const quotations = ["'#.00'::money", "'it''s #'::text", `"#"`, `"it's"`, `'"#'`, "'two\n  # lines'"]
+
 // A CTE or an InitPlan that's in scope.
 data Shared {
   is_cte: Bool,
@@ -53,6 +55,12 @@ fn Query.step(edit self, place: Place) -> (Tree, Int) {
     }
   }
 
+  // To quote a name isn't to use it.
+  if not @scope.is_empty() and @rng.chance(0.5) {
+    quoted = pick(edit @rng, quotations).replace("#", pick(edit @rng, @scope).name)
+    tree.details.push("Filter: (y = {quoted})")
+  }
+
   if not @scope.is_empty() and @rng.chance(0.6) {
     used = @rng.below(@scope.size)
     is_outside = used < (place.outside else 0)
@@ -80,9 +88,10 @@ fn Query.below(edit self, place: Place) -> Place {
 // Puts a CTE or an InitPlan in scope. Its time is spent by the first step that needs it.
 fn Query.define(edit self, place: Place) -> Tree {
   number = @own_times.size
-  (heading, name): (Text, Text) = match @rng.below(3) {
+  (heading, name): (Text, Text) = match @rng.below(4) {
     0 => ("CTE c{number}", "c{number}")
     1 => ("InitPlan {number} (returns ${number})", "${number}")
+    2 => ("InitPlan expr_{number}", "(InitPlan expr_{number}).col1")
     else => ("InitPlan {number}", "(InitPlan {number}).col1")
   }
 
