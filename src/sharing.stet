@@ -88,28 +88,45 @@ fn names_used(node: Node) -> List<Name> {
     if used is :cte(name) { is_scan_of(node, name) }
   }
 
-  var names = node.details.flat_map(line => value_names(line))
+  var names = value_names(without_quoted(node.details.join("\n")))
   if node.step.operation == "CTE Scan" and node.step.target is some(name) { names.push(:cte(name)) }
   names
 }
 
-// An InitPlan's value is written as $0 up to PostgreSQL 16, and as (InitPlan 1).col1 after that.
-fn value_names(line: Str) -> List<Name> {
-  claim every name in result { name is not :cte(_) }
+// A string or a quoted name can hold anything, as '$0.00'::money does.
+fn without_quoted(text: Str) -> Text {
+  var kept = "", open_quote: Char? = none
+  for char in text.chars {
+    if open_quote is some(quote) {
+      if char == quote { open_quote = none }
+    } else if char is '\'' | '"' {
+      open_quote = char
+    } else {
+      kept.push_char(char)
+    }
+  }
 
-  numbers_after(line, "$").map(number => Name.parameter(number))
-    + numbers_after(line, "InitPlan ").map(number => Name.init_plan(number))
+  kept
 }
 
-const digits = ascii_set("0123456789")
+// An InitPlan's value is written as $0 up to PostgreSQL 16, then as (InitPlan 1).col1, and from 19
+// as (InitPlan expr_1).col1.
+fn value_names(text: Str) -> List<Name> {
+  claim every name in result { name is not :cte(_) }
 
-fn numbers_after(line: Str, mark: Str) -> List<Text> {
-  var numbers = List<Text>(), rest = line
+  words_after(text, "$").map(number => Name.parameter(number))
+    + words_after(text, "InitPlan ").map(word => Name.init_plan(word))
+}
+
+const word_bytes = ascii_set_where(byte => byte is 'a'..='z' | '0'..='9' | '_')
+
+fn words_after(text: Str, mark: Str) -> List<Text> {
+  var words = List<Text>(), rest = text
   while rest.cut_text(mark) is (_, some(after)) {
-    number = after[..after.bytes.skip(0, digits)]
-    if not number.is_empty() { numbers.push(number) }
+    word = after[..after.bytes.skip(0, word_bytes)]
+    if not word.is_empty() { words.push(word) }
     rest = after
   }
 
-  numbers
+  words
 }
