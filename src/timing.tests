@@ -115,6 +115,19 @@ test "an InitPlan that no step mentions comes off the step that it's under" {
   expect own_times(text) == [10_000, 50_000, 60_000]
 }
 
+test "an InitPlan that's only used in a column comes off the step that worked that column out" {
+  // As for SELECT x / (SELECT sum(x) FROM a) FROM a ORDER BY 1.
+  sort_time = each(5, 500)
+  text = """
+    Sort | 1 1 {115 + sort_time}
+      Sort Key: {each("a.y", "((a.x / $0))")}
+      InitPlan 1 (returns $0)
+        ->  Aggregate | 1 1 100
+      ->  Seq Scan on a | 1 1 115
+    """
+  expect own_times(text) == [1000 * sort_time, 100_000, 15_000]
+}
+
 test "a Gather runs an InitPlan for its workers" {
   text = """
     Limit | 1 1 156
