@@ -144,3 +144,43 @@ test "a CTE that several scans ran comes off those scans, and flags none" (scans
   times = found.timings.map(timing => Int(timing.own()))
   expect times[..2] == [5, pulled] and times[2..].sum() == own and found.adds_up()
 }
+
+// A step above the one that ran an InitPlan. A Sort only moves rows, so it can't have run it,
+// however long it took. The others are too quick to have.
+data Above { kind: u8, own: u16 }
+
+const init_plan_time = 1000
+
+fn Above.title(self) -> Str {
+  ["Sort", "Incremental Sort", "Materialize", "Unique", "Limit", "Nested Loop"][@kind % 6]
+}
+
+fn Above.own_time(self) -> Int {
+  if @title() is "Limit" | "Nested Loop" { Int(@own) % init_plan_time } else { @own }
+}
+
+test "an InitPlan comes off the step that ran it, though that never mentions it" (
+  drawn: List<Above>,
+  own: u16,
+) {
+  // The step under it took long enough too, but a column is worked out as late as it can be.
+  scan = Tree { line: "Seq Scan on a | 1 1 {ms(2 * init_plan_time)}" }
+  var time = Int(own) + 3 * init_plan_time, own_times: List<Int> = [own, 2 * init_plan_time]
+  var tree = Tree {
+    line: "{each("Result", "Append", "Hash", "Gather")} | 1 1 {ms(time)}",
+    children: [scan],
+  }
+
+  for above in drawn.first_items(6) {
+    time += above.own_time()
+    own_times.insert(0, above.own_time())
+    details: List<Text> = if above.title().ends_with("Sort") { ["Sort Key: ($0)"] } else { [] }
+    tree = Tree { line: "{above.title()} | 1 1 {ms(time)}", details, children: [tree] }
+  }
+
+  init_plan = Tree { heading: "InitPlan 1 (returns $0)", line: "Result | 1 1 {ms(init_plan_time)}" }
+  tree.children.insert(0, init_plan)
+  own_times.insert(1, init_plan_time)
+  found = Analysis.new("drawn", plan_of(tree.text()))
+  expect found.timings.map(timing => Int(timing.own())) == own_times and found.adds_up()
+}
