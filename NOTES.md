@@ -53,6 +53,9 @@ Time
   the query's time. The Gather's own time takes off one process's average.
 - A CTE's or an InitPlan's time comes off the first step that uses it and took long enough, or is
   shared among its users if none did. The report doesn't say which one ran it.
+- A report doesn't list columns. So if no user of an InitPlan took long enough, its time comes off
+  the first step that did, from the one that it's under down through the inputs, as far as a Gather.
+  A Sort, a Materialize or a Unique only moves rows, so it's passed over.
 - Timings don't add up if a step's own time is negative, or the first step took longer than the
   query. That's flagged even when rounding could explain it, and the panel then says so.
 - A step's share is of all the own times that aren't negative.

@@ -80,7 +80,7 @@ pub fn of(plan: Plan, users: [List<Size>]) -> List<Timing> {
     }
 
     if node.role is :cte(_) | :init_plan(_) {
-      charge(edit timings, payers(plan, users, at), node.step.total_time())
+      charge(edit timings, payers(plan, users, timings, at), node.step.total_time())
     }
   }
 
@@ -104,7 +104,7 @@ fn time_in_parent(parent: Step, child: Node) -> Micros {
 
 // The steps that a CTE or an InitPlan may have run inside, the likeliest first. There are none for
 // a CTE that changes a table and is never read, which runs after the rest of the plan.
-fn payers(plan: Plan, users: [List<Size>], shared: Size) -> List<Size> {
+fn payers(plan: Plan, users: [List<Size>], timings: [Timing], shared: Size) -> List<Size> {
   require shared < plan.nodes.size and shared < users.size
   require plan.nodes[shared].role is :cte(_) | :init_plan(_)
 
@@ -115,9 +115,39 @@ fn payers(plan: Plan, users: [List<Size>], shared: Size) -> List<Size> {
   ran = users[shared].filter(at => plan.nodes[at].step.has_run())
   if node.role is :cte(_) { return ran }
 
-  // The owner comes last, for a value that's only used in columns that the report doesn't list.
   owner = node.parent else panic("the first step isn't an InitPlan")
-  ran.map(user => evaluator(plan, user, owner)) + [owner]
+  named = ran
+    .filter(user => can_evaluate(plan.nodes[user].step))
+    .map(user => evaluator(plan, user, owner))
+
+  // Its value may be for a column, which a report doesn't list.
+  time = node.step.total_time()
+  if named.all(at => timings[at].own() < time) {
+    if first_long_enough(plan, timings, owner, time) is some(step) { return [step] }
+  }
+
+  named + [owner]
+}
+
+// The others only move rows, so a value that they mention was worked out under them.
+fn can_evaluate(step: Step) -> Bool {
+  step.operation is not "Sort" | "Incremental Sort" | "Materialize" | "Unique"
+}
+
+// The first step, from `top` down through its inputs, that could have spent `time` on a value.
+fn first_long_enough(plan: Plan, timings: [Timing], top: Size, time: Micros) -> Size? {
+  claim if result is some(at) { feeds(plan, at, top) }
+
+  var pending: List<Size> = [top]
+  while pending.pop() is some(at) {
+    invariant every step in pending { feeds(plan, step, top) }
+
+    step = plan.nodes[at].step
+    if can_evaluate(step) and timings[at].own() >= time { return at }
+    if not step.is_gather() { pending.append(plan.inputs(at).reversed()) }
+  }
+
+  none
 }
 
 // A Gather works out an InitPlan's value for the steps in its workers, before it starts them. Its
@@ -231,8 +261,17 @@ spec fn never_read(plan: Plan, users: [List<Size>], at: Int) -> Int {
   if is_never_read(plan, users, at) { reported(plan.nodes[at]) } else { 0 }
 }
 
-// A CTE runs in a scan of it that ran. An InitPlan runs in a step that used it, in the step that
-// it's printed under, or in a Gather.
+// Whether the step at `at` is `top`, or its rows reach `top`.
+spec fn feeds(plan: Plan, at: Size, top: Size) -> Bool {
+  decreases at
+
+  if at == top { return true }
+  node = plan.nodes.get(at) else return false
+  node.role is :input and node.parent is some(parent) and feeds(plan, parent, top)
+}
+
+// A CTE runs in a scan of it that ran. An InitPlan runs in a step that used it, in a Gather, or in
+// the step that it's printed under or one that feeds that.
 spec fn could_run(plan: Plan, users: [List<Size>], at: Size, shared: Int) -> Bool {
   if not 0 <= shared < min(plan.nodes.size, users.size) or at >= plan.nodes.size { return false }
 
@@ -240,7 +279,9 @@ spec fn could_run(plan: Plan, users: [List<Size>], at: Size, shared: Int) -> Boo
   match plan.nodes[shared].role {
     :input | :sub_plan(_) => false
     :cte(_) => is_user
-    :init_plan(_) => is_user or plan.nodes[shared].parent == at or plan.nodes[at].step.is_gather()
+    :init_plan(_) => is_user
+      or plan.nodes[at].step.is_gather()
+      or (plan.nodes[shared].parent is some(owner) and feeds(plan, at, owner))
   }
 }
 

@@ -128,6 +128,17 @@ test "an InitPlan that's only used in a column comes off the step that worked th
   expect own_times(text) == [1000 * sort_time, 100_000, 15_000]
 }
 
+test "an InitPlan that no one step took long enough for is flagged, and not spread around" {
+  text = """
+    Limit | 1 1 150
+      InitPlan 1
+        ->  Result | 1 1 100
+      ->  Gather | 1 1 149
+            ->  Parallel Seq Scan on a | 1 1 80 3
+    """
+  expect own_times(text) == [-99_000, 100_000, 69_000, 240_000]
+}
+
 test "a Gather runs an InitPlan for its workers" {
   text = """
     Limit | 1 1 156
