@@ -165,6 +165,40 @@ test "a Gather doesn't run an InitPlan that only another of its InitPlans needs"
   expect own_times(text) == [5000, 50_000, 20_000, 300_000]
 }
 
+// A report prints a SubPlan once, with the loops of all the steps that ran it.
+const partitions = """
+  Append | 1 1 346
+    ->  Seq Scan on p1 | 1 500 115
+          Filter: (SubPlan 1)
+          SubPlan 1
+            ->  Result | 1 1 0.1 3000
+    ->  Seq Scan on p2 | 1 1000 230
+          Filter: (SubPlan 1)
+  """
+
+test "a SubPlan that each partition ran comes off them all, as a filter or as a column" {
+  text = partitions.replace("Filter: (SubPlan 1)", each("Filter: (SubPlan 1)", "Filter: (x > 1)"))
+  expect own_times(text) == [1000, 15_000, 300_000, 30_000]
+}
+
+test "a SubPlan doesn't come off a partition that never ran" {
+  text = partitions.replace("500 115", "never").replace("1000 230", "1000 345")
+  expect own_times(text) == [1000, 0, 300_000, 45_000]
+}
+
+test "a SubPlan in a hash join's key is run by the Hash and by the join" {
+  text = """
+    Hash Join | 1 1 230
+      Hash Cond: (a.x = (SubPlan 1))
+      ->  Seq Scan on a | 1 1 5
+      ->  Hash | 1 1 115
+            ->  Seq Scan on b | 1 1 5
+            SubPlan 1
+              ->  Result | 1 1 0.1 2000
+    """
+  expect own_times(text) == [10_000, 5000, 10_000, 5000, 200_000]
+}
+
 test "timings that don't add up are flagged, and nothing is adjusted" {
   found = plan_of("Limit | 1 1 9\n  ->  Sort | 1 1 5\n    ->  Seq Scan on a | 1 1 7")
   timings = timings_of(found)
