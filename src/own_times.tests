@@ -184,3 +184,50 @@ test "an InitPlan comes off the step that ran it, though that never mentions it"
   found = Analysis.new("drawn", plan_of(tree.text()))
   expect found.timings.map(timing => Int(timing.own())) == own_times and found.adds_up()
 }
+
+// `calls` is how often it runs the SubPlan, which takes a microsecond. If that's 0, it's pruned.
+data Partition { own: u8, calls: u8 }
+
+test "a SubPlan that several steps ran comes off those steps, and flags none" (
+  first: Partition,
+  others: List<Partition>,
+) {
+  details: List<Text> = each(
+    ["Filter: (x > (SubPlan 1))"],
+    ["Filter: (ANY (x = (hashed SubPlan 1).col1))"],
+    ["Index Cond: (x = (SubPlan 1))"],
+    ["Output: (SubPlan 1)"],
+    [],
+  )
+  partitions = [first] + others
+  calls = partitions.sum(each => Int(each.calls))
+  own = partitions.sum(each => if each.calls == 0 { 0 } else { Int(each.own) })
+  var scans = partitions.map(each => {
+    figures = if each.calls == 0 {
+      "never"
+    } else {
+      "{each.calls} {ms(Int(each.own) + each.calls)}"
+    }
+
+    Tree { line: "Seq Scan on p | 1 {figures}", details }
+  })
+
+  scans[0].children.push(Tree { heading: "SubPlan 1", line: "Result | 1 1 0.001 {calls}" })
+  append = Tree {
+    line: "{each("Append", "Parallel Append")} | 1 1 {ms(5 + own + calls)}",
+    children: scans,
+  }
+
+  // The Sort only sorts by a column that the scans worked out.
+  tree = Tree {
+    line: "Sort | 1 1 {ms(905 + own + calls)}",
+    details: ["Sort Key: ((SubPlan 1))"],
+    children: [append],
+  }
+
+  // The report doesn't say how they split it, so only their sum can be recovered.
+  found = Analysis.new("drawn", plan_of(tree.text()))
+  times = found.timings.map(timing => Int(timing.own()))
+  expect times[..2] == [900, 5] and times[3] == calls and times[2] + times[4..].sum() == own
+  expect found.adds_up()
+}
