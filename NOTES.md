@@ -53,6 +53,10 @@ Time
   the query's time. The Gather's own time takes off one process's average.
 - A CTE's or an InitPlan's time comes off the first step that uses it and took long enough, or is
   shared among its users if none did. The report doesn't say which one ran it.
+- A SubPlan that several steps ran, as partitions do, is split among them in proportion to the time
+  that they have left. So only the sum of their own times is exact. They're the steps that have it in
+  a condition, with a Hash's join, or the later inputs of an Append if it ran more often than the scan
+  that it's under returned rows. Any other sharing can't be seen, and may get a false `!`.
 - A report doesn't list columns. So if no user of an InitPlan took long enough, its time comes off
   the first step that did, from the one that it's under down through the inputs, as far as a Gather.
   A Sort, a Materialize or a Unique only moves rows, so it's passed over.

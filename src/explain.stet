@@ -52,7 +52,7 @@ fn time_lines(found: Analysis, at: Size) -> List<Line> {
   }
 
   if times.nested > 0 { text.add(" − {ms(times.nested)} in steps under it") }
-  if times.shared > 0 { text.add(" − {ms(times.shared)} in CTEs and InitPlans") }
+  if times.shared > 0 { text.add(" − {ms(times.shared)} in CTEs and subplans") }
   text.add(
     if times.own() == times.total { ", all its own" } else { " = {ms(times.own())} its own" }
   )

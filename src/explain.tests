@@ -50,7 +50,7 @@ test "parallel and shared time are explained" {
   parallel = "Gather | 1 1 110\n  ->  Parallel Seq Scan on a | 1 1 100 3"
   expect texts(parallel, 0)[2].contains("side by side") and texts(parallel, 1)[2].contains("sum")
   expect texts("CTE Scan on c | 1 1 9\n  CTE c\n    ->  Result | 1 1 7", 0)[1]
-    == "9.000 ms − 7.000 in CTEs and InitPlans = 2.000 its own"
+    == "9.000 ms − 7.000 in CTEs and subplans = 2.000 its own"
 }
 
 test "what a report leaves out is explained" {

@@ -1,12 +1,12 @@
-// A CTE or an InitPlan is printed under one step, but runs inside whichever steps use it. This
-// module finds those.
+// A CTE, an InitPlan or a SubPlan is printed under one step, but runs inside whichever steps use
+// it. This module finds those.
 import ./plan { Node, Plan }
 
 // What a step calls a CTE or an InitPlan.
 type Name = cte(Text) | init_plan(Text) | parameter(Text)
 
-// Returns the users of each step, which only the first step of a CTE or an InitPlan has. They're in
-// the order that they'd finish in, with each step after those under it.
+// Returns the users of each step, which an input doesn't have. A SubPlan's leave out the step that
+// it's under. The others' are in the order that they'd finish in, each after the steps under it.
 pub fn users(plan: Plan) -> List<List<Size>> {
   claim only_scans_use_ctes(plan, result)
 
@@ -19,7 +19,8 @@ pub fn users(plan: Plan) -> List<List<Size>> {
     for name in names_defined(node) { definitions[(owner, name)] = at }
   }
 
-  var found = List.filled(plan.nodes.size, List<Size>())
+  conditions = sub_plans_in_conditions(plan)
+  var found = List.filled_by(plan.nodes.size, at => sub_plan_users(plan, conditions, at))
   if definitions.is_empty() { return found }
 
   for at, node in plan.nodes {
@@ -41,6 +42,55 @@ pub fn users(plan: Plan) -> List<List<Size>> {
   }
 
   found.map(list => list.sorted_by(at => (ends[at], -at)))
+}
+
+// A report prints a SubPlan once, under the first step that has it, with the loops of all of them.
+fn sub_plan_users(plan: Plan, conditions: Map<Text, List<Size>>, at: Size) -> List<Size> {
+  claim if plan.nodes[at].role is not :sub_plan(_) { result.is_empty() }
+
+  node = plan.nodes[at]
+  :sub_plan(name) = node.role else return []
+  owner = node.parent else panic("the first step isn't a SubPlan")
+  above = plan.nodes[owner].parent else return []
+
+  // A join works out its Hash's key again, to compare it.
+  named: List<Size> = conditions.get(name) else []
+  if plan.nodes[owner].step.operation is "Hash" | "Parallel Hash" {
+    return named.filter(user => user == above or user > at)
+  }
+
+  if not named.is_empty() { return named.filter(user => user > at) }
+
+  // So it's for a column, which a scan works out once for each row. Any more loops than that were
+  // for the other partitions.
+  scan = plan.nodes[owner].step
+  most_rows = ((scan.actual?.rows else 0.0) + 0.5) * F64(scan.loops())
+  is_partition =
+    scan.table_name() is not none and plan.nodes[above].step.operation.ends_with("Append")
+  if not is_partition or F64(node.step.loops()) <= most_rows { return [] }
+  plan.inputs(above).filter(user => user > owner)
+}
+
+// Other details, such as a Sort Key, may only refer to a value that some other step worked out.
+const condition_labels = ["Filter", "Join Filter", "One-Time Filter", "Index Cond", "Hash Cond"]
+
+// For each SubPlan's name, the steps that have it in a condition.
+fn sub_plans_in_conditions(plan: Plan) -> Map<Text, List<Size>> {
+  var found = Map<Text, List<Size>>()
+  for at, node in plan.nodes {
+    if not node.details.any(line => line.contains("SubPlan ")) { continue }
+
+    for line in unquoted_details(node).lines() {
+      if not condition_labels.has(line.cut(':').0) { continue }
+
+      for name in words_after(line, "SubPlan ") {
+        edit steps = found.get_or_insert(name, [])
+        if steps.last() != at { steps.push(at) }
+      }
+    }
+  }
+
+  found
 }
 
 pub spec fn only_scans_use_ctes(plan: Plan, users: [List<Size>]) -> Bool {
@@ -88,15 +138,15 @@ fn names_used(node: Node) -> List<Name> {
     if used is :cte(name) { is_scan_of(node, name) }
   }
 
-  var names = value_names(without_quoted(node.details.join("\n")))
+  var names = value_names(unquoted_details(node))
   if node.step.operation == "CTE Scan" and node.step.target is some(name) { names.push(:cte(name)) }
   names
 }
 
 // A string or a quoted name can hold anything, as '$0.00'::money does.
-fn without_quoted(text: Str) -> Text {
+fn unquoted_details(node: Node) -> Text {
   var kept = "", open_quote: Char? = none
-  for char in text.chars {
+  for char in node.details.join("\n").chars {
     if open_quote is some(quote) {
       if char == quote { open_quote = none }
     } else if char is '\'' | '"' {

@@ -4,8 +4,8 @@ import ./step { Micros, Step }
 
 pub data Timing {
   total: Micros,   // As reported, for all of its loops.
-  nested: Micros,  // What its inputs and its SubPlans report.
-  shared: Micros,  // Its part of the CTEs and InitPlans that it uses.
+  nested: Micros,  // What its inputs report, and the SubPlans that it alone ran.
+  shared: Micros,  // Its part of the CTEs, InitPlans and other SubPlans that it uses.
 }
 
 // It's negative if the timings don't add up.
@@ -38,10 +38,13 @@ pub fn of(plan: Plan, users: [List<Size>]) -> List<Timing> {
       + plan.nodes.sum(node => side_by_side(plan, node))
       + range_list(0, plan.nodes.size).sum(at => never_read(plan, users, at))
 
-  // An input's or a SubPlan's time comes off its parent, and off no other step.
-  claim every at, timing in result { timing.nested == waited_for(plan, at, plan.nodes) }
+  // An input's time comes off its parent, and off no other step. So does that of a SubPlan that no
+  // other step ran.
+  claim every at, timing in result {
+    timing.nested == waited_for(plan, users, at, plan.nodes.size)
+  }
 
-  // A CTE's or an InitPlan's only comes off a step that could have run it.
+  // Any other time only comes off a step that could have run it.
   claim every at, timing in result {
     if timing.shared > 0 {
       any shared in 0..plan.nodes.size { could_run(plan, users, at, shared) }
@@ -55,13 +58,13 @@ pub fn of(plan: Plan, users: [List<Size>]) -> List<Timing> {
   for at, node in plan.nodes {
     invariant sum_of_own(timings)
       == all
-        - plan.nodes[..at].sum(nested_part)
+        - range_list(0, at).sum(each => nested_part(plan, users, each))
         + plan.nodes[..at].sum(each => side_by_side(plan, each))
     invariant every step, timing in timings {
-      timing.nested == waited_for(plan, step, plan.nodes[..at]) and timing.shared == 0
+      timing.nested == waited_for(plan, users, step, at) and timing.shared == 0
     }
 
-    if node.parent is some(parent) {
+    if node.parent is some(parent) and not is_shared(plan, users, at) {
       timings[parent].nested += time_in_parent(plan.nodes[parent].step, node)
     }
   }
@@ -70,7 +73,7 @@ pub fn of(plan: Plan, users: [List<Size>]) -> List<Timing> {
   for at, node in plan.nodes {
     invariant sum_of_own(timings)
       == sum_of_own(unshared)
-        - plan.nodes[..at].sum(shared_part)
+        - range_list(0, at).sum(each => shared_part(plan, users, each))
         + range_list(0, at).sum(each => never_read(plan, users, each))
     invariant every step, timing in timings { timing.nested == unshared[step].nested }
     invariant every step, timing in timings {
@@ -79,34 +82,46 @@ pub fn of(plan: Plan, users: [List<Size>]) -> List<Timing> {
       }
     }
 
-    if node.role is :cte(_) | :init_plan(_) {
-      charge(edit timings, payers(plan, users, timings, at), node.step.total_time())
+    if not is_shared(plan, users, at) { continue }
+
+    steps = payers(plan, users, timings, at)
+    time = node.step.total_time()
+    if node.role is :sub_plan(_) {
+      spread(edit timings, steps, time)
+    } else {
+      charge(edit timings, steps, time)
     }
   }
 
-  proof parts_cover_all_but_root(plan.nodes)
+  proof parts_cover_all_but_root(plan, users, plan.nodes.size)
   proof if is_sequential(plan, users) { waits_for_everything(plan, users) }
   timings
 }
 
-// How much of its parent's time a step accounts for, just by being under it.
-fn time_in_parent(parent: Step, child: Node) -> Micros {
-  claim result >= 0
-
-  match child.role {
-    // Each process counts as a loop, but they ran side by side, so the Gather waited for just one.
-    :input if parent.is_gather() =>
-      i128(child.step.actual?.time else 0) * min(child.step.loops(), parent.loops())
-    :input | :sub_plan(_) => child.step.total_time()
-    :cte(_) | :init_plan(_) => 0
+// Whether a step may have run inside others than its parent.
+fn is_shared(plan: Plan, users: [List<Size>], at: Size) -> Bool {
+  match plan.nodes[at].role {
+    :input => false
+    :sub_plan(_) => users[at].any(user => plan.nodes[user].step.has_run())
+    :cte(_) | :init_plan(_) => true
   }
 }
 
-// The steps that a CTE or an InitPlan may have run inside, the likeliest first. There are none for
-// a CTE that changes a table and is never read, which runs after the rest of the plan.
+// How much of its parent's time a step accounts for, if it isn't shared.
+fn time_in_parent(parent: Step, child: Node) -> Micros {
+  claim result >= 0
+
+  if child.role is not :input or not parent.is_gather() { return child.step.total_time() }
+
+  // Each process counts as a loop, but they ran side by side, so the Gather waited for just one.
+  i128(child.step.actual?.time else 0) * min(child.step.loops(), parent.loops())
+}
+
+// The steps that a shared step may have run inside, the likeliest first. There are none for a CTE
+// that changes a table and is never read, which runs after the rest of the plan.
 fn payers(plan: Plan, users: [List<Size>], timings: [Timing], shared: Size) -> List<Size> {
   require shared < plan.nodes.size and shared < users.size
-  require plan.nodes[shared].role is :cte(_) | :init_plan(_)
+  require plan.nodes[shared].role is not :input
 
   claim every payer in result { could_run(plan, users, payer, shared) }
   claim result.is_empty() == is_never_read(plan, users, shared)
@@ -115,7 +130,9 @@ fn payers(plan: Plan, users: [List<Size>], timings: [Timing], shared: Size) -> L
   ran = users[shared].filter(at => plan.nodes[at].step.has_run())
   if node.role is :cte(_) { return ran }
 
-  owner = node.parent else panic("the first step isn't an InitPlan")
+  owner = node.parent else panic("the first step is an input")
+  if node.role is :sub_plan(_) { return [owner] + ran }
+
   named = ran
     .filter(user => can_evaluate(plan.nodes[user].step))
     .map(user => evaluator(plan, user, owner))
@@ -170,15 +187,7 @@ fn evaluator(plan: Plan, user: Size, owner: Size) -> Size {
 fn charge(edit timings: List<Timing>, payers: [Size], time: Micros) {
   require time >= 0
 
-  // All of the time is charged, once, and nothing else changes.
-  claim timings.size == (old timings).size
-  claim sum_of_own(timings) == sum_of_own(old timings) - if payers.is_empty() { 0 } else { time }
-  claim every at, after in timings {
-    before = (old timings)[at]
-    after.total == before.total and after.nested == before.nested and after.shared >= before.shared
-  }
-
-  claim every at, after in timings { payers.has(at) or after.shared == (old timings)[at].shared }
+  claim is_charged(old timings, timings, payers, time)
 
   last = payers.last() else return
   if payers.first_where(at => timings[at].own() >= time) is some(payer) {
@@ -188,9 +197,33 @@ fn charge(edit timings: List<Timing>, payers: [Size], time: Micros) {
 
   var left = time
   for payer in payers {
+    invariant 0 <= left <= time and is_charged(old timings, timings, payers, time - left)
+
     part = min(left, max(timings[payer].own(), 0))
     timings[payer].shared += part
     left -= part
+  }
+
+  timings[last].shared += left
+}
+
+// Each of a SubPlan's users ran it, but the report doesn't say how often. They're charged in
+// proportion to the time that they have left, and the last for any that none has.
+fn spread(edit timings: List<Timing>, payers: [Size], time: Micros) {
+  require time >= 0
+
+  claim is_charged(old timings, timings, payers, time)
+
+  last = payers.last() else return
+  var left = time, room = payers.sum(payer => max(timings[payer].own(), 0))
+  for payer in payers {
+    invariant 0 <= left <= time and is_charged(old timings, timings, payers, time - left)
+
+    own = max(timings[payer].own(), 0)
+    part = if left >= room { min(own, left) } else { min(left * own / room, left) }
+    timings[payer].shared += part
+    left -= part
+    room -= own
   }
 
   timings[last].shared += left
@@ -221,12 +254,28 @@ spec fn reported(node: Node) -> Int {
   if node.step.actual is some(run) and run.time is some(time) { time * run.loops } else { 0 }
 }
 
-spec fn shared_part(node: Node) -> Int {
-  if node.role is :cte(_) | :init_plan(_) { reported(node) } else { 0 }
+// All of the time is charged, once, and nothing else changes.
+spec fn is_charged(before: [Timing], after: [Timing], payers: [Size], time: Int) -> Bool {
+  after.size == before.size
+    and sum_of_own(after) == sum_of_own(before) - (if payers.size == 0 { 0 } else { time })
+    and every at, timing in after {
+      timing.total == before[at].total
+        and timing.nested == before[at].nested
+        and timing.shared >= before[at].shared
+        and (payers.has(at) or timing.shared == before[at].shared)
+    }
 }
 
-spec fn nested_part(node: Node) -> Int {
-  if node.parent is none { 0 } else { reported(node) - shared_part(node) }
+spec fn shared_part(plan: Plan, users: [List<Size>], at: Int) -> Int {
+  node = plan.nodes.get(at) else return 0
+  has_other_user = at < users.size and any user in users[at] { has_run(plan, user) }
+  is_private = node.role is :input or (node.role is :sub_plan(_) and not has_other_user)
+  if is_private { 0 } else { reported(node) }
+}
+
+spec fn nested_part(plan: Plan, users: [List<Size>], at: Int) -> Int {
+  node = plan.nodes.get(at) else return 0
+  if node.parent is none { 0 } else { reported(node) - shared_part(plan, users, at) }
 }
 
 // Each of a Gather's loops waits for one process. This is the time of the others.
@@ -239,12 +288,15 @@ spec fn side_by_side(plan: Plan, node: Node) -> Int {
   if gather.is_gather() { (run.time else 0) * max(run.loops - gather.loops(), 0) } else { 0 }
 }
 
-// The time that a step waited for those of `nodes` that are directly under it.
-spec fn waited_for(plan: Plan, at: Int, nodes: [Node]) -> Int {
-  nodes.sum(node => {
-    is_child = node.parent is some(parent) and parent == at
-    if is_child { nested_part(node) - side_by_side(plan, node) } else { 0 }
-  })
+// The time that a step waited for those before `end` that are directly under it.
+spec fn waited_for(plan: Plan, users: [List<Size>], at: Int, end: Int) -> Int {
+  range_list(0, end).sum(child => waited_for_one(plan, users, at, child))
+}
+
+spec fn waited_for_one(plan: Plan, users: [List<Size>], at: Int, child: Int) -> Int {
+  node = plan.nodes.get(child) else return 0
+  is_child = node.parent is some(parent) and parent == at
+  if is_child { nested_part(plan, users, child) - side_by_side(plan, node) } else { 0 }
 }
 
 spec fn has_run(plan: Plan, at: Int) -> Bool {
@@ -270,14 +322,16 @@ spec fn feeds(plan: Plan, at: Size, top: Size) -> Bool {
   node.role is :input and node.parent is some(parent) and feeds(plan, parent, top)
 }
 
-// A CTE runs in a scan of it that ran. An InitPlan runs in a step that used it, in a Gather, or in
-// the step that it's printed under or one that feeds that.
+// A CTE runs in a scan of it that ran, and a SubPlan in its parent or another user. An InitPlan
+// runs in a step that used it, in a Gather, or in the step that it's printed under or one that
+// feeds that.
 spec fn could_run(plan: Plan, users: [List<Size>], at: Size, shared: Int) -> Bool {
   if not 0 <= shared < min(plan.nodes.size, users.size) or at >= plan.nodes.size { return false }
 
   is_user = users[shared].has(at) and has_run(plan, at)
   match plan.nodes[shared].role {
-    :input | :sub_plan(_) => false
+    :input => false
+    :sub_plan(_) => is_user or plan.nodes[shared].parent == at
     :cte(_) => is_user
     :init_plan(_) => is_user
       or plan.nodes[at].step.is_gather()
@@ -285,12 +339,15 @@ spec fn could_run(plan: Plan, users: [List<Size>], at: Size, shared: Int) -> Boo
   }
 }
 
-proof fn parts_cover_all_but_root(nodes: [Node]) {
-  require nodes.size > 0, nodes[0].role is :input
-  require every at, node in nodes { (node.parent is none) == (at == 0) }
-  claim nodes.sum(reported) - nodes.sum(nested_part) - nodes.sum(shared_part) == reported(nodes[0])
+proof fn parts_cover_all_but_root(plan: Plan, users: [List<Size>], end: Int) {
+  require 0 < end <= plan.nodes.size
+  claim plan.nodes[..end].sum(reported)
+      - range_list(0, end).sum(at => nested_part(plan, users, at))
+      - range_list(0, end).sum(at => shared_part(plan, users, at))
+    == reported(plan.nodes[0])
+  decreases end
 
-  if nodes.size > 1 { parts_cover_all_but_root(nodes[..nodes.size - 1]) }
+  if end > 1 { parts_cover_all_but_root(plan, users, end - 1) }
 }
 
 proof fn waits_for_everything(plan: Plan, users: [List<Size>]) {

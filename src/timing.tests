@@ -186,6 +186,27 @@ test "a SubPlan doesn't come off a partition that never ran" {
   expect own_times(text) == [1000, 0, 300_000, 45_000]
 }
 
+test "a SubPlan isn't shared with another branch if its own step can account for its loops" {
+  owner = each(
+    "Seq Scan on a | 1 3000 310",
+    "Aggregate | 1 1 310",
+    "Seq Scan on a | 1 1 310\n        Filter: (SubPlan 1)",
+  )
+  text = """
+    Append | 1 1 541
+      ->  {owner}
+            SubPlan 1
+              ->  Result | 1 1 0.1 3000
+      ->  Seq Scan on b | 1 1000 230
+            Filter: (note = 'SubPlan 1'::text)
+    """
+  expect own_times(text) == [1000, 10_000, 300_000, 230_000]
+}
+
+test "a SubPlan that took longer than all of its users is flagged" {
+  expect own_times(partitions.replace("3000", "3500")) == [1000, 0, 350_000, -5000]
+}
+
 test "a SubPlan in a hash join's key is run by the Hash and by the join" {
   text = """
     Hash Join | 1 1 230
