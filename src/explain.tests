@@ -46,6 +46,13 @@ test "timings that don't add up are given as they were reported" {
   expect texts("Sort | 1 1 5\n  ->  Result | 1 1 0.001 7000", 0)[2].contains("Rounding")
 }
 
+test "a step that's flagged says why, even if it never ran" {
+  expect texts("Append | 1 1\n  ->  Sort | 5 never\n        ->  Result | 1 1 7", 1)[1..] == [
+    "This step was never run, but 7.000 ms was spent in steps under it.",
+    "These timings don't add up, and are shown as reported.",
+  ]
+}
+
 test "parallel and shared time are explained" {
   parallel = "Gather | 1 1 110\n  ->  Parallel Seq Scan on a | 1 1 100 3"
   expect texts(parallel, 0)[2].contains("side by side") and texts(parallel, 1)[2].contains("sum")
