@@ -98,7 +98,7 @@ const odd_headings = ["", "", "", "CTE c", "InitPlan 1 (returns $0)", "SubPlan 1
 data OddStep { title: u8, heading: u8, column: u8, expected: u16, actual: u16, time: u8, loops: u8 }
 
 // No database would make these, but a file could hold them.
-test "every step of any tree can be explained, and only sources are blamed" (steps: List<OddStep>) {
+fn odd_analysis(steps: [OddStep]) -> Analysis {
   var text = "CTE Scan on c | 1 1000\n"
   for odd in steps {
     margin = " ".repeat(2 + 4 * Int(odd.column % 4))
@@ -108,11 +108,24 @@ test "every step of any tree can be explained, and only sources are blamed" (ste
     text.add("{margin}        Filter: (x = $0)\n")
   }
 
-  found = Analysis.new("odd", plan_of(text))
+  Analysis.new("odd", plan_of(text))
+}
+
+test "every step of any tree can be explained, and only sources are blamed" (steps: List<OddStep>) {
+  found = odd_analysis(steps)
   expect found.plan.nodes.size == steps.size + 1
   for at, estimate in found.estimates {
     said = lines(found, at)
     expect said.any(line => line.text.contains("began here")) == found.sources.has(at)
     if estimate.verdict is :source { expect found.plan.nodes[at].step.has_run() }
+  }
+}
+
+test "the panel says that timings don't add up at just the steps that are flagged" (
+  steps: List<OddStep>,
+) {
+  found = odd_analysis(steps)
+  for at, times in found.timings {
+    expect lines(found, at).any(line => line.tone is :mismatch) == (not times.adds_up())
   }
 }
