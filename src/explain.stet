@@ -31,7 +31,7 @@ fn findings(found: Analysis, at: Size) -> List<Line> {
     return [aside("This plan wasn't run. Save it with EXPLAIN ANALYZE.")] + about_query
   }
 
-  if not step.has_run() { return [aside("This step was never run.")] + about_query }
+  if not step.has_run() { return never_run_lines(found, at) + about_query }
 
   var all = time_lines(found, at) + about_query
   all.push(Line { label: "Rows", text: rows_text(step) })
@@ -40,6 +40,14 @@ fn findings(found: Analysis, at: Size) -> List<Line> {
 }
 
 fn aside(text: Str) -> Line { Line { text, tone: :aside } }
+
+fn never_run_lines(found: Analysis, at: Size) -> List<Line> {
+  times = found.timings[at]
+  if times.adds_up() { return [aside("This step was never run.")] }
+
+  text = "This step was never run, but {ms(-times.own())} ms was spent in steps under it."
+  [aside(text), mismatch_line(found, at)]
+}
 
 fn time_lines(found: Analysis, at: Size) -> List<Line> {
   step = found.plan.nodes[at].step
