@@ -109,3 +109,22 @@ test "an anti join inherits too few rows from too many on the side that it searc
   expect panel(text, 1).contains("100× fewer rows. Inherited from step 4, Seq Scan on sends.")
   expect marks(not_exists("99000 99000")) == ["◆ ↓100×", "", "", ""]
 }
+
+test "an anti join inherits from a scan that it searches through a Sort or a Materialize" {
+  sorted = """
+    Merge Anti Join | 10 5000
+      ->  Index Scan using i on customers | 5005 5005
+      ->  Sort | 4995 5
+            ->  Seq Scan on sends | 4995 5
+    """
+  expect marks(sorted) == ["↑500×", "", "stopped", "◆ ↓999×"]
+  expect panel(sorted, 1).contains("Inherited from step 4, Seq Scan on sends.")
+
+  stored = """
+    Nested Loop Anti Join | 995 3
+      ->  Seq Scan on customers | 1000 1000
+      ->  Materialize | 5 40 1 1000
+            ->  Seq Scan on sends | 5 5000
+    """
+  expect marks(stored) == ["↓332×", "", "", "◆ ↑1,000×"]
+}
