@@ -267,15 +267,22 @@ test "a wrong count of what an anti join takes away isn't blamed on the join" (
     ("Hash Anti Join", [customers, over("Hash | {expected} {actual}", [sends])]),
     ("Hash Right Anti Join", [sends, over("Hash | {total} {total}", [customers])]),
     ("Merge Right Anti Join", [sends, customers]),
+    ("Merge Anti Join", [customers, over("Sort | {expected} {actual}", [sends])]),
+    (
+      "Merge Anti Join",
+      [customers, over("Materialize | {expected} 1", [over("Sort | {expected} 1", [sends])])],
+    ),
+    ("Merge Right Anti Join", [over("Sort | {expected} {actual}", [sends]), customers]),
     ("Merge Anti Join", [customers, sends]),
   )
   text = over("{operation} | {total - expected} {total - actual}", sides)
 
-  // A merge ends when the customers do, so too few sends may only have been stopped.
+  // A merge ends when the customers do, so too few sends may only have been stopped, unless they
+  // were sorted first.
   judged = estimates_of(text)
   scan =
     plan_of(text).nodes.find_where(node => node.step.target == "sends") else panic("it's there")
-  if operation.starts_with("Merge") and actual < expected {
+  if operation.starts_with("Merge") and actual < expected and not text.contains("Sort") {
     expect judged[scan].verdict is :stopped_early
     expect (judged[0].verdict is :source) == blame.is_bad(judged[0].miss)
   } else {

@@ -88,16 +88,21 @@ spec fn is_empty(step: Step) -> Bool {
   step.actual is some(run) and run.loops > 0 and run.rows < 1.0 and not hides_count(step)
 }
 
-// The side that an anti join searches, if that's ten times out in the opposite direction to it.
+// The side that an anti join searches for matches.
+pub spec fn searched_side(plan: Plan, at: Size) -> Size? {
+  match (try (try plan.nodes.get(at)).step.join()).kind {
+    :anti => sides(plan, at).get(1)
+    :right_anti => sides(plan, at).get(0)
+    else => none
+  }
+}
+
+// The step that counts that side's rows, if it's ten times out in the opposite direction to the
+// join.
 pub spec fn opposite_side(plan: Plan, at: Size) -> Size? {
   node = try plan.nodes.get(at)
-  searched = match (try node.step.join()).kind {
-    :anti => try sides(plan, at).get(1)
-    :right_anti => try sides(plan, at).get(0)
-    else => return none
-  }
-
-  theirs = miss(plan.nodes[searched].step)
+  searched = try counted(plan, [try searched_side(plan, at)]).get(0)
+  theirs = miss((try plan.nodes.get(searched)).step)
   is_opposite = if miss(node.step) < 0 { theirs >= blame.tenfold } else { theirs <= -blame.tenfold }
   if is_opposite { searched } else { none }
 }
