@@ -154,7 +154,7 @@ fn estimate_of(
     not blame.only_inherits(result.miss, source_rules.misses(plan, result.inputs))
   }
 
-  inputs = inputs_of(plan, feeders, at)
+  inputs = looked_through(plan, feeders, feeders[at])
   input_misses: List<Miss> = inputs.map(input => misses[input] else 0)
   prove input_misses == source_rules.misses(plan, inputs)
   step = plan.nodes[at].step
@@ -163,7 +163,7 @@ fn estimate_of(
   // If several are empty, the worst is taken, and one that was only stopped comes last.
   empties = if miss > 0 { [] } else { empty_inputs(plan, at, feeders[at]) }
   empty_input = empties.min_by(input => (may_have_stopped[input], misses[input] else 0))
-  opposite_input = opposite_input_of(plan, at, misses, may_have_stopped)
+  opposite_input = opposite_input_of(plan, at, misses, feeders, may_have_stopped)
 
   is_excused = empty_input is not none or opposite_input is not none
   verdict = judge(step, misses[at], input_misses, may_have_stopped[at], is_excused)
@@ -231,9 +231,15 @@ fn counts_as_empty(input: Step, is_inner: Bool) -> Bool {
 }
 
 // The more rows an anti join has to search for matches, the fewer it returns.
-fn opposite_input_of(plan: Plan, at: Size, misses: [Miss?], may_have_stopped: [Bool]) -> Size? {
+fn opposite_input_of(
+  plan: Plan,
+  at: Size,
+  misses: [Miss?],
+  feeders: [List<Size>],
+  may_have_stopped: [Bool],
+) -> Size? {
   proved require at < plan.nodes.size and may_have_stopped.size == plan.nodes.size
-  proved require are_misses(plan, misses)
+  proved require are_misses(plan, misses) and are_inputs(plan, feeders)
 
   claim if (misses[at] else 0) != 0 {
     if source_rules.opposite_side(plan, at) is some(side) {
@@ -244,13 +250,19 @@ fn opposite_input_of(plan: Plan, at: Size, misses: [Miss?], may_have_stopped: [B
     }
   }
 
-  kind = (try plan.nodes[at].step.join()).kind
-  if kind is not :anti | :right_anti { return none }
-
-  searched = try plan.inputs(at).get(if kind is :right_anti { 0 } else { 1 })
+  searched = try looked_through(plan, feeders, [try searched_side(plan, at)]).first()
   miss = try misses[searched]
   if miss < 0 and may_have_stopped[searched] { return none }
   if blame.contribution(miss, -(try misses[at])) >= blame.tenfold { searched } else { none }
+}
+
+// The input that an anti join searches for matches.
+fn searched_side(plan: Plan, at: Size) -> Size? {
+  claim result == source_rules.searched_side(plan, at)
+
+  kind = (try plan.nodes[at].step.join()).kind
+  if kind is not :anti | :right_anti { return none }
+  try plan.inputs(at).get(if kind is :right_anti { 0 } else { 1 })
 }
 
 // The steps that each step gets its rows from. A subplan only supplies a value, so it isn't one.
@@ -307,16 +319,16 @@ fn recursion_start(plan: Plan, scan: Size) -> Size? {
   }
 }
 
-// Looks through the feeders whose own counts can't be trusted.
-fn inputs_of(plan: Plan, feeders: [List<Size>], at: Size) -> List<Size> {
-  proved require at < plan.nodes.size and are_inputs(plan, feeders)
+// Replaces each of the steps whose own count can't be trusted with its feeders.
+fn looked_through(plan: Plan, feeders: [List<Size>], steps: [Size]) -> List<Size> {
+  proved require are_inputs(plan, feeders)
 
-  claim result == source_rules.counted(plan, feeders[at])
+  claim result == source_rules.counted(plan, steps)
 
-  var inputs = List<Size>(), pending = feeders[at].reversed()
+  var inputs = List<Size>(), pending = steps.reversed()
   while pending.pop() is some(feeder) {
     invariant inputs + source_rules.counted(plan, pending.reversed())
-      == source_rules.counted(plan, feeders[at])
+      == source_rules.counted(plan, steps)
 
     spec rest = pending.reversed()
     prove (pending + [feeder]).reversed() == [feeder] + rest
