@@ -128,3 +128,14 @@ test "an anti join inherits from a scan that it searches through a Sort or a Mat
     """
   expect marks(stored) == ["↓332×", "", "", "◆ ↑1,000×"]
 }
+
+test "an anti join doesn't inherit from its searched side in the same direction" {
+  // Nearly every customer has an order, and the planner thought that few had.
+  matched = """
+    Nested Loop Anti Join | 9000 10
+      ->  Seq Scan on customers | 10000 10000
+      ->  Index Only Scan using i on orders | 1000 1 1 10000
+    """
+  expect marks(matched) == ["◆ ↓900×", "", "stopped"] and landing(matched) == 1
+  expect marks(not_exists("5000 10")) == ["◆ ↓100×", "", "↓500×", "◆ ↓500×"]
+}
