@@ -24,8 +24,11 @@ pub spec fn misses(plan: Plan, steps: [Size]) -> [Miss] {
   steps.map(at => if at < plan.nodes.size { miss(plan.nodes[at].step) } else { 0 })
 }
 
-// The steps that a step's estimate is compared with.
-pub spec fn counted_inputs(plan: Plan, at: Size) -> [Size] { counted(plan, sides(plan, at)) }
+// The steps that a step's estimate is compared with. No row comes from an anti join's searched
+// side.
+pub spec fn counted_inputs(plan: Plan, at: Size) -> [Size] {
+  counted(plan, sides(plan, at).filter(side => side != searched_side(plan, at)))
+}
 
 // If a step's own count can't be trusted, its inputs stand in for it.
 pub spec fn counted(plan: Plan, steps: [Size]) -> [Size] {
