@@ -1,8 +1,6 @@
 # Notes
 
 ## Open questions about the spec
-- **Should an anti join inherit a searched side's error in the same direction?** It does, like any
-  join, though more rows to search can't give it more rows. So its own bad estimate can go unnamed.
 - **May any looped hash join have stopped its outer side?** It's taken to only if its table averaged
   less than one row, though a larger average can also hide loops where the table was empty.
 - **Should a plan be shown if a whole line of it may be lost?** It is, so rule 8 has limits. Nothing
@@ -76,7 +74,8 @@ Estimates
 - An anti join also inherits if the side that it searches is ten times out in the opposite direction,
   unless that side says "stopped". That's its second input, or its first in a right anti join. If
   it's a Sort or a Materialize, the step under it stands in for it. The panel names the step where
-  that side's error began, unless the join had no rows to keep.
+  that side's error began, unless the join had no rows to keep. An error there in the same direction
+  isn't inherited.
 - An error that builds up from smaller ones has no source, and `e` says so.
 - A CTE Scan inherits from its CTE. Nothing inherits from a SubPlan or an InitPlan.
 - Steps that only pass rows on, such as Sort, Hash, Append and Gather, are never sources.

@@ -154,7 +154,9 @@ fn estimate_of(
     not blame.only_inherits(result.miss, source_rules.misses(plan, result.inputs))
   }
 
-  inputs = looked_through(plan, feeders, feeders[at])
+  // An anti join's searched side can only put it out in the opposite direction.
+  searched = searched_side(plan, at)
+  inputs = looked_through(plan, feeders, feeders[at].filter(feeder => feeder != searched))
   input_misses: List<Miss> = inputs.map(input => misses[input] else 0)
   prove input_misses == source_rules.misses(plan, inputs)
   step = plan.nodes[at].step
