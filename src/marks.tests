@@ -139,3 +139,13 @@ test "an anti join doesn't inherit from its searched side in the same direction"
   expect marks(matched) == ["◆ ↓900×", "", "stopped"] and landing(matched) == 1
   expect marks(not_exists("5000 10")) == ["◆ ↓100×", "", "↓500×", "◆ ↓500×"]
 }
+
+test "a lookup that stopped at each match isn't blamed because a few rows had none" {
+  text = """
+    Nested Loop | 10 495
+      Join Filter: (orders.country_id = countries.id)
+      ->  Seq Scan on orders | 10 500
+      ->  Seq Scan on countries | 1000 15 1 500
+    """
+  expect marks(text)[1..] == ["◆ ↑50×", "stopped"] and landing(text) == 2
+}
