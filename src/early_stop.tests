@@ -199,3 +199,28 @@ test "a right estimate is never blamed if a hash table was sometimes empty" (loo
     """
   expect not verdicts(text).has(:source)
 }
+
+// The table has `size` rows. A match is at row `found_at`, and other outer rows read them all.
+data Lookups { matched: Count, unmatched: u8, size: Count, found_at: u8, filtered: u16 }
+
+test "a right estimate is never blamed for stopping at a unique match" (lookups: Lookups) {
+  Lookups { matched, size, .. } = lookups
+  outer = matched + lookups.unmatched
+  read = matched * min(Int(lookups.found_at) + 1, size) + lookups.unmatched * size
+  average = (F64(read) / F64(outer)).to_fixed(each(0, 2))
+
+  // A left join keeps every outer row, until a Filter takes some away.
+  left = max(outer - lookups.filtered, 0)
+  join = each(
+    "Nested Loop | {matched} {matched}",
+    "Nested Loop Left Join | {outer} {outer}",
+    "Nested Loop Left Join | {left} {left}\n  Filter: (b.x IS NULL)",
+  )
+  text = """
+    {join}
+      Join Filter: (a.id = b.id)
+      ->  Seq Scan on a | {outer} {outer}
+      ->  Seq Scan on b | {size} {average} 1 {outer}
+    """
+  expect not verdicts(text).has(:source)
+}
