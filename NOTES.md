@@ -84,6 +84,8 @@ Estimates
 - An average can't show that no loop was stopped. So a Limit that ran more than once may have stopped
   its input, and a step that ran more than once and shows no rows may have been stopped wherever one
   that shows some may. Neither excuses a step further down that ran once, such as a CTE.
+- A nested loop with a Join Filter may have stopped its inner side at a unique match, if it returned
+  from 90% to 100% as many rows as its outer side did, or fewer and has a Filter too.
 - Stopping a hash join doesn't stop its Hash, or either side of a right anti one.
 - A looped hash join may have stopped its outer side if its table averaged less than one row, but
   not if the table was never built.

@@ -169,8 +169,7 @@ fn join_stop(plan: Plan, at: Size, input: Size) -> Stop {
   Join { method, kind } = node.step.join() else return :no_loop
   [outer, inner] = plan.inputs(at) else return :no_loop
   if method is :nested_loop {
-    is_stopped = input == inner and stops_at_first_match(node, kind, plan.nodes[outer])
-    return if is_stopped { :every_loop } else { :no_loop }
+    return if input == inner { stop_at_match(node, kind, plan.nodes[outer].step) } else { :no_loop }
   }
 
   keeps_unmatched_rows = if input == outer { kind.keeps_outer } else { kind.keeps_inner }
@@ -186,12 +185,20 @@ fn join_stop(plan: Plan, at: Size, input: Size) -> Stop {
   if hash.is_empty() { :some_loops } else { :no_loop }
 }
 
-// Only a verbose report says that the inner side is unique. In others, the sign of it is that the
-// join's filter kept one row for each outer row.
-fn stops_at_first_match(node: Node, kind: Kind, outer: Node) -> Bool {
-  kind is :semi | :anti
-    or has_detail(node, "Inner Unique: true")
-    or (has_detail(node, "Join Filter:") and node.step.total_rows() == outer.step.total_rows())
+// A nested loop stops at a match if it only needs one, or its inner side is unique. Only a verbose
+// report says that it is. In others, the sign is that no outer row was joined twice.
+fn stop_at_match(join: Node, kind: Kind, outer: Step) -> Stop {
+  if kind is :semi | :anti or has_detail(join, "Inner Unique: true") { return :every_loop }
+
+  (kept, given) = (join.step.total_rows() else 0.0, outer.total_rows() else 0.0)
+  if not has_detail(join, "Join Filter:") or kept > given { return :no_loop }
+
+  // A left join's Filter hides how many matched.
+  if kept == given or has_detail(join, "Filter:") { return :every_loop }
+
+  // A row with no match reads the whole side, so stops can't make that ten times short unless nine
+  // rows in ten had one.
+  if 10.0 * kept >= 9.0 * given { :some_loops } else { :no_loop }
 }
 
 fn has_detail(node: Node, start: Str) -> Bool { node.details.any(line => line.starts_with(start)) }

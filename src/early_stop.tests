@@ -58,6 +58,13 @@ test "a nested loop may stop at its first match" {
   expect verdicts("Nested Loop | 50 20\n  Join Filter: (a.x < b.x){inputs}")[2] == :source
 }
 
+test "a join filter only shows a stop if nine outer rows in ten were kept, and none twice" {
+  rest =
+    "\n  Join Filter: (a.x = b.x)\n  ->  Seq Scan on a | 50 50\n  ->  Seq Scan on b | 400 40 1 50"
+  expect verdicts("Nested Loop | 50 {each(45, 49)}{rest}")[2] == :stopped_early
+  expect verdicts("Nested Loop | 50 {each(44, 51)}{rest}")[2] == :source
+}
+
 test "a merge join may stop either side, unless it has to keep that side's rows" {
   inputs = " | 5 5\n  ->  Index Scan using i on a | 900 5\n  ->  Index Scan using j on b | 900 5"
   expect verdicts("Merge Join{inputs}") == [:close, :stopped_early, :stopped_early]
