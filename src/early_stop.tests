@@ -45,6 +45,17 @@ test "a CTE is cut short only if all of its scans are" {
   expect verdicts("{text}\n  ->  CTE Scan on c | 9000 never")[1] == :stopped_early
 }
 
+test "a CTE that changes a table runs to its end, however little of it is read" {
+  text = """
+    Limit | 10 10
+      CTE changed
+        ->  {each("Insert", "Update", "Delete", "Merge")} on a | 50000 20
+              ->  Seq Scan on a | 50000 20
+      ->  CTE Scan on changed | 50000 10
+    """
+  expect verdicts(text) == [:close, :unknown, :source, :stopped_early]
+}
+
 test "a nested loop may stop at its first match" {
   join = each(
     "Nested Loop Semi Join | 50 50",
