@@ -37,7 +37,8 @@ pub spec fn may_hide_a_stop(plan: Plan, at: Size) -> Bool {
     or (streams(plan, parent, at) and (is_cut_short(plan, parent) or may_hide_a_stop(plan, parent)))
 }
 
-// If this is false, the step ran to its end. Whether a CTE's scans stop it is left open.
+// If this is false, the step ran to its end. Whether its scans stop a CTE that only reads is left
+// open.
 pub spec fn could_be_stopped(plan: Plan, at: Size) -> Bool {
   decreases at
 
@@ -47,7 +48,7 @@ pub spec fn could_be_stopped(plan: Plan, at: Size) -> Bool {
 
   parent = node.parent else return false
   match node.role {
-    :cte(_) => true
+    :cte(_) => node.step.operation is not "Insert" | "Update" | "Delete" | "Merge"
     :init_plan(_) => rows(node.step) <= 1.0
     :sub_plan(name) => not is_hashed(plan.nodes[parent], name)
     :input => (can_be_cut(plan, parent, at) and could_stop_input(plan, parent, at))
