@@ -86,6 +86,7 @@ Estimates
   that shows some may. Neither excuses a step further down that ran once, such as a CTE.
 - A nested loop with a Join Filter may have stopped its inner side at a unique match, if it returned
   from 90% to 100% as many rows as its outer side did, or fewer and has a Filter too.
+- Nothing stops a CTE that changes a table.
 - Stopping a hash join doesn't stop its Hash, or either side of a right anti one.
 - A looped hash join may have stopped its outer side if its table averaged less than one row, but
   not if the table was never built.

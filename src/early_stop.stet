@@ -68,6 +68,7 @@ fn stop_of(plan: Plan, users: [List<Size>], stops: [Stop], at: Size) -> Stop {
   from_above: Stop = match node.role {
     :input if is_read_before_any_row(plan, parent, at) => input_stop(plan, parent, at, :no_loop)
     :input => input_stop(plan, parent, at, stops[parent])
+    :cte(_) if node.step.changes_table() => :no_loop
     :cte(_) => cte_stop(plan, users[at], stops)
 
     // EXISTS and IN stop at the first match, unless the rows are hashed beforehand.
@@ -88,7 +89,7 @@ table own_stop(from_above: Stop, is_repeated: Bool, shows_rows: Bool) -> Stop {
   _           | false | _    => :no_loop
 }
 
-// A CTE runs for as long as any of its scans asks for rows.
+// A CTE that only reads runs for as long as any of its scans asks for rows.
 fn cte_stop(plan: Plan, scans: [Size], stops: [Stop]) -> Stop {
   of_scans: List<Stop> =
     scans.map(scan => if plan.nodes[scan].step.has_run() { stops[scan] } else { :every_loop })

@@ -77,6 +77,9 @@ pub fn Step.table_name(self) -> Str? {
 
 pub fn Step.join(self) -> Join? { join.parse(@operation) }
 
+// Such a step always runs to its end, even if nothing reads its rows.
+pub fn Step.changes_table(self) -> Bool { @operation is "Insert" | "Update" | "Delete" | "Merge" }
+
 // Whether its input runs in several processes at once.
 pub fn Step.is_gather(self) -> Bool { @operation == "Gather" or @operation == "Gather Merge" }
 
