@@ -66,6 +66,17 @@ test "a log holds many plans, each with its own time" {
   expect report_of(log).plans.map(found => found.line_number) == [4, 9, 11]
 }
 
+test "a logged query with a column named cost keeps its time" {
+  log = "LOG:  duration: 9.000 ms  plan:\n\tQuery Text: select a where (cost=5)\n\tResult@"
+  expect plans_of(log)[0].total_time() == 9000 and report_of(log).damaged_lines.is_empty()
+}
+
+test "the SQL of a later entry in a log doesn't cost a plan" {
+  sql = each("a\n\t  -\n\t  b", "a\n\t  ->\n\t  'b'", "a where (cost=5)")
+  log = "LOG:  duration: 9.000 ms  plan:\n\tResult@\nLOG:  statement: select {sql}"
+  expect plans_of(log).size == 1 and report_of(log).damaged_lines.is_empty()
+}
+
 test "a string with a line break doesn't end the plan" {
   expect plans_of("Sort@\n  Sort Key: ('a\nb'::text)\n  ->  Result@")[0].nodes.size == 2
 }
