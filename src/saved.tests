@@ -168,3 +168,36 @@ test "every plan in a file is read whole, with its own time and line number" (se
     expect lines[each.line_number - 1].contains(entries[at].tree.line.cut('"').0)
   }
 }
+
+// Pieces of SQL that look a little like a step.
+const sql_pieces = [
+  " where (cost=5)",
+  " where (cost=0.25 and actual=1)",
+  " where (cost='n/a')",
+  " where (cost=price)",
+  "\n\t  -\n\t  b",
+  "\n\t  ->\n\t  'b'",
+  "\n\t  -> 'b'",
+  "\n\t  -- It's the cost.\n\t",
+]
+
+fn draw_sql(edit rng: Rng) -> Text {
+  count = rng.below(4)
+  "select a" + List.filled_by(count, _ => "{pick(edit rng, sql_pieces)}").join("")
+}
+
+test "every plan in a log is read with its time, whatever SQL is around it" (seed: Int) {
+  var rng = random.new(seed), log = "", outlines = List<List<Text>>()
+  for time in 0..3 {
+    tree = draw_tree(edit rng, :everything, 2, is_root: true)
+    outlines.push(outline_of(tree, 0))
+    log.add("LOG:  duration: {ms(time)} ms  plan:\n\tQuery Text: {draw_sql(edit rng)}\n")
+    log.add("{all_framed(:auto_explain, tree.text()).join("\n")}\n")
+    if rng.chance(0.7) { log.add("LOG:  statement: {draw_sql(edit rng)}\n") }
+  }
+
+  found = report.parse(log)
+  expect found.damaged_lines.is_empty() and found.unread_lines.is_empty()
+  expect found.plans.map(each => outline(each.plan)) == outlines
+  expect found.plans.map(each => each.plan.execution_time) == [0, 1, 2]
+}
