@@ -126,7 +126,8 @@ fn Reader.add_line(edit self, line_number: Size, column: Size, line: Str) {
 
 // Takes a line that couldn't be added as a step.
 fn Reader.is_damaged_step(self, line: Str) -> Bool {
-  if line == "-" or line == "->" { return @state is not :between_plans }
+  is_past_steps = @state is :between_plans or (@state is :reading(draft) and draft.is_in_footer)
+  if line == "-" or line == "->" { return not is_past_steps }
   if not line.starts_with("-> ") { return false }
   if step_line.has_measurements(line) { return true }
   if line.strip_prefix("->  ") is some(title) and step_line.starts_like_step(title) { return true }

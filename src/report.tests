@@ -91,10 +91,10 @@ test "an arrow inside a string isn't a step" {
 }
 
 test "the details after a string with a line break are kept" {
-  text = "Sort@\n  Output: 'a\nb', \"it's\"\n  Filter: (x = '(cost=1)')\nPlanning Time: 1.000 ms"
+  text = "Sort@\n  Output: 'a\nb', \"it's\"\n  Filter: (x = '(cost=1..2)')\nPlanning Time: 1.000 ms"
   expect report_of(text).damaged_lines.is_empty()
   expect plans_of(text)[0].nodes[0].details
-    == ["Output: 'a", `b', "it's"`, "Filter: (x = '(cost=1)')"]
+    == ["Output: 'a", `b', "it's"`, "Filter: (x = '(cost=1..2)')"]
 }
 
 test "a plan that wasn't run has no time" {
@@ -152,12 +152,12 @@ test "steps that have lost their first line aren't added to the plan before thei
 }
 
 test "a plan isn't ended early by a detail that looks like a step" {
-  expect report_of("Sort@\n  Fil\nb'\n  Filter: (x = '(cost=1)')\n  ->  Result@")
+  expect report_of("Sort@\n  Fil\nb'\n  Filter: (x = '(cost=1..2)')\n  ->  Result@")
     == Report { damaged_lines: [4], unread_lines: [1] }
 }
 
 test "what follows psql's row count can't harm the plan above it" {
-  expect plans_of("Result@\n{each("(1 row)", "(2 rows)")}\nselect 1 where (cost=5);").size == 1
+  expect plans_of("Result@\n{each("(1 row)", "(2 rows)")}\nselect '(cost=1..2)';").size == 1
 }
 
 test "a header or a footer with no steps is reported" {

@@ -30,7 +30,7 @@ const titles = [
 
 const details = [
   "Filter: ((doc -> 'a'::text) = $0)",
-  "Filter: (note = '(cost=1)'::text)",
+  "Filter: (note = '(cost=1..2)'::text)",
   "Filter: (note = 'two\nlines'::text)",
   "Buffers: shared hit=4",
 ]

@@ -5,9 +5,22 @@ import ./step { Actual, Rows, Step }
 
 // Returns whether the line seems to be a step's, even if it's damaged.
 pub fn has_measurements(line: Str) -> Bool {
-  ["(cost=", "(actual time=", "(actual rows=", "(never executed)"].any(
-    opening => line.contains(opening)
-  )
+  has_cost(line)
+    or ["(actual time=", "(actual rows=", "(never executed)"].any(mark => line.contains(mark))
+}
+
+const number_bytes = ascii_set("0123456789.")
+
+// SQL can say (cost=5) too. A step's cost is a range, unless its line was cut short there.
+fn has_cost(line: Str) -> Bool {
+  var rest = line
+  while rest.cut_text("(cost=") is (_, some(after)) {
+    end = after.bytes.skip(0, number_bytes)
+    if end == after.size or after[..end].contains("..") { return true }
+    rest = after
+  }
+
+  false
 }
 
 // Every operation's name starts with a capital.
