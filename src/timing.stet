@@ -44,11 +44,9 @@ pub fn of(plan: Plan, users: [List<Size>]) -> List<Timing> {
     timing.nested == waited_for(plan, users, at, plan.nodes.size)
   }
 
-  // Any other time only comes off a step that could have run it.
+  // No more comes off a step than the time of the shared steps that it could have run.
   claim every at, timing in result {
-    if timing.shared > 0 {
-      any shared in 0..plan.nodes.size { could_run(plan, users, at, shared) }
-    }
+    timing.shared <= could_have_run(plan, users, at, plan.nodes.size)
   }
 
   var timings =
@@ -77,9 +75,7 @@ pub fn of(plan: Plan, users: [List<Size>]) -> List<Timing> {
         + range_list(0, at).sum(each => never_read(plan, users, each))
     invariant every step, timing in timings { timing.nested == unshared[step].nested }
     invariant every step, timing in timings {
-      if timing.shared > 0 {
-        any shared in 0..plan.nodes.size { could_run(plan, users, step, shared) }
-      }
+      timing.shared <= could_have_run(plan, users, step, at)
     }
 
     if not is_shared(plan, users, at) { continue }
@@ -261,7 +257,7 @@ spec fn is_charged(before: [Timing], after: [Timing], payers: [Size], time: Int)
     and every at, timing in after {
       timing.total == before[at].total
         and timing.nested == before[at].nested
-        and timing.shared >= before[at].shared
+        and before[at].shared <= timing.shared <= before[at].shared + time
         and (payers.has(at) or timing.shared == before[at].shared)
     }
 }
@@ -285,7 +281,8 @@ spec fn side_by_side(plan: Plan, node: Node) -> Int {
 
   gather = plan.nodes[parent].step
   run = node.step.actual else return 0
-  if gather.is_gather() { (run.time else 0) * max(run.loops - gather.loops(), 0) } else { 0 }
+  is_gather = gather.operation is "Gather" | "Gather Merge"
+  if is_gather { (run.time else 0) * max(run.loops - gather.loops(), 0) } else { 0 }
 }
 
 // The time that a step waited for those before `end` that are directly under it.
@@ -320,6 +317,15 @@ spec fn feeds(plan: Plan, at: Size, top: Size) -> Bool {
   if at == top { return true }
   node = plan.nodes.get(at) else return false
   node.role is :input and node.parent is some(parent) and feeds(plan, parent, top)
+}
+
+// The time of the steps before `end` that could have run inside the one at `at`.
+spec fn could_have_run(plan: Plan, users: [List<Size>], at: Size, end: Int) -> Int {
+  range_list(0, end).sum(shared => if could_run(plan, users, at, shared) {
+    shared_part(plan, users, shared)
+  } else {
+    0
+  })
 }
 
 // A CTE runs in a scan of it that ran, and a SubPlan in its parent or another user. An InitPlan
