@@ -172,9 +172,7 @@ fn estimate_of(
   prove if source_rules.begins_at(plan, at) and stop_rules.are_stops(plan, may_have_stopped) {
     verdict is :source
   } by {
-    prove inputs == source_rules.counted_inputs(plan, at)
     prove blame.adds_own_error(miss, input_misses)
-    prove empty_input is none
     prove opposite_input is none
   }
 
