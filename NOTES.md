@@ -1,15 +1,34 @@
 # Notes
 
 ## Open questions about the spec
+Figures such as 5/0 are a step's expected and actual rows for one loop.
+- **Should an input that's exactly empty always excuse the step above it?** A nested loop's inner side
+  that expected fewer than ten doesn't, and nor does a BitmapOr, as the owner ruled. So a Nested Loop
+  5000/0 over a Materialize of a scan 5/0 gets ◆, though it had nothing to join and a hash join
+  wouldn't. That strains rule 4. If it were excused, no step would be marked.
+- **Should a searched side that's less than ten times out excuse an anti join?** It doesn't, as the
+  owner ruled. So one that's 50000/100 gets ◆ when the side that it takes from 100,000 rows is
+  50000/99900, which explains it all. That strains rule 4 too. If it were excused, no step would be marked.
 - **May any looped hash join have stopped its outer side?** It's taken to only if its table averaged
-  less than one row, though a larger average can also hide loops where the table was empty.
-- **Should a plan be shown if a whole line of it may be lost?** It is, so rule 8 has limits. Nothing
-  shows that a line is gone, or that a step lost both its arrow and its indentation, which makes it
-  the start of a new plan. A first step that lost all of its figures is only noticed by a header, an
-  Execution Time or later steps that can't be another plan's.
+  less than one row. So if the table was empty in 95 loops of 100 and averaged 2, a right estimate on
+  the outer side gets ◆, against rule 5. To excuse them all would hide real ones in recursive queries
+  and, unless they're told apart, in parallel ones.
+- **Should estimates under a Gather be corrected for the workers that were launched?** They aren't, and
+  go by the report's own figures. So with 12 planned and none launched, a right estimate gets ◆ ↑12×,
+  and with 2 planned, one that's about 4 times out does. A correction would have to copy the planner's
+  formula, and "Off by" would no longer be the ratio of the figures beside it.
+- **Whose time is the rest of a CTE that changes a table and is only partly read?** PostgreSQL finishes
+  it after the other steps, but it all comes off the scans, which get `!`. They could be charged only
+  for what fits, but then timings there that really don't add up would have no flag.
+- **Should a plan be shown if a whole line of it may be lost?** It is, so rule 8 has limits, and a lost
+  step's time counts as its parent's own. psql's row count, or a join with one input, could show some
+  such losses, but would also refuse a plan that was trimmed by hand. Nothing shows that a step lost
+  both its arrow and its indentation, which makes it the start of a new plan. A first step that lost
+  all of its figures is only noticed by a header, an Execution Time or later steps that can't be
+  another plan's.
 - **Is a Limit that expected a tenth of its input always a parameter?** It's taken to be, since
-  that's the planner's guess for `LIMIT $1`. So a bad estimate under a constant Limit that happens to
-  be a tenth can go unnamed.
+  that's the planner's guess for `LIMIT $1`. So a scan 1000/3 under `LIMIT 100` says "stopped".
+  Otherwise right estimates under `LIMIT $1` would get ◆.
 
 ## Rules that must always hold
 1. A step that ran many times shows its rows and its time multiplied by its loop count.
@@ -48,13 +67,14 @@ Time
   the query's time. The Gather's own time takes off one process's average.
 - A CTE's or an InitPlan's time comes off the first step that uses it and took long enough, or is
   shared among its users if none did. The report doesn't say which one ran it.
+- An InitPlan may be for a column, which a report doesn't list. So before its time is shared, it's
+  offered to each step from the one that it's under down through the inputs, as far as a Gather. A
+  Sort, a Materialize or a Unique only moves rows, so it's passed over.
+- Up to PostgreSQL 16, a prepared query's `$1` can't be told from an InitPlan's, so it counts as a use.
 - A SubPlan that several steps ran, as partitions do, is split among them in proportion to the time
-  that they have left. So only the sum of their own times is exact. They're the steps that have it in
-  a condition, with a Hash's join, or the later inputs of an Append if it ran more often than the scan
-  that it's under returned rows. Any other sharing can't be seen, and may get a false `!`.
-- A report doesn't list columns. So if no user of an InitPlan took long enough, its time comes off
-  the first step that did, from the one that it's under down through the inputs, as far as a Gather.
-  A Sort, a Materialize or a Unique only moves rows, so it's passed over.
+  that they have left, so only the sum of their own times is exact. They're the steps that have it in
+  a condition. If none has, and it ran more often than the scan that it's under returned rows, they're
+  that scan and the later inputs of its Append. Other sharing can't be seen, and may get a false `!`.
 - Timings don't add up if a step's own time is negative, or the first step took longer than the
   query. That's flagged even when rounding could explain it, and the panel then says so.
 - A step's share is of all the own times that aren't negative.
@@ -90,5 +110,4 @@ Estimates
 - Stopping a hash join doesn't stop its Hash, or either side of a right anti one.
 - A looped hash join may have stopped its outer side if its table averaged less than one row, but
   not if the table was never built.
-- Estimates under a Gather aren't corrected for workers that were planned but not launched.
 - Depth is as printed. Of two sources at one depth, the worse comes first.
