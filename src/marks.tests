@@ -76,7 +76,7 @@ test "a shortfall that began at a step that's less than ten times out has no sou
     .contains("Step 1 is badly off, but no one step is the source.")
 }
 
-test "a nested loop's inner side is only empty if it expected ten rows or more" {
+test "a nested loop's lookup is only empty if it expected ten rows or more" {
   loop_over = "\n  ->  Seq Scan on a | 1000 1000\n  ->  Index Scan using i on b |"
   expect marks("Nested Loop | 50000 0{loop_over} 50 0 1 1000") == ["↓50,000×", "", "◆ ↓50×"]
   expect marks("Nested Loop | 10000 0{loop_over} 10 0 1 1000") == ["↓10,000×", "", "◆ ↓10×"]
@@ -148,4 +148,35 @@ test "a lookup that stopped at each match isn't blamed because a few rows had no
       ->  Seq Scan on countries | 1000 15 1 500
     """
   expect marks(text)[1..] == ["◆ ↑50×", "stopped"] and landing(text) == 2
+}
+
+// The stores were to be paired with five promotions.
+fn promotions(found: Int) -> Text {
+  """
+    Nested Loop | 5000 0
+      ->  Seq Scan on stores | 1000 1000
+      ->  Materialize | 5 {found} 0 1000
+            ->  Seq Scan on promotions | 5 {found}
+    """
+}
+
+test "a nested loop over an empty Materialize only inherits, however few rows that expected" {
+  text = promotions(0)
+  expect marks(text) == ["↓5,000×", "", "", ""] and not selected_words(text, "").has("◆")
+  expect panel(text, 1)
+    .contains("Inherited from step 4, Seq Scan on promotions, which came up empty.")
+  expect frame_after(library_of(text), "e")
+    .text()
+    .contains("Step 1 is badly off, but no one step is the source.")
+}
+
+test "a nested loop is blamed if its Materialize had rows, or its lookups found none" {
+  memoized = """
+    Nested Loop | 1000 0
+      ->  Seq Scan on stores | 1000 1000
+      ->  Memoize | 1 0 0 1000
+            ->  Index Scan using i on promotions | 1 0 0 50
+    """
+  expect marks(promotions(5)) == ["◆ ↓5,000×", "", "", ""]
+  expect marks(memoized) == ["◆ ↓1,000×", "", "", ""]
 }
