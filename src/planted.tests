@@ -93,6 +93,7 @@ type Layer =
   | hash_inner
   | loop_outer
   | loop_inner
+  | loop_stored
   | merge_outer
   | semi_outer
   | semi_inner
@@ -102,8 +103,10 @@ type Layer =
   | hashed_sub_plan
   | init_plan
 
-// NOTES.md has a nested loop blamed if its inner side expected fewer than ten rows and found none.
-fn can_be_inner(op: Op) -> Bool { op.rows > 0 or op.expected >= 10 }
+// NOTES.md has a nested loop blamed if a lookup expected fewer than ten rows and found none.
+fn can_be_inner(op: Op) -> Bool {
+  op.rows > 0 or op.expected >= 10 or op.title == "Materialize"
+}
 
 // Puts a step whose own guess is right above `main`. A join also takes `other`.
 fn add_layer(edit rng: Rng, main: Op, other: Op) -> Op {
@@ -140,6 +143,7 @@ fn add_layer(edit rng: Rng, main: Op, other: Op) -> Op {
     :hash_inner if can_grow => hash_join(other, main, n)
     :loop_outer if can_grow and can_be_inner(other) => nested_loop(main, other)
     :loop_inner if can_grow and can_be_inner(main) => nested_loop(driver, main)
+    :loop_stored if can_grow => nested_loop(driver, main.under("Materialize", :stream))
     :merge_outer if other.rows > 0 =>
       main.probing("Merge Left Join", other.under("Sort", :whole).fed(:first(n)))
     :semi_outer => main.probing("Nested Loop Semi Join", scan(10 * n, 10 * n).fed(:seldom_per_row))

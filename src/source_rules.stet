@@ -82,7 +82,10 @@ pub spec fn is_starved(plan: Plan, at: Size) -> Bool {
     else return every input in inputs { is_empty(plan.nodes[input].step) }
   any input in inputs {
     side = plan.nodes[input].step
-    is_probe = join.method is :nested_loop and input != inputs[0]
+
+    // A Materialize gives every outer row the same rows, so it looks nothing up.
+    is_probe =
+      join.method is :nested_loop and input != inputs[0] and side.operation != "Materialize"
     is_empty(side) and not (is_probe and side.expected_rows is some(rows) and rows < 10.0)
   }
 }
