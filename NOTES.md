@@ -2,10 +2,6 @@
 
 ## Open questions about the spec
 Figures such as 5/0 are a step's expected and actual rows for one loop.
-- **Should an input that's exactly empty always excuse the step above it?** A nested loop's inner side
-  that expected fewer than ten doesn't, and nor does a BitmapOr, as the owner ruled. So a Nested Loop
-  5000/0 over a Materialize of a scan 5/0 gets ◆, though it had nothing to join and a hash join
-  wouldn't. That strains rule 4. If it were excused, no step would be marked.
 - **Should a searched side that's less than ten times out excuse an anti join?** It doesn't, as the
   owner ruled. So one that's 50000/100 gets ◆ when the side that it takes from 100,000 rows is
   50000/99900, which explains it all. That strains rule 4 too. If it were excused, no step would be marked.
@@ -87,7 +83,8 @@ Estimates
   times out and at least doubles that. If an input was already ten times out, it has to add ten times more.
 - An input is empty if it ran and shows less than one row for each loop. A join with an empty side,
   or another step whose inputs are all empty, only inherits too few rows. Two things don't count as
-  empty: a step that never reports its rows, and a nested loop's inner side that expected fewer than ten.
+  empty: a step that never reports its rows, and a nested loop's inner side that expected fewer than
+  ten, unless it's a Materialize, which is the same for every outer row.
 - The panel follows empty inputs down to where the shortfall began, even if that step isn't ten times
   out. Of several it takes the worst, and a stopped one last. But if the join still returned rows,
   an input that's badly out and wasn't stopped comes first.

@@ -224,9 +224,11 @@ fn empty_inputs(plan: Plan, at: Size, feeders: [Size]) -> List<Size> {
 }
 
 // A nested loop's inner side that expected fewer than ten rows can't look badly wrong, so only the
-// join can show its error.
+// join can show its error. But a Materialize is the same for every outer row, so if that's empty,
+// there was nothing to join.
 fn counts_as_empty(input: Step, is_inner: Bool) -> Bool {
-  if is_inner and input.expected_rows is some(rows) and rows < 10.0 { return false }
+  is_lookup = is_inner and input.operation != "Materialize"
+  if is_lookup and input.expected_rows is some(rows) and rows < 10.0 { return false }
   input.is_empty() and handling(input.operation) is not :hides_count
 }
 
