@@ -2,6 +2,7 @@
 import sockets { FakeSignals }
 import system { FakeDisk, FakeEnv, FakeLog, FakeStdin, FakeStdout }
 import unix { FakeTerminal }
+import ./shorthand { expand }
 
 const saved_plan: [u8] = embed "../examples/refund-candidates.txt"
 
@@ -50,6 +51,17 @@ test "it says why, if there are no plans" {
   Fs.files["plans/refunds.txt"] = copy "select 1;".bytes
   expect main() == 1
   expect Log.lines == ["slowquery: refunds.txt: no plan found", "slowquery: no plans in plans"]
+}
+
+test "it says why, if its only plan has lost a step" {
+  run_as_written()
+  Stdin.after(1s, "q")
+  Fs.files["plans/refunds.txt"] = copy expand("Sort | 1 1\n  ->  Hash | 1 1").bytes
+  expect main() == 1
+  expect Log.lines == [
+    "slowquery: refunds.txt:2: this step lacks an input, so its plan is left out",
+    "slowquery: no plans in plans",
+  ]
 }
 
 test "it says so if the folder is missing" {
