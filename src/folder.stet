@@ -8,9 +8,15 @@ pub data Skipped { name: Text, reason: Text }
 
 pub data Contents { plans: List<Analysis> = [], skipped: List<Skipped> = [] }
 
+spec fn Contents.has_only_whole_plans(self) -> Bool {
+  every found in @plans { found.plan.has_all_inputs() }
+}
+
 // Reads a folder and those below it, or else one file. It fails only if `path` itself can't be
 // read.
 pub fn load(path: Path) -> Contents {
+  claim if succeeds { result.has_only_whole_plans() }
+
   var contents = Contents {}
   if io.stat(path)?.kind != :folder {
     contents.add_file(path.display(), io.read(path))
@@ -39,6 +45,8 @@ fn Contents.add_entry(edit self, entry: io.WalkEntry) {
 }
 
 pub fn Contents.add_file(edit self, name: Str, bytes: [u8]) {
+  claim if (old self).has_only_whole_plans() { @has_only_whole_plans() }
+
   // A stray byte in a condition's string shouldn't cost the whole plan.
   text = bytes.utf8_lossy()
   found = report.parse(text)

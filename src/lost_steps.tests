@@ -1,6 +1,9 @@
 // Plans that have lost a whole line, as the user meets them.
+import random
+import ./drawn { Tree }
 import ./folder { Contents }
 import ./library { Library }
+import ./saved { draw_file, outline }
 import ./shorthand { expand }
 
 const whole = """
@@ -62,4 +65,76 @@ test "a step that never ran is an input, and an Append needs none" {
   )
   contents = read_file(expand(text))
   expect contents.plans.size == 1 and contents.skipped.is_empty()
+}
+
+const joins = ["Left", "Right", "Full", "Semi", "Right Semi", "Anti", "Right Anti"].flat_map(
+  kind => ["Nested Loop", "Hash", "Merge"].map(method => "{method} {kind} Join")
+)
+
+// How many inputs a whole plan gives each operation at the least, as far as the program has to
+// know.
+fn inputs_needed(title: Str) -> Int {
+  name = title.trim_prefix("Parallel ")
+  if name is "Nested Loop" | "Hash Join" | "Merge Join" or joins.has(name) { return 2 }
+  if name is "Hash" | "Sort" | "Materialize" | "Limit" | "Gather" | "Gather Merge" { 1 } else { 0 }
+}
+
+test "an operation is skipped just when it has too few inputs, whatever its name looks like" {
+  titles = joins + [
+    "Nested Loop",
+    "Hash Join",
+    "Merge Join",
+    "Hash",
+    "Sort",
+    "Materialize",
+    "Limit",
+    "Gather",
+    "Gather Merge",
+    "Merge Append",
+    "Merge on t",
+    "HashAggregate",
+    "Incremental Sort",
+    "Custom Scan (GpuJoin) on t",
+    "Custom Scan (Hash Join)",
+    `Seq Scan on "Hash Join"`,
+  ]
+  (prefix, inputs) = (each("", "Parallel "), each(0..=3))
+  for title in titles {
+    contents = read_file(expand("{prefix}{title} | 1 1{"\n  ->  Result | 1 1".repeat(inputs)}"))
+    expect (title, contents.plans.size, contents.skipped.size)
+      == if inputs < inputs_needed(title) { (title, 0, 1) } else { (title, 1, 0) }
+  }
+}
+
+// Whether each step has too few inputs, in the order that they're printed.
+fn shortages(tree: Tree) -> List<Bool> {
+  inputs = tree.children.count(child => child.heading.is_empty())
+  own: List<Bool> = [inputs < inputs_needed(tree.line.cut_text(" (").0.trim())]
+  own + tree.children.flat_map(child => shortages(child))
+}
+
+test "however it was saved, a plan is shown whole, or listed at its first step that lacks an input" (
+  seed: Int,
+) {
+  var rng = random.new(seed), lines = List<Text>()
+  var shown = List<List<Text>>(), skipped = List<Text>()
+  for entry in draw_file(edit rng) {
+    var step_lines = List<Int>()
+    for at, line in entry.lines {
+      if at == entry.first_step() or line.contains("->  ") {
+        step_lines.push(lines.size + entry.before.size + at + 1)
+      }
+    }
+
+    match shortages(entry.tree).find(true) {
+      some(step) => skipped.push("f:{step_lines[step]}: {lacks_input}")
+      none => shown.push(entry.outline())
+    }
+
+    lines.append(entry.all_lines())
+  }
+
+  contents = read_file(lines.join("\n"))
+  expect listed(contents) == skipped
+  expect contents.plans.map(found => outline(found.plan)) == shown
 }

@@ -63,6 +63,13 @@ pub spec fn is_ascending(steps: [Size]) -> Bool {
   }
 }
 
+// Whether no step shows that another is missing.
+pub spec fn Plan.has_all_inputs(self) -> Bool {
+  every node in @nodes {
+    node.children.count(child => @nodes[child].role is :input) >= node.step.min_inputs()
+  }
+}
+
 pub fn Plan.new(take root: Step) -> Plan {
   Plan { nodes: [Node { step: root, role: :input, parent: none, depth: 0 }] }
 }

@@ -77,6 +77,16 @@ pub fn Step.table_name(self) -> Str? {
 
 pub fn Step.join(self) -> Join? { join.parse(@operation) }
 
+// With fewer inputs than this, its plan has lost a step. A join goes by its whole name, since an
+// extension's, such as "Custom Scan (GpuJoin)", needn't have two.
+pub fn Step.min_inputs(self) -> Size {
+  match @operation.trim_prefix("Parallel ") {
+    "Hash" | "Sort" | "Materialize" | "Limit" | "Gather" | "Gather Merge" => 1
+    name if name == "Nested Loop" or name.ends_with(" Join") => 2
+    else => 0
+  }
+}
+
 // Such a step always runs to its end, even if nothing reads its rows.
 pub fn Step.changes_table(self) -> Bool { @operation is "Insert" | "Update" | "Delete" | "Merge" }
 
