@@ -16,12 +16,6 @@ Figures such as 5/0 are a step's expected and actual rows for one loop.
 - **Whose time is the rest of a CTE that changes a table and is only partly read?** PostgreSQL finishes
   it after the other steps, but it all comes off the scans, which get `!`. They could be charged only
   for what fits, but then timings there that really don't add up would have no flag.
-- **Should a plan be shown if a whole line of it may be lost?** It is, so rule 8 has limits, and a lost
-  step's time counts as its parent's own. psql's row count, or a join with one input, could show some
-  such losses, but would also refuse a plan that was trimmed by hand. Nothing shows that a step lost
-  both its arrow and its indentation, which makes it the start of a new plan. A first step that lost
-  all of its figures is only noticed by a header, an Execution Time or later steps that can't be
-  another plan's.
 - **Is a Limit that expected a tenth of its input always a parameter?** It's taken to be, since
   that's the planner's guess for `LIMIT $1`. So a scan 1000/3 under `LIMIT 100` says "stopped".
   Otherwise right estimates under `LIMIT $1` would get ◆.
@@ -34,15 +28,22 @@ Figures such as 5/0 are a step's expected and actual rows for one loop.
 5. A step that may have been stopped early is never blamed for too few rows.
 6. The jump key lands on the deepest step where a bad estimate began.
 7. Every plan is in exactly one group, with the plans of its shape, and the costliest group is first.
-8. No plan is left out silently, or shown with a step missing. My files are never changed.
+8. No plan is left out silently, and no whole plan is skipped.
+9. A plan whose steps show that one is missing is never shown.
+10. My files are never changed.
 
 ## Other rules
 Files
 - The database is PostgreSQL. Any file that isn't one of its text plans is listed as skipped.
 - Subfolders are read. Hidden names are ignored, and a link that leaves the folder is listed as skipped.
-- A plan with a damaged step is skipped whole. One that was cut off between two lines can't be told
-  from a whole one, so its first step says so if it has no time for the query, or is the last thing
-  in a log.
+- A plan with a damaged step is skipped whole. One that was cut off between two lines may look
+  whole, so its first step says so if it has no time for the query, or is the last thing in a log.
+- A plan has lost a step if a Nested Loop, Hash Join or Merge Join of any kind has fewer than two
+  inputs, or a Hash, Sort, Materialize, Limit, Gather or Gather Merge has none. Their Parallel forms
+  count too. A SubPlan, an InitPlan or a CTE isn't an input, and a step that never ran is one. Such a
+  plan is skipped whole, even if it was trimmed by hand, and listed at the first step that lacks an input.
+- A step that lost both its arrow and its indentation starts a new plan. A first step that lost all of
+  its figures is only noticed by a header, an Execution Time or later steps that can't be another plan's.
 - A QUERY PLAN header, a logged duration or an Execution Time with no plan that can be read is listed,
   even if the rest of its file is read. So are steps that have no figures at all.
 - If a piece of a broken line could belong to either of two plans, both may be skipped, and each is

@@ -15,7 +15,7 @@ fn expect_no_loss(entries: [Entry], damaged: Size) {
   for at, entry in entries {
     first = last + 1
     last += entry.all_lines().size
-    shown = found.plans.filter(each => first <= each.line_number <= last)
+    shown = found.plans.filter(each => first <= each.line_number() <= last)
     is_listed = (found.damaged_lines + found.unread_lines).any(line => first <= line <= last)
 
     // With nothing between two plans, a piece of a broken line could belong to either.
@@ -137,7 +137,7 @@ test "a file that ends early never shows part of a plan without saying so" (seed
   kept = (above + entry.lines[..target.at]).map(line => "{line}\n").join("")
   for size in 0..=target.line().size {
     found = report.parse(kept + target.line().first_bytes(size))
-    for shown in found.plans.filter(each => each.line_number > above.size) {
+    for shown in found.plans.filter(each => each.line_number() > above.size) {
       said = explain.lines(Analysis.new("cut", shown.plan), 0)
       expect said.any(line => line.text.ends_with("may have lost its last steps."))
     }

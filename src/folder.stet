@@ -1,7 +1,7 @@
 // Reads the saved plans. This is the only module that touches files.
 import io
 import ./analysis { Analysis }
-import ./report
+import ./report { Found }
 
 // A file, or a part of one, that gave no plan.
 pub data Skipped { name: Text, reason: Text }
@@ -63,10 +63,24 @@ pub fn Contents.add_file(edit self, name: Str, bytes: [u8]) {
   }
 
   has_several = found.plans.size + found.damaged_lines.size + found.unread_lines.size > 1
-  for each in take found.plans {
-    label = if has_several { "{name}:{each.line_number}" } else { name }
-    @plans.push(Analysis.new(label, each.plan))
+  for each in take found.plans { @add_plan(name, has_several, each) }
+}
+
+fn Contents.add_plan(edit self, name: Str, has_several: Bool, take found: Found) {
+  // A whole plan is kept, and any other is listed.
+  claim if (old found).plan.has_all_inputs() {
+    @plans.size == old @plans.size + 1 and @skipped == old @skipped
+  } else {
+    @plans.size == old @plans.size and @skipped.size == old @skipped.size + 1
   }
+
+  if found.plan.step_lacking_input() is some(at) {
+    line = found.step_lines[at]
+    return @skip("{name}:{line}", "this step lacks an input, so its plan is left out")
+  }
+
+  label = if has_several { "{name}:{found.line_number()}" } else { name }
+  @plans.push(Analysis.new(label, found.plan))
 }
 
 fn Contents.skip(edit self, name: Str, reason: Str) { @skipped.push(Skipped { name, reason }) }

@@ -10,7 +10,7 @@ fn names(contents: Contents) -> List<Text> { contents.plans.map(found => found.n
 
 test "plans are read from a folder and those below it, apart from hidden ones" {
   for name in ["b.txt", "a/c.plan", ".git/d", "a/.e.swp"] { write("plans/{name}", "Result | 1 1") }
-  write("plans/log", "Result | 1 1\n\nLimit | 1 1")
+  write("plans/log", "Result | 1 1\n\nAppend | 1 1")
   contents = load("plans")
   expect names(contents) == ["a/c.plan", "b.txt", "log:1", "log:3"] and contents.skipped.is_empty()
 }

@@ -108,3 +108,12 @@ pub fn Plan.inputs(self, at: Size) -> List<Size> {
 
   @nodes[at].children.filter(child => @nodes[child].role is :input)
 }
+
+// The first step that has too few inputs, which shows that a step has been lost.
+pub fn Plan.step_lacking_input(self) -> Size? {
+  claim (result is none) == @has_all_inputs()
+
+  try @nodes.find_where(
+    node => node.children.count(child => @nodes[child].role is :input) < node.step.min_inputs()
+  )
+}

@@ -3,7 +3,9 @@ import ./plan { Plan, Role }
 import ./step { Step }
 import ./step_line
 
-pub data Found { line_number: Size, plan: Plan }
+pub data Found { plan: Plan, step_lines: List<Size> }
+
+pub fn Found.line_number(self) -> Size { @step_lines[0] }
 
 pub data Report {
   plans: List<Found> = [],
@@ -74,7 +76,10 @@ fn Reader.add_line(edit self, line_number: Size, column: Size, line: Str) {
       and (@open_steps() == (old self).open_steps() + 1 or @state is :skipping_damage)
   }
 
-  if line.strip_prefix("-> ") is some(rest) and @add_step(column, rest.trim()) { return }
+  if line.strip_prefix("-> ") is some(rest) and @add_step(line_number, column, rest.trim()) {
+    return
+  }
+
   if @is_damaged_step(line) {
     @reject_plan(line_number)
     if not step_line.has_measurements(line) { @state = :skipping_cut_step }
@@ -114,7 +119,7 @@ fn Reader.add_line(edit self, line_number: Size, column: Size, line: Str) {
 
     // After a line that isn't this plan's it could be either, so both are reported.
     if @state is :reading(draft) and draft.is_in_footer {
-      @report.unread_lines.push(draft.found.line_number)
+      @report.unread_lines.push(draft.found.line_number())
     }
 
     @reject_plan(line_number)
@@ -145,14 +150,14 @@ fn Reader.start_plan(edit self, line_number: Size, column: Size, take root: Step
   @header_line = none
   var plan = Plan.new(root)
   plan.execution_time = @logged_time.take()
-  @state = :reading(Draft { found: Found { line_number, plan }, margin: column })
+  @state = :reading(Draft { found: Found { plan, step_lines: [line_number] }, margin: column })
 }
 
 // Returns false if the line isn't a step of the plan that's being read.
-fn Reader.add_step(edit self, column: Size, line: Str) -> Bool {
+fn Reader.add_step(edit self, line_number: Size, column: Size, line: Str) -> Bool {
   if edit @state is :reading(draft) and step_line.parse(line) is some(step) {
     if draft.accepts(column, step) {
-      draft.add_step(column, step)
+      draft.add_step(line_number, column, step)
       return true
     }
   }
@@ -190,10 +195,11 @@ fn Draft.accepts(self, column: Size, step: Step) -> Bool {
     and (not step.has_run() or (step.actual?.time is not none) == @found.plan.is_timed())
 }
 
-fn Draft.add_step(edit self, column: Size, take step: Step) {
+fn Draft.add_step(edit self, line_number: Size, column: Size, take step: Step) {
   @close_steps(column)
   parent = if @ancestors.last() is some((_, at)) { at } else { 0 }
   at = @found.plan.add_step(parent, replace(edit @next_role, :input), step)
+  @found.step_lines.push(line_number)
   @ancestors.push((column, at))
 
   // What seemed to be the footer was the rest of a detail that had been wrapped.

@@ -63,7 +63,7 @@ test "a log holds many plans, each with its own time" {
   entry = "ms  plan:\n\tQuery Text: select a\n\t  -> 'b'\n\tSort@\n\t  ->  Result@\n"
   log = "10:00 LOG:  duration: 7.000 {entry}10:01 LOG:  duration: 9.000 {entry}Result@"
   expect plans_of(log).map(found => found.total_time()) == [7000, 9000, 2000]
-  expect report_of(log).plans.map(found => found.line_number) == [4, 9, 11]
+  expect report_of(log).plans.map(found => found.line_number()) == [4, 9, 11]
 }
 
 test "a logged query with a column named cost keeps its time" {
@@ -119,7 +119,7 @@ test "a damaged plan is reported once, and the plans around it are kept" {
   )
   found = report_of("Result@\nAppend@\n{bad_line}\n  ->  Result@\nLimit@")
   expect found.damaged_lines == [3]
-  expect found.plans.map(kept => kept.line_number) == [1, 5]
+  expect found.plans.map(kept => kept.line_number()) == [1, 5]
 }
 
 test "steps whose first line is missing or damaged are reported" {

@@ -165,7 +165,7 @@ test "every plan in a file is read whole, with its own time and line number" (se
     == entries.map(entry => entry.time)
   for at, each in found.plans {
     expect each.plan.nodes.map(node => node.details.join("\n")) == details_of(entries[at].tree)
-    expect lines[each.line_number - 1].contains(entries[at].tree.line.cut('"').0)
+    expect lines[each.line_number() - 1].contains(entries[at].tree.line.cut('"').0)
   }
 }
 

@@ -15,6 +15,6 @@ test "the selected shape's plans are listed, the slowest first" {
 }
 
 test "a shape that was never timed has no time or share" {
-  mixed = library_of("Result | 1 1\nSort  (cost=0.00..0.01 rows=5 width=4)")
-  expect squeezed(frame_after(mixed, "").text()).contains("2 – 1 no table · Sort")
+  mixed = library_of("Result | 1 1\nAppend  (cost=0.00..0.01 rows=5 width=4)")
+  expect squeezed(frame_after(mixed, "").text()).contains("2 – 1 no table · Append")
 }
