@@ -67,6 +67,12 @@ test "a step that never ran is an input, and an Append needs none" {
   expect contents.plans.size == 1 and contents.skipped.is_empty()
 }
 
+test "a whole plan opens, even if a line of a string in it looks like a heading" {
+  string = each("'see\n  CTE c'", "'see\n  SubPlan 1\n  below'")
+  contents = read_file(expand("Sort | 1 1\n  Sort Key: ({string})\n  ->  Result | 1 1"))
+  expect contents.plans.size == 1 and contents.skipped.is_empty()
+}
+
 const joins = ["Left", "Right", "Full", "Semi", "Right Semi", "Anti", "Right Anti"].flat_map(
   kind => ["Nested Loop", "Hash", "Merge"].map(method => "{method} {kind} Join")
 )

@@ -86,6 +86,12 @@ test "a string that's never closed ends at the next step" {
   expect found[0].nodes[1].details.is_empty()
 }
 
+test "a heading still counts after a string that's never closed" {
+  found = plans_of("Result@\n  ->  Result@\n        Filter: (a = 'b\n  SubPlan 1\n    ->  Result@")
+  expect found[0].nodes[2].role == :sub_plan("1")
+  expect found[0].nodes[2].parent == 0
+}
+
 test "an arrow inside a string isn't a step" {
   expect plans_of("Sort@\n  Sort Key: ('a\n-> b'::text)\n  ->  Result@")[0].nodes.size == 2
 }
