@@ -32,6 +32,8 @@ const details = [
   "Filter: ((doc -> 'a'::text) = $0)",
   "Filter: (note = '(cost=1..2)'::text)",
   "Filter: (note = 'two\nlines'::text)",
+  "Filter: (note = 'see\nCTE c'::text)",
+  "Filter: (note = 'see\nSubPlan 2\nInitPlan 1\nbelow'::text)",
   "Buffers: shared hit=4",
 ]
 
@@ -115,7 +117,7 @@ fn draw_entry(edit rng: Rng) -> Entry {
   if client is :psql | :bordered | :boxed { after.push("(9 rows)") }
   if rng.chance(0.5) { after.push("") }
 
-  // A string's second line isn't indented.
+  // A string's second line needn't be indented.
   text = tree.text().lines().map(line => if line.contains("lines'") { line.trim() } else { line })
   Entry { client, tree, time, before, lines: all_framed(client, text.join("\n")), after }
 }
