@@ -21,7 +21,7 @@ type Draft {
   found: Found,
   margin: Size,                        // The first line's indentation.
   ancestors: List<(Size, Size)> = [],  // The column and position of each step that's still open.
-  next_role: Role = :input,
+  heading: (Size, Role)? = none,       // The column and role of one that's waiting for its step.
   is_in_footer: Bool = false,
   open_quote: u8? = none,  // Set if the last detail ended inside a string or a quoted name.
 }
@@ -95,8 +95,10 @@ fn Reader.add_line(edit self, line_number: Size, column: Size, line: Str) {
   }
 
   if edit @state is :reading(draft) and draft.is_indented(column) and heading(line) is some(role) {
-    draft.close_steps(column)
-    draft.next_role = role
+    draft.heading = (column, role)
+
+    // Inside a string it's only a heading if that was cut short, and so is never closed.
+    if draft.open_quote is not none { draft.add_detail(line) }
     return
   }
 
@@ -196,9 +198,10 @@ fn Draft.accepts(self, column: Size, step: Step) -> Bool {
 }
 
 fn Draft.add_step(edit self, line_number: Size, column: Size, take step: Step) {
-  @close_steps(column)
+  (heading_column, role) = @heading.take() else (column, Role.input)
+  @close_steps(min(heading_column, column))
   parent = if @ancestors.last() is some((_, at)) { at } else { 0 }
-  at = @found.plan.add_step(parent, replace(edit @next_role, :input), step)
+  at = @found.plan.add_step(parent, role, step)
   @found.step_lines.push(line_number)
   @ancestors.push((column, at))
 
@@ -211,7 +214,12 @@ fn Draft.add_detail(edit self, line: Str) {
   @found.plan.add_detail(line)
   for byte in line.bytes {
     if byte is not '\'' | '"' { continue }
-    if @open_quote is none { @open_quote = byte } else if @open_quote == byte { @open_quote = none }
+    if @open_quote is none {
+      @open_quote = byte
+    } else if @open_quote == byte {
+      @open_quote = none
+      @heading = none
+    }
   }
 }
 
