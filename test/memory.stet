@@ -1,0 +1,42 @@
+// Runs the built program beside large files that hold few plans or none, and checks its memory.
+import io
+import random
+import ./player { play }
+
+const saved_plan: [u8] = embed "../examples/revenue-lisbon.txt"
+const megabyte = 1_000_000
+
+// Saves `filler` again and again, so that this script stays small itself.
+fn save_large(path: Path, megabytes: Int, before: [u8], filler: [u8], after: [u8]) {
+  io.save_with(path, durable: false, add => {
+    add(before)
+    for _ in 0..(megabytes * megabyte).ceil_div(filler.size) { add(filler) }
+    add(after)
+  })
+}
+
+fn expect_under(megabytes: Int, what: Str, exchanges: [(Str, Str)]) {
+  peak = play(exchanges)
+  if peak >= megabytes * megabyte { panic("{what} took {peak / megabyte} MB") }
+}
+
+fn check_exports() {
+  var rng = random.new(1)
+  rows = "1042,Lisbon,19.99\n".repeat(10_000)
+  io.make_folders("plans")
+  io.save("plans/plan.txt", saved_plan)
+  save_large("plans/export.csv", 300, "", rows, "")
+  save_large("plans/noise.bin", 300, "", rng.bytes(megabyte), "")
+  expect_under(100, "a folder with two exports", [
+    ("", "1 plan in 1 shape"),
+    ("x", "export.csv: no plan found"),
+    ("", "noise.bin: no plan found"),
+    ("\r", "q quit"),
+  ])
+
+  io.append_lines("plans/export.csv", concat(["\n", saved_plan]))
+  expect_under(100, "a plan at the end of an export", [("", "2 plans in 1 shape")])
+  io.remove_tree("plans")
+}
+
+fn main() { check_exports() }
