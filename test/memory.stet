@@ -39,4 +39,32 @@ fn check_exports() {
   io.remove_tree("plans")
 }
 
-fn main() { check_exports() }
+const step = "Result  (cost=0.00..1.00 rows=1 width=4)\n"
+
+// Each is twice as large as the memory that's allowed, so no large part of it can be kept. The
+// reader meets it after a whole plan, after one with no footer, and after a damaged one.
+fn check_fillers() {
+  fillers: List<(Str, Text)> = [
+    ("empty lines", "\r\n"),
+    ("quoted rows", "\"it's\",\"a \"\"row\"\"\"\n"),
+    ("a table", " id | name\n     7 | Lisbon\n"),
+    ("a log", "LOG:  statement: select a\n\t  -> 'b' where (cost=5)\n"),
+    ("JSON", "\{\n  \"Node Type\": \"Result\"\n}\n"),
+    ("long lines", "x".repeat(megabyte) + "\n"),
+  ]
+  io.make_folders("plans")
+  for (what, filler) in fillers {
+    piece = filler.repeat(megabyte.ceil_div(filler.size))
+    save_large("plans/whole", 40, saved_plan, piece, saved_plan)
+    save_large("plans/bare", 40, step, piece, saved_plan)
+    save_large("plans/damaged", 40, "{step}  ->  Seq Sc\n", piece, saved_plan)
+    expect_under(20, what, [("", "5 plans in 2 shapes")])
+  }
+
+  io.remove_tree("plans")
+}
+
+fn main() {
+  check_fillers()
+  check_exports()
+}
