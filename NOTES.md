@@ -48,6 +48,10 @@ Files
   even if the rest of its file is read. So are steps that have no figures at all.
 - If a piece of a broken line could belong to either of two plans, both may be skipped, and each is
   listed. One plan can be listed at several lines.
+- Memory doesn't grow with the parts of a file that hold no plan, beyond its longest line. Until a
+  plan's footer, the lines that are indented under it, or follow a string that's never closed, are its
+  details, and are kept.
+- A file that's rewritten as it's read is read again, and is listed if that happens three times.
 - With no plans at all, the program says why and exits with 1.
 - Plans saved without ANALYZE, TIMING or COSTS open, with a dash for each missing figure.
 

@@ -3,6 +3,7 @@ import extra/term_ui as ui
 import extra/tui { Frame }
 import ./folder { Contents }
 import ./library { Library }
+import ./report
 import ./shorthand
 import ./view { State }
 
@@ -16,14 +17,14 @@ const examples = embed "../examples/"
 
 pub fn example_library() -> Library {
   var contents = Contents {}
-  for (name, bytes) in examples { contents.add_file(name, bytes) }
+  for (name, bytes) in examples { contents.add_file(name, report.parse(bytes.utf8_lossy())) }
   Library.new(contents)
 }
 
 // Takes one file's text, in shorthand.
 pub fn library_of(text: Str) -> Library {
   var contents = Contents {}
-  contents.add_file("plan", shorthand.expand(text))
+  contents.add_file("plan", report.parse(shorthand.expand(text)))
   Library.new(contents)
 }
 

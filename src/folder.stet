@@ -1,7 +1,8 @@
 // Reads the saved plans. This is the only module that touches files.
 import io
 import ./analysis { Analysis }
-import ./report { Found }
+import ./decoder { Decoder }
+import ./report { Found, Report }
 
 // A file, or a part of one, that gave no plan.
 pub data Skipped { name: Text, reason: Text }
@@ -19,7 +20,7 @@ pub fn load(path: Path) -> Contents {
 
   var contents = Contents {}
   if io.stat(path)?.kind != :folder {
-    contents.add_file(path.display(), io.read(path))
+    contents.add_file(path.display(), read_report(path))
     return contents
   }
 
@@ -41,17 +42,41 @@ fn is_hidden(name: Str) -> Bool { name.starts_with(".") or name.contains("/.") }
 fn Contents.add_entry(edit self, entry: io.WalkEntry) {
   // Reading a pipe or a device could wait for ever.
   if io.stat(entry.path)?.kind != :file { return @skip(entry.name, "not a regular file") }
-  @add_file(entry.name, io.read(entry.path))
+  @add_file(entry.name, read_report(entry.path))
 }
 
-pub fn Contents.add_file(edit self, name: Str, bytes: [u8]) {
+const tries_if_rewritten = 3
+
+// A file that's rewritten meanwhile is read again, or it could give parts of two plans as one. One
+// that only grows is taken for a log.
+fn read_report(path: Path) -> Report {
+  file = io.open(path)
+  for _ in 0..tries_if_rewritten {
+    before = file.stat()
+    found = read_in_pieces(file) catch e {
+      if file.stat() == before { fail e }
+      continue
+    }
+
+    after = file.stat()
+    if before.kind is not :file or after == before or after.size > before.size { return found }
+  }
+
+  fail file.error(:changed)
+}
+
+fn read_in_pieces(file: io.File) -> Report {
+  var decoder = Decoder.new(), reader = report.Reader.new()
+  file.read_with(bytes => decoder.add(bytes, lines => reader.add_lines(lines)))
+  decoder.finish(lines => reader.add_lines(lines))
+  reader.finish()
+}
+
+pub fn Contents.add_file(edit self, name: Str, take found: Report) {
   claim if (old self).has_only_whole_plans() { @has_only_whole_plans() }
 
-  // A stray byte in a condition's string shouldn't cost the whole plan.
-  text = bytes.utf8_lossy()
-  found = report.parse(text)
   if found.plans.is_empty() and found.damaged_lines.is_empty() {
-    return @skip(name, why_no_plan(text))
+    return @skip(name, why_no_plan(found))
   }
 
   for line in found.damaged_lines {
@@ -85,7 +110,7 @@ fn Contents.add_plan(edit self, name: Str, has_several: Bool, take found: Found)
 
 fn Contents.skip(edit self, name: Str, reason: Str) { @skipped.push(Skipped { name, reason }) }
 
-fn why_no_plan(text: Str) -> Str {
-  is_structured = ["Node Type", "Node-Type"].any(key => text.contains(key))
-  if is_structured { "save it with FORMAT TEXT, not as JSON, YAML or XML" } else { "no plan found" }
+fn why_no_plan(found: Report) -> Str {
+  if not found.has_other_format { return "no plan found" }
+  "save it with FORMAT TEXT, not as JSON, YAML or XML"
 }

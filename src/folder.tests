@@ -20,6 +20,13 @@ test "one file can be opened, even with bytes that aren't UTF-8" {
   expect names(load("one")) == ["one"]
 }
 
+test "a file that's read in many pieces gives every plan, at its own line" {
+  write("log", "Result | 1 1\n  Filter: (a = 'è')\r\n\n".repeat(3000))
+  contents = load("log")
+  expect names(contents) == List.filled_by(3000, at => "log:{3 * at + 1}")
+  expect contents.plans.all(found => found.plan.nodes[0].details == ["Filter: (a = 'è')"])
+}
+
 test "every file that gives no plan is listed, with the reason" {
   write("plans/cut", "Result | 1 1\nSort | 1 1\n  ->  Seq Sc")
   write("plans/json", `[{"Plan": {"Node Type": "Result"}}]`)
@@ -47,7 +54,7 @@ test "a plan in another format is listed, even in a file with others that can be
 
 test "a file that can't be read doesn't stop the others" {
   for name in ["a", "b"] { write("plans/{name}", "Result | 1 1") }
-  Fs.read.answer_next(:failed(:denied))
+  file_details.chmod("plans/a", 0)
   contents = load("plans")
   expect names(contents) == ["b"]
   expect contents.skipped == [Skipped { name: "a", reason: "access is denied" }]
@@ -86,4 +93,46 @@ test "however the disk fails, each file is read or listed, and none is changed" 
 
 test "a missing folder is a failure" {
   expect load("nowhere") fails io.Error { reason: :missing, .. }
+}
+
+test "a file that's rewritten as it's read is read again" {
+  write("plan", "Seq Scan on a | 1 1")
+  earlier = io.open("plan").stat()
+  Fs.write_file("plan", expand("Seq Scan on b | 1 1"))
+
+  // The first try starts before the change, and finds the file emptied, or gets only zeros.
+  Disk.stat_file.answer_next(:ok(earlier))
+  Disk.read_at_yielding.answer_next(:ok(each(0, earlier.size)))
+  expect load("plan").plans.map(found => found.plan.root().title) == ["Seq Scan on b"]
+}
+
+test "a log that grows as it's read is only read once" {
+  write("log", "Result | 1 1\n")
+  earlier = io.open("log").stat()
+  io.append_lines("log", "LOG:  checkpoint starting\n")
+  Disk.stat_file.answer_next(:ok(earlier))
+  reads_before = Disk.read_at_yielding.calls.size
+  expect names(load("log")) == ["log"]
+  expect Disk.read_at_yielding.calls[reads_before..].count(call => call.args.at == 0) == 1
+}
+
+test "a file that keeps changing is listed" {
+  var versions = List<system.Stat>()
+  for _ in 0..3 * tries_if_rewritten {
+    Fs.time += 1_000_000_000
+    Fs.write_file("plans/a", expand("Result | 1 1"))
+    versions.push(io.open("plans/a").stat())
+  }
+
+  for version in versions { Disk.stat_file.answer_next(:ok(version)) }
+  expect load("plans").skipped
+    == [Skipped { name: "a", reason: "it has changed since it was read" }]
+}
+
+test "a file that fails as it's read is listed, and none of its plans is shown" {
+  write("plans/a", "Result | 1 1\n\nResult | 1 1")
+  Disk.read_at_yielding.answer_next(:failed(:denied))
+  contents = load("plans")
+  expect contents.plans.is_empty()
+  expect contents.skipped == [Skipped { name: "a", reason: "access is denied" }]
 }

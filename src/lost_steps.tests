@@ -3,6 +3,7 @@ import random
 import ./drawn { Tree }
 import ./folder { Contents }
 import ./library { Library }
+import ./report
 import ./saved { draw_file, outline }
 import ./shorthand { expand }
 
@@ -25,7 +26,7 @@ fn without_line(number: Size) -> Text {
 
 fn read_file(text: Str) -> Contents {
   var contents = Contents {}
-  contents.add_file("f", text)
+  contents.add_file("f", report.parse(text))
   contents
 }
 
@@ -36,10 +37,10 @@ fn listed(contents: Contents) -> List<Text> {
 test "a plan that has lost a step is listed at the step that lacks it" {
   var contents = Contents {}
   for (name, lost) in [("a.txt", 3), ("b.txt", 4), ("c.txt", 5)] {
-    contents.add_file(name, without_line(lost))
+    contents.add_file(name, report.parse(without_line(lost)))
   }
 
-  contents.add_file("join.txt", whole)
+  contents.add_file("join.txt", report.parse(whole))
   expect listed(contents) == ["a.txt:1", "b.txt:1", "c.txt:4"].map(at => "{at}: {lacks_input}")
   expect contents.plans.map(found => found.timings.map(timing => timing.own()))
     == [[11_000, 50_000, 1000, 398_000]]

@@ -14,6 +14,8 @@ pub data Report {
   damaged_lines: List<Size> = [],
   // A line of each other plan that was left out, such as the header of one in JSON.
   unread_lines: List<Size> = [],
+  // Whether a plan in JSON, YAML or XML was seen. They're only looked for until a plan is read.
+  has_other_format: Bool = false,
 }
 
 // A plan whose lines are still being read.
@@ -34,26 +36,52 @@ type State =
   // could pass for the first step of a new plan, as "Left Join  (cost=…)" would.
   | skipping_cut_step
 
-type Reader {
+pub type Reader {
   report: Report = Report {},
+  line_count: Size = 0,
   state: State = :between_plans,
   header_line: Size? = none,  // Where a plan was announced, until its first step comes.
   logged_time: Size? = none,  // auto_explain gives the query's time before its plan.
 }
 
 pub fn parse(text: Str) -> Report {
-  var reader = Reader {}
-  for index, framed in text.trim_prefix("\u{feff}").lines() {
-    line = without_frame(framed)
-    if not line.is_blank() { reader.add_line(index + 1, indentation(line), line.trim()) }
+  var reader = Reader.new()
+  reader.add_lines(text)
+  reader.finish()
+}
+
+pub fn Reader.new() -> Reader { Reader {} }
+
+// Takes the next lines, with an LF between each two and none after the last.
+pub fn Reader.add_lines(edit self, lines: Str) {
+  var text = lines
+  while @line_count == 0 and text.strip_prefix("\u{feff}") is some(rest) { text = rest }
+
+  for framed in text.split('\n') {
+    @line_count += 1
+    line = framed.trim_end()
+    match inside(line, "\"") {
+      some(quoted) => @add_unframed(quoted.replace("\"\"", "\""))  // pgAdmin quotes each line.
+      none => @add_unframed(without_frame(line))
+    }
   }
 
-  if edit reader.state is :reading(draft) and not draft.is_in_footer {
+  if @report.plans.is_empty() and ["Node Type", "Node-Type"].any(key => text.contains(key)) {
+    @report.has_other_format = true
+  }
+}
+
+fn Reader.add_unframed(edit self, line: Str) {
+  if not line.is_blank() { @add_line(@line_count, indentation(line), line.trim()) }
+}
+
+pub fn Reader.finish(take self) -> Report {
+  if edit @state is :reading(draft) and not draft.is_in_footer {
     draft.found.plan.ends_log = draft.found.plan.execution_time is not none
   }
 
-  reader.end_report()
-  reader.report
+  @end_report()
+  @report
 }
 
 // The number of steps in the plan that's being read, if there is one.
@@ -260,16 +288,14 @@ fn logged_time(line: Str) -> Size? {
   step_line.parse_time(try time)
 }
 
-// Removes what a client puts around each line: pgAdmin's quotes, or psql's borders and labels. A
-// line that was cut short has only the opening one.
-fn without_frame(framed: Str) -> Text {
-  line = framed.trim_end()
-  if inside(line, "\"") is some(quoted) { return quoted.replace("\"\"", "\"") }
+// Removes psql's borders and labels.
+fn without_frame(line: Str) -> Str {
   if line.starts_with("-[ RECORD ") { return "" }
 
   inside(line, "|") else inside(line, "│") else line.trim_prefix("QUERY PLAN |")
 }
 
+// A line that was cut short has only the opening mark.
 fn inside(line: Str, mark: Str) -> Str? { (try line.strip_prefix(mark)).trim_suffix(mark) }
 
 fn indentation(line: Str) -> Size {
