@@ -1,6 +1,8 @@
 import file_details
 import system { FakeDisk }
-import ./shorthand { expand }
+import ./library { Library }
+import ./lost_steps
+import ./shorthand { expand, utf16 }
 
 with Fs, Disk, FileInfo, FileControl = FakeDisk.new()
 
@@ -18,6 +20,17 @@ test "plans are read from a folder and those below it, apart from hidden ones" {
 test "one file can be opened, even with bytes that aren't UTF-8" {
   Fs.files["one"] = concat([expand("Result | 1 1\n  Filter: (a = '"), [0xe9], "')"])
   expect names(load("one")) == ["one"]
+}
+
+test "a plan that was saved as UTF-16 has the same shape as in UTF-8" {
+  text = lost_steps.whole.replace("customers", "clientès")
+  write("plans/plain", text)
+  Fs.files["plans/little"] = utf16(text.replace("\n", "\r\n"), :little_endian)
+  Fs.files["plans/big"] = utf16(text, :big_endian)
+  found = Library.new(load("plans"))
+  expect found.skipped.is_empty() and found.plan_count() == 3
+  expect found.shapes.map(shape => shape.group.total_time) == [1_383_000]
+  expect found.shapes_matching("entè") == [0]
 }
 
 test "a file that's read in many pieces gives every plan, at its own line" {

@@ -7,7 +7,7 @@ import ./report
 import ./saved { draw_file, outline }
 import ./shorthand { expand }
 
-const whole = """
+pub const whole = """
   Hash Join  (cost=30.00..900.00 rows=5000 width=8) (actual time=400.000..460.000 rows=5000 loops=1)
     Hash Cond: (o.customer_id = c.id)
     ->  Seq Scan on orders o  (cost=0.00..700.00 rows=5000 width=8) (actual time=0.010..50.000 rows=5000 loops=1)

@@ -19,3 +19,16 @@ fn expand_line(line: Str) -> Text {
   time = numbers.get(2) else "1"
   "{estimated} (actual time=0.000..{time} rows={numbers[1]} loops={numbers.get(3) else "1"})"
 }
+
+pub type ByteOrder = little_endian | big_endian
+
+// The text as Windows PowerShell saves it, with a byte order mark.
+pub fn utf16(text: Str, order: ByteOrder) -> List<u8> {
+  var units: List<u16> = [0xfeff], bytes = List<u8>()
+  units.extend_utf16(text)
+  for unit in units {
+    if order is :big_endian { bytes.put_be16(unit) } else { bytes.put_le16(unit) }
+  }
+
+  bytes
+}
