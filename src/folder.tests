@@ -1,8 +1,10 @@
 import file_details
+import random
 import system { FakeDisk }
 import ./library { Library }
 import ./lost_steps
-import ./shorthand { expand, utf16 }
+import ./saved
+import ./shorthand { ByteOrder, expand, utf16 }
 
 with Fs, Disk, FileInfo, FileControl = FakeDisk.new()
 
@@ -31,6 +33,18 @@ test "a plan that was saved as UTF-16 has the same shape as in UTF-8" {
   expect found.skipped.is_empty() and found.plan_count() == 3
   expect found.shapes.map(shape => shape.group.total_time) == [1_383_000]
   expect found.shapes_matching("entè") == [0]
+}
+
+test "any file gives the same plans and the same skipped lines in UTF-16 as in UTF-8" (seed: Int) {
+  var rng = random.new(seed)
+  lines = saved.draw_file(edit rng).flat_map(entry => entry.all_lines()).join("\r\n")
+  text = each(lines, lines.first_bytes(rng.below(lines.size)), `[{"Node Type": "Result"}]`)
+  Fs.files["plans/a"] = copy text.bytes
+  plain = load("plans")
+  Fs.files["plans/a"] = utf16(text, each(ByteOrder.all))
+  wide = load("plans")
+  expect wide.skipped == plain.skipped and names(wide) == names(plain)
+  expect wide.plans.map(found => found.plan) == plain.plans.map(found => found.plan)
 }
 
 test "a file that's read in many pieces gives every plan, at its own line" {
