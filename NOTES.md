@@ -35,6 +35,8 @@ Figures such as 5/0 are a step's expected and actual rows for one loop.
 ## Other rules
 Files
 - The database is PostgreSQL. Any file that isn't one of its text plans is listed as skipped.
+- A file that begins with a UTF-16 byte order mark, in either order, gives just what the same text
+  gives in UTF-8. Any other is read as UTF-8.
 - Subfolders are read. Hidden names are ignored, and a link that leaves the folder is listed as skipped.
 - A plan with a damaged step is skipped whole. One that was cut off between two lines may look
   whole, so its first step says so if it has no time for the query, or is the last thing in a log.

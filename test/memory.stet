@@ -41,6 +41,8 @@ fn check_exports() {
 
 const step = "Result  (cost=0.00..1.00 rows=1 width=4)\n"
 
+fn utf16(ascii: Str) -> List<u8> { ascii.bytes.flat_map(byte => [byte, 0]) }
+
 // Each is twice as large as the memory that's allowed, so no large part of it can be kept. The
 // reader meets it after a whole plan, after one with no footer, and after a damaged one.
 fn check_fillers() {
@@ -61,6 +63,9 @@ fn check_fillers() {
     expect_under(20, what, [("", "5 plans in 2 shapes")])
   }
 
+  rows = utf16("1042,Lisbon,19.99\r\n".repeat(10_000))
+  save_large("plans/utf16", 40, [0xff, 0xfe], rows, utf16(step))
+  expect_under(20, "UTF-16", [("", "6 plans in 2 shapes")])
   io.remove_tree("plans")
 }
 
