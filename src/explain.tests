@@ -60,6 +60,16 @@ test "parallel and shared time are explained" {
     == "9.000 ms − 7.000 in CTEs and subplans = 2.000 its own"
 }
 
+test "a Gather's own SubPlan didn't run in its workers" {
+  text = """
+    Gather | 9 9 130
+      ->  Parallel Seq Scan on a | 3 3 100 3
+      SubPlan 1
+        ->  Result | 1 1 2 9
+    """
+  expect not texts(text, 2).any(line => line.contains("in parallel"))
+}
+
 test "what a report leaves out is explained" {
   expect texts("Result | 1 1", 0)[2].contains("may have lost its last steps")
   expect texts("Result  (cost=0.00..0.01 rows=5 width=4)", 0)[1].contains("EXPLAIN ANALYZE")
