@@ -1,3 +1,4 @@
+import ./drawn { Tree }
 import ./shorthand { plan_of }
 
 fn texts(text: Str, at: Size) -> List<Text> {
@@ -68,6 +69,33 @@ test "a Gather's own SubPlan didn't run in its workers" {
         ->  Result | 1 1 2 9
     """
   expect not texts(text, 2).any(line => line.contains("in parallel"))
+}
+
+// Each step is under the one before it, with this heading or as an input.
+type Link = input | sub_plan | init_plan | cte
+
+// A Gather, with these details, over a step for each link.
+fn gather_over(links: [Link], details: [Text]) -> Text {
+  var below = List<Tree>()
+  for link in links.reversed() {
+    heading = ["", "SubPlan 1", "InitPlan 2", "CTE c"][Int(link)]
+    below = [Tree { line: "Result | 1 1", heading, children: below }]
+  }
+
+  Tree { line: "{each("Gather", "Gather Merge")} | 1 1", details, children: below }.text()
+}
+
+// The workers run a Gather's input, and the inputs and SubPlans of the steps that they run.
+fn is_in_workers(links: [Link]) -> Bool {
+  links.first() == :input and links.all(link => link is :input | :sub_plan)
+}
+
+test "just the steps that a Gather's workers run are said to have run in parallel" {
+  links = [each(Link.all), each(Link.all), each(Link.all)]
+  text = gather_over(links, [])
+  for at in 0..=links.size {
+    expect texts(text, at).any(line => line.contains("in parallel")) == is_in_workers(links[..at])
+  }
 }
 
 test "what a report leaves out is explained" {
