@@ -80,7 +80,7 @@ fn is_parallel(plan: Plan, start: Size) -> Bool {
   var at = start
   while plan.nodes[at].parent is some(parent) {
     if plan.nodes[at].role is :cte(_) | :init_plan(_) { return false }
-    if plan.nodes[parent].step.is_gather() { return true }
+    if plan.nodes[at].role is :input and plan.nodes[parent].step.is_gather() { return true }
     at = parent
   }
 
