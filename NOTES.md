@@ -9,10 +9,6 @@ Figures such as 5/0 are a step's expected and actual rows for one loop.
   less than one row. So if the table was empty in 95 loops of 100 and averaged 2, a right estimate on
   the outer side gets ◆, against rule 5. To excuse them all would hide real ones in recursive queries
   and, unless they're told apart, in parallel ones.
-- **Should estimates under a Gather be corrected for the workers that were launched?** They aren't, and
-  go by the report's own figures. So with 12 planned and none launched, a right estimate gets ◆ ↑12×,
-  and with 2 planned, one that's about 4 times out does. A correction would have to copy the planner's
-  formula, and "Off by" would no longer be the ratio of the figures beside it.
 - **Whose time is the rest of a CTE that changes a table and is only partly read?** PostgreSQL finishes
   it after the other steps, but it all comes off the scans, which get `!`. They could be charged only
   for what fits, but then timings there that really don't add up would have no flag.
@@ -100,6 +96,9 @@ Estimates
   it's a Sort or a Materialize, the step under it stands in for it. The panel names the step where
   that side's error began, unless the join had no rows to keep. An error there in the same direction
   isn't inherited.
+- Estimates under a Gather go by the report's own figures, and so does ◆. If a Gather or a Gather Merge
+  ran and launched fewer workers than it planned, each step that ran in parallel under it says so after
+  its rows. An InitPlan, a CTE and the Gather's own SubPlan don't count as running in parallel.
 - An error that builds up from smaller ones has no source, and `e` says so.
 - A CTE Scan inherits from its CTE. Nothing inherits from a SubPlan or an InitPlan.
 - Steps that only pass rows on, such as Sort, Hash, Append and Gather, are never sources.

@@ -3,7 +3,7 @@ import ./analysis { Analysis }
 import ./blame
 import ./estimates
 import ./numbers { count, ms }
-import ./plan { Plan }
+import ./plan { Node, Plan }
 import ./step { Step }
 import ./timing
 
@@ -35,6 +35,7 @@ fn findings(found: Analysis, at: Size) -> List<Line> {
 
   var all = time_lines(found, at) + about_query
   all.push(Line { label: "Rows", text: rows_text(step) })
+  if workers_line(found.plan, at) is some(line) { all.push(line) }
   if verdict_line(found, at) is some(line) { all.push(line) }
   all
 }
@@ -69,22 +70,40 @@ fn time_lines(found: Analysis, at: Size) -> List<Line> {
   if not times.adds_up() { all.push(mismatch_line(found, at)) }
   if step.is_gather() {
     all.push(aside("The steps under it ran side by side, so one process's time is taken off."))
-  } else if is_parallel(found.plan, at) {
+  } else if gather_above(found.plan, at) is not none {
     all.push(aside("It ran in parallel, so its time is the sum over all its processes."))
   }
 
   all
 }
 
-fn is_parallel(plan: Plan, start: Size) -> Bool {
+// The Gather in whose processes a step runs, if there is one.
+fn gather_above(plan: Plan, start: Size) -> Size? {
   var at = start
   while plan.nodes[at].parent is some(parent) {
-    if plan.nodes[at].role is :cte(_) | :init_plan(_) { return false }
-    if plan.nodes[at].role is :input and plan.nodes[parent].step.is_gather() { return true }
+    if plan.nodes[at].role is :cte(_) | :init_plan(_) { return none }
+    if plan.nodes[at].role is :input and plan.nodes[parent].step.is_gather() { return parent }
     at = parent
   }
 
-  false
+  none
+}
+
+// The planner shares out its estimates among all the workers that it planned.
+fn workers_line(plan: Plan, at: Size) -> Line? {
+  gather = plan.nodes[try gather_above(plan, at)]
+  planned = try worker_count(gather, "Workers Planned: ")
+  launched = try worker_count(gather, "Workers Launched: ")
+  if not gather.step.has_run() or launched >= planned { return none }
+
+  few = if launched == 0 { "None of the {planned}" } else { "Only {launched} of {planned}" }
+  effect = "each process may have had more rows than expected"
+  Line { text: "{few} planned workers were launched, so {effect}." }
+}
+
+fn worker_count(gather: Node, label: Str) -> Int? {
+  line = try gather.details.first_where(detail => detail.starts_with(label))
+  line.trim_prefix(label).to_int()
 }
 
 fn mismatch_line(found: Analysis, at: Size) -> Line {

@@ -98,6 +98,55 @@ test "just the steps that a Gather's workers run are said to have run in paralle
   }
 }
 
+test "those same steps say if workers weren't launched" {
+  links = [each(Link.all), each(Link.all)]
+  launched = each(0..=3)
+  text = gather_over(links, ["Workers Planned: 2", "Workers Launched: {launched}"])
+  for at in 0..=links.size {
+    expect texts(text, at).any(line => line.contains("planned workers"))
+      == (launched < 2 and is_in_workers(links[..at]))
+  }
+}
+
+const short_of_workers = "\n  Workers Planned: 12\n  Workers Launched: 3\n  ->  "
+
+test "workers that weren't launched are told of after the rows, even with TIMING OFF" {
+  text = "Gather (actual rows=8 loops=1){short_of_workers}Result (actual rows=2 loops=4)"
+  expect texts(text, 1)[2..] == [
+    "got 2 × 4 loops = 8, and there's no estimate with COSTS OFF",
+    "Only 3 of 12 planned workers were launched, so each process may have had more rows than expected.",
+  ]
+}
+
+test "nothing is said of workers unless both the Gather and the step ran" {
+  text = each(
+    "Gather | 1 1{short_of_workers}Result | 1 never",
+    "Append | 1 1\n ->  Gather | 1 never{short_of_workers}Result | 1 1",
+    "Gather | 1 1\n  Workers Planned: 2\n  ->  Result | 1 1",
+  )
+  for at in 0..plan_of(text).nodes.size {
+    expect not texts(text, at).any(line => line.contains("planned workers"))
+  }
+}
+
+test "each step goes by its own Gather's workers" {
+  text = """
+    Append | 2 2
+      ->  Gather | 1 1
+            Workers Planned: 2
+            Workers Launched: 2
+            InitPlan 1
+              ->  Gather | 1 1
+                    Workers Planned: 3
+                    Workers Launched: 1
+                    ->  Parallel Seq Scan on a | 1 1 1 2
+            ->  Parallel Seq Scan on b | 1 1 1 3
+      ->  Seq Scan on c | 1 1
+    """
+  told = List.filled_by(6, at => texts(text, at).any(line => line.contains("planned workers")))
+  expect told == [false, false, false, true, false, false]
+}
+
 test "what a report leaves out is explained" {
   expect texts("Result | 1 1", 0)[2].contains("may have lost its last steps")
   expect texts("Result  (cost=0.00..0.01 rows=5 width=4)", 0)[1].contains("EXPLAIN ANALYZE")

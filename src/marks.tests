@@ -180,3 +180,29 @@ test "a nested loop is blamed if its Materialize had rows, or its lookups found 
   expect marks(promotions(5)) == ["◆ ↓5,000×", "", "", ""]
   expect marks(memoized) == ["◆ ↓1,000×", "", "", ""]
 }
+
+fn gathered(gather: Str, launched: Int, scan: Str) -> Text {
+  """
+    Gather | 40000 {gather}
+      Workers Planned: 4
+      Workers Launched: {launched}
+      ->  Parallel Seq Scan on a | 10000 {scan}
+    """
+}
+
+test "a step goes by its own figures if workers weren't launched, and its panel says so" {
+  alone = gathered("120000", 0, "120000")
+  expect marks(alone) == ["", "◆ ↑12×"] and not panel(alone, 1).contains("planned workers")
+  expect frame_after(library_of(alone), "e")
+    .text()
+    .contains("None of the 4 planned workers were launched, so each process")
+
+  helped = gathered("120000", 1, "60000 1 2")
+  expect marks(helped) == ["", ""]
+  expect panel(helped, 2).contains("Only 1 of 4 planned workers were launched")
+}
+
+test "no panel speaks of workers if all were launched, or the Gather never ran" {
+  text = each(gathered("120000", 4, "24000 1 5"), gathered("never", 0, "never"))
+  expect not panel(text, each(1, 2)).contains("planned workers")
+}
