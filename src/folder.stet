@@ -53,13 +53,15 @@ fn read_report(path: Path) -> Report {
   file = io.open(path)
   for _ in 0..tries_if_rewritten {
     before = file.stat()
+    if before.kind is not :file { return read_in_pieces(file) }  // A pipe can only be read once.
+
     found = read_in_pieces(file) catch e {
       if file.stat() == before { fail e }
       continue
     }
 
     after = file.stat()
-    if before.kind is not :file or after == before or after.size > before.size { return found }
+    if after == before or after.size > before.size { return found }
   }
 
   fail file.error(:changed)
