@@ -1,22 +1,10 @@
 # Notes
 
 ## Open questions about the spec
-Figures such as 5/0 are a step's expected and actual rows for one loop.
-- **Should a searched side that's less than ten times out excuse an anti join?** It doesn't, as the
-  owner ruled. So one that's 50000/100 gets ◆ when the side that it takes from 100,000 rows is
-  50000/99900, which explains it all. That strains rule 4 too. If it were excused, no step would be marked.
-- **May any looped hash join have stopped its outer side?** It's taken to only if its table averaged
-  less than one row. So if the table was empty in 95 loops of 100 and averaged 2, a right estimate on
-  the outer side gets ◆, against rule 5. To excuse them all would hide real ones in recursive queries
-  and, unless they're told apart, in parallel ones.
-- **Whose time is the rest of a CTE that changes a table and is only partly read?** PostgreSQL finishes
-  it after the other steps, but it all comes off the scans, which get `!`. They could be charged only
-  for what fits, but then timings there that really don't add up would have no flag.
-- **Is a Limit that expected a tenth of its input always a parameter?** It's taken to be, since
-  that's the planner's guess for `LIMIT $1`. So a scan 1000/3 under `LIMIT 100` says "stopped".
-  Otherwise right estimates under `LIMIT $1` would get ◆.
+There are none.
 
 ## Rules that must always hold
+The owner has accepted the limits on these that README.md lists.
 1. A step that ran many times shows its rows and its time multiplied by its loop count.
 2. A step's own time leaves out the steps that ran inside it, and no time is counted twice or lost.
 3. Timings that don't add up are flagged and shown as reported. They're never adjusted to fit.
@@ -32,7 +20,7 @@ Figures such as 5/0 are a step's expected and actual rows for one loop.
 Files
 - The database is PostgreSQL. Any file that isn't one of its text plans is listed as skipped.
 - A file that begins with a UTF-16 byte order mark, in either order, gives just what the same text
-  gives in UTF-8. Any other is read as UTF-8.
+  gives in UTF-8. Any other is read as UTF-8, even if it's UTF-16 with no mark.
 - Subfolders are read. Hidden names are ignored, and a link that leaves the folder is listed as skipped.
 - A plan with a damaged step is skipped whole. One that was cut off between two lines may look
   whole, so its first step says so if it has no time for the query, or is the last thing in a log.
@@ -111,6 +99,5 @@ Estimates
   from 90% to 100% as many rows as its outer side did, or fewer and has a Filter too.
 - Nothing stops a CTE that changes a table.
 - Stopping a hash join doesn't stop its Hash, or either side of a right anti one.
-- A looped hash join may have stopped its outer side if its table averaged less than one row, but
-  not if the table was never built.
+- A looped hash join whose table was never built didn't stop its outer side.
 - Depth is as printed. Of two sources at one depth, the worse comes first.
