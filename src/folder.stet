@@ -77,6 +77,11 @@ fn read_in_pieces(file: io.File) -> Report {
 pub fn Contents.add_file(edit self, name: Str, take found: Report) {
   claim if (old self).has_only_whole_plans() { @has_only_whole_plans() }
 
+  // Every whole plan is kept, and every other is listed.
+  spec whole_count = (old found).plans.count(each => each.plan.has_all_inputs())
+  claim @plans.size == old @plans.size + whole_count
+  claim @skipped.size >= old @skipped.size + (old found).plans.size - whole_count
+
   if found.plans.is_empty() and found.damaged_lines.is_empty() {
     return @skip(name, why_no_plan(found))
   }
