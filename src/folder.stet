@@ -40,8 +40,9 @@ pub fn load(path: Path) -> Contents {
 fn is_hidden(name: Str) -> Bool { name.starts_with(".") or name.contains("/.") }
 
 fn Contents.add_entry(edit self, entry: io.WalkEntry) {
-  // Reading a pipe or a device could wait for ever.
-  if io.stat(entry.path)?.kind != :file { return @skip(entry.name, "not a regular file") }
+  // Reading a pipe or a device could wait for ever. A link counts as what it leads to.
+  is_file = entry.stat.kind is :file or io.stat(entry.path)?.kind == :file
+  if not is_file { return @skip(entry.name, "not a regular file") }
   @add_file(entry.name, read_report(entry.path))
 }
 
