@@ -15,6 +15,9 @@ The owner has accepted the limits on these that README.md lists.
 8. No plan is left out silently, and no whole plan is skipped.
 9. A plan whose steps show that one is missing is never shown.
 10. My files are never changed.
+11. Every plan is under exactly one row of the queries, and both lists add up to the same time.
+12. A plan is never shown with another plan's SQL, parameters or time logged.
+13. Keeping SQL changes no plan's steps, times, marks or shape.
 
 ## Other rules
 Files
@@ -25,21 +28,57 @@ Files
 - A plan with a damaged step is skipped whole. One that was cut off between two lines may look
   whole, so its first step says so if it has no time for the query, or is the last thing in a log.
 - A plan has lost a step if a Nested Loop, Hash Join or Merge Join of any kind has fewer than two
-  inputs, or a Hash, Sort, Materialize, Limit, Gather or Gather Merge has none. Their Parallel forms
-  count too. A SubPlan, an InitPlan or a CTE isn't an input, and a step that never ran is one. Such a
-  plan is skipped whole, even if it was trimmed by hand, and listed at the first step that lacks an input.
+  inputs, or a Hash, Sort, Incremental Sort, Materialize, Memoize, Limit, Gather or Gather Merge has
+  none. Their Parallel forms count too. A SubPlan, an InitPlan or a CTE isn't an input, and a step that
+  never ran is one. Such a plan is skipped whole, even if it was trimmed by hand, and listed at the
+  first step that lacks an input.
 - A step that lost both its arrow and its indentation starts a new plan. A first step that lost all of
   its figures is only noticed by a header, an Execution Time or later steps that can't be another plan's.
 - A QUERY PLAN header, a logged duration or an Execution Time with no plan that can be read is listed,
   even if the rest of its file is read. So are steps that have no figures at all.
 - If a piece of a broken line could belong to either of two plans, both may be skipped, and each is
   listed. One plan can be listed at several lines.
-- Memory doesn't grow with the parts of a file that hold no plan, beyond its longest line. Until a
-  plan's footer, the lines that are indented under it, or follow a string that's never closed, are its
-  details, and are kept.
+- Memory doesn't grow with the parts of a file that hold no plan, beyond its longest line and a few
+  MB of what may be the next plan's SQL. Until a plan's footer, the lines that are indented under it,
+  or follow a string that's never closed, are its details, and are kept.
 - A file that's rewritten as it's read is read again, and is listed if that happens three times.
 - With no plans at all, the program says why and exits with 1.
 - Plans saved without ANALYZE, TIMING or COSTS open, with a dash for each missing figure.
+
+SQL
+- In a log, a plan's SQL runs from "Query Text:" to the first step, without the log's own indentation.
+  From a line that begins "Query Parameters:", the rest is its parameters.
+- A time logged is the first `YYYY-MM-DD HH:MM:SS` on auto_explain's duration line. Its zone is ignored.
+- A log entry's SQL, parameters and time only go to a plan whose first step lines up with its "Query
+  Text:", or, if it has none, is indented and follows its duration line. Another log message, a QUERY
+  PLAN header or a damaged step before that ends the entry.
+- Elsewhere a plan's SQL is a statement that begins a line with EXPLAIN, in any case, after any prompt
+  or indentation. It ends at its first semicolon outside strings and comments. Only blank lines and one
+  header from psql may come between that and the plan, so not even a comment.
+- A statement with no semicolon is given up at a prompt for a new one, or at the next unindented
+  EXPLAIN outside its strings and comments.
+- psql's prompts are dropped. One that ends in `>` could be SQL, as in `doc-> 'a'`, so it has to come
+  before EXPLAIN, or have the same name as the one that did.
+- SQL that's blank, or over 1,000,000 bytes, counts as none, and has no parameters. Once parameters
+  have passed that size, their later lines aren't kept, and `t` says so.
+- `t` draws a control character as `?`. A list of plans leaves a leading EXPLAIN and its options out.
+
+Queries
+- Plans are of one query if their SQL differs only in spacing, comments, a final semicolon, a leading
+  EXPLAIN and its options, the case of unquoted words, constants, or the length of a list that holds
+  only constants in `IN (…)` or `ARRAY[…]`.
+- Constants are numbers without their sign, strings (also `E'…'` and dollar-quoted) and parameters such
+  as `$1`. A string, a quoted name or a comment that's never closed runs to the end of its SQL.
+- Queries rank by the sum of their plans' times, and a query's shapes by the sum of its plans' in each.
+  Ties go by the file and line of their first plans. Plans without SQL share one ranked row.
+- A query's row has the SQL of its first plan, without comments or EXPLAIN, and with `?` for each constant.
+- A median leaves out plans with no time, and of two middle values is the lower.
+- A query flips if one of its shapes has a median above zero that's at least ten times another's. The
+  panel then gives the highest over the lowest, unless that's zero. "(no SQL)" never flips.
+- The filter is the same in both lists. It keeps each query that has any plan with a matching table,
+  with all its plans and figures, and doesn't search SQL.
+- `v` works in the lists, and each keeps its own selection. Among the queries, the selected plan is
+  always the slowest in the selected shape, and once it's open `[` and `]` keep to that query and shape.
 
 Shapes
 - A shape is the operations, their nesting, and their tables and indexes, as printed. So `orders`
@@ -86,7 +125,8 @@ Estimates
   isn't inherited.
 - Estimates under a Gather go by the report's own figures, and so does ◆. If a Gather or a Gather Merge
   ran and launched fewer workers than it planned, each step that ran in parallel under it says so after
-  its rows. An InitPlan, a CTE and the Gather's own SubPlan don't count as running in parallel.
+  its rows. With one planned, that begins "The 1 planned worker wasn't launched". An InitPlan, a CTE
+  and the Gather's own SubPlan don't count as running in parallel.
 - An error that builds up from smaller ones has no source, and `e` says so.
 - A CTE Scan inherits from its CTE. Nothing inherits from a SubPlan or an InitPlan.
 - Steps that only pass rows on, such as Sort, Hash, Append and Gather, are never sources.
