@@ -83,6 +83,7 @@ const joins = ["Left", "Right", "Full", "Semi", "Right Semi", "Anti", "Right Ant
 fn inputs_needed(title: Str) -> Int {
   name = title.trim_prefix("Parallel ")
   if name is "Nested Loop" | "Hash Join" | "Merge Join" or joins.has(name) { return 2 }
+  if name is "Incremental Sort" | "Memoize" { return 1 }
   if name is "Hash" | "Sort" | "Materialize" | "Limit" | "Gather" | "Gather Merge" { 1 } else { 0 }
 }
 
@@ -93,14 +94,15 @@ test "an operation is skipped just when it has too few inputs, whatever its name
     "Merge Join",
     "Hash",
     "Sort",
+    "Incremental Sort",
     "Materialize",
+    "Memoize",
     "Limit",
     "Gather",
     "Gather Merge",
     "Merge Append",
     "Merge on t",
     "HashAggregate",
-    "Incremental Sort",
     "Custom Scan (GpuJoin) on t",
     "Custom Scan (Hash Join)",
     `Seq Scan on "Hash Join"`,

@@ -81,7 +81,8 @@ pub fn Step.join(self) -> Join? { join.parse(@operation) }
 // extension's, such as "Custom Scan (GpuJoin)", needn't have two.
 pub fn Step.min_inputs(self) -> Size {
   match @operation.trim_prefix("Parallel ") {
-    "Hash" | "Sort" | "Materialize" | "Limit" | "Gather" | "Gather Merge" => 1
+    "Hash" | "Sort" | "Incremental Sort" | "Materialize" | "Memoize" => 1
+    "Limit" | "Gather" | "Gather Merge" => 1
     name if name == "Nested Loop" or name.ends_with(" Join") => 2
     else => 0
   }
