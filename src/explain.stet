@@ -96,9 +96,13 @@ fn workers_line(plan: Plan, at: Size) -> Line? {
   launched = try worker_count(gather, "Workers Launched: ")
   if not gather.step.has_run() or launched >= planned { return none }
 
-  few = if launched == 0 { "None of the {planned}" } else { "Only {launched} of {planned}" }
-  effect = "each process may have had more rows than expected"
-  Line { text: "{few} planned workers were launched, so {effect}." }
+  shortfall = match (launched, planned) {
+    (0, 1) => "The 1 planned worker wasn't launched"
+    (0, _) => "None of the {planned} planned workers were launched"
+    else => "Only {launched} of {planned} planned workers were launched"
+  }
+
+  Line { text: "{shortfall}, so each process may have had more rows than expected." }
 }
 
 fn worker_count(gather: Node, label: Str) -> Int? {

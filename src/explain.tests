@@ -118,6 +118,13 @@ test "workers that weren't launched are told of after the rows, even with TIMING
   ]
 }
 
+test "one worker that wasn't launched is told of in the singular" {
+  text = "Gather | 1 1\n  Workers Planned: 1\n  Workers Launched: 0\n  ->  Result | 1 1"
+  expect texts(text, 1).has(
+    "The 1 planned worker wasn't launched, so each process may have had more rows than expected."
+  )
+}
+
 test "nothing is said of workers unless both the Gather and the step ran" {
   text = each(
     "Gather | 1 1{short_of_workers}Result | 1 never",
