@@ -13,9 +13,9 @@ const spaces = ascii_set(" \t\r\n\x0b\x0c")
 const digits = ascii_set("0123456789_")
 const hex_digits = ascii_set("0123456789abcdefABCDEF_")
 
-// All of its tokens. Spaces and comments aren't among them.
-pub fn split(sql: Str) -> List<Token> {
-  var all = List<Token>(), at: Size = 0
+// All of its tokens from there on. Spaces and comments aren't among them.
+pub fn split(sql: Str, from: Size = 0) -> List<Token> {
+  var all = List<Token>(), at = from
   while next(sql, at) is some(token) {
     all.push(token)
     at = token.end
