@@ -49,9 +49,9 @@ SQL
 - In a log, a plan's SQL runs from "Query Text:" to the first step, without the log's own indentation.
   From a line that begins "Query Parameters:", the rest is its parameters.
 - A time logged is the first `YYYY-MM-DD HH:MM:SS` on auto_explain's duration line. Its zone is ignored.
-- A log entry's SQL, parameters and time only go to a plan whose first step lines up with its "Query
-  Text:", or, if it has none, is indented and follows its duration line. Another log message, a QUERY
-  PLAN header or a damaged step before that ends the entry.
+- A log entry's SQL, parameters and time only go to a plan whose first step is indented as far as its
+  "Query Text:", or, if it has none, is indented and follows its duration line. Another log message, a
+  second "Query Text:", a QUERY PLAN header or a damaged step before that ends the entry.
 - Elsewhere a plan's SQL is a statement that begins a line with EXPLAIN, in any case, after any prompt
   or indentation. It ends at its first semicolon outside strings and comments. Only blank lines and one
   header from psql may come between that and the plan, so not even a comment.

@@ -1,6 +1,7 @@
 // A saved plan, with all that has been worked out about it.
 import ./blame
 import ./estimates { Estimate }
+import ./origin { Origin }
 import ./plan { Node, Plan }
 import ./sharing
 import ./source_rules
@@ -10,6 +11,7 @@ import ./timing { Timing }
 pub type Analysis {
   pub readonly name: Text,  // Its file, and its line if the file has several plans.
   pub readonly plan: Plan,
+  pub readonly origin: Origin,
   pub readonly timings: List<Timing>,  // One for each step.
   pub readonly estimates: List<Estimate>,  // One for each step.
   pub readonly sources: List<Size>,  // Where bad estimates began, the deepest first.
@@ -26,8 +28,8 @@ pub type Analysis {
     if source_rules.begins_at(@plan, at) { estimate.verdict is :source }
   }
 
-pub fn Analysis.new(name: Str, take plan: Plan) -> Analysis {
-  claim identical(result.plan, old plan)
+pub fn Analysis.new(name: Str, take plan: Plan, take origin: Origin = Origin {}) -> Analysis {
+  claim identical(result.plan, old plan) and result.origin == old origin
   claim result.timings == timing.of(result.plan, sharing.users(result.plan))
   claim result.estimates == estimates.of(result.plan, sharing.users(result.plan))
 
@@ -50,7 +52,7 @@ pub fn Analysis.new(name: Str, take plan: Plan) -> Analysis {
   judged = estimates.of(plan, users)
   sources = estimates.sources(plan, judged)
   work = timings.sum(each => max(each.own(), 0))
-  Analysis { name, plan, timings, estimates: judged, sources, work }
+  Analysis { name, plan, origin, timings, estimates: judged, sources, work }
 }
 
 spec fn is_underestimated_scan(node: Node) -> Bool {

@@ -113,7 +113,7 @@ fn Contents.add_plan(edit self, name: Str, has_several: Bool, take found: Found)
   }
 
   label = if has_several { "{name}:{found.line_number()}" } else { name }
-  @plans.push(Analysis.new(label, found.plan))
+  @plans.push(Analysis.new(label, found.plan, found.origin))
 }
 
 fn Contents.skip(edit self, name: Str, reason: Str) { @skipped.push(Skipped { name, reason }) }

@@ -1,9 +1,11 @@
 // Finds the plans in a saved report, which may also hold SQL, psql's framing or a server's log.
+import ./log_entry { LogEntry }
+import ./origin { Origin }
 import ./plan { Plan, Role }
 import ./step { Step }
 import ./step_line
 
-pub data Found { plan: Plan, step_lines: List<Size> }
+pub data Found { plan: Plan, step_lines: List<Size>, origin: Origin }
 
 pub fn Found.line_number(self) -> Size { @step_lines[0] }
 
@@ -42,6 +44,8 @@ pub type Reader {
   state: State = :between_plans,
   header_line: Size? = none,  // Where a plan was announced, until its first step comes.
   logged_time: Size? = none,  // auto_explain gives the query's time before its plan.
+  // This watches the lines between plans, and has no say in how any line is read.
+  entry: LogEntry? = none,
 }
 
 pub fn parse(text: Str) -> Report {
@@ -61,8 +65,9 @@ pub fn Reader.add_lines(edit self, lines: Str) {
     @line_count += 1
     line = framed.trim_end()
     match inside(line, "\"") {
-      some(quoted) => @add_unframed(quoted.replace("\"\"", "\""))  // pgAdmin quotes each line.
-      none => @add_unframed(without_frame(line))
+      // pgAdmin quotes each line.
+      some(quoted) => @add_unframed(framed, quoted.replace("\"\"", "\""))
+      none => @add_unframed(framed, without_frame(line))
     }
   }
 
@@ -71,8 +76,20 @@ pub fn Reader.add_lines(edit self, lines: Str) {
   }
 }
 
-fn Reader.add_unframed(edit self, line: Str) {
-  if not line.is_blank() { @add_line(@line_count, indentation(line), line.trim()) }
+fn Reader.add_unframed(edit self, framed: Str, line: Str) {
+  column = indentation(line)
+  if not line.is_blank() { @add_line(@line_count, column, line.trim()) }
+
+  if @state is :reading(draft) and not draft.is_in_footer { return @forget_origin() }
+  log_entry.follow(edit @entry, framed.trim_suffix("\r"), column)
+}
+
+fn Reader.forget_origin(edit self) { @entry = none }
+
+// Takes the column of the first step of the plan that it's for.
+fn Reader.take_origin(edit self, column: Size) -> Origin {
+  if @entry.take() is some(entry) and entry.origin(column) is some(logged) { return logged }
+  Origin {}
 }
 
 pub fn Reader.finish(take self) -> Report {
@@ -174,13 +191,15 @@ fn Reader.is_damaged_step(self, line: Str) -> Bool {
 fn Reader.announce_plan(edit self, line_number: Size) {
   @end_report()
   @header_line = line_number
+  @entry = none
 }
 
 fn Reader.start_plan(edit self, line_number: Size, column: Size, take root: Step) {
   @header_line = none
   var plan = Plan.new(root)
   plan.execution_time = @logged_time.take()
-  @state = :reading(Draft { found: Found { plan, step_lines: [line_number] }, margin: column })
+  found = Found { plan, step_lines: [line_number], origin: @take_origin(column) }
+  @state = :reading(Draft { found, margin: column })
 }
 
 // Returns false if the line isn't a step of the plan that's being read.
@@ -211,6 +230,7 @@ fn Reader.reject_plan(edit self, line_number: Size) {
   @state = :skipping_damage
   @header_line = none
   @logged_time = none
+  @forget_origin()
 }
 
 // A client's frame can add one space, which isn't enough to put a line under the first step.

@@ -1,0 +1,97 @@
+// Follows one of auto_explain's entries as far as its first step:
+//
+//     2027-01-05 09:05:00.031 UTC [4182] LOG:  duration: 4.000 ms  plan:
+//             Query Text: select *
+//               from orders where customer_id = $1
+//             Query Parameters: $1 = '8'
+import ./origin { Excerpt, Origin }
+
+pub type LogEntry { logged_at: Text? = none, body: Body? = none }
+
+type Body {
+  margin: Text,  // What the log puts before each line, which is usually a tab.
+  column: Size,  // How wide that is.
+  sql: Excerpt,
+  parameters: Excerpt? = none,
+  is_in_string: Bool,  // It only counts quotes, so a comment can mislead it.
+}
+
+// Takes a line as it was saved, and how far it's indented. An entry that's cut off is dropped.
+pub fn follow(edit entry: LogEntry?, line: Str, column: Size) {
+  if line.trim_end().ends_with(" ms  plan:") {
+    entry = LogEntry { logged_at: find_time(line) }
+    return
+  }
+
+  // A paste may begin here, without the duration line.
+  if line.trim_start().starts_with("Query Text:") and entry?.body?.is_in_string != true {
+    logged_at: Text? = if entry?.body is none { entry?.logged_at } else { none }
+    entry = LogEntry { logged_at, body: Body.new(line, column) }
+    return
+  }
+
+  edit open = entry else return
+  if edit open.body is some(body) and not is_log_message(line, column) {
+    body.add_line(line.trim_prefix(body.margin))
+  } else if not line.is_blank() {
+    entry = none
+  }
+}
+
+// It's none if a first step in this column can't be the entry's, but is of a plan that was pasted
+// after it. A client's frame can add one space, which isn't a log's indentation.
+pub fn LogEntry.origin(take self, step_column: Size) -> Origin? {
+  if step_column < (@body?.column else 2) { return none }
+
+  if take @body is some(body) and body.sql.as_sql() is some(sql) {
+    return Origin { sql, parameters: body.parameters, logged_at: @logged_at }
+  }
+
+  Origin { logged_at: @logged_at }
+}
+
+fn Body.new(line: Str, column: Size) -> Body {
+  (margin, rest) = line.cut_text("Query Text:")
+  sql = (rest else panic("the line has that label")).trim_prefix(" ")
+  Body { margin, column, sql: Excerpt.new(sql), is_in_string: has_odd_quotes(sql) }
+}
+
+fn Body.add_line(edit self, line: Str) {
+  if edit @parameters is some(parameters) {
+    parameters.add_line(line)
+  } else if line.strip_prefix("Query Parameters:") is some(rest)
+      and (rest.starts_with(" $") or not @is_in_string) {
+    @parameters = Excerpt.new(rest.trim_start())
+  } else {
+    @sql.add_line(line)
+  }
+
+  if has_odd_quotes(line) { @is_in_string = not @is_in_string }
+}
+
+fn has_odd_quotes(line: Str) -> Bool { line.count("'") % 2 == 1 }
+
+// Each message starts in the first column, and has a label such as "LOG:  " or "ERROR:  ".
+fn is_log_message(line: Str, column: Size) -> Bool {
+  column == 0
+    and line.cut_text(":  ") is (before, some(_))
+    and before.bytes.last() is some('A'..='Z')
+}
+
+const time_form = "0000-00-00 00:00:00"
+
+fn find_time(line: Str) -> Text? {
+  for end in time_form.size..=line.size {
+    if is_time(line.bytes[end - time_form.size..end]) { return line[end - time_form.size..end] }
+  }
+
+  none
+}
+
+fn is_time(bytes: [u8]) -> Bool {
+  for at, byte in bytes {
+    if (if byte.is_digit() { '0' } else { byte }) != time_form[at] { return false }
+  }
+
+  true
+}
