@@ -2,6 +2,7 @@
 import ./log_entry { LogEntry }
 import ./origin { Origin }
 import ./plan { Plan, Role }
+import ./statement { Statement }
 import ./step { Step }
 import ./step_line
 
@@ -44,8 +45,9 @@ pub type Reader {
   state: State = :between_plans,
   header_line: Size? = none,  // Where a plan was announced, until its first step comes.
   logged_time: Size? = none,  // auto_explain gives the query's time before its plan.
-  // This watches the lines between plans, and has no say in how any line is read.
+  // These two watch the lines between plans, and have no say in how any line is read.
   entry: LogEntry? = none,
+  statement: Statement? = none,
 }
 
 pub fn parse(text: Str) -> Report {
@@ -77,19 +79,25 @@ pub fn Reader.add_lines(edit self, lines: Str) {
 }
 
 fn Reader.add_unframed(edit self, framed: Str, line: Str) {
-  column = indentation(line)
-  if not line.is_blank() { @add_line(@line_count, column, line.trim()) }
+  (column, text) = (indentation(line), line.trim())
+  if not line.is_blank() { @add_line(@line_count, column, text) }
 
   if @state is :reading(draft) and not draft.is_in_footer { return @forget_origin() }
-  log_entry.follow(edit @entry, framed.trim_suffix("\r"), column)
+
+  saved = framed.trim_suffix("\r")
+  log_entry.follow(edit @entry, saved, column)
+  statement.follow(edit @statement, saved, is_header: text == "QUERY PLAN")
 }
 
-fn Reader.forget_origin(edit self) { @entry = none }
+fn Reader.forget_origin(edit self) {
+  @entry = none
+  @statement = none
+}
 
 // Takes the column of the first step of the plan that it's for.
 fn Reader.take_origin(edit self, column: Size) -> Origin {
   if @entry.take() is some(entry) and entry.origin(column) is some(logged) { return logged }
-  Origin {}
+  Origin { sql: @statement?.sql() }
 }
 
 pub fn Reader.finish(take self) -> Report {
