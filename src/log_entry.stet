@@ -38,6 +38,11 @@ pub fn follow(edit entry: LogEntry?, line: Str, column: Size) {
   }
 }
 
+// Whether a line in this column has the log's indentation, and so is surely the entry's.
+pub fn LogEntry.is_indenting(self, column: Size) -> Bool {
+  @body is some(body) and 0 < body.column <= column
+}
+
 // It's none if a first step in this column can't be the entry's, but is of a plan that was pasted
 // after it. A client's frame can add one space, which isn't a log's indentation.
 pub fn LogEntry.origin(take self, step_column: Size) -> Origin? {

@@ -82,10 +82,16 @@ fn Reader.add_unframed(edit self, framed: Str, line: Str) {
   (column, text) = (indentation(line), line.trim())
   if not line.is_blank() { @add_line(@line_count, column, text) }
 
-  if @state is :reading(draft) and not draft.is_in_footer { return @forget_origin() }
-
   saved = framed.trim_suffix("\r")
-  log_entry.follow(edit @entry, saved, column)
+  if @state is :reading(draft) and not draft.is_in_footer {
+    // A detail may really be the next statement's line, as when its plan was cut off in a string.
+    if draft.found.step_lines.last() == @line_count { return @forget_origin() }
+    @entry = none
+  } else {
+    log_entry.follow(edit @entry, saved, column)
+  }
+
+  if @statement is none and @entry?.is_indenting(column) == true { return }
   statement.follow(edit @statement, saved, is_header: text == "QUERY PLAN")
 }
 

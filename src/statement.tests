@@ -59,6 +59,7 @@ test "there's no SQL unless an EXPLAIN ends with a semicolon just before the pla
     "explain select 1;\n{header}\n [\{}]\n(1 row)",
     "explain select 1\n{header}\n [\{}]\nselect 2;",
     "shop=# explain select 'a\nshop=# select 'b';",
+    "LOG:  duration: 1.000 ms  plan:\n\tQuery Text:\n\texplain select 1;",
     "explain select 1;\nSort  (cost=0.00..",
   )
   expect sql_after(before) is none
@@ -77,8 +78,14 @@ test "a statement is found after one that had no plan, or after prose" {
     "Explain why it's slow.",
     "explain select 1;\n{header}",
     "LOG:  duration: 1.000 ms  plan:\n\tQuery Text: select 1",
+    "LOG:  duration: 1.000 ms  plan:\n\tQuery Text: select 'a\n\texplain b', '",
   )
   expect sql_after("{before}\n{each("", "shop=> ")}explain select 'b';") == "explain select 'b';"
+}
+
+test "a statement is found even if the plan before it has taken its lines for details" {
+  sql = "explain select 'b;\nexplain c';"
+  expect all_sql("{step}\n{each("  ", "  Filter: (a = '\n")}{sql}\n{step}") == [none, sql]
 }
 
 test "a logged plan has its entry's SQL, whatever that holds" {

@@ -1,0 +1,117 @@
+// Whatever is in a file, a plan has its own SQL, parameters and time, or none.
+import random { Rng }
+import ./drawn { pick }
+import ./folder { Contents }
+import ./report
+import ./shorthand { expand }
+
+const json_entry = """
+  2027-01-05 09:05:00 UTC LOG:  duration: 4.000 ms  plan:
+  \t\{
+  \t  "Query Text": "select 'b' from users",
+  \t  "Plan": \{ "Node Type": "Seq Scan" }
+  \t}
+  """
+
+test "a plan takes nothing from the skipped plans before it" {
+  text = """
+    2027-01-05 09:00:00 UTC LOG:  duration: 2.000 ms  plan:
+    \tQuery Text: select 'a' from orders
+    \tSort | 1 1
+    {json_entry}
+      QUERY PLAN\n------\n Seq Scan on orders | 1 1 0.5
+    """
+  var contents = Contents {}
+  contents.add_file("f", report.parse(expand(text)))
+  expect contents.skipped.map(each => each.name).sorted() == ["f:3", "f:4"]
+  expect contents.plans.map(found => (found.origin, found.plan.total_time())) == [(Origin {}, 500)]
+}
+
+// One plan in a file. Its number is in its table's name, and in all that's said about it.
+data Saved { above: List<Text>, steps: List<Text>, below: List<Text>, origin: Origin }
+
+const endings = [
+  "", " -- it's\n", "\n\n  -> 'a'", ", 'b;\nexplain c'", "\n\"d\"", " where (cost=5)",
+]
+
+fn draw_saved(edit rng: Rng, number: Int) -> Saved {
+  steps = expand("Unique | 1 1\n  ->  Seq Scan on t{number} | 1 1\n        Filter: (a = 'b')")
+  sql = "select {number}{pick(edit rng, endings)};"
+  if rng.chance(0.5) { logged(edit rng, number, sql, steps) } else { typed(edit rng, sql, steps) }
+}
+
+fn logged(edit rng: Rng, number: Int, sql: Str, steps: Str) -> Saved {
+  logged_at = "2027-01-05 09:00:0{number}"
+  var origin = Origin { sql, logged_at }, body = "Query Text: {sql}"
+  if rng.chance(0.5) {
+    origin.parameters = Excerpt.new("$1 = '{number}'")
+    body.add("\nQuery Parameters: $1 = '{number}'")
+  }
+
+  duration: List<Text> = ["{logged_at} UTC LOG:  duration: 1.000 ms  plan:"]
+  below: List<Text> = if rng.chance(0.3) { ["LOG:  statement: explain select 9;"] } else { [] }
+  Saved { above: duration + indented("\t", body), steps: indented("\t", steps), below, origin }
+}
+
+fn typed(edit rng: Rng, sql: Str, steps: Str) -> Saved {
+  var saved = Saved { above: [], steps: indented(" ", steps), below: [], origin: Origin {} }
+  if rng.chance(0.6) {
+    saved.origin.sql = "explain {sql}"
+    (first, later) = pick(edit rng, [("", ""), ("shop=# ", "shop-# "), ("db=> ", "db-> ")])
+    saved.above = indented("", "{first}explain {sql}".replace("\n", "\n{later}"))
+  }
+
+  if rng.chance(0.6) { saved.above.append(["  QUERY PLAN", "------"]) }
+  if rng.chance(0.5) { saved.below.push(" Execution Time: 1.000 ms") }
+  if rng.chance(0.5) { saved.below.append(["(3 rows)", ""]) }
+  saved
+}
+
+fn indented(margin: Str, text: Str) -> List<Text> { text.lines().map(line => "{margin}{line}") }
+
+fn draw_file(edit rng: Rng) -> List<Saved> {
+  List.filled_by(6, number => draw_saved(edit rng, number))
+}
+
+fn Saved.lines(self) -> List<Text> { @above + @steps + @below }
+
+fn read_file(file: [Saved]) -> List<report.Found> {
+  report.parse(file.flat_map(saved => saved.lines()).join("\n")).plans
+}
+
+test "every plan in a file has just what was saved with it" (seed: Int) {
+  var rng = random.new(seed)
+  file = draw_file(edit rng)
+  expect read_file(file).map(found => found.origin) == file.map(saved => saved.origin)
+}
+
+test "every plan is the same without its SQL" (seed: Int) {
+  var rng = random.new(seed)
+  file = draw_file(edit rng)
+  bare = file.map(saved => Saved {
+    ..saved,
+    above: saved.above.filter(line => line.ends_with("plan:") or line.ends_with("QUERY PLAN")),
+  })
+
+  expect read_file(file).map(found => (found.plan.nodes, found.plan.total_time()))
+    == read_file(bare).map(found => (found.plan.nodes, found.plan.total_time()))
+}
+
+test "wherever a log entry is cut off, no other plan takes anything from it" (seed: Int) {
+  var rng = random.new(seed)
+  file = draw_file(edit rng)
+  for at, saved in file {
+    if saved.origin.logged_at is none { continue }
+
+    text = saved.lines().join("\n")
+    for size in 0..text.size {
+      var changed = copy file
+      changed[at] = Saved { ..saved, above: [text[..size]], steps: [], below: [] }
+      for found in read_file(changed) {
+        table_name = found.plan.nodes.last()?.step.target else "t{at}"
+        own = file[table_name.trim_prefix("t").to_int() else panic("it's numbered")].origin
+        expect found.origin == own or found.origin == Origin {}
+      }
+    }
+  }
+}
