@@ -19,7 +19,7 @@ test "a plan takes nothing from the skipped plans before it" {
     \tQuery Text: select 'a' from orders
     \tSort | 1 1
     {json_entry}
-      QUERY PLAN\n------\n Seq Scan on orders | 1 1 0.5
+    {each("  QUERY PLAN\n------\n", "")} Seq Scan on orders | 1 1 0.5
     """
   var contents = Contents {}
   contents.add_file("f", report.parse(expand(text)))

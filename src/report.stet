@@ -146,7 +146,7 @@ fn Reader.add_line(edit self, line_number: Size, column: Size, line: Str) {
   }
 
   if line == "QUERY PLAN" { return @announce_plan(line_number) }
-  if is_row_count(line) { return @end_report() }
+  if is_row_count(line) or @begins_logged_json(line_number, line) { return @end_report() }
   if execution_time(line) is some(time) {
     if edit @state is :reading(draft) { draft.found.plan.execution_time = time }
     if @state is :between_plans { @header_line = @header_line else line_number }
@@ -188,6 +188,11 @@ fn Reader.add_line(edit self, line_number: Size, column: Size, line: Str) {
     // The rest of a string with a line break in it needn't be indented.
     if draft.open_quote is none { draft.is_in_footer = true } else { draft.add_detail(line) }
   }
+}
+
+// Such an entry has to end here, or the next plan with no header would be taken for its own.
+fn Reader.begins_logged_json(self, line_number: Size, line: Str) -> Bool {
+  line == "\{" and @logged_time is not none and @header_line == line_number - 1
 }
 
 // Takes a line that couldn't be added as a step.
