@@ -1,9 +1,10 @@
-// The dialogs that list the keys and the skipped files.
+// The dialogs that list the keys and the skipped files, and show a plan's SQL.
 import extra/term_ui as ui
+import ./analysis { Analysis }
 import ./folder { Skipped }
 import ./look
 
-pub type Dialog = help | skipped
+pub type Dialog = help | skipped | sql
 
 const keys = [
   ("↑ ↓", "Move. Page Up, Page Down, Home and End work too."),
@@ -13,6 +14,7 @@ const keys = [
   ("n", "Jump to the next such step."),
   ("s", "Jump to the step with the most time of its own."),
   ("[ ]", "Show this step in a slower or faster plan of its shape."),
+  ("t", "Show the selected plan's SQL and parameters."),
   ("/", "Filter by table."),
   ("Tab", "Move to the lower panel, and back."),
   ("x", "List the files that were skipped."),
@@ -28,17 +30,26 @@ const marks = [
 ]
 
 // Returns false once the user has closed it.
-pub fn show(dialog: Dialog, skipped: [Skipped]) -> Bool {
+pub fn show(dialog: Dialog, skipped: [Skipped], selected: read Analysis?) -> Bool {
   var is_open = true
   title = match dialog {
     :help => "Keys and marks"
     :skipped => "Skipped"
+    :sql => "SQL"
   }
 
-  ui.dialog(dialog.name, title, width: :fixed(76), () => {
+  has_sql = dialog is :sql and selected?.origin.sql is not none
+  (width, height): (ui.Length, ui.Length) = if has_sql {
+    (:percent(95), :percent(85))
+  } else {
+    (:fixed(76), :fit)
+  }
+
+  ui.dialog(dialog.name, title, width, height, () => {
     match dialog {
       :help => help()
       :skipped => skipped_list(skipped)
+      :sql => saved_sql(selected else panic("it only opens for a plan"))
     }
 
     is_closed = ui.is_pressed(:escape, help: "close") or ui.is_pressed(:enter)
@@ -67,4 +78,20 @@ fn skipped_list(skipped: [Skipped]) {
   ui.scroll_list("files", skipped.size, height: :fixed(12), at => {
     ui.text("{skipped[at].name}: {skipped[at].reason}")
   })
+}
+
+fn saved_sql(found: Analysis) {
+  ui.label(found.name, style: look.faint)
+  sql = found.origin.sql else return ui.text("This plan has no SQL.")
+
+  var lines = sql.lines().map(line => (line, look.plain))
+  if found.origin.parameters is some(parameters) {
+    lines.append([("", look.plain), ("Parameters", look.strong)])
+    lines.append(parameters.text.lines().map(line => (line, look.plain)))
+    if parameters.is_cut {
+      lines.push(("The rest, past 1 MB, wasn't kept.", look.warning))
+    }
+  }
+
+  ui.scroll_list("sql", lines.size, at => ui.text(lines[at].0, style: lines[at].1))
 }

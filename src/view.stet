@@ -32,7 +32,11 @@ pub fn show(edit state: State, library: Library) {
 
   if state.is_typing_filter { return filter_input(edit state, library) }
 
-  if state.app.plan(library) is some(found) { jump_keys(edit state, library, found) }
+  if state.app.plan(library) is some(found) {
+    jump_keys(edit state, library, found)
+    if ui.is_pressed(:char('t'), help: "SQL") { state.dialog = :sql }
+  }
+
   if ui.is_pressed(:char('/'), help: "filter") {
     state.app.close_plan()
     state.is_typing_filter = true
@@ -43,7 +47,8 @@ pub fn show(edit state: State, library: Library) {
   if ui.is_pressed(:char('q'), help: "quit") { ui.quit() }
   if state.notice.is_empty() { ui.key_help() } else { ui.label(state.notice, style: look.strong) }
 
-  if state.dialog is some(dialog) and not dialogs.show(dialog, library.skipped) {
+  if state.dialog is some(dialog)
+      and not dialogs.show(dialog, library.skipped, state.app.plan(library)) {
     state.dialog = none
   }
 }
