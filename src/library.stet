@@ -11,6 +11,7 @@ pub data Shape {
   tables: List<Text>,
   has_bad_estimate: Bool,  // In any of its plans.
   adds_up: Bool,           // In all of its plans.
+  has_sql: Bool,           // In any of them.
 }
 
 pub type Library {
@@ -124,6 +125,7 @@ fn describe(group: Group, plans: [Analysis]) -> Shape {
     tables: tables_of(plans[group.members[0].position].plan),
     has_bad_estimate: group.members.any(member => plans[member.position].has_bad_estimate()),
     adds_up: group.members.all(member => plans[member.position].adds_up()),
+    has_sql: group.members.any(member => plans[member.position].origin.sql is not none),
   }
 }
 

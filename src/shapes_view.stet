@@ -6,6 +6,7 @@ import ./app { App }
 import ./library { Library, matches }
 import ./look
 import ./numbers
+import ./sql
 
 const bar_width = 6
 
@@ -23,6 +24,15 @@ const plan_columns = [
   ui.TableColumn { title: "", width: :fixed(2) },
   ui.TableColumn { title: "File" },
   ui.TableColumn { title: "Slowest step" },
+]
+
+// These take their place if any plan of the shape has SQL.
+const plan_columns_with_sql = [
+  ui.TableColumn { title: "Total ms", width: :fit, align: :right },
+  ui.TableColumn { title: "", width: :fixed(2) },
+  ui.TableColumn { title: "File", width: :at_most(32) },
+  ui.TableColumn { title: "Slowest step", width: :weighted(2) },
+  ui.TableColumn { title: "SQL", width: :weighted(3) },
 ]
 
 pub fn show(edit app: App, library: Library, is_typing_filter: Bool) {
@@ -137,8 +147,9 @@ fn marks(has_bad_estimate: Bool, adds_up: Bool) {
 
 fn plan_list(edit app: App, library: Library, shape: Size, takes_focus: Bool) {
   count = library.shapes[shape].group.members.size
+  columns = if library.shapes[shape].has_sql { plan_columns_with_sql[..] } else { plan_columns[..] }
   ui.panel("Plans of shape {shape + 1}", height: :weighted(2), padding: (1, 0), () => {
-    member = ui.table_list("plans", plan_columns, count, app.member, takes_focus, (at, column) => {
+    member = ui.table_list("plans", columns, count, app.member, takes_focus, (at, column) => {
       plan_cell(library.plan(shape, at), column)
     })
 
@@ -151,8 +162,9 @@ fn plan_cell(found: Analysis, column: Size) {
     0 => ui.label(found.plan.total_time().map(numbers.ms) else look.blank, align: :right)
     1 => marks(found.has_bad_estimate(), found.adds_up())
     2 => ui.label(found.name)
-    else => ui.label(
+    3 => ui.label(
       found.slowest_step().map(at => found.plan.nodes[at].step.short_title()) else look.blank
     )
+    else => ui.label(found.origin.sql.map(text => sql.beginning(text)) else look.blank)
   }
 }

@@ -34,8 +34,20 @@ pub fn pattern(sql: Str) -> Text {
   text
 }
 
-// The rest of the SQL as it was saved, if it begins with EXPLAIN and its options.
-pub fn without_explain(sql: Str) -> Str { sql[query_start(sql)..] }
+// No screen is wide enough to show more than this on a line.
+const max_line_bytes = 2000
+
+// How the SQL begins after any EXPLAIN, with its constants, on one line.
+pub fn beginning(sql: Str) -> Text {
+  var text = ""
+  for word in sql[query_start(sql)..].words() {
+    if text.size >= max_line_bytes { break }
+    if not text.is_empty() { text.push(' ') }
+    text.add(word.first_bytes(max_line_bytes))
+  }
+
+  text
+}
 
 // Leaves out a leading EXPLAIN and a final semicolon.
 fn query_tokens(sql: Str) -> List<Token> {

@@ -55,7 +55,7 @@ const explains = [
 test "a leading EXPLAIN and its options don't count, but a query in parentheses does" {
   query = each("select 1", "(select a) union (select b)", "((table t))", "(values (1))")
   saved = "{each(explains)} {query}"
-  expect key(saved) == key(query) and without_explain(saved).trim() == query
+  expect key(saved) == key(query) and beginning(saved) == query
 }
 
 test "the pattern is on one line, with ? for each constant" {
