@@ -3,6 +3,7 @@ import unicode
 import ./analysis { Analysis }
 import ./folder { Contents, Skipped }
 import ./plan { Plan, is_ascending }
+import ./queries { Query }
 import ./shapes { Group, Member }
 import ./step { Micros }
 
@@ -16,7 +17,8 @@ pub data Shape {
 
 pub type Library {
   plans: List<Analysis>,
-  pub readonly shapes: List<Shape>,  // The costliest is first.
+  pub readonly shapes: List<Shape>,   // The costliest is first.
+  pub readonly queries: List<Query>,  // The costliest is first.
   pub readonly skipped: List<Skipped>,
   pub readonly total_time: Micros,
 }
@@ -103,7 +105,23 @@ pub fn Library.new(take contents: Contents) -> Library {
 
   total_time = groups.sum(group => group.total_time)
   described = groups.map(group => describe(group, plans))
-  Library { plans, shapes: described, skipped, total_time }
+  by_query = queries.ranked(query_members(groups), plans)
+  Library { plans, shapes: described, queries: by_query, skipped, total_time }
+}
+
+// The shapes' plans, back in order of file and line.
+fn query_members(groups: [Group]) -> List<queries.Member> {
+  var all = List<queries.Member>()
+  for shape, group in groups {
+    all.append(group.members.map(member => queries.Member {
+      position: member.position,
+      shape,
+      time: member.time,
+    }))
+  }
+
+  all.sort_by_int(member => member.position)
+  all
 }
 
 fn describe(group: Group, plans: [Analysis]) -> Shape {
@@ -155,6 +173,11 @@ pub fn Library.plan(self, shape: Size, member: Size) -> read Analysis {
   @plans[@shapes[shape].group.members[member].position]
 }
 
+// And so are a query's plans of one shape.
+pub fn Library.query_plan(self, query: Size, part: Size, member: Size) -> read Analysis {
+  @plans[@queries[query].parts[part].members[member].position]
+}
+
 // The shapes that use a table that matches the filter, in order. An empty filter keeps them all.
 pub fn Library.shapes_matching(self, filter: Str) -> List<Size> {
   claim is_ascending(result) and every at in result { at < @shapes.size }
@@ -167,6 +190,17 @@ pub fn Library.shapes_matching(self, filter: Str) -> List<Size> {
   var found = List<Size>()
   for at, shape in @shapes {
     if filter.is_blank() or shape.tables.any(name => matches(name, filter)) { found.push(at) }
+  }
+
+  found
+}
+
+// The queries that have any plan with such a table, in order.
+pub fn Library.queries_matching(self, filter: Str) -> List<Size> {
+  kept_shapes = Set.of(@shapes_matching(filter))
+  var found = List<Size>()
+  for at, query in @queries {
+    if query.parts.any(part => kept_shapes.has(part.shape)) { found.push(at) }
   }
 
   found

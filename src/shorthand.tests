@@ -32,3 +32,13 @@ pub fn utf16(text: Str, order: ByteOrder) -> List<u8> {
 
   bytes
 }
+
+// The first steps that tests of queries use.
+pub const index_scan = "Index Scan using orders_customer_idx on orders"
+pub const seq_scan = "Seq Scan on orders"
+
+// An entry of auto_explain's with one step, whose estimate is right and whose timings add up.
+pub fn logged(time_of_day: Str, ms: Str, title: Str, sql: Str) -> Text {
+  duration = "2027-01-05 {time_of_day}.031 UTC [7] LOG:  duration: {ms} ms  plan:"
+  "{duration}\n\tQuery Text: {sql.replace("\n", "\n\t")}\n\t{title} | 1 1 {ms}\n"
+}
