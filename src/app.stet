@@ -3,46 +3,114 @@ import ./analysis { Analysis }
 import ./library { Library }
 import ./source_rules
 
+// The two lists.
+pub type Ranking = shapes | queries
+
 pub type App {
+  pub readonly ranking: Ranking = :shapes,
   pub readonly filter: Text = "",
-  pub readonly listed: List<Size>,  // The shapes that match the filter.
+  pub readonly listed: List<Size>,  // The shapes, or the queries, that match the filter.
   pub readonly row: Size = 0,       // The selected one, as a position in `listed`.
+  pub readonly part: Size = 0,      // Which of a query's shapes is selected.
   pub readonly member: Size = 0,    // The selected plan of that shape.
   pub readonly step: Size? = none,  // The selected step of that plan, while the plan is open.
+  in_other_list: Selection? = none,
 }
+
+type Selection { item: Size, part: Size, member: Size }
 
 pub fn App.new(library: Library) -> App { App { listed: library.shapes_matching("") } }
 
-// The selected shape stays selected if it still matches.
 pub fn App.set_filter(edit self, library: Library, filter: Str) {
-  claim @filter == filter and @listed == library.shapes_matching(filter)
+  claim @filter == filter and @ranking == old @ranking
+  claim @listed == match @ranking {
+    :shapes => library.shapes_matching(filter)
+    :queries => library.queries_matching(filter)
+  }
 
-  listed = library.shapes_matching(filter)
-  if @shape() is some(shape) and listed.find(shape) is some(row) {
-    self = App { ..self, filter, listed, row }
+  @filter = filter
+  @relist(library, @selection())
+}
+
+// Each list keeps its own selection.
+pub fn App.switch_list(edit self, library: Library) {
+  claim @filter == old @filter and @ranking != old @ranking
+  claim @listed == match @ranking {
+    :shapes => library.shapes_matching(@filter)
+    :queries => library.queries_matching(@filter)
+  }
+
+  earlier = replace(edit @in_other_list, @selection())
+  @ranking = if @ranking is :shapes { :queries } else { :shapes }
+  @step = none
+  @relist(library, earlier)
+}
+
+// What was selected stays selected if it matches the filter.
+fn App.relist(edit self, library: Library, selection: Selection?) {
+  @listed = match @ranking {
+    :shapes => library.shapes_matching(@filter)
+    :queries => library.queries_matching(@filter)
+  }
+
+  if selection is some(kept) and @listed.find(kept.item) is some(row) {
+    (@row, @part, @member) = (row, kept.part, kept.member)
   } else {
-    self = App { filter, listed }
+    (@row, @part, @member, @step) = (0, 0, 0, none)
   }
 }
 
-// The selected shape. It's none if the list is empty.
-pub fn App.shape(self) -> Size? { try @listed.get(@row) }
+fn App.selection(self) -> Selection? {
+  Selection { item: try @item(), part: @part, member: @member }
+}
+
+// The selected shape or query. It's none if the list is empty.
+pub fn App.item(self) -> Size? { try @listed.get(@row) }
+
+// The selected plan's shape.
+pub fn App.shape(self, library: Library) -> Size? {
+  match @ranking {
+    :shapes => try @item()
+    :queries => library.queries[try @item()].parts[@part].shape
+  }
+}
+
+// How many plans there are to choose from. Among the queries, they're just the selected one's.
+pub fn App.member_count(self, library: Library) -> Size {
+  item = @item() else return 0
+  match @ranking {
+    :shapes => library.shapes[item].group.members.size
+    :queries => library.queries[item].parts[@part].members.size
+  }
+}
 
 // This does nothing past either end of the list, and nor do the other ways to select.
 pub fn App.select_row(edit self, row: Int) {
   if row == @row or not 0 <= row < @listed.size { return }
-  @row = row
-  @member = 0
-  @step = none
+  (@row, @part, @member, @step) = (row, 0, 0, none)
+}
+
+pub fn App.select_part(edit self, library: Library, part: Int) {
+  require @ranking is :queries
+
+  query = @item() else return
+  if part == @part or not 0 <= part < library.queries[query].parts.size { return }
+  (@part, @member, @step) = (part, 0, none)
 }
 
 // An open plan stays at the same step, which every plan of its shape has.
 pub fn App.select_member(edit self, library: Library, member: Int) {
-  shape = @shape() else return
-  if 0 <= member < library.shapes[shape].group.members.size { @member = member }
+  if 0 <= member < @member_count(library) { @member = member }
 }
 
-pub fn App.plan(self, library: Library) -> read Analysis? { library.plan(try @shape(), @member) }
+pub fn App.plan(self, library: Library) -> read Analysis? {
+  from library
+
+  match @ranking {
+    :shapes => library.plan(try @item(), @member)
+    :queries => library.query_plan(try @item(), @part, @member)
+  }
+}
 
 // Opens the selected plan at this step.
 pub fn App.select_step(edit self, library: Library, step: Int) {
@@ -50,7 +118,11 @@ pub fn App.select_step(edit self, library: Library, step: Int) {
   if 0 <= step < found.plan.nodes.size { @step = step }
 }
 
-pub fn App.close_plan(edit self) { @step = none }
+// The queries' screen doesn't list plans, so there the selected one is always the slowest.
+pub fn App.close_plan(edit self) {
+  @step = none
+  if @ranking is :queries { @member = 0 }
+}
 
 // Goes to the step under the selected one that took the longest.
 pub fn App.descend(edit self, library: Library) {
@@ -66,7 +138,8 @@ pub fn App.ascend(edit self, library: Library) {
 
 // The jumps open the selected plan if need be. They do nothing if it has no such step.
 pub fn App.jump_to_deepest_source(edit self, library: Library) {
-  claim @shape() == (old self).shape() and @member == old @member
+  claim @ranking == old @ranking and @selection() == (old self).selection()
+  claim @member == old @member
   claim if @plan(library) is some(opened) {
     every at, estimate in opened.estimates {
       if estimate.verdict is :source or source_rules.begins_at(opened.plan, at) {

@@ -41,11 +41,11 @@ pub fn show(edit app: App, library: Library, is_typing_filter: Bool) {
   // While the filter has the focus, the arrows still move through the shapes.
   takes_focus = not is_typing_filter
   shape_list(edit app, library, takes_focus)
-  if app.shape() is some(shape) { plan_list(edit app, library, shape, takes_focus) }
+  if app.item() is some(shape) { plan_list(edit app, library, shape, takes_focus) }
   legend()
   if is_typing_filter { return }
 
-  if app.shape() is not none and (ui.is_pressed(:enter, help: "open") or ui.is_pressed(:right)) {
+  if app.item() is not none and (ui.is_pressed(:enter, help: "open") or ui.is_pressed(:right)) {
     app.select_step(library, 0)
   }
 

@@ -36,9 +36,9 @@ fn Column.layout(self) -> ui.TableColumn {
 }
 
 pub fn show(edit app: App, library: Library) {
-  shape = app.shape() else return
-  found = library.plan(shape, app.member)
-  count = library.shapes[shape].group.members.size
+  shape = app.shape(library) else return
+  found = app.plan(library) else return
+  count = app.member_count(library)
   time = if found.plan.total_time() is some(total) { "{numbers.ms(total)} ms" } else { "not timed" }
   header = [
     Run { text: " {found.name}", style: look.strong },
