@@ -8,6 +8,7 @@ pub type Dialog = help | skipped | sql
 
 const keys = [
   ("↑ ↓", "Move. Page Up, Page Down, Home and End work too."),
+  ("v", "Switch between the shapes and the queries."),
   ("Enter", "Open the selected plan."),
   ("→ ←", "Go into a step's slowest input, or back out."),
   ("e", "Jump to the deepest step where a bad estimate began."),
@@ -27,6 +28,7 @@ const marks = [
   (look.source_mark, "The bad estimate began here. Others only inherit one."),
   ("stopped", "It may have been stopped early, so it isn't judged."),
   (look.mismatch_mark, "The timings don't add up, and are shown as reported."),
+  (look.flip_mark, "One shape's median is ten times another's, or more."),
 ]
 
 // Returns false once the user has closed it.

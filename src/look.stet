@@ -14,6 +14,7 @@ pub const mismatch = Style { color: :magenta, bold: true }
 
 pub const source_mark = "◆"
 pub const mismatch_mark = "!"
+pub const flip_mark = "flips"
 
 // Stands for a number that the report doesn't have.
 pub const blank = "–"

@@ -1,4 +1,4 @@
-// The first screen: the shapes by total time, and below them the plans of the selected one.
+// The shapes by total time, and below them the plans of the selected one.
 import extra/term_ui as ui
 import extra/tui { Run }
 import ./analysis { Analysis }
@@ -35,35 +35,9 @@ const plan_columns_with_sql = [
   ui.TableColumn { title: "SQL", width: :weighted(3) },
 ]
 
-pub fn show(edit app: App, library: Library, is_typing_filter: Bool) {
-  header(library)
-
-  // While the filter has the focus, the arrows still move through the shapes.
-  takes_focus = not is_typing_filter
+pub fn show(edit app: App, library: Library, takes_focus: Bool) {
   shape_list(edit app, library, takes_focus)
   if app.item() is some(shape) { plan_list(edit app, library, shape, takes_focus) }
-  legend()
-  if is_typing_filter { return }
-
-  if app.item() is not none and (ui.is_pressed(:enter, help: "open") or ui.is_pressed(:right)) {
-    app.select_step(library, 0)
-  }
-
-  if not app.filter.is_empty() and ui.is_pressed(:escape, help: "clear") {
-    app.set_filter(library, "")
-  }
-}
-
-fn header(library: Library) {
-  plans = library.plan_count().with_noun("plan", "plans")
-  shapes = library.shapes.size.with_noun("shape", "shapes")
-  ui.row(gap: 2, padding: (1, 0), () => {
-    ui.label("Inside a Slow Query", style: look.strong)
-    ui.label("{plans} in {shapes}, {numbers.ms(library.total_time)} ms", width: :fill)
-    if not library.skipped.is_empty() {
-      ui.label("{library.skipped.size} skipped (x)", style: look.warning)
-    }
-  })
 }
 
 fn shape_list(edit app: App, library: Library, takes_focus: Bool) {
@@ -89,16 +63,6 @@ fn shape_list(edit app: App, library: Library, takes_focus: Bool) {
 
     app.select_row(row)
   })
-}
-
-fn legend() {
-  runs = [
-    Run { text: " {look.source_mark}", style: look.source },
-    Run { text: " has a bad row estimate   ", style: look.faint },
-    Run { text: look.mismatch_mark, style: look.mismatch },
-    Run { text: " has timings that don't add up", style: look.faint },
-  ]
-  ui.styled_text(runs, wraps: false)
 }
 
 fn shape_cell(library: Library, at: Size, column: Size, filter: Str) {

@@ -22,6 +22,9 @@ pub fn key(sql: Str) -> Text {
   text
 }
 
+// No screen is wide enough to show more than this on a line.
+const max_line_bytes = 2000
+
 // The query on one line, with ? for each constant.
 pub fn pattern(sql: Str) -> Text {
   all = query_tokens(sql)
@@ -31,11 +34,8 @@ pub fn pattern(sql: Str) -> Text {
     text.add(if token.kind is :constant { "?" } else { token.text(sql) })
   }
 
-  text
+  text.first_bytes(max_line_bytes)
 }
-
-// No screen is wide enough to show more than this on a line.
-const max_line_bytes = 2000
 
 // How the SQL begins after any EXPLAIN, with its constants, on one line.
 pub fn beginning(sql: Str) -> Text {

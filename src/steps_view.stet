@@ -40,10 +40,11 @@ pub fn show(edit app: App, library: Library) {
   found = app.plan(library) else return
   count = app.member_count(library)
   time = if found.plan.total_time() is some(total) { "{numbers.ms(total)} ms" } else { "not timed" }
+  among = if app.ranking is :queries { " for this query" } else { "" }
   header = [
     Run { text: " {found.name}", style: look.strong },
     Run { text: "  {time}  " },
-    Run { text: "plan {app.member + 1} of {count} in shape {shape + 1}", style: look.faint },
+    Run { text: "plan {app.member + 1} of {count} in shape {shape + 1}{among}", style: look.faint },
   ]
   ui.styled_text(header, wraps: false)
 

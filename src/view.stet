@@ -4,13 +4,15 @@ import ./analysis { Analysis }
 import ./app { App }
 import ./dialogs { Dialog }
 import ./library { Library }
+import ./lists_view
 import ./look
-import ./shapes_view
+import ./queries_view
 import ./steps_view
 
 pub type State {
   app: App,
   is_typing_filter: Bool = false,
+  was_opened_from_panel: Bool = false,  // Whether a query's shapes had the focus then.
   dialog: Dialog? = none,
   notice: Text = "",  // It takes the place of the key help until the next key.
 }
@@ -24,8 +26,9 @@ pub fn show(edit state: State, library: Library) {
     false
   })
 
-  if state.app.step is none {
-    shapes_view.show(edit state.app, library, state.is_typing_filter)
+  was_open = state.app.step is not none
+  if not was_open {
+    lists_view.show(edit state.app, library, state.is_typing_filter)
   } else {
     steps_view.show(edit state.app, library)
   }
@@ -37,6 +40,7 @@ pub fn show(edit state: State, library: Library) {
     if ui.is_pressed(:char('t'), help: "SQL") { state.dialog = :sql }
   }
 
+  keep_focus(edit state, was_open)
   if ui.is_pressed(:char('/'), help: "filter") {
     state.app.close_plan()
     state.is_typing_filter = true
@@ -51,6 +55,16 @@ pub fn show(edit state: State, library: Library) {
       and not dialogs.show(dialog, library.skipped, state.app.plan(library)) {
     state.dialog = none
   }
+}
+
+// A list that isn't drawn loses the focus, so it has to be given back when the plan is closed.
+fn keep_focus(edit state: State, was_open: Bool) {
+  is_open = state.app.step is not none
+  if is_open and not was_open {
+    state.was_opened_from_panel = ui.has_focus(queries_view.part_list)
+  }
+
+  if was_open and not is_open and state.was_opened_from_panel { ui.focus(queries_view.part_list) }
 }
 
 // The list follows each letter as it's typed.
@@ -82,7 +96,9 @@ fn jump_keys(edit state: State, library: Library, found: Analysis) {
     state.notice = source_notice(found, state.app.step)
   }
 
-  if ui.is_pressed(:char('s'), help: "slowest") {
+  // At 80 columns, this hint has to make room for the one about clearing the filter.
+  has_room = state.app.step is not none or state.app.filter.is_empty()
+  if ui.is_pressed(:char('s'), help: if has_room { "slowest" } else { "" }) {
     state.app.jump_to_slowest_step(library)
     if not found.plan.is_timed() { state.notice = "This plan's steps weren't timed." }
   }
