@@ -79,8 +79,11 @@ pub fn Reader.add_lines(edit self, lines: Str) {
 }
 
 fn Reader.add_unframed(edit self, framed: Str, line: Str) {
+  is_blank = line.is_blank()
+  if is_blank and @entry is none and @statement is none { return }
+
   (column, text) = (indentation(line), line.trim())
-  if not line.is_blank() { @add_line(@line_count, column, text) }
+  if not is_blank { @add_line(@line_count, column, text) }
 
   saved = framed.trim_suffix("\r")
   if @state is :reading(draft) and not draft.is_in_footer {

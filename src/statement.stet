@@ -94,7 +94,8 @@ fn statement_end(text: Str, start: Size) -> Size? {
 
 fn begins_with_explain(line: Str) -> Bool {
   text = line.trim_start()
-  text.first_bytes(7).equals_no_case_ascii("explain")
+  text.get(0) is some('e' | 'E')  // Every line is asked about, and this settles most of them.
+    and text.first_bytes(7).equals_no_case_ascii("explain")
     and not (text.get(7) is some(byte) and tokens.is_in_word(byte))
 }
 
