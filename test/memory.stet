@@ -41,6 +41,28 @@ fn check_exports() {
 
 const step = "Result  (cost=0.00..1.00 rows=1 width=4)\n"
 
+// What begins as a plan's SQL may never end.
+fn check_endless_sql() {
+  rows = "1042,Lisbon,19.99\n".repeat(10_000)
+  io.make_folders("plans")
+  save_large("plans/export", 300, "EXPLAIN select\n", rows, "\n{step}")
+  expect_under(100, "an export after EXPLAIN", [("", "1 plan in 1 shape"), ("v", "(no SQL)")])
+
+  starts = [
+    "explain select 1;\n",
+    "Query Text: select 1\n",
+    "Query Text: a\nQuery Parameters: $1\n",
+  ]
+  for start in starts {
+    for filler in [rows, "{" ".repeat(60)}\n".repeat(1000), "explain select 'a\n".repeat(1000)] {
+      save_large("plans/export", 40, start, filler, step)
+      expect_under(20, "what follows {start}", [("", "1 plan in 1 shape")])
+    }
+  }
+
+  io.remove_tree("plans")
+}
+
 fn utf16(ascii: Str) -> List<u8> { ascii.bytes.flat_map(byte => [byte, 0]) }
 
 // Each is twice as large as the memory that's allowed, so no large part of it can be kept. The
@@ -72,4 +94,5 @@ fn check_fillers() {
 fn main() {
   check_fillers()
   check_exports()
+  check_endless_sql()
 }

@@ -22,7 +22,31 @@ fn deep_plan() -> Text {
   text + "Seq Scan on bottom{measured(50)}"
 }
 
+// A log of 50 queries, of which the last flips.
+fn check_busy_log() {
+  var log = ""
+  for number in 0..100_000 {
+    (query, is_late) = (number % 50, number >= 50_000)
+    (ms, step) = if query == 49 and is_late { (400, "Seq Scan") } else { (2, "Sample Scan") }
+    log.add("2027-01-05 {if is_late { 12 } else { 11 }}:00:00.031 UTC [7] LOG:  ")
+    log.add("duration: {ms}.000 ms  plan:\n\tQuery Text: select total_{query} from orders ")
+    log.add("where customer_id = {number} limit 20\n\t{step} on orders{measured(1)}")
+  }
+
+  io.make_folders("plans")
+  io.save("plans/busy.log", log)
+  _ = play([
+    ("", "100,000 plans in 2 shapes"),
+    ("v", "its highest median is 200× its lowest"),
+    ("\r]", "plan 2 of 1000 in shape 1"),
+    ("t", "where customer_id = 50099 limit 20"),
+    ("\r/orders\r", "50 of 50 queries"),
+  ])
+  io.remove_tree("plans")
+}
+
 fn main() {
+  check_busy_log()
   io.make_folders("plans")
   io.save("plans/revenue.txt", saved_plan)
   _ = play([("", "1 plan in 1 shape"), ("e", "The bad estimate began here.")])
