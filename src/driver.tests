@@ -15,9 +15,14 @@ pub const escape = "\x1b"
 
 const examples = embed "../examples/"
 
-pub fn example_library() -> Library {
+// Most tests give ranks and shares among the examples without the log that flips.
+pub fn example_library(has_flip: Bool = false) -> Library {
   var contents = Contents {}
-  for (name, bytes) in examples { contents.add_file(name, report.parse(bytes.utf8_lossy())) }
+  for (name, bytes) in examples {
+    if name == "invoices.log" and not has_flip { continue }
+    contents.add_file(name, report.parse(bytes.utf8_lossy()))
+  }
+
   Library.new(contents)
 }
 

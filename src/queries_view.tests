@@ -140,3 +140,9 @@ test "the hints fit on one line, and the help on the screen" {
   help = screen_after("?")
   expect help.contains("Keys and marks") and help.contains("flips One shape's median")
 }
+
+test "the examples have a flip" {
+  screen = squeezed(frame_after(example_library(has_flip: true), "v{down}{down}").text())
+  expect screen.contains("5 2 flips select id, total from invoices") and screen.contains("189×")
+  expect not screen.contains("skipped")
+}
