@@ -46,6 +46,24 @@ pub type Library {
   claim every i in 1..@shapes.size {
     @shapes[i - 1].group.total_time >= @shapes[i].group.total_time
   }
+  // Every plan is under the query that has its key, and no two queries have the same one.
+  claim every at in 0..@plans.size {
+    any query in @queries { query.has_plan(at) }
+  }
+  claim every query in @queries {
+    every part in query.parts {
+      every member in part.members {
+        member.position < @plans.size and queries.key_of(@plans[member.position]) == query.key
+      }
+    }
+  }
+  claim every i in 0..@queries.size {
+    every j in 0..i { @queries[i].key != @queries[j].key }
+  }
+  // Both lists add up to the same time, and the costliest query is first.
+  claim @total_time == @shapes.sum(shape => shape.group.total_time)
+  claim @total_time == @queries.sum(query => query.total_time)
+  claim every i in 1..@queries.size { @queries[i - 1].total_time >= @queries[i].total_time }
 
 spec fn are_members(group: Group, plans: [Analysis]) -> Bool {
   group.members.size > 0 and every member in group.members {
@@ -105,23 +123,55 @@ pub fn Library.new(take contents: Contents) -> Library {
 
   total_time = groups.sum(group => group.total_time)
   described = groups.map(group => describe(group, plans))
-  by_query = queries.ranked(query_members(groups), plans)
+  members = query_members(groups)
+  by_query = queries.ranked(members, plans)
+  prove every at in 0..plans.size {
+    any query in by_query { query.has_plan(at) }
+  } by {
+    prove any group in groups { group.members.any(member => member.position == at) }
+    prove any member in members { member.position == at }
+  }
+
   Library { plans, shapes: described, queries: by_query, skipped, total_time }
 }
 
 // The shapes' plans, back in order of file and line.
 fn query_members(groups: [Group]) -> List<queries.Member> {
-  var all = List<queries.Member>()
-  for shape, group in groups {
-    all.append(group.members.map(member => queries.Member {
-      position: member.position,
-      shape,
-      time: member.time,
-    }))
+  claim every at, group in groups {
+    every member in group.members { result.has(query_member(member, at)) }
   }
 
-  all.sort_by_int(member => member.position)
+  claim every each in result {
+    each.shape < groups.size
+      and any member in groups[each.shape].members { each == query_member(member, each.shape) }
+  }
+
+  claim result.sum(each => each.time)
+    == groups.sum(group => group.members.sum(member => member.time))
+
+  var all = List<queries.Member>()
+  for at, group in groups {
+    invariant every done in 0..at {
+      every member in groups[done].members { all.has(query_member(member, done)) }
+    }
+
+    invariant every each in all {
+      each.shape < groups.size
+        and any member in groups[each.shape].members { each == query_member(member, each.shape) }
+    }
+
+    invariant all.sum(each => each.time)
+      == groups[..at].sum(done => done.members.sum(member => member.time))
+
+    all.append(group.members.map(member => query_member(member, at)))
+  }
+
+  all.sort_by_int(each => each.position)
   all
+}
+
+fn query_member(member: Member, shape: Size) -> queries.Member {
+  queries.Member { position: member.position, shape, time: member.time }
 }
 
 fn describe(group: Group, plans: [Analysis]) -> Shape {
@@ -197,6 +247,11 @@ pub fn Library.shapes_matching(self, filter: Str) -> List<Size> {
 
 // The queries that have any plan with such a table, in order.
 pub fn Library.queries_matching(self, filter: Str) -> List<Size> {
+  claim is_ascending(result) and every at in result { at < @queries.size }
+  claim every at, query in @queries {
+    result.has(at) == any part in query.parts { @shapes_matching(filter).has(part.shape) }
+  }
+
   kept_shapes = Set.of(@shapes_matching(filter))
   var found = List<Size>()
   for at, query in @queries {
