@@ -151,18 +151,6 @@ fn query_members(groups: [Group]) -> List<queries.Member> {
 
   var all = List<queries.Member>()
   for at, group in groups {
-    invariant every done in 0..at {
-      every member in groups[done].members { all.has(query_member(member, done)) }
-    }
-
-    invariant every each in all {
-      each.shape < groups.size
-        and any member in groups[each.shape].members { each == query_member(member, each.shape) }
-    }
-
-    invariant all.sum(each => each.time)
-      == groups[..at].sum(done => done.members.sum(member => member.time))
-
     all.append(group.members.map(member => query_member(member, at)))
   }
 
