@@ -113,7 +113,7 @@ type Prompt { database: Str, is_first: Bool, is_superuser: Bool, rest: Str }
 const modes = ascii_set("=-'\"$(*")
 
 fn prompt_of(line: Str) -> Prompt? {
-  (word, rest) = line.cut(' ')
+  (word, rest) = line.trim_start().cut(' ')
   (mode, name_size) = match word.bytes {
     [_, .., mode, '*' | '!' | '?', '#' | '>'] if modes.has(mode) => (mode, word.size - 3)
     [_, .., mode, '#' | '>'] if modes.has(mode) => (mode, word.size - 2)

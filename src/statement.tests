@@ -19,6 +19,16 @@ test "a statement is kept as it was saved, for just the plan that follows it" {
   expect all_sql("  {sql}\n{step}\n{step}") == [sql, none]
 }
 
+test "psql's header may be in any of its styles" {
+  output = each(
+    "QUERY PLAN\n{step}",
+    "+------+\n| QUERY PLAN |\n+------+\n{step}",
+    "┌──────┐\n│ QUERY PLAN │\n├──────┤\n{step}",
+    "-[ RECORD 1 ]---\n{step}",
+  )
+  expect all_sql("explain select 1;\n{output}") == ["explain select 1;"]
+}
+
 test "psql's prompts are dropped" {
   (first, later) = each(
     ("shop=# ", "shop-# "),
@@ -26,6 +36,7 @@ test "psql's prompts are dropped" {
     ("shop=*# ", "shop'*# "),
     ("shop=!> ", "shop*> "),
     ("", "shop-# "),
+    ("    shop=# ", "    shop-# "),
   )
   expect sql_after("{first}explain select *\n{later.trim()}\n{later}  from orders;\n{first}")
     == "explain select *\n\n  from orders;"
