@@ -47,7 +47,8 @@ Files
 
 SQL
 - In a log, a plan's SQL runs from "Query Text:" to the first step, without the log's own indentation.
-  From a line that begins "Query Parameters:", the rest is its parameters.
+  From a line that begins "Query Parameters:", the rest is its parameters. Inside a string, that line
+  has to go on with `$`, and "Query Text:" is just text.
 - A time logged is the first `YYYY-MM-DD HH:MM:SS` on auto_explain's duration line. Its zone is ignored.
 - A log entry's SQL, parameters and time only go to a plan whose first step is indented as far as its
   "Query Text:", or, if it has none, is indented and follows its duration line. Another log message, a
@@ -72,9 +73,11 @@ Queries
 - Queries rank by the sum of their plans' times, and a query's shapes by the sum of its plans' in each.
   Ties go by the file and line of their first plans. Plans without SQL share one ranked row.
 - A query's row has the SQL of its first plan, without comments or EXPLAIN, and with `?` for each constant.
+- The panel gives a query's date once if all its times were logged on one day, and otherwise with each.
 - A median leaves out plans with no time, and of two middle values is the lower.
 - A query flips if one of its shapes has a median above zero that's at least ten times another's. The
-  panel then gives the highest over the lowest, unless that's zero. "(no SQL)" never flips.
+  panel then gives the highest over the lowest, unless that's zero, with a decimal place under 100.
+  "(no SQL)" never flips.
 - The filter is the same in both lists. It keeps each query that has any plan with a matching table,
   with all its plans and figures, and doesn't search SQL.
 - `v` works in the lists, and each keeps its own selection. Among the queries, the selected plan is
