@@ -1,7 +1,10 @@
 # Notes
 
 ## Open questions about the spec
-There are none.
+- Should a BEFORE or INSTEAD OF trigger's time come off the step that fired it? PostgreSQL counts it in
+  both, and a report doesn't say which kind a trigger is. So the shares can count that time twice,
+  against rule 2, but taking it off would be a guess to make the times fit, against rule 3. For now both
+  are shown as reported, and the panels say how much must be in both.
 
 ## Rules that must always hold
 The owner has accepted the limits on these that README.md lists.
@@ -18,6 +21,8 @@ The owner has accepted the limits on these that README.md lists.
 11. Every plan is under exactly one row of the queries, and both lists add up to the same time.
 12. A plan is never shown with another plan's SQL, parameters or time logged.
 13. Keeping SQL changes no plan's steps, times, marks or shape.
+14. Triggers change no plan's total time, shape or query.
+15. A plan is never shown with another plan's triggers.
 
 ## Other rules
 Files
@@ -64,6 +69,23 @@ SQL
   have passed that size, their later lines aren't kept, and `t` says so.
 - `t` draws a control character as `?`. A list of plans leaves a leading EXPLAIN and its options out.
 
+Triggers
+- A trigger is a line after the steps that begins "Trigger " and ends `: time=… calls=…`, or `: calls=…`
+  with TIMING OFF. Its name is all that comes before the last ": ". Its time is for all of its calls.
+- It has to be outside any string, as far in as the first step, and not under a step. A plan that wasn't
+  run has none.
+- Only blank lines and PostgreSQL's own (Settings, Query Identifier, Planning, JIT, other triggers) may
+  come between the steps and a trigger. Other text straight after a detail may be the rest of it, wrapped,
+  so the triggers still count if a step or the Planning Time comes next. If a step comes after a trigger,
+  it can't be told whose they are, and the plan has none.
+- Triggers are rows below the steps, in the report's order, with their calls in place of loops. They have
+  no rows or estimates, and ← and → do nothing there. The average for one call is rounded to 0.001 ms.
+- `s` and "Slowest step" choose among steps and triggers, and a tie goes to the row that's higher up. If
+  the steps weren't timed, they choose nothing, and no row has a share.
+- From a trigger, `[` and `]` go to the first of that name in the other plan, or else to its first step.
+- If the triggers took longer than the query spent outside its steps, their panels say how much is counted
+  twice, and so does that of each step that changes a table.
+
 Queries
 - Plans are of one query if their SQL differs only in spacing, comments, a final semicolon, a leading
   EXPLAIN and its options, the case of unquoted words, constants, or the length of a list that holds
@@ -89,7 +111,8 @@ Shapes
   conditions and numbers don't.
 - A plan's time is its Execution Time, or else auto_explain's duration, or else its first step's time.
   A shape's total time is the sum of its plans' times.
-- The filter matches any part of a table's name, in any case. Aliases, indexes and CTEs don't match.
+- The filter matches any part of a table's name, in any case. Aliases, indexes, CTEs and triggers
+  don't match.
 
 Time
 - Under a Gather each process is a loop, so those steps' times are sums over processes, and can pass
@@ -105,8 +128,9 @@ Time
   a condition. If none has, and it ran more often than the scan that it's under returned rows, they're
   that scan and the later inputs of its Append. Other sharing can't be seen, and may get a false `!`.
 - Timings don't add up if a step's own time is negative, or the first step took longer than the
-  query. That's flagged even when rounding could explain it, and the panel then says so.
-- A step's share is of all the own times that aren't negative.
+  query, or the triggers together did. That's flagged even when rounding could explain it, and a step's
+  panel then says so.
+- A row's share is of all the steps' own times that aren't negative, and all the triggers' times.
 
 Estimates
 - An estimate is badly wrong if there were ten times too many or too few rows.
