@@ -1,0 +1,30 @@
+// A trigger that a query ran, as a line after its steps describes it:
+//
+//     Trigger for constraint orders_customer_fkey on orders: time=20.000 calls=4
+import ./step_line
+
+pub data Trigger {
+  name: Text,   // "Trigger for constraint orders_customer_fkey on orders"
+  time: Size?,  // In microseconds, for all of its calls. It's none with TIMING OFF.
+  calls: Size,
+}
+
+// Takes a line without its indentation. It's read from the right, since a name can hold anything.
+pub fn parse(line: Str) -> Trigger? {
+  if not line.starts_with("Trigger ") { return none }
+
+  (name, figures) = line.cut_last_text(": ")
+  match (try figures).words().list() {
+    [calls] => Trigger { name, time: none, calls: try parse_calls(calls) }
+    [time, calls] => Trigger {
+      name,
+      time: try step_line.parse_time(try time.strip_prefix("time=")),
+      calls: try parse_calls(calls),
+    }
+    else => none
+  }
+}
+
+fn parse_calls(field: Str) -> Size? {
+  Size.of(try (try field.strip_prefix("calls=")).parse_digits(10))
+}
