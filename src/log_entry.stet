@@ -77,7 +77,7 @@ fn Body.add_line(edit self, line: Str) {
 fn has_odd_quotes(line: Str) -> Bool { line.count("'") % 2 == 1 }
 
 // Each message starts in the first column, and has a label such as "LOG:  " or "ERROR:  ".
-fn is_log_message(line: Str, column: Size) -> Bool {
+pub fn is_log_message(line: Str, column: Size) -> Bool {
   column == 0
     and line.cut_text(":  ") is (before, some(_))
     and before.bytes.last() is some('A'..='Z')

@@ -1,5 +1,6 @@
-// A plan: its steps in the order that they're printed, and how they nest.
+// A plan: its steps in the order that they're printed, how they nest, and the triggers that it ran.
 import ./step { Micros, Step }
+import ./trigger { Trigger }
 
 // How a step serves the one that it's printed under. The last three hold what follows the word in
 // their heading, such as "1 (returns $0)".
@@ -34,6 +35,7 @@ pub spec fn Node.is_input_of(self, at: Int) -> Bool {
 
 pub type Plan {
   pub readonly nodes: List<Node>,
+  pub triggers: List<Trigger> = [],
   // The time for the whole query, which also covers triggers and starting up.
   pub execution_time: Size? = none,
   // A log gives that time first, so there only a later line shows that no step is missing.

@@ -1,4 +1,5 @@
 // Finds the plans in a saved report, which may also hold SQL, psql's framing or a server's log.
+import ./footer { Footer, Position }
 import ./log_entry { LogEntry }
 import ./origin { Origin }
 import ./plan { Plan, Role }
@@ -24,6 +25,7 @@ pub data Report {
 // A plan whose lines are still being read.
 type Draft {
   found: Found,
+  footer: Footer,
   margin: Size,                        // The first line's indentation.
   ancestors: List<(Size, Size)> = [],  // The column and position of each step that's still open.
   heading: (Size, Role)? = none,       // The column and role of one that's waiting for its step.
@@ -164,6 +166,12 @@ fn Reader.add_line(edit self, line_number: Size, column: Size, line: Str) {
     return
   }
 
+  if edit @state is :reading(draft)
+      and draft.footer.add_line(line, column, draft.position(column)) {
+    draft.is_in_footer = true
+    return
+  }
+
   if edit @state is :reading(draft) and not draft.is_in_footer and draft.is_indented(column) {
     // This is a step that has lost its arrow.
     if has_step_figures(line) { return @reject_plan(line_number) }
@@ -220,8 +228,9 @@ fn Reader.start_plan(edit self, line_number: Size, column: Size, take root: Step
   @header_line = none
   var plan = Plan.new(root)
   plan.execution_time = @logged_time.take()
+  footer = Footer.new(has_run: plan.root().actual is not none)
   found = Found { plan, step_lines: [line_number], origin: @take_origin(column) }
-  @state = :reading(Draft { found, margin: column })
+  @state = :reading(Draft { found, footer, margin: column })
 }
 
 // Returns false if the line isn't a step of the plan that's being read.
@@ -237,7 +246,7 @@ fn Reader.add_step(edit self, line_number: Size, column: Size, line: Str) -> Boo
 }
 
 fn Reader.end_plan(edit self) {
-  if replace(edit @state, :between_plans) is :reading(draft) { @report.plans.push(draft.found) }
+  if replace(edit @state, :between_plans) is :reading(draft) { @report.plans.push(draft.finish()) }
 }
 
 // Ends one query's output, whether or not it had a plan.
@@ -258,6 +267,18 @@ fn Reader.reject_plan(edit self, line_number: Size) {
 // A client's frame can add one space, which isn't enough to put a line under the first step.
 fn Draft.is_indented(self, column: Size) -> Bool { column >= @margin + 2 }
 
+fn Draft.position(self, column: Size) -> Position {
+  if @open_quote is not none { return :in_string }
+  if column + 1 < @margin { return :outside }
+  if not @is_indented(column) { return :at_margin }
+  if @ancestors.first() is some((arrow, _)) and column < arrow { :indented } else { :under_step }
+}
+
+fn Draft.finish(take self) -> Found {
+  @found.plan.triggers = @footer.triggers
+  @found
+}
+
 // A step that lacks a measurement that the first one has was cut short.
 fn Draft.accepts(self, column: Size, step: Step) -> Bool {
   root = @found.plan.root()
@@ -274,6 +295,7 @@ fn Draft.add_step(edit self, line_number: Size, column: Size, take step: Step) {
   at = @found.plan.add_step(parent, role, step)
   @found.step_lines.push(line_number)
   @ancestors.push((column, at))
+  @footer.add_step()
 
   // What seemed to be the footer was the rest of a detail that had been wrapped.
   @is_in_footer = false

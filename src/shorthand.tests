@@ -42,3 +42,8 @@ pub fn logged(time_of_day: Str, ms: Str, title: Str, sql: Str) -> Text {
   duration = "2027-01-05 {time_of_day}.031 UTC [7] LOG:  duration: {ms} ms  plan:"
   "{duration}\n\tQuery Text: {sql.replace("\n", "\n\t")}\n\t{title} | 1 1 {ms}\n"
 }
+
+// The plan and the lines that tests of triggers use.
+pub const update = "Update on orders | 0 0 30\n  ->  Seq Scan on orders | 4 4 20"
+pub const audit = "Trigger audit_orders: time=50.000 calls=4"
+pub const foreign_key = "Trigger for constraint orders_customer_fkey on orders: time=20.000 calls=4"

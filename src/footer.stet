@@ -1,0 +1,77 @@
+// Collects the triggers below a plan's steps. In a log nothing marks a plan's end, and the text
+// after it may look like a trigger, so they only count until a line comes that isn't the plan's.
+import ./log_entry
+import ./trigger { Trigger }
+
+pub type Footer { place: Place, pub readonly triggers: List<Trigger> = [] }
+
+type Place =
+  | after_step
+  | after_detail
+  | in_doubt    // Other text came after a detail, and may be the rest of it.
+  | past_steps  // The Planning Time or a trigger has come.
+  | ended
+
+type Kind = step | detail | planning_time | trigger | log_message | other
+
+table next(place: Place, kind: Kind) -> Place {
+  :ended        | _                   => :ended
+  _             | :log_message        => :ended
+  :past_steps   | :detail or :trigger => :past_steps
+  :past_steps   | _                   => :ended
+  _             | :step               => :after_step
+  _             | :planning_time      => :past_steps
+  :in_doubt     | _                   => :in_doubt
+  _             | :trigger            => :past_steps
+  _             | :detail             => :after_detail
+  :after_detail | :other              => :in_doubt
+  :after_step   | :other              => :ended
+}
+
+// Where a line is, compared with the plan's steps.
+pub type Position =
+  | in_string  // One that a detail began.
+  | under_step
+  | indented  // But not that far, as in a paste that lost its first line's indentation.
+  | at_margin
+  | outside
+
+pub fn Footer.new(has_run: Bool) -> Footer {
+  Footer { place: if has_run { :after_step } else { :ended } }
+}
+
+// What came before a step wasn't below the steps.
+pub fn Footer.add_step(edit self) {
+  @place = next(@place, :step)
+  @triggers.clear()
+}
+
+// Takes any other line, without its indentation. Returns whether it's one of the plan's triggers.
+pub fn Footer.add_line(edit self, line: Str, column: Size, position: Position) -> Bool {
+  if @place is :ended { return false }
+
+  if position is :indented | :at_margin and trigger.parse(line) is some(found) {
+    @place = next(@place, :trigger)
+    if @place is :past_steps { @triggers.push(found) }
+    return @place is :past_steps
+  }
+
+  @place = next(@place, kind_of(line, column, position))
+  false
+}
+
+// A trigger's line that was cut short doesn't cost the plan its others.
+const labels = ["Settings: ", "Query Identifier: ", "Planning:", "JIT:", "Trigger "]
+
+fn kind_of(line: Str, column: Size, position: Position) -> Kind {
+  if log_entry.is_log_message(line, column) { return :log_message }
+
+  match position {
+    :in_string | :under_step => :detail
+    :outside => :other
+    _ if line.starts_with("Planning Time: ") or line.starts_with("Planning time: ") =>
+      :planning_time
+    :indented => :detail
+    :at_margin => if labels.any(label => line.starts_with(label)) { :detail } else { :other }
+  }
+}
