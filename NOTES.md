@@ -77,7 +77,7 @@ Triggers
 - Only blank lines and PostgreSQL's own (Settings, Query Identifier, Planning, JIT, other triggers) may
   come between the steps and a trigger. Other text straight after a detail may be the rest of it, wrapped,
   so the triggers still count if a step or the Planning Time comes next. If a step comes after a trigger,
-  it can't be told whose they are, and the plan has none.
+  or the end of a string (`'::`) does, it can't be told whose they are, and the plan has none.
 - Triggers are rows below the steps, in the report's order, with their calls in place of loops. They have
   no rows or estimates, and ← and → do nothing there. The average for one call is rounded to 0.001 ms.
 - `s` and "Slowest step" choose among steps and triggers, and a tie goes to the row that's higher up. If

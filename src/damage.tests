@@ -1,5 +1,5 @@
 // Damages drawn files. However that turns out, no plan may be left out silently, or shown with a
-// step missing.
+// step missing, or with a trigger that isn't its own.
 import random
 import ./analysis { Analysis }
 import ./explain
@@ -32,6 +32,7 @@ fn expect_no_loss(entries: [Entry], damaged: Size) {
 
     misread: Text? = if is_right { none } else { "lines {first} to {last} of\n{text}" }
     expect misread is none
+    expect shown.all(each => each.plan.triggers.all(ran => entry.triggers.has(ran)))
   }
 }
 

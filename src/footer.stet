@@ -56,8 +56,16 @@ pub fn Footer.add_line(edit self, line: Str, column: Size, position: Position) -
     return @place is :past_steps
   }
 
+  // They were inside a string, whose start was lost when a detail was cut short.
+  if not @triggers.is_empty() and ends_string(line) { @triggers.clear() }
+
   @place = next(@place, kind_of(line, column, position))
   false
+}
+
+// As "below'::text)" does.
+fn ends_string(line: Str) -> Bool {
+  line.count("'") % 2 == 1 and line.cut('\'').1?.starts_with("::") == true
 }
 
 // A trigger's line that was cut short doesn't cost the plan its others.

@@ -40,6 +40,12 @@ test "a line in a string, or under a step, is a detail" {
   expect plan.triggers.map(each => each.time) == [20_000] and plan.nodes[1].details.has(audit)
 }
 
+test "nor is a line a trigger if its string's start was lost" {
+  cut = each("Filter: (no", "Filter: (a = 'b\n        Filter: (note = 'see")
+  expect counts("{update}\n        {cut}\n{audit}\nbelow'::text)") == [0]
+  expect counts("{update}\n{audit}\n{each("-- it's slow", "select '::1', 'a'::text;")}") == [1]
+}
+
 test "a wrapped detail doesn't cost a plan its triggers" {
   expect counts("{update}\n        Filter: (id\n > 5)\nPlanning Time: 0.100 ms\n{audit}") == [1]
   expect counts("Update | 0 0\n  Output: a,\n b\n  ->  Result | 1 1\n{audit}") == [1]

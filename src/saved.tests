@@ -3,6 +3,7 @@ import random { Rng }
 import ./drawn { Tree, ms, pick }
 import ./plan { Plan }
 import ./report
+import ./trigger { Trigger }
 
 pub type Client = bare | psql | bordered | boxed | expanded | pg_admin | auto_explain
 
@@ -14,6 +15,7 @@ pub data Entry {
   client: Client,
   tree: Tree,
   time: Int?,  // The query's, if it's given.
+  triggers: List<Trigger>,
   before: List<Text>,
   lines: List<Text>,  // The steps, with their details and headings.
   after: List<Text>,
@@ -34,6 +36,7 @@ const details = [
   "Filter: (note = 'two\nlines'::text)",
   "Filter: (note = 'see\nCTE c'::text)",
   "Filter: (note = 'see\nSubPlan 2\nInitPlan 1\nbelow'::text)",
+  "Filter: (note = 'see\nTrigger x: time=5.000 calls=1\nbelow'::text)",
   "Buffers: shared hit=4",
 ]
 
@@ -62,6 +65,21 @@ fn draw_tree(edit rng: Rng, options: Options, levels: Int, is_root: Bool) -> Tre
   }
 
   tree
+}
+
+const trigger_names = ["audit", "for constraint a_fkey on a", "it's: time=1.000 calls=1"]
+
+fn draw_triggers(edit rng: Rng, options: Options) -> List<Trigger> {
+  count = if options is :not_run { 0 } else { rng.below(3) }
+  List.filled_by(count, _ => Trigger {
+    name: "Trigger {pick(edit rng, trigger_names)}",
+    time: if options is :timing_off { none } else { Size(rng.below(99_999)) },
+    calls: 1 + rng.below(999),
+  })
+}
+
+fn line_of(ran: Trigger) -> Text {
+  "{ran.name}: {ran.time.map(time => "time={ms(time)} ") else ""}calls={ran.calls}\n"
 }
 
 // What the client prints for one line of a report.
@@ -106,20 +124,20 @@ fn draw_entry(edit rng: Rng) -> Entry {
     ]
   }
 
-  var after = List<Text>()
+  triggers = draw_triggers(edit rng, options)
+  var footer = triggers.map(line_of).join("")
   if time is some(micros) and client is not :auto_explain {
-    after = all_framed(
-      client,
-      "Planning Time: 0.100 ms\nJIT:\n  Functions: 4\nExecution Time: {ms(micros)} ms",
-    )
+    footer =
+      "Planning Time: 0.100 ms\n{footer}JIT:\n  Functions: 4\nExecution Time: {ms(micros)} ms"
   }
 
+  var after = all_framed(client, footer)
   if client is :psql | :bordered | :boxed { after.push("(9 rows)") }
   if rng.chance(0.5) { after.push("") }
 
   // A string's second line needn't be indented.
   text = tree.text().lines().map(line => if line.contains("lines'") { line.trim() } else { line })
-  Entry { client, tree, time, before, lines: all_framed(client, text.join("\n")), after }
+  Entry { client, tree, time, triggers, before, lines: all_framed(client, text.join("\n")), after }
 }
 
 pub fn draw_file(edit rng: Rng) -> List<Entry> {
@@ -166,6 +184,7 @@ test "every plan in a file is read whole, with its own time and line number" (se
   expect found.plans.map(each => each.plan.execution_time.map(time => Int(time)))
     == entries.map(entry => entry.time)
   for at, each in found.plans {
+    expect each.plan.triggers == entries[at].triggers
     expect each.plan.nodes.map(node => node.details.join("\n")) == details_of(entries[at].tree)
     expect lines[each.line_number() - 1].contains(entries[at].tree.line.cut('"').0)
   }
@@ -181,6 +200,7 @@ const sql_pieces = [
   "\n\t  ->\n\t  'b'",
   "\n\t  -> 'b'",
   "\n\t  -- It's the cost.\n\t",
+  ", '\n\tTrigger x: time=5.000 calls=1\n\t'",
 ]
 
 fn draw_sql(edit rng: Rng) -> Text {
@@ -202,4 +222,21 @@ test "every plan in a log is read with its time, whatever SQL is around it" (see
   expect found.damaged_lines.is_empty() and found.unread_lines.is_empty()
   expect found.plans.map(each => outline(each.plan)) == outlines
   expect found.plans.map(each => each.plan.execution_time) == [0, 1, 2]
+  expect found.plans.all(each => each.plan.triggers.is_empty())
+}
+
+fn read_plans(entries: [Entry]) -> List<Plan> {
+  report.parse(entries.flat_map(entry => entry.all_lines()).join("\n")).plans.map(each => each.plan)
+}
+
+test "every plan has the same steps and time without its triggers" (seed: Int) {
+  var rng = random.new(seed)
+  entries = draw_file(edit rng)
+  bare = entries.map(entry => Entry {
+    ..entry,
+    after: entry.after.filter(line => not line.contains("calls=")),
+  })
+
+  expect read_plans(entries).map(plan => (plan.nodes, plan.total_time()))
+    == read_plans(bare).map(plan => (plan.nodes, plan.total_time()))
 }
