@@ -14,7 +14,7 @@ test "among the queries, a plan's neighbors are that query's plans of that shape
   library = library_of(log)
   var app = App.new(library)
   app.switch_list(library)
-  app.select_step(library, 0)
+  app.open_at(library, 0)
   for (member, ms) in [(-1, 500), (1, 400), (2, 400)] {
     app.select_member(library, member)
     expect app.ms(library) == ms and app.shape(library) == 0

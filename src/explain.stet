@@ -1,4 +1,4 @@
-// Puts the findings about one step into words, with the arithmetic behind each figure.
+// Puts the findings about one step or trigger into words, with the arithmetic behind each figure.
 import ./analysis { Analysis }
 import ./blame
 import ./estimates
@@ -22,6 +22,17 @@ pub fn lines(found: Analysis, at: Size) -> List<Line> {
   }
 
   all
+}
+
+pub fn trigger_lines(plan: Plan, at: Size) -> List<Line> {
+  ran = plan.triggers[at]
+  name = Line { label: "Name", text: ran.name }
+  calls = "{ran.calls.with_commas()} {if ran.calls == 1 { "call" } else { "calls" }}"
+  time = ran.time else return [name, Line { label: "Time", text: "{calls}, with TIMING OFF" }]
+
+  var text = "{ms(time)} ms in {calls}"
+  if ran.time_per_call() is some(average) { text.add(", or {ms(average)} ms for each") }
+  [name, Line { label: "Time", text }]
 }
 
 fn findings(found: Analysis, at: Size) -> List<Line> {

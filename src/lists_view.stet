@@ -22,7 +22,7 @@ pub fn show(edit app: App, library: Library, is_typing_filter: Bool) {
   if is_typing_filter { return }
 
   if app.item() is not none and (ui.is_pressed(:enter, help: "open") or ui.is_pressed(:right)) {
-    app.select_step(library, 0)
+    app.open_at(library, 0)
   }
 
   if ui.is_pressed(:char('v'), help: if app.ranking is :shapes { "queries" } else { "shapes" }) {

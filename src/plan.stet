@@ -93,6 +93,29 @@ pub fn Plan.root(self) -> read Step { @nodes[0].step }
 
 pub fn Plan.is_timed(self) -> Bool { @root().actual?.time is not none }
 
+// A position in a plan's steps, or in its triggers. They're shown in that order.
+pub type Row = step(Size) | trigger(Size)
+
+pub fn Plan.row_count(self) -> Size { @nodes.size + @triggers.size }
+
+pub fn Plan.row_at(self, position: Size) -> Row {
+  if position < @nodes.size { :step(position) } else { :trigger(position - @nodes.size) }
+}
+
+pub fn Plan.position_of(self, row: Row) -> Size {
+  match row {
+    :step(at) => at
+    :trigger(at) => @nodes.size + at
+  }
+}
+
+// The row that a plan of the same shape has in place of this one's. It has the same steps, but it
+// may have run other triggers.
+pub fn Plan.counterpart(self, row: Row, other: Plan) -> Row {
+  :trigger(at) = row else return row
+  :trigger(other.triggers.find_where(each => each.name == @triggers[at].name) else return :step(0))
+}
+
 // It's none for a plan that wasn't run.
 pub fn Plan.total_time(self) -> Micros? {
   if @execution_time is some(time) { return i128(time) }

@@ -1,4 +1,4 @@
-// The second screen: one plan's steps, as a tree with a row for each.
+// The second screen: one plan's steps, as a tree with a row for each, and then its triggers.
 import extra/term_ui as ui
 import extra/tui { Run, Style }
 import ./analysis { Analysis }
@@ -8,7 +8,7 @@ import ./explain { Tone }
 import ./library { Library, matches }
 import ./look
 import ./numbers
-import ./plan { Plan }
+import ./plan { Plan, Row }
 
 const bar_width = 8
 
@@ -49,7 +49,7 @@ pub fn show(edit app: App, library: Library) {
   ui.styled_text(header, wraps: false)
 
   ui.with_size(height: :weighted(5), (width, _) => tree(edit app, library, found, width))
-  if app.step is some(step) { details(found, step) }
+  if app.cursor is some(row) { details(found, row) }
 
   if ui.is_pressed(:right) { app.descend(library) }
   if ui.is_pressed(:left) { app.ascend(library) }
@@ -62,29 +62,43 @@ pub fn show(edit app: App, library: Library) {
 }
 
 fn tree(edit app: App, library: Library, found: Analysis, width: Size) {
-  selected = app.step else return
+  selected = found.plan.position_of(app.cursor else return)
   columns = Column.all.filter(column => width >= column.min_screen)
 
   // A deep tree slides left, so that the selected step's name stays on the screen.
   levels = max(width / 16, 1)
-  top_depth = max(found.plan.nodes[selected].depth - levels, 0)
+  top_depth = if app.step() is some(at) { max(found.plan.nodes[at].depth - levels, 0) } else { 0 }
 
   ui.panel("Steps", padding: (1, 0), () => {
     layout = columns.map(column => column.layout())
-    step = ui.table_list("steps", layout, found.plan.nodes.size, selected, (at, column) => {
-      cell(found, at, columns[column], top_depth, app.filter)
-    })
+    chosen = ui.table_list(
+      "steps",
+      layout,
+      found.plan.row_count(),
+      selected,
+      (position, column) => {
+        match found.plan.row_at(position) {
+          :step(at) => cell(found, at, columns[column], top_depth, app.filter)
+          :trigger(at) => trigger_cell(found, at, columns[column])
+        }
+      },
+    )
 
-    app.select_step(library, step)
+    app.open_at(library, chosen)
   })
 }
 
-fn details(found: Analysis, at: Size) {
-  ui.panel("Step {at + 1}", height: :weighted(4), padding: (1, 0), () => {
-    // Each step has its own name for this, so that it starts at the top.
+fn details(found: Analysis, row: Row) {
+  (title, lines) = match row {
+    :step(at) => ("Step {at + 1}", explain.lines(found, at))
+    :trigger(at) => ("Trigger", explain.trigger_lines(found.plan, at))
+  }
+
+  ui.panel(title, height: :weighted(4), padding: (1, 0), () => {
+    // Each row has its own name for this, so that it starts at the top.
     ui.scroll(
-      "details of {at}",
-      () => for line in explain.lines(found, at) {
+      "details of {found.plan.position_of(row)}",
+      () => for line in lines {
         ui.row(() => {
           ui.label(line.label, style: look.faint, width: :fixed(6))
           ui.text(line.text, style: style_of(line.tone), width: :fill)
@@ -124,6 +138,20 @@ fn cell(found: Analysis, at: Size, column: Column, top_depth: Size, filter: Str)
     :actual if step.actual is not none and not step.has_run() => figure("not run")
     :actual => figure(step.total_rows().map(numbers.count))
     :miss => miss_cell(found.estimates[at])
+  }
+}
+
+fn trigger_cell(found: Analysis, at: Size, column: Column) {
+  ran = found.plan.triggers[at]
+  time = ran.time.map(micros => numbers.ms(micros))
+  match column {
+    :number =>
+      ui.label("{found.plan.position_of(:trigger(at)) + 1}", style: look.faint, align: :right)
+    :step => ui.label(ran.name)
+    :own_time => ui.label(time else look.blank, style: look.time, align: :right)
+    :total_time => figure(time)
+    :loops => figure(ran.calls.with_commas())
+    :flag | :share | :expected | :actual | :miss => ui.label("")
   }
 }
 

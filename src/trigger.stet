@@ -9,6 +9,12 @@ pub data Trigger {
   calls: Size,
 }
 
+// The average for one call, to the nearest microsecond.
+pub fn Trigger.time_per_call(self) -> Size? {
+  if @calls == 0 { return none }
+  ((try @time) + @calls / 2) / @calls
+}
+
 // Takes a line without its indentation. It's read from the right, since a name can hold anything.
 pub fn parse(line: Str) -> Trigger? {
   if not line.starts_with("Trigger ") { return none }

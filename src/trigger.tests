@@ -21,3 +21,10 @@ test "a line with other figures isn't a trigger's" {
   )
   expect parse(line) is none
 }
+
+test "the average for one call is rounded to the nearest microsecond" {
+  averages = [(10, 3), (11, 3), (5, 2), (5, 0)].map(
+    ((time, calls)) => Trigger { name: "Trigger a", time, calls }.time_per_call()
+  )
+  expect averages == [3, 4, 3, none]
+}

@@ -26,7 +26,7 @@ pub fn show(edit state: State, library: Library) {
     false
   })
 
-  was_open = state.app.step is not none
+  was_open = state.app.cursor is not none
   if not was_open {
     lists_view.show(edit state.app, library, state.is_typing_filter)
   } else {
@@ -59,7 +59,7 @@ pub fn show(edit state: State, library: Library) {
 
 // A list that isn't drawn loses the focus, so it has to be given back when the plan is closed.
 fn keep_focus(edit state: State, was_open: Bool) {
-  is_open = state.app.step is not none
+  is_open = state.app.cursor is not none
   if is_open and not was_open {
     state.was_opened_from_panel = ui.has_focus(queries_view.part_list)
   }
@@ -88,16 +88,16 @@ fn filter_input(edit state: State, library: Library) {
 fn jump_keys(edit state: State, library: Library, found: Analysis) {
   if ui.is_pressed(:char('e'), help: "estimate") {
     state.app.jump_to_deepest_source(library)
-    state.notice = source_notice(found, state.app.step)
+    state.notice = source_notice(found, state.app.step())
   }
 
   if ui.is_pressed(:char('n')) {
     state.app.jump_to_next_source(library)
-    state.notice = source_notice(found, state.app.step)
+    state.notice = source_notice(found, state.app.step())
   }
 
   // At 80 columns, this hint has to make room for the one about clearing the filter.
-  has_room = state.app.step is not none or state.app.filter.is_empty()
+  has_room = state.app.cursor is not none or state.app.filter.is_empty()
   if ui.is_pressed(:char('s'), help: if has_room { "slowest" } else { "" }) {
     state.app.jump_to_slowest_step(library)
     if not found.plan.is_timed() { state.notice = "This plan's steps weren't timed." }

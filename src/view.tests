@@ -93,7 +93,7 @@ test "no keys or clicks break the screen, at any size" (choices: List<u8>, colum
     events = session.active_events()
     session.send_event(events[choice % events.size])
     _ = render(edit session, edit state, examples)
-    if state.app.step is some(step) {
+    if state.app.step() is some(step) {
       expect state.app.plan(examples) is some(found) and step < found.plan.nodes.size
     }
   }

@@ -1,0 +1,115 @@
+// Triggers on the screen.
+import extra/term_ui as ui
+import ./driver { down, escape, frame_after, left, library_of, right, squeezed, up }
+import ./shorthand { audit, foreign_key, update }
+
+const end_key = "\x1b[F"
+const wide = (150, 24)
+
+const with_both = "{update}\n{audit}\n{foreign_key}\nExecution Time: 100.500 ms"
+const with_one = "{update}\n{foreign_key}\nExecution Time: 50.500 ms"
+const with_none = "{update}\nExecution Time: 30.500 ms"
+
+fn screen(text: Str, keys: Str, size: (Int, Int) = (80, 24)) -> Text {
+  squeezed(frame_after(library_of(text), keys, size).text())
+}
+
+fn selection(text: Str, keys: Str) -> Text {
+  squeezed(ui.highlighted_text(frame_after(library_of(text), keys)))
+}
+
+// The open plan's rows on a wide screen, without the shares' bars.
+fn rows(text: Str, keys: Str = "\r") -> List<Text> {
+  inside = screen(text, keys, wide).cut_text("Off by").1 else panic("a plan is open")
+  framed = inside.lines()[1..].split_where(line => not line.starts_with("│")).first() else []
+  framed
+    .map(line => line.words().filter(word => not word.chars.all(is_drawing)).join(" "))
+    .filter(line => not line.is_empty())
+}
+
+fn is_drawing(char: Char) -> Bool { char is '\u{2500}'..='\u{259f}' }
+
+test "each trigger has a row below the steps, with its calls in place of loops" {
+  expect rows(with_both) == [
+    "1 Update on orders 10.000 33% 30.000 1 0 0",
+    "2 Seq Scan on orders 20.000 67% 20.000 1 4 4",
+    "3 Trigger audit_orders 50.000 50.000 4",
+    "4 Trigger for constraint orders_customer_fkey on orders 20.000 20.000 4",
+  ]
+}
+
+test "the arrows reach a trigger, and its panel gives the average for one call" {
+  keys = "\r{down}{down}{each("", left, right, "{down}{up}")}"
+  expect selection(with_both, keys) == "3 Trigger audit_orders 50.000"
+  expect screen(with_both, keys).contains("Time 50.000 ms in 4 calls, or 12.500 ms for each")
+}
+
+test "a trigger is no bad estimate, and the filter doesn't look at it" {
+  expect screen(with_both, "\r{end_key}{each("e", "n")}").contains("No estimate in this plan went")
+  expect screen(with_both, "/{each("audit", "customer")}").contains("No plan uses such a table.")
+}
+
+test "e and n leave a trigger for a step" {
+  text = "Update on orders | 0 0 30\n  ->  Seq Scan on orders | 4 400 20\n{audit}"
+  expect selection(text, "\r{end_key}{each("e", "n")}").starts_with("2 └ Seq Scan")
+}
+
+test "the brackets go to the trigger of that name, or else to the first step" {
+  folder = "{with_none}\n{with_both}\n{with_one}"
+  expect screen(folder, "").contains("3 plans in 1 shape, 181.500 ms")
+
+  keys = "{each("", "v")}\r{end_key}]"
+  expect selection(folder, keys).starts_with("3 Trigger for constraint orders_customer_f…")
+  expect selection(folder, "{keys}[").starts_with("4 Trigger for constraint orders_customer_f…")
+  expect selection(folder, "{keys}]").starts_with("1 Update")
+  expect selection(folder, "\r{down}{down}]").starts_with("1 Update")
+  expect rows(folder, "{keys}]") == [
+    "1 Update on orders 10.000 33% 30.000 1 0 0",
+    "2 Seq Scan on orders 20.000 67% 20.000 1 4 4",
+  ]
+}
+
+test "of two triggers with one name they go to the first, unless there's no other plan" {
+  twice = "{update}\n{audit}\n{audit}\nExecution Time: 131.000 ms\n"
+  expect selection(twice.repeat(2), "\r{end_key}]").starts_with("3 ")
+  expect selection(twice.repeat(2), "\r{end_key}[").starts_with("4 ")
+}
+
+test "a logged plan has its triggers, and none from the next entry's SQL" {
+  entries = [
+    ("100.500", "Query Text: update orders set a = 1\n{update}\n{audit}\n{foreign_key}"),
+    ("30.500", "Query Text: update orders set a = 'a\nTrigger x: time=5.000 calls=1\nb'\n{update}"),
+  ]
+  log = entries
+    .map(((ms, body)) => "LOG:  duration: {ms} ms  plan:\n\t{body.replace("\n", "\n\t")}")
+    .join("\n")
+  expect rows(log) == rows(with_both) and rows(log, "\r]") == rows(with_none)
+  expect screen(log, "\r]t").contains("Trigger x: time=5.000 calls=1")
+}
+
+const untimed = """
+  Update on orders  (cost=0.00..90.00 rows=0 width=0) (actual rows=0 loops=1)
+    ->  Seq Scan on orders  (cost=0.00..90.00 rows=4 width=6) (actual rows=4 loops=1)
+  """
+
+test "with TIMING OFF a trigger has its calls, and a dash for its time" {
+  text = "{untimed}\nTrigger audit_orders: calls=4"
+  expect rows(text)[2] == "3 Trigger audit_orders – – 4"
+  expect screen(text, "\r{end_key}").contains("4 calls, with TIMING OFF")
+  expect screen(text, "s").contains("This plan's steps weren't timed.")
+}
+
+test "a skipped plan's triggers are skipped with it" {
+  text = "Sort | 1 1\n{audit}\nExecution Time: 51.500 ms\n{update}"
+  expect screen(text, "x").contains("plan:1: this step lacks an input")
+  expect rows(text, "x{escape}\r") == rows(with_none)
+}
+
+test "End reaches the last of many triggers, and its panel has its whole name" {
+  var names = List.filled_by(30, at => "orders_fkey_{at}")
+  names[29] = "long_".repeat(12) + "end"
+  lines = names.map(name => "Trigger for constraint {name}: time=1.000 calls=4\n").join("")
+  text = "{update}\n{lines}Execution Time: 60.500 ms"
+  expect selection(text, "\r{end_key}").starts_with("32 Trigger for constraint long_")
+  expect screen(text, "\r{end_key}").contains("Name Trigger for constraint │\n│ {names[29]} │")
+}
