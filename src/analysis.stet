@@ -2,7 +2,7 @@
 import ./blame
 import ./estimates { Estimate }
 import ./origin { Origin }
-import ./plan { Node, Plan }
+import ./plan { Node, Plan, Row }
 import ./sharing
 import ./source_rules
 import ./step { Micros }
@@ -12,10 +12,11 @@ pub type Analysis {
   pub readonly name: Text,  // Its file, and its line if the file has several plans.
   pub readonly plan: Plan,
   pub readonly origin: Origin,
-  pub readonly timings: List<Timing>,  // One for each step.
+  pub readonly timings: List<Timing>,      // One for each step.
   pub readonly estimates: List<Estimate>,  // One for each step.
-  pub readonly sources: List<Size>,  // Where bad estimates began, the deepest first.
-  pub readonly work: Micros,  // What a step's share is of: all the own times that aren't negative.
+  pub readonly sources: List<Size>,        // Where bad estimates began, the deepest first.
+  // What a row's share is of: all the own times that aren't negative, and the triggers' times.
+  pub readonly work: Micros,
 }
   claim @timings.size == @plan.nodes.size and @estimates.size == @plan.nodes.size
   claim every at in @sources { at < @estimates.size and @estimates[at].verdict is :source }
@@ -51,7 +52,12 @@ pub fn Analysis.new(name: Str, take plan: Plan, take origin: Origin = Origin {})
   timings = timing.of(plan, users)
   judged = estimates.of(plan, users)
   sources = estimates.sources(plan, judged)
-  work = timings.sum(each => max(each.own(), 0))
+  work = if plan.is_timed() {
+    timings.sum(each => max(each.own(), 0)) + plan.trigger_time()
+  } else {
+    0
+  }
+
   Analysis { name, plan, origin, timings, estimates: judged, sources, work }
 }
 
@@ -78,15 +84,33 @@ spec fn fits_in_query(plan: Plan) -> Bool {
   (run.time else 0) * run.loops <= whole
 }
 
-// The step with the most time of its own. It's none if the steps weren't timed.
-pub fn Analysis.slowest_step(self) -> Size? {
+// The step or trigger with the most time of its own, or the highest of those that tie. It's none if
+// the steps weren't timed.
+pub fn Analysis.slowest_row(self) -> Row? {
   claim (result is not none) == @plan.is_timed()
-  claim if result is some(at) {
-    at < @timings.size and every each in @timings { each.own() <= @timings[at].own() }
+  claim if result is some(:step(at)) {
+    at < @timings.size
+      and (every each in @timings { each.own() <= @timings[at].own() })
+      and (every each in @timings[..at] { each.own() < @timings[at].own() })
+      and every each in @plan.triggers { each.total_time() <= @timings[at].own() }
+  }
+
+  claim if result is some(:trigger(at)) {
+    at < @plan.triggers.size
+      and (every each in @timings { each.own() < @plan.triggers[at].total_time() })
+      and (every each in @plan.triggers { each.total_time() <= @plan.triggers[at].total_time() })
+      and every each in @plan.triggers[..at] { each.total_time() < @plan.triggers[at].total_time() }
   }
 
   if not @plan.is_timed() { return none }
-  Size(try @timings.find_min_by(each => -each.own()))
+
+  step = try @timings.find_min_by(each => -each.own())
+  if @plan.triggers.find_min_by(each => -each.total_time()) is some(at)
+      and @plan.triggers[at].total_time() > @timings[step].own() {
+    return :trigger(at)
+  }
+
+  :step(step)
 }
 
 pub fn Analysis.has_bad_estimate(self) -> Bool { not @sources.is_empty() }

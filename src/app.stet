@@ -175,7 +175,7 @@ pub fn App.jump_to_next_source(edit self, library: Library) {
   @cursor = :step(found.sources[(current + 1) % found.sources.size])
 }
 
-pub fn App.jump_to_slowest_step(edit self, library: Library) {
+pub fn App.jump_to_slowest_row(edit self, library: Library) {
   found = @plan(library) else return
-  @cursor = :step(found.slowest_step() else return)
+  @cursor = found.slowest_row() else return
 }

@@ -109,6 +109,13 @@ pub fn Plan.position_of(self, row: Row) -> Size {
   }
 }
 
+pub fn Plan.short_title(self, row: Row) -> Text {
+  match row {
+    :step(at) => @nodes[at].step.short_title()
+    :trigger(at) => @triggers[at].name
+  }
+}
+
 // The row that a plan of the same shape has in place of this one's. It has the same steps, but it
 // may have run other triggers.
 pub fn Plan.counterpart(self, row: Row, other: Plan) -> Row {
@@ -121,6 +128,8 @@ pub fn Plan.total_time(self) -> Micros? {
   if @execution_time is some(time) { return i128(time) }
   if @is_timed() { @root().total_time() } else { none }
 }
+
+pub fn Plan.trigger_time(self) -> Micros { @triggers.sum(each => each.total_time()) }
 
 // The steps directly under this one that feed it rows. A join's outer side is first.
 pub fn Plan.inputs(self, at: Size) -> List<Size> {

@@ -126,9 +126,7 @@ fn plan_cell(found: Analysis, column: Size) {
     0 => ui.label(found.plan.total_time().map(numbers.ms) else look.blank, align: :right)
     1 => marks(found.has_bad_estimate(), found.adds_up())
     2 => ui.label(found.name)
-    3 => ui.label(
-      found.slowest_step().map(at => found.plan.nodes[at].step.short_title()) else look.blank
-    )
+    3 => ui.label(found.slowest_row().map(row => found.plan.short_title(row)) else look.blank)
     else => ui.label(found.origin.sql.map(text => sql.beginning(text)) else look.blank)
   }
 }

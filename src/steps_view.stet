@@ -149,6 +149,8 @@ fn trigger_cell(found: Analysis, at: Size, column: Column) {
       ui.label("{found.plan.position_of(:trigger(at)) + 1}", style: look.faint, align: :right)
     :step => ui.label(ran.name)
     :own_time => ui.label(time else look.blank, style: look.time, align: :right)
+    :share if time is not none =>
+      ui.label(numbers.share(ran.total_time(), found.work, bar_width), style: look.time)
     :total_time => figure(time)
     :loops => figure(ran.calls.with_commas())
     :flag | :share | :expected | :actual | :miss => ui.label("")

@@ -1,12 +1,20 @@
 // A trigger that a query ran, as a line after its steps describes it:
 //
 //     Trigger for constraint orders_customer_fkey on orders: time=20.000 calls=4
+import ./step { Micros }
 import ./step_line
 
 pub data Trigger {
   name: Text,   // "Trigger for constraint orders_customer_fkey on orders"
   time: Size?,  // In microseconds, for all of its calls. It's none with TIMING OFF.
   calls: Size,
+}
+
+// The time of all of its calls, or 0 if it wasn't timed.
+pub fn Trigger.total_time(self) -> Micros {
+  claim result == (@time else 0)
+
+  @time else 0
 }
 
 // The average for one call, to the nearest microsecond.

@@ -31,11 +31,43 @@ fn is_drawing(char: Char) -> Bool { char is '\u{2500}'..='\u{259f}' }
 
 test "each trigger has a row below the steps, with its calls in place of loops" {
   expect rows(with_both) == [
-    "1 Update on orders 10.000 33% 30.000 1 0 0",
-    "2 Seq Scan on orders 20.000 67% 20.000 1 4 4",
-    "3 Trigger audit_orders 50.000 50.000 4",
-    "4 Trigger for constraint orders_customer_fkey on orders 20.000 20.000 4",
+    "1 Update on orders 10.000 10% 30.000 1 0 0",
+    "2 Seq Scan on orders 20.000 20% 20.000 1 4 4",
+    "3 Trigger audit_orders 50.000 50% 50.000 4",
+    "4 Trigger for constraint orders_customer_fkey on orders 20.000 20% 20.000 4",
   ]
+  expect selection(with_both, "s") == "3 Trigger audit_orders 50.000"
+}
+
+const slow_delete = """
+  Delete on users  (cost=0.00..2890.00 rows=0 width=0) (actual time=48.100..48.101 rows=0 loops=1)
+    ->  Seq Scan on users  (cost=0.00..2890.00 rows=900 width=6) (actual time=9.020..41.000 rows=1000 loops=1)
+  Planning Time: 0.100 ms
+  Trigger RI_ConstraintTrigger_a_16500 for constraint events_user_id_fkey: time=91000.250 calls=1000
+  JIT:
+    Functions: 3
+  Execution Time: 91049.000 ms
+  """
+
+test "a trigger that took nearly all of the time is the slowest row" {
+  name = "Trigger RI_ConstraintTrigger_a_16500 for constraint events_user_id_fkey"
+  expect rows(slow_delete) == [
+    "1 Delete on users 7.101 0% 48.101 1 0 0",
+    "2 Seq Scan on users 41.000 0% 41.000 1 900 1,000",
+    "3 {name} 91,000.250 100% 91,000.250 1,000",
+  ]
+  expect screen(slow_delete, "", wide)
+    .contains("91,049.000 plan Trigger RI_ConstraintTrigger_a_16500")
+
+  opened = screen(slow_delete, each("s", "\rs"), wide)
+  expect opened.contains("plan 91,049.000 ms") and opened.contains("Name {name} │")
+  expect opened.contains("91,000.250 ms in 1,000 calls, or 91.000 ms for each")
+}
+
+test "a tie for the slowest goes to the row that's higher up" {
+  expect rows(with_one).map(row => row.cut('%').0.last_bytes(2).to_int()) == [20, 40, 40]
+  expect selection(with_one, "s").starts_with("2 └ Seq Scan")
+  expect selection("{update}\n{foreign_key}\n{audit}\n{audit}", "s").starts_with("4 ")
 }
 
 test "the arrows reach a trigger, and its panel gives the average for one call" {
@@ -97,6 +129,10 @@ test "with TIMING OFF a trigger has its calls, and a dash for its time" {
   expect rows(text)[2] == "3 Trigger audit_orders – – 4"
   expect screen(text, "\r{end_key}").contains("4 calls, with TIMING OFF")
   expect screen(text, "s").contains("This plan's steps weren't timed.")
+}
+
+test "untimed steps get no shares from a trigger that has a time" {
+  expect rows("{untimed}\n{audit}").all(row => not row.contains("%"))
 }
 
 test "a skipped plan's triggers are skipped with it" {

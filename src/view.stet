@@ -99,7 +99,7 @@ fn jump_keys(edit state: State, library: Library, found: Analysis) {
   // At 80 columns, this hint has to make room for the one about clearing the filter.
   has_room = state.app.cursor is not none or state.app.filter.is_empty()
   if ui.is_pressed(:char('s'), help: if has_room { "slowest" } else { "" }) {
-    state.app.jump_to_slowest_step(library)
+    state.app.jump_to_slowest_row(library)
     if not found.plan.is_timed() { state.notice = "This plan's steps weren't timed." }
   }
 }
