@@ -70,18 +70,27 @@ spec fn is_underestimated_scan(node: Node) -> Bool {
     and blame.is_ten_times(run.rows, expected)
 }
 
-// Whether each step's timings add up, and the steps fit in the query's time.
+// Whether each step's timings add up, and both the steps and the triggers fit in the query's time.
 pub fn Analysis.adds_up(self) -> Bool {
   claim result
-    == (fits_in_query(@plan) and every each in @timings { each.nested + each.shared <= each.total })
+    == (fits_in_query(@plan)
+      and triggers_fit_in_query(@plan)
+      and every each in @timings { each.nested + each.shared <= each.total })
 
-  @timings.all(each => each.adds_up()) and (timing.outside_steps(@plan) else 0) >= 0
+  @timings.all(each => each.adds_up())
+    and (timing.outside_steps(@plan) else 0) >= 0
+    and timing.triggers_fit(@plan)
 }
 
 spec fn fits_in_query(plan: Plan) -> Bool {
   whole = plan.execution_time else return true
   run = plan.nodes[0].step.actual else return true
   (run.time else 0) * run.loops <= whole
+}
+
+spec fn triggers_fit_in_query(plan: Plan) -> Bool {
+  whole = plan.execution_time else return true
+  plan.triggers.sum(each => each.time else 0) <= whole
 }
 
 // The step or trigger with the most time of its own, or the highest of those that tie. It's none if

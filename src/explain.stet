@@ -12,6 +12,8 @@ pub type Tone = plain | source | inherited | mismatch | aside
 // A line with no label adds to the one before it.
 pub data Line { label: Text = "", text: Text, tone: Tone = :plain }
 
+const shown_as_reported = "These timings don't add up, and are shown as reported."
+
 pub fn lines(found: Analysis, at: Size) -> List<Line> {
   require at < found.plan.nodes.size
 
@@ -32,7 +34,20 @@ pub fn trigger_lines(plan: Plan, at: Size) -> List<Line> {
 
   var text = "{ms(time)} ms in {calls}"
   if ran.time_per_call() is some(average) { text.add(", or {ms(average)} ms for each") }
-  [name, Line { label: "Time", text }]
+
+  var all = [name, Line { label: "Time", text }] + overlap_lines(plan)
+  if not timing.triggers_fit(plan) {
+    excess = "The triggers took {ms(plan.trigger_time())} ms, more than the whole query."
+    all.push(Line { text: "{excess} {shown_as_reported}", tone: :mismatch })
+  }
+
+  all
+}
+
+fn overlap_lines(plan: Plan) -> List<Line> {
+  twice = timing.counted_twice(plan) else return []
+  text = "At least {ms(twice)} ms is counted in both the steps and the triggers."
+  [Line { text: "{text} A BEFORE trigger runs inside the step that fires it.", tone: :mismatch }]
 }
 
 fn findings(found: Analysis, at: Size) -> List<Line> {
@@ -44,7 +59,9 @@ fn findings(found: Analysis, at: Size) -> List<Line> {
 
   if not step.has_run() { return never_run_lines(found, at) + about_query }
 
-  var all = time_lines(found, at) + about_query
+  var all = time_lines(found, at)
+  if step.changes_table() { all.append(overlap_lines(found.plan)) }
+  all.append(about_query)
   all.push(Line { label: "Rows", text: rows_text(step) })
   if workers_line(found.plan, at) is some(line) { all.push(line) }
   if verdict_line(found, at) is some(line) { all.push(line) }
@@ -122,7 +139,7 @@ fn worker_count(gather: Node, label: Str) -> Int? {
 }
 
 fn mismatch_line(found: Analysis, at: Size) -> Line {
-  var text = "These timings don't add up, and are shown as reported."
+  var text: Text = shown_as_reported
   if timing.is_within_rounding(found.plan, at, found.timings[at]) {
     text.add(" Rounding each loop's time could explain it.")
   }
@@ -151,7 +168,7 @@ fn query_time_line(plan: Plan) -> Line? {
     return Line { label: "Query", text: "{whole}, of which {ms(outside)} was outside the steps" }
   }
 
-  text = "{whole}, less than this step took. These timings don't add up, and are shown as reported."
+  text = "{whole}, less than this step took. {shown_as_reported}"
   Line { label: "Query", text, tone: :mismatch }
 }
 

@@ -9,6 +9,7 @@ import ./library { Library, matches }
 import ./look
 import ./numbers
 import ./plan { Plan, Row }
+import ./timing { triggers_fit }
 
 const bar_width = 8
 
@@ -151,6 +152,7 @@ fn trigger_cell(found: Analysis, at: Size, column: Column) {
     :own_time => ui.label(time else look.blank, style: look.time, align: :right)
     :share if time is not none =>
       ui.label(numbers.share(ran.total_time(), found.work, bar_width), style: look.time)
+    :flag if not triggers_fit(found.plan) => ui.label(look.mismatch_mark, style: look.mismatch)
     :total_time => figure(time)
     :loops => figure(ran.calls.with_commas())
     :flag | :share | :expected | :actual | :miss => ui.label("")

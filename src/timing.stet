@@ -240,6 +240,22 @@ pub fn outside_steps(plan: Plan) -> Micros? {
   i128(try plan.execution_time) - plan.root().total_time()
 }
 
+// Whether the triggers together took no longer than the query.
+pub fn triggers_fit(plan: Plan) -> Bool {
+  plan.trigger_time() <= (plan.execution_time else return true)
+}
+
+// How much of the triggers' time must be in the steps' too, as a BEFORE trigger's is. The report
+// doesn't say which triggers or steps those are. It's none if there's no sign of any.
+pub fn counted_twice(plan: Plan) -> Micros? {
+  outside = try outside_steps(plan)
+  if 0 <= outside < plan.trigger_time() and triggers_fit(plan) {
+    return plan.trigger_time() - outside
+  }
+
+  none
+}
+
 // The rest is only for the claims above.
 
 spec fn sum_of_own(timings: [Timing]) -> Int {

@@ -149,3 +149,25 @@ test "End reaches the last of many triggers, and its panel has its whole name" {
   expect selection(text, "\r{end_key}").starts_with("32 Trigger for constraint long_")
   expect screen(text, "\r{end_key}").contains("Name Trigger for constraint │\n│ {names[29]} │")
 }
+
+test "time that's in both a step and a trigger is shown as reported, and the panels say so" {
+  text = "{update}\nTrigger set_updated_at: time=8.000 calls=4\nExecution Time: 30.500 ms"
+  expect rows(text) == [
+    "1 Update on orders 10.000 26% 30.000 1 0 0",
+    "2 Seq Scan on orders 20.000 53% 20.000 1 4 4",
+    "3 Trigger set_updated_at 8.000 21% 8.000 4",
+  ]
+
+  keys = each("\r", "\r{end_key}")
+  expect screen(text, keys).contains("At least 7.500 ms is counted in both")
+  expect not screen(with_both.replace("100.500", "100.000"), keys).contains("counted in both")
+  expect not selection(text, "").contains("!")
+}
+
+test "triggers that took longer than the query are flagged, and shown as reported" {
+  text = with_both.replace("100.500", "69.999")
+  expect selection(text, "").contains(" ! orders")
+  expect selection(text, "s") == "3 Trigger audit_orders 50.000 !"
+  expect screen(text, "s").contains("The triggers took 70.000 ms, more than the whole query.")
+  expect not selection(with_both.replace("100.500", "70.000"), each("", "s")).contains("!")
+}
