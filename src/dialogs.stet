@@ -13,8 +13,8 @@ const keys = [
   ("→ ←", "Go into a step's slowest input, or back out."),
   ("e", "Jump to the deepest step where a bad estimate began."),
   ("n", "Jump to the next such step."),
-  ("s", "Jump to the step with the most time of its own."),
-  ("[ ]", "Show this step in a slower or faster plan of its shape."),
+  ("s", "Jump to the step or trigger with the most time of its own."),
+  ("[ ]", "Show this row in a slower or faster plan of its shape."),
   ("t", "Show the selected plan's SQL and parameters."),
   ("/", "Filter by table."),
   ("Tab", "Move to the lower panel, and back."),
@@ -28,6 +28,7 @@ const marks = [
   (look.source_mark, "The bad estimate began here. Others only inherit one."),
   ("stopped", "It may have been stopped early, so it isn't judged."),
   (look.mismatch_mark, "The timings don't add up, and are shown as reported."),
+  ("Trigger", "A trigger that the plan ran, with its calls as its loops."),
   (look.flip_mark, "One shape's median is ten times another's, or more."),
 ]
 

@@ -45,3 +45,10 @@ test "t says so if parameters were too long to keep" {
   expect squeezed(screen_of("select $1\nQuery Parameters: {parameters}", "t{end_key}"))
     .contains("The rest, past 1 MB, wasn't kept.")
 }
+
+test "the help mentions triggers, and all of it fits on a small screen" {
+  screen = screen_after("?")
+  for line in ["step or trigger", "A trigger that the plan ran", "Move.", "another's, or more."] {
+    expect screen.contains(line)
+  }
+}
