@@ -34,6 +34,13 @@ pub fn Analysis.new(name: Str, take plan: Plan, take origin: Origin = Origin {})
   claim result.timings == timing.of(result.plan, sharing.users(result.plan))
   claim result.estimates == estimates.of(result.plan, sharing.users(result.plan))
 
+  // The shares add up to the whole, so none is over 100%.
+  claim if result.plan.is_timed() {
+    result.work
+      == result.timings.sum(each => max(each.own(), 0))
+        + result.plan.triggers.sum(each => each.time else 0)
+  }
+
   // By the report's own figures, a source is ten times out, and a scan that finds ten times too
   // many rows is a source wherever it is.
   claim every at in result.sources {

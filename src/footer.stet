@@ -48,6 +48,18 @@ pub fn Footer.add_step(edit self) {
 
 // Takes any other line, without its indentation. Returns whether it's one of the plan's triggers.
 pub fn Footer.add_line(edit self, line: Str, column: Size, position: Position) -> Bool {
+  // A trigger is this line's, and never comes from a string or after the plan's end.
+  claim if result {
+    trigger.parse(line) is some(found)
+      and @triggers == old @triggers + [found]
+      and position is not :in_string
+      and old @place is not :ended
+  } else {
+    @triggers == old @triggers or @triggers.is_empty()
+  }
+
+  claim if old @place is :ended { @place is :ended and @triggers == old @triggers }
+
   if @place is :ended { return false }
 
   if position is :indented | :at_margin and trigger.parse(line) is some(found) {

@@ -98,7 +98,16 @@ pub type Row = step(Size) | trigger(Size)
 
 pub fn Plan.row_count(self) -> Size { @nodes.size + @triggers.size }
 
+spec fn Plan.has_row(self, row: Row) -> Bool {
+  match row {
+    :step(at) => at < @nodes.size
+    :trigger(at) => at < @triggers.size
+  }
+}
+
 pub fn Plan.row_at(self, position: Size) -> Row {
+  claim @position_of(result) == position and @has_row(result) == (position < @row_count())
+
   if position < @nodes.size { :step(position) } else { :trigger(position - @nodes.size) }
 }
 
@@ -119,6 +128,18 @@ pub fn Plan.short_title(self, row: Row) -> Text {
 // The row that a plan of the same shape has in place of this one's. It has the same steps, but it
 // may have run other triggers.
 pub fn Plan.counterpart(self, row: Row, other: Plan) -> Row {
+  // It's never a row that the other plan lacks.
+  claim if @has_row(row) and other.nodes.size == @nodes.size { other.has_row(result) }
+  claim if row is :step(_) { result == row }
+  claim if row is :trigger(at) and @has_row(row) {
+    name = @triggers[at].name
+    match result {
+      :trigger(found) => other.triggers[found].name == name
+        and every each in other.triggers[..found] { each.name != name }
+      :step(found) => found == 0 and every each in other.triggers { each.name != name }
+    }
+  }
+
   :trigger(at) = row else return row
   :trigger(other.triggers.find_where(each => each.name == @triggers[at].name) else return :step(0))
 }

@@ -125,7 +125,20 @@ spec fn Reader.open_steps(self) -> Int {
   if @state is :reading(draft) { draft.found.plan.nodes.size } else { 0 }
 }
 
+spec fn Reader.open_triggers(self) -> Int {
+  if @state is :reading(draft) { draft.footer.triggers.size } else { 0 }
+}
+
 fn Reader.add_line(edit self, line_number: Size, column: Size, line: Str) {
+  // No trigger goes to a plan that has ended, or is carried over to one that begins.
+  claim every at, found in old @report.plans {
+    @report.plans[at].plan.triggers == found.plan.triggers
+  }
+
+  claim if (old self).open_steps() == 0 or @report.plans.size > old @report.plans.size {
+    @open_triggers() == 0
+  }
+
   // A plan that's being read goes on, or is kept with all the steps that it had, or is reported.
   claim if (old self).open_steps() > 0 {
     (@report.plans.size == old @report.plans.size and @open_steps() >= (old self).open_steps())
