@@ -73,6 +73,7 @@ fn check_fillers() {
     ("quoted rows", "\"it's\",\"a \"\"row\"\"\"\n"),
     ("a table", " id | name\n     7 | Lisbon\n"),
     ("a log", "LOG:  statement: select a\n\t  -> 'b' where (cost=5)\n"),
+    ("stray triggers", "Trigger audit: time=1.000 calls=1\n"),
     ("JSON", "\{\n  \"Node Type\": \"Result\"\n}\n"),
     ("long lines", "x".repeat(megabyte) + "\n"),
   ]

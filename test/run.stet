@@ -45,8 +45,25 @@ fn check_busy_log() {
   io.remove_tree("plans")
 }
 
+// Two plans of 50,000 triggers, as with a foreign key to each of many partitions.
+fn check_many_triggers() {
+  var text = "Delete on users{measured(1)}  ->  Seq Scan on users{measured(1)}"
+  for part in 1..50_000 {
+    text.add("Trigger for constraint part_{part}: time=1.000 calls=1\n")
+  }
+
+  text.add("Trigger last_one: time=12.000 calls=4\n")
+
+  io.make_folders("plans")
+  io.save("plans/a.txt", "{text}Execution Time: 60000.000 ms")
+  io.save("plans/b.txt", "{text.replace("12.000", "8.000")}Execution Time: 55000.000 ms")
+  _ = play([("", "Trigger last_one"), ("s", "3.000 ms for each"), ("]", "2.000 ms for each")])
+  io.remove_tree("plans")
+}
+
 fn main() {
   check_busy_log()
+  check_many_triggers()
   io.make_folders("plans")
   io.save("plans/revenue.txt", saved_plan)
   _ = play([("", "1 plan in 1 shape"), ("e", "The bad estimate began here.")])
