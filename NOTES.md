@@ -5,9 +5,10 @@
   both, and a report doesn't say which kind a trigger is. So the shares can count that time twice,
   against rule 2, but taking it off would be a guess to make the times fit, against rule 3. For now both
   are shown as reported, and the panels say how much must be in both.
+- Are README.md's other limits on triggers acceptable? They only arise in files that were damaged or edited.
 
 ## Rules that must always hold
-The owner has accepted the limits on these that README.md lists.
+The owner has accepted the limits on these that README.md lists, apart from the new ones on triggers.
 1. A step that ran many times shows its rows and its time multiplied by its loop count.
 2. A step's own time leaves out the steps that ran inside it, and no time is counted twice or lost.
 3. Timings that don't add up are flagged and shown as reported. They're never adjusted to fit.
