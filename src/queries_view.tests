@@ -146,3 +146,23 @@ test "the examples have a flip" {
   expect screen.contains("5 2 flips select id, total from invoices") and screen.contains("189×")
   expect not screen.contains("skipped")
 }
+
+fn psql_plan(table_name: Str, ms: Int) -> Text {
+  plan = " Seq Scan on {table_name} | 10 10 {ms}\n Execution Time: {ms}.100 ms"
+  "    QUERY PLAN\n------------\n{plan}\n(2 rows)\n\n"
+}
+
+test "the plans of two statements that were pasted at once have no SQL" {
+  (setting, reply) = each(("", ""), ("set enable_seqscan = off;\n", "SET\n"))
+  pasted = "explain analyze select * from orders;\n{setting}explain analyze select * from users;"
+  text = "shop=# {pasted}\n{psql_plan("orders", 900)}{reply}{psql_plan("users", 1)}"
+  expect screen_of(text, "v").contains(rows(["901.200 100% 2 2 (no SQL)"]))
+}
+
+test "each plan keeps a statement that has its own prompt, or is typed again after an error" {
+  users = "explain analyze select * from users;"
+  before = each("shop=# ", "{users}\nERROR:  canceling statement due to user request\n")
+  first = "shop=# explain analyze select * from orders;\n{psql_plan("orders", 900)}"
+  expect screen_of("{first}{before}{users}\n{psql_plan("users", 1)}", "v")
+    .contains(rows(["900.100 100% 1 1 select * from orders", "1.100 0% 1 1 select * from users"]))
+}
