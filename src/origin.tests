@@ -115,3 +115,44 @@ test "wherever a log entry is cut off, no other plan takes anything from it" (se
     }
   }
 }
+
+// Draws what's pasted into psql at once, and then what psql prints for it. Each EXPLAIN has the
+// number of its plan, and one that fails has none.
+data Session { rng: Rng, text: Text = "", sql: List<Text> = [], is_alone: List<Bool> = [] }
+
+const typed_endings = ["", "\n  from t", ", 'it''s;'", ", 'b;\nexplain c'", ", '\nERROR: d'"]
+
+fn Session.paste(edit self) {
+  count = pick(edit @rng, [1, 1, 2, 3])
+  @text.add(pick(edit @rng, ["shop=# ", "shop=#\n", "shop=# -- Why it's slow\n"]))
+
+  var replies = ""
+  for _ in 0..count {
+    sql = "explain select {@sql.size}{pick(edit @rng, typed_endings)}"
+    before = pick(edit @rng, ["", "", "", "\n", "set a = 1;\n", "set a = 1; "])
+    after = pick(edit @rng, [";", ";", ";", "; -- it's this one", " \\g"])
+    @text.add("{before}{sql}{after}\n")
+    if before.starts_with("set") { replies.add("SET\n") }
+    if @rng.chance(0.2) {
+      replies.add("ERROR:  syntax error at or near \";\"\nLINE 1: explain select;\n")
+      continue
+    }
+
+    replies.add(expand("  QUERY PLAN\n------\n Result | 1 1\n(1 row)") + "\n\n")
+    @sql.push("{sql};")
+    @is_alone.push(count == 1 and after == ";" and before.trim().is_empty())
+  }
+
+  @text.add(replies)
+}
+
+test "however statements are pasted into psql, a plan has its own SQL or none" (seed: Int) {
+  var session = Session { rng: random.new(seed) }
+  for _ in 0..8 { session.paste() }
+
+  found = report.parse(session.text).plans.map(each => each.origin.sql)
+  expect found.size == session.sql.size
+  for at, sql in found {
+    expect sql == session.sql[at] or (sql is none and not session.is_alone[at])
+  }
+}
