@@ -51,7 +51,7 @@ test "a semicolon or an EXPLAIN inside a statement doesn't end it" {
   inner =
     each("'a;\nexplain b;\n'", "$$;\nexplain;$$", "/*;\nexplain */ 1", "1 -- a;\n", "\n  explain")
   sql = "explain select {inner};"
-  expect sql_after("{each("", "explain select 0;\n")}{sql}") == sql
+  expect sql_after("{each("", "explain select 0;\nERROR:  canceled\n")}{sql}") == sql
 }
 
 test "a statement with a string that's never closed is still kept" {
@@ -65,6 +65,7 @@ test "there's no SQL unless an EXPLAIN ends with a semicolon just before the pla
     "-- explain select 1;",
     "explain select 1",
     "explain select 1;\nselect 2;",
+    "begin; explain select 1;",
     "explain select 1; explain select 2;",
     "explain select 1;\nERROR:  permission denied",
     "explain select 1;\n{header}\n [\{}]\n(1 row)",
@@ -82,9 +83,12 @@ test "a statement whose plan was lost after its header isn't the next plan's" {
 
 test "a statement is found after one that had no plan, or after prose" {
   before = each(
-    "explain select 1;",
-    "explain select 1; -- it's next",
+    "explain select 1;\nERROR:  syntax error at or near \";\"\nLINE 1: explain select 1;",
+    "explain select 1; -- it's next\npsql:a.sql:1: ERROR:  canceled",
+    "explain select 1;\nexplain select 2;\nshop=#",
     "explain select 1",
+    "explain select ';' -- a;",
+    "It was slow; explain shows why:",
     "shop=# explain select 'a",
     "Explain why it's slow.",
     "explain select 1;\n{header}",
@@ -92,6 +96,30 @@ test "a statement is found after one that had no plan, or after prose" {
     "LOG:  duration: 1.000 ms  plan:\n\tQuery Text: select 'a\n\texplain b', '",
   )
   expect sql_after("{before}\n{each("", "shop=> ")}explain select 'b';") == "explain select 'b';"
+}
+
+test "a statement behind another that's finished isn't the plan's, unless it has a fresh prompt" {
+  first = each(
+    "explain select 1;",
+    "explain select 1; -- it's next",
+    "explain select 1 \\g",
+    "begin; explain select 1;",
+    "explain select 1;\nexplain select 2",
+    "explain select '\nERROR:  a';",
+    "explain select 0;\nERROR:  canceled\nexplain select 1;",
+    "Explain why it's slow.\nexplain select 1;",
+  )
+  prompt = each("", "shop-# ", "shop=# ", "shop=> ")
+  sql = "explain select 'b';"
+  expect sql_after("{first}\n{prompt}{sql}") == if prompt.has('=') { sql } else { none }
+}
+
+test "an earlier statement still counts after 1 MB, in it or after it" {
+  long = "x".repeat(each(max_sql_bytes - 30, max_sql_bytes))
+  first = each("explain select 1;\n{long}", "explain select\n{long}\n;")
+  reply = each("", "ERROR:  canceled\n", "shop=#\n")
+  sql = "explain select 'b'\nfrom orders;"
+  expect sql_after("{first}\n{reply}{sql}") == if reply.is_empty() { none } else { sql }
 }
 
 test "a statement is found even if the plan before it has taken its lines for details" {
@@ -110,5 +138,5 @@ test "a statement over 1 MB counts as none, but what's around one doesn't count"
   expect sql_after(longest.replace("select", "select ")) is none
 
   filler = "{each("-", "x")}".repeat(max_sql_bytes - 20)
-  expect sql_after("explain select 1;\n{filler}\n{longest}\n\n\n") == longest
+  expect sql_after("explain select 1\n{filler}\n{longest}\n\n\n") == longest
 }
