@@ -1,5 +1,6 @@
 // Lets a test write a step as `Seq Scan on a | 10 7 2.5 3`, which gives its expected rows, actual
-// rows, milliseconds and loops. The last two may be left out, and are then 1.
+// rows, milliseconds and loops. The last two may be left out, and are then 1. The first row comes
+// at once, unless the time is written as `0.5..2.5`.
 import ./plan { Plan }
 import ./report
 
@@ -17,7 +18,8 @@ fn expand_line(line: Str) -> Text {
   if numbers[1] == "never" { return "{estimated} (never executed)" }
 
   time = numbers.get(2) else "1"
-  "{estimated} (actual time=0.000..{time} rows={numbers[1]} loops={numbers.get(3) else "1"})"
+  times: Text = if time.contains("..") { time } else { "0.000..{time}" }
+  "{estimated} (actual time={times} rows={numbers[1]} loops={numbers.get(3) else "1"})"
 }
 
 pub type ByteOrder = little_endian | big_endian

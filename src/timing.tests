@@ -1,3 +1,4 @@
+import ./analysis { Analysis }
 import ./sharing
 import ./shorthand { plan_of }
 
@@ -262,4 +263,24 @@ test "own times are recovered from a report that was built from them" (sketches:
   }
 
   expect own_times(text) == own.map(time => i128(time))
+}
+
+const pruned = """
+  Append | 2000 1000 600.030..1300.100
+    InitPlan 1 (returns $0)
+      ->  Seq Scan on settings | 1 1 0.010..600
+    ->  Seq Scan on events_1 | 1000 never
+          Filter: (day = $0)
+    ->  Seq Scan on events_2 | 1000 1000 0.010..700
+          Filter: (day = $0)
+  Execution Time: 1300.200 ms
+  """
+
+test "an InitPlan's time comes off the Append or the partition, whichever waited for it" {
+  found = Analysis.new(
+    "pruned",
+    plan_of(pruned.replace("0.010..700", each("0.010..700", "600.020..1300"))),
+  )
+  expect found.timings.map(timing => timing.own()) == [100, 600_000, 0, 700_000]
+  expect found.slowest_row() == :step(3) and found.adds_up()
 }
