@@ -231,3 +231,65 @@ test "a SubPlan that several steps ran comes off those steps, and flags none" (
   expect times[..2] == [900, 5] and times[3] == calls and times[2] + times[4..].sum() == own
   expect found.adds_up()
 }
+
+// A step's times as its report gives them, and each one's own from there down.
+data Played { tree: Tree, first_row: Int, total: Int, own_times: List<Int> }
+
+fn played(
+  title: Str,
+  details: [Text],
+  first_row: Int,
+  own: Int,
+  waited: Int,
+  inputs: [Played],
+) -> Played {
+  total = own + waited + inputs.sum(input => input.total)
+  line = "{title} | 1 1 {ms(first_row)}..{ms(total)}"
+  tree = Tree { line, details, children: inputs.map(input => input.tree) }
+  own_times: List<Int> = [own]
+  Played {
+    tree,
+    first_row,
+    total,
+    own_times: own_times + inputs.flat_map(input => input.own_times),
+  }
+}
+
+// The step that first needs the InitPlan's value.
+type Waiter = one_time_filter | append | partition
+
+test "an InitPlan comes off the step whose first row waited for it" (seed: Int, waiter: Waiter) {
+  var rng = random.new(seed), scans = List<Played>()
+  (waits, spans) = (
+    List.filled_by(3, at => if at == Int(waiter) { init_plan_time } else { 0 }),
+    [0, 10, 900, 5000],
+  )
+  for at in 0..1 + rng.below(3) {
+    // Under a One-Time Filter, a scan that's slow to find a row could pass for the one that waited.
+    search = pick(edit rng, if waiter is :one_time_filter { spans[..3] } else { spans[..] })
+    waited = if at == 0 { waits[2] } else { 0 }
+    own = search + pick(edit rng, spans)
+    scans.push(played("Seq Scan on p", ["Filter: (day = $0)"], waited + search, own, waited, []))
+  }
+
+  title = pick(edit rng, ["Append", "Merge Append"])
+  read_first = if title == "Append" { scans[..1] } else { scans[..] }
+  first_row = waits[1] + read_first.sum(scan => scan.first_row)
+  var top = played(title, [], first_row, pick(edit rng, spans), waits[1], scans)
+  if waiter is :one_time_filter {
+    top = played("Result", ["One-Time Filter: ($0 > 0)"], waits[0] + top.first_row, 5, waits[0], [
+      top,
+    ])
+  }
+
+  for _ in 0..rng.below(3) {
+    own = pick(edit rng, spans)
+    top = played(pick(edit rng, ["Aggregate", "Sort"]), [], own + top.total, own, 0, [top])
+  }
+
+  init_plan = Tree { heading: "InitPlan 1 (returns $0)", line: "Result | 1 1 {ms(init_plan_time)}" }
+  top.tree.children.insert(0, init_plan)
+  top.own_times.insert(1, init_plan_time)
+  found = Analysis.new("drawn", plan_of(top.tree.text()))
+  expect found.timings.map(timing => Int(timing.own())) == top.own_times
+}
