@@ -120,6 +120,9 @@ Shapes
 Time
 - Under a Gather each process is a loop, so those steps' times are sums over processes, and can pass
   the query's time. The Gather's own time takes off one process's average.
+- An InitPlan's time comes off a step that took long enough, and whose first row came late enough to have
+  waited for it. An Append above a user is tried first, without the time that its inputs took to give it that
+  row, and then the users. The next two rules are for when there's no such step.
 - A CTE's or an InitPlan's time comes off the first step that uses it and took long enough, or is
   shared among its users if none did. The report doesn't say which one ran it.
 - An InitPlan may be for a column, which a report doesn't list. So before its time is shared, it's

@@ -8,9 +8,9 @@ pub type Micros = i128
 // A float, because the planner's estimates go up to 1e100 and newer reports have fractions.
 pub type Rows = F64 where 0.0 <= it <= 1e100
 
-// What happened when the query ran. The rows and the time are averages for one loop, and the time
-// includes the steps that ran inside this one. A step that never ran has no loops.
-pub data Actual { rows: Rows, time: Size?, loops: Size }
+// What happened when the query ran. The rows and the times are averages for one loop, and the times
+// include the steps that ran inside this one. A step that never ran has no loops.
+pub data Actual { rows: Rows, time: Size?, loops: Size, first_row_time: Size? = none }
 
 pub data Step {
   title: Text,           // "Index Scan using users_pkey on users u"
@@ -38,6 +38,9 @@ pub fn Step.total_time(self) -> Micros {
   run = @actual else return 0
   i128(run.time else 0) * run.loops
 }
+
+// The part of that time that came before each loop's first row.
+pub fn Step.startup_time(self) -> Micros { i128(@actual?.first_row_time else 0) * @loops() }
 
 pub fn Step.total_rows(self) -> F64? {
   claim (result is none) == (@actual is none)

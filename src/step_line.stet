@@ -82,13 +82,18 @@ fn parse_actual(fields: Str) -> Actual? {
       loops: try parse_loops(loops),
     }
     [times, rows, loops] => {
-      (_, last_row) = (try times.strip_prefix("time=")).cut_text("..")
+      (first_row, last_row) = (try times.strip_prefix("time=")).cut_text("..")
       time = try parse_time(try last_row)
       count = try parse_loops(loops)
 
       // More than two thousand years can only be damage.
       if i128(time) * count > Size.largest() { return none }
-      Actual { rows: try parse_rows(rows), time, loops: count }
+      Actual {
+        rows: try parse_rows(rows),
+        time,
+        loops: count,
+        first_row_time: parse_time(first_row),
+      }
     }
     else => none
   }

@@ -133,8 +133,14 @@ fn payers(plan: Plan, users: [List<Size>], timings: [Timing], shared: Size) -> L
     .filter(user => can_evaluate(plan.nodes[user].step))
     .map(user => evaluator(plan, user, owner))
 
-  // Its value may be for a column, which a report doesn't list.
+  // An Append doesn't mention the value that it chose its partitions by.
   time = node.step.total_time()
+  waiter = (appends_above(plan, users[shared], owner) + named).first_where(
+    at => timings[at].own() >= time and delay(plan, at) >= time
+  )
+  if waiter is some(step) { return [step] }
+
+  // Its value may be for a column, which a report doesn't list.
   if named.all(at => timings[at].own() < time) {
     if first_long_enough(plan, timings, owner, time) is some(step) { return [step] }
   }
@@ -145,6 +151,43 @@ fn payers(plan: Plan, users: [List<Size>], timings: [Timing], shared: Size) -> L
 // The others only move rows, so a value that they mention was worked out under them.
 fn can_evaluate(step: Step) -> Bool {
   step.operation is not "Sort" | "Incremental Sort" | "Materialize" | "Unique"
+}
+
+// The Appends that get rows from these users, as far up as the step that the InitPlan is under.
+fn appends_above(plan: Plan, users: [Size], owner: Size) -> List<Size> {
+  claim every at in result { is_append_above(plan, users, at) }
+
+  var appends = List<Size>(), seen = Set<Size>()
+  for user in users {
+    if evaluator(plan, user, owner) != user { continue }
+
+    var at = user
+    while at != owner and plan.nodes[at].role is :input {
+      at = plan.nodes[at].parent else panic("a user is under the owner")
+      if seen.has(at) { break }
+      seen.add(at)
+      if plan.nodes[at].step.operation.contains("Append") { appends.push(at) }
+    }
+  }
+
+  appends
+}
+
+// The longest that a step can have waited for a value before its first row. An Append has to get
+// that row from an input, and a Merge Append needs one from each.
+fn delay(plan: Plan, at: Size) -> Micros {
+  step = plan.nodes[at].step
+  var left = step.startup_time()
+  if not step.operation.contains("Append") { return left }
+
+  for input in plan.inputs(at) {
+    left -= plan.nodes[input].step.startup_time()
+    if step.operation != "Merge Append" and (plan.nodes[input].step.total_rows() else 0.0) > 0.0 {
+      break
+    }
+  }
+
+  left
 }
 
 // The first step, from `top` down through its inputs, that could have spent `time` on a value.
@@ -345,8 +388,8 @@ spec fn could_have_run(plan: Plan, users: [List<Size>], at: Size, end: Int) -> I
 }
 
 // A CTE runs in a scan of it that ran, and a SubPlan in its parent or another user. An InitPlan
-// runs in a step that used it, in a Gather, or in the step that it's printed under or one that
-// feeds that.
+// runs in a step that used it, in an Append that a user feeds, in a Gather, or in the step that
+// it's printed under or one that feeds that.
 spec fn could_run(plan: Plan, users: [List<Size>], at: Size, shared: Int) -> Bool {
   if not 0 <= shared < min(plan.nodes.size, users.size) or at >= plan.nodes.size { return false }
 
@@ -356,9 +399,16 @@ spec fn could_run(plan: Plan, users: [List<Size>], at: Size, shared: Int) -> Boo
     :sub_plan(_) => is_user or plan.nodes[shared].parent == at
     :cte(_) => is_user
     :init_plan(_) => is_user
+      or is_append_above(plan, users[shared], at)
       or plan.nodes[at].step.is_gather()
       or (plan.nodes[shared].parent is some(owner) and feeds(plan, at, owner))
   }
+}
+
+spec fn is_append_above(plan: Plan, users: [Size], at: Size) -> Bool {
+  at < plan.nodes.size
+    and plan.nodes[at].step.operation.contains("Append")
+    and any user in users { feeds(plan, user, at) }
 }
 
 proof fn parts_cover_all_but_root(plan: Plan, users: [List<Size>], end: Int) {

@@ -284,3 +284,37 @@ test "an InitPlan's time comes off the Append or the partition, whichever waited
   expect found.timings.map(timing => timing.own()) == [100, 600_000, 0, 700_000]
   expect found.slowest_row() == :step(3) and found.adds_up()
 }
+
+test "an Append may have waited though no partition ran, and isn't blamed for an empty one" {
+  none_ran = """
+    Aggregate | 1 1 1300..1300
+      InitPlan 1 (returns $0)
+        ->  Result | 1 1 600
+      ->  Append | 1 0 601..601
+            ->  Seq Scan on a | 1 never
+                  Filter: (day = $0)
+    """
+  expect own_times(none_ran) == [699_000, 600_000, 1000, 0]
+
+  first_is_empty = """
+    Append | 1 1 605..2000
+      InitPlan 1 (returns $0)
+        ->  Result | 1 1 600
+      ->  Seq Scan on a | 1 0 1..1
+            Filter: (day = $0)
+      ->  Seq Scan on b | 1 1 604..900
+            Filter: (day = $0)
+    """
+  expect own_times(first_is_empty) == [1_099_000, 600_000, 1000, 300_000]
+}
+
+test "a scan may first need an InitPlan after its first row" {
+  text = """
+    Aggregate | 1 1 1400..1400
+      InitPlan 1 (returns $0)
+        ->  Result | 1 1 600
+      ->  Seq Scan on a | 1 1 0.010..700
+            Filter: (is_new OR (day = $0))
+    """
+  expect own_times(text) == [700_000, 600_000, 100_000]
+}
