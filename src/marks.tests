@@ -206,3 +206,23 @@ test "no panel speaks of workers if all were launched, or the Gather never ran" 
   text = each(gathered("120000", 4, "24000 1 5"), gathered("never", 0, "never"))
   expect not panel(text, each(1, 2)).contains("planned workers")
 }
+
+// There are 1,000 stores, just as expected.
+fn by_region(join: Str, orders: Str) -> Text {
+  """
+    Merge Join | {join} 400
+      ->  Index Scan using o_region on orders | {orders} 40
+      ->  Index Scan using s_region on stores | 1000 2000000 200
+    """
+}
+
+test "a scan that a merge join reread isn't blamed, and nor is the join" {
+  text = each(by_region("800 2000000", "40 100000"), by_region("2000 2000000", "100 100000"))
+  expect marks(text).map(mark => mark.contains("◆")) == [false, true, false] and landing(text) == 2
+  expect panel(text, 3).contains("may have reread")
+  expect panel(text, 1).contains("Inherited from step 2, Index Scan on orders.")
+}
+
+test "a merge join's inner side is blamed for more rows than rereading could explain" {
+  expect marks(by_region("800 800", "40 40")) == ["", "", "◆ ↑2,000×"]
+}
