@@ -156,6 +156,11 @@ Estimates
   it's a Sort or a Materialize, the step under it stands in for it. The panel names the step where
   that side's error began, unless the join had no rows to keep. An error there in the same direction
   isn't inherited.
+- A table scan that's a merge join's inner side, or under a Result that is, isn't blamed for too many rows if it
+  could be less than ten times out without those that were reread. Each reread row is one that the join returned
+  or removed by a filter, and the first outer row rereads none. A semi join, an anti join or one with a unique
+  inner side only rereads as many as its Join Filter removed. A right anti join may have reread any number. The
+  join still inherits that side's error, and its panel names the other side if that's ten times out too.
 - Estimates under a Gather go by the report's own figures, and so does ◆. If a Gather or a Gather Merge
   ran and launched fewer workers than it planned, each step that ran in parallel under it says so after
   its rows. With one planned, that begins "The 1 planned worker wasn't launched". An InitPlan, a CTE

@@ -3,6 +3,7 @@ import ./blame
 import ./estimates { Estimate }
 import ./origin { Origin }
 import ./plan { Node, Plan, Row }
+import ./reread
 import ./sharing
 import ./source_rules
 import ./step { Micros }
@@ -42,7 +43,7 @@ pub fn Analysis.new(name: Str, take plan: Plan, take origin: Origin = Origin {})
   }
 
   // By the report's own figures, a source is ten times out, and a scan that finds ten times too
-  // many rows is a source wherever it is.
+  // many rows is a source wherever a merge join can't have reread it.
   claim every at in result.sources {
     step = result.plan.nodes[at].step
     step.actual is some(run)
@@ -52,7 +53,9 @@ pub fn Analysis.new(name: Str, take plan: Plan, take origin: Origin = Origin {})
   }
 
   claim every at, node in result.plan.nodes {
-    if is_underestimated_scan(node) { result.sources.has(at) }
+    if is_underestimated_scan(node) and not reread.is_on_inner_side(result.plan, at) {
+      result.sources.has(at)
+    }
   }
 
   users = sharing.users(plan)

@@ -2,6 +2,7 @@
 import ./blame { Miss }
 import ./early_stop
 import ./plan { Plan }
+import ./reread
 import ./sharing
 import ./source_rules
 import ./step { Step }
@@ -11,6 +12,7 @@ pub type Verdict =
   | unknown        // There are no two counts to compare.
   | close          // It's less than ten times out.
   | stopped_early  // It returned far fewer rows, but may not have been asked for them all.
+  | reread         // It returned far more rows, but a merge join may have read them many times.
   | inherited      // It's bad, because of the steps that feed it.
   | source         // It went bad here.
 
@@ -120,6 +122,13 @@ pub fn of(plan: Plan, users: [List<Size>]) -> List<Estimate> {
     if estimate.verdict is :stopped_early { stop_rules.could_be_stopped(plan, at) }
   }
 
+  // A step is let off as reread, and so isn't a source, exactly where that could explain its rows.
+  claim every at, estimate in result {
+    if estimate.verdict is not :unknown {
+      (estimate.verdict is :reread) == reread.explains(plan, at)
+    }
+  }
+
   misses = plan.nodes.map(node => miss_of(node.step))
   feeders = feeders_of(plan, users)
   may_have_stopped = early_stop.of(plan, users)
@@ -168,7 +177,14 @@ fn estimate_of(
   opposite_input = opposite_input_of(plan, at, misses, feeders, may_have_stopped)
 
   is_excused = empty_input is not none or opposite_input is not none
-  verdict = judge(step, misses[at], input_misses, may_have_stopped[at], is_excused)
+  verdict = judge(
+    step,
+    misses[at],
+    input_misses,
+    may_have_stopped[at],
+    reread.explains(plan, at),
+    is_excused,
+  )
   prove if source_rules.begins_at(plan, at) and stop_rules.are_stops(plan, may_have_stopped) {
     verdict is :source
   } by {
@@ -189,11 +205,13 @@ fn judge(
   measured: Miss?,
   inputs: [Miss],
   may_have_stopped: Bool,
+  may_be_reread: Bool,
   is_excused: Bool,
 ) -> Verdict {
   miss = measured else return :unknown
   if not blame.is_bad(miss) { return :close }
   if miss < 0 and may_have_stopped { return :stopped_early }
+  if may_be_reread { return :reread }
   if is_excused { return :inherited }
 
   is_source = handling(step.operation) is :estimates and blame.is_source(miss, inputs)
@@ -371,8 +389,13 @@ fn culprit(estimates: [Estimate], estimate: Estimate) -> Size? {
   empty
 }
 
+// A step that may have been reread comes after those that are surely ten times out.
 fn worst(estimates: [Estimate], steps: [Size]) -> Size? {
-  steps.min_by(at => -estimates[at].miss.abs())
+  steps.min_by(at => if estimates[at].verdict is :reread {
+    1 - blame.tenfold
+  } else {
+    -estimates[at].miss.abs()
+  })
 }
 
 // The steps where bad estimates began, the deepest first, and the worst first at each depth.

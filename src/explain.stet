@@ -198,6 +198,10 @@ fn verdict_line(found: Analysis, at: Size) -> Line? {
       aside("The planner never expects less than one row for each loop.")
     :close => none
     :stopped_early => aside("It may have been stopped early, so its estimate isn't judged.")
+    :reread => Line {
+      text: "{error}. The merge join may have reread them, so this step isn't blamed.",
+      tone: :inherited,
+    }
     :inherited => Line { text: "{error}. {inheritance(found, at)}", tone: :inherited }
     :source => Line { text: "{error}. {beginning(found, at)}", tone: :source }
   }
@@ -225,6 +229,7 @@ fn inheritance(found: Analysis, at: Size) -> Text {
   match found.estimates[origin].verdict {
     :source => "Inherited from {name}."
     :stopped_early => "Inherited from {name}, which may have been stopped early."
+    :reread => "Inherited from {name}, which may only have been reread."
     :inherited => "Inherited from {name}, which only passes rows on."
     :close if found.estimates.any(estimate => estimate.empty_input == origin) =>
       "Inherited from {name}, which came up empty."

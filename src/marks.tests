@@ -226,3 +226,10 @@ test "a scan that a merge join reread isn't blamed, and nor is the join" {
 test "a merge join's inner side is blamed for more rows than rereading could explain" {
   expect marks(by_region("800 800", "40 40")) == ["", "", "◆ ↑2,000×"]
 }
+
+test "a join isn't blamed in place of a side that may have been reread" {
+  text = by_region("1000 2000000", "100000 100000")
+  expect marks(text) == ["↑2,000×", "", "↑2,000×"]
+  expect panel(text, 1).contains("step 3, Index Scan on stores, which may only have been reread.")
+  expect frame_after(library_of(text), "e").text().contains("no one step is the source.")
+}

@@ -56,3 +56,22 @@ test "an inner side is blamed if ten times too many of its rows matched nothing"
   unmatched: List<Key> = [Key { outer: 0, inner: 10 * expected }]
   expect verdicts(merge(edit rng, keys + unmatched, expected)).last() == :source
 }
+
+test "only an inner scan that the join can have gone back over is let off" {
+  (outer, inner) =
+    ("\n  ->  Index Scan using j on a | 50 50", "\n  ->  Index Scan using i on b | 10 900")
+  expect verdicts("Merge Join | 900 900{outer}{inner}") == [:close, :close, :reread]
+  expect verdicts("Merge Right Anti Join | 1 1{outer}{inner}").last() == :reread
+
+  text = each(
+    "Merge Join | 900 900{inner}{outer}",
+    "Hash Join | 900 900{outer}{inner}",
+    "Merge Join | 900 900{outer.replace("50", "1")}{inner}",
+    "Merge Join | 800 800{outer}{inner}",
+    "Merge Semi Join | 900 900{outer}{inner}",
+    "Merge Join | 900 900\n  Inner Unique: true{outer}{inner}",
+    "Merge Join | 900 900{outer}\n  ->  Unique | 10 900",
+    "Merge Join | 900 900{outer}\n  ->  Materialize | 10 900\n        ->  Seq Scan on b | 10 900",
+  )
+  expect verdicts(text).count(verdict => verdict is :source) == 1
+}

@@ -2,6 +2,7 @@
 // They repeat the lists in estimates on purpose, so that one slip can't change both.
 import ./blame { Miss }
 import ./plan { Plan }
+import ./reread
 import ./step { Step }
 import ./stop_rules { sides }
 
@@ -14,6 +15,7 @@ pub spec fn begins_at(plan: Plan, at: Size) -> Bool {
     and not reads_elsewhere(step)
     and blame.adds_own_error(miss(step), misses(plan, counted_inputs(plan, at)))
     and not (is_short and (stop_rules.could_be_stopped(plan, at) or is_starved(plan, at)))
+    and not reread.explains(plan, at)
     and if opposite_side(plan, at) is some(side) {
       not is_short
         and (stop_rules.is_cut_short(plan, side) or stop_rules.may_hide_a_stop(plan, side))

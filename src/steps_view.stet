@@ -166,7 +166,7 @@ fn miss_cell(estimate: Estimate) {
   (text, style) = match estimate.verdict {
     :unknown | :close => ("", look.plain)
     :stopped_early => ("stopped", look.faint)
-    :inherited => (miss, look.inherited)
+    :inherited | :reread => (miss, look.inherited)
     :source => ("{look.source_mark} {miss}", look.source)
   }
 

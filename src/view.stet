@@ -117,7 +117,8 @@ fn why_no_source(found: Analysis) -> Text {
     return "This plan doesn't have both expected and actual rows."
   }
 
-  if found.estimates.find_last_where(estimate => estimate.verdict is :inherited) is some(at) {
+  if found.estimates.find_last_where(estimate => estimate.verdict is :inherited | :reread)
+      is some(at) {
     return "Step {at + 1} is badly off, but no one step is the source."
   }
 
