@@ -171,3 +171,38 @@ test "triggers that took longer than the query are flagged, and shown as reporte
   expect screen(text, "s").contains("The triggers took 70.000 ms, more than the whole query.")
   expect not selection(with_both.replace("100.500", "70.000"), each("", "s")).contains("!")
 }
+
+const with_before = """
+  Update on orders | 0 0 900
+    ->  Seq Scan on orders | 400 400 60
+  Planning Time: 0.100 ms
+  Trigger for constraint orders_customer_fkey: time=100.000 calls=400
+  Trigger set_search_vector: time=800.000 calls=400
+  Execution Time: 1000.400 ms
+  """
+
+test "the time that a BEFORE trigger spent inside a step comes off that step" {
+  expect rows(with_before) == [
+    "1 Update on orders 40.400 4% 900.000 1 0 0",
+    "2 Seq Scan on orders 60.000 6% 60.000 1 400 400",
+    "3 Trigger for constraint orders_customer_fkey 100.000 10% 100.000 400",
+    "4 Trigger set_search_vector 800.000 80% 800.000 400",
+  ]
+  expect selection(with_before, "s") == "4 Trigger set_search_vector 800.000"
+  expect not selection(with_before, "").contains("!")
+  expect screen(with_before, "\r", wide)
+    .contains("900.000 ms − 60.000 in steps under it − 799.600 in triggers = 40.400 its own")
+  expect not screen(with_before, each("\r", "s")).contains("counted in both")
+}
+
+test "an excess that the other triggers or the step can't cover is flagged, and left as it is" {
+  (text, own) = each(
+    (with_before.replace("set_search_vector", "for constraint fk2"), "840.000"),
+    (with_before.replace("set_search_vector", "RI_a_1 for constraint fk2"), "840.000"),
+    (with_before.replace("400 400 60", "400 400 100.401"), "799.599"),
+    (with_before.replace("Update on", "LockRows on"), "840.000"),
+  )
+  expect selection(text, "").contains(" ! orders") and rows(text)[0].contains("orders {own} ")
+  expect selection(text, "\r{end_key}").ends_with("800.000 !")
+  expect screen(text, "\r{end_key}", wide).contains("took 799.600 ms more than the whole query")
+}
