@@ -42,6 +42,13 @@ pub fn Analysis.new(name: Str, take plan: Plan, take origin: Origin = Origin {})
         + result.plan.triggers.sum(each => each.time else 0)
   }
 
+  // Unless it's flagged, the rows of a plan with triggers come to no more than the query.
+  claim if result.adds_up()
+      and can_place_triggers(result.plan)
+      and result.plan.execution_time is some(whole) {
+    result.timings.sum(each => each.own()) + result.plan.trigger_time() <= whole
+  }
+
   // By the report's own figures, a source is ten times out, and a scan that finds ten times too
   // many rows is a source wherever a merge join can't have reread it.
   claim every at in result.sources {
@@ -69,6 +76,14 @@ pub fn Analysis.new(name: Str, take plan: Plan, take origin: Origin = Origin {})
   }
 
   Analysis { name, plan, origin, timings, estimates: judged, sources, work }
+}
+
+// It has triggers, no steps that ran side by side, and at most one that could have fired them.
+spec fn can_place_triggers(plan: Plan) -> Bool {
+  plan.is_timed()
+    and plan.triggers.sum(each => each.time else 0) > 0
+    and (every node in plan.nodes { not node.step.is_gather() })
+    and plan.nodes.count(node => node.step.changes_table()) <= 1
 }
 
 spec fn is_underestimated_scan(node: Node) -> Bool {
