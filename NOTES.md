@@ -1,14 +1,10 @@
 # Notes
 
 ## Open questions about the spec
-- Should a BEFORE or INSTEAD OF trigger's time come off the step that fired it? PostgreSQL counts it in
-  both, and a report doesn't say which kind a trigger is. So the shares can count that time twice,
-  against rule 2, but taking it off would be a guess to make the times fit, against rule 3. For now both
-  are shown as reported, and the panels say how much must be in both.
-- Are README.md's other limits on triggers acceptable? They only arise in files that were damaged or edited.
+None.
 
 ## Rules that must always hold
-The owner has accepted the limits on these that README.md lists, apart from the new ones on triggers.
+The owner has accepted the limits on these that README.md lists.
 1. A step that ran many times shows its rows and its time multiplied by its loop count.
 2. A step's own time leaves out the steps that ran inside it, and no time is counted twice or lost.
 3. Timings that don't add up are flagged and shown as reported. They're never adjusted to fit.
@@ -86,8 +82,13 @@ Triggers
 - `s` and "Slowest step" choose among steps and triggers, and a tie goes to the row that's higher up. If
   the steps weren't timed, they choose nothing, and no row has a share.
 - From a trigger, `[` and `]` go to the first of that name in the other plan, or else to its first step.
-- If the triggers took longer than the query spent outside its steps, their panels say how much is counted
-  twice, and so does that of each step that changes a table.
+- If the triggers took longer than the query spent outside its steps, the excess comes off the step that
+  changes a table and ran, and its panel shows that. If that step is a CTE that's never read, its time isn't
+  outside the steps. A trigger with " for constraint " in its name can't explain an excess.
+- If the other triggers, or the steps that change tables, have less time than the excess, nothing comes off.
+  Each trigger then has `!`, and its panel and those steps' give the excess.
+- If they have enough, but several steps change tables, nothing comes off or is flagged. Those panels say how
+  much is counted twice, going by the first step's time.
 
 Queries
 - Plans are of one query if their SQL differs only in spacing, comments, a final semicolon, a leading
@@ -134,7 +135,7 @@ Time
   a condition. If none has, and it ran more often than the scan that it's under returned rows, they're
   that scan and the later inputs of its Append. Other sharing can't be seen, and may get a false `!`.
 - Timings don't add up if a step's own time is negative, or the first step took longer than the
-  query, or the triggers together did. That's flagged even when rounding could explain it, and a step's
+  query, or the triggers together did, or they have an excess that can't be explained. That's flagged even when rounding could explain it, and a step's
   panel then says so.
 - A row's share is of all the steps' own times that aren't negative, and all the triggers' times.
 

@@ -2,6 +2,7 @@
 import ./blame
 import ./estimates { Estimate }
 import ./origin { Origin }
+import ./overlap { Overlap }
 import ./plan { Node, Plan, Row }
 import ./reread
 import ./sharing
@@ -14,6 +15,7 @@ pub type Analysis {
   pub readonly plan: Plan,
   pub readonly origin: Origin,
   pub readonly timings: List<Timing>,      // One for each step.
+  pub readonly overlap: Overlap?,          // Of the steps' and the triggers' times.
   pub readonly estimates: List<Estimate>,  // One for each step.
   pub readonly sources: List<Size>,        // Where bad estimates began, the deepest first.
   // What a row's share is of: all the own times that aren't negative, and the triggers' times.
@@ -32,7 +34,15 @@ pub type Analysis {
 
 pub fn Analysis.new(name: Str, take plan: Plan, take origin: Origin = Origin {}) -> Analysis {
   claim identical(result.plan, old plan) and result.origin == old origin
-  claim result.timings == timing.of(result.plan, sharing.users(result.plan))
+  spec of_steps = timing.of(result.plan, sharing.users(result.plan))
+  claim result.overlap == overlap.of(result.plan, sharing.users(result.plan), of_steps)
+  claim result.timings
+    == if result.overlap is some(:in_step(at, excess)) {
+      of_steps.with_item_at(at, Timing { ..of_steps[at], in_triggers: excess })
+    } else {
+      of_steps
+    }
+
   claim result.estimates == estimates.of(result.plan, sharing.users(result.plan))
 
   // The shares add up to the whole, so none is over 100%.
@@ -66,7 +76,10 @@ pub fn Analysis.new(name: Str, take plan: Plan, take origin: Origin = Origin {})
   }
 
   users = sharing.users(plan)
-  timings = timing.of(plan, users)
+  var timings = timing.of(plan, users)
+  in_both = overlap.of(plan, users, timings)
+  if in_both is some(:in_step(at, excess)) { timings[at].in_triggers = excess }
+
   judged = estimates.of(plan, users)
   sources = estimates.sources(plan, judged)
   work = if plan.is_timed() {
@@ -75,7 +88,7 @@ pub fn Analysis.new(name: Str, take plan: Plan, take origin: Origin = Origin {})
     0
   }
 
-  Analysis { name, plan, origin, timings, estimates: judged, sources, work }
+  Analysis { name, plan, origin, timings, overlap: in_both, estimates: judged, sources, work }
 }
 
 // It has triggers, no steps that ran side by side, and at most one that could have fired them.
@@ -83,7 +96,7 @@ spec fn can_place_triggers(plan: Plan) -> Bool {
   plan.is_timed()
     and plan.triggers.sum(each => each.time else 0) > 0
     and (every node in plan.nodes { not node.step.is_gather() })
-    and plan.nodes.count(node => node.step.changes_table()) <= 1
+    and plan.nodes.count(node => node.step.changes_table() and node.step.has_run()) <= 1
 }
 
 spec fn is_underestimated_scan(node: Node) -> Bool {
@@ -100,11 +113,16 @@ pub fn Analysis.adds_up(self) -> Bool {
   claim result
     == (fits_in_query(@plan)
       and triggers_fit_in_query(@plan)
-      and every each in @timings { each.nested + each.shared <= each.total })
+      and @overlap is not some(:unexplained(_))
+      and every each in @timings { each.nested + each.shared + each.in_triggers <= each.total })
 
   @timings.all(each => each.adds_up())
     and (timing.outside_steps(@plan) else 0) >= 0
-    and timing.triggers_fit(@plan)
+    and @triggers_add_up()
+}
+
+pub fn Analysis.triggers_add_up(self) -> Bool {
+  timing.triggers_fit(@plan) and @overlap is not some(:unexplained(_))
 }
 
 spec fn fits_in_query(plan: Plan) -> Bool {

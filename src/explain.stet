@@ -26,7 +26,8 @@ pub fn lines(found: Analysis, at: Size) -> List<Line> {
   all
 }
 
-pub fn trigger_lines(plan: Plan, at: Size) -> List<Line> {
+pub fn trigger_lines(found: Analysis, at: Size) -> List<Line> {
+  plan = found.plan
   ran = plan.triggers[at]
   name = Line { label: "Name", text: ran.name }
   calls = "{ran.calls.with_commas()} {if ran.calls == 1 { "call" } else { "calls" }}"
@@ -35,7 +36,7 @@ pub fn trigger_lines(plan: Plan, at: Size) -> List<Line> {
   var text = "{ms(time)} ms in {calls}"
   if ran.time_per_call() is some(average) { text.add(", or {ms(average)} ms for each") }
 
-  var all = [name, Line { label: "Time", text }] + overlap_lines(plan)
+  var all = [name, Line { label: "Time", text }] + overlap_lines(found)
   if not timing.triggers_fit(plan) {
     excess = "The triggers took {ms(plan.trigger_time())} ms, more than the whole query."
     all.push(Line { text: "{excess} {shown_as_reported}", tone: :mismatch })
@@ -44,10 +45,20 @@ pub fn trigger_lines(plan: Plan, at: Size) -> List<Line> {
   all
 }
 
-fn overlap_lines(plan: Plan) -> List<Line> {
-  twice = timing.counted_twice(plan) else return []
-  text = "At least {ms(twice)} ms is counted in both the steps and the triggers."
-  [Line { text: "{text} A BEFORE trigger runs inside the step that fires it.", tone: :mismatch }]
+fn overlap_lines(found: Analysis) -> List<Line> {
+  (finding, comment): (Text, Str) = match found.overlap {
+    none | some(:in_step(_, _)) => return []
+    some(:in_several(twice)) => (
+      "At least {ms(twice)} ms is counted in both the steps and the triggers.",
+      "A BEFORE trigger runs inside the step that fires it.",
+    )
+    some(:unexplained(excess)) => (
+      "The steps and the triggers took {ms(excess)} ms more than the whole query.",
+      shown_as_reported,
+    )
+  }
+
+  [Line { text: "{finding} {comment}", tone: :mismatch }]
 }
 
 fn findings(found: Analysis, at: Size) -> List<Line> {
@@ -60,7 +71,7 @@ fn findings(found: Analysis, at: Size) -> List<Line> {
   if not step.has_run() { return never_run_lines(found, at) + about_query }
 
   var all = time_lines(found, at)
-  if step.changes_table() { all.append(overlap_lines(found.plan)) }
+  if step.changes_table() { all.append(overlap_lines(found)) }
   all.append(about_query)
   all.push(Line { label: "Rows", text: rows_text(step) })
   if workers_line(found.plan, at) is some(line) { all.push(line) }
@@ -90,6 +101,7 @@ fn time_lines(found: Analysis, at: Size) -> List<Line> {
 
   if times.nested > 0 { text.add(" − {ms(times.nested)} in steps under it") }
   if times.shared > 0 { text.add(" − {ms(times.shared)} in CTEs and subplans") }
+  if times.in_triggers > 0 { text.add(" − {ms(times.in_triggers)} in triggers") }
   text.add(
     if times.own() == times.total { ", all its own" } else { " = {ms(times.own())} its own" }
   )

@@ -9,7 +9,6 @@ import ./library { Library, matches }
 import ./look
 import ./numbers
 import ./plan { Plan, Row }
-import ./timing { triggers_fit }
 
 const bar_width = 8
 
@@ -92,7 +91,7 @@ fn tree(edit app: App, library: Library, found: Analysis, width: Size) {
 fn details(found: Analysis, row: Row) {
   (title, lines) = match row {
     :step(at) => ("Step {at + 1}", explain.lines(found, at))
-    :trigger(at) => ("Trigger", explain.trigger_lines(found.plan, at))
+    :trigger(at) => ("Trigger", explain.trigger_lines(found, at))
   }
 
   ui.panel(title, height: :weighted(4), padding: (1, 0), () => {
@@ -152,7 +151,7 @@ fn trigger_cell(found: Analysis, at: Size, column: Column) {
     :own_time => ui.label(time else look.blank, style: look.time, align: :right)
     :share if time is not none =>
       ui.label(numbers.share(ran.total_time(), found.work, bar_width), style: look.time)
-    :flag if not triggers_fit(found.plan) => ui.label(look.mismatch_mark, style: look.mismatch)
+    :flag if not found.triggers_add_up() => ui.label(look.mismatch_mark, style: look.mismatch)
     :total_time => figure(time)
     :loops => figure(ran.calls.with_commas())
     :flag | :share | :expected | :actual | :miss => ui.label("")

@@ -3,30 +3,35 @@ import ./plan { Node, Plan }
 import ./step { Micros, Step }
 
 pub data Timing {
-  total: Micros,   // As reported, for all of its loops.
-  nested: Micros,  // What its inputs report, and the SubPlans that it alone ran.
-  shared: Micros,  // Its part of the CTEs, InitPlans and other SubPlans that it uses.
+  total: Micros,            // As reported, for all of its loops.
+  nested: Micros,           // What its inputs report, and the SubPlans that it alone ran.
+  shared: Micros,           // Its part of the CTEs, InitPlans and other SubPlans that it uses.
+  in_triggers: Micros = 0,  // What the triggers that it fired spent inside it.
 }
 
 // It's negative if the timings don't add up.
 pub fn Timing.own(self) -> Micros {
-  claim result + @nested + @shared == @total
+  claim result + @nested + @shared + @in_triggers == @total
 
-  @total - @nested - @shared
+  @total - @nested - @shared - @in_triggers
 }
 
 pub fn Timing.adds_up(self) -> Bool {
-  claim result == (@nested + @shared <= @total)
+  claim result == (@nested + @shared + @in_triggers <= @total)
 
   @own() >= 0
 }
 
-// Returns a Timing for each step. `users` comes from `sharing.users`.
+// Returns a Timing for each step, before any trigger's time comes off. `users` comes from
+// `sharing.users`.
 pub fn of(plan: Plan, users: [List<Size>]) -> List<Timing> {
   // No reported time is adjusted, and no step owns more time than it reported.
   claim result.size == plan.nodes.size
   claim every at, timing in result {
-    timing.total == plan.nodes[at].step.total_time() and timing.nested >= 0 and timing.shared >= 0
+    timing.total == plan.nodes[at].step.total_time()
+      and timing.nested >= 0
+      and timing.shared >= 0
+      and timing.in_triggers == 0
   }
 
   // The own times add up to the first step's, so none is lost or counted twice.
@@ -288,21 +293,28 @@ pub fn triggers_fit(plan: Plan) -> Bool {
   plan.trigger_time() <= (plan.execution_time else return true)
 }
 
-// How much of the triggers' time must be in the steps' too, as a BEFORE trigger's is. The report
-// doesn't say which triggers or steps those are. It's none if there's no sign of any.
-pub fn counted_twice(plan: Plan) -> Micros? {
-  outside = try outside_steps(plan)
-  if 0 <= outside < plan.trigger_time() and triggers_fit(plan) {
-    return plan.trigger_time() - outside
+// The time of the CTEs that no step read.
+pub fn never_read_time(plan: Plan, users: [List<Size>]) -> Micros {
+  require users.size == plan.nodes.size
+
+  claim result == range_list(0, plan.nodes.size).sum(at => never_read(plan, users, at))
+
+  var time: Micros = 0
+  for at, node in plan.nodes {
+    invariant time == range_list(0, at).sum(each => never_read(plan, users, each))
+
+    if node.role is :cte(_) and not users[at].any(user => plan.nodes[user].step.has_run()) {
+      time += node.step.total_time()
+    }
   }
 
-  none
+  time
 }
 
 // The rest is only for the claims above.
 
 spec fn sum_of_own(timings: [Timing]) -> Int {
-  timings.sum(timing => timing.total - timing.nested - timing.shared)
+  timings.sum(timing => timing.total - timing.nested - timing.shared - timing.in_triggers)
 }
 
 spec fn reported(node: Node) -> Int {
@@ -316,6 +328,7 @@ spec fn is_charged(before: [Timing], after: [Timing], payers: [Size], time: Int)
     and every at, timing in after {
       timing.total == before[at].total
         and timing.nested == before[at].nested
+        and timing.in_triggers == before[at].in_triggers
         and before[at].shared <= timing.shared <= before[at].shared + time
         and (payers.has(at) or timing.shared == before[at].shared)
     }

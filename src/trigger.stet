@@ -17,6 +17,8 @@ pub fn Trigger.total_time(self) -> Micros {
   @time else 0
 }
 
+pub fn Trigger.is_for_constraint(self) -> Bool { @name.contains(" for constraint ") }
+
 // The average for one call, to the nearest microsecond.
 pub fn Trigger.time_per_call(self) -> Size? {
   if @calls == 0 { return none }

@@ -150,18 +150,29 @@ test "End reaches the last of many triggers, and its panel has its whole name" {
   expect screen(text, "\r{end_key}").contains("Name Trigger for constraint │\n│ {names[29]} │")
 }
 
-test "time that's in both a step and a trigger is shown as reported, and the panels say so" {
-  text = "{update}\nTrigger set_updated_at: time=8.000 calls=4\nExecution Time: 30.500 ms"
+test "if several steps could have fired a trigger, its time is in both, and the panels say so" {
+  text = """
+    Insert on archive | 0 0 30
+      CTE moved
+        ->  Delete on orders | 4 4 19
+      ->  CTE Scan on moved | 4 4 20
+    Trigger set_updated_at: time=18.000 calls=4
+    Execution Time: 30.500 ms
+    """
   expect rows(text) == [
-    "1 Update on orders 10.000 26% 30.000 1 0 0",
-    "2 Seq Scan on orders 20.000 53% 20.000 1 4 4",
-    "3 Trigger set_updated_at 8.000 21% 8.000 4",
+    "1 Insert on archive 10.000 21% 30.000 1 0 0",
+    "2 CTE moved: Delete on orders 19.000 40% 19.000 1 4 4",
+    "3 CTE Scan on moved 1.000 2% 20.000 1 4 4",
+    "4 Trigger set_updated_at 18.000 38% 18.000 4",
   ]
 
-  keys = each("\r", "\r{end_key}")
-  expect screen(text, keys).contains("At least 7.500 ms is counted in both")
+  keys = each("\r", "\r{down}", "\r{end_key}")
+  expect screen(text, keys).contains("At least 17.500 ms is counted in both")
   expect not screen(with_both.replace("100.500", "100.000"), keys).contains("counted in both")
   expect not selection(text, "").contains("!")
+
+  too_little = each(("18.000", "29.501"), ("set_updated_at", "for constraint fk"))
+  expect selection(text.replace(too_little.0, too_little.1), "").contains("!")
 }
 
 test "triggers that took longer than the query are flagged, and shown as reported" {
@@ -169,7 +180,9 @@ test "triggers that took longer than the query are flagged, and shown as reporte
   expect selection(text, "").contains(" ! orders")
   expect selection(text, "s") == "3 Trigger audit_orders 50.000 !"
   expect screen(text, "s").contains("The triggers took 70.000 ms, more than the whole query.")
-  expect not selection(with_both.replace("100.500", "70.000"), each("", "s")).contains("!")
+
+  just_fit = "Update on orders | 0 0 30\n{audit}\n{foreign_key}\nExecution Time: 70.000 ms"
+  expect not selection(just_fit, each("", "s")).contains("!")
 }
 
 const with_before = """
@@ -205,4 +218,9 @@ test "an excess that the other triggers or the step can't cover is flagged, and 
   expect selection(text, "").contains(" ! orders") and rows(text)[0].contains("orders {own} ")
   expect selection(text, "\r{end_key}").ends_with("800.000 !")
   expect screen(text, "\r{end_key}", wide).contains("took 799.600 ms more than the whole query")
+}
+
+test "a trigger's time also comes off a CTE that ran after the other steps" {
+  text = "Result | 1 1 1\n  CTE d\n    ->  Delete on a | 0 0 90\n{audit}\nExecution Time: 92.000 ms"
+  expect rows(text)[1].starts_with("2 CTE d: Delete on a 41.000 45%")
 }

@@ -1,0 +1,48 @@
+// A BEFORE trigger runs inside the step that fires it, so a report has its time in both. The report
+// doesn't say which triggers those are, but the steps and triggers then come to more than the
+// query.
+import ./plan { Plan }
+import ./step { Micros }
+import ./timing { Timing }
+
+// What accounts for that excess.
+pub type Overlap =
+  | in_step(Size, Micros)  // It comes off the one step that changes a table.
+  | in_several(Micros)     // It can't be told which of those steps has it.
+  // The triggers that could be in a step, or the steps, have too little time.
+  | unexplained(Micros)
+
+// It's none if there's no excess, or if the steps alone or the triggers alone outlast the query.
+// `users` and `timings` come from `sharing.users` and `timing.of`.
+pub fn of(plan: Plan, users: [List<Size>], timings: [Timing]) -> Overlap? {
+  require users.size == plan.nodes.size and timings.size == plan.nodes.size
+
+  // No step gives up more than it has, or any time that a constraint's trigger took.
+  claim if result is some(:in_step(at, excess)) {
+    at < plan.nodes.size
+      and plan.nodes[at].step.changes_table()
+      and 0 < excess <= timings[at].own()
+      and excess
+        <= plan.triggers.sum(each => if each.is_for_constraint() { 0 } else { each.total_time() })
+  }
+
+  outside = try timing.outside_steps(plan)
+  if outside < 0 or plan.trigger_time() == 0 or not timing.triggers_fit(plan) { return none }
+
+  var changers = List<Size>()
+  for at, node in plan.nodes {
+    if node.step.changes_table() and node.step.has_run() { changers.push(at) }
+  }
+
+  // A CTE that's never read ran after the first step, so it isn't in that step's time.
+  unread = if changers.size > 1 { 0 } else { timing.never_read_time(plan, users) }
+  excess = plan.trigger_time() - (outside - unread)
+  if excess <= 0 { return none }
+
+  // A constraint's trigger always runs after the steps.
+  in_triggers =
+    plan.triggers.sum(each => if each.is_for_constraint() { 0 } else { each.total_time() })
+  in_steps = changers.sum(at => max(timings[at].own(), 0))
+  if excess > min(in_triggers, in_steps) { return :unexplained(excess) }
+  if changers is [at] { :in_step(at, excess) } else { :in_several(excess) }
+}
