@@ -318,3 +318,25 @@ test "a scan may first need an InitPlan after its first row" {
     """
   expect own_times(text) == [700_000, 600_000, 100_000]
 }
+
+const above_average = """
+  CTE Scan on t | 30000 40000 932..940
+    Filter: (total > $1)
+    CTE t
+      ->  HashAggregate | 100000 100000 900..920
+            ->  Seq Scan on orders | 900000 900000 0.010..500
+    InitPlan 2 (returns $1)
+      ->  Aggregate | 1 1 32..32
+            ->  CTE Scan on t t_1 | 100000 100000 0.010..27
+  Execution Time: 941.000 ms
+  """
+
+test "a CTE that's read by both the query and its InitPlan is shared to fit, if it can be" {
+  found = Analysis.new("shared", plan_of(above_average))
+  own = found.timings.map(timing => timing.own())
+  expect own[1..4] == [420_000, 500_000, 5000] and own[0] + own[4] == 15_000
+  expect found.adds_up()
+
+  too_quick = above_average.replace("932..940", "915..920")
+  expect not Analysis.new("short", plan_of(too_quick)).adds_up()
+}
