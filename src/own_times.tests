@@ -293,3 +293,51 @@ test "an InitPlan comes off the step whose first row waited for it" (seed: Int, 
   found = Analysis.new("drawn", plan_of(top.tree.text()))
   expect found.timings.map(timing => Int(timing.own())) == top.own_times
 }
+
+test "a CTE's scans share its time to fit, whichever InitPlans they wait for" (seed: Int) {
+  var rng = random.new(seed), init_plans = List<Tree>(), known = List<Int>()
+  spans = [0, 10, 900, 5000]
+
+  // The query's own scan is the first to ask for some of the CTE's rows, and each InitPlan's may be
+  // for others.
+  var pulled = pick(edit rng, spans), scans_own = pick(edit rng, spans)
+  var time = pulled + scans_own, details = List<Text>()
+  is_for_column = rng.chance(0.5)
+  for number in 1..=1 + rng.below(3) {
+    (own, scan_own, scan_pulled) =
+      (pick(edit rng, spans), pick(edit rng, spans), pick(edit rng, spans))
+    scan = Tree { line: "CTE Scan on c | 1 1 {ms(scan_own + scan_pulled)}" }
+    total = own + scan_own + scan_pulled
+    init_plans.push(Tree {
+      heading: "InitPlan {number}",
+      line: "Aggregate | 1 1 {ms(total)}",
+      children: [scan],
+    })
+
+    if not is_for_column { details.push("Filter: (x > (InitPlan {number}).col1)") }
+    known.push(own)
+    pulled += scan_pulled
+    scans_own += scan_own
+    time += total
+  }
+
+  var tree = Tree { line: "CTE Scan on c | 1 1 {ms(time)}", details }
+  known.insert(0, pulled)
+  if rng.chance(0.5) {
+    own = pick(edit rng, spans)
+    title = if is_for_column { "Sort" } else { pick(edit rng, ["Sort", "Limit", "HashAggregate"]) }
+    tree = Tree { line: "{title} | 1 1 {ms(time + own)}", children: [tree] }
+    known.insert(0, own)
+  }
+
+  cte: List<Tree> = [Tree { heading: "CTE c", line: "Seq Scan on a | 1 1 {ms(pulled)}" }]
+  tree.children = cte + init_plans + tree.children
+
+  // Only the sum of the scans' own times can be recovered.
+  found = Analysis.new("drawn", plan_of(tree.text()))
+  times = found.timings.map(timing => Int(timing.own()))
+  others =
+    List.filled_by(times.size, at => at).filter(at => found.plan.nodes[at].step.target != "c")
+  expect others.map(at => times[at]) == known and times.sum() == known.sum() + scans_own
+  expect found.adds_up()
+}
