@@ -126,6 +126,8 @@ Time
   row, and then the users. The next two rules are for when there's no such step.
 - A CTE's or an InitPlan's time comes off the first step that uses it and took long enough, or is
   shared among its users if none did. The report doesn't say which one ran it.
+- CTEs come off last. Until then a CTE Scan has all of its time but what the CTE's other scans are too quick
+  to have spent on it. Only the sum of the scans' own times is exact.
 - An InitPlan may be for a column, which a report doesn't list. So before its time is shared, it's
   offered to each step from the one that it's under down through the inputs, as far as a Gather. A
   Sort, a Materialize or a Unique only moves rows, so it's passed over.

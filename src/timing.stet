@@ -72,31 +72,67 @@ pub fn of(plan: Plan, users: [List<Size>]) -> List<Timing> {
     }
   }
 
-  spec unshared = timings
-  for at, node in plan.nodes {
-    invariant sum_of_own(timings)
-      == sum_of_own(unshared)
-        - range_list(0, at).sum(each => shared_part(plan, users, each))
-        + range_list(0, at).sum(each => never_read(plan, users, each))
-    invariant every step, timing in timings { timing.nested == unshared[step].nested }
-    invariant every step, timing in timings {
-      timing.shared <= could_have_run(plan, users, step, at)
-    }
+  // A CTE's time can be split among its scans, so it goes last, and fills in around the rest.
+  share_out(edit timings, plan, users, reserved_for_ctes(plan, users, timings), are_ctes: false)
+  share_out(edit timings, plan, users, List.filled(timings.size, Micros(0)), are_ctes: true)
 
-    if not is_shared(plan, users, at) { continue }
-
-    steps = payers(plan, users, timings, at)
-    time = node.step.total_time()
-    if node.role is :sub_plan(_) {
-      spread(edit timings, steps, time)
-    } else {
-      charge(edit timings, steps, time)
-    }
+  proof turns_cover_all(plan, users, plan.nodes.size)
+  prove every at in 0..plan.nodes.size {
+    could_have_run_in(plan, users, at, plan.nodes.size, false)
+        + could_have_run_in(plan, users, at, plan.nodes.size, true)
+      == could_have_run(plan, users, at, plan.nodes.size)
+  } by {
+    turns_cover_step(plan, users, at, plan.nodes.size)
   }
 
   proof parts_cover_all_but_root(plan, users, plan.nodes.size)
   proof if is_sequential(plan, users) { waits_for_everything(plan, users) }
   timings
+}
+
+// How much of each step's time must have been a CTE's, since its other scans have too little.
+fn reserved_for_ctes(plan: Plan, users: [List<Size>], timings: [Timing]) -> List<Micros> {
+  var reserved = List.filled(timings.size, Micros(0))
+  for at, node in plan.nodes {
+    if node.role is not :cte(_) { continue }
+
+    spare = users[at].sum(scan => max(timings[scan].own(), 0)) - node.step.total_time()
+    for scan in users[at] { reserved[scan] = max(timings[scan].own() - spare, 0) }
+  }
+
+  reserved
+}
+
+// The time that a step could still have spent on a shared step.
+fn room(timings: [Timing], reserved: [Micros], at: Size) -> Micros {
+  timings[at].own() - reserved[at]
+}
+
+// Takes the time of each CTE, or else of each other shared step, off the steps that ran it.
+fn share_out(
+  edit timings: List<Timing>,
+  plan: Plan,
+  users: [List<Size>],
+  reserved: [Micros],
+  are_ctes: Bool,
+) {
+  require timings.size == plan.nodes.size
+
+  claim is_shared_out(old timings, timings, plan, users, plan.nodes.size, are_ctes)
+
+  for at, node in plan.nodes {
+    invariant is_shared_out(old timings, timings, plan, users, at, are_ctes)
+
+    if (node.role is :cte(_)) != are_ctes or not is_shared(plan, users, at) { continue }
+
+    steps = payers(plan, users, timings, reserved, at)
+    time = node.step.total_time()
+    if node.role is :sub_plan(_) {
+      spread(edit timings, reserved, steps, time)
+    } else {
+      charge(edit timings, reserved, steps, time)
+    }
+  }
 }
 
 // Whether a step may have run inside others than its parent.
@@ -120,7 +156,13 @@ fn time_in_parent(parent: Step, child: Node) -> Micros {
 
 // The steps that a shared step may have run inside, the likeliest first. There are none for a CTE
 // that changes a table and is never read, which runs after the rest of the plan.
-fn payers(plan: Plan, users: [List<Size>], timings: [Timing], shared: Size) -> List<Size> {
+fn payers(
+  plan: Plan,
+  users: [List<Size>],
+  timings: [Timing],
+  reserved: [Micros],
+  shared: Size,
+) -> List<Size> {
   require shared < plan.nodes.size and shared < users.size
   require plan.nodes[shared].role is not :input
 
@@ -141,13 +183,13 @@ fn payers(plan: Plan, users: [List<Size>], timings: [Timing], shared: Size) -> L
   // An Append doesn't mention the value that it chose its partitions by.
   time = node.step.total_time()
   waiter = (appends_above(plan, users[shared], owner) + named).first_where(
-    at => timings[at].own() >= time and delay(plan, at) >= time
+    at => room(timings, reserved, at) >= time and delay(plan, at) >= time
   )
   if waiter is some(step) { return [step] }
 
   // Its value may be for a column, which a report doesn't list.
-  if named.all(at => timings[at].own() < time) {
-    if first_long_enough(plan, timings, owner, time) is some(step) { return [step] }
+  if named.all(at => room(timings, reserved, at) < time) {
+    if first_long_enough(plan, timings, reserved, owner, time) is some(step) { return [step] }
   }
 
   named + [owner]
@@ -196,7 +238,13 @@ fn delay(plan: Plan, at: Size) -> Micros {
 }
 
 // The first step, from `top` down through its inputs, that could have spent `time` on a value.
-fn first_long_enough(plan: Plan, timings: [Timing], top: Size, time: Micros) -> Size? {
+fn first_long_enough(
+  plan: Plan,
+  timings: [Timing],
+  reserved: [Micros],
+  top: Size,
+  time: Micros,
+) -> Size? {
   claim if result is some(at) { feeds(plan, at, top) }
 
   var pending: List<Size> = [top]
@@ -204,7 +252,7 @@ fn first_long_enough(plan: Plan, timings: [Timing], top: Size, time: Micros) -> 
     invariant every step in pending { feeds(plan, step, top) }
 
     step = plan.nodes[at].step
-    if can_evaluate(step) and timings[at].own() >= time { return at }
+    if can_evaluate(step) and room(timings, reserved, at) >= time { return at }
     if not step.is_gather() { pending.append(plan.inputs(at).reversed()) }
   }
 
@@ -228,13 +276,13 @@ fn evaluator(plan: Plan, user: Size, owner: Size) -> Size {
 
 // The report doesn't say which payer did the work. The first that took long enough is charged for
 // all of it. If none did, they take turns, and the last is charged for whatever is left.
-fn charge(edit timings: List<Timing>, payers: [Size], time: Micros) {
+fn charge(edit timings: List<Timing>, reserved: [Micros], payers: [Size], time: Micros) {
   require time >= 0
 
   claim is_charged(old timings, timings, payers, time)
 
   last = payers.last() else return
-  if payers.first_where(at => timings[at].own() >= time) is some(payer) {
+  if payers.first_where(at => room(timings, reserved, at) >= time) is some(payer) {
     timings[payer].shared += time
     return
   }
@@ -243,7 +291,7 @@ fn charge(edit timings: List<Timing>, payers: [Size], time: Micros) {
   for payer in payers {
     invariant 0 <= left <= time and is_charged(old timings, timings, payers, time - left)
 
-    part = min(left, max(timings[payer].own(), 0))
+    part = min(left, max(room(timings, reserved, payer), 0))
     timings[payer].shared += part
     left -= part
   }
@@ -253,21 +301,21 @@ fn charge(edit timings: List<Timing>, payers: [Size], time: Micros) {
 
 // Each of a SubPlan's users ran it, but the report doesn't say how often. They're charged in
 // proportion to the time that they have left, and the last for any that none has.
-fn spread(edit timings: List<Timing>, payers: [Size], time: Micros) {
+fn spread(edit timings: List<Timing>, reserved: [Micros], payers: [Size], time: Micros) {
   require time >= 0
 
   claim is_charged(old timings, timings, payers, time)
 
   last = payers.last() else return
-  var left = time, room = payers.sum(payer => max(timings[payer].own(), 0))
+  var left = time, all_room = payers.sum(payer => max(room(timings, reserved, payer), 0))
   for payer in payers {
     invariant 0 <= left <= time and is_charged(old timings, timings, payers, time - left)
 
-    own = max(timings[payer].own(), 0)
-    part = if left >= room { min(own, left) } else { min(left * own / room, left) }
+    own = max(room(timings, reserved, payer), 0)
+    part = if left >= all_room { min(own, left) } else { min(left * own / all_room, left) }
     timings[payer].shared += part
     left -= part
-    room -= own
+    all_room -= own
   }
 
   timings[last].shared += left
@@ -332,6 +380,40 @@ spec fn is_charged(before: [Timing], after: [Timing], payers: [Size], time: Int)
         and before[at].shared <= timing.shared <= before[at].shared + time
         and (payers.has(at) or timing.shared == before[at].shared)
     }
+}
+
+// The same, for each CTE before `end`, or else for each other shared step.
+spec fn is_shared_out(
+  before: [Timing],
+  after: [Timing],
+  plan: Plan,
+  users: [List<Size>],
+  end: Int,
+  are_ctes: Bool,
+) -> Bool {
+  after.size == before.size
+    and sum_of_own(after)
+      == sum_of_own(before) - range_list(0, end).sum(at => charged_in(plan, users, at, are_ctes))
+    and every at, timing in after {
+      timing.total == before[at].total
+        and timing.nested == before[at].nested
+        and timing.in_triggers == before[at].in_triggers
+        and before[at].shared
+          <= timing.shared
+          <= before[at].shared + could_have_run_in(plan, users, at, end, are_ctes)
+    }
+}
+
+spec fn is_cte(plan: Plan, at: Int) -> Bool {
+  0 <= at < plan.nodes.size and plan.nodes[at].role is :cte(_)
+}
+
+spec fn charged_in(plan: Plan, users: [List<Size>], at: Int, are_ctes: Bool) -> Int {
+  if is_cte(plan, at) == are_ctes {
+    shared_part(plan, users, at) - never_read(plan, users, at)
+  } else {
+    0
+  }
 }
 
 spec fn shared_part(plan: Plan, users: [List<Size>], at: Int) -> Int {
@@ -400,6 +482,21 @@ spec fn could_have_run(plan: Plan, users: [List<Size>], at: Size, end: Int) -> I
   })
 }
 
+spec fn could_have_run_in(
+  plan: Plan,
+  users: [List<Size>],
+  at: Size,
+  end: Int,
+  are_ctes: Bool,
+) -> Int {
+  range_list(0, end)
+    .sum(shared => if is_cte(plan, shared) == are_ctes and could_run(plan, users, at, shared) {
+      shared_part(plan, users, shared)
+    } else {
+      0
+    })
+}
+
 // A CTE runs in a scan of it that ran, and a SubPlan in its parent or another user. An InitPlan
 // runs in a step that used it, in an Append that a user feeds, in a Gather, or in the step that
 // it's printed under or one that feeds that.
@@ -433,6 +530,27 @@ proof fn parts_cover_all_but_root(plan: Plan, users: [List<Size>], end: Int) {
   decreases end
 
   if end > 1 { parts_cover_all_but_root(plan, users, end - 1) }
+}
+
+proof fn turns_cover_all(plan: Plan, users: [List<Size>], end: Int) {
+  require end >= 0
+  claim range_list(0, end).sum(at => charged_in(plan, users, at, false))
+      + range_list(0, end).sum(at => charged_in(plan, users, at, true))
+    == range_list(0, end).sum(at => shared_part(plan, users, at))
+      - range_list(0, end).sum(at => never_read(plan, users, at))
+  decreases end
+
+  if end > 0 { turns_cover_all(plan, users, end - 1) }
+}
+
+proof fn turns_cover_step(plan: Plan, users: [List<Size>], at: Size, end: Int) {
+  require end >= 0
+  claim could_have_run_in(plan, users, at, end, false)
+      + could_have_run_in(plan, users, at, end, true)
+    == could_have_run(plan, users, at, end)
+  decreases end
+
+  if end > 0 { turns_cover_step(plan, users, at, end - 1) }
 }
 
 proof fn waits_for_everything(plan: Plan, users: [List<Size>]) {
