@@ -1,6 +1,11 @@
+import random { Rng }
 import extra/term_ui as ui
+import ./drawn { pick }
 import ./driver { frame_after, library_of, squeezed }
+import ./origin { Origin }
+import ./plan { Plan }
 import ./report
+import ./saved
 import ./shorthand { expand, update }
 
 // `fields` are those after the message.
@@ -41,4 +46,68 @@ test "a CSV log's entries open with their triggers, SQL and details" {
 test "an entry whose message never closes is listed" {
   library = library_of(sample.cut_text("(b = 2)\"").0 + "(b = 2)" + each("", "\n"))
   expect library.plan_count() == 2 and library.skipped.map(each => each.name) == ["plan:10"]
+}
+
+const sql_pieces = [
+  "",
+  ` "a""b",`,
+  "\n\"c\", '\",'",
+  "\n\n|d|",
+  "\nLOG:  e",
+  "\nQuery Parameters: $1 = '\"'",
+]
+
+fn draw_message(edit rng: Rng, number: Int) -> Text {
+  entry = saved.draw_entry(edit rng, :auto_explain)
+  plan = (entry.lines + entry.after)
+    .filter(line => not line.is_empty())
+    .map(line => line[1..])
+    .join("\n")
+  "duration: {number}.000 ms  plan:\nQuery Text: select {number}{pick(edit rng, sql_pieces)}\n{plan}"
+}
+
+fn ordinary(minute: Int, message: Str) -> Text {
+  "2027-01-05 09:0{minute}:00.031 UTC [41] LOG:  {message.replace("\n", "\n\t")}\n"
+}
+
+fn contents(found: report.Report) -> List<(Plan, Origin)> {
+  found.plans.map(each => (each.plan, each.origin))
+}
+
+test "any entry reads the same from a CSV log as from an ordinary one" (seed: Int) {
+  var rng = random.new(seed), csv = "", plain = ""
+  for number in 0..4 {
+    message = if rng.chance(0.3) {
+      "statement: select \"a\",\n  -> 'b'"
+    } else {
+      draw_message(edit rng, number)
+    }
+
+    plain.add(ordinary(number, message))
+    if rng.chance(0.3) {
+      csv.add(record(number, message, ",,,,,\"SQL statement \"\"select\n   a\"\"\",,,,\"psql\""))
+      plain.add("CONTEXT:  SQL statement \"select\n\t   a\"\n")
+    } else {
+      csv.add(record(number, message))
+    }
+  }
+
+  found = report.parse(csv.replace("\n", each("\n", "\r\n")))
+  expect found.damaged_lines.is_empty() and found.unread_lines.is_empty()
+  expect contents(found) == contents(report.parse(plain))
+}
+
+test "wherever a message is cut off, it's listed, and the plans around it are as they were" (
+  seed: Int,
+) {
+  var rng = random.new(seed)
+  (before, cut) = (record(0, draw_message(edit rng, 0)), record(1, draw_message(edit rng, 1), ""))
+  message = draw_message(edit rng, 2)
+  after: Text = each("", record(2, message), ordinary(2, message), expand("QUERY PLAN\n{update}"))
+  others = contents(report.parse("{before}LOG:  checkpoint starting\n{after}"))
+  for _ in 0..10 {
+    start = cut.cut('\n').0.size
+    found = report.parse("{before}{cut.first_bytes(start + rng.below(cut.size - start))}\n{after}")
+    expect contents(found) == others and (found.damaged_lines + found.unread_lines).size == 1
+  }
 }

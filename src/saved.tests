@@ -99,8 +99,7 @@ fn all_framed(client: Client, text: Str) -> List<Text> {
   text.lines().flat_map(line => framed(client, line).lines().map(each => "{each}"))
 }
 
-fn draw_entry(edit rng: Rng) -> Entry {
-  client = pick(edit rng, Client.all)
+pub fn draw_entry(edit rng: Rng, client: Client) -> Entry {
   options = pick(edit rng, Options.all)
   levels = rng.below(4)
   tree = draw_tree(edit rng, options, levels, is_root: true)
@@ -142,7 +141,10 @@ fn draw_entry(edit rng: Rng) -> Entry {
 
 pub fn draw_file(edit rng: Rng) -> List<Entry> {
   count = 1 + rng.below(4)
-  List.filled_by(count, _ => draw_entry(edit rng))
+  List.filled_by(count, _ => {
+    client = pick(edit rng, Client.all)
+    draw_entry(edit rng, client)
+  })
 }
 
 pub fn Entry.all_lines(self) -> List<Text> { @before + @lines + @after }
