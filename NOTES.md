@@ -38,6 +38,9 @@ Files
   its figures is only noticed by a header, an Execution Time or later steps that can't be another plan's.
 - A QUERY PLAN header, a logged duration or an Execution Time with no plan that can be read is listed,
   even if the rest of its file is read. So are steps that have no figures at all.
+- A CSV log's entry begins at a line that ends `,"duration: … ms  plan:`, and its message closes at a quote
+  that isn't doubled and has a comma after it. It never closes if the file ends first, or any other lone quote,
+  a QUERY PLAN header or another entry comes. Then it's listed, and so is any other plan that began inside it.
 - If a piece of a broken line could belong to either of two plans, both may be skipped, and each is
   listed. One plan can be listed at several lines.
 - Memory doesn't grow with the parts of a file that hold no plan, beyond its longest line and a few

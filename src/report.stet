@@ -1,4 +1,5 @@
 // Finds the plans in a saved report, which may also hold SQL, psql's framing or a server's log.
+import ./csv_log
 import ./footer { Footer, Position }
 import ./log_entry { LogEntry }
 import ./origin { Origin }
@@ -41,12 +42,18 @@ type State =
   // could pass for the first step of a new plan, as "Left Join  (cost=…)" would.
   | skipping_cut_step
 
+// An entry's message in a CSV log.
+type Message =
+  | open(line_number: Size, plans_before: Size)
+  | closed  // Its plan ends at the next line, as it does in an ordinary log.
+
 pub type Reader {
   report: Report = Report {},
   line_count: Size = 0,
   state: State = :between_plans,
   header_line: Size? = none,  // Where a plan was announced, until its first step comes.
   logged_time: Size? = none,  // auto_explain gives the query's time before its plan.
+  message: Message? = none,
   // These two watch the lines between plans, and have no say in how any line is read.
   entry: LogEntry? = none,
   statement: Statement? = none,
@@ -67,7 +74,10 @@ pub fn Reader.add_lines(edit self, lines: Str) {
 
   for framed in text.split('\n') {
     @line_count += 1
+    if @add_to_message(framed) { continue }
+
     line = framed.trim_end()
+    if csv_log.begins_message(line) { @message = :open(@line_count, @report.plans.size) }
     match inside(line, "\"") {
       // pgAdmin quotes each line.
       some(quoted) => @add_unframed(framed, quoted.replace("\"\"", "\""))
@@ -77,6 +87,31 @@ pub fn Reader.add_lines(edit self, lines: Str) {
 
   if @report.plans.is_empty() and ["Node Type", "Node-Type"].any(key => text.contains(key)) {
     @report.has_other_format = true
+  }
+}
+
+// Returns false if the line isn't part of a CSV log's message.
+fn Reader.add_to_message(edit self, framed: Str) -> Bool {
+  if @message is some(:open(_, _))
+      and csv_log.unquote(framed) is some(line)
+      and not announces_plan(line.text.trim()) {
+    @add_unframed(line.text, line.text.trim_end())
+    if line.is_last { @message = :closed }
+    return true
+  }
+
+  if @message is not none and not framed.is_blank() { @end_message() }
+  false
+}
+
+// What was read from a message that never closed may be only part of a plan, or another's.
+fn Reader.end_message(edit self) {
+  @end_report()
+  @forget_origin()
+  if @message.take() is some(:open(line_number, plans_before)) {
+    for at, found in @report.plans.split_off(plans_before) {
+      @report.unread_lines.push(if at == 0 { line_number } else { found.line_number() })
+    }
   }
 }
 
@@ -116,7 +151,7 @@ pub fn Reader.finish(take self) -> Report {
     draft.found.plan.ends_log = draft.found.plan.execution_time is not none
   }
 
-  @end_report()
+  @end_message()
   @report
 }
 
@@ -345,6 +380,8 @@ fn heading(line: Str) -> Role? {
 
 // A detail starts with a label, and may quote anything after that.
 fn has_step_figures(line: Str) -> Bool { step_line.has_measurements(line.cut_text(": ").0) }
+
+fn announces_plan(line: Str) -> Bool { line == "QUERY PLAN" or logged_time(line) is not none }
 
 // psql ends its output with a line such as "(14 rows)".
 fn is_row_count(line: Str) -> Bool {
