@@ -156,3 +156,20 @@ test "however statements are pasted into psql, a plan has its own SQL or none" (
     expect sql == session.sql[at] or (sql is none and not session.is_alone[at])
   }
 }
+
+const yaml_entry = """
+  2027-01-05 09:01:00.000 UTC [1] LOG:  duration: 77.000 ms  plan:
+  \tQuery Text: "select 1 from users"
+  \tPlan:
+  \t  Node Type: "Seq Scan"
+  \t  Relation Name: "users"
+  """
+
+test "an entry in YAML is listed, and gives nothing to the next plan" {
+  cut_off = yaml_entry.lines()[..2].join("\n")
+  before = each("{yaml_entry}\n", "{yaml_entry}\n\n", "{yaml_entry}\n\n\t", "{cut_off}\n")
+  var contents = Contents {}
+  contents.add_file("f", report.parse(expand("{before}Seq Scan on orders | 20 20 5")))
+  expect contents.skipped.map(each => each.name) == ["f:1"]
+  expect contents.plans.map(found => (found.origin, found.plan.total_time())) == [(Origin {}, 5000)]
+}
