@@ -173,3 +173,47 @@ test "an entry in YAML is listed, and gives nothing to the next plan" {
   expect contents.skipped.map(each => each.name) == ["f:1"]
   expect contents.plans.map(found => (found.origin, found.plan.total_time())) == [(Origin {}, 5000)]
 }
+
+// What auto_explain prints below its duration line, in each format but text.
+const other_formats = [
+  "\{\n  \"Query Text\": \"select 1\",\n  \"Plan\": \{\n    \"Node Type\": \"Result\"\n  }\n}",
+  "Query Text: \"select 'a'\"\nQuery Parameters: \"$1 = '8'\"\nPlan: \n  Node Type: \"Result\"",
+  "Plan: \n  Node Type: \"Result\"",
+  "<explain>\n  <Query-Text>\nexplain select 1;\n</Query-Text>\n  <Plan>\n  </Plan>\n</explain>",
+]
+
+const unread_duration = "2027-01-05 09:01:00 UTC LOG:  duration: 77.000 ms  plan:"
+
+// The plans that follow an entry with none of its own have to read as they do without it.
+fn expect_only_listed(entry: Str, after: [Text]) {
+  found = report.parse("{entry}\n{after.join("\n")}")
+  alone = report.parse(after.join("\n")).plans
+  expect found.unread_lines == [1] and found.damaged_lines.is_empty()
+  expect found.plans.map(each => (each.plan, each.origin))
+    == alone.map(each => (each.plan, each.origin))
+}
+
+test "an entry in any other format is listed, and changes no plan after it" (seed: Int) {
+  var rng = random.new(seed)
+  body = indented("\t", each(other_formats))
+  next = draw_saved(edit rng, 0)
+  gap = pick(edit rng, ["", "\n"])
+  for count in 1..=body.size {
+    expect_only_listed(
+      "{unread_duration}\n{body[..count].join("\n")}{gap}",
+      each(next.lines(), next.steps),
+    )
+  }
+}
+
+// A plan that has the log's indentation, and nothing above it, can't be told from the entry's own.
+test "so is an entry that's cut off anywhere before its first step" (seed: Int) {
+  var rng = random.new(seed)
+  body = "\n\tQuery Text: select 'a'\n\t  from b;\n\tQuery Parameters: $1 = '8'"
+  next = draw_saved(edit rng, 0).lines()
+  message = indented("", expand("LOG:  checkpoint starting\n\tResult | 1 1"))
+  for size in 0..=body.size {
+    expect_only_listed("{unread_duration}{body[..size]}", next)
+    expect_only_listed("{unread_duration}{body[..size]}", message)
+  }
+}
