@@ -16,7 +16,7 @@ The owner has accepted the limits on these that README.md lists.
 9. A plan whose steps show that one is missing is never shown.
 10. My files are never changed.
 11. Every plan is under exactly one row of the queries, and both lists add up to the same time.
-12. A plan is never shown with another plan's SQL, parameters or time logged.
+12. A plan is never shown with another plan's SQL, parameters, duration or time logged.
 13. Keeping SQL changes no plan's steps, times, marks or shape.
 14. Triggers change no plan's total time, shape or query.
 15. A plan is never shown with another plan's triggers.
@@ -55,9 +55,10 @@ SQL
   From a line that begins "Query Parameters:", the rest is its parameters. Inside a string, that line
   has to go on with `$`, and "Query Text:" is just text.
 - A time logged is the first `YYYY-MM-DD HH:MM:SS` on auto_explain's duration line. Its zone is ignored.
-- A log entry's SQL, parameters and time only go to a plan whose first step is indented as far as its
-  "Query Text:", or, if it has none, is indented and follows its duration line. Another log message, a
-  second "Query Text:", a QUERY PLAN header or a damaged step before that ends the entry.
+- A log entry's duration, SQL, parameters and time only go to a plan whose first step is indented as far as
+  its "Query Text:", or, if it has none, is indented and follows its duration line. Another log message, a
+  second "Query Text:", a QUERY PLAN header or a damaged step before that ends the entry, and it's listed.
+- So is an entry in JSON, YAML or XML. One whose Query Text begins with `"` is taken for YAML.
 - Elsewhere a plan's SQL is a statement that begins a line with EXPLAIN, in any case, after any prompt
   or indentation. It ends at its first semicolon outside strings and comments. Only blank lines and one
   header from psql may come between that and the plan, so not even a comment.

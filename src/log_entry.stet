@@ -13,29 +13,42 @@ type Body {
   column: Size,  // How wide that is.
   sql: Excerpt,
   parameters: Excerpt? = none,
-  is_in_string: Bool,  // It only counts quotes, so a comment can mislead it.
+  is_in_string: Bool = false,  // It only counts quotes, so a comment can mislead it.
+  is_text: Bool = true,  // If not, it's only followed so that none of it passes for a statement.
 }
 
-// Takes a line as it was saved, and how far it's indented. An entry that's cut off is dropped.
-pub fn follow(edit entry: LogEntry?, line: Str, column: Size) {
+// Takes a line as it was saved, and how far it's indented. Returns true if that shows that the
+// entry until then has no plan to read, because it was cut off or is in another format.
+pub fn follow(edit entry: LogEntry?, line: Str, column: Size) -> Bool {
   if line.trim_end().ends_with(" ms  plan:") {
-    entry = LogEntry { logged_at: find_time(line) }
-    return
+    return replace(edit entry, LogEntry { logged_at: find_time(line) }) is not none
   }
 
   // A paste may begin here, without the duration line.
-  if line.trim_start().starts_with("Query Text:") and entry?.body?.is_in_string != true {
-    logged_at: Text? = if entry?.body is none { entry?.logged_at } else { none }
-    entry = LogEntry { logged_at, body: Body.new(line, column) }
-    return
+  text = line.trim_start()
+  if text.starts_with("Query Text:") and entry?.body?.is_in_string != true {
+    is_second = entry?.body is not none
+    logged_at: Text? = if is_second { none } else { entry?.logged_at }
+    body = Body.new(line, column)
+    is_lost = is_second or not body.is_text
+    entry = LogEntry { logged_at, body }
+    return is_lost
   }
 
-  edit open = entry else return
+  edit open = entry else return false
   if edit open.body is some(body) and not is_log_message(line, column) {
     body.add_line(line.trim_prefix(body.margin))
-  } else if not line.is_blank() {
+    return false
+  }
+
+  if line.is_blank() { return false }
+  if open.body is none and text.starts_with("<") {
+    open.body = Body { margin: "", column, sql: Excerpt.new(""), is_text: false }
+  } else {
     entry = none
   }
+
+  true
 }
 
 // Whether a line in this column has the log's indentation, and so is surely the entry's.
@@ -46,7 +59,7 @@ pub fn LogEntry.is_indenting(self, column: Size) -> Bool {
 // It's none if a first step in this column can't be the entry's, but is of a plan that was pasted
 // after it. A client's frame can add one space, which isn't a log's indentation.
 pub fn LogEntry.origin(take self, step_column: Size) -> Origin? {
-  if step_column < (@body?.column else 2) { return none }
+  if step_column < (@body?.column else 2) or @body?.is_text == false { return none }
 
   if take @body is some(body) and body.sql.as_sql() is some(sql) {
     return Origin { sql, parameters: body.parameters, logged_at: @logged_at }
@@ -55,10 +68,12 @@ pub fn LogEntry.origin(take self, step_column: Size) -> Origin? {
   Origin { logged_at: @logged_at }
 }
 
+// YAML puts the SQL in double quotes, and no statement begins with one.
 fn Body.new(line: Str, column: Size) -> Body {
   (margin, rest) = line.cut_text("Query Text:")
   sql = (rest else panic("the line has that label")).trim_prefix(" ")
-  Body { margin, column, sql: Excerpt.new(sql), is_in_string: has_odd_quotes(sql) }
+  is_text = not sql.starts_with("\"")
+  Body { margin, column, sql: Excerpt.new(sql), is_in_string: has_odd_quotes(sql), is_text }
 }
 
 fn Body.add_line(edit self, line: Str) {

@@ -54,7 +54,7 @@ pub type Reader {
   header_line: Size? = none,  // Where a plan was announced, until its first step comes.
   logged_time: Size? = none,  // auto_explain gives the query's time before its plan.
   message: Message? = none,
-  // These two watch the lines between plans, and have no say in how any line is read.
+  // These two watch the lines between plans, and have no say in how any step is read.
   entry: LogEntry? = none,
   statement: Statement? = none,
 }
@@ -127,8 +127,8 @@ fn Reader.add_unframed(edit self, framed: Str, line: Str) {
     // A detail may really be the next statement's line, as when its plan was cut off in a string.
     if draft.found.step_lines.last() == @line_count { return @forget_origin() }
     @entry = none
-  } else {
-    log_entry.follow(edit @entry, saved, column)
+  } else if log_entry.follow(edit @entry, saved, column) {
+    @skip_logged_plan()
   }
 
   if @statement is none and @entry?.is_indenting(column) == true { return }
@@ -140,9 +140,19 @@ fn Reader.forget_origin(edit self) {
   @statement = none
 }
 
+// Lists the entry whose duration is waiting for a plan, if there is one, so that no other plan
+// gets that time.
+fn Reader.skip_logged_plan(edit self) {
+  if @logged_time is not none { @end_report() }
+}
+
 // Takes the column of the first step of the plan that it's for.
 fn Reader.take_origin(edit self, column: Size) -> Origin {
-  if @entry.take() is some(entry) and entry.origin(column) is some(logged) { return logged }
+  if @entry.take() is some(entry) {
+    if entry.origin(column) is some(logged) { return logged }
+    @skip_logged_plan()
+  }
+
   Origin { sql: @statement?.sql() }
 }
 
@@ -199,7 +209,7 @@ fn Reader.add_line(edit self, line_number: Size, column: Size, line: Str) {
   }
 
   if line == "QUERY PLAN" { return @announce_plan(line_number) }
-  if is_row_count(line) or @begins_logged_json(line_number, line) { return @end_report() }
+  if is_row_count(line) { return @end_report() }
   if execution_time(line) is some(time) {
     if edit @state is :reading(draft) { draft.found.plan.execution_time = time }
     if @state is :between_plans { @header_line = @header_line else line_number }
@@ -233,6 +243,7 @@ fn Reader.add_line(edit self, line_number: Size, column: Size, line: Str) {
   } else if logged_time(line) is some(time) {
     @announce_plan(line_number)
     @logged_time = time
+    @statement = none
   } else if step_line.has_measurements(line) {
     // It's either the damaged first step of the next plan, or a piece of this one.
     if step_line.starts_like_step(line) and has_step_figures(line) { @end_plan() }
@@ -247,11 +258,6 @@ fn Reader.add_line(edit self, line_number: Size, column: Size, line: Str) {
     // The rest of a string with a line break in it needn't be indented.
     if draft.open_quote is none { draft.is_in_footer = true } else { draft.add_detail(line) }
   }
-}
-
-// Such an entry has to end here, or the next plan with no header would be taken for its own.
-fn Reader.begins_logged_json(self, line_number: Size, line: Str) -> Bool {
-  line == "\{" and @logged_time is not none and @header_line == line_number - 1
 }
 
 // Takes a line that couldn't be added as a step.
@@ -273,11 +279,12 @@ fn Reader.announce_plan(edit self, line_number: Size) {
 }
 
 fn Reader.start_plan(edit self, line_number: Size, column: Size, take root: Step) {
+  origin = @take_origin(column)
   @header_line = none
   var plan = Plan.new(root)
   plan.execution_time = @logged_time.take()
   footer = Footer.new(has_run: plan.root().actual is not none)
-  found = Found { plan, step_lines: [line_number], origin: @take_origin(column) }
+  found = Found { plan, step_lines: [line_number], origin }
   @state = :reading(Draft { found, footer, margin: column })
 }
 
