@@ -233,3 +233,14 @@ test "a join isn't blamed in place of a side that may have been reread" {
   expect panel(text, 1).contains("step 3, Index Scan on stores, which may only have been reread.")
   expect frame_after(library_of(text), "e").text().contains("no one step is the source.")
 }
+
+test "a join that's exactly ten times further out than its inputs account for is a source" {
+  rows = each(16_810, 16_809)
+  text = """
+    Hash Join | 3 {rows} 9
+      ->  Seq Scan on a | 3 123
+      ->  Hash | 3 41
+            ->  Seq Scan on b | 3 41 0.5
+    """
+  expect marks(text).map(mark => mark.contains("◆")) == [rows == 16_810, true, false, true]
+}
