@@ -151,6 +151,7 @@ Estimates
   counts as one, since the planner never expects less.
 - A step inherits the product of its inputs' errors in the same direction. It's a source if it's ten
   times out and at least doubles that. If an input was already ten times out, it has to add ten times more.
+  Exactly twice, or exactly ten times, is enough.
 - An input is empty if it ran and shows less than one row for each loop. A join with an empty side,
   or another step whose inputs are all empty, only inherits too few rows. Two things don't count as
   empty: a step that never reports its rows, and a nested loop's inner side that expected fewer than

@@ -1,13 +1,16 @@
 // Decides whether a step is to blame for a bad row estimate.
 import ./step { Rows }
 
-// How far an estimate was out, as the logarithm of actual over expected rows, in millionths. So
+// How far an estimate was out, as the logarithm of actual over expected rows, to 13 places. So
 // it's positive if there were more rows than expected, and errors that multiply have misses that
 // add up.
-pub type Miss = Int where -100_000_000 <= it <= 100_000_000
+pub type Miss = Int where -1_000_000_000_000_000 <= it <= 1_000_000_000_000_000
 
-pub const tenfold = 1_000_000
-pub const twofold = 301_029
+pub const tenfold = 10_000_000_000_000
+pub const twofold = 3_010_299_956_639
+
+// Each Miss is rounded, so a sum of them can be this far out. One row in 100 billion is more.
+const rounding = 10
 
 // Takes the rows for one loop, so that a step isn't blamed for how often it was run. The planner
 // never expects less than one row, so fewer count as one.
@@ -33,7 +36,10 @@ fn distance(fewer: F64, more: F64) -> Miss {
   Miss(if more >= 10.0 * fewer { max(miss, tenfold) } else { miss.clamp(0, tenfold - 1) })
 }
 
-pub fn factor(miss: Miss) -> F64 { (10.0).pow(F64(miss.abs()) / F64(tenfold)) }
+// It's only for showing, so it goes by six places.
+pub fn factor(miss: Miss) -> F64 {
+  (10.0).pow((F64(miss.abs()) / F64(tenfold) * 1e6).round() / 1e6)
+}
 
 pub fn is_bad(miss: Miss) -> Bool { miss.abs() >= tenfold }
 
@@ -55,10 +61,10 @@ pub spec fn only_inherits(miss: Int, inputs: [Miss]) -> Bool {
 // times out in that direction, twice is enough.
 pub spec fn adds_own_error(miss: Int, inputs: [Miss]) -> Bool {
   if miss > 0 {
-    own = miss - inputs.sum(input => max(input, 0))
+    own = miss - inputs.sum(input => max(input, 0)) + rounding
     own >= tenfold or (miss >= tenfold and own >= twofold and inputs.all(input => input < tenfold))
   } else {
-    own = -miss - inputs.sum(input => max(-input, 0))
+    own = -miss - inputs.sum(input => max(-input, 0)) + rounding
     own >= tenfold
       or (-miss >= tenfold and own >= twofold and inputs.all(input => -input < tenfold))
   }
@@ -87,7 +93,7 @@ pub fn is_source(miss: Miss, inputs: [Miss]) -> Bool {
 
   inherited = inputs.sum(input => i128(contribution(input, miss)))
   was_bad = inputs.any(input => contribution(input, miss) >= tenfold)
-  is_bad(miss) and miss.abs() - inherited >= if was_bad { tenfold } else { twofold }
+  is_bad(miss) and miss.abs() - inherited + rounding >= if was_bad { tenfold } else { twofold }
 }
 
 test "ten times too many or too few rows is bad" {

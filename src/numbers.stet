@@ -25,7 +25,7 @@ pub fn factor(miss: Miss) -> Text {
   "{min(times, 9.9).to_fixed(1)}×"
 }
 
-// A Miss doesn't hold enough digits to show them all.
+// A factor doesn't hold enough digits to show them all.
 fn three_digits(value: F64) -> F64 {
   unit = (10.0).pow(max(value.log10().floor() - 2.0, 0.0))
   (value / unit).round() * unit
