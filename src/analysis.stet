@@ -56,7 +56,7 @@ pub fn Analysis.new(name: Str, take plan: Plan, take origin: Origin = Origin {})
   claim if result.adds_up()
       and can_place_triggers(result.plan)
       and result.plan.execution_time is some(whole) {
-    result.timings.sum(each => each.own()) + result.plan.trigger_time() <= whole
+    timing.sum_of_own(result.timings) + result.plan.trigger_time() <= whole
   }
 
   // By the report's own figures, a source is ten times out, and a scan that finds ten times too
@@ -96,7 +96,7 @@ spec fn can_place_triggers(plan: Plan) -> Bool {
   plan.is_timed()
     and plan.triggers.sum(each => each.time else 0) > 0
     and (every node in plan.nodes { not node.step.is_gather() })
-    and plan.nodes.count(node => node.step.changes_table() and node.step.has_run()) <= 1
+    and overlap.has_one_changer_at_most(plan)
 }
 
 spec fn is_underestimated_scan(node: Node) -> Bool {

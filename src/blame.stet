@@ -62,11 +62,12 @@ pub spec fn only_inherits(miss: Int, inputs: [Miss]) -> Bool {
 pub spec fn adds_own_error(miss: Int, inputs: [Miss]) -> Bool {
   if miss > 0 {
     own = miss - inputs.sum(input => max(input, 0)) + rounding
-    own >= tenfold or (miss >= tenfold and own >= twofold and inputs.all(input => input < tenfold))
+    miss >= tenfold
+      and (own >= tenfold or (own >= twofold and inputs.all(input => input < tenfold)))
   } else {
     own = -miss - inputs.sum(input => max(-input, 0)) + rounding
-    own >= tenfold
-      or (-miss >= tenfold and own >= twofold and inputs.all(input => -input < tenfold))
+    -miss >= tenfold
+      and (own >= tenfold or (own >= twofold and inputs.all(input => -input < tenfold)))
   }
 }
 

@@ -138,6 +138,8 @@ pub fn of(plan: Plan, users: [List<Size>]) -> List<Estimate> {
   )
   prove every estimate in all {
     estimate.inputs.map(input => all[input].miss) == source_rules.misses(plan, estimate.inputs)
+  } by {
+    has_same_misses(plan, all, estimate.inputs)
   }
 
   all
@@ -193,6 +195,12 @@ fn estimate_of(
   }
 
   Estimate { verdict, miss, inputs, is_empty: step.is_empty(), empty_input, opposite_input }
+}
+
+proof fn has_same_misses(plan: Plan, all: [Estimate], steps: [Size]) {
+  require all.size == plan.nodes.size and every at in steps { at < all.size }
+  require every at, estimate in all { estimate.miss == source_rules.miss(plan.nodes[at].step) }
+  claim steps.map(at => all[at].miss) == source_rules.misses(plan, steps)
 }
 
 spec fn are_misses(plan: Plan, misses: [Miss?]) -> Bool {

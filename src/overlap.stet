@@ -1,7 +1,7 @@
 // A BEFORE trigger runs inside the step that fires it, so a report has its time in both. The report
 // doesn't say which triggers those are, but the steps and triggers then come to more than the
 // query.
-import ./plan { Plan }
+import ./plan { Node, Plan }
 import ./step { Micros }
 import ./timing { Timing }
 
@@ -26,12 +26,25 @@ pub fn of(plan: Plan, users: [List<Size>], timings: [Timing]) -> Overlap? {
         <= plan.triggers.sum(each => if each.is_for_constraint() { 0 } else { each.total_time() })
   }
 
+  // With one step that could have fired them, any other excess is unexplained.
+  claim if result is not some(:unexplained(_))
+      and has_one_changer_at_most(plan)
+      and plan.trigger_time() > 0
+      and timing.triggers_fit(plan)
+      and timing.outside_steps(plan) is some(outside)
+      and outside >= 0 {
+    taken = if result is some(:in_step(_, excess)) { excess } else { 0 }
+    plan.trigger_time() - taken <= outside - timing.all_never_read(plan, users)
+  }
+
   outside = try timing.outside_steps(plan)
   if outside < 0 or plan.trigger_time() == 0 or not timing.triggers_fit(plan) { return none }
 
   var changers = List<Size>()
   for at, node in plan.nodes {
-    if node.step.changes_table() and node.step.has_run() { changers.push(at) }
+    invariant changers.size == plan.nodes[..at].count(each => is_changer(each))
+
+    if is_changer(node) { changers.push(at) }
   }
 
   // A CTE that's never read ran after the first step, so it isn't in that step's time.
@@ -45,4 +58,10 @@ pub fn of(plan: Plan, users: [List<Size>], timings: [Timing]) -> Overlap? {
   in_steps = changers.sum(at => max(timings[at].own(), 0))
   if excess > min(in_triggers, in_steps) { return :unexplained(excess) }
   if changers is [at] { :in_step(at, excess) } else { :in_several(excess) }
+}
+
+fn is_changer(node: Node) -> Bool { node.step.changes_table() and node.step.has_run() }
+
+pub spec fn has_one_changer_at_most(plan: Plan) -> Bool {
+  plan.nodes.count(each => is_changer(each)) <= 1
 }

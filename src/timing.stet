@@ -38,6 +38,10 @@ pub fn of(plan: Plan, users: [List<Size>]) -> List<Timing> {
   claim if is_sequential(plan, users) { sum_of_own(result) == plan.root().total_time() }
 
   // In any other plan, they're more by just the work that the first step didn't wait for.
+  claim if every node in plan.nodes { not node.step.is_gather() } {
+    sum_of_own(result) == plan.root().total_time() + all_never_read(plan, users)
+  }
+
   claim sum_of_own(result)
     == plan.root().total_time()
       + plan.nodes.sum(node => side_by_side(plan, node))
@@ -86,6 +90,7 @@ pub fn of(plan: Plan, users: [List<Size>]) -> List<Timing> {
   }
 
   proof parts_cover_all_but_root(plan, users, plan.nodes.size)
+  proof if every node in plan.nodes { not node.step.is_gather() } { none_is_side_by_side(plan) }
   proof if is_sequential(plan, users) { waits_for_everything(plan, users) }
   timings
 }
@@ -206,10 +211,16 @@ fn appends_above(plan: Plan, users: [Size], owner: Size) -> List<Size> {
 
   var appends = List<Size>(), seen = Set<Size>()
   for user in users {
+    invariant every append in appends { is_append_above(plan, users, append) }
+
     if evaluator(plan, user, owner) != user { continue }
 
     var at = user
     while at != owner and plan.nodes[at].role is :input {
+      invariant feeds(plan, user, at)
+      invariant every append in appends { is_append_above(plan, users, append) }
+
+      proof feeds_parent(plan, user, at)
       at = plan.nodes[at].parent else panic("a user is under the owner")
       if seen.has(at) { break }
       seen.add(at)
@@ -345,7 +356,7 @@ pub fn triggers_fit(plan: Plan) -> Bool {
 pub fn never_read_time(plan: Plan, users: [List<Size>]) -> Micros {
   require users.size == plan.nodes.size
 
-  claim result == range_list(0, plan.nodes.size).sum(at => never_read(plan, users, at))
+  claim result == all_never_read(plan, users)
 
   var time: Micros = 0
   for at, node in plan.nodes {
@@ -361,7 +372,7 @@ pub fn never_read_time(plan: Plan, users: [List<Size>]) -> Micros {
 
 // The rest is only for the claims above.
 
-spec fn sum_of_own(timings: [Timing]) -> Int {
+pub spec fn sum_of_own(timings: [Timing]) -> Int {
   timings.sum(timing => timing.total - timing.nested - timing.shared - timing.in_triggers)
 }
 
@@ -464,6 +475,10 @@ spec fn never_read(plan: Plan, users: [List<Size>], at: Int) -> Int {
   if is_never_read(plan, users, at) { reported(plan.nodes[at]) } else { 0 }
 }
 
+pub spec fn all_never_read(plan: Plan, users: [List<Size>]) -> Int {
+  range_list(0, plan.nodes.size).sum(at => never_read(plan, users, at))
+}
+
 // Whether the step at `at` is `top`, or its rows reach `top`.
 spec fn feeds(plan: Plan, at: Size, top: Size) -> Bool {
   decreases at
@@ -532,6 +547,14 @@ proof fn parts_cover_all_but_root(plan: Plan, users: [List<Size>], end: Int) {
   if end > 1 { parts_cover_all_but_root(plan, users, end - 1) }
 }
 
+proof fn feeds_parent(plan: Plan, at: Size, top: Size) {
+  require feeds(plan, at, top) and top < plan.nodes.size and plan.nodes[top].role is :input
+  claim if plan.nodes[top].parent is some(parent) { feeds(plan, at, parent) }
+  decreases at
+
+  if at != top and plan.nodes[at].parent is some(parent) { feeds_parent(plan, parent, top) }
+}
+
 proof fn turns_cover_all(plan: Plan, users: [List<Size>], end: Int) {
   require end >= 0
   claim range_list(0, end).sum(at => charged_in(plan, users, at, false))
@@ -551,6 +574,11 @@ proof fn turns_cover_step(plan: Plan, users: [List<Size>], at: Size, end: Int) {
   decreases end
 
   if end > 0 { turns_cover_step(plan, users, at, end - 1) }
+}
+
+proof fn none_is_side_by_side(plan: Plan) {
+  require every node in plan.nodes { not node.step.is_gather() }
+  claim plan.nodes.sum(node => side_by_side(plan, node)) == 0
 }
 
 proof fn waits_for_everything(plan: Plan, users: [List<Size>]) {
