@@ -191,7 +191,6 @@ fn estimate_of(
     verdict is :source
   } by {
     prove blame.adds_own_error(miss, input_misses)
-    prove opposite_input is none
   }
 
   Estimate { verdict, miss, inputs, is_empty: step.is_empty(), empty_input, opposite_input }

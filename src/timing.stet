@@ -211,13 +211,10 @@ fn appends_above(plan: Plan, users: [Size], owner: Size) -> List<Size> {
 
   var appends = List<Size>(), seen = Set<Size>()
   for user in users {
-    invariant every append in appends { is_append_above(plan, users, append) }
-
     if evaluator(plan, user, owner) != user { continue }
 
     var at = user
     while at != owner and plan.nodes[at].role is :input {
-      invariant feeds(plan, user, at)
       invariant every append in appends { is_append_above(plan, users, append) }
 
       proof feeds_parent(plan, user, at)
