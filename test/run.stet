@@ -61,7 +61,40 @@ fn check_many_triggers() {
   io.remove_tree("plans")
 }
 
+// A CSV log of 100,000 entries, and one more that's cut off.
+fn check_csv_log() {
+  start = `2027-01-05 09:00:00.031 UTC,"app",41,LOG,00000,"duration: 9.000 ms  plan:`
+  entry = "{start}\nQuery Text: delete from \"\"T\"\"\nDelete on \"\"T\"\"{measured(1)}"
+  record = "{entry}Trigger audit: time=7.000 calls=1\",,,\"psql\"\n"
+  io.make_folders("plans")
+  io.save("plans/log.csv", record.repeat(100_000) + entry)
+  _ = play([
+    ("", "100,000 plans in 1 shape"),
+    ("s", "7.000 ms in 1 call"),
+    ("x", "log.csv:400001"),
+    ("\r", "q quit"),
+  ])
+  io.remove_tree("plans")
+}
+
+// A session of 100,000 pasted statements, and an Append that chose one of 50,000 partitions.
+fn check_pruned_partitions() {
+  cost = "  (cost=0.00..1.00 rows=1 width=4)"
+  var text = "explain select 'it''s';\n".repeat(100_000)
+  text.add("Append{cost} (actual time=1.000..3.500 rows=1 loops=1)\n")
+  text.add("  InitPlan 1 (returns $0)\n    ->  Result{measured(1)}")
+  scan = "  ->  Seq Scan on part{cost} (never executed)\n        Filter: (day = $0)\n"
+  text.add(scan.repeat(49_999))
+  text.add(scan.replace("never executed", "actual time=0.000..2.000 rows=1 loops=1"))
+  io.make_folders("plans")
+  io.save("plans/session.txt", text)
+  _ = play([("v", "(no SQL)"), ("s", "2.000 ms, all its own")])
+  io.remove_tree("plans")
+}
+
 fn main() {
+  check_csv_log()
+  check_pruned_partitions()
   check_busy_log()
   check_many_triggers()
   io.make_folders("plans")
