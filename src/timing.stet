@@ -125,12 +125,13 @@ fn share_out(
 
   claim is_shared_out(old timings, timings, plan, users, plan.nodes.size, are_ctes)
 
+  delays = List.filled_by(plan.nodes.size, at => delay(plan, at))
   for at, node in plan.nodes {
     invariant is_shared_out(old timings, timings, plan, users, at, are_ctes)
 
     if (node.role is :cte(_)) != are_ctes or not is_shared(plan, users, at) { continue }
 
-    steps = payers(plan, users, timings, reserved, at)
+    steps = payers(plan, users, timings, reserved, delays, at)
     time = node.step.total_time()
     if node.role is :sub_plan(_) {
       spread(edit timings, reserved, steps, time)
@@ -166,6 +167,7 @@ fn payers(
   users: [List<Size>],
   timings: [Timing],
   reserved: [Micros],
+  delays: [Micros],
   shared: Size,
 ) -> List<Size> {
   require shared < plan.nodes.size and shared < users.size
@@ -188,7 +190,7 @@ fn payers(
   // An Append doesn't mention the value that it chose its partitions by.
   time = node.step.total_time()
   waiter = (appends_above(plan, users[shared], owner) + named).first_where(
-    at => room(timings, reserved, at) >= time and delay(plan, at) >= time
+    at => room(timings, reserved, at) >= time and delays[at] >= time
   )
   if waiter is some(step) { return [step] }
 
