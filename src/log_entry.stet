@@ -14,7 +14,7 @@ type Body {
   sql: Excerpt,
   parameters: Excerpt? = none,
   is_in_string: Bool = false,  // It only counts quotes, so a comment can mislead it.
-  is_text: Bool = true,  // If not, it's only followed so that none of it passes for a statement.
+  is_text: Bool = true,        // Whether it's in the text format. If not, no plan is its own.
 }
 
 // Takes a line as it was saved, and how far it's indented. Returns true if that shows that the
@@ -42,13 +42,21 @@ pub fn follow(edit entry: LogEntry?, line: Str, column: Size) -> Bool {
   }
 
   if line.is_blank() { return false }
-  if open.body is none and text.starts_with("<") {
-    open.body = Body { margin: "", column, sql: Excerpt.new(""), is_text: false }
-  } else {
+  if open.body is not none or is_log_message(line, column) or text.trim_end() is "\{" | "Plan:" {
     entry = none
+    return true
   }
 
-  true
+  // Unless it's XML, a damaged step may follow, and then the entry is listed there.
+  is_xml = text.starts_with("<")
+  open.body = Body {
+    margin: "",
+    column: if is_xml { column } else { 0 },
+    sql: Excerpt.new(""),
+    is_text: false,
+  }
+
+  is_xml
 }
 
 // Whether a line in this column has the log's indentation, and so is surely the entry's.

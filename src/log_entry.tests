@@ -86,3 +86,14 @@ test "long parameters don't cost the SQL, and only their later lines are lost" {
   expect found.sql == "select $1" and found.parameters?.text == first
   expect found.parameters?.is_cut == not rest.is_empty()
 }
+
+test "an entry with a prefix on every line is listed once" {
+  lines = expand(entry("Query Text: select 1\n{step}")).lines().map(line => "db-1  | {line}")
+  expect report.parse(lines.join("\n")) == report.Report { damaged_lines: [3] }
+}
+
+test "an entry in another format is listed even if the next plan is damaged" {
+  first = each("\{", "<explain>", "Plan: ", "Query Text: \"select 1\"")
+  expect report.parse("{entry(first)}\nSort  (cost=0.00..")
+    == report.Report { damaged_lines: [3], unread_lines: [1] }
+}
