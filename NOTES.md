@@ -65,7 +65,8 @@ SQL
 - A statement with no semicolon is given up at a prompt for a new one, or at the next unindented
   EXPLAIN outside its strings and comments.
 - If an earlier EXPLAIN was finished, and no plan, `ERROR:` line or fresh prompt has come since, the plan has
-  no SQL. That one may also follow a semicolon on its line, or end in `\g`. One over 1 MB counts as finished.
+  no SQL. That one may also follow a semicolon or a comment on its line, or end in `\g`. One over 1 MB
+  counts as finished.
 - psql's prompts are dropped. One that ends in `>` could be SQL, as in `doc-> 'a'`, so it has to come
   before EXPLAIN, or have the same name as the one that did.
 - SQL that's blank, or over 1,000,000 bytes, counts as none, and has no parameters. Once parameters

@@ -11,7 +11,7 @@ import ./tokens
 pub type Statement {
   text: Text = "",
   size: Size = 0,             // That of the text, without the blank lines and rules at its end.
-  starts: List<Size> = [],    // Where each EXPLAIN that begins a line or follows a semicolon is.
+  starts: List<Size> = [],    // Where each line's first EXPLAIN statement is.
   replies: List<Size> = [],   // Where an error or a fresh prompt showed that psql had caught up.
   has_backlog: Bool = false,  // Whether one that was too far back to keep is waiting for its plan.
   database: Text?,            // The name in the first line's prompt.
@@ -141,10 +141,14 @@ fn statement_end(text: Str, start: Size) -> Size? {
   }
 }
 
-// Where the line's first EXPLAIN statement begins.
+// Where the line's first EXPLAIN statement begins, after any other statements and comments.
 fn explain_in(line: Str) -> Size? {
   var rest = line
-  while not begins_with_explain(rest) { rest = try rest.cut(';').1 }
+  while not begins_with_explain(rest) {
+    rest =
+      try (if rest.trim_start().starts_with("/*") { rest.cut_text("*/") } else { rest.cut(';') }).1
+  }
+
   line.size - rest.trim_start().size
 }
 

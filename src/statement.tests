@@ -104,6 +104,7 @@ test "a statement behind another that's finished isn't the plan's, unless it has
     "explain select 1; -- it's next",
     "explain select 1 \\g",
     "begin; explain select 1;",
+    "/* a; b */ explain select 1;",
     "explain select 1;\nexplain select 2",
     "explain select '\nERROR:  a';",
     "explain select 0;\nERROR:  canceled\nexplain select 1;",
