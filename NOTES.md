@@ -128,7 +128,7 @@ Time
   the query's time. The Gather's own time takes off one process's average.
 - An InitPlan's time comes off a step that took long enough, and whose first row came late enough to have
   waited for it. An Append above a user is tried first, without the time that its inputs took to give it that
-  row, and then the users. The next two rules are for when there's no such step.
+  row, and then the users. If there's no such step, the rules below choose one.
 - A CTE's or an InitPlan's time comes off the first step that uses it and took long enough, or is
   shared among its users if none did. The report doesn't say which one ran it.
 - CTEs come off last. Until then a CTE Scan has all of its time but what the CTE's other scans are too quick
@@ -142,8 +142,8 @@ Time
   a condition. If none has, and it ran more often than the scan that it's under returned rows, they're
   that scan and the later inputs of its Append. Other sharing can't be seen, and may get a false `!`.
 - Timings don't add up if a step's own time is negative, or the first step took longer than the
-  query, or the triggers together did, or they have an excess that can't be explained. That's flagged even when rounding could explain it, and a step's
-  panel then says so.
+  query, or the triggers together did, or they have an excess that can't be explained. That's flagged
+  even when rounding could explain it, and a step's panel then says so.
 - A row's share is of all the steps' own times that aren't negative, and all the triggers' times.
 
 Estimates
