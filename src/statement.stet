@@ -101,7 +101,7 @@ fn Statement.final_start(self) -> Size? {
 
   // A quote that's never closed may be an apostrophe in prose, above the real statement.
   last = try starts.last()
-  if (statement_end(text, last) else text.size) == text.size { last } else { none }
+  if last >= done and (statement_end(text, last) else text.size) == text.size { last } else { none }
 }
 
 fn Statement.begins_line(self, start: Size) -> Bool {

@@ -66,6 +66,7 @@ test "there's no SQL unless an EXPLAIN ends with a semicolon just before the pla
     "explain select 1",
     "explain select 1;\nselect 2;",
     "begin; explain select 1;",
+    "explain select 'a;\nexplain b' \\g\nset a = 1; explain select 2;",
     "explain select 1; explain select 2;",
     "explain select 1;\nERROR:  permission denied",
     "explain select 1;\n{header}\n [\{}]\n(1 row)",
