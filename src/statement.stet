@@ -91,16 +91,18 @@ fn Statement.final_start(self) -> Size? {
   text = @text[..@size]
   if not text.ends_with(";") { return none }
 
-  starts = @starts.filter(start => @begins_line(start))
   var done = 0
-  for start in starts {
+  for start in @starts {
     if start < done { continue }  // It's inside the statement before.
-    done = statement_end(text, start) else break
-    if done == text.size { return start }
+    end = statement_end(text, start) else break
+    if end == text.size and @begins_line(start) { return start }
+    if end == text.size { break }
+    done = end
   }
 
-  // A quote that's never closed may be an apostrophe in prose, above the real statement.
-  last = try starts.last()
+  // An EXPLAIN in the middle of a line, or a quote that's never closed, may be in prose above the
+  // real statement.
+  last = try @starts.last_where(start => @begins_line(start))
   if last >= done and (statement_end(text, last) else text.size) == text.size { last } else { none }
 }
 

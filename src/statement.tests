@@ -89,6 +89,7 @@ test "a statement is found after one that had no plan, or after prose" {
     "explain select 1;\nexplain select 2;\nshop=#",
     "explain select 1",
     "explain select ';' -- a;",
+    "begin; explain select 'a;\nexplain b';\nERROR:  canceled",
     "It was slow; explain shows why:",
     "shop=# explain select 'a",
     "Explain why it's slow.",
