@@ -1,7 +1,6 @@
 import random { Rng }
-import extra/term_ui as ui
 import ./drawn { pick }
-import ./driver { frame_after, library_of, squeezed }
+import ./driver { library_of, screen_of, selection_of }
 import ./origin { Origin }
 import ./plan { Plan }
 import ./report
@@ -29,13 +28,11 @@ const sample = record(
   )
 
 test "a CSV log's entries open with their triggers, SQL and details" {
-  library = library_of(sample)
-  expect library.skipped.is_empty()
-  expect frame_after(library, "").text().contains("3 plans in 2 shapes, 91,036.000 ms")
-  expect squeezed(ui.highlighted_text(frame_after(library, "s")))
-    == "3 Trigger for constraint fk 90,950.000"
+  expect library_of(sample).skipped.is_empty()
+  expect screen_of(sample, "").contains("3 plans in 2 shapes, 91,036.000 ms")
+  expect selection_of(sample, "s") == "3 Trigger for constraint fk 90,950.000"
 
-  queries = squeezed(frame_after(library, "v").text())
+  queries = screen_of(sample, "v")
   expect queries.contains("2 1 update orders set a=?")
   expect queries.contains(`1 1 select * from "Users" where b = ?`)
 

@@ -1,15 +1,12 @@
-import ./driver { down, escape, frame_after, library_of, screen_after, selection_after, squeezed }
+import ./driver { down, end_key, escape, frame_after, library_of }
+import ./driver { screen_after, screen_of, selection_after }
 import ./origin { max_sql_bytes }
 
-const end_key = "\x1b[F"
-
-fn screen_of(sql: Str, pressed: Str) -> Text {
-  frame_after(library_of("Query Text: {sql}\nResult | 1 1"), pressed).text()
-}
+fn plan_with(sql: Str) -> Text { "Query Text: {sql}\nResult | 1 1" }
 
 test "t shows the SQL and its parameters as they were saved, from either screen" {
   sql = "SELECT *\n  FROM orders -- app\n WHERE customer_id=$1\nQuery Parameters: $1 = '8'"
-  screen = screen_of(sql, each("t", "\rt"))
+  screen = frame_after(library_of(plan_with(sql)), each("t", "\rt")).text()
   for line in ["SELECT *", "  FROM orders -- app", " WHERE customer_id=$1", "$1 = '8'"] {
     expect screen.contains("│ {line}  ")
   }
@@ -32,7 +29,7 @@ test "long SQL can be read to its last word, and can't act on the terminal" {
   lines[100] = List.filled_by(100, at => "w{at.zero_pad(3)}").join(" ") + ","
   lines[101] = "#".repeat(500)
   sql = lines.join("\n")
-  seen = List.filled_by(16, page => screen_of(sql, "t{down.repeat(15 * page)}"))
+  seen = List.filled_by(16, page => screen_of(plan_with(sql), "t{down.repeat(15 * page)}"))
   expect seen[0].contains("'a?[2Jb'") and not seen[0].contains("\x1b")
   expect seen.any(screen => screen.count("#") >= 500)
   for word in sql.words() {
@@ -42,7 +39,7 @@ test "long SQL can be read to its last word, and can't act on the terminal" {
 
 test "t says so if parameters were too long to keep" {
   parameters = "$1 = '{"a\n".repeat(max_sql_bytes / 2)}'"
-  expect squeezed(screen_of("select $1\nQuery Parameters: {parameters}", "t{end_key}"))
+  expect screen_of(plan_with("select $1\nQuery Parameters: {parameters}"), "t{end_key}")
     .contains("The rest, past 1 MB, wasn't kept.")
 }
 

@@ -1,28 +1,18 @@
 // Whole plans, as the user sees them: which steps are marked, and where `e` lands.
-import extra/term_ui as ui
-import ./driver { down, frame_after, library_of, squeezed }
+import ./driver { down, panel_of, screen_of, selection_of }
 import ./shorthand { plan_of }
-
-fn selected_words(text: Str, keys: Str) -> List<Text> {
-  ui.highlighted_text(frame_after(library_of(text), keys)).words().map(word => "{word}")
-}
 
 fn is_mark(word: Str) -> Bool { word == "◆" or word == "stopped" or word.ends_with("×") }
 
 // Each step's "Off by" column.
 fn marks(text: Str) -> List<Text> {
   List.filled_by(plan_of(text).nodes.size, at => {
-    selected_words(text, "\r{down.repeat(at)}").filter(word => is_mark(word)).join(" ")
+    selection_of(text, "\r{down.repeat(at)}").words().filter(word => is_mark(word)).join(" ")
   })
 }
 
 // The number of the step that `e` selects.
-fn landing(text: Str) -> Int? { selected_words(text, "e")[0].to_int() }
-
-// The screen with this step selected. It's wide, so that no line of the panel wraps.
-fn panel(text: Str, step: Int) -> Text {
-  squeezed(frame_after(library_of(text), "\r{down.repeat(step - 1)}", (160, 40)).text())
-}
+fn landing(text: Str) -> Int? { selection_of(text, "e").cut(' ').0.to_int() }
 
 test "an EXISTS that seldom matched was only stopped" {
   text = """
@@ -60,7 +50,7 @@ test "a join with nothing to join inherits from the scan that found nothing" {
       ->  Index Scan using i on sends | 40 never
     """
   expect marks(text) == ["↓2,400×", "◆ ↓60×", ""] and landing(text) == 2
-  expect panel(text, 1).contains("Inherited from step 2, Seq Scan on campaigns.")
+  expect panel_of(text, 1).contains("Inherited from step 2, Seq Scan on campaigns.")
 }
 
 test "a shortfall that began at a step that's less than ten times out has no source" {
@@ -69,11 +59,9 @@ test "a shortfall that began at a step that's less than ten times out has no sou
       ->  Index Scan using i on campaigns | 1 0
       ->  Index Scan using j on sends | 400 never
     """
-  expect marks(text) == ["↓400×", "", ""] and not selected_words(text, "").has("◆")
-  expect panel(text, 1).contains("step 2, Index Scan on campaigns, which came up empty.")
-  expect frame_after(library_of(text), "e")
-    .text()
-    .contains("Step 1 is badly off, but no one step is the source.")
+  expect marks(text) == ["↓400×", "", ""] and not selection_of(text, "").contains("◆")
+  expect panel_of(text, 1).contains("step 2, Index Scan on campaigns, which came up empty.")
+  expect screen_of(text, "e").contains("Step 1 is badly off, but no one step is the source.")
 }
 
 test "a nested loop's lookup is only empty if it expected ten rows or more" {
@@ -106,7 +94,7 @@ fn not_exists(sends: Str) -> Text {
 test "an anti join inherits too few rows from too many on the side that it searches" {
   text = not_exists("10 99000")
   expect marks(text) == ["↓100×", "", "↑9,900×", "◆ ↑9,900×"] and landing(text) == 4
-  expect panel(text, 1).contains("100× fewer rows. Inherited from step 4, Seq Scan on sends.")
+  expect panel_of(text, 1).contains("100× fewer rows. Inherited from step 4, Seq Scan on sends.")
   expect marks(not_exists("99000 99000")) == ["◆ ↓100×", "", "", ""]
 }
 
@@ -118,7 +106,7 @@ test "an anti join inherits from a scan that it searches through a Sort or a Mat
             ->  Seq Scan on sends | 4995 5
     """
   expect marks(sorted) == ["↑500×", "", "stopped", "◆ ↓999×"]
-  expect panel(sorted, 1).contains("Inherited from step 4, Seq Scan on sends.")
+  expect panel_of(sorted, 1).contains("Inherited from step 4, Seq Scan on sends.")
 
   stored = """
     Nested Loop Anti Join | 995 3
@@ -162,12 +150,10 @@ fn promotions(found: Int) -> Text {
 
 test "a nested loop over an empty Materialize only inherits, however few rows that expected" {
   text = promotions(0)
-  expect marks(text) == ["↓5,000×", "", "", ""] and not selected_words(text, "").has("◆")
-  expect panel(text, 1)
+  expect marks(text) == ["↓5,000×", "", "", ""] and not selection_of(text, "").contains("◆")
+  expect panel_of(text, 1)
     .contains("Inherited from step 4, Seq Scan on promotions, which came up empty.")
-  expect frame_after(library_of(text), "e")
-    .text()
-    .contains("Step 1 is badly off, but no one step is the source.")
+  expect screen_of(text, "e").contains("Step 1 is badly off, but no one step is the source.")
 }
 
 test "a nested loop is blamed if its Materialize had rows, or its lookups found none" {
@@ -192,19 +178,18 @@ fn gathered(gather: Str, launched: Int, scan: Str) -> Text {
 
 test "a step goes by its own figures if workers weren't launched, and its panel says so" {
   alone = gathered("120000", 0, "120000")
-  expect marks(alone) == ["", "◆ ↑12×"] and not panel(alone, 1).contains("planned workers")
-  expect frame_after(library_of(alone), "e")
-    .text()
+  expect marks(alone) == ["", "◆ ↑12×"] and not panel_of(alone, 1).contains("planned workers")
+  expect screen_of(alone, "e")
     .contains("None of the 4 planned workers were launched, so each process")
 
   helped = gathered("120000", 1, "60000 1 2")
   expect marks(helped) == ["", ""]
-  expect panel(helped, 2).contains("Only 1 of 4 planned workers were launched")
+  expect panel_of(helped, 2).contains("Only 1 of 4 planned workers were launched")
 }
 
 test "no panel speaks of workers if all were launched, or the Gather never ran" {
   text = each(gathered("120000", 4, "24000 1 5"), gathered("never", 0, "never"))
-  expect not panel(text, each(1, 2)).contains("planned workers")
+  expect not panel_of(text, each(1, 2)).contains("planned workers")
 }
 
 // There are 1,000 stores, just as expected.
@@ -219,8 +204,8 @@ fn by_region(join: Str, orders: Str) -> Text {
 test "a scan that a merge join reread isn't blamed, and nor is the join" {
   text = each(by_region("800 2000000", "40 100000"), by_region("2000 2000000", "100 100000"))
   expect marks(text).map(mark => mark.contains("◆")) == [false, true, false] and landing(text) == 2
-  expect panel(text, 3).contains("may have reread")
-  expect panel(text, 1).contains("Inherited from step 2, Index Scan on orders.")
+  expect panel_of(text, 3).contains("may have reread")
+  expect panel_of(text, 1).contains("Inherited from step 2, Index Scan on orders.")
 }
 
 test "a merge join's inner side is blamed for more rows than rereading could explain" {
@@ -230,8 +215,9 @@ test "a merge join's inner side is blamed for more rows than rereading could exp
 test "a join isn't blamed in place of a side that may have been reread" {
   text = by_region("1000 2000000", "100000 100000")
   expect marks(text) == ["↑2,000×", "", "↑2,000×"]
-  expect panel(text, 1).contains("step 3, Index Scan on stores, which may only have been reread.")
-  expect frame_after(library_of(text), "e").text().contains("no one step is the source.")
+  expect panel_of(text, 1)
+    .contains("step 3, Index Scan on stores, which may only have been reread.")
+  expect screen_of(text, "e").contains("no one step is the source.")
 }
 
 test "a join that's exactly ten times further out than its inputs account for is a source" {

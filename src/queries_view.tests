@@ -1,5 +1,5 @@
-import ./driver { down, escape, example_library, frame_after, library_of, squeezed, up }
-import ./driver { screen_after, selection_after }
+import ./driver { down, escape, example_library, frame_after, library_of, up }
+import ./driver { screen_after, screen_of, selection_after }
 import ./shorthand { index_scan, logged, seq_scan }
 
 const day_log = logged("09:00:00", "2", index_scan, "select * from orders where customer_id = 7")
@@ -12,8 +12,6 @@ const day_log = logged("09:00:00", "2", index_scan, "select * from orders where 
   + logged("12:00:00", "400", seq_scan, "select * from orders where customer_id = 9;")
   + logged("12:10:00", "500", seq_scan, "/* web */ select * from orders where customer_id = 12")
   + logged("12:20:00", "600", seq_scan, "select id from orders where note like '%gift%'")
-
-fn screen_of(text: Str, keys: Str) -> Text { squeezed(frame_after(library_of(text), keys).text()) }
 
 fn rows(lines: [Str]) -> Text { lines.map(line => "│ {line} │").join("\n") }
 
@@ -142,7 +140,7 @@ test "the hints fit on one line, and the help on the screen" {
 }
 
 test "the examples have a flip" {
-  screen = squeezed(frame_after(example_library(has_flip: true), "v{down}{down}").text())
+  screen = screen_after("v{down}{down}", has_flip: true)
   expect screen.contains("5 2 flips select id, total from invoices") and screen.contains("189×")
   expect not screen.contains("skipped")
 }

@@ -1,6 +1,4 @@
-import ./driver {
-  down, example_library, frame_after, library_of, screen_after, selection_after, squeezed,
-}
+import ./driver { down, screen_after, screen_of, selection_after }
 
 test "shapes are ranked by total time, with their tables and flags" {
   screen = screen_after("")
@@ -12,8 +10,7 @@ test "shapes are ranked by total time, with their tables and flags" {
 
 test "the selected shape's plans are listed, the slowest first" {
   expect screen_after("").contains("◆ revenue-lisbon.txt Index Scan on order_items")
-  wide = frame_after(example_library(), "{down.repeat(3)}\t", (120, 24))
-  expect squeezed(ui.highlighted_text(wide))
+  expect selection_after("{down.repeat(3)}\t", (120, 24))
     == "342.691 auto_explain.log:15 Index Scan Backward on orders select * from orders where customer_id = 127 ord…"
 }
 
@@ -21,12 +18,11 @@ test "a list of plans shows how each one's SQL begins" {
   expect selection_after("{down.repeat(3)}\t")
     == "342.691 auto_explain.log:15 Index Scan Back… select * from orders whe…"
 
-  mixed = library_of("EXPLAIN (analyze) select\n  7;\nResult | 1 1\nResult | 1 1")
-  screen = squeezed(frame_after(mixed, "").text())
+  screen = screen_of("EXPLAIN (analyze) select\n  7;\nResult | 1 1\nResult | 1 1", "")
   expect screen.contains("plan:3 Result select 7; │") and screen.contains("plan:4 Result – │")
 }
 
 test "a shape that was never timed has no time or share" {
-  mixed = library_of("Result | 1 1\nAppend  (cost=0.00..0.01 rows=5 width=4)")
-  expect squeezed(frame_after(mixed, "").text()).contains("2 – 1 no table · Append")
+  mixed = "Result | 1 1\nAppend  (cost=0.00..0.01 rows=5 width=4)"
+  expect screen_of(mixed, "").contains("2 – 1 no table · Append")
 }

@@ -1,5 +1,6 @@
-import ./driver { down, escape, frame_after, left, library_of, right }
-import ./driver { screen_after, selection_after, squeezed }
+import ./driver {
+  down, escape, left, right, screen_after, screen_of, selection_after, selection_of,
+}
 
 test "each step shows its own time and its rows, for all of its loops" {
   screen = screen_after("\r")
@@ -10,8 +11,8 @@ test "each step shows its own time and its rows, for all of its loops" {
 }
 
 test "a wide screen adds the share, the total time and the loops" {
-  wide = frame_after(library_of("Sort | 2 3 4\n  ->  Result | 2 3 0.5 6"), "\r", (130, 24))
-  expect squeezed(wide.text()).contains("2 └ Result 3.000 75% ██████ 3.000 6 12 18")
+  wide = screen_of("Sort | 2 3 4\n  ->  Result | 2 3 0.5 6", "\r", (130, 24))
+  expect wide.contains("2 └ Result 3.000 75% ██████ 3.000 6 12 18")
 }
 
 test "right goes into the slowest input, and left comes back out" {
@@ -34,17 +35,17 @@ test "timings that don't add up are flagged on their step" {
 }
 
 test "a number that the report doesn't have isn't made up" {
-  not_run = library_of("Result  (cost=0.00..0.01 rows=5 width=4)")
-  expect squeezed(frame_after(not_run, "\r").text()).contains("1 Result – 5 –")
-  skipped = library_of("Append | 1 1\n  ->  Result | 5 never")
-  expect squeezed(frame_after(skipped, "\r").text()).contains("2 └ Result – 5 not run")
+  not_run = "Result  (cost=0.00..0.01 rows=5 width=4)"
+  expect screen_of(not_run, "\r").contains("1 Result – 5 –")
+  skipped = "Append | 1 1\n  ->  Result | 5 never"
+  expect screen_of(skipped, "\r").contains("2 └ Result – 5 not run")
 }
 
 test "the selected step's name stays on the screen in a deep plan" {
   var text = ""
   for depth in 1..=60 { text.add("Sort | 1 1\n{" ".repeat(depth)}->  ") }
-  frame = frame_after(library_of("{text}Seq Scan on far | 1 1"), "\r{right.repeat(60)}")
-  expect ui.highlighted_text(frame).contains("└ Seq Scan on far")
+  selection = selection_of("{text}Seq Scan on far | 1 1", "\r{right.repeat(60)}")
+  expect selection.contains("└ Seq Scan on far")
 }
 
 test "the selected step is explained below the tree" {
@@ -53,7 +54,7 @@ test "the selected step is explained below the tree" {
 }
 
 test "Tab reaches details that don't fit" {
-  wordy = library_of("Result | 1 1\n{"  Output: a\n".repeat(30)}  Filter: last")
-  expect not frame_after(wordy, "\r").text().contains("Filter: last")
-  expect frame_after(wordy, "\r\t{down.repeat(40)}").text().contains("Filter: last")
+  wordy = "Result | 1 1\n{"  Output: a\n".repeat(30)}  Filter: last"
+  expect not screen_of(wordy, "\r").contains("Filter: last")
+  expect screen_of(wordy, "\r\t{down.repeat(40)}").contains("Filter: last")
 }

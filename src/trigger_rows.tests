@@ -1,26 +1,16 @@
 // Triggers on the screen.
-import extra/term_ui as ui
-import ./driver { down, escape, frame_after, left, library_of, right, squeezed, up }
+import ./driver { down, end_key, escape, left, right, screen_of, selection_of, up }
 import ./shorthand { audit, foreign_key, update }
 
-const end_key = "\x1b[F"
 const wide = (150, 24)
 
 const with_both = "{update}\n{audit}\n{foreign_key}\nExecution Time: 100.500 ms"
 const with_one = "{update}\n{foreign_key}\nExecution Time: 50.500 ms"
 const with_none = "{update}\nExecution Time: 30.500 ms"
 
-fn screen(text: Str, keys: Str, size: (Int, Int) = (80, 24)) -> Text {
-  squeezed(frame_after(library_of(text), keys, size).text())
-}
-
-fn selection(text: Str, keys: Str) -> Text {
-  squeezed(ui.highlighted_text(frame_after(library_of(text), keys)))
-}
-
 // The open plan's rows on a wide screen, without the shares' bars.
 fn rows(text: Str, keys: Str = "\r") -> List<Text> {
-  inside = screen(text, keys, wide).cut_text("Off by").1 else panic("a plan is open")
+  inside = screen_of(text, keys, wide).cut_text("Off by").1 else panic("a plan is open")
   framed = inside.lines()[1..].split_where(line => not line.starts_with("│")).first() else []
   framed
     .map(line => line.words().filter(word => not word.chars.all(is_drawing)).join(" "))
@@ -36,7 +26,7 @@ test "each trigger has a row below the steps, with its calls in place of loops" 
     "3 Trigger audit_orders 50.000 50% 50.000 4",
     "4 Trigger for constraint orders_customer_fkey on orders 20.000 20% 20.000 4",
   ]
-  expect selection(with_both, "s") == "3 Trigger audit_orders 50.000"
+  expect selection_of(with_both, "s") == "3 Trigger audit_orders 50.000"
 }
 
 const slow_delete = """
@@ -56,45 +46,46 @@ test "a trigger that took nearly all of the time is the slowest row" {
     "2 Seq Scan on users 41.000 0% 41.000 1 900 1,000",
     "3 {name} 91,000.250 100% 91,000.250 1,000",
   ]
-  expect screen(slow_delete, "", wide)
+  expect screen_of(slow_delete, "", wide)
     .contains("91,049.000 plan Trigger RI_ConstraintTrigger_a_16500")
 
-  opened = screen(slow_delete, each("s", "\rs"), wide)
+  opened = screen_of(slow_delete, each("s", "\rs"), wide)
   expect opened.contains("plan 91,049.000 ms") and opened.contains("Name {name} │")
   expect opened.contains("91,000.250 ms in 1,000 calls, or 91.000 ms for each")
 }
 
 test "a tie for the slowest goes to the row that's higher up" {
   expect rows(with_one).map(row => row.cut('%').0.last_bytes(2).to_int()) == [20, 40, 40]
-  expect selection(with_one, "s").starts_with("2 └ Seq Scan")
-  expect selection("{update}\n{foreign_key}\n{audit}\n{audit}", "s").starts_with("4 ")
+  expect selection_of(with_one, "s").starts_with("2 └ Seq Scan")
+  expect selection_of("{update}\n{foreign_key}\n{audit}\n{audit}", "s").starts_with("4 ")
 }
 
 test "the arrows reach a trigger, and its panel gives the average for one call" {
   keys = "\r{down}{down}{each("", left, right, "{down}{up}")}"
-  expect selection(with_both, keys) == "3 Trigger audit_orders 50.000"
-  expect screen(with_both, keys).contains("Time 50.000 ms in 4 calls, or 12.500 ms for each")
+  expect selection_of(with_both, keys) == "3 Trigger audit_orders 50.000"
+  expect screen_of(with_both, keys).contains("Time 50.000 ms in 4 calls, or 12.500 ms for each")
 }
 
 test "a trigger is no bad estimate, and the filter doesn't look at it" {
-  expect screen(with_both, "\r{end_key}{each("e", "n")}").contains("No estimate in this plan went")
-  expect screen(with_both, "/{each("audit", "customer")}").contains("No plan uses such a table.")
+  expect screen_of(with_both, "\r{end_key}{each("e", "n")}")
+    .contains("No estimate in this plan went")
+  expect screen_of(with_both, "/{each("audit", "customer")}").contains("No plan uses such a table.")
 }
 
 test "e and n leave a trigger for a step" {
   text = "Update on orders | 0 0 30\n  ->  Seq Scan on orders | 4 400 20\n{audit}"
-  expect selection(text, "\r{end_key}{each("e", "n")}").starts_with("2 └ Seq Scan")
+  expect selection_of(text, "\r{end_key}{each("e", "n")}").starts_with("2 └ Seq Scan")
 }
 
 test "the brackets go to the trigger of that name, or else to the first step" {
   folder = "{with_none}\n{with_both}\n{with_one}"
-  expect screen(folder, "").contains("3 plans in 1 shape, 181.500 ms")
+  expect screen_of(folder, "").contains("3 plans in 1 shape, 181.500 ms")
 
   keys = "{each("", "v")}\r{end_key}]"
-  expect selection(folder, keys).starts_with("3 Trigger for constraint orders_customer_f…")
-  expect selection(folder, "{keys}[").starts_with("4 Trigger for constraint orders_customer_f…")
-  expect selection(folder, "{keys}]").starts_with("1 Update")
-  expect selection(folder, "\r{down}{down}]").starts_with("1 Update")
+  expect selection_of(folder, keys).starts_with("3 Trigger for constraint orders_customer_f…")
+  expect selection_of(folder, "{keys}[").starts_with("4 Trigger for constraint orders_customer_f…")
+  expect selection_of(folder, "{keys}]").starts_with("1 Update")
+  expect selection_of(folder, "\r{down}{down}]").starts_with("1 Update")
   expect rows(folder, "{keys}]") == [
     "1 Update on orders 10.000 33% 30.000 1 0 0",
     "2 Seq Scan on orders 20.000 67% 20.000 1 4 4",
@@ -103,8 +94,8 @@ test "the brackets go to the trigger of that name, or else to the first step" {
 
 test "of two triggers with one name they go to the first, unless there's no other plan" {
   twice = "{update}\n{audit}\n{audit}\nExecution Time: 131.000 ms\n"
-  expect selection(twice.repeat(2), "\r{end_key}]").starts_with("3 ")
-  expect selection(twice.repeat(2), "\r{end_key}[").starts_with("4 ")
+  expect selection_of(twice.repeat(2), "\r{end_key}]").starts_with("3 ")
+  expect selection_of(twice.repeat(2), "\r{end_key}[").starts_with("4 ")
 }
 
 test "a logged plan has its triggers, and none from the next entry's SQL" {
@@ -116,7 +107,7 @@ test "a logged plan has its triggers, and none from the next entry's SQL" {
     .map(((ms, body)) => "LOG:  duration: {ms} ms  plan:\n\t{body.replace("\n", "\n\t")}")
     .join("\n")
   expect rows(log) == rows(with_both) and rows(log, "\r]") == rows(with_none)
-  expect screen(log, "\r]t").contains("Trigger x: time=5.000 calls=1")
+  expect screen_of(log, "\r]t").contains("Trigger x: time=5.000 calls=1")
 }
 
 const untimed = """
@@ -127,8 +118,8 @@ const untimed = """
 test "with TIMING OFF a trigger has its calls, and a dash for its time" {
   text = "{untimed}\nTrigger audit_orders: calls=4"
   expect rows(text)[2] == "3 Trigger audit_orders – – 4"
-  expect screen(text, "\r{end_key}").contains("4 calls, with TIMING OFF")
-  expect screen(text, "s").contains("This plan's steps weren't timed.")
+  expect screen_of(text, "\r{end_key}").contains("4 calls, with TIMING OFF")
+  expect screen_of(text, "s").contains("This plan's steps weren't timed.")
 }
 
 test "untimed steps get no shares from a trigger that has a time" {
@@ -137,7 +128,7 @@ test "untimed steps get no shares from a trigger that has a time" {
 
 test "a skipped plan's triggers are skipped with it" {
   text = "Sort | 1 1\n{audit}\nExecution Time: 51.500 ms\n{update}"
-  expect screen(text, "x").contains("plan:1: this step lacks an input")
+  expect screen_of(text, "x").contains("plan:1: this step lacks an input")
   expect rows(text, "x{escape}\r") == rows(with_none)
 }
 
@@ -146,8 +137,8 @@ test "End reaches the last of many triggers, and its panel has its whole name" {
   names[29] = "long_".repeat(12) + "end"
   lines = names.map(name => "Trigger for constraint {name}: time=1.000 calls=4\n").join("")
   text = "{update}\n{lines}Execution Time: 60.500 ms"
-  expect selection(text, "\r{end_key}").starts_with("32 Trigger for constraint long_")
-  expect screen(text, "\r{end_key}").contains("Name Trigger for constraint │\n│ {names[29]} │")
+  expect selection_of(text, "\r{end_key}").starts_with("32 Trigger for constraint long_")
+  expect screen_of(text, "\r{end_key}").contains("Name Trigger for constraint │\n│ {names[29]} │")
 }
 
 test "if several steps could have fired a trigger, its time is in both, and the panels say so" {
@@ -167,22 +158,22 @@ test "if several steps could have fired a trigger, its time is in both, and the 
   ]
 
   keys = each("\r", "\r{down}", "\r{end_key}")
-  expect screen(text, keys).contains("At least 17.500 ms is counted in both")
-  expect not screen(with_both.replace("100.500", "100.000"), keys).contains("counted in both")
-  expect not selection(text, "").contains("!")
+  expect screen_of(text, keys).contains("At least 17.500 ms is counted in both")
+  expect not screen_of(with_both.replace("100.500", "100.000"), keys).contains("counted in both")
+  expect not selection_of(text, "").contains("!")
 
   too_little = each(("18.000", "29.501"), ("set_updated_at", "for constraint fk"))
-  expect selection(text.replace(too_little.0, too_little.1), "").contains("!")
+  expect selection_of(text.replace(too_little.0, too_little.1), "").contains("!")
 }
 
 test "triggers that took longer than the query are flagged, and shown as reported" {
   text = with_both.replace("100.500", "69.999")
-  expect selection(text, "").contains(" ! orders")
-  expect selection(text, "s") == "3 Trigger audit_orders 50.000 !"
-  expect screen(text, "s").contains("The triggers took 70.000 ms, more than the whole query.")
+  expect selection_of(text, "").contains(" ! orders")
+  expect selection_of(text, "s") == "3 Trigger audit_orders 50.000 !"
+  expect screen_of(text, "s").contains("The triggers took 70.000 ms, more than the whole query.")
 
   just_fit = "Update on orders | 0 0 30\n{audit}\n{foreign_key}\nExecution Time: 70.000 ms"
-  expect not selection(just_fit, each("", "s")).contains("!")
+  expect not selection_of(just_fit, each("", "s")).contains("!")
 }
 
 const with_before = """
@@ -201,11 +192,11 @@ test "the time that a BEFORE trigger spent inside a step comes off that step" {
     "3 Trigger for constraint orders_customer_fkey 100.000 10% 100.000 400",
     "4 Trigger set_search_vector 800.000 80% 800.000 400",
   ]
-  expect selection(with_before, "s") == "4 Trigger set_search_vector 800.000"
-  expect not selection(with_before, "").contains("!")
-  expect screen(with_before, "\r", wide)
+  expect selection_of(with_before, "s") == "4 Trigger set_search_vector 800.000"
+  expect not selection_of(with_before, "").contains("!")
+  expect screen_of(with_before, "\r", wide)
     .contains("900.000 ms − 60.000 in steps under it − 799.600 in triggers = 40.400 its own")
-  expect not screen(with_before, each("\r", "s")).contains("counted in both")
+  expect not screen_of(with_before, each("\r", "s")).contains("counted in both")
 }
 
 test "an excess that the other triggers or the step can't cover is flagged, and left as it is" {
@@ -215,9 +206,9 @@ test "an excess that the other triggers or the step can't cover is flagged, and 
     (with_before.replace("400 400 60", "400 400 100.401"), "799.599"),
     (with_before.replace("Update on", "LockRows on"), "840.000"),
   )
-  expect selection(text, "").contains(" ! orders") and rows(text)[0].contains("orders {own} ")
-  expect selection(text, "\r{end_key}").ends_with("800.000 !")
-  expect screen(text, "\r{end_key}", wide).contains("took 799.600 ms more than the whole query")
+  expect selection_of(text, "").contains(" ! orders") and rows(text)[0].contains("orders {own} ")
+  expect selection_of(text, "\r{end_key}").ends_with("800.000 !")
+  expect screen_of(text, "\r{end_key}", wide).contains("took 799.600 ms more than the whole query")
 }
 
 test "a trigger's time also comes off a CTE that ran after the other steps" {

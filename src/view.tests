@@ -1,5 +1,5 @@
-import ./driver { example_library, render }
-import ./driver { down, escape, frame_after, library_of, screen_after, selection_after, squeezed }
+import ./driver { down, escape, example_library, render }
+import ./driver { screen_after, screen_of, selection_after, selection_of }
 
 const two_sources = """
   Hash Join | 1 100
@@ -8,12 +8,8 @@ const two_sources = """
           ->  Seq Scan on b | 1 100
   """
 
-fn selection_in(text: Str, keys: Str) -> Text {
-  squeezed(ui.highlighted_text(frame_after(library_of(text), keys)))
-}
-
 fn last_line(text: Str, keys: Str) -> Text {
-  frame_after(library_of(text), keys).text().lines().last() else panic("there's a screen")
+  screen_of(text, keys).lines().last() else panic("there's a screen")
 }
 
 test "e jumps to where the bad estimate began, from either screen" {
@@ -21,8 +17,8 @@ test "e jumps to where the bad estimate began, from either screen" {
 }
 
 test "e always goes to the deepest source, and n goes round the others" {
-  expect selection_in(two_sources, each("e", "ee", "ene", "enn", "n")).contains("Seq Scan on b")
-  expect selection_in(two_sources, "en").contains("Seq Scan on a")
+  expect selection_of(two_sources, each("e", "ee", "ene", "enn", "n")).contains("Seq Scan on b")
+  expect selection_of(two_sources, "en").contains("Seq Scan on a")
   expect last_line(two_sources, "en").starts_with("Bad estimate 2 of 2")
 }
 
@@ -79,9 +75,9 @@ test "? lists the keys, and closing it leaves the plan open" {
 }
 
 test "skipped plans are counted, and x lists them" {
-  damaged = library_of("Result | 1 1\nSort | 1 1\n  ->  Seq")
-  expect frame_after(damaged, "").text().contains("1 skipped (x)")
-  expect frame_after(damaged, "x").text().contains("plan:3: not a whole PostgreSQL step")
+  damaged = "Result | 1 1\nSort | 1 1\n  ->  Seq"
+  expect screen_of(damaged, "").contains("1 skipped (x)")
+  expect screen_of(damaged, "x").contains("plan:3: not a whole PostgreSQL step")
   expect screen_after("x").contains("Nothing was skipped.")
 }
 
