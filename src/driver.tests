@@ -19,13 +19,9 @@ const usual_size = (80, 24)
 
 const examples = embed "../examples/"
 
-// Most tests give ranks and shares among the examples without the log that flips.
-pub fn example_library(has_flip: Bool = false) -> Library {
+pub fn example_library() -> Library {
   var contents = Contents {}
-  for (name, bytes) in examples {
-    if name == "invoices.log" and not has_flip { continue }
-    contents.add_file(name, report.parse(bytes.utf8_lossy()))
-  }
+  for (name, bytes) in examples { contents.add_file(name, report.parse(bytes.utf8_lossy())) }
 
   Library.new(contents)
 }
@@ -62,9 +58,7 @@ pub fn panel_of(text: Str, step: Int) -> Text {
 }
 
 // These two open the examples.
-pub fn screen_after(keys: Str, has_flip: Bool = false) -> Text {
-  squeezed(frame_after(example_library(has_flip), keys).text())
-}
+pub fn screen_after(keys: Str) -> Text { squeezed(frame_after(example_library(), keys).text()) }
 
 pub fn selection_after(keys: Str, size: (Int, Int) = usual_size) -> Text {
   squeezed(ui.highlighted_text(frame_after(example_library(), keys, size)))

@@ -109,16 +109,16 @@ test "a plan from psql joins the log's query, and the next one has no SQL" {
 }
 
 test "plans without SQL share a ranked row" {
-  expect selection_after("v") == "12,622.550 93% 5 4 ◆! (no SQL)"
+  expect selection_after("v") == "12,622.550 88% 5 4 ◆! (no SQL)"
   expect selection_after("v{down}").starts_with("941.874 7% 3 1 select * from orders")
   expect selection_after("v{down}\t") == "4 Limit 3 941.874 310.235 09:10:07 to 09:12:07"
 }
 
 test "the filter keeps whole queries, carries over to the shapes, and doesn't search SQL" {
   screen = screen_after(each("v/shipm\r", "/shipm\rv"))
-  expect screen.contains("1 of 2 queries") and screen.contains("12,622.550 93% 5 4")
+  expect screen.contains("1 of 3 queries") and screen.contains("12,622.550 88% 5 4")
   expect not screen.contains("941.874")
-  expect screen_after("v/shipm\rv").contains("1 of 5 shapes")
+  expect screen_after("v/shipm\rv").contains("1 of 7 shapes")
   expect screen_after("v/customer_id\r\rt").contains("No plan uses such a table.")
 }
 
@@ -140,7 +140,7 @@ test "the hints fit on one line, and the help on the screen" {
 }
 
 test "the examples have a flip" {
-  screen = screen_after("v{down}{down}", has_flip: true)
+  screen = screen_after("v{down}{down}")
   expect screen.contains("5 2 flips select id, total from invoices") and screen.contains("189×")
   expect not screen.contains("skipped")
 }

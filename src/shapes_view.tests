@@ -2,8 +2,8 @@ import ./driver { down, screen_after, screen_of, selection_after }
 
 test "shapes are ranked by total time, with their tables and flags" {
   screen = screen_after("")
-  expect screen.contains("8 plans in 5 shapes")
-  expect selection_after("").starts_with("1 8,475.217 62%")
+  expect screen.contains("13 plans in 7 shapes")
+  expect selection_after("").starts_with("1 8,475.217 59%")
   expect screen.contains("2 ◆ orders, customers, order_items · Sort")
   expect screen.contains("1 ! order_items, products · Nested Loop")
 }

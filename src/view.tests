@@ -36,8 +36,8 @@ test "s jumps to the step with the most time of its own" {
 
 test "the list follows the filter as it's typed, in any case, and keeps its ranks" {
   screen = screen_after("/CUSTOM")
-  expect screen.contains("2 of 5 shapes") and not screen.contains("events")
-  expect screen.contains("3 1,033.497 8% ▍ 1 ◆ customers, shipments")
+  expect screen.contains("2 of 7 shapes") and not screen.contains("events")
+  expect screen.contains("3 1,033.497 7% ▍ 1 ◆ customers, shipments")
 }
 
 test "keys that are shortcuts elsewhere are just letters in the filter" {
