@@ -1,12 +1,12 @@
 import ./driver { library_of }
-import ./shorthand { index_scan, logged, seq_scan }
+import ./shorthand { index_scan, query_run, seq_scan }
 
 // Each plan has its own time. Shapes: orders by Seq Scan, by Index Scan, and users.
-const log = logged("09:00:00", "2", index_scan, "select a")
-  + logged("09:00:00", "400", seq_scan, "select a")
-  + logged("09:00:00", "500", seq_scan, "select a")
-  + logged("09:00:00", "600", seq_scan, "select b")
-  + logged("09:00:00", "1", "Seq Scan on users", "select b")
+const log = query_run("2", index_scan, "select a")
+  + query_run("400", seq_scan, "select a")
+  + query_run("500", seq_scan, "select a")
+  + query_run("600", seq_scan, "select b")
+  + query_run("1", "Seq Scan on users", "select b")
 
 fn App.ms(self, library: Library) -> Int? { Int((try @plan(library)?.plan.total_time()) / 1000) }
 

@@ -5,7 +5,7 @@ import ./origin { Origin }
 import ./plan { Plan }
 import ./report
 import ./saved
-import ./shorthand { expand, update }
+import ./shorthand { expand, log_message, update }
 
 // `fields` are those after the message.
 fn record(minute: Int, message: Str, fields: Str = `,,,,,,,,,"psql","client backend",,0`) -> Text {
@@ -63,10 +63,6 @@ fn draw_message(edit rng: Rng, number: Int) -> Text {
   "duration: {number}.000 ms  plan:\nQuery Text: select {number}{pick(edit rng, sql_pieces)}\n{plan}"
 }
 
-fn ordinary(minute: Int, message: Str) -> Text {
-  "2027-01-05 09:0{minute}:00.031 UTC [41] LOG:  {message.replace("\n", "\n\t")}\n"
-}
-
 fn contents(found: report.Report) -> List<(Plan, Origin)> {
   found.plans.map(each => (each.plan, each.origin))
 }
@@ -80,7 +76,7 @@ test "any entry reads the same from a CSV log as from an ordinary one" (seed: In
       draw_message(edit rng, number)
     }
 
-    plain.add(ordinary(number, message))
+    plain.add(log_message(message, "09:0{number}:00") + "\n")
     if rng.chance(0.3) {
       csv.add(record(number, message, ",,,,,\"SQL statement \"\"select\n   a\"\"\",,,,\"psql\""))
       plain.add("CONTEXT:  SQL statement \"select\n\t   a\"\n")
@@ -100,7 +96,8 @@ test "wherever a message is cut off, it's listed, and the plans around it are as
   var rng = random.new(seed)
   (before, cut) = (record(0, draw_message(edit rng, 0)), record(1, draw_message(edit rng, 1), ""))
   message = draw_message(edit rng, 2)
-  after: Text = each("", record(2, message), ordinary(2, message), expand("QUERY PLAN\n{update}"))
+  after: Text =
+    each("", record(2, message), log_message(message) + "\n", expand("QUERY PLAN\n{update}"))
   others = contents(report.parse("{before}LOG:  checkpoint starting\n{after}"))
   for _ in 0..10 {
     start = cut.cut('\n').0.size

@@ -1,14 +1,10 @@
 import ./report
-import ./shorthand { audit, expand, foreign_key, plan_of, update }
+import ./shorthand { audit, expand, foreign_key, logged, plan_of, update }
 
 const filtered = "{update}\n        Filter: (id > 5)"
 
 fn counts(text: Str) -> List<Int> {
   report.parse(expand(text)).plans.map(found => found.plan.triggers.size)
-}
-
-fn in_log(text: Str) -> Text {
-  "LOG:  duration: 100.500 ms  plan:\n\t{text.replace("\n", "\n\t")}"
 }
 
 test "a plan's triggers are kept in order, past what else PostgreSQL prints there" {
@@ -22,7 +18,7 @@ test "a plan's triggers are kept in order, past what else PostgreSQL prints ther
   )
   text = "{update}\n{between}{audit}\n{foreign_key}\nJIT:\n  Functions: 3"
   lost_indent = text.replace("\n", "\n    ")
-  plan = plan_of(each(text, in_log(text), lost_indent))
+  plan = plan_of(each(text, logged("100.500", text), lost_indent))
   expect plan.triggers.map(each => each.time) == [50_000, 20_000]
 }
 
@@ -36,7 +32,7 @@ test "no name keeps a plan or its later triggers from being read" {
 test "a line in a string, or under a step, is a detail" {
   detail = each("Filter: (note = 'a\n{audit}\nb')", audit)
   text = "{update}\n        {detail}\n{foreign_key}"
-  plan = plan_of(each(text, in_log(text)))
+  plan = plan_of(each(text, logged("100.500", text)))
   expect plan.triggers.map(each => each.time) == [20_000] and plan.nodes[1].details.has(audit)
 }
 
@@ -68,11 +64,11 @@ test "nothing in a log's next message is a trigger" {
   steps = each(update, filtered, "{update}\n        Filter: (note = 'cut sh")
   message = each("LOG:  statement: select '", "LOG:  duration: 1.000 ms  plan:\n\tQuery Text: '")
   planning = each("", "\tPlanning Time: 0.100 ms\n")
-  expect counts("{in_log(steps)}\n{message}\n{planning}\t{audit}\n\t'") == [0]
+  expect counts("{logged("100.500", steps)}\n{message}\n{planning}\t{audit}\n\t'") == [0]
 }
 
 test "a logged plan doesn't take a trigger that lacks the log's indentation" {
-  expect counts("{in_log(update)}\n{each("", " ")}{audit}") == [0]
+  expect counts("{logged("100.500", update)}\n{each("", " ")}{audit}") == [0]
 }
 
 test "a plan that wasn't run has no triggers" {

@@ -3,7 +3,7 @@ import random { Rng }
 import ./drawn { pick }
 import ./folder { Contents }
 import ./report
-import ./shorthand { expand }
+import ./shorthand { expand, logged }
 
 const json_entry = """
   2027-01-05 09:05:00 UTC LOG:  duration: 4.000 ms  plan:
@@ -37,23 +37,27 @@ const endings = [
 fn draw_saved(edit rng: Rng, number: Int) -> Saved {
   steps = expand("Unique | 1 1\n  ->  Seq Scan on t{number} | 1 1\n        Filter: (a = 'b')")
   sql = "select {number}{pick(edit rng, endings)};"
-  if rng.chance(0.5) { logged(edit rng, number, sql, steps) } else { typed(edit rng, sql, steps) }
+  if rng.chance(0.5) {
+    draw_logged(edit rng, number, sql, steps)
+  } else {
+    draw_typed(edit rng, sql, steps)
+  }
 }
 
-fn logged(edit rng: Rng, number: Int, sql: Str, steps: Str) -> Saved {
-  logged_at = "2027-01-05 09:00:0{number}"
-  var origin = Origin { sql, logged_at }, body = "Query Text: {sql}"
+fn draw_logged(edit rng: Rng, number: Int, sql: Str, steps: Str) -> Saved {
+  time_of_day = "09:00:0{number}"
+  var origin = Origin { sql, logged_at: "2027-01-05 {time_of_day}" }, body = "Query Text: {sql}"
   if rng.chance(0.5) {
     origin.parameters = Excerpt.new("$1 = '{number}'")
     body.add("\nQuery Parameters: $1 = '{number}'")
   }
 
-  duration: List<Text> = ["{logged_at} UTC LOG:  duration: 1.000 ms  plan:"]
+  above = indented("", logged("1.000", body, time_of_day))
   below: List<Text> = if rng.chance(0.3) { ["LOG:  statement: explain select 9;"] } else { [] }
-  Saved { above: duration + indented("\t", body), steps: indented("\t", steps), below, origin }
+  Saved { above, steps: indented("\t", steps), below, origin }
 }
 
-fn typed(edit rng: Rng, sql: Str, steps: Str) -> Saved {
+fn draw_typed(edit rng: Rng, sql: Str, steps: Str) -> Saved {
   var saved = Saved { above: [], steps: indented(" ", steps), below: [], origin: Origin {} }
   if rng.chance(0.6) {
     saved.origin.sql = "explain {sql}"

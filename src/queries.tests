@@ -2,10 +2,10 @@ import random
 import ./drawn { ms, pick }
 import ./driver { library_of }
 import ./library { Library }
-import ./shorthand { index_scan, logged, seq_scan }
+import ./shorthand { index_scan, query_run, seq_scan }
 
 fn runs(title: Str, times: [Str]) -> Text {
-  times.map(time => logged("09:00:00", time, title, "select {time}")).join("")
+  times.map(time => query_run(time, title, "select {time}")).join("")
 }
 
 fn flip_between(index_times: [Str], seq_times: [Str]) -> Flip? {

@@ -1,17 +1,17 @@
 import ./driver { down, escape, example_library, frame_after, library_of, up }
 import ./driver { screen_after, screen_of, selection_after }
-import ./shorthand { index_scan, logged, seq_scan }
+import ./shorthand { index_scan, query_run, seq_scan }
 
-const day_log = logged("09:00:00", "2", index_scan, "select * from orders where customer_id = 7")
-  + logged(
-    "09:05:00",
+const day_log = query_run("2", index_scan, "select * from orders where customer_id = 7")
+  + query_run(
     "4",
     index_scan,
     "SELECT *\n  FROM orders -- app\n WHERE customer_id=$1\nQuery Parameters: $1 = '8'",
+    "09:05:00",
   )
-  + logged("12:00:00", "400", seq_scan, "select * from orders where customer_id = 9;")
-  + logged("12:10:00", "500", seq_scan, "/* web */ select * from orders where customer_id = 12")
-  + logged("12:20:00", "600", seq_scan, "select id from orders where note like '%gift%'")
+  + query_run("400", seq_scan, "select * from orders where customer_id = 9;", "12:00:00")
+  + query_run("500", seq_scan, "/* web */ select * from orders where customer_id = 12", "12:10:00")
+  + query_run("600", seq_scan, "select id from orders where note like '%gift%'", "12:20:00")
 
 fn rows(lines: [Str]) -> Text { lines.map(line => "│ {line} │").join("\n") }
 
@@ -71,15 +71,14 @@ test "Escape returns to the same query, shape and panel" {
 
 test "a shape that was never timed has dashes, and doesn't make a flip" {
   not_run = "explain select 2;\n{seq_scan}  (cost=0.00..1.00 rows=1 width=4)"
-  screen = screen_of(logged("09:00:00", "2", index_scan, "select 1") + not_run, "v")
+  screen = screen_of(query_run("2", index_scan, "select 1") + not_run, "v")
   expect screen.contains("│ 2.000 100% 2 2 select ? │")
   expect screen.contains("│ 2 Seq Scan on orders 1 – – – │")
   expect screen_of(not_run, "v").contains("│ – 1 1 select ? │")
 }
 
 test "there's no ratio if the lowest median is zero" {
-  log = logged("09:00:00", "0", index_scan, "select 1")
-    + logged("09:00:00", "1", seq_scan, "select 1")
+  log = query_run("0", index_scan, "select 1") + query_run("1", seq_scan, "select 1")
   screen = screen_of(log, "v")
   expect screen.contains("2 flips select ?") and not screen.contains("×")
 }
@@ -123,8 +122,8 @@ test "the filter keeps whole queries, carries over to the shapes, and doesn't se
 }
 
 test "a query is only marked for its own plans" {
-  off = logged("09:00:00", "2", seq_scan, "select a").replace("| 1 1", "| 1 50")
-  log = off + logged("09:00:00", "1", seq_scan, "select b")
+  off = query_run("2", seq_scan, "select a").replace("| 1 1", "| 1 50")
+  log = off + query_run("1", seq_scan, "select b")
   expect screen_of(log, "").contains("2 ◆ orders · Seq Scan")
   expect screen_of(log, "v").contains(rows(["2.000 67% 1 1 ◆ select a", "1.000 33% 1 1 select b"]))
 }

@@ -35,14 +35,23 @@ pub fn utf16(text: Str, order: ByteOrder) -> List<u8> {
   bytes
 }
 
+// A message as an ordinary log has it, with a tab before each of its later lines.
+pub fn log_message(message: Str, time_of_day: Str = "09:00:00") -> Text {
+  "2027-01-05 {time_of_day}.031 UTC [7] LOG:  {message.replace("\n", "\n\t")}"
+}
+
+// An entry of auto_explain's, with `body` below its duration line.
+pub fn logged(ms: Str, body: Str, time_of_day: Str = "09:00:00") -> Text {
+  log_message("duration: {ms} ms  plan:\n{body}", time_of_day)
+}
+
 // The first steps that tests of queries use.
 pub const index_scan = "Index Scan using orders_customer_idx on orders"
 pub const seq_scan = "Seq Scan on orders"
 
-// An entry of auto_explain's with one step, whose estimate is right and whose timings add up.
-pub fn logged(time_of_day: Str, ms: Str, title: Str, sql: Str) -> Text {
-  duration = "2027-01-05 {time_of_day}.031 UTC [7] LOG:  duration: {ms} ms  plan:"
-  "{duration}\n\tQuery Text: {sql.replace("\n", "\n\t")}\n\t{title} | 1 1 {ms}\n"
+// The lines of an entry with one step, whose estimate is right and whose timings add up.
+pub fn query_run(ms: Str, title: Str, sql: Str, time_of_day: Str = "09:00:00") -> Text {
+  logged(ms, "Query Text: {sql}\n{title} | 1 1 {ms}", time_of_day) + "\n"
 }
 
 // The plan and the lines that tests of triggers use.

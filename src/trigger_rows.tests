@@ -1,6 +1,6 @@
 // Triggers on the screen.
 import ./driver { down, end_key, escape, left, right, screen_of, selection_of, up }
-import ./shorthand { audit, foreign_key, update }
+import ./shorthand { audit, foreign_key, logged, update }
 
 const wide = (150, 24)
 
@@ -103,9 +103,7 @@ test "a logged plan has its triggers, and none from the next entry's SQL" {
     ("100.500", "Query Text: update orders set a = 1\n{update}\n{audit}\n{foreign_key}"),
     ("30.500", "Query Text: update orders set a = 'a\nTrigger x: time=5.000 calls=1\nb'\n{update}"),
   ]
-  log = entries
-    .map(((ms, body)) => "LOG:  duration: {ms} ms  plan:\n\t{body.replace("\n", "\n\t")}")
-    .join("\n")
+  log = entries.map(((ms, body)) => logged(ms, body)).join("\n")
   expect rows(log) == rows(with_both) and rows(log, "\r]") == rows(with_none)
   expect screen_of(log, "\r]t").contains("Trigger x: time=5.000 calls=1")
 }
