@@ -9,6 +9,9 @@ pub data Tree {
   children: List<Tree> = [],
 }
 
+// A step that has this one as its only input.
+pub fn Tree.under(self, line: Str) -> Tree { Tree { line, children: [self] } }
+
 // Lays it out as PostgreSQL does.
 pub fn Tree.text(self) -> Text {
   var text = @line + @details.map(detail => "\n  {detail}").join("")

@@ -4,7 +4,7 @@ import extra/tui { Frame }
 import ./folder { Contents }
 import ./library { Library }
 import ./report
-import ./shorthand
+import ./shorthand { contents_of, expand }
 import ./view { State }
 
 pub const up = "\x1b[A"
@@ -27,11 +27,7 @@ pub fn example_library() -> Library {
 }
 
 // Takes one file's text, in shorthand.
-pub fn library_of(text: Str) -> Library {
-  var contents = Contents {}
-  contents.add_file("plan", report.parse(shorthand.expand(text)))
-  Library.new(contents)
-}
+pub fn library_of(text: Str) -> Library { Library.new(contents_of(expand(text))) }
 
 pub fn render(edit session: ui.Session, edit state: State, library: Library) -> Frame {
   session.render((edit provider) => with ui.View = edit provider { view.show(edit state, library) })

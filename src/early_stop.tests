@@ -1,11 +1,4 @@
-import ./estimates { Verdict }
-import ./sharing
-import ./shorthand { plan_of }
-
-fn verdicts(text: Str) -> List<Verdict> {
-  found = plan_of(text)
-  estimates.of(found, sharing.users(found)).map(estimate => estimate.verdict)
-}
+import ./shorthand { verdicts }
 
 test "a step that a Limit cut short isn't blamed" {
   text = "Limit | 10 10\n  ->  Unique | 5000 10\n    ->  Index Scan using i on a | 9000 12"

@@ -1,12 +1,5 @@
-import ./sharing
-import ./shorthand { plan_of }
-
-fn estimates_of(text: Str) -> List<Estimate> {
-  found = plan_of(text)
-  of(found, sharing.users(found))
-}
-
-fn verdicts(text: Str) -> List<Verdict> { estimates_of(text).map(estimate => estimate.verdict) }
+import ./drawn { Tree }
+import ./shorthand { estimates_of, plan_of, verdicts }
 
 fn sources_of(text: Str) -> List<Size> { sources(plan_of(text), estimates_of(text)) }
 
@@ -200,23 +193,21 @@ test "one wrong scan is the only source, however many joins pass its error up" (
   expect sources_of(text) == [sizes.size] and origin(estimates_of(text), 0) == sizes.size
 }
 
-// A step's line, with these plans as its inputs.
-fn over(line: Str, inputs: [Text]) -> Text {
-  line + inputs.map(input => "\n  ->  {input.replace("\n", "\n      ")}").join("")
-}
-
 type Count = Int where 1 <= it <= 1_000_000
 
 // A step that returns nothing if it's given nothing. A join also has a side that returned rows.
 data Starved { kind: u8, expected: Count, other_expected: Count, other_actual: Count }
 
-fn Starved.above(self, empty: Text) -> Text {
-  other = "Seq Scan on other | {@other_expected} {@other_actual}"
-  (operation, inputs): (Str, List<Text>) = match @kind % 10 {
-    0 => ("Nested Loop", [empty, "Index Scan using i on other | {@other_expected} never"])
-    1 => ("Hash Join", [empty, over("Hash | {@other_expected} {@other_actual}", [other])])
-    2 => ("Hash Join", [other, over("Hash | {@expected} 0", [empty])])
-    3 => ("Merge Join", [over("Sort | {@other_expected} 1", [other]), empty])
+fn Starved.above(self, empty: Tree) -> Tree {
+  other = Tree { line: "Seq Scan on other | {@other_expected} {@other_actual}" }
+  (operation, inputs): (Str, List<Tree>) = match @kind % 10 {
+    0 => (
+      "Nested Loop",
+      [empty, Tree { line: "Index Scan using i on other | {@other_expected} never" }],
+    )
+    1 => ("Hash Join", [empty, other.under("Hash | {@other_expected} {@other_actual}")])
+    2 => ("Hash Join", [other, empty.under("Hash | {@expected} 0")])
+    3 => ("Merge Join", [other.under("Sort | {@other_expected} 1"), empty])
     4 => ("Merge Anti Join", [empty, other])
     5 => ("Sort", [empty])
     6 => ("HashAggregate", [empty])
@@ -225,13 +216,14 @@ fn Starved.above(self, empty: Text) -> Text {
     else => ("Subquery Scan on s", [empty])
   }
 
-  over("{operation} | {@expected} 0", inputs)
+  Tree { line: "{operation} | {@expected} 0", children: inputs }
 }
 
 test "only the scan that found nothing can be blamed for it" (expected: Count, above: [Starved]) {
-  var text = "Seq Scan on empty | {expected} 0"
-  for starved in above.first_items(8) { text = starved.above(text) }
+  var tree = Tree { line: "Seq Scan on empty | {expected} 0" }
+  for starved in above.first_items(8) { tree = starved.above(tree) }
 
+  text = tree.text()
   (nodes, judged) = (plan_of(text).nodes, estimates_of(text))
   scan = nodes.find_where(node => node.step.target == "empty") else panic("it's in the plan")
   expect (judged[scan].verdict is :source) == (expected >= 10)
@@ -261,21 +253,20 @@ test "a wrong count of what an anti join takes away isn't blamed on the join" (
   (expected, actual) = each((few.rows(), many), (many, few.rows()))
   total = many + spare.rows()
 
-  customers = "Seq Scan on customers | {total} {total}"
-  sends = "Seq Scan on sends | {expected} {actual}"
-  (operation, sides): (Str, List<Text>) = each(
-    ("Hash Anti Join", [customers, over("Hash | {expected} {actual}", [sends])]),
-    ("Hash Right Anti Join", [sends, over("Hash | {total} {total}", [customers])]),
+  customers = Tree { line: "Seq Scan on customers | {total} {total}" }
+  sends = Tree { line: "Seq Scan on sends | {expected} {actual}" }
+  sorted_sends = sends.under("Sort | {expected} {actual}")
+  stored_sends = sends.under("Sort | {expected} 1").under("Materialize | {expected} 1")
+  (operation, sides): (Str, List<Tree>) = each(
+    ("Hash Anti Join", [customers, sends.under("Hash | {expected} {actual}")]),
+    ("Hash Right Anti Join", [sends, customers.under("Hash | {total} {total}")]),
     ("Merge Right Anti Join", [sends, customers]),
-    ("Merge Anti Join", [customers, over("Sort | {expected} {actual}", [sends])]),
-    (
-      "Merge Anti Join",
-      [customers, over("Materialize | {expected} 1", [over("Sort | {expected} 1", [sends])])],
-    ),
-    ("Merge Right Anti Join", [over("Sort | {expected} {actual}", [sends]), customers]),
+    ("Merge Anti Join", [customers, sorted_sends]),
+    ("Merge Anti Join", [customers, stored_sends]),
+    ("Merge Right Anti Join", [sorted_sends, customers]),
     ("Merge Anti Join", [customers, sends]),
   )
-  text = over("{operation} | {total - expected} {total - actual}", sides)
+  text = Tree { line: "{operation} | {total - expected} {total - actual}", children: sides }.text()
 
   // A merge ends when the customers do, so too few sends may only have been stopped, unless they
   // were sorted first.

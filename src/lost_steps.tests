@@ -5,7 +5,7 @@ import ./folder { Contents }
 import ./library { Library }
 import ./report
 import ./saved { draw_file, outline }
-import ./shorthand { expand }
+import ./shorthand { contents_of, expand }
 
 pub const whole = """
   Hash Join  (cost=30.00..900.00 rows=5000 width=8) (actual time=400.000..460.000 rows=5000 loops=1)
@@ -22,12 +22,6 @@ fn without_line(number: Size) -> Text {
   var lines = whole.lines()
   _ = lines.remove(number - 1)
   lines.join("\n")
-}
-
-fn read_file(text: Str) -> Contents {
-  var contents = Contents {}
-  contents.add_file("f", report.parse(text))
-  contents
 }
 
 fn listed(contents: Contents) -> List<Text> {
@@ -47,16 +41,16 @@ test "a plan that has lost a step is listed at the step that lacks it" {
 }
 
 test "the file's other plans still open" {
-  contents = read_file("{whole}\n{without_line(3)}\n{whole}")
-  expect listed(contents) == ["f:7: {lacks_input}"]
-  expect contents.plans.map(found => found.name) == ["f:1", "f:12"]
+  contents = contents_of("{whole}\n{without_line(3)}\n{whole}")
+  expect listed(contents) == ["plan:7: {lacks_input}"]
+  expect contents.plans.map(found => found.name) == ["plan:1", "plan:12"]
   expect Library.new(contents).shapes.map(shape => shape.group.total_time) == [922_000]
 }
 
 test "a SubPlan, an InitPlan or a CTE isn't an input" {
   heading = each("SubPlan 1", "InitPlan 1 (returns $0)", "CTE c")
-  contents = read_file(expand("Limit | 1 1\n  {heading}\n    ->  Result | 1 1"))
-  expect contents.plans.is_empty() and listed(contents) == ["f:1: {lacks_input}"]
+  contents = contents_of(expand("Limit | 1 1\n  {heading}\n    ->  Result | 1 1"))
+  expect contents.plans.is_empty() and listed(contents) == ["plan:1: {lacks_input}"]
 }
 
 test "a step that never ran is an input, and an Append needs none" {
@@ -64,13 +58,13 @@ test "a step that never ran is an input, and an Append needs none" {
     "Nested Loop | 1 0\n  ->  Seq Scan on a | 1 0\n  ->  Seq Scan on b | 1 never",
     "Append | 1 0\n  Subplans Removed: 3",
   )
-  contents = read_file(expand(text))
+  contents = contents_of(expand(text))
   expect contents.plans.size == 1 and contents.skipped.is_empty()
 }
 
 test "a whole plan opens, even if a line of a string in it looks like a heading" {
   string = each("'see\n  CTE c'", "'see\n  SubPlan 1\n  below'")
-  contents = read_file(expand("Sort | 1 1\n  Sort Key: ({string})\n  ->  Result | 1 1"))
+  contents = contents_of(expand("Sort | 1 1\n  Sort Key: ({string})\n  ->  Result | 1 1"))
   expect contents.plans.size == 1 and contents.skipped.is_empty()
 }
 
@@ -109,7 +103,7 @@ test "an operation is skipped just when it has too few inputs, whatever its name
   ]
   (prefix, inputs) = (each("", "Parallel "), each(0..=3))
   for title in titles {
-    contents = read_file(expand("{prefix}{title} | 1 1{"\n  ->  Result | 1 1".repeat(inputs)}"))
+    contents = contents_of(expand("{prefix}{title} | 1 1{"\n  ->  Result | 1 1".repeat(inputs)}"))
     expect (title, contents.plans.size, contents.skipped.size)
       == if inputs < inputs_needed(title) { (title, 0, 1) } else { (title, 1, 0) }
   }
@@ -136,14 +130,14 @@ test "however it was saved, a plan is shown whole, or listed at its first step t
     }
 
     match shortages(entry.tree).find(true) {
-      some(step) => skipped.push("f:{step_lines[step]}: {lacks_input}")
+      some(step) => skipped.push("plan:{step_lines[step]}: {lacks_input}")
       none => shown.push(entry.outline())
     }
 
     lines.append(entry.all_lines())
   }
 
-  contents = read_file(lines.join("\n"))
+  contents = contents_of(lines.join("\n"))
   expect listed(contents) == skipped
   expect contents.plans.map(found => outline(found.plan)) == shown
 }

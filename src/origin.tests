@@ -1,9 +1,8 @@
 // Whatever is in a file, a plan has its own SQL, parameters and time, or none.
 import random { Rng }
 import ./drawn { pick }
-import ./folder { Contents }
 import ./report
-import ./shorthand { expand, logged }
+import ./shorthand { contents_of, expand, logged }
 
 const json_entry = """
   2027-01-05 09:05:00 UTC LOG:  duration: 4.000 ms  plan:
@@ -21,9 +20,8 @@ test "a plan takes nothing from the skipped plans before it" {
     {json_entry}
     {each("  QUERY PLAN\n------\n", "")} Seq Scan on orders | 1 1 0.5
     """
-  var contents = Contents {}
-  contents.add_file("f", report.parse(expand(text)))
-  expect contents.skipped.map(each => each.name).sorted() == ["f:3", "f:4"]
+  contents = contents_of(expand(text))
+  expect contents.skipped.map(each => each.name).sorted() == ["plan:3", "plan:4"]
   expect contents.plans.map(found => (found.origin, found.plan.total_time())) == [(Origin {}, 500)]
 }
 
@@ -172,9 +170,8 @@ const yaml_entry = """
 test "an entry in YAML is listed, and gives nothing to the next plan" {
   cut_off = yaml_entry.lines()[..2].join("\n")
   before = each("{yaml_entry}\n", "{yaml_entry}\n\n", "{yaml_entry}\n\n\t", "{cut_off}\n")
-  var contents = Contents {}
-  contents.add_file("f", report.parse(expand("{before}Seq Scan on orders | 20 20 5")))
-  expect contents.skipped.map(each => each.name) == ["f:1"]
+  contents = contents_of(expand("{before}Seq Scan on orders | 20 20 5"))
+  expect contents.skipped.map(each => each.name) == ["plan:1"]
   expect contents.plans.map(found => (found.origin, found.plan.total_time())) == [(Origin {}, 5000)]
 }
 

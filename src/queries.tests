@@ -68,7 +68,7 @@ fn drawn_library(plans: [Drawn]) -> Library {
   library_of(List.filled_by(plans.size, at => plans[at].text(at)).join(""))
 }
 
-// The rest of this file works the ticket's rules out slowly, on the plans' positions.
+// The rest of this file is a slow model of the rules for queries, on the plans' positions.
 fn total(plans: [Drawn], group: [Int]) -> Int { group.sum(at => plans[at].micros else 0) }
 
 fn ranked_groups(

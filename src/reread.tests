@@ -1,14 +1,7 @@
 // Plays out merge joins on drawn keys, and counts each row that they fetch, as PostgreSQL does.
 import random { Rng }
 import ./drawn { Tree, pick }
-import ./estimates { Verdict }
-import ./sharing
-import ./shorthand { plan_of }
-
-fn verdicts(text: Str) -> List<Verdict> {
-  found = plan_of(text)
-  estimates.of(found, sharing.users(found)).map(estimate => estimate.verdict)
-}
+import ./shorthand { verdicts }
 
 // How many rows each side has with one key.
 data Key { outer: Int, inner: Int }

@@ -1,8 +1,11 @@
 // Lets a test write a step as `Seq Scan on a | 10 7 2.5 3`, which gives its expected rows, actual
 // rows, milliseconds and loops. The last two may be left out, and are then 1. The first row comes
 // at once, unless the time is written as `0.5..2.5`.
+import ./estimates { Estimate, Verdict }
+import ./folder { Contents }
 import ./plan { Plan }
 import ./report
+import ./sharing
 
 pub fn expand(text: Str) -> Text { text.lines().map(expand_line).join("\n") }
 
@@ -10,6 +13,20 @@ pub fn plan_of(text: Str) -> Plan {
   [found] = report.parse(expand(text)).plans else panic("the test has one valid plan")
   found.plan
 }
+
+// What a folder holds if this is its one file, which is named "plan". It isn't in shorthand.
+pub fn contents_of(saved: Str) -> Contents {
+  var contents = Contents {}
+  contents.add_file("plan", report.parse(saved))
+  contents
+}
+
+pub fn estimates_of(text: Str) -> List<Estimate> {
+  plan = plan_of(text)
+  estimates.of(plan, sharing.users(plan))
+}
+
+pub fn verdicts(text: Str) -> List<Verdict> { estimates_of(text).map(estimate => estimate.verdict) }
 
 fn expand_line(line: Str) -> Text {
   (title, some(rest)) = line.cut_text(" | ") else return line
