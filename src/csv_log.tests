@@ -5,7 +5,7 @@ import ./origin { Origin }
 import ./plan { Plan }
 import ./report
 import ./saved
-import ./shorthand { expand, log_message, update }
+import ./shorthand { contents_of, expand, log_message, update }
 
 // `fields` are those after the message.
 fn record(minute: Int, message: Str, fields: Str = `,,,,,,,,,"psql","client backend",,0`) -> Text {
@@ -43,6 +43,21 @@ test "a CSV log's entries open with their triggers, SQL and details" {
 test "an entry whose message never closes is listed" {
   library = library_of(sample.cut_text("(b = 2)\"").0 + "(b = 2)" + each("", "\n"))
   expect library.plan_count() == 2 and library.skipped.map(each => each.name) == ["plan:10"]
+}
+
+test "an entry in JSON is listed, and the next one opens with just what's its own" {
+  json =
+    "\{\n  \"Query Text\": \"select 1\",\n  \"Plan\": \{\n    \"Node Type\": \"Result\"\n  }\n}"
+  text = "Query Text: select * from orders\nSeq Scan on orders | 10 10 4"
+  log = record(0, "duration: 77.000 ms  plan:\n{json}")
+    + record(1, "duration: 5.000 ms  plan:\n{text}")
+
+  found = contents_of(log)
+  expect found.plans.map(each => (each.plan.total_time(), each.origin))
+    == [(5000, Origin { sql: "select * from orders", logged_at: "2027-01-05 09:01:00" })]
+  expect found.skipped.size == 1
+  expect screen_of(log, "x").contains("plan:1: this plan can't be read, so it's left out")
+  expect screen_of(log, "v\r").lines()[0].ends_with("plan 1 of 1 in shape 1 for this query")
 }
 
 const sql_pieces = [

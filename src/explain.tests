@@ -38,6 +38,39 @@ test "an error with no source isn't pinned on a step" {
     == "25× fewer rows. Built up from smaller errors, the largest at step 3, Seq Scan on b."
 }
 
+test "a step that may have been stopped says so, and so does one that inherits from it" {
+  text = "Limit | 900 20\n  ->  Index Scan using i on a | 9000 20"
+  expect texts(text, 0).last()
+    == "45× fewer rows. Inherited from step 2, Index Scan on a, which may have been stopped early."
+  expect texts(text, 1).last() == "It may have been stopped early, so its estimate isn't judged."
+}
+
+test "a step that only passes rows on says so, and so does one that inherits from it" {
+  text = """
+    Sort | 9010 10
+      ->  Append | 9010 10
+            ->  Seq Scan on a | 9000 never
+            ->  Seq Scan on b | 10 10
+    """
+  expect texts(text, 0).last()
+    == "901× fewer rows. Inherited from step 2, Append, which only passes rows on."
+  expect texts(text, 1).last()
+    == "901× fewer rows. It only passes rows on, so it has no estimate of its own."
+}
+
+test "a count that can't be compared with its estimate says why" {
+  expect texts("Seq Scan on a | 1 0.90 1 1000", 0).last()
+    == "The planner never expects less than one row for each loop."
+  expect texts("Update on a | 0 0", 0).last()
+    == "This kind of step doesn't report all the rows that it handles."
+}
+
+test "a source whose inputs were off too says so" {
+  text = "Hash Join | 3 16810\n  ->  Seq Scan on a | 3 123\n  ->  Seq Scan on b | 3 41"
+  expect texts(text, 0).last()
+    == "5,600× more rows. Its inputs were off too, but a bad estimate of its own began here."
+}
+
 test "timings that don't add up are given as they were reported" {
   expect texts("Sort | 1 1 5\n  ->  Result | 1 1 7\nExecution Time: 4.000 ms", 0)[1..4] == [
     "5.000 ms − 7.000 in steps under it = -2.000 its own",

@@ -212,6 +212,24 @@ test "a merge join's inner side is blamed for more rows than rereading could exp
   expect marks(by_region("800 800", "40 40")) == ["", "", "◆ ↑2,000×"]
 }
 
+test "a semi join only rereads as many rows as its Join Filter removed" {
+  text = """
+    Merge Semi Join | 50 50 9
+      Rows Removed by Join Filter: 817
+      ->  Index Scan using a_k on a | 50 50 1
+      ->  Index Scan using b_k on b | 10 900 2
+    Execution Time: 10.000 ms
+    """
+
+  // So b could have had 900 − 817 + 817 ÷ 50 rows, which is just under ten times too many.
+  expect marks(text) == ["", "", "↑90×"]
+  expect panel_of(text, 3)
+    .contains("90× more rows. The merge join may have reread them, so this step isn't blamed.")
+
+  one_fewer = text.replace("817", "816")
+  expect marks(one_fewer) == ["", "", "◆ ↑90×"] and landing(one_fewer) == 3
+}
+
 test "a join isn't blamed in place of a side that may have been reread" {
   text = by_region("1000 2000000", "100000 100000")
   expect marks(text) == ["↑2,000×", "", "↑2,000×"]

@@ -15,6 +15,20 @@ test "a wide screen adds the share, the total time and the loops" {
   expect wide.contains("2 └ Result 3.000 75% ██████ 3.000 6 12 18")
 }
 
+test "each column comes in at its own width, and not at one less" {
+  (width, titles) = each(
+    (59, "Off by"),
+    (60, "Expected Actual Off by"),
+    (99, "Expected Actual Off by"),
+    (100, "Share Expected Actual Off by"),
+    (109, "Share Expected Actual Off by"),
+    (110, "Share Loops Expected Actual Off by"),
+    (119, "Share Loops Expected Actual Off by"),
+    (120, "Share Total ms Loops Expected Actual Off by"),
+  )
+  expect screen_of("Result | 1 1", "\r", (width, 24)).contains("│ # Step Own ms {titles} │")
+}
+
 test "right goes into the slowest input, and left comes back out" {
   expect selection_after("\r{right.repeat(9)}").starts_with("7 ")
   expect selection_after("\r{down.repeat(4)}{left}").starts_with("4 ")

@@ -1,4 +1,5 @@
 import ./analysis { Analysis }
+import ./driver { down, selection_of }
 import ./sharing
 import ./shorthand { plan_of }
 
@@ -204,6 +205,23 @@ test "a SubPlan isn't shared with another branch if its own step can account for
   expect own_times(text) == [1000, 10_000, 300_000, 230_000]
 }
 
+test "the inputs of an extension's Append don't share a SubPlan that none of them mentions" {
+  text = """
+    Custom Scan (ChunkAppend) on events | 3000 3000 0.010..346
+      ->  Seq Scan on chunk_1 | 1000 1000 0.010..115
+            SubPlan 1
+              ->  Result | 1 1 0.010..0.100 3000
+      ->  Seq Scan on chunk_2 | 2000 2000 0.010..230
+    Execution Time: 347.000 ms
+    """
+  expect own_times(text) == [1000, -185_000, 300_000, 230_000]
+  expect selection_of(text, "\r{down}").contains("chunk_1 -185.000 !")
+
+  plain = text.replace("Custom Scan (ChunkAppend) on events", "Append")
+  expect own_times(plain) == [1000, 15_000, 300_000, 30_000]
+  expect not selection_of(plain, "").contains("!")
+}
+
 test "a SubPlan that took longer than all of its users is flagged" {
   expect own_times(partitions.replace("3000", "3500")) == [1000, 0, 350_000, -5000]
 }
@@ -283,6 +301,20 @@ test "an InitPlan's time comes off the Append or the partition, whichever waited
   )
   expect found.timings.map(timing => timing.own()) == [100, 600_000, 0, 700_000]
   expect found.slowest_row() == :step(3) and found.adds_up()
+}
+
+test "an extension's Append can wait for an InitPlan too, but its other steps can't" {
+  text = """
+    Custom Scan (ChunkAppend) on events | 1000 1000 600.030..1300.100
+      InitPlan 1 (returns $0)
+        ->  Seq Scan on settings | 1 1 0.010..600
+      ->  Seq Scan on chunk_2 | 1000 1000 0.010..700
+            Filter: (day = $0)
+    Execution Time: 1300.200 ms
+    """
+  expect own_times(text) == [100, 600_000, 700_000]
+  expect selection_of(text, "s").contains("Seq Scan on chunk_2")
+  expect own_times(text.replace("ChunkAppend", "Other")) == [600_100, 600_000, 100_000]
 }
 
 test "an Append may have waited though no partition ran, and isn't blamed for an empty one" {
