@@ -7,12 +7,8 @@
 // A line of a message, as an ordinary log has it.
 pub data Line { text: Text, is_last: Bool }
 
-pub fn begins_message(line: Str) -> Bool {
-  line.ends_with(" ms  plan:") and line.contains(`,"duration: `)
-}
-
-// Takes a later line. It's none if a quote shows that the line isn't the message's, as the next
-// record's do if the message was cut off.
+// Takes a line after the first. It's none if a quote shows that the line isn't the message's, as
+// the next record's do if the message was cut off.
 pub fn unquote(line: Str) -> Line? {
   var text = "\t", rest = line
   loop {

@@ -52,7 +52,7 @@ pub type Reader {
   line_count: Size = 0,
   state: State = :between_plans,
   header_line: Size? = none,  // Where a plan was announced, until its first step comes.
-  logged_time: Size? = none,  // auto_explain gives the query's time before its plan.
+  duration: Size? = none,     // auto_explain gives the query's time before its plan.
   message: Message? = none,
   // These two watch the lines between plans, and have no say in how any step is read.
   entry: LogEntry? = none,
@@ -77,7 +77,10 @@ pub fn Reader.add_lines(edit self, lines: Str) {
     if @add_to_message(framed) { continue }
 
     line = framed.trim_end()
-    if csv_log.begins_message(line) { @message = :open(@line_count, @report.plans.size) }
+    if log_entry.duration_line(line)?.is_quoted() == true {
+      @message = :open(@line_count, @report.plans.size)
+    }
+
     match inside(line, "\"") {
       // pgAdmin quotes each line.
       some(quoted) => @add_unframed(framed, quoted.replace("\"\"", "\""))
@@ -143,13 +146,13 @@ fn Reader.forget_origin(edit self) {
 // Lists the entry whose duration is waiting for a plan, if there is one, so that no other plan
 // gets that time.
 fn Reader.skip_logged_plan(edit self) {
-  if @logged_time is not none { @end_report() }
+  if @duration is not none { @end_report() }
 }
 
 // Takes the column of the first step of the plan that it's for.
 fn Reader.take_origin(edit self, column: Size) -> Origin {
   if @entry.take() is some(entry) {
-    if entry.origin(column) is some(logged) { return logged }
+    if entry.owns_step(column) { return entry.origin() }
     @skip_logged_plan()
   }
 
@@ -240,9 +243,9 @@ fn Reader.add_line(edit self, line_number: Size, column: Size, line: Str) {
     is_whole = @state is not :skipping_cut_step
     @end_plan()
     if is_whole { @start_plan(line_number, column, root) } else { @reject_plan(line_number) }
-  } else if logged_time(line) is some(time) {
+  } else if log_entry.duration_line(line)?.duration() is some(time) {
     @announce_plan(line_number)
-    @logged_time = time
+    @duration = time
     @statement = none
   } else if step_line.has_measurements(line) {
     // It's either the damaged first step of the next plan, or a piece of this one.
@@ -282,7 +285,7 @@ fn Reader.start_plan(edit self, line_number: Size, column: Size, take root: Step
   origin = @take_origin(column)
   @header_line = none
   var plan = Plan.new(root)
-  plan.execution_time = @logged_time.take()
+  plan.execution_time = @duration.take()
   footer = Footer.new(has_run: plan.root().actual is not none)
   found = Found { plan, step_lines: [line_number], origin }
   @state = :reading(Draft { found, footer, margin: column })
@@ -308,14 +311,14 @@ fn Reader.end_plan(edit self) {
 fn Reader.end_report(edit self) {
   @end_plan()
   if @header_line.take() is some(line_number) { @report.unread_lines.push(line_number) }
-  @logged_time = none
+  @duration = none
 }
 
 fn Reader.reject_plan(edit self, line_number: Size) {
   if @state is :between_plans | :reading(_) { @report.damaged_lines.push(line_number) }
   @state = :skipping_damage
   @header_line = none
-  @logged_time = none
+  @duration = none
   @forget_origin()
 }
 
@@ -388,7 +391,9 @@ fn heading(line: Str) -> Role? {
 // A detail starts with a label, and may quote anything after that.
 fn has_step_figures(line: Str) -> Bool { step_line.has_measurements(line.cut_text(": ").0) }
 
-fn announces_plan(line: Str) -> Bool { line == "QUERY PLAN" or logged_time(line) is not none }
+fn announces_plan(line: Str) -> Bool {
+  line == "QUERY PLAN" or log_entry.duration_line(line)?.duration() is not none
+}
 
 // psql ends its output with a line such as "(14 rows)".
 fn is_row_count(line: Str) -> Bool {
@@ -401,12 +406,6 @@ fn execution_time(line: Str) -> Size? {
   if not ["Execution Time", "Execution time", "Total runtime"].has(label) { return none }
 
   step_line.parse_time(try (try value).strip_suffix(" ms"))
-}
-
-// Reads auto_explain's "… LOG:  duration: 3.651 ms  plan:".
-fn logged_time(line: Str) -> Size? {
-  (_, time) = (try line.strip_suffix(" ms  plan:")).cut_last_text("duration: ")
-  step_line.parse_time(try time)
 }
 
 // Removes psql's borders and labels.
