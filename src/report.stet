@@ -1,10 +1,10 @@
 // Finds the plans in a saved report, which may also hold SQL, psql's framing or a server's log.
 import ./csv_log
 import ./footer { Footer, Position }
-import ./log_entry { LogEntry }
+import ./log_entry
 import ./origin { Origin }
 import ./plan { Plan, Role }
-import ./statement { Statement }
+import ./preamble { Preamble }
 import ./step { Step }
 import ./step_line
 
@@ -42,7 +42,8 @@ type State =
   // could pass for the first step of a new plan, as "Left Join  (cost=…)" would.
   | skipping_cut_step
 
-// An entry's message in a CSV log.
+// The quoted field of a CSV log that the lines are coming from. Once they're unquoted, they're read
+// as an ordinary log's are.
 type Message =
   | open(line_number: Size, plans_before: Size)
   | closed  // Its plan ends at the next line, as it does in an ordinary log.
@@ -51,12 +52,8 @@ pub type Reader {
   report: Report = Report {},
   line_count: Size = 0,
   state: State = :between_plans,
-  header_line: Size? = none,  // Where a plan was announced, until its first step comes.
-  duration: Size? = none,     // auto_explain gives the query's time before its plan.
+  preamble: Preamble = Preamble.new(),
   message: Message? = none,
-  // These two watch the lines between plans, and have no say in how any step is read.
-  entry: LogEntry? = none,
-  statement: Statement? = none,
 }
 
 pub fn parse(text: Str) -> Report {
@@ -110,7 +107,7 @@ fn Reader.add_to_message(edit self, framed: Str) -> Bool {
 // What was read from a message that never closed may be only part of a plan, or another's.
 fn Reader.end_message(edit self) {
   @end_report()
-  @forget_origin()
+  @drop_preamble()
   if @message.take() is some(:open(line_number, plans_before)) {
     for at, found in @report.plans.split_off(plans_before) {
       @report.unread_lines.push(if at == 0 { line_number } else { found.line_number() })
@@ -120,43 +117,24 @@ fn Reader.end_message(edit self) {
 
 fn Reader.add_unframed(edit self, framed: Str, line: Str) {
   is_blank = line.is_blank()
-  if is_blank and @entry is none and @statement is none { return }
+  if is_blank and not @preamble.is_following() { return }
 
   (column, text) = (indentation(line), line.trim())
   if not is_blank { @add_line(@line_count, column, text) }
 
   saved = framed.trim_suffix("\r")
   if @state is :reading(draft) and not draft.is_in_footer {
-    // A detail may really be the next statement's line, as when its plan was cut off in a string.
-    if draft.found.step_lines.last() == @line_count { return @forget_origin() }
-    @entry = none
-  } else if log_entry.follow(edit @entry, saved, column) {
-    @skip_logged_plan()
+    if draft.found.step_lines.last() == @line_count { return @drop_preamble() }
+    @preamble.add_detail(saved)
+  } else {
+    @list_unread(@preamble.add_line(saved, column, is_header: text == "QUERY PLAN"))
   }
-
-  if @statement is none and @entry?.is_indenting(column) == true { return }
-  statement.follow(edit @statement, saved, is_header: text == "QUERY PLAN")
 }
 
-fn Reader.forget_origin(edit self) {
-  @entry = none
-  @statement = none
-}
+fn Reader.drop_preamble(edit self) { @preamble = Preamble.new() }
 
-// Lists the entry whose duration is waiting for a plan, if there is one, so that no other plan
-// gets that time.
-fn Reader.skip_logged_plan(edit self) {
-  if @duration is not none { @end_report() }
-}
-
-// Takes the column of the first step of the plan that it's for.
-fn Reader.take_origin(edit self, column: Size) -> Origin {
-  if @entry.take() is some(entry) {
-    if entry.owns_step(column) { return entry.origin() }
-    @skip_logged_plan()
-  }
-
-  Origin { sql: @statement?.sql() }
+fn Reader.list_unread(edit self, line_number: Size?) {
+  if line_number is some(number) { @report.unread_lines.push(number) }
 }
 
 pub fn Reader.finish(take self) -> Report {
@@ -211,11 +189,15 @@ fn Reader.add_line(edit self, line_number: Size, column: Size, line: Str) {
     return
   }
 
-  if line == "QUERY PLAN" { return @announce_plan(line_number) }
+  if line == "QUERY PLAN" {
+    @end_report()
+    return @preamble.add_header(line_number)
+  }
+
   if is_row_count(line) { return @end_report() }
   if execution_time(line) is some(time) {
     if edit @state is :reading(draft) { draft.found.plan.execution_time = time }
-    if @state is :between_plans { @header_line = @header_line else line_number }
+    if @state is :between_plans { @list_unread(@preamble.give_up() else line_number) }
     return @end_report()
   }
 
@@ -244,9 +226,8 @@ fn Reader.add_line(edit self, line_number: Size, column: Size, line: Str) {
     @end_plan()
     if is_whole { @start_plan(line_number, column, root) } else { @reject_plan(line_number) }
   } else if log_entry.duration_line(line)?.duration() is some(time) {
-    @announce_plan(line_number)
-    @duration = time
-    @statement = none
+    @end_report()
+    @preamble = Preamble.of_log_entry(line_number, time)
   } else if step_line.has_measurements(line) {
     // It's either the damaged first step of the next plan, or a piece of this one.
     if step_line.starts_like_step(line) and has_step_figures(line) { @end_plan() }
@@ -275,19 +256,13 @@ fn Reader.is_damaged_step(self, line: Str) -> Bool {
   @state is :reading(draft) and not draft.is_in_footer and draft.open_quote is none
 }
 
-fn Reader.announce_plan(edit self, line_number: Size) {
-  @end_report()
-  @header_line = line_number
-  @entry = none
-}
-
 fn Reader.start_plan(edit self, line_number: Size, column: Size, take root: Step) {
-  origin = @take_origin(column)
-  @header_line = none
+  @list_unread(@preamble.drop_unless_owner(column))
+  preamble = replace(edit @preamble, Preamble.new())
   var plan = Plan.new(root)
-  plan.execution_time = @duration.take()
+  plan.execution_time = preamble.duration()
   footer = Footer.new(has_run: plan.root().actual is not none)
-  found = Found { plan, step_lines: [line_number], origin }
+  found = Found { plan, step_lines: [line_number], origin: preamble.origin() }
   @state = :reading(Draft { found, footer, margin: column })
 }
 
@@ -310,16 +285,13 @@ fn Reader.end_plan(edit self) {
 // Ends one query's output, whether or not it had a plan.
 fn Reader.end_report(edit self) {
   @end_plan()
-  if @header_line.take() is some(line_number) { @report.unread_lines.push(line_number) }
-  @duration = none
+  @list_unread(@preamble.give_up())
 }
 
 fn Reader.reject_plan(edit self, line_number: Size) {
   if @state is :between_plans | :reading(_) { @report.damaged_lines.push(line_number) }
   @state = :skipping_damage
-  @header_line = none
-  @duration = none
-  @forget_origin()
+  @drop_preamble()
 }
 
 // A client's frame can add one space, which isn't enough to put a line under the first step.
