@@ -2,7 +2,8 @@
 import io
 import ./analysis { Analysis }
 import ./decoder { Decoder }
-import ./report { Found, Report }
+import ./draft { Found }
+import ./report { Report }
 
 // A file, or a part of one, that gave no plan.
 pub data Skipped { name: Text, reason: Text }

@@ -1,5 +1,6 @@
 // Whatever is in a file, a plan has its own SQL, parameters and time, or none.
 import random { Rng }
+import ./draft { Found }
 import ./drawn { pick }
 import ./report
 import ./shorthand { contents_of, expand, logged }
@@ -77,7 +78,7 @@ fn draw_file(edit rng: Rng) -> List<Saved> {
 
 fn Saved.lines(self) -> List<Text> { @above + @steps + @below }
 
-fn read_file(file: [Saved]) -> List<report.Found> {
+fn read_file(file: [Saved]) -> List<Found> {
   report.parse(file.flat_map(saved => saved.lines()).join("\n")).plans
 }
 

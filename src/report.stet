@@ -1,16 +1,11 @@
 // Finds the plans in a saved report, which may also hold SQL, psql's framing or a server's log.
 import ./csv_log
-import ./footer { Footer, Position }
+import ./draft { Draft, Fit, Found }
 import ./log_entry
-import ./origin { Origin }
-import ./plan { Plan, Role }
+import ./plan { Plan }
 import ./preamble { Preamble }
 import ./step { Step }
 import ./step_line
-
-pub data Found { plan: Plan, step_lines: List<Size>, origin: Origin }
-
-pub fn Found.line_number(self) -> Size { @step_lines[0] }
 
 pub data Report {
   plans: List<Found> = [],
@@ -21,17 +16,6 @@ pub data Report {
   unread_lines: List<Size> = [],
   // Whether a plan in JSON, YAML or XML was seen. They're only looked for until a plan is read.
   has_other_format: Bool = false,
-}
-
-// A plan whose lines are still being read.
-type Draft {
-  found: Found,
-  footer: Footer,
-  margin: Size,                        // The first line's indentation.
-  ancestors: List<(Size, Size)> = [],  // The column and position of each step that's still open.
-  heading: (Size, Role)? = none,       // The column and role of one that's waiting for its step.
-  is_in_footer: Bool = false,
-  open_quote: u8? = none,  // Set if the last detail ended inside a string or a quoted name.
 }
 
 type State =
@@ -74,10 +58,7 @@ pub fn Reader.add_lines(edit self, lines: Str) {
     if @add_to_message(framed) { continue }
 
     line = framed.trim_end()
-    if log_entry.duration_line(line)?.is_quoted() == true {
-      @message = :open(@line_count, @report.plans.size)
-    }
-
+    if csv_log.begins_message(line) { @message = :open(@line_count, @report.plans.size) }
     match inside(line, "\"") {
       // pgAdmin quotes each line.
       some(quoted) => @add_unframed(framed, quoted.replace("\"\"", "\""))
@@ -138,10 +119,7 @@ fn Reader.list_unread(edit self, line_number: Size?) {
 }
 
 pub fn Reader.finish(take self) -> Report {
-  if edit @state is :reading(draft) and not draft.is_in_footer {
-    draft.found.plan.ends_log = draft.found.plan.execution_time is not none
-  }
-
+  if edit @state is :reading(draft) { draft.note_end_of_file() }
   @end_message()
   @report
 }
@@ -179,81 +157,90 @@ fn Reader.add_line(edit self, line_number: Size, column: Size, line: Str) {
       and (@open_steps() == (old self).open_steps() + 1 or @state is :skipping_damage)
   }
 
-  if line.strip_prefix("-> ") is some(rest) and @add_step(line_number, column, rest.trim()) {
-    return
-  }
-
-  if @is_damaged_step(line) {
-    @reject_plan(line_number)
-    if not step_line.has_measurements(line) { @state = :skipping_cut_step }
-    return
-  }
-
-  if line == "QUERY PLAN" {
-    @end_report()
-    return @preamble.add_header(line_number)
-  }
-
-  if is_row_count(line) { return @end_report() }
-  if execution_time(line) is some(time) {
-    if edit @state is :reading(draft) { draft.found.plan.execution_time = time }
-    if @state is :between_plans { @list_unread(@preamble.give_up() else line_number) }
-    return @end_report()
-  }
-
-  if edit @state is :reading(draft) and draft.is_indented(column) and heading(line) is some(role) {
-    draft.heading = (column, role)
-
-    // Inside a string it's only a heading if that was cut short, and so is never closed.
-    if draft.open_quote is not none { draft.add_detail(line) }
-    return
-  }
-
-  if edit @state is :reading(draft)
-      and draft.footer.add_line(line, column, draft.position(column)) {
-    draft.is_in_footer = true
-    return
-  }
-
-  if edit @state is :reading(draft) and not draft.is_in_footer and draft.is_indented(column) {
-    // This is a step that has lost its arrow.
-    if has_step_figures(line) { return @reject_plan(line_number) }
-    return draft.add_detail(line)
-  }
-
-  if step_line.parse(line) is some(root) {
-    is_whole = @state is not :skipping_cut_step
-    @end_plan()
-    if is_whole { @start_plan(line_number, column, root) } else { @reject_plan(line_number) }
-  } else if log_entry.duration_line(line)?.duration() is some(time) {
-    @end_report()
-    @preamble = Preamble.of_log_entry(line_number, time)
-  } else if step_line.has_measurements(line) {
-    // It's either the damaged first step of the next plan, or a piece of this one.
-    if step_line.starts_like_step(line) and has_step_figures(line) { @end_plan() }
-
-    // After a line that isn't this plan's it could be either, so both are reported.
-    if @state is :reading(draft) and draft.is_in_footer {
-      @report.unread_lines.push(draft.found.line_number())
+  match kind_of(line) {
+    :arrow => @add_arrow(line_number, column, line)
+    :header => {
+      @end_report()
+      @preamble.add_header(line_number)
     }
-
-    @reject_plan(line_number)
-  } else if edit @state is :reading(draft) {
-    // The rest of a string with a line break in it needn't be indented.
-    if draft.open_quote is none { draft.is_in_footer = true } else { draft.add_detail(line) }
+    :execution_time(time) => @add_execution_time(line_number, time)
+    :row_count => @end_report()
+    :text => @add_text(line_number, column, line)
   }
 }
 
-// Takes a line that couldn't be added as a step.
+// No line is of two kinds. What an arrow or other text means depends on where it is.
+type Kind = arrow | header | execution_time(Size) | row_count | text
+
+fn kind_of(line: Str) -> Kind {
+  if line.starts_with("-> ") or line is "-" | "->" { return :arrow }
+  if line == "QUERY PLAN" { return :header }
+  if is_row_count(line) { return :row_count }
+  if execution_time(line) is some(time) { :execution_time(time) } else { :text }
+}
+
+fn Reader.add_arrow(edit self, line_number: Size, column: Size, line: Str) {
+  if edit @state is :reading(draft)
+      and line.strip_prefix("-> ") is some(rest)
+      and step_line.parse(rest.trim()) is some(step) {
+    if draft.add_step(line_number, column, step) { return }
+  }
+
+  if not @is_damaged_step(line) { return @add_text(line_number, column, line) }
+
+  @reject_plan(line_number)
+  if not step_line.has_measurements(line) { @state = :skipping_cut_step }
+}
+
+// Takes a line with an arrow, or the start of one, that couldn't be added as a step.
 fn Reader.is_damaged_step(self, line: Str) -> Bool {
   is_past_steps = @state is :between_plans or (@state is :reading(draft) and draft.is_in_footer)
-  if line == "-" or line == "->" { return not is_past_steps }
-  if not line.starts_with("-> ") { return false }
+  if line is "-" | "->" { return not is_past_steps }
   if step_line.has_measurements(line) { return true }
   if line.strip_prefix("->  ") is some(title) and step_line.starts_like_step(title) { return true }
 
   // Outside a plan's steps, or inside a string, any other arrow may be SQL's.
-  @state is :reading(draft) and not draft.is_in_footer and draft.open_quote is none
+  @state is :reading(draft) and not draft.is_in_footer and not draft.is_in_string()
+}
+
+fn Reader.add_execution_time(edit self, line_number: Size, time: Size) {
+  if edit @state is :reading(draft) { draft.set_execution_time(time) }
+  if @state is :between_plans { @list_unread(@preamble.give_up() else line_number) }
+  @end_report()
+}
+
+// The plan that's being read has the first say, since its details can quote anything.
+fn Reader.add_text(edit self, line_number: Size, column: Size, line: Str) {
+  fit: Fit = if edit @state is :reading(draft) { draft.add_text(column, line) } else { :outside }
+  match fit {
+    :kept => {}
+    :lost_arrow => @reject_plan(line_number)
+    :outside => @add_outside_steps(line_number, column, line)
+  }
+}
+
+fn Reader.add_outside_steps(edit self, line_number: Size, column: Size, line: Str) {
+  if step_line.parse(line) is some(root) {
+    is_whole = @state is not :skipping_cut_step
+    @end_plan()
+    if is_whole { @start_plan(line_number, column, root) } else { @reject_plan(line_number) }
+  } else if duration(line) is some(time) {
+    @end_report()
+    @preamble = Preamble.of_log_entry(line_number, time)
+  } else if step_line.has_measurements(line) {
+    @add_stray_figures(line_number, line)
+  } else if edit @state is :reading(draft) {
+    draft.add_stray_text(line)
+  }
+}
+
+// The line is either the damaged first step of the next plan, or a piece of this one.
+fn Reader.add_stray_figures(edit self, line_number: Size, line: Str) {
+  if step_line.starts_like_step(line) and step_line.has_own_measurements(line) { @end_plan() }
+
+  // After a line that isn't this plan's it could be either, so both are reported.
+  if @state is :reading(draft) and draft.is_in_footer { @list_unread(draft.found.line_number()) }
+  @reject_plan(line_number)
 }
 
 fn Reader.start_plan(edit self, line_number: Size, column: Size, take root: Step) {
@@ -261,21 +248,7 @@ fn Reader.start_plan(edit self, line_number: Size, column: Size, take root: Step
   preamble = replace(edit @preamble, Preamble.new())
   var plan = Plan.new(root)
   plan.execution_time = preamble.duration()
-  footer = Footer.new(has_run: plan.root().actual is not none)
-  found = Found { plan, step_lines: [line_number], origin: preamble.origin() }
-  @state = :reading(Draft { found, footer, margin: column })
-}
-
-// Returns false if the line isn't a step of the plan that's being read.
-fn Reader.add_step(edit self, line_number: Size, column: Size, line: Str) -> Bool {
-  if edit @state is :reading(draft) and step_line.parse(line) is some(step) {
-    if draft.accepts(column, step) {
-      draft.add_step(line_number, column, step)
-      return true
-    }
-  }
-
-  false
+  @state = :reading(Draft.new(plan, preamble.origin(), line_number, column))
 }
 
 fn Reader.end_plan(edit self) {
@@ -294,78 +267,9 @@ fn Reader.reject_plan(edit self, line_number: Size) {
   @drop_preamble()
 }
 
-// A client's frame can add one space, which isn't enough to put a line under the first step.
-fn Draft.is_indented(self, column: Size) -> Bool { column >= @margin + 2 }
+fn announces_plan(line: Str) -> Bool { line == "QUERY PLAN" or duration(line) is not none }
 
-fn Draft.position(self, column: Size) -> Position {
-  if @open_quote is not none { return :in_string }
-  if column + 1 < @margin { return :outside }
-  if not @is_indented(column) { return :at_margin }
-  if @ancestors.first() is some((arrow, _)) and column < arrow { :indented } else { :under_step }
-}
-
-fn Draft.finish(take self) -> Found {
-  @found.plan.triggers = @footer.triggers
-  @found
-}
-
-// A step that lacks a measurement that the first one has was cut short.
-fn Draft.accepts(self, column: Size, step: Step) -> Bool {
-  root = @found.plan.root()
-  column > @margin
-    and (step.expected_rows is none) == (root.expected_rows is none)
-    and (step.actual is none) == (root.actual is none)
-    and (not step.has_run() or (step.actual?.time is not none) == @found.plan.is_timed())
-}
-
-fn Draft.add_step(edit self, line_number: Size, column: Size, take step: Step) {
-  (heading_column, role) = @heading.take() else (column, Role.input)
-  @close_steps(min(heading_column, column))
-  parent = if @ancestors.last() is some((_, at)) { at } else { 0 }
-  at = @found.plan.add_step(parent, role, step)
-  @found.step_lines.push(line_number)
-  @ancestors.push((column, at))
-  @footer.add_step()
-
-  // What seemed to be the footer was the rest of a detail that had been wrapped.
-  @is_in_footer = false
-  @open_quote = none
-}
-
-fn Draft.add_detail(edit self, line: Str) {
-  @found.plan.add_detail(line)
-  for byte in line.bytes {
-    if byte is not '\'' | '"' { continue }
-    if @open_quote is none {
-      @open_quote = byte
-    } else if @open_quote == byte {
-      @open_quote = none
-      @heading = none
-    }
-  }
-}
-
-fn Draft.close_steps(edit self, column: Size) {
-  while @ancestors.last() is some((open_column, _)) and open_column >= column {
-    _ = @ancestors.pop()
-  }
-}
-
-fn heading(line: Str) -> Role? {
-  match line.cut(' ') {
-    ("SubPlan", some(name)) => :sub_plan(name)
-    ("InitPlan", some(name)) => :init_plan(name)
-    ("CTE", some(name)) if not step_line.has_measurements(name) => :cte(name)
-    else => none
-  }
-}
-
-// A detail starts with a label, and may quote anything after that.
-fn has_step_figures(line: Str) -> Bool { step_line.has_measurements(line.cut_text(": ").0) }
-
-fn announces_plan(line: Str) -> Bool {
-  line == "QUERY PLAN" or log_entry.duration_line(line)?.duration() is not none
-}
+fn duration(line: Str) -> Size? { log_entry.duration_line(line)?.duration() }
 
 // psql ends its output with a line such as "(14 rows)".
 fn is_row_count(line: Str) -> Bool {

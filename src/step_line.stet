@@ -9,6 +9,9 @@ pub fn has_measurements(line: Str) -> Bool {
     or ["(actual time=", "(actual rows=", "(never executed)"].any(mark => line.contains(mark))
 }
 
+// The same, but it leaves out what follows a label, since a detail may quote anything there.
+pub fn has_own_measurements(line: Str) -> Bool { has_measurements(line.cut_text(": ").0) }
+
 const number_bytes = ascii_set("0123456789.")
 
 // SQL can say (cost=5) too. A step's cost is a range, unless its line was cut short there.
