@@ -4,6 +4,7 @@ import ./estimates { Estimate }
 import ./origin { Origin }
 import ./overlap { Overlap }
 import ./plan { Node, Plan, Row }
+import ./query_time
 import ./reread
 import ./sharing
 import ./source_rules
@@ -117,12 +118,12 @@ pub fn Analysis.adds_up(self) -> Bool {
       and every each in @timings { each.nested + each.shared + each.in_triggers <= each.total })
 
   @timings.all(each => each.adds_up())
-    and (timing.outside_steps(@plan) else 0) >= 0
+    and (query_time.outside_steps(@plan) else 0) >= 0
     and @triggers_add_up()
 }
 
 pub fn Analysis.triggers_add_up(self) -> Bool {
-  timing.triggers_fit(@plan) and @overlap is not some(:unexplained(_))
+  query_time.triggers_fit(@plan) and @overlap is not some(:unexplained(_))
 }
 
 spec fn fits_in_query(plan: Plan) -> Bool {

@@ -4,6 +4,7 @@ import ./blame
 import ./estimates
 import ./numbers { count, ms }
 import ./plan { Node, Plan }
+import ./query_time
 import ./step { Step }
 import ./timing
 
@@ -37,7 +38,7 @@ pub fn trigger_lines(found: Analysis, at: Size) -> List<Line> {
   if ran.time_per_call() is some(average) { text.add(", or {ms(average)} ms for each") }
 
   var all = [name, Line { label: "Time", text }] + overlap_lines(found)
-  if not timing.triggers_fit(plan) {
+  if not query_time.triggers_fit(plan) {
     excess = "The triggers took {ms(plan.trigger_time())} ms, more than the whole query."
     all.push(Line { text: "{excess} {shown_as_reported}", tone: :mismatch })
   }
@@ -174,7 +175,7 @@ fn query_lines(plan: Plan) -> List<Line> {
 }
 
 fn query_time_line(plan: Plan) -> Line? {
-  outside = try timing.outside_steps(plan)
+  outside = try query_time.outside_steps(plan)
   whole = "{ms(try plan.total_time())} ms"
   if outside >= 0 {
     return Line { label: "Query", text: "{whole}, of which {ms(outside)} was outside the steps" }

@@ -2,6 +2,7 @@
 // doesn't say which triggers those are, but the steps and triggers then come to more than the
 // query.
 import ./plan { Node, Plan }
+import ./query_time
 import ./step { Micros }
 import ./timing { Timing }
 
@@ -30,15 +31,15 @@ pub fn of(plan: Plan, users: [List<Size>], timings: [Timing]) -> Overlap? {
   claim if result is not some(:unexplained(_))
       and has_one_changer_at_most(plan)
       and plan.trigger_time() > 0
-      and timing.triggers_fit(plan)
-      and timing.outside_steps(plan) is some(outside)
+      and query_time.triggers_fit(plan)
+      and query_time.outside_steps(plan) is some(outside)
       and outside >= 0 {
     taken = if result is some(:in_step(_, excess)) { excess } else { 0 }
     plan.trigger_time() - taken <= outside - timing.all_never_read(plan, users)
   }
 
-  outside = try timing.outside_steps(plan)
-  if outside < 0 or plan.trigger_time() == 0 or not timing.triggers_fit(plan) { return none }
+  outside = try query_time.outside_steps(plan)
+  if outside < 0 or plan.trigger_time() == 0 or not query_time.triggers_fit(plan) { return none }
 
   var changers = List<Size>()
   for at, node in plan.nodes {
@@ -48,7 +49,7 @@ pub fn of(plan: Plan, users: [List<Size>], timings: [Timing]) -> Overlap? {
   }
 
   // A CTE that's never read ran after the first step, so it isn't in that step's time.
-  unread = if changers.size > 1 { 0 } else { timing.never_read_time(plan, users) }
+  unread = if changers.size > 1 { 0 } else { never_read_time(plan, users) }
   excess = plan.trigger_time() - (outside - unread)
   if excess <= 0 { return none }
 
@@ -58,6 +59,24 @@ pub fn of(plan: Plan, users: [List<Size>], timings: [Timing]) -> Overlap? {
   in_steps = changers.sum(at => max(timings[at].own(), 0))
   if excess > min(in_triggers, in_steps) { return :unexplained(excess) }
   if changers is [at] { :in_step(at, excess) } else { :in_several(excess) }
+}
+
+// The time of the CTEs that no step read.
+fn never_read_time(plan: Plan, users: [List<Size>]) -> Micros {
+  require users.size == plan.nodes.size
+
+  claim result == timing.all_never_read(plan, users)
+
+  var time: Micros = 0
+  for at, node in plan.nodes {
+    invariant time == range_list(0, at).sum(each => timing.never_read(plan, users, each))
+
+    if node.role is :cte(_) and not users[at].any(user => plan.nodes[user].step.has_run()) {
+      time += node.step.total_time()
+    }
+  }
+
+  time
 }
 
 fn is_changer(node: Node) -> Bool { node.step.changes_table() and node.step.has_run() }

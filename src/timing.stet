@@ -339,36 +339,6 @@ pub fn is_within_rounding(plan: Plan, at: Size, timing: Timing) -> Bool {
   -2 * timing.own() <= loops
 }
 
-// The time that the query took outside its steps, as in triggers. It's negative if the steps
-// report more than the whole query does.
-pub fn outside_steps(plan: Plan) -> Micros? {
-  if not plan.is_timed() { return none }
-  i128(try plan.execution_time) - plan.root().total_time()
-}
-
-// Whether the triggers together took no longer than the query.
-pub fn triggers_fit(plan: Plan) -> Bool {
-  plan.trigger_time() <= (plan.execution_time else return true)
-}
-
-// The time of the CTEs that no step read.
-pub fn never_read_time(plan: Plan, users: [List<Size>]) -> Micros {
-  require users.size == plan.nodes.size
-
-  claim result == all_never_read(plan, users)
-
-  var time: Micros = 0
-  for at, node in plan.nodes {
-    invariant time == range_list(0, at).sum(each => never_read(plan, users, each))
-
-    if node.role is :cte(_) and not users[at].any(user => plan.nodes[user].step.has_run()) {
-      time += node.step.total_time()
-    }
-  }
-
-  time
-}
-
 // The rest is only for the claims above.
 
 pub spec fn sum_of_own(timings: [Timing]) -> Int {
@@ -470,7 +440,7 @@ spec fn is_never_read(plan: Plan, users: [List<Size>], at: Int) -> Bool {
     and every user in users[at] { not has_run(plan, user) }
 }
 
-spec fn never_read(plan: Plan, users: [List<Size>], at: Int) -> Int {
+pub spec fn never_read(plan: Plan, users: [List<Size>], at: Int) -> Int {
   if is_never_read(plan, users, at) { reported(plan.nodes[at]) } else { 0 }
 }
 

@@ -253,12 +253,6 @@ test "a shortfall that rounding explains is flagged too" {
   expect not timings_of(found)[0].adds_up() and is_within_rounding(found, 0, timings_of(found)[0])
 }
 
-test "the query's time may be more or less than its steps report" {
-  expect outside_steps(plan_of("Result | 1 1 5\nExecution Time: 7.000 ms")) == 2000
-  expect outside_steps(plan_of("Result | 1 1 5\nExecution Time: 4.000 ms")) == -1000
-  expect outside_steps(plan_of("Result | 1 1 5")) is none
-}
-
 // A step that's printed `climb` levels above where a child of the step before it would be.
 data Sketch { climb: u8, own_time: u16, loops: u8 }
 
