@@ -10,6 +10,7 @@ import ./sharing
 import ./source_rules
 import ./step { Micros }
 import ./timing { Timing }
+import ./timing_rules
 
 pub type Analysis {
   pub readonly name: Text,  // Its file, and its line if the file has several plans.
@@ -76,6 +77,7 @@ pub fn Analysis.new(name: Str, take plan: Plan, take origin: Origin = Origin {})
     }
   }
 
+  proof if can_place_triggers(plan) { timing_rules.none_is_side_by_side(plan) }
   users = sharing.users(plan)
   var timings = timing.of(plan, users)
   in_both = overlap.of(plan, users, timings)

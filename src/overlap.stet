@@ -5,6 +5,7 @@ import ./plan { Node, Plan }
 import ./query_time
 import ./step { Micros }
 import ./timing { Timing }
+import ./timing_rules
 
 // What accounts for that excess.
 pub type Overlap =
@@ -35,7 +36,7 @@ pub fn of(plan: Plan, users: [List<Size>], timings: [Timing]) -> Overlap? {
       and query_time.outside_steps(plan) is some(outside)
       and outside >= 0 {
     taken = if result is some(:in_step(_, excess)) { excess } else { 0 }
-    plan.trigger_time() - taken <= outside - timing.all_never_read(plan, users)
+    plan.trigger_time() - taken <= outside - timing_rules.all_never_read(plan, users)
   }
 
   outside = try query_time.outside_steps(plan)
@@ -65,11 +66,11 @@ pub fn of(plan: Plan, users: [List<Size>], timings: [Timing]) -> Overlap? {
 fn never_read_time(plan: Plan, users: [List<Size>]) -> Micros {
   require users.size == plan.nodes.size
 
-  claim result == timing.all_never_read(plan, users)
+  claim result == timing_rules.all_never_read(plan, users)
 
   var time: Micros = 0
   for at, node in plan.nodes {
-    invariant time == range_list(0, at).sum(each => timing.never_read(plan, users, each))
+    invariant time == range_list(0, at).sum(each => timing_rules.never_read(plan, users, each))
 
     if node.role is :cte(_) and not users[at].any(user => plan.nodes[user].step.has_run()) {
       time += node.step.total_time()

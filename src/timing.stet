@@ -1,6 +1,11 @@
 // Separates each step's own time from that of the steps that ran inside it.
 import ./plan { Node, Plan }
 import ./step { Micros, Step }
+import ./timing_rules {
+  all_never_read, could_have_run, could_run, feeds, feeds_parent, is_append_above, is_never_read,
+  nested_part, never_read, parts_cover_all_but_root, reported, shared_part, side_by_side,
+  waited_for,
+}
 
 pub data Timing {
   total: Micros,            // As reported, for all of its loops.
@@ -34,18 +39,12 @@ pub fn of(plan: Plan, users: [List<Size>]) -> List<Timing> {
       and timing.in_triggers == 0
   }
 
-  // The own times add up to the first step's, so none is lost or counted twice.
-  claim if is_sequential(plan, users) { sum_of_own(result) == plan.root().total_time() }
-
-  // In any other plan, they're more by just the work that the first step didn't wait for.
-  claim if every node in plan.nodes { not node.step.is_gather() } {
-    sum_of_own(result) == plan.root().total_time() + all_never_read(plan, users)
-  }
-
+  // No time is lost or counted twice. The own times add up to the first step's, and the work that
+  // it didn't wait for.
   claim sum_of_own(result)
     == plan.root().total_time()
       + plan.nodes.sum(node => side_by_side(plan, node))
-      + range_list(0, plan.nodes.size).sum(at => never_read(plan, users, at))
+      + all_never_read(plan, users)
 
   // An input's time comes off its parent, and off no other step. So does that of a SubPlan that no
   // other step ran.
@@ -90,8 +89,6 @@ pub fn of(plan: Plan, users: [List<Size>]) -> List<Timing> {
   }
 
   proof parts_cover_all_but_root(plan, users, plan.nodes.size)
-  proof if every node in plan.nodes { not node.step.is_gather() } { none_is_side_by_side(plan) }
-  proof if is_sequential(plan, users) { waits_for_everything(plan, users) }
   timings
 }
 
@@ -345,10 +342,6 @@ pub spec fn sum_of_own(timings: [Timing]) -> Int {
   timings.sum(timing => timing.total - timing.nested - timing.shared - timing.in_triggers)
 }
 
-spec fn reported(node: Node) -> Int {
-  if node.step.actual is some(run) and run.time is some(time) { time * run.loops } else { 0 }
-}
-
 // All of the time is charged, once, and nothing else changes.
 spec fn is_charged(before: [Timing], after: [Timing], payers: [Size], time: Int) -> Bool {
   after.size == before.size
@@ -396,76 +389,6 @@ spec fn charged_in(plan: Plan, users: [List<Size>], at: Int, are_ctes: Bool) -> 
   }
 }
 
-spec fn shared_part(plan: Plan, users: [List<Size>], at: Int) -> Int {
-  node = plan.nodes.get(at) else return 0
-  has_other_user = at < users.size and any user in users[at] { has_run(plan, user) }
-  is_private = node.role is :input or (node.role is :sub_plan(_) and not has_other_user)
-  if is_private { 0 } else { reported(node) }
-}
-
-spec fn nested_part(plan: Plan, users: [List<Size>], at: Int) -> Int {
-  node = plan.nodes.get(at) else return 0
-  if node.parent is none { 0 } else { reported(node) - shared_part(plan, users, at) }
-}
-
-// Each of a Gather's loops waits for one process. This is the time of the others.
-spec fn side_by_side(plan: Plan, node: Node) -> Int {
-  parent = node.parent else return 0
-  if parent >= plan.nodes.size or node.role is not :input { return 0 }
-
-  gather = plan.nodes[parent].step
-  run = node.step.actual else return 0
-  is_gather = gather.operation is "Gather" | "Gather Merge"
-  if is_gather { (run.time else 0) * max(run.loops - gather.loops(), 0) } else { 0 }
-}
-
-// The time that a step waited for those before `end` that are directly under it.
-spec fn waited_for(plan: Plan, users: [List<Size>], at: Int, end: Int) -> Int {
-  range_list(0, end).sum(child => waited_for_one(plan, users, at, child))
-}
-
-spec fn waited_for_one(plan: Plan, users: [List<Size>], at: Int, child: Int) -> Int {
-  node = plan.nodes.get(child) else return 0
-  is_child = node.parent is some(parent) and parent == at
-  if is_child { nested_part(plan, users, child) - side_by_side(plan, node) } else { 0 }
-}
-
-spec fn has_run(plan: Plan, at: Int) -> Bool {
-  0 <= at < plan.nodes.size and plan.nodes[at].step.actual is some(run) and run.loops > 0
-}
-
-spec fn is_never_read(plan: Plan, users: [List<Size>], at: Int) -> Bool {
-  0 <= at < min(plan.nodes.size, users.size)
-    and plan.nodes[at].role is :cte(_)
-    and every user in users[at] { not has_run(plan, user) }
-}
-
-pub spec fn never_read(plan: Plan, users: [List<Size>], at: Int) -> Int {
-  if is_never_read(plan, users, at) { reported(plan.nodes[at]) } else { 0 }
-}
-
-pub spec fn all_never_read(plan: Plan, users: [List<Size>]) -> Int {
-  range_list(0, plan.nodes.size).sum(at => never_read(plan, users, at))
-}
-
-// Whether the step at `at` is `top`, or its rows reach `top`.
-spec fn feeds(plan: Plan, at: Size, top: Size) -> Bool {
-  decreases at
-
-  if at == top { return true }
-  node = plan.nodes.get(at) else return false
-  node.role is :input and node.parent is some(parent) and feeds(plan, parent, top)
-}
-
-// The time of the steps before `end` that could have run inside the one at `at`.
-spec fn could_have_run(plan: Plan, users: [List<Size>], at: Size, end: Int) -> Int {
-  range_list(0, end).sum(shared => if could_run(plan, users, at, shared) {
-    shared_part(plan, users, shared)
-  } else {
-    0
-  })
-}
-
 spec fn could_have_run_in(
   plan: Plan,
   users: [List<Size>],
@@ -479,49 +402,6 @@ spec fn could_have_run_in(
     } else {
       0
     })
-}
-
-// A CTE runs in a scan of it that ran, and a SubPlan in its parent or another user. An InitPlan
-// runs in a step that used it, in an Append that a user feeds, in a Gather, or in the step that
-// it's printed under or one that feeds that.
-spec fn could_run(plan: Plan, users: [List<Size>], at: Size, shared: Int) -> Bool {
-  if not 0 <= shared < min(plan.nodes.size, users.size) or at >= plan.nodes.size { return false }
-
-  is_user = users[shared].has(at) and has_run(plan, at)
-  match plan.nodes[shared].role {
-    :input => false
-    :sub_plan(_) => is_user or plan.nodes[shared].parent == at
-    :cte(_) => is_user
-    :init_plan(_) => is_user
-      or is_append_above(plan, users[shared], at)
-      or plan.nodes[at].step.is_gather()
-      or (plan.nodes[shared].parent is some(owner) and feeds(plan, at, owner))
-  }
-}
-
-spec fn is_append_above(plan: Plan, users: [Size], at: Size) -> Bool {
-  at < plan.nodes.size
-    and plan.nodes[at].step.operation.contains("Append")
-    and any user in users { feeds(plan, user, at) }
-}
-
-proof fn parts_cover_all_but_root(plan: Plan, users: [List<Size>], end: Int) {
-  require 0 < end <= plan.nodes.size
-  claim plan.nodes[..end].sum(reported)
-      - range_list(0, end).sum(at => nested_part(plan, users, at))
-      - range_list(0, end).sum(at => shared_part(plan, users, at))
-    == reported(plan.nodes[0])
-  decreases end
-
-  if end > 1 { parts_cover_all_but_root(plan, users, end - 1) }
-}
-
-proof fn feeds_parent(plan: Plan, at: Size, top: Size) {
-  require feeds(plan, at, top) and top < plan.nodes.size and plan.nodes[top].role is :input
-  claim if plan.nodes[top].parent is some(parent) { feeds(plan, at, parent) }
-  decreases at
-
-  if at != top and plan.nodes[at].parent is some(parent) { feeds_parent(plan, parent, top) }
 }
 
 proof fn turns_cover_all(plan: Plan, users: [List<Size>], end: Int) {
@@ -543,26 +423,4 @@ proof fn turns_cover_step(plan: Plan, users: [List<Size>], at: Size, end: Int) {
   decreases end
 
   if end > 0 { turns_cover_step(plan, users, at, end - 1) }
-}
-
-proof fn none_is_side_by_side(plan: Plan) {
-  require every node in plan.nodes { not node.step.is_gather() }
-  claim plan.nodes.sum(node => side_by_side(plan, node)) == 0
-}
-
-proof fn waits_for_everything(plan: Plan, users: [List<Size>]) {
-  require is_sequential(plan, users)
-  claim plan.nodes.sum(node => side_by_side(plan, node)) == 0
-  claim range_list(0, plan.nodes.size).sum(at => never_read(plan, users, at)) == 0
-}
-
-// Whether every step ran inside the first, one at a time: none ran in parallel, and each CTE was
-// read.
-spec fn is_sequential(plan: Plan, users: [List<Size>]) -> Bool {
-  users.size == plan.nodes.size and every at, node in plan.nodes {
-    not node.step.is_gather()
-      and if node.role is :cte(_) {
-        any user in users[at] { user < plan.nodes.size and plan.nodes[user].step.has_run() }
-      }
-  }
 }
