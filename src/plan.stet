@@ -164,6 +164,11 @@ pub fn Plan.inputs(self, at: Size) -> List<Size> {
   @nodes[at].children.filter(child => @nodes[child].role is :input)
 }
 
+// Those of these steps that ran, in the same order.
+pub fn Plan.that_ran(self, steps: [Size]) -> List<Size> {
+  steps.filter(at => @nodes[at].step.has_run())
+}
+
 // The first step that has too few inputs, which shows that a step has been lost.
 pub fn Plan.step_lacking_input(self) -> Size? {
   claim (result is none) == @has_all_inputs()
