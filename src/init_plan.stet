@@ -46,6 +46,7 @@ fn can_evaluate(step: Step) -> Bool {
 }
 
 // The Appends that get rows from these users, as far up as the step that the InitPlan is under.
+// An extension's counts too, since one is only chosen if its own times show that it waited.
 fn appends_above(plan: Plan, users: [Size], owner: Size) -> List<Size> {
   claim every at in result { is_append_above(plan, users, at) }
 
@@ -61,7 +62,7 @@ fn appends_above(plan: Plan, users: [Size], owner: Size) -> List<Size> {
       at = plan.nodes[at].parent else panic("a user is under the owner")
       if seen.has(at) { break }
       seen.add(at)
-      if plan.nodes[at].step.operation.contains("Append") { appends.push(at) }
+      if plan.nodes[at].step.is_any_append() { appends.push(at) }
     }
   }
 
@@ -75,7 +76,7 @@ pub fn delays(plan: Plan) -> List<Micros> { List.filled_by(plan.nodes.size, at =
 fn delay(plan: Plan, at: Size) -> Micros {
   step = plan.nodes[at].step
   var left = step.startup_time()
-  if not step.operation.contains("Append") { return left }
+  if not step.is_any_append() { return left }
 
   for input in plan.inputs(at) {
     left -= plan.nodes[input].step.startup_time()

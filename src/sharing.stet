@@ -62,11 +62,11 @@ fn sub_plan_users(plan: Plan, conditions: Map<Text, List<Size>>, at: Size) -> Li
   if not named.is_empty() { return named.filter(user => user > at) }
 
   // So it's for a column, which a scan works out once for each row. Any more loops than that were
-  // for the other partitions.
+  // for the other partitions. Nothing in the report can confirm that, so it's only assumed under
+  // PostgreSQL's own Appends.
   scan = plan.nodes[owner].step
   most_rows = ((scan.actual?.rows else 0.0) + 0.5) * F64(scan.loops())
-  is_partition =
-    scan.table_name() is not none and plan.nodes[above].step.operation.ends_with("Append")
+  is_partition = scan.table_name() is not none and plan.nodes[above].step.is_built_in_append()
   if not is_partition or F64(node.step.loops()) <= most_rows { return [] }
   plan.inputs(above).filter(user => user > owner)
 }

@@ -97,6 +97,12 @@ pub fn Step.changes_table(self) -> Bool { @operation is "Insert" | "Update" | "D
 // Whether its input runs in several processes at once.
 pub fn Step.is_gather(self) -> Bool { @operation == "Gather" or @operation == "Gather Merge" }
 
+// Whether it's one of PostgreSQL's own Appends.
+pub fn Step.is_built_in_append(self) -> Bool { @operation.ends_with("Append") }
+
+// This also takes in an extension's, such as "Custom Scan (ChunkAppend)".
+pub fn Step.is_any_append(self) -> Bool { @operation.contains("Append") }
+
 // The title without its index and alias.
 pub fn Step.short_title(self) -> Text {
   if @target is some(target) { "{@operation} on {target}" } else { @operation }
