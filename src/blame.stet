@@ -9,6 +9,9 @@ pub type Miss = Int where -1_000_000_000_000_000 <= it <= 1_000_000_000_000_000
 pub const tenfold = 10_000_000_000_000
 pub const twofold = 3_010_299_956_639
 
+// Any more than this is a bad estimate.
+pub const largest_close_miss = tenfold - 1
+
 // Each Miss is rounded, so a sum of them can be this far out. One row in 100 billion is more.
 const rounding = 10
 
@@ -33,7 +36,7 @@ fn distance(fewer: F64, more: F64) -> Miss {
   claim result >= 0 and (result >= tenfold) == (more >= 10.0 * fewer)
 
   miss = ((more / fewer).log10() * F64(tenfold)).round().to_int() else panic("the ratio is finite")
-  Miss(if more >= 10.0 * fewer { max(miss, tenfold) } else { miss.clamp(0, tenfold - 1) })
+  Miss(if more >= 10.0 * fewer { max(miss, tenfold) } else { miss.clamp(0, largest_close_miss) })
 }
 
 // It's only for showing, so it goes by six places.

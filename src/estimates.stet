@@ -25,6 +25,13 @@ pub data Estimate {
   opposite_input: Size?,  // An anti join's searched side, if that's badly out the other way.
 }
 
+// Why a step isn't blamed, however far out it is.
+table Excuse    | verdict: Verdict {
+  stopped_early | :stopped_early
+  reread        | :reread
+  by_an_input   | :inherited
+}
+
 type Handling =
   | estimates    // It filters, joins, groups or makes rows, and the planner guesses how many.
   | passes_on    // It hands on its inputs' rows, so it has no guess of its own to get wrong.
@@ -178,15 +185,17 @@ fn estimate_of(
   empty_input = empties.min_by(input => (may_have_stopped[input], misses[input] else 0))
   opposite_input = opposite_input_of(plan, at, misses, feeders, may_have_stopped)
 
-  is_excused = empty_input is not none or opposite_input is not none
-  verdict = judge(
-    step,
-    misses[at],
-    input_misses,
-    may_have_stopped[at],
-    reread.explains(plan, at),
-    is_excused,
-  )
+  excuse: Excuse? = if miss < 0 and may_have_stopped[at] {
+    :stopped_early
+  } else if reread.explains(plan, at) {
+    :reread
+  } else if empty_input is not none or opposite_input is not none {
+    :by_an_input
+  } else {
+    none
+  }
+
+  verdict = judge(step, misses[at], input_misses, excuse)
   prove if source_rules.begins_at(plan, at) and stop_rules.are_stops(plan, may_have_stopped) {
     verdict is :source
   } by {
@@ -207,19 +216,10 @@ spec fn are_misses(plan: Plan, misses: [Miss?]) -> Bool {
     and every at, node in plan.nodes { (misses[at] else 0) == source_rules.miss(node.step) }
 }
 
-fn judge(
-  step: Step,
-  measured: Miss?,
-  inputs: [Miss],
-  may_have_stopped: Bool,
-  may_be_reread: Bool,
-  is_excused: Bool,
-) -> Verdict {
+fn judge(step: Step, measured: Miss?, inputs: [Miss], excuse: Excuse?) -> Verdict {
   miss = measured else return :unknown
   if not blame.is_bad(miss) { return :close }
-  if miss < 0 and may_have_stopped { return :stopped_early }
-  if may_be_reread { return :reread }
-  if is_excused { return :inherited }
+  if excuse is some(reason) { return reason.verdict }
 
   is_source = handling(step.operation) is :estimates and blame.is_source(miss, inputs)
   if is_source { :source } else { :inherited }
@@ -373,7 +373,7 @@ fn looked_through(plan: Plan, feeders: [List<Size>], steps: [Size]) -> List<Size
 
 // Follows an inherited error down to the first step that didn't inherit it. That's a source, unless
 // the error built up from smaller ones, or began at an empty step that expected few rows.
-pub fn origin(estimates: [Estimate], start: Size) -> Size {
+pub fn root_cause(estimates: [Estimate], start: Size) -> Size {
   var at = start
   while estimates[at].verdict is :inherited { at = culprit(estimates, estimates[at]) else break }
   at
@@ -396,13 +396,14 @@ fn culprit(estimates: [Estimate], estimate: Estimate) -> Size? {
   empty
 }
 
-// A step that may have been reread comes after those that are surely ten times out.
 fn worst(estimates: [Estimate], steps: [Size]) -> Size? {
-  steps.min_by(at => if estimates[at].verdict is :reread {
-    1 - blame.tenfold
-  } else {
-    -estimates[at].miss.abs()
-  })
+  steps.min_by(at => -estimates[at].known_error())
+}
+
+// A step that may have been reread isn't known to be ten times out, so it comes after those that
+// are.
+fn Estimate.known_error(self) -> Int {
+  if @verdict is :reread { blame.largest_close_miss } else { @miss.abs() }
 }
 
 // The steps where bad estimates began, the deepest first, and the worst first at each depth.

@@ -11,7 +11,7 @@ test "an error is traced past the steps that inherit it, and a loop's inner side
             ->  Index Scan using i on b | 2 2 0.01 20000
     """
   expect verdicts(text) == [:inherited, :inherited, :source, :close]
-  expect origin(estimates_of(text), 0) == 2
+  expect root_cause(estimates_of(text), 0) == 2
 }
 
 test "sources are listed deepest first, and then worst first" {
@@ -27,7 +27,7 @@ test "sources are listed deepest first, and then worst first" {
 
 test "an error that built up from smaller ones has no source" {
   text = "Hash Join | 10 250\n  ->  Seq Scan on a | 10 40\n  ->  Seq Scan on b | 10 60"
-  expect verdicts(text) == [:inherited, :close, :close] and origin(estimates_of(text), 0) == 2
+  expect verdicts(text) == [:inherited, :close, :close] and root_cause(estimates_of(text), 0) == 2
 }
 
 test "an error that an aggregate absorbs doesn't excuse the join above it" {
@@ -52,7 +52,7 @@ test "a CTE Scan inherits from its CTE" {
       ->  Hash | 10 9000
             ->  CTE Scan on c | 10 9000
     """
-  expect sources_of(text) == [1] and origin(estimates_of(text), 0) == 1
+  expect sources_of(text) == [1] and root_cause(estimates_of(text), 0) == 1
 }
 
 test "a WorkTable Scan inherits from the start of its recursion" {
@@ -88,12 +88,13 @@ test "a merge join that rereads a sort is blamed, and the sort isn't" {
 
 test "a step that never ran isn't blamed, and nor is the Append that skipped it" {
   text = "Append | 9010 10\n  ->  Seq Scan on a | 9000 never\n  ->  Seq Scan on b | 10 10"
-  expect verdicts(text) == [:inherited, :unknown, :close] and origin(estimates_of(text), 0) == 0
+  expect verdicts(text) == [:inherited, :unknown, :close] and root_cause(estimates_of(text), 0) == 0
 }
 
 test "a step that isn't a join is only excused if all of its inputs are empty" {
   union = "Recursive Union | 900 0\n  ->  Seq Scan on a | 1 0\n  ->  WorkTable Scan on t | 10 0"
-  expect verdicts(union) == [:inherited, :close, :inherited] and origin(estimates_of(union), 0) == 1
+  expect verdicts(union) == [:inherited, :close, :inherited]
+    and root_cause(estimates_of(union), 0) == 1
   expect sources_of("SetOp Except | 900 5\n  ->  Result | 5 5\n  ->  Result | 1 0") == [0]
   expect sources_of("Result | 900 0\n  ->  Seq Scan on a | 900 never") == [0]
 }
@@ -113,8 +114,8 @@ test "an outer join's empty side doesn't excuse too many rows, or hide its other
   expect sources_of("Hash Left Join | 5 500\n  ->  Seq Scan on a | 500 500{empty}") == [0]
 
   short = estimates_of("Hash Left Join | 5000 10\n  ->  Seq Scan on a | 5000 10{empty}")
-  expect origin(short, 0) == 1
-  expect origin(estimates_of("Hash Left Join | 5000 10\n  ->  Seq Scan on a | 11 10{empty}"), 0)
+  expect root_cause(short, 0) == 1
+  expect root_cause(estimates_of("Hash Left Join | 5000 10\n  ->  Seq Scan on a | 11 10{empty}"), 0)
     == 3
 }
 
@@ -125,7 +126,7 @@ test "of two empty sides, the one that wasn't only stopped is named" {
       ->  Hash | 50 0 1 9
             ->  Seq Scan on b | 50 0 1 9
     """
-  expect origin(estimates_of(text), 0) == 3
+  expect root_cause(estimates_of(text), 0) == 3
 }
 
 test "a stopped side that shows no rows doesn't hide the source on the other side" {
@@ -135,7 +136,7 @@ test "a stopped side that shows no rows doesn't hide the source on the other sid
       ->  Index Scan using i on b | 200 0 1 400
     """
   expect verdicts(text) == [:inherited, :source, :stopped_early]
-  expect origin(estimates_of(text), 0) == 1
+  expect root_cause(estimates_of(text), 0) == 1
 }
 
 test "a shortfall is followed past an empty step that only inherits it" {
@@ -147,7 +148,7 @@ test "a shortfall is followed past an empty step that only inherits it" {
                   ->  Seq Scan on b | 5000 2
       ->  Index Scan using j on c | 1800 never
     """
-  expect sources_of(text) == [4] and origin(estimates_of(text), 0) == 4
+  expect sources_of(text) == [4] and root_cause(estimates_of(text), 0) == 4
 }
 
 test "an anti join is only excused by a searched side that's ten times out the other way" {
@@ -160,11 +161,11 @@ test "an anti join is only excused by a searched side that's ten times out the o
 
 test "an anti join still inherits from the side whose rows it keeps" {
   text = "Merge Anti Join | 5 5000\n  ->  Seq Scan on a | 9 9000\n  ->  Seq Scan on b | 40 40"
-  expect sources_of(text) == [1] and origin(estimates_of(text), 0) == 1
+  expect sources_of(text) == [1] and root_cause(estimates_of(text), 0) == 1
 
   // With nothing to keep, it doesn't matter how much it had to search.
   empty = "Hash Right Anti Join | 50 0\n  ->  Seq Scan on b | 5 900\n  ->  Seq Scan on a | 60 0"
-  expect origin(estimates_of(empty), 0) == 2
+  expect root_cause(estimates_of(empty), 0) == 2
 }
 
 test "an anti join's searched side is followed to where its own error began" {
@@ -176,7 +177,7 @@ test "an anti join's searched side is followed to where its own error began" {
                   ->  Index Scan using i on b | 1 0
                   ->  Index Scan using j on c | 4990 never
     """
-  expect sources_of(text) == [] and origin(estimates_of(text), 0) == 4
+  expect sources_of(text) == [] and root_cause(estimates_of(text), 0) == 4
 }
 
 test "one wrong scan is the only source, however many joins pass its error up" (sizes: List<u8>) {
@@ -190,7 +191,7 @@ test "one wrong scan is the only source, however many joins pass its error up" (
   }
 
   text.add("Seq Scan on a | {expected} {actual}")
-  expect sources_of(text) == [sizes.size] and origin(estimates_of(text), 0) == sizes.size
+  expect sources_of(text) == [sizes.size] and root_cause(estimates_of(text), 0) == sizes.size
 }
 
 type Count = Int where 1 <= it <= 1_000_000
@@ -232,7 +233,7 @@ test "only the scan that found nothing can be blamed for it" (expected: Count, a
   while nodes[at].parent is some(parent) {
     at = parent
     if blame.is_bad(judged[at].miss) {
-      expect judged[at].verdict is :inherited and origin(judged, at) == scan
+      expect judged[at].verdict is :inherited and root_cause(judged, at) == scan
     }
   }
 }
@@ -278,6 +279,6 @@ test "a wrong count of what an anti join takes away isn't blamed on the join" (
     expect (judged[0].verdict is :source) == blame.is_bad(judged[0].miss)
   } else {
     expect sources_of(text) == [scan]
-    if blame.is_bad(judged[0].miss) { expect origin(judged, 0) == scan }
+    if blame.is_bad(judged[0].miss) { expect root_cause(judged, 0) == scan }
   }
 }

@@ -233,18 +233,18 @@ fn beginning(found: Analysis, at: Size) -> Str {
 }
 
 fn inheritance(found: Analysis, at: Size) -> Text {
-  origin = estimates.origin(found.estimates, at)
-  if origin == at {
+  cause = estimates.root_cause(found.estimates, at)
+  if cause == at {
     return "It only passes rows on, so it has no estimate of its own."
   }
 
-  name = "step {origin + 1}, {found.plan.nodes[origin].step.short_title()}"
-  match found.estimates[origin].verdict {
+  name = "step {cause + 1}, {found.plan.nodes[cause].step.short_title()}"
+  match found.estimates[cause].verdict {
     :source => "Inherited from {name}."
     :stopped_early => "Inherited from {name}, which may have been stopped early."
     :reread => "Inherited from {name}, which may only have been reread."
     :inherited => "Inherited from {name}, which only passes rows on."
-    :close if found.estimates.any(estimate => estimate.empty_input == origin) =>
+    :close if found.estimates.any(estimate => estimate.empty_input == cause) =>
       "Inherited from {name}, which came up empty."
     :close | :unknown => "Built up from smaller errors, the largest at {name}."
   }

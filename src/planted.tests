@@ -308,12 +308,12 @@ test "an inherited error is traced to the wrong guess, or to a step that was off
     for at, estimate in judged {
       if estimate.verdict is not :inherited { continue }
 
-      origin = estimates.origin(judged, at)
-      Played { op, run } = plan.steps[origin]
-      is_stopped = run.may_stop and judged[origin].verdict is :stopped_early
+      cause = estimates.root_cause(judged, at)
+      Played { op, run } = plan.steps[cause]
+      is_stopped = run.may_stop and judged[cause].verdict is :stopped_early
 
       // An empty lookup, or a stop, can add to what a Limit or a grouping left of the error.
-      is_built_up = judged[origin].verdict is :close and judged[origin].miss != 0
+      is_built_up = judged[cause].verdict is :close and judged[cause].miss != 0
       plan.expect_of(
         at,
         op.is_planted or op.is_parameter or op.rows == 0 or is_stopped or is_built_up,
