@@ -3,7 +3,7 @@ import ./analysis { Analysis }
 import ./blame
 import ./estimates
 import ./numbers { count, ms }
-import ./plan { Node, Plan }
+import ./plan { Plan }
 import ./query_time
 import ./step { Step }
 import ./timing
@@ -133,8 +133,8 @@ fn gather_above(plan: Plan, start: Size) -> Size? {
 // The planner shares out its estimates among all the workers that it planned.
 fn workers_line(plan: Plan, at: Size) -> Line? {
   gather = plan.nodes[try gather_above(plan, at)]
-  planned = try worker_count(gather, "Workers Planned: ")
-  launched = try worker_count(gather, "Workers Launched: ")
+  planned = try gather.detail("Workers Planned: ")?.to_int()
+  launched = try gather.detail("Workers Launched: ")?.to_int()
   if not gather.step.has_run() or launched >= planned { return none }
 
   shortfall = match (launched, planned) {
@@ -144,11 +144,6 @@ fn workers_line(plan: Plan, at: Size) -> Line? {
   }
 
   Line { text: "{shortfall}, so each process may have had more rows than expected." }
-}
-
-fn worker_count(gather: Node, label: Str) -> Int? {
-  line = try gather.details.first_where(detail => detail.starts_with(label))
-  line.trim_prefix(label).to_int()
 }
 
 fn mismatch_line(found: Analysis, at: Size) -> Line {

@@ -49,9 +49,7 @@ pub fn of(plan: Plan, users: [List<Size>], timings: [Timing]) -> Overlap? {
     if is_changer(node) { changers.push(at) }
   }
 
-  // A CTE that's never read ran after the first step, so it isn't in that step's time.
-  unread = if changers.size > 1 { 0 } else { never_read_time(plan, users) }
-  excess = plan.trigger_time() - (outside - unread)
+  excess = plan.trigger_time() - (outside - late_step_time(plan, users, changers))
   if excess <= 0 { return none }
 
   // A constraint's trigger always runs after the steps.
@@ -60,6 +58,14 @@ pub fn of(plan: Plan, users: [List<Size>], timings: [Timing]) -> Overlap? {
   in_steps = changers.sum(at => max(timings[at].own(), 0))
   if excess > min(in_triggers, in_steps) { return :unexplained(excess) }
   if changers is [at] { :in_step(at, excess) } else { :in_several(excess) }
+}
+
+// How much of the time outside the first step is known to be another step's. A CTE that's never
+// read runs then, and its time has to count if an exact excess is to come off it. With several
+// steps that change tables nothing comes off, and the panels only say how much is counted twice
+// at least, going by the first step's time.
+fn late_step_time(plan: Plan, users: [List<Size>], changers: [Size]) -> Micros {
+  if changers.size > 1 { 0 } else { never_read_time(plan, users) }
 }
 
 // The time of the CTEs that no step read.

@@ -29,6 +29,11 @@ pub data Node {
   details: List<Text> = [],  // The lines under it, such as "Filter: (id > 5)".
 }
 
+// What its first detail with this label says, as "2" is for "Workers Planned: ".
+pub fn Node.detail(self, label: Str) -> Str? {
+  (try @details.first_where(line => line.starts_with(label))).trim_prefix(label)
+}
+
 pub spec fn Node.is_input_of(self, at: Int) -> Bool {
   @role is :input and @parent is some(parent) and parent == at
 }

@@ -50,10 +50,7 @@ fn matches(join: Node) -> F64? {
 }
 
 // A report leaves the line out if no row was removed.
-fn removed(join: Node, label: Str) -> F64 {
-  line = join.details.first_where(detail => detail.starts_with(label)) else return 0.0
-  line.trim_prefix(label).to_float() else 0.0
-}
+fn removed(join: Node, label: Str) -> F64 { join.detail(label)?.to_float() else 0.0 }
 
 // Whether it's a merge join's second input, or feeds a Result that is.
 pub spec fn is_on_inner_side(plan: Plan, at: Size) -> Bool {

@@ -164,6 +164,12 @@ test "if several steps could have fired a trigger, its time is in both, and the 
   expect selection_of(text.replace(too_little.0, too_little.1), "").contains("!")
 }
 
+test "if several steps change tables, what's counted twice goes by the first step's time alone" {
+  steps = "Update on a | 0 0 30\n  CTE unread\n    ->  Delete on b | 0 0 10"
+  expect screen_of("{steps}\n{audit}\nExecution Time: 75.000 ms", "s")
+    .contains("At least 5.000 ms is counted in both")
+}
+
 test "triggers that took longer than the query are flagged, and shown as reported" {
   text = with_both.replace("100.500", "69.999")
   expect selection_of(text, "").contains(" ! orders")
