@@ -6,6 +6,7 @@ import ./library { Library }
 import ./look
 import ./numbers
 import ./queries { Flip, Part, Query }
+import ./widgets { figure, ranked_list }
 
 // The name of the lower panel's list.
 pub const part_list = "shapes of query"
@@ -20,33 +21,11 @@ const query_columns = [
 ]
 
 pub fn show(edit app: App, library: Library, takes_focus: Bool) {
-  query_list(edit app, library, takes_focus)
-  if app.item() is some(at) { part_panel(edit app, library, at, takes_focus) }
-}
-
-fn query_list(edit app: App, library: Library, takes_focus: Bool) {
-  title = if app.filter.is_blank() {
-    "Queries, by total time"
-  } else {
-    "{app.listed.size} of {library.queries.size} queries use a table like \"{app.filter}\""
-  }
-
-  ui.panel(title, height: :fill, padding: (1, 0), () => {
-    if app.listed.is_empty() {
-      return ui.text("No plan uses such a table.", style: look.faint)
-    }
-
-    row = ui.table_list(
-      "queries",
-      query_columns,
-      app.listed.size,
-      app.row,
-      takes_focus,
-      (at, column) => { query_cell(library, library.queries[app.listed[at]], column) },
-    )
-
-    app.select_row(row)
+  ranked_list(edit app, library.queries.size, query_columns, :fill, takes_focus, (at, column) => {
+    query_cell(library, library.queries[at], column)
   })
+
+  if app.item() is some(at) { part_panel(edit app, library, at, takes_focus) }
 }
 
 fn query_cell(library: Library, query: Query, column: Size) {
@@ -64,8 +43,6 @@ fn query_cell(library: Library, query: Query, column: Size) {
     else => sql_label(query)
   }
 }
-
-fn figure(text: Text?) { ui.label(text else look.blank, align: :right) }
 
 // They take no room unless some row has them, since the SQL needs all that it can get.
 fn marks(query: Query) -> List<Run> {

@@ -7,6 +7,7 @@ import ./library { Library, matches }
 import ./look
 import ./numbers
 import ./sql
+import ./widgets { figure, ranked_list }
 
 const bar_width = 6
 
@@ -19,50 +20,18 @@ const shape_columns = [
   ui.TableColumn { title: "Tables and first step" },
 ]
 
-const plan_columns = [
-  ui.TableColumn { title: "Total ms", width: :fit, align: :right },
-  ui.TableColumn { title: "", width: :fixed(2) },
-  ui.TableColumn { title: "File" },
-  ui.TableColumn { title: "Slowest step" },
-]
-
-// These take their place if any plan of the shape has SQL.
-const plan_columns_with_sql = [
-  ui.TableColumn { title: "Total ms", width: :fit, align: :right },
-  ui.TableColumn { title: "", width: :fixed(2) },
-  ui.TableColumn { title: "File", width: :at_most(32) },
-  ui.TableColumn { title: "Slowest step", width: :weighted(2) },
-  ui.TableColumn { title: "SQL", width: :weighted(3) },
-]
-
 pub fn show(edit app: App, library: Library, takes_focus: Bool) {
-  shape_list(edit app, library, takes_focus)
+  filter = copy app.filter
+  ranked_list(
+    edit app,
+    library.shapes.size,
+    shape_columns,
+    :weighted(3),
+    takes_focus,
+    (at, column) => { shape_cell(library, at, column, filter) },
+  )
+
   if app.item() is some(shape) { plan_list(edit app, library, shape, takes_focus) }
-}
-
-fn shape_list(edit app: App, library: Library, takes_focus: Bool) {
-  title = if app.filter.is_blank() {
-    "Shapes, by total time"
-  } else {
-    "{app.listed.size} of {library.shapes.size} shapes use a table like \"{app.filter}\""
-  }
-
-  ui.panel(title, height: :weighted(3), padding: (1, 0), () => {
-    if app.listed.is_empty() {
-      return ui.text("No plan uses such a table.", style: look.faint)
-    }
-
-    row = ui.table_list(
-      "shapes",
-      shape_columns,
-      app.listed.size,
-      app.row,
-      takes_focus,
-      (at, column) => { shape_cell(library, app.listed[at], column, app.filter) },
-    )
-
-    app.select_row(row)
-  })
 }
 
 fn shape_cell(library: Library, at: Size, column: Size, filter: Str) {
@@ -71,13 +40,10 @@ fn shape_cell(library: Library, at: Size, column: Size, filter: Str) {
   time = shape.group.total_time
   match column {
     0 => ui.label("{at + 1}", style: look.faint, align: :right)
-    1 => ui.label(
-      if slowest.total_time() is none { look.blank } else { numbers.ms(time) },
-      align: :right,
-    )
+    1 => figure(if slowest.total_time() is none { none } else { numbers.ms(time) })
     2 if slowest.total_time() is none => ui.label("")
     2 => ui.label(numbers.share(time, library.total_time, bar_width), style: look.time)
-    3 => ui.label(shape.group.members.size.with_commas(), align: :right)
+    3 => figure(shape.group.members.size.with_commas())
     4 => marks(shape.has_bad_estimate, shape.adds_up)
     else => tables_cell(shape.tables, slowest.root().operation, filter)
   }
@@ -111,7 +77,7 @@ fn marks(has_bad_estimate: Bool, adds_up: Bool) {
 
 fn plan_list(edit app: App, library: Library, shape: Size, takes_focus: Bool) {
   count = library.shapes[shape].group.members.size
-  columns = if library.shapes[shape].has_sql { plan_columns_with_sql[..] } else { plan_columns[..] }
+  columns = plan_columns(library.shapes[shape].has_sql)
   ui.panel("Plans of shape {shape + 1}", height: :weighted(2), padding: (1, 0), () => {
     member = ui.table_list("plans", columns, count, app.member, takes_focus, (at, column) => {
       plan_cell(library.plan(shape, at), column)
@@ -121,9 +87,24 @@ fn plan_list(edit app: App, library: Library, shape: Size, takes_focus: Bool) {
   })
 }
 
+// There's only a column for SQL if some plan of the shape has any, and the others then make room.
+fn plan_columns(has_sql: Bool) -> List<ui.TableColumn> {
+  var columns: List<ui.TableColumn> = [
+    ui.TableColumn { title: "Total ms", width: :fit, align: :right },
+    ui.TableColumn { title: "", width: :fixed(2) },
+    ui.TableColumn { title: "File", width: if has_sql { :at_most(32) } else { :fill } },
+    ui.TableColumn { title: "Slowest step", width: if has_sql { :weighted(2) } else { :fill } },
+  ]
+  if has_sql {
+    columns.push(ui.TableColumn { title: "SQL", width: :weighted(3) })
+  }
+
+  columns
+}
+
 fn plan_cell(found: Analysis, column: Size) {
   match column {
-    0 => ui.label(found.plan.total_time().map(numbers.ms) else look.blank, align: :right)
+    0 => figure(found.plan.total_time().map(numbers.ms))
     1 => marks(found.has_bad_estimate(), found.adds_up())
     2 => ui.label(found.name)
     3 => ui.label(found.slowest_row().map(row => found.plan.short_title(row)) else look.blank)

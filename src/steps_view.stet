@@ -9,6 +9,7 @@ import ./library { Library, matches }
 import ./look
 import ./numbers
 import ./plan { Plan, Row }
+import ./widgets { figure }
 
 const bar_width = 8
 
@@ -157,8 +158,6 @@ fn trigger_cell(found: Analysis, at: Size, column: Column) {
     :flag | :share | :expected | :actual | :miss => ui.label("")
   }
 }
-
-fn figure(text: Text?) { ui.label(text else look.blank, align: :right) }
 
 fn miss_cell(estimate: Estimate) {
   miss = "{if estimate.miss > 0 { "↑" } else { "↓" }}{numbers.factor(estimate.miss)}"
