@@ -3,7 +3,7 @@ import unicode
 import ./analysis { Analysis }
 import ./folder { Contents, Skipped }
 import ./plan { Plan, is_ascending }
-import ./queries { Query }
+import ./queries { Query, ShapedPlan }
 import ./shapes { Group, Member }
 import ./step { Micros }
 
@@ -123,7 +123,7 @@ pub fn Library.new(take contents: Contents) -> Library {
 
   total_time = groups.sum(group => group.total_time)
   described = groups.map(group => describe(group, plans))
-  members = query_members(groups)
+  members = shaped_plans(groups)
   by_query = queries.ranked(members, plans)
   prove every at in 0..plans.size {
     any query in by_query { query.has_plan(at) }
@@ -136,30 +136,30 @@ pub fn Library.new(take contents: Contents) -> Library {
 }
 
 // The shapes' plans, back in order of file and line.
-fn query_members(groups: [Group]) -> List<queries.Member> {
+fn shaped_plans(groups: [Group]) -> List<ShapedPlan> {
   claim every at, group in groups {
-    every member in group.members { result.has(query_member(member, at)) }
+    every member in group.members { result.has(shaped_plan(member, at)) }
   }
 
   claim every each in result {
     each.shape < groups.size
-      and any member in groups[each.shape].members { each == query_member(member, each.shape) }
+      and any member in groups[each.shape].members { each == shaped_plan(member, each.shape) }
   }
 
   claim result.sum(each => each.time)
     == groups.sum(group => group.members.sum(member => member.time))
 
-  var all = List<queries.Member>()
+  var all = List<ShapedPlan>()
   for at, group in groups {
-    all.append(group.members.map(member => query_member(member, at)))
+    all.append(group.members.map(member => shaped_plan(member, at)))
   }
 
   all.sort_by_int(each => each.position)
   all
 }
 
-fn query_member(member: Member, shape: Size) -> queries.Member {
-  queries.Member { position: member.position, shape, time: member.time }
+fn shaped_plan(member: Member, shape: Size) -> ShapedPlan {
+  ShapedPlan { position: member.position, shape, time: member.time }
 }
 
 fn describe(group: Group, plans: [Analysis]) -> Shape {

@@ -5,12 +5,12 @@ import ./step { Micros }
 
 // A plan's position among all the plans, and its shape's among the shapes. One that wasn't timed
 // counts as taking no time.
-pub data Member { position: Size, shape: Size, time: Micros }
+pub data ShapedPlan { position: Size, shape: Size, time: Micros }
 
 // A query's plans of one shape.
 pub data Part {
   shape: Size,
-  members: List<Member>,  // The slowest is first.
+  members: List<ShapedPlan>,  // The slowest is first.
   total_time: Micros,
   median: Micros?,        // It's none if none of them was timed.
   logged: (Text, Text)?,  // The earliest and the latest time.
@@ -35,7 +35,7 @@ pub spec fn Query.has_plan(self, position: Int) -> Bool {
   any part in @parts { part.members.any(member => member.position == position) }
 }
 
-spec fn Query.holds_only(self, members: [Member], plans: [Analysis]) -> Bool {
+spec fn Query.holds_only(self, members: [ShapedPlan], plans: [Analysis]) -> Bool {
   every part in @parts {
     every member in part.members {
       members.has(member)
@@ -47,7 +47,7 @@ spec fn Query.holds_only(self, members: [Member], plans: [Analysis]) -> Bool {
 }
 
 // Queries, parts and members that tie stay in the order that they came in.
-pub fn ranked(members: [Member], plans: [Analysis]) -> List<Query> {
+pub fn ranked(members: [ShapedPlan], plans: [Analysis]) -> List<Query> {
   proved require every member in members { member.position < plans.size }
 
   // Each plan is under the row that has its key, and no two rows have the same one.
@@ -79,7 +79,7 @@ pub fn ranked(members: [Member], plans: [Analysis]) -> List<Query> {
 
 pub fn key_of(found: Analysis) -> Text? { sql.key(try found.origin.sql) }
 
-fn query_of(key: Text?, members: [Member], plans: [Analysis]) -> Query {
+fn query_of(key: Text?, members: [ShapedPlan], plans: [Analysis]) -> Query {
   claim result.key == key and every member in members { result.has_plan(member.position) }
   claim every part in result.parts {
     every member in part.members { members.has(member) and member.shape == part.shape }
@@ -108,7 +108,7 @@ fn query_of(key: Text?, members: [Member], plans: [Analysis]) -> Query {
   }
 }
 
-fn part_of(shape: Size, members: [Member], plans: [Analysis]) -> Part {
+fn part_of(shape: Size, members: [ShapedPlan], plans: [Analysis]) -> Part {
   claim result.shape == shape and is_permutation(result.members, members)
   claim result.total_time == result.members.sum(member => member.time)
   claim every member in result.members { member.time <= result.members[0].time }

@@ -4,9 +4,9 @@ import ./step { Micros }
 
 // Two plans have the same shape if they do the same operations, nested in the same way, on the same
 // tables and indexes. Aliases, conditions and numbers don't count.
-type Shape = List<Outline>
+type Outline = List<StepOutline>
 
-type Outline { depth: Size, role: RoleKind, operation: Text, target: Text?, index: Text? }
+type StepOutline { depth: Size, role: RoleKind, operation: Text, target: Text?, index: Text? }
 type RoleKind = input | sub_plan | init_plan | cte
 
 // The same rule, as it's seen in two plans.
@@ -26,10 +26,10 @@ spec fn steps_are_alike(a: Node, b: Node) -> Bool {
 }
 
 // What grouping needs to know about a plan. One that wasn't timed counts as taking no time.
-pub type Member { pub readonly position: Size, pub readonly time: Micros, shape: Shape }
+pub type Member { pub readonly position: Size, pub readonly time: Micros, shape: Outline }
 
 pub type Group {
-  shape: Shape,
+  shape: Outline,
   pub readonly members: List<Member>,  // The slowest is first.
   pub readonly total_time: Micros,
 }
@@ -38,14 +38,14 @@ pub type Group {
 pub fn Member.new(position: Size, plan: Plan) -> Member {
   claim result.position == position and result.stands_for(plan)
 
-  Member { position, time: plan.total_time() else 0, shape: plan.nodes.map(outline) }
+  Member { position, time: plan.total_time() else 0, shape: plan.nodes.map(step_outline) }
 }
 
 pub spec fn Member.stands_for(self, plan: Plan) -> Bool {
   opaque
   @time == (plan.total_time() else 0)
     and @shape.size == plan.nodes.size
-    and every at, node in plan.nodes { @shape[at] == outline(node) }
+    and every at, node in plan.nodes { @shape[at] == step_outline(node) }
 }
 
 pub spec fn Member.is_like(self, other: Member) -> Bool { @shape == other.shape }
@@ -55,7 +55,7 @@ pub proof fn same_shape_means_alike(a: Member, of_a: Plan, b: Member, of_b: Plan
   claim a.is_like(b) == are_alike(of_a, of_b)
 }
 
-fn outline(node: Node) -> Outline {
+fn step_outline(node: Node) -> StepOutline {
   role: RoleKind = match node.role {
     :input => :input
     :sub_plan(_) => :sub_plan
@@ -66,7 +66,7 @@ fn outline(node: Node) -> Outline {
   // A subquery or a VALUES list has no name but its alias.
   step = node.step
   target = if step.operation is "Subquery Scan" | "Values Scan" { none } else { step.target }
-  Outline { depth: node.depth, role, operation: step.operation, target, index: step.index }
+  StepOutline { depth: node.depth, role, operation: step.operation, target, index: step.index }
 }
 
 // Groups and members that tie stay in the order that they came in.
@@ -110,7 +110,7 @@ pub fn ranked(members: [Member]) -> List<Group> {
   groups
 }
 
-fn group_of(shape: Shape, alike: [Member]) -> Group {
+fn group_of(shape: Outline, alike: [Member]) -> Group {
   claim result.shape == shape and is_permutation(result.members, alike)
   claim result.total_time == result.members.sum(member => member.time)
 
