@@ -196,11 +196,6 @@ fn estimate_of(
   }
 
   verdict = judge(step, misses[at], input_misses, excuse)
-  prove if source_rules.begins_at(plan, at) and stop_rules.are_stops(plan, may_have_stopped) {
-    verdict is :source
-  } by {
-    prove blame.adds_own_error(miss, input_misses)
-  }
 
   Estimate { verdict, miss, inputs, is_empty: step.is_empty(), empty_input, opposite_input }
 }

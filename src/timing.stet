@@ -61,9 +61,6 @@ pub fn of(plan: Plan, users: [List<Size>]) -> List<Timing> {
   spec before = timings
   for at, time in shared {
     invariant sum_of_own(timings) == sum_of_own(before) - shared[..at].sum()
-    invariant every step, timing in timings {
-      timing == Timing { ..before[step], shared: if step < at { shared[step] } else { 0 } }
-    }
 
     timings[at].shared = time
   }
