@@ -1,53 +1,71 @@
-// Finds the EXPLAIN statements in lines that were typed or pasted, which may also hold other
-// statements, or prose.
+// Lines that were typed or pasted, from the first EXPLAIN on. They may also hold other statements,
+// or prose.
 import ./tokens
 
-// One statement, and where it is in the text.
-pub data Span { start: Size, end: Size, ending: Ending }
+pub type Script {
+  pub readonly text: Text = "",
+  starts: List<Size> = [],  // Where each line's first EXPLAIN is, even if that's inside a string.
+}
 
-pub type Ending =
+// One statement, and where it is in the text.
+type Span { start: Size, end: Size, ending: Ending }
+
+type Ending =
   | finished  // It ends after its semicolon, or at psql's \g.
   | given_up  // Another begins at the start of a line.
   | open      // It runs to the end of the text.
 
-// An EXPLAIN that's inside an earlier statement, as in one of its strings, doesn't begin another.
-pub fn split(text: Str) -> List<Span> {
-  var spans = List<Span>()
-  for start in starts(text) {
-    if start >= (spans.last()?.end else 0) { spans.push(span_at(text, start)) }
-  }
+// The last statement in some part of the text, and the end of the last one that was finished.
+type Reading { last: Span? = none, finished: Size? = none }
 
-  spans
+pub fn Script.new() -> Script { Script {} }
+
+pub fn Script.add_line(edit self, line: Str) {
+  if explain_in(line) is some(at) { @starts.push(@text.size + at) }
+  if @starts.is_empty() { return }
+
+  @text.add(line)
+  @text.push('\n')
 }
 
-// Where the statement that ends the text begins, if there is one and it begins a line.
-pub fn final_start(text: Str, spans: [Span]) -> Size? {
-  last = try spans.last()
-  if last.end < text.size { return none }
-  if last.ending is :finished and begins_line(text, last.start) { return last.start }
+pub fn Script.last_start(self) -> Size? { try @starts.last() }
+
+pub fn Script.drop_before_last_start(edit self) {
+  start = @last_start() else return
+  self = Script { text: @text[start..], starts: [0] }
+}
+
+// Where the statement that runs up to `end` begins, if there is one and it begins a line.
+pub fn Script.start_of_final(self, end: Size) -> Size? {
+  last = try @read_up_to(end).last
+  if last.end < end { return none }
+  if last.ending is :finished and @begins_line(last.start) { return last.start }
 
   // An EXPLAIN in the middle of a line, or a quote that's never closed, may be in prose above the
   // real statement.
-  start = try last.starts(text).last_where(at => begins_line(text, at))
-  if span_at(text, start).end == text.size { start } else { none }
+  start = try @starts.last_where(at => last.start <= at < end and @begins_line(at))
+  if span_at(@text[..end], start).end == end { start } else { none }
 }
 
-// The end of the last statement that was finished, of those above the EXPLAIN at `limit`.
-pub fn last_finished(text: Str, spans: [Span], limit: Size) -> Size? {
-  for _, span in reverse spans {
-    if span.start >= limit { continue }
-    if span.ending is :finished and span.end <= limit { return span.end }
+// The end of the last statement that was finished before `end`.
+pub fn Script.last_finished(self, end: Size) -> Size? { @read_up_to(end).finished }
+
+fn Script.read_up_to(self, end: Size) -> Reading {
+  var reading = Reading {}
+  for at, start in @starts {
+    if start >= end { break }
+
+    is_hidden = start < (reading.last?.end else 0)
+    if is_hidden and reading.last?.ending == :finished { continue }
 
     // An apostrophe in prose can hide a statement, so each one that's hidden is looked at alone.
-    var end = min(span.end, limit)
-    for _, start in reverse span.starts(text[..end])[1..] {
-      hidden = span_at(text[..end], start)
-      if hidden.ending is :finished { return hidden.end }
-      end = start
-    }
+    limit = if is_hidden and @starts.get(at + 1) is some(next) { min(next, end) } else { end }
+    span = span_at(@text[..limit], start)
+    if not is_hidden { reading.last = span }
+    if span.ending is :finished { reading.finished = span.end }
   }
 
-  none
+  reading
 }
 
 fn span_at(text: Str, start: Size) -> Span {
@@ -67,35 +85,8 @@ fn span_at(text: Str, start: Size) -> Span {
   Span { start, end: text.size, ending: :open }
 }
 
-// Its own start, and then each later one that's inside it.
-fn Span.starts(self, text: Str) -> List<Size> {
-  starts(text[@start..min(@end, text.size)]).map(at => @start + at)
-}
-
-// Where each line's first EXPLAIN statement is.
-fn starts(text: Str) -> List<Size> {
-  var found = List<Size>(), line_start = 0
-  for line in text.split('\n') {
-    if explain_in(line) is some(at) { found.push(line_start + at) }
-    line_start += line.size + 1
-  }
-
-  found
-}
-
-// The last of those. It reads back from the end, since the text may be long.
-pub fn last_start(text: Str) -> Size? {
-  var rest = text
-  while rest.cut_last('\n') is (before, some(line)) {
-    if explain_in(line) is some(at) { return before.size + 1 + at }
-    rest = before
-  }
-
-  explain_in(rest)
-}
-
-pub fn begins_line(text: Str, start: Size) -> Bool {
-  (text[..start].cut_last('\n').1 else text[..start]).is_blank()
+pub fn Script.begins_line(self, start: Size) -> Bool {
+  (@text[..start].cut_last('\n').1 else @text[..start]).is_blank()
 }
 
 // Where the line's first EXPLAIN statement begins, after any other statements and comments.

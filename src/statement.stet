@@ -6,11 +6,11 @@
 //     ---------------------------------
 import ./origin { max_sql_bytes }
 import ./prompt { Prompt }
-import ./script { Span }
+import ./script { Script }
 
 // Lines are just kept until a plan comes. They may turn out to hold several statements, or prose.
 pub type Statement {
-  text: Text = "",            // It's empty until a line with an EXPLAIN comes.
+  script: Script = Script.new(),
   replies: List<Size> = [],   // Where an error or a fresh prompt showed that psql had caught up.
   has_backlog: Bool = false,  // Whether one that was too far back to keep is waiting for its plan.
   database: Text?,            // The name in the first line's prompt.
@@ -45,61 +45,60 @@ fn add_line(edit statement: Statement?, line: Str, database: Str?) {
     statement = none
   }
 
-  is_kept = statement?.text.is_empty() == false or script.explain_in(line) is not none
-  if statement is none and is_kept { statement = Statement { database } }
+  if statement is none and script.explain_in(line) is not none {
+    statement = Statement { database }
+  }
+
   edit open = statement else return
   if is_error(line) { open.add_reply() }
-  if is_kept { open.add_line(line) }
+  if open.is_too_long() and is_blank_or_rule(line) { return }
+
+  open.script.add_line(line)
+  if open.is_too_long() { open.shorten() }
 }
 
 fn Statement.add_reply(edit self) {
-  if @replies.last() != @text.size { @replies.push(@text.size) }
+  if @replies.last() != @script.text.size { @replies.push(@script.text.size) }
 }
 
-fn Statement.add_line(edit self, line: Str) {
-  if @text.size > max_sql_bytes and is_blank_or_rule(line) { return }
-
-  @text.add(line)
-  @text.push('\n')
-  if @text.size > max_sql_bytes { @shorten() }
-}
+fn Statement.is_too_long(self) -> Bool { @script.text.size > max_sql_bytes }
 
 // What's too long can't be the plan's SQL, but its last statement still can. If that can't either,
 // its end won't be seen, so it's taken to be finished.
 fn Statement.shorten(edit self) {
-  last = script.last_start(@text) else panic("no line is kept until there's an EXPLAIN")
-  replies: List<Size> = @replies.filter(at => at > last).map(at => at - last)
-  if without_end_rules(@text).size - last > max_sql_bytes or not script.begins_line(@text, last) {
-    self = Statement { has_backlog: replies.is_empty(), database: @database }
-  } else {
-    has_backlog = @is_behind_another(script.split(@text[..last]), last)
-    self = Statement { text: @text[last..], replies, has_backlog, database: @database }
+  start = @script.last_start() else panic("no line is kept until there's an EXPLAIN")
+  if @sql_end() - start > max_sql_bytes or not @script.begins_line(start) {
+    self = Statement { has_backlog: @replies.all(at => at <= start), database: @database }
+    return
   }
+
+  @has_backlog = @is_behind_another(start)
+  @replies = @replies.filter(at => at > start).map(at => at - start)
+  @script.drop_before_last_start()
 }
 
 // The statement that ends where the lines do, if there is one and the next plan is surely its own.
 pub fn Statement.sql(self) -> Text? {
-  text = without_end_rules(@text)
+  text = @script.text[..@sql_end()]
   if not text.ends_with(";") { return none }
 
-  spans = script.split(text)
-  start = try script.final_start(text, spans)
-  if @is_behind_another(spans, start) { none } else { text[start..] }
+  start = try @script.start_of_final(text.size)
+  if @is_behind_another(start) { none } else { text[start..] }
 }
 
 // Whether a statement was finished before the one at `start`, and psql hadn't answered it by then.
 // That happens when several are pasted at once, and the next plan is then the first one's.
-fn Statement.is_behind_another(self, spans: [Span], start: Size) -> Bool {
-  finished = script.last_finished(@text, spans, start)
+fn Statement.is_behind_another(self, start: Size) -> Bool {
+  finished = @script.last_finished(start)
   if finished is none and not @has_backlog { return false }
   not @replies.any(at => (finished else 0) <= at <= start)
 }
 
-// Leaves out the blank lines and rules that come between a statement and its plan.
-fn without_end_rules(text: Str) -> Str {
-  var rest = text
+// Where the lines end, without the blank ones and the rules that come before a plan.
+fn Statement.sql_end(self) -> Size {
+  var rest = @script.text[..]
   while rest.cut_last('\n') is (before, some(line)) and is_blank_or_rule(line) { rest = before }
-  rest.trim_end()
+  rest.trim_end().size
 }
 
 // When psql runs a file, it says where the error is first.
