@@ -12,8 +12,8 @@ pub type DurationLine { text: Str }
 
 const duration_end = " ms  plan:"
 
-pub fn duration_line(line: Str) -> DurationLine? {
-  text = line.trim_end()
+// Takes a line with no spaces at its end.
+pub fn duration_line(text: Str) -> DurationLine? {
   if text.ends_with(duration_end) { DurationLine { text } } else { none }
 }
 
@@ -51,12 +51,12 @@ type QueryText {
 // Takes a line as it was saved, and how far it's indented. Returns true if that shows that the
 // entry until then has no plan to read, because it was cut off or is in another format.
 pub fn follow(edit entry: LogEntry?, line: Str, column: Size) -> Bool {
-  if duration_line(line) is some(first) {
+  if duration_line(line.trim_end()) is some(first) {
     return replace(edit entry, LogEntry { logged_at: find_time(first.text) }) is not none
   }
 
   // A paste may begin here, without the duration line.
-  text = line.trim()
+  text = line.trim_start()
   if text.starts_with("Query Text:") and entry?.body?.is_in_string != true {
     is_second = entry?.body is not none
     logged_at: Text? = if is_second { none } else { entry?.logged_at }
@@ -75,7 +75,7 @@ pub fn follow(edit entry: LogEntry?, line: Str, column: Size) -> Bool {
   if text.is_empty() { return false }
 
   // JSON begins with a brace, and YAML that has no Query Text with "Plan:".
-  if is_log_message(line, column) or text is "\{" | "Plan:" {
+  if is_log_message(line, column) or text.trim_end() is "\{" | "Plan:" {
     entry = none
     return true
   }

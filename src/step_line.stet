@@ -5,6 +5,8 @@ import ./step { Actual, Rows, Step }
 
 // Returns whether the line seems to be a step's, even if it's damaged.
 pub fn has_measurements(line: Str) -> Bool {
+  if not line.has('(') { return false }  // Most lines are asked about, and this settles many.
+
   has_cost(line)
     or ["(actual time=", "(actual rows=", "(never executed)"].any(mark => line.contains(mark))
 }
