@@ -79,7 +79,8 @@ Triggers
 - Triggers are in the report's order. They have no rows or estimates, and ← and → do nothing there. The
   average for one call is rounded to 0.001 ms.
 - The triggers' excess comes off a step that ran. If that step is a CTE that's never read, its time isn't
-  outside the steps. If several steps change tables, the excess goes by the first step's time alone.
+  outside the steps. If several steps change tables, the excess goes by the first step's time alone, and is
+  only flagged if it's unexplained.
 - An excess is unexplained if it's more than the own time of the steps that change tables, or than the time of
   the triggers without " for constraint " in their names. Nothing then comes off, each trigger has `!`, and
   its panel and those steps' give the excess.
@@ -127,8 +128,8 @@ Time
 - If the steps weren't timed, no row has a share, and `s` and "Slowest step" choose nothing.
 
 Estimates
-- Rows are judged for one loop, where less than one row counts as one, since the planner never expects less.
-  A step that never ran isn't judged.
+- Expected rows are multiplied by loops too. They're judged for one loop, where less than one row counts as one,
+  since the planner never expects less. A step that never ran isn't judged.
 - A step inherits the product of its inputs' errors in the same direction. It's a source if it's ten
   times out and at least doubles that. If an input was already ten times out, it has to add ten times more.
   An error that builds up from smaller ones has no source, and `e` says so.
